@@ -1,0 +1,55 @@
+// Slow and obvious versions of the spec's rules, and small stacks to try them on. Nothing here
+// calls the program's code.
+import ./stack { Container }
+
+pub const port_count = 4
+
+type SmallPort = Int where 0 <= it < port_count
+type SmallWeight = Int where 0 <= it <= 5
+type SmallLimit = Int where 0 <= it <= 30
+type OneInFive = Int where 0 <= it < 5
+
+// The ranges are small, so that ties and loads exactly at a limit are common.
+pub data Sample { port: SmallPort, weight: SmallWeight, limit: SmallLimit, pin: OneInFive }
+
+pub fn from_samples(samples: [Sample]) -> List<Container> {
+  List.filled_by(samples.size, row => {
+    Sample { port, weight, limit, pin } = samples[row]
+    Container { row, port, weight, limit, is_pinned: pin == 3 }
+  })
+}
+
+// Builds a stack from each container's port, weight and limit, from the bottom up.
+pub fn stack_of(boxes: [(Int, Int, Int)], pinned: [Int] = []) -> List<Container> {
+  List.filled_by(boxes.size, row => {
+    (port, weight, limit) = boxes[row]
+    Container { row, port, weight, limit, is_pinned: pinned.has(row) }
+  })
+}
+
+pub fn is_safe(stack: [Container]) -> Bool {
+  for tier, container in stack {
+    var load = 0
+    for above in tier + 1..stack.size { load += stack[above].weight }
+    if load > container.limit { return false }
+  }
+
+  true
+}
+
+// Works the stack as a crane would, and returns the extra lifts at each port.
+pub fn sail(stack: [Container], ports: Size = port_count) -> List<Int> {
+  var aboard = copy stack, lifts = List<Int>()
+  for port in 0..ports {
+    var quay = List<Container>()
+    while aboard.any(container => container.port == port) {
+      top = aboard.pop() else panic("a container is still aboard")
+      if top.port != port { quay.push(top) }
+    }
+
+    lifts.push(quay.size)
+    while quay.pop() is some(container) { aboard.push(container) }
+  }
+
+  lifts
+}
