@@ -1,5 +1,6 @@
 // Slow and obvious versions of the spec's rules, and small stacks to try them on. Nothing here
 // calls the program's code.
+import ./ordering { Ordering }
 import ./stack { Container }
 
 pub const port_count = 4
@@ -52,4 +53,32 @@ pub fn sail(stack: [Container], ports: Size = port_count) -> List<Int> {
   }
 
   lifts
+}
+
+// Fills each free tier, from the bottom, with the container that the ordering ranks first.
+pub fn arrange(stack: [Container], ordering: Ordering) -> List<Container> {
+  var free = stack.filter(container => not container.is_pinned), order = List<Container>()
+  for container in stack {
+    if container.is_pinned {
+      order.push(container)
+      continue
+    }
+
+    unstacked = stack.sum(each => each.weight) - order.sum(each => each.weight)
+    best = free.find_max_by(each => rank(each, ordering, unstacked)) else panic("one is left")
+    order.push(free.remove(best))
+  }
+
+  order
+}
+
+fn rank(container: Container, ordering: Ordering, unstacked: Int) -> (Bool, Int, Int, Int) {
+  Container { row, port, weight, limit, .. } = container
+  bears = unstacked - weight <= limit
+  match ordering {
+    :unloading => (true, port, weight + limit, -row)
+    :unloading_bearing => (bears, port, weight, -row)
+    :heavy_low => (true, weight, port, -row)
+    :heavy_low_bearing => (bears, weight, port, -row)
+  }
 }

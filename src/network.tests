@@ -1,0 +1,52 @@
+import ./model { Sample, stack_of }
+
+fn sorted_rows(stack: [Container], ordering: Ordering) -> List<Size> {
+  var batch = Batch.new(stack.size)
+  batch.load(3, stack)
+  batch.sort(ordering)
+  batch.unload(3, stack).map(container => container.row)
+}
+
+test "each ordering has its own idea of what goes low" {
+  stack = stack_of([(0, 30, 10), (2, 5, 10), (1, 20, 90), (0, 10, 90)])
+  expect sorted_rows(stack, :unloading) == [1, 2, 3, 0]
+  expect sorted_rows(stack, :unloading_bearing) == [2, 3, 0, 1]
+  expect sorted_rows(stack, :heavy_low) == [0, 2, 3, 1]
+  expect sorted_rows(stack, :heavy_low_bearing) == [2, 3, 0, 1]
+}
+
+// A network that sorts every list of zeros and ones sorts every list.
+test "the network sorts every stack of two ports, around every set of pins" {
+  height = each(0..=6)
+  for pins in 0..1 << height {
+    pinned = List.filled_by(height, tier => tier).filter(tier => ((pins >> tier) & 1) == 1)
+    for ports in 0..1 << height {
+      stack = stack_of(List.filled_by(height, tier => ((ports >> tier) & 1, 1, 9)), pinned)
+      rows = sorted_rows(stack, :unloading)
+      expect pinned.all(tier => rows[tier] == tier)
+      expect rows.filter(row => not pinned.has(row)).map(row => -stack[row].port).is_sorted()
+    }
+  }
+}
+
+test "every lane agrees with the model, whatever was sorted before" (
+  tiers: List<[Sample; lanes]>,
+  first: Ordering,
+  second: Ordering,
+) {
+  stacks = List.filled_by(lanes, lane => model.from_samples(tiers.map(tier => tier[lane])))
+  var batch = Batch.new(tiers.size)
+  for lane, stack in stacks { batch.load(lane, stack) }
+  for ordering in [first, second] {
+    batch.sort(ordering)
+    for lane, stack in stacks {
+      expect batch.unload(lane, stack) == model.arrange(stack, ordering)
+    }
+  }
+}
+
+test "the largest weights and limits fit in a lane" {
+  most = max_kilograms
+  stack = stack_of([(0, 0, 0), (0, 1, most), (0, most - 1, most)])
+  expect sorted_rows(stack, each(Ordering.all)) == [2, 1, 0]
+}
