@@ -1,5 +1,6 @@
 // Slow and obvious versions of the spec's rules, and small stacks to try them on. Nothing here
 // calls the program's code.
+import random
 import ./ordering { Ordering }
 import ./stack { Container }
 
@@ -28,15 +29,18 @@ pub fn stack_of(boxes: [(Int, Int, Int)], pinned: [Int] = []) -> List<Container>
   })
 }
 
-pub fn is_safe(stack: [Container]) -> Bool {
+// Returns the lowest container that has too much on it, and that load.
+pub fn lowest_overload(stack: [Container]) -> (Container, Int)? {
   for tier, container in stack {
     var load = 0
     for above in tier + 1..stack.size { load += stack[above].weight }
-    if load > container.limit { return false }
+    if load > container.limit { return (container, load) }
   }
 
-  true
+  none
 }
+
+pub fn is_safe(stack: [Container]) -> Bool { lowest_overload(stack) is none }
 
 // Works the stack as a crane would, and returns the extra lifts at each port.
 pub fn sail(stack: [Container], ports: Size = port_count) -> List<Int> {
@@ -81,4 +85,34 @@ fn rank(container: Container, ordering: Ordering, unstacked: Int) -> (Bool, Int,
     :heavy_low => (true, weight, port, -row)
     :heavy_low_bearing => (bears, weight, port, -row)
   }
+}
+
+// Tries every order that keeps the pins, and returns the fewest lifts that a safe one takes.
+pub fn fewest_lifts(stack: [Container], from_tier: Size = 0) -> Int? {
+  if from_tier == stack.size {
+    return if is_safe(stack) { sail(stack).sum() } else { none }
+  }
+
+  if stack[from_tier].is_pinned { return fewest_lifts(stack, from_tier + 1) }
+
+  var found = List<Int>()
+  for tier in from_tier..stack.size {
+    if stack[tier].is_pinned { continue }
+    var order = copy stack
+    order.swap(from_tier, tier)
+    if fewest_lifts(order, from_tier + 1) is some(lifts) { found.push(lifts) }
+  }
+
+  found.min()
+}
+
+// Returns a stack with weights and limits like real ones, and a pin on one container in ten.
+pub fn random_stack(edit rng: random.Rng, height: Size) -> List<Container> {
+  List.filled_by(height, row => Container {
+    row,
+    port: rng.below(port_count),
+    weight: rng.between(2_200, 30_000),
+    limit: 30_000 * rng.between(1, 7),
+    is_pinned: rng.below(10) == 0,
+  })
 }

@@ -5,7 +5,7 @@
 // pinned. Any two tiers might be the only free ones, so every pair needs a step of its own. Filling
 // the tiers from the bottom also tells an ordering how much weight is still to be stacked.
 import ./ordering { Cargo, Ordering }
-import ./stack { Container, max_kilograms }
+import ./stack { Container, Overload, max_kilograms }
 
 pub const lanes = 8
 
@@ -100,4 +100,66 @@ inline fn compare_and_swap(edit lower: Tier, edit upper: Tier, unstacked: Row, o
     lower.set(lane, if swaps { above } else { below })
     upper.set(lane, if swaps { below } else { above })
   }
+}
+
+// How one order of a stack turned out. The overload is the lowest one, and its `tier` says where
+// that container is in the draft.
+pub data Score { lifts: Int, overload: Overload? }
+
+// Scores each lane's present order.
+pub simd fn Batch.scores(self) -> [Score; lanes] {
+  lifts = count_lifts(@tiers)
+  (draft_tiers, loads) = find_overloads(@tiers)
+
+  var scores = [Score { lifts: 0, overload: none }; lanes]
+  for lane, edit score in scores {
+    score.lifts = lifts[lane]
+    if loads[lane] > 0 {
+      score.overload = Overload { tier: draft_tiers[lane], load: loads[lane] }
+    }
+  }
+
+  scores
+}
+
+// The lowest container for each port costs a lift for each one above it that goes further.
+inline fn count_lifts(tiers: [Tier]) -> [Int; lanes] {
+  var lifts = [0; lanes]
+  for at, tier in tiers {
+    var in_the_way: Row = [0; lanes]
+    for above in tiers[at + 1..] {
+      // This can't wrap, since a tier's number fits in a lane.
+      for lane in 0..lanes {
+        in_the_way[lane] = in_the_way[lane]
+          +% if above.port[lane] > tier.port[lane] { 1 } else { 0 }
+      }
+    }
+
+    for below in tiers[..at] {
+      for lane in 0..lanes {
+        in_the_way[lane] = if below.port[lane] == tier.port[lane] { 0 } else { in_the_way[lane] }
+      }
+    }
+
+    for lane in 0..lanes { lifts[lane] = lifts[lane] +% Int(in_the_way[lane]) }
+  }
+
+  lifts
+}
+
+// Returns the draft tier of each lane's lowest overloaded container, and the load on it. That load
+// is 0 if there's no such container.
+inline fn find_overloads(tiers: [Tier]) -> (Row, Row) {
+  var draft_tiers: Row = [0; lanes], loads: Row = [0; lanes], above: Row = [0; lanes]
+  for tier in reverse tiers {
+    for lane in 0..lanes {
+      with_own = above[lane] +% tier.weight[lane]  // At most the stack's weight, so it can't wrap.
+      is_overloaded = with_own > tier.strength[lane]
+      draft_tiers[lane] = if is_overloaded { tier.draft_tier[lane] } else { draft_tiers[lane] }
+      loads[lane] = if is_overloaded { above[lane] } else { loads[lane] }
+      above[lane] = with_own
+    }
+  }
+
+  (draft_tiers, loads)
 }
