@@ -1,0 +1,135 @@
+// Reads a draft plan, which is a CSV file with a row for each container.
+import csv
+import ./route { Route }
+import ./stack { Container, Kilograms, max_kilograms }
+
+type Column = stack | tier | container | destination | weight_kg | limit_kg | pinned
+
+// What the search doesn't need to know about a container.
+data Row { id: Text, tier: Int, line: Size }
+
+pub type Plan {
+  pub readonly stack_names: List<Text>,        // In the order that they first appear.
+  pub readonly drafts: List<List<Container>>,  // One for each name.
+  rows: List<Row>,
+}
+
+pub data PlanError { line: Size, message: Text }
+
+pub fn Plan.id(self, container: Container) -> Str { @rows[container.row].id }
+
+pub fn Plan.parse(text: Str, route: Route) -> Plan {
+  var plan = read_rows(text, route) catch csv.ParseError(e) {
+    fail PlanError { line: e.line, message: "{e.kind.message()}" }
+  }
+
+  for index, edit draft in plan.drafts {
+    draft.sort_by(container => plan.rows[container.row].tier)
+    check_stack(plan.stack_names[index], draft, plan.rows)
+  }
+
+  plan
+}
+
+// Leaves each stack's containers in the order of their rows.
+fn read_rows(text: Str, route: Route) -> Plan {
+  var reader = csv.named_reader(text, ',')
+  reader.rename_columns(name => name.trim().lower_ascii())
+  positions = find_columns(reader)
+
+  var plan = Plan { stack_names: [], drafts: [], rows: [] }
+  var stack_indexes = Map<Text, Size>(), first_lines = Map<Text, Size>()
+  while reader.next() {
+    cells = Cells { texts: reader.row, positions, line: reader.line }
+    stack_name = cells.name(:stack)
+    id = cells.name(:container)
+    first_line = first_lines.get_or_insert(id, cells.line)
+    if first_line != cells.line {
+      fail cells.error(:container, "is already on line {first_line}")
+    }
+
+    index = stack_indexes.get_or_insert(stack_name, plan.drafts.size)
+    if index == plan.drafts.size {
+      plan.stack_names.push(stack_name)
+      plan.drafts.push([])
+    }
+
+    plan.drafts[index].push(cells.container(plan.rows.size, route))
+    plan.rows.push(Row { id, tier: cells.tier(), line: cells.line })
+  }
+
+  plan
+}
+
+// Returns the position of each `Column` in the header.
+fn find_columns(reader: csv.Reader) -> List<Size> {
+  var positions = List<Size>()
+  for column in Column.all {
+    position = reader.names.find(column.name)
+      else fail PlanError { line: reader.line, message: "the header has no {column.name} column" }
+
+    positions.push(position)
+  }
+
+  positions
+}
+
+fn check_stack(name: Str, draft: [Container], rows: [Row]) {
+  var weight = 0
+  for at, container in draft {
+    Row { tier, line, .. } = rows[container.row]
+    if at > 0 and rows[draft[at - 1].row].tier == tier {
+      fail PlanError { line, message: "stack {name} already has a container at tier {tier}" }
+    }
+
+    weight += container.weight
+    if weight > max_kilograms {
+      fail PlanError { line, message: "stack {name} weighs over {max_kilograms.with_commas()} kg" }
+    }
+  }
+}
+
+// One row of the file.
+type Cells { texts: [Text], positions: [Size], line: Size }
+
+fn Cells.get(self, column: Column) -> Str { @texts[@positions[Int(column)]].trim() }
+
+fn Cells.error(self, column: Column, problem: Str) -> PlanError {
+  PlanError { line: @line, message: "{column.name} \"{@get(column)}\" {problem}" }
+}
+
+fn Cells.name(self, column: Column) -> Str {
+  name = @get(column)
+  if name.is_empty() {
+    fail PlanError { line: @line, message: "{column.name} is blank" }
+  }
+
+  name
+}
+
+fn Cells.tier(self) -> Int {
+  @get(:tier).parse_digits(10) else fail @error(:tier, "isn't a whole number")
+}
+
+fn Cells.kilograms(self, column: Column) -> Kilograms {
+  if @get(column).parse_digits(10) is some(number) and number <= max_kilograms { return number }
+  fail @error(column, "isn't a whole number from 0 to {max_kilograms.with_commas()}")
+}
+
+fn Cells.is_pinned(self) -> Bool {
+  cell = @get(:pinned)
+  if cell.is_empty() or cell.equals_no_case_ascii("no") { return false }
+  if cell.equals_no_case_ascii("yes") { return true }
+  fail @error(:pinned, "isn't yes, no or blank")
+}
+
+fn Cells.container(self, row: Size, route: Route) -> Container {
+  port = route.find(@get(:destination)) else fail @error(:destination, "isn't in --ports")
+  Container {
+    row,
+    port,
+    weight: @kilograms(:weight_kg),
+    limit: @kilograms(:limit_kg),
+    is_pinned: @is_pinned(),
+  }
+}

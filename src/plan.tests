@@ -1,0 +1,55 @@
+const header = "stack,tier,container,destination,weight_kg,limit_kg,pinned\n"
+
+fn parse(text: Str) -> Plan { Plan.parse(text, Route.parse("A,B")) }
+
+fn refusal(text: Str) -> Text {
+  _ = parse(text) catch PlanError(e) { return "{e.line}: {e.message}" }
+  "accepted"
+}
+
+test "rows come in any order, and tiers are numbers that may skip" {
+  plan = parse(header + "S2,10,top,A,1,2,\nS1,82,only,B,3,4,no\nS2,08,bottom,B,5,6,yes\n")
+  expect plan.stack_names == ["S2", "S1"]
+  expect plan.drafts[0] == [
+    Container { row: 2, port: 1, weight: 5, limit: 6, is_pinned: true },
+    Container { row: 0, port: 0, weight: 1, limit: 2, is_pinned: false },
+  ]
+  expect plan.drafts[1] == [Container { row: 1, port: 1, weight: 3, limit: 4, is_pinned: false }]
+  expect plan.id(plan.drafts[0][0]) == "bottom"
+}
+
+test "a spreadsheet's export is read, with its columns in any order" {
+  plan = parse(
+    "\u{feff}Pinned,Note, Limit_kg,Weight_kg,Destination,Container,Tier,Stack\r\n"
+      + "YES,\"cold, keep shut\", 9 ,7,B,c1,1,S1\r\n\r\n,,9,7, A,c2,2, S1 \r\n"
+  )
+  expect plan.stack_names == ["S1"]
+  expect plan.drafts[0].map(container => container.is_pinned) == [true, false]
+}
+
+test "a plan may be empty, but it needs every column" {
+  expect parse(header).drafts.is_empty()
+  expect refusal("") == "1: the header has no stack column"
+  expect refusal(header.replace("pinned", "pin")) == "1: the header has no pinned column"
+}
+
+test "each mistake is refused with its line" {
+  range = "isn't a whole number from 0 to 1,000,000,000"
+  (row, message) = each(
+    (" ,2,c2,A,1,1,", "stack is blank"),
+    ("S,2,,A,1,1,", "container is blank"),
+    ("T,2,c1,A,1,1,", `container "c1" is already on line 2`),
+    ("S,01,c2,A,1,1,", "stack S already has a container at tier 1"),
+    ("S,-2,c2,A,1,1,", `tier "-2" isn't a whole number`),
+    ("S,2,c2,C,1,1,", `destination "C" isn't in --ports`),
+    ("S,2,c2,A,1.5,1,", "weight_kg \"1.5\" {range}"),
+    ("S,2,c2,A,1,,", "limit_kg \"\" {range}"),
+    ("S,2,c2,A,1,1000000001,", "limit_kg \"1000000001\" {range}"),
+    ("S,2,c2,A,1,1,maybe", `pinned "maybe" isn't yes, no or blank`),
+    ("S,2,c2,A,1000000000,1,", "stack S weighs over 1,000,000,000 kg"),
+    ("S,2,\"c2,A,1,1,", "a quote isn't closed"),
+  )
+  expect refusal("{header}S,1,c1,A,1,1,\n{row}\n") == "3: {message}"
+}
+
+expect refusal("{header}S,1,c1,A,1000000000,1000000000,\n") == "accepted"
