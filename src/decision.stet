@@ -12,7 +12,7 @@ pub table Verdict | is_changed: Bool | meaning: Str {
 pub type Decision { pub readonly verdict: Verdict, pub readonly containers: List<Container> }
   claim (@verdict is :flagged) == not is_valid(@containers)
 
-spec fn keeps_pins(draft: [Container], order: [Container]) -> Bool {
+pub spec fn keeps_pins(draft: [Container], order: [Container]) -> Bool {
   order.size == draft.size and every tier in 0..draft.size {
     if draft[tier].is_pinned { order[tier] == draft[tier] }
   }
