@@ -14,7 +14,8 @@ import ./stowage
 // limit_kg and pinned.
 data Options {
   plan: cli.FileOrDash,
-  ports: Text,  // the ports in the order of their calls, such as SGSIN,AEJEA,NLRTM
+  ports: Text,    // the ports in the order of their calls, such as SGSIN,AEJEA,NLRTM
+  summary: Bool,  // print only the flagged stacks and the totals
 }
 
 Options is cli.Cli { plan as "PLAN", ports as "-p --ports PORTS" }
@@ -32,7 +33,13 @@ fn run(options: Options, route: Route) -> Size {
   text = read_text(options.plan)
   plan = Plan.parse(text, route) catch e { fail Failure.bad_input("line {e.line}: {e.message}") }
   outcomes = stowage.stow(plan.drafts)
-  io.with_stdout(add => add(report.full(route, plan, outcomes))) catch e {
+  printed = if options.summary {
+    report.summary(route, plan, outcomes)
+  } else {
+    report.full(route, plan, outcomes)
+  }
+
+  io.with_stdout(add => add(printed)) catch e {
     fail Failure.write_failed("the report is incomplete: {e}")
   }
 

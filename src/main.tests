@@ -26,6 +26,22 @@ test "the example is reported, and its flagged stack makes the exit code 1" with
   })
 }
 
+test "a summary is the end of the report, from the flagged stacks on" with scenarios {
+  full = example_report.utf8_lossy()
+  (_, some(rest)) = full.cut_text("FLAGGED") else panic("one is flagged")
+  with_tool(() => {
+    expect run_command("draft.csv -p {ports} --summary").stdout == "FLAGGED{rest}"
+  })
+}
+
+test "a conflict says so if heavy low breaks a limit too" with scenarios {
+  input = header + "S,1,strong,A,5,99,\nS,2,weak,B,9,4,\n"
+  with_tool(() => {
+    expect run_command("- -p A,B", input: input).stdout.lines()[2]
+      == "S              0         1  overloads  5 kg on weak, limit 4 kg"
+  })
+}
+
 test "an empty plan has no lifts, and every port is still listed" with scenarios {
   with_tool(() => {
     result = run_command("- -p A,B", input: header)

@@ -3,20 +3,63 @@ import unicode { format_table }
 import ./decision { Verdict }
 import ./plan { Plan }
 import ./route { Route }
-import ./stack { Container, Overload, find_overload }
+import ./stack { Container, Overload, count_lifts, find_overload }
 import ./stowage { Outcome }
 
 type Table = List<List<Text>>
 
 // The totals come last, so that they're what's left on the screen after a long report.
 pub fn full(route: Route, plan: Plan, outcomes: [Outcome]) -> Text {
-  sections = [flagged_stacks(plan, outcomes), verdicts(outcomes), ports(route, plan, outcomes)]
-  sections.filter(text => not text.is_empty()).join("\n")
+  join([changed_stacks(plan, outcomes), conflicts(plan, outcomes), summary(route, plan, outcomes)])
 }
+
+// Even a summary names the flagged stacks, since they aren't safe to load.
+pub fn summary(route: Route, plan: Plan, outcomes: [Outcome]) -> Text {
+  join([flagged_stacks(plan, outcomes), verdicts(outcomes), ports(route, plan, outcomes)])
+}
+
+fn join(sections: [Text]) -> Text { sections.filter(text => not text.is_empty()).join("\n") }
 
 // A section that has only its header row is left out.
 fn section(title: Str, rows: Table, alignments: [unicode.Align]) -> Text {
   if rows.size == 1 { "" } else { "{title}\n{format_table(rows, alignments)}" }
+}
+
+fn changed_stacks(plan: Plan, outcomes: [Outcome]) -> Text {
+  var rows: Table = [["Stack", "Result", "Draft", "Proposed", "Ordering", "From the bottom up"]]
+  for index, outcome in outcomes {
+    decision = outcome.decision
+    if not decision.verdict.is_changed { continue }
+    best = outcome.finding.best else panic("a changed stack had a proposal")
+    rows.push([
+      plan.stack_names[index],
+      decision.verdict.name,
+      count_lifts(plan.drafts[index]).with_commas(),
+      count_lifts(decision.containers).with_commas(),
+      best.ordering.title,
+      decision.containers.map(container => plan.id(container)).join(" "),
+    ])
+  }
+
+  section("Changed stacks, and their extra lifts", rows, [:left, :left, :right, :right])
+}
+
+fn conflicts(plan: Plan, outcomes: [Outcome]) -> Text {
+  var rows: Table = [["Stack", "Unloading", "Proposed", "Heavy low", "Unloading order would put"]]
+  for index, outcome in outcomes {
+    overload = outcome.conflict() else continue
+    heavy_low = outcome.finding.score(:heavy_low)
+    rows.push([
+      plan.stack_names[index],
+      outcome.finding.score(:unloading).lifts.with_commas(),
+      count_lifts(outcome.decision.containers).with_commas(),
+      if heavy_low.overload is none { heavy_low.lifts.with_commas() } else { "overloads" },
+      describe(overload, plan.drafts[index], plan),
+    ])
+  }
+
+  title = "Conflicts: unloading order would take fewer extra lifts, but breaks a load limit"
+  section(title, rows, [:left, :right, :right, :right])
 }
 
 fn flagged_stacks(plan: Plan, outcomes: [Outcome]) -> Text {

@@ -1,7 +1,7 @@
 // Searches and decides for every stack of a plan, and adds up the extra lifts at each port.
 import ./decision { Decision, Verdict, decide, keeps_pins }
 import ./search { Finding }
-import ./stack { Container, add_lifts, is_valid, lifts_at, total_lifts }
+import ./stack { Container, Overload, add_lifts, count_lifts, is_valid, lifts_at, total_lifts }
 
 // What became of one stack.
 pub data Outcome { finding: Finding, decision: Decision }
@@ -29,6 +29,15 @@ spec fn follows_rules(draft: [Container], decision: Decision) -> Bool {
     and keeps_pins(draft, order)
     and (if decision.verdict is :flagged { order == draft } else { is_valid(order) })
     and (order == draft or not is_valid(draft) or total_lifts(order) < total_lifts(draft))
+}
+
+// Unloading order conflicts with the weights if it would save lifts, but overloads a container.
+// This returns that overload.
+pub fn Outcome.conflict(self) -> Overload? {
+  if @decision.verdict is :flagged { return none }
+  unloading = @finding.score(:unloading)
+  overload = try unloading.overload
+  if unloading.lifts < count_lifts(@decision.containers) { overload } else { none }
 }
 
 pub fn count(outcomes: [Outcome], verdict: Verdict) -> Size {
