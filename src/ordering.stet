@@ -2,8 +2,11 @@
 // earlier one is used.
 //
 // A "bearing" ordering first prefers the containers that can bear all that's still to be stacked.
-// Putting one of those at the bottom can't make the rest harder to stack, so without pins a bearing
-// ordering is valid whenever any order is.
+//
+// heavy_low_bearing is valid whenever any order is, even with pins. Take a valid order, and swap
+// its lowest free container with the heaviest one that could stand there. The one that moves up
+// bore more before, and those in between get no more load. The same then goes for the next free
+// tier.
 pub table Ordering  | is_by_port: Bool | is_bearing: Bool | title: Str {
   unloading         | true             | false            | "unloading"
   unloading_bearing | true             | true             | "unloading, bearing"

@@ -28,9 +28,25 @@ test "so do full batches, and the part of a batch that's left after them" {
   expect_model_findings(List.filled_by(300, index => model.random_stack(edit rng, 1 + index % 14)))
 }
 
-test "without pins, a valid order is found whenever there is one" (samples: [Sample; 5]) {
-  draft = model.from_samples(samples).map(each => Container { ..each, is_pinned: false })
+test "a valid order is found whenever there is one" (samples: [Sample; 5]) {
+  draft = model.from_samples(samples)
   expect (search([draft])[0].best is none) == (model.fewest_lifts(draft) is none)
+}
+
+test "a tall stack that's loaded to its limits is put right after a shuffle" (seed: u32) {
+  var rng = random.new(seed), load = 0
+  var draft = model.random_stack(edit rng, 24)
+  for tier in reverse 0..draft.size {
+    draft[tier].limit = load + if rng.below(2) == 0 { 0 } else { rng.below(200_000) }
+    load += draft[tier].weight
+  }
+
+  for tier in 0..draft.size {
+    other = rng.below(tier + 1)
+    if not draft[tier].is_pinned and not draft[other].is_pinned { draft.swap(tier, other) }
+  }
+
+  expect search([draft])[0].best is some(best) and model.is_safe(best.containers)
 }
 
 test "nearly every small stack gets the best order that there is" {
@@ -44,5 +60,5 @@ test "nearly every small stack gets the best order that there is" {
     if finding.score(best.ordering).lifts == fewest { best_found += 1 }
   }
 
-  expect possible >= 300 and found * 100 >= possible * 99 and best_found * 100 >= possible * 95
+  expect possible >= 300 and found == possible and best_found * 100 >= possible * 95
 }
