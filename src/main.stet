@@ -1,4 +1,4 @@
-// restack PLAN --ports A,B,C
+// restack PLAN --ports A,B,C [--out FILE] [--summary]
 //
 // Reads a draft plan, reorders each stack for fewer extra lifts, and prints a report.
 import cli
@@ -14,11 +14,14 @@ import ./stowage
 // limit_kg and pinned.
 data Options {
   plan: cli.FileOrDash,
-  ports: Text,    // the ports in the order of their calls, such as SGSIN,AEJEA,NLRTM
-  summary: Bool,  // print only the flagged stacks and the totals
+  ports: Text,     // the ports in the order of their calls, such as SGSIN,AEJEA,NLRTM
+  out: cli.File?,  // also save the proposed plan, as CSV
+  summary: Bool,   // print only the flagged stacks and the totals
 }
 
-Options is cli.Cli { plan as "PLAN", ports as "-p --ports PORTS" }
+Options is cli.Cli {
+  plan as "PLAN", ports as "-p --ports PORTS", out as "-o --out"
+}
 
 // The ways that a run can fail. Each one holds the message for the user.
 type Failure = bad_input(Text) | write_failed(Text)
@@ -28,11 +31,27 @@ fn read_text(file: cli.FileOrDash) -> Text {
   bytes.into_text() else fail Failure.bad_input("the plan isn't UTF-8 text")
 }
 
+fn refuse_to_overwrite_draft(options: Options) {
+  (some(draft), some(out)) = (options.plan.path(), options.out) else return
+  is_draft = io.is_same_file(draft, out.path()) catch e { fail Failure.bad_input("{e}") }
+  if is_draft { fail Failure.bad_input("--out would overwrite the draft") }
+}
+
 // Returns the number of stacks that were flagged.
 fn run(options: Options, route: Route) -> Size {
+  refuse_to_overwrite_draft(options)
   text = read_text(options.plan)
   plan = Plan.parse(text, route) catch e { fail Failure.bad_input("line {e.line}: {e.message}") }
   outcomes = stowage.stow(plan.drafts)
+
+  // This comes first, since a reader that closes the report's pipe ends the program.
+  if options.out is some(out) {
+    proposed = plan.rewrite(text, outcomes.map(outcome => outcome.decision))
+    io.save_or_print(out.path(), add => add(proposed)) catch e {
+      fail Failure.write_failed("the proposed plan wasn't saved: {e}")
+    }
+  }
+
   printed = if options.summary {
     report.summary(route, plan, outcomes)
   } else {

@@ -1,9 +1,12 @@
 // These tests run the real main on a simulated machine.
 import tasks
-import server/scenarios { CommandResult, run_command, start_command }
+import server/scenarios {
+  CommandResult, check_all_or_nothing, read_file, run_command, start_command,
+}
 
 const example: [u8] = embed "../examples/draft.csv"
 const example_report: [u8] = embed "../examples/report.txt"
+const example_proposal: [u8] = embed "../examples/proposed.csv"
 const header = "stack,tier,container,destination,weight_kg,limit_kg,pinned\n"
 const ports = "SGSIN,AEJEA,NLRTM"
 
@@ -70,6 +73,51 @@ test "bad input exits with 2 and prints no report" with scenarios {
   })
 }
 
+test "--out saves the proposed plan, and a second run finds nothing to change" with scenarios {
+  proposal = example_proposal.utf8_lossy()
+  with_tool(() => {
+    expect run_command("draft.csv -p {ports} -o new.csv").stdout == example_report.utf8_lossy()
+    expect read_file("new.csv") == proposal
+    expect run_command("new.csv -p {ports} -o again.csv").exit_code == 1
+    expect read_file("again.csv")
+      == proposal.replace("improved", "kept").replace("repaired", "kept")
+  })
+}
+
+test "--out keeps the headings, the other columns and the order of the rows" with scenarios {
+  headings = "\u{feff}Note,Stack,Tier,Container,Destination,Weight_kg,Limit_kg,Pinned"
+  input = "{headings}\r\n\"a,\nb\",S,84,c1,B,1,9,\r\n,T,2,c2,A,1,9,\r\n\r\né,S,082,c3,A,1,9,no"
+  with_tool(() => {
+    expect run_command("- -p A,B -o new.csv", input: input).exit_code == 0
+    expect read_file("new.csv")
+      == "{headings},stack_result\n"
+        + "\"a,\nb\",S,082,c1,B,1,9,,improved\n,T,2,c2,A,1,9,,kept\né,S,84,c3,A,1,9,no,improved\n"
+  })
+}
+
+test "--out isn't written over the draft, or for a bad plan" with scenarios {
+  with_tool(() => {
+    expect run_command("draft.csv -p {ports} -o ./draft.csv")
+      == CommandResult { exit_code: 2, stderr: "restack: --out would overwrite the draft\n" }
+    expect read_file("draft.csv") == example_text()
+    expect run_command("draft.csv -p A -o new.csv").exit_code == 2
+    expect read_file("new.csv") is none
+  })
+}
+
+test "a plan that can't be saved exits with 3" with scenarios {
+  with_tool(() => {
+    result = run_command("draft.csv -p {ports} -o missing/new.csv")
+    expect result.exit_code == 3 and result.stderr.contains("the proposed plan wasn't saved")
+  })
+}
+
+test "whatever fails, the proposed plan is saved whole or not at all" with scenarios {
+  with_tool(() => {
+    check_all_or_nothing("- -p A,B -o draft.csv", input: header + "S,1,a,A,1,9,\nS,2,b,B,1,9,\n")
+  })
+}
+
 // Changes one byte of the example, or truncates it there.
 test "a damaged plan is refused or reported, with no panic or hang" (position: u16, new_byte: u8?) {
   var input = copy example
@@ -77,8 +125,11 @@ test "a damaged plan is refused or reported, with no panic or hang" (position: u
   if new_byte is some(byte) { input[index] = byte } else { input.truncate(index) }
   _ = tasks.isolated(limits: tasks.Limits { cpu: :total(1s), memory: 1 << 28 }, () => {
     route = Route.parse(ports)
-    plan = Plan.parse(input.utf8_lossy(), route) catch _ { return 0 }
-    report.full(route, plan, stowage.stow(plan.drafts)).size
+    text = input.utf8_lossy()
+    plan = Plan.parse(text, route) catch _ { return 0 }
+    outcomes = stowage.stow(plan.drafts)
+    proposed = plan.rewrite(text, outcomes.map(outcome => outcome.decision))
+    proposed.size + report.full(route, plan, outcomes).size
   })
 }
 

@@ -1,12 +1,17 @@
-// Reads a draft plan, which is a CSV file with a row for each container.
+// Reads and writes a plan, which is a CSV file with a row for each container.
 import csv
+import ./decision { Decision, Verdict }
 import ./route { Route }
 import ./stack { Container, Kilograms, max_kilograms }
 
 type Column = stack | tier | container | destination | weight_kg | limit_kg | pinned
 
-// What the search doesn't need to know about a container.
-data Row { id: Text, tier: Int, line: Size }
+// The column that's added to a proposed plan, so that a flag travels with its stack.
+const result_column = "stack_result"
+
+// What the search doesn't need to know about a container. `tier_cell` is the tier as it was
+// written, such as 02.
+data Row { id: Text, tier: Int, tier_cell: Text, line: Size }
 
 pub type Plan {
   pub readonly stack_names: List<Text>,        // In the order that they first appear.
@@ -34,7 +39,7 @@ pub fn Plan.parse(text: Str, route: Route) -> Plan {
 // Leaves each stack's containers in the order of their rows.
 fn read_rows(text: Str, route: Route) -> Plan {
   var reader = csv.named_reader(text, ',')
-  reader.rename_columns(name => name.trim().lower_ascii())
+  reader.rename_columns(column_name)
   positions = find_columns(reader)
 
   var plan = Plan { stack_names: [], drafts: [], rows: [] }
@@ -55,11 +60,13 @@ fn read_rows(text: Str, route: Route) -> Plan {
     }
 
     plan.drafts[index].push(cells.container(plan.rows.size, route))
-    plan.rows.push(Row { id, tier: cells.tier(), line: cells.line })
+    plan.rows.push(Row { id, tier: cells.tier(), tier_cell: cells.get(:tier), line: cells.line })
   }
 
   plan
 }
+
+fn column_name(heading: Str) -> Text { heading.trim().lower_ascii() }
 
 // Returns the position of each `Column` in the header.
 fn find_columns(reader: csv.Reader) -> List<Size> {
@@ -132,4 +139,54 @@ fn Cells.container(self, row: Size, route: Route) -> Container {
     limit: @kilograms(:limit_kg),
     is_pinned: @is_pinned(),
   }
+}
+
+// Where a row's container ends up.
+data Placement { tier_cell: Str, verdict: Verdict }
+
+// Returns `text`, which this plan was parsed from, with each container's new tier and its stack's
+// verdict. The rows stay in their order, and all their other cells are kept.
+pub fn Plan.rewrite(self, text: Str, decisions: [Decision]) -> Text {
+  require decisions.size == @drafts.size
+
+  var placements: List<Placement?> = List.filled(@rows.size, none)
+  for index, decision in decisions {
+    for at, container in decision.containers {
+      tier_cell = @rows[@drafts[index][at].row].tier_cell[..]
+      placements[container.row] = Placement { tier_cell, verdict: decision.verdict }
+    }
+  }
+
+  write_rows(text, placements) catch _ { panic("the plan has been read once already") }
+}
+
+fn write_rows(text: Str, placements: [Placement?]) -> Text {
+  var reader = csv.named_reader(text, ','), header = copy reader.names
+  names = header.map(heading => column_name(heading))
+  tier_at = names.find(Column.tier.name) else panic("the plan has a tier column")
+  result_at = names.find(result_column) else header.size
+  if result_at == header.size { header.push(result_column) }
+
+  var writer = csv.Writer.for_programs(',', line_ending: :lf)
+  writer.write_row(header)
+  for placement in placements {
+    Placement { tier_cell, verdict } = placement else panic("every container has a place")
+    if not reader.next() { panic("every container has a row") }
+    for at in 0..header.size {
+      writer.write_cell(
+        if at == tier_at {
+          tier_cell
+        } else if at == result_at {
+          verdict.name
+        } else {
+          reader.row[at]
+        }
+      )
+    }
+
+    writer.end_row()
+  }
+
+  // A spreadsheet that wrote a byte-order mark needs it to read accents.
+  if text.starts_with("\u{feff}") { "\u{feff}{writer.take_text()}" } else { writer.take_text() }
 }

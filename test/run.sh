@@ -19,8 +19,9 @@ expect_text() {
 }
 
 examples=$(dirname "$0")/../examples
-expect_exit 1 "$PROGRAM" "$examples/draft.csv" --ports SGSIN,AEJEA,NLRTM
+expect_exit 1 "$PROGRAM" "$examples/draft.csv" --ports SGSIN,AEJEA,NLRTM -o proposed.csv
 diff "$examples/report.txt" out
+diff "$examples/proposed.csv" proposed.csv
 
 expect_exit 2 "$PROGRAM" missing --ports A
 expect_text err 'no such file or folder'
