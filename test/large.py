@@ -1,0 +1,105 @@
+#!/usr/bin/env python3
+"""Runs the built program on a large plan, and checks what it writes against the spec's rules."""
+import csv
+import os
+import random
+import subprocess
+import time
+from collections import Counter, defaultdict
+
+PORTS = [f"P{number:02}" for number in range(12)]
+COLUMNS = ["stack", "tier", "container", "destination", "weight_kg", "limit_kg", "pinned"]
+
+
+def write_draft(path):
+    """Writes 20,000 ordinary stacks and one absurdly tall one, with their rows shuffled."""
+    rng = random.Random(1)
+    rows = []
+    for stack in range(20_000):
+        for tier in range(rng.randint(1, 12)):
+            limit = rng.choice([30_000, 90_000, 192_000, 192_000, 216_000])
+            pinned = "yes" if rng.random() < 0.05 else ""
+            rows.append([f"S{stack}", f"{2 * tier + 2:02}", f"C{len(rows)}", rng.choice(PORTS),
+                         rng.randint(2_200, 30_000), limit, pinned])
+    for tier in range(3_000):
+        rows.append(["tall", tier, f"C{len(rows)}", rng.choice(PORTS),
+                     rng.randint(2_200, 30_000), rng.randint(0, 200_000_000), ""])
+    rng.shuffle(rows)
+    with open(path, "w", newline="") as file:
+        csv.writer(file).writerows([COLUMNS] + rows)
+
+
+def read_stacks(path):
+    stacks = defaultdict(list)
+    with open(path, newline="") as file:
+        for row in csv.DictReader(file):
+            stacks[row["stack"]].append(row)
+    return {name: sorted(rows, key=lambda row: int(row["tier"])) for name, rows in stacks.items()}
+
+
+def is_valid(stack):
+    load = 0
+    for row in reversed(stack):
+        if load > int(row["limit_kg"]):
+            return False
+        load += int(row["weight_kg"])
+    return True
+
+
+def lifts(stack):
+    aboard = [row["destination"] for row in stack]
+    by_port = Counter()
+    for port in PORTS:
+        if port in aboard:
+            by_port[port] = sum(other != port for other in aboard[aboard.index(port):])
+            aboard = [other for other in aboard if other != port]
+    return by_port
+
+
+def cells(stack, columns):
+    return [[row[column] for column in columns] for row in stack]
+
+
+def check_stack(draft, proposed):
+    """Returns the result that the stack should have been given."""
+    unchanging = [column for column in COLUMNS if column != "tier"]
+    assert sorted(cells(draft, unchanging)) == sorted(cells(proposed, unchanging))
+    assert cells(draft, ["tier"]) == cells(proposed, ["tier"])
+    for before, after in zip(draft, proposed):
+        assert not before["pinned"] or before["container"] == after["container"]
+
+    if cells(draft, COLUMNS) == cells(proposed, COLUMNS):
+        return "kept" if is_valid(draft) else "flagged"
+    assert is_valid(proposed)
+    if not is_valid(draft):
+        return "repaired"
+    assert sum(lifts(proposed).values()) < sum(lifts(draft).values())
+    return "improved"
+
+
+write_draft("draft.csv")
+start = time.monotonic()
+run = subprocess.run(
+    [os.environ["PROGRAM"], "draft.csv", "--ports", ",".join(PORTS), "--out", "proposed.csv"],
+    capture_output=True, text=True, timeout=60)
+print(f"the run took {time.monotonic() - start:.2f} s")
+assert run.returncode == 1, run.stderr
+
+drafts, proposals = read_stacks("draft.csv"), read_stacks("proposed.csv")
+assert drafts.keys() == proposals.keys()
+results, unloaded, before, after = Counter(), Counter(), Counter(), Counter()
+for name, draft in drafts.items():
+    result = check_stack(draft, proposals[name])
+    assert all(row["stack_result"] == result for row in proposals[name]), name
+    results[result] += 1
+    unloaded.update(row["destination"] for row in draft)
+    before.update(lifts(draft))
+    after.update(lifts(proposals[name]))
+
+printed = {line.split()[0]: line.replace(",", "").split()[1:]
+           for line in run.stdout.splitlines() if line}
+for result in ["kept", "improved", "repaired", "flagged"]:
+    assert int(printed[result][0]) == results[result] > 0, result
+for port in PORTS:
+    expected = [unloaded[port], before[port], after[port], before[port] - after[port]]
+    assert [int(number) for number in printed[port]] == expected, port
