@@ -45,9 +45,10 @@ pub fn Batch.new(height: Size) -> Batch { Batch { tiers: List.filled(height, Tie
 // Puts a stack in a lane, in place of the one that was there.
 pub fn Batch.load(edit self, lane: Lane, stack: [Container]) {
   require stack.size == @tiers.size
-  require stack.sum(container => container.weight) <= max_kilograms
 
-  @total_weight[lane] = i32(stack.sum(container => container.weight))
+  weight = stack.sum(container => container.weight)
+  if weight > max_kilograms { panic("a heavier stack is refused when the plan is read") }
+  @total_weight[lane] = i32(weight)
   for at, container in stack {
     edit tier = @tiers[at]
     tier.pinned[lane] = if container.is_pinned { 1 } else { 0 }
