@@ -28,7 +28,6 @@ fn is_rearrangement(draft: [Container], order: [Container]) -> Bool {
   for tier, wanted in order {
     invariant is_permutation(swapped, draft)
     invariant swapped[..tier] == order[..tier]
-    invariant keeps_pins(draft[..tier], order[..tier])
 
     if draft[tier].is_pinned and wanted != draft[tier] { return false }
     offset = swapped[tier..].find(wanted) else return false

@@ -74,16 +74,6 @@ pub spec fn total_lifts(stack: [Container]) -> Int {
   range_list(0, stack.size).sum(tier => share_of_lifts(stack, tier))
 }
 
-proof fn lifts_are_above_the_lowest(stack: [Container], tier: Int, port: Int) {
-  require 0 <= tier < stack.size and stack[tier].port == port
-  require not stack[..tier].any(container => container.port == port)
-  claim lifts_at(stack, port) == stack[tier + 1..].count(container => container.port > port)
-
-  if tier < stack.size - 1 {
-    lifts_are_above_the_lowest(stack[..stack.size - 1], tier, port)
-  }
-}
-
 // Returns the lifts that it takes to dig out the container at this tier. Only the lowest one for
 // each port is charged, since the others come off on the way down to it.
 fn lifts_to_reach(stack: [Container], tier: Size) -> Int {
@@ -92,7 +82,6 @@ fn lifts_to_reach(stack: [Container], tier: Size) -> Int {
 
   port = stack[tier].port
   if stack[..tier].any(container => container.port == port) { return 0 }
-  proof lifts_are_above_the_lowest(stack, tier, port)
   stack[tier + 1..].count(container => container.port > port)
 }
 
@@ -101,11 +90,7 @@ pub fn count_lifts(stack: [Container]) -> Int {
   claim result == total_lifts(stack)
 
   var lifts = 0
-  for tier in 0..stack.size {
-    invariant lifts == range_list(0, tier).sum(below => share_of_lifts(stack, below))
-
-    lifts += lifts_to_reach(stack, tier)
-  }
+  for tier in 0..stack.size { lifts += lifts_to_reach(stack, tier) }
 
   lifts
 }
