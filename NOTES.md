@@ -16,3 +16,23 @@
 5. A stack with no valid order found is flagged and left as drafted. No other stack is flagged.
 6. Each stack gets the permitted order with the fewest extra lifts, out of those that were tried.
 7. The extra lifts that are printed for a port are those that its cranes would have to make.
+
+## Other rules
+- A weight, a limit and a whole stack's weight are each at most 1,000,000,000 kg, so that they fit
+  in a 32-bit vector lane. A plan with more is refused.
+- A load may equal its limit. It's the weight of everything above, without the container's own.
+- Tier numbers may skip, as 02, 04 and 82 do, and everything with one stack name is one pile. So a
+  hold and the deck above it need different names. A container only moves to a tier that its stack
+  already uses.
+- One mistake refuses the whole plan, with its line. That includes a missing column, a repeated
+  container, a repeated tier in a stack, and a destination that isn't on the route.
+- Spaces around a cell are ignored. Case is ignored in headings and in `yes` and `no`, but not in
+  names.
+- A port may be on the route only once. For a second call there, give that call its own name.
+- Between orders with equal lifts, a valid draft wins, and then the ordering that README.md lists
+  first.
+- A flagged stack counts toward the lifts in its drafted order. It's saved in that order by `--out`,
+  marked `flagged`, and isn't listed as a conflict.
+- A conflict, or a flag, names the lowest container that's overloaded.
+- `--out` refuses the draft's own file, is saved whole or not at all, and has LF line endings. It
+  overwrites a `stack_result` column that's already there.
