@@ -3,6 +3,8 @@ import tasks
 import server/scenarios {
   CommandResult, check_all_or_nothing, read_file, run_command, start_command,
 }
+import ./plain
+import ./samples
 
 const example: [u8] = embed "../examples/draft.csv"
 const example_report: [u8] = embed "../examples/report.txt"
@@ -139,4 +141,28 @@ test "a reader that goes away ends the tool with 141" with scenarios {
     process.close_output()
     expect process.wait_for_exit(1m) == 141
   })
+}
+
+// Runs the tool on a plan for `samples.ports`, and compares all that it writes with the plain
+// one's.
+fn expect_plain_output(text: Str, is_summary: Bool) {
+  scenarios.write_file("plan.csv", text)
+  scenarios.write_file("new.csv", "untouched")
+  flag = if is_summary { "--summary" } else { "" }
+  result = run_command("plan.csv -p '{samples.ports.join(",")}' -o new.csv {flag}")
+  expected = plain.run(text, samples.ports, is_summary) catch mistake {
+    message = system.unquoted_line("line {mistake.line}: {mistake.message}")
+    expect result == CommandResult { exit_code: 2, stderr: "restack: {message}\n" }
+    expect read_file("new.csv") == "untouched"
+    return
+  }
+
+  expect result.stdout == expected.report
+  expect read_file("new.csv") == expected.proposed
+  expect result.exit_code == if expected.flagged > 0 { 1 } else { 0 }
+}
+
+test "a generated plan gets the plain version's output" (seed: u32, is_summary: Bool)
+    with scenarios {
+  with_tool(() => expect_plain_output(samples.any_plan(seed, 20), is_summary))
 }

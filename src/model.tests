@@ -59,7 +59,8 @@ pub fn sail(stack: [Container], ports: Size = port_count) -> List<Int> {
   lifts
 }
 
-// Fills each free tier, from the bottom, with the container that the ordering ranks first.
+// Fills each free tier, from the bottom, with the container that the ordering ranks first. Of two
+// that tie, that's the lower in the draft.
 pub fn arrange(stack: [Container], ordering: Ordering) -> List<Container> {
   var free = stack.filter(container => not container.is_pinned), order = List<Container>()
   for container in stack {
@@ -69,21 +70,22 @@ pub fn arrange(stack: [Container], ordering: Ordering) -> List<Container> {
     }
 
     unstacked = stack.sum(each => each.weight) - order.sum(each => each.weight)
-    best = free.find_max_by(each => rank(each, ordering, unstacked)) else panic("one is left")
+    best = free.find_max_by(each => (rank(each, ordering, unstacked), -(free.find(each) else 0)))
+      else panic("one is left")
     order.push(free.remove(best))
   }
 
   order
 }
 
-fn rank(container: Container, ordering: Ordering, unstacked: Int) -> (Bool, Int, Int, Int) {
-  Container { row, port, weight, limit, .. } = container
+fn rank(container: Container, ordering: Ordering, unstacked: Int) -> (Bool, Int, Int) {
+  Container { port, weight, limit, .. } = container
   bears = unstacked - weight <= limit
   match ordering {
-    :unloading => (true, port, weight + limit, -row)
-    :unloading_bearing => (bears, port, weight, -row)
-    :heavy_low => (true, weight, port, -row)
-    :heavy_low_bearing => (bears, weight, port, -row)
+    :unloading => (true, port, weight + limit)
+    :unloading_bearing => (bears, port, weight)
+    :heavy_low => (true, weight, port)
+    :heavy_low_bearing => (bears, weight, port)
   }
 }
 

@@ -1,0 +1,242 @@
+// The whole command, written plainly, to compare the fast one with. It reads the plan a row at a
+// time with the csv library, orders each stack with the model, and prints with `format_table`.
+import csv
+import unicode { format_table }
+import ./decision { Verdict }
+import ./model
+import ./ordering { Ordering }
+import ./stack { Container }
+
+const columns: List<Text> = [
+  "stack", "tier", "container", "destination", "weight_kg", "limit_kg", "pinned",
+]
+
+pub data Output { report: Text, proposed: Text, flagged: Size }
+pub data Mistake { line: Size, message: Text }
+
+data Row { id: Text, tier: Int, tier_cell: Text, line: Size }
+data Plan { names: List<Text>, drafts: List<List<Container>>, rows: List<Row>, ports: List<Text> }
+data Result { verdict: Verdict, order: List<Container>, ordering: Ordering? = none }
+type Table = List<List<Text>>
+
+pub fn run(text: Str, ports: [Text], is_summary: Bool) -> Output {
+  {
+    plan = read_plan(text, ports)
+    results = plan.drafts.map(draft => plan.solve(draft))
+    var sections = List<Text>()
+    if not is_summary {
+      sections = [plan.changed_stacks(results), plan.conflicts(results)]
+    }
+
+    sections.extend([plan.flagged_stacks(results), verdicts(results), plan.totals(results)])
+    Output {
+      report: sections.filter(part => not part.is_empty()).join("\n"),
+      proposed: plan.rewrite(text, results),
+      flagged: results.count(each => each.verdict is :flagged),
+    }
+  } catch csv.ParseError(e) {
+    fail Mistake { line: e.line, message: "{e.kind.message()}" }
+  }
+}
+
+fn read_plan(text: Str, ports: [Text]) -> Plan {
+  var reader = csv.named_reader(text, ',')
+  reader.rename_columns(heading => heading.trim().lower_ascii())
+  if columns.first_where(name => not reader.names.has(name)) is some(missing) {
+    fail Mistake { line: reader.line, message: "the header has no {missing} column" }
+  }
+
+  var plan = Plan { names: [], drafts: [], rows: [], ports }
+  while reader.next() { plan.add_row(reader) }
+
+  for index, edit draft in plan.drafts {
+    draft.sort_by(container => plan.rows[container.row].tier)
+    name = plan.names[index]
+    for at, container in draft {
+      Row { tier, line, .. } = plan.rows[container.row]
+      if at > 0 and plan.rows[draft[at - 1].row].tier == tier {
+        fail Mistake { line, message: "stack {name} already has a container at tier {tier}" }
+      }
+
+      if draft[..at + 1].sum(each => each.weight) > 1_000_000_000 {
+        fail Mistake { line, message: "stack {name} weighs over 1,000,000,000 kg" }
+      }
+    }
+  }
+
+  plan
+}
+
+fn cell(reader: csv.Reader, column: Str) -> Text { (reader.get(column) else "").trim() }
+
+fn bad_cell(reader: csv.Reader, column: Str, problem: Str) -> Mistake {
+  Mistake { line: reader.line, message: "{column} \"{cell(reader, column)}\" {problem}" }
+}
+
+fn kilograms(reader: csv.Reader, column: Str) -> Int {
+  if cell(reader, column).parse_digits(10) is some(n) and n <= 1_000_000_000 { return n }
+  fail bad_cell(reader, column, "isn't a whole number from 0 to 1,000,000,000")
+}
+
+fn Plan.add_row(edit self, reader: csv.Reader) {
+  line = reader.line
+  (name, id) = (cell(reader, "stack"), cell(reader, "container"))
+  if name.is_empty() { fail Mistake { line, message: "stack is blank" } }
+  if id.is_empty() { fail Mistake { line, message: "container is blank" } }
+  if @rows.first_where(row => row.id == id) is some(first) {
+    fail bad_cell(reader, "container", "is already on line {first.line}")
+  }
+
+  port = @ports.find(cell(reader, "destination"))
+    else fail bad_cell(reader, "destination", "isn't in --ports")
+  weight = kilograms(reader, "weight_kg")
+  limit = kilograms(reader, "limit_kg")
+  pin = cell(reader, "pinned").lower_ascii()
+  if not (pin == "" or pin == "no" or pin == "yes") {
+    fail bad_cell(reader, "pinned", "isn't yes, no or blank")
+  }
+
+  tier_cell = cell(reader, "tier")
+  tier = tier_cell.parse_digits(10) else fail bad_cell(reader, "tier", "isn't a whole number")
+
+  index = @names.find(name) else @names.size
+  if index == @names.size {
+    @names.push(name)
+    @drafts.push([])
+  }
+
+  @drafts[index].push(Container { row: @rows.size, port, weight, limit, is_pinned: pin == "yes" })
+  @rows.push(Row { id, tier, tier_cell, line })
+}
+
+fn Plan.lifts(self, order: [Container]) -> Int { model.sail(order, @ports.size).sum() }
+
+fn Plan.solve(self, draft: [Container]) -> Result {
+  is_valid = model.is_safe(draft)
+  var best = Result { verdict: if is_valid { :kept } else { :flagged }, order: draft }
+  for ordering in Ordering.all {
+    order = model.arrange(draft, ordering)
+    if not model.is_safe(order) { continue }
+    if best.verdict is :flagged or @lifts(order) < @lifts(best.order) {
+      best = Result { verdict: if is_valid { :improved } else { :repaired }, order, ordering }
+    }
+  }
+
+  best
+}
+
+fn Plan.rewrite(self, text: Str, results: [Result]) -> Text {
+  var rows = csv.rows(text, ',')
+  names = rows[0].map(heading => heading.trim().lower_ascii())
+  tier_at = names.find("tier") else panic("the plan has a tier column")
+  result_at = names.find("stack_result") else names.size
+  if result_at == names.size {
+    for edit row in rows { row.push("stack_result") }
+  }
+
+  for index, outcome in results {
+    for at, container in outcome.order {
+      edit row = rows[container.row + 1]
+      row[tier_at] = @rows[@drafts[index][at].row].tier_cell
+      row[result_at] = outcome.verdict.name
+    }
+  }
+
+  var writer = csv.Writer.for_programs(',', line_ending: :lf)
+  writer.write_row(rows[0])
+  for row in rows[1..] {
+    for text_of_cell in row { writer.write_cell(text_of_cell) }
+    writer.end_row()
+  }
+
+  if text.starts_with("\u{feff}") { "\u{feff}{writer.take_text()}" } else { writer.take_text() }
+}
+
+fn section(title: Str, rows: Table, alignments: [unicode.Align]) -> Text {
+  if rows.size == 1 { "" } else { "{title}\n{format_table(rows, alignments)}" }
+}
+
+fn Plan.changed_stacks(self, results: [Result]) -> Text {
+  var rows: Table = [["Stack", "Result", "Draft", "Proposed", "Ordering", "From the bottom up"]]
+  for index, outcome in results {
+    ordering = outcome.ordering else continue
+    rows.push([
+      @names[index],
+      outcome.verdict.name,
+      @lifts(@drafts[index]).with_commas(),
+      @lifts(outcome.order).with_commas(),
+      ordering.title,
+      outcome.order.map(container => @rows[container.row].id).join(" "),
+    ])
+  }
+
+  section("Changed stacks, and their extra lifts", rows, [:left, :left, :right, :right])
+}
+
+fn Plan.conflicts(self, results: [Result]) -> Text {
+  var rows: Table = [["Stack", "Unloading", "Proposed", "Heavy low", "Unloading order would put"]]
+  for index, outcome in results {
+    unloading = model.arrange(@drafts[index], :unloading)
+    heavy_low = model.arrange(@drafts[index], :heavy_low)
+    if outcome.verdict is :flagged or model.is_safe(unloading) { continue }
+    if @lifts(unloading) >= @lifts(outcome.order) { continue }
+    rows.push([
+      @names[index],
+      @lifts(unloading).with_commas(),
+      @lifts(outcome.order).with_commas(),
+      if model.is_safe(heavy_low) { @lifts(heavy_low).with_commas() } else { "overloads" },
+      @describe_overload(unloading),
+    ])
+  }
+
+  title = "Conflicts: unloading order would take fewer extra lifts, but breaks a load limit"
+  section(title, rows, [:left, :right, :right, :right])
+}
+
+fn Plan.flagged_stacks(self, results: [Result]) -> Text {
+  var rows: Table = [["Stack", "As drafted"]]
+  for index, outcome in results {
+    if outcome.verdict is not :flagged { continue }
+    rows.push([@names[index], @describe_overload(outcome.order)])
+  }
+
+  section("FLAGGED: no valid order was found, so these are still overloaded", rows, [])
+}
+
+fn Plan.describe_overload(self, order: [Container]) -> Text {
+  (container, load) = model.lowest_overload(order) else panic("it's overloaded")
+  id = @rows[container.row].id
+  name = if container.is_pinned { "{id} (pinned)" } else { "{id}" }
+  "{load.with_commas()} kg on {name}, limit {container.limit.with_commas()} kg"
+}
+
+fn verdicts(results: [Result]) -> Text {
+  var rows: Table = []
+  for verdict in Verdict.all {
+    count = results.count(each => each.verdict == verdict)
+    rows.push([verdict.name, count.with_commas(), verdict.meaning])
+  }
+
+  section("Stacks", rows, [:left, :right])
+}
+
+fn Plan.totals(self, results: [Result]) -> Text {
+  before = @drafts.map(draft => model.sail(draft, @ports.size))
+  after = results.map(outcome => model.sail(outcome.order, @ports.size))
+  var rows: Table = [["Port", "Unloaded", "Draft", "Proposed", "Saved"]]
+  for port, name in @ports {
+    unloaded = @drafts.sum(draft => draft.count(container => container.port == port))
+    rows.push(
+      port_row(name, unloaded, before.sum(each => each[port]), after.sum(each => each[port]))
+    )
+  }
+
+  rows.push(port_row("Total", @rows.size, before.flatten().sum(), after.flatten().sum()))
+  section("Extra lifts at each port", rows, [:left, :right, :right, :right, :right])
+}
+
+fn port_row(name: Str, unloaded: Int, before: Int, after: Int) -> List<Text> {
+  var row: List<Text> = [name]
+  for number in [unloaded, before, after, before - after] { row.push(number.with_commas()) }
+  row
+}
