@@ -1,6 +1,6 @@
 // Decides between a stack's draft and the order that the search proposes. The search isn't trusted:
 // every order that leaves the program has come through `decide`.
-import ./stack { Container, count_lifts, find_overload, is_valid, total_lifts }
+import ./stack { Container, is_valid, is_within_limits }
 
 pub table Verdict | is_changed: Bool | meaning: Str {
   kept            | false            | "valid, and no better order was found"
@@ -9,63 +9,66 @@ pub table Verdict | is_changed: Bool | meaning: Str {
   flagged         | false            | "no valid order was found"
 }
 
-pub type Decision { pub readonly verdict: Verdict, pub readonly containers: List<Container> }
-  claim (@verdict is :flagged) == not is_valid(@containers)
+// An order of a draft's containers: the tier that each has in the draft, from the bottom up.
+pub data Proposal { tiers: [Size], saves_lifts: Bool }
 
-pub spec fn keeps_pins(draft: [Container], order: [Container]) -> Bool {
-  order.size == draft.size and every tier in 0..draft.size {
-    if draft[tier].is_pinned { order[tier] == draft[tier] }
-  }
+// Whether `tiers` has each of the draft's tiers once.
+pub spec fn is_rearrangement(draft: [Container], tiers: [Size]) -> Bool {
+  tiers.size == draft.size
+    and (every at in 0..tiers.size { tiers[at] < draft.size })
+    and every high in 0..tiers.size {
+      every low in 0..high { tiers[low] != tiers[high] }
+    }
 }
 
-// Tests that the order has just the draft's containers, with the pinned ones in place, by swapping
-// the draft into it.
-fn is_rearrangement(draft: [Container], order: [Container]) -> Bool {
-  claim if result { is_permutation(order, draft) and keeps_pins(draft, order) }
+pub spec fn arranged(draft: [Container], tiers: [Size]) -> [Container] {
+  require is_rearrangement(draft, tiers)
 
-  if order.size != draft.size { return false }
-  var swapped = copy draft
-  for tier, wanted in order {
-    invariant is_permutation(swapped, draft)
-    invariant swapped[..tier] == order[..tier]
+  tiers.map(tier => draft[tier])
+}
 
-    if draft[tier].is_pinned and wanted != draft[tier] { return false }
-    offset = swapped[tier..].find(wanted) else return false
-    swapped.swap(tier, tier + offset)
+pub spec fn is_permitted(draft: [Container], tiers: [Size]) -> Bool {
+  is_rearrangement(draft, tiers)
+    and (every at in 0..tiers.size {
+      if draft[tiers[at]].is_pinned { tiers[at] == at }
+    })
+    and is_valid(arranged(draft, tiers))
+}
+
+// `is_placed` is scratch space, with a false for each of the draft's containers.
+inline fn check_order(draft: [Container], tiers: [Size], edit is_placed: [Bool]) -> Bool {
+  require is_placed.size == draft.size
+  tested claim if result { is_permitted(draft, tiers) }
+
+  if tiers.size != draft.size { return false }
+  var load = 0
+  for at, tier in reverse tiers {
+    if tier >= draft.size or is_placed[tier] { return false }
+    container = draft[tier]
+    if container.is_pinned & (tier != at) { return false }
+    if load > container.limit { return false }
+    is_placed[tier] = true
+    load += container.weight
   }
 
   true
 }
 
 // `proposal` is the best permitted order that the search found. It panics if that breaks a rule.
-pub fn decide(draft: [Container], take proposal: List<Container>?) -> Decision {
-  claim is_permutation(result.containers, draft)
-  claim keeps_pins(draft, result.containers)
-  claim result.verdict.is_changed == (result.containers != draft)
-  claim (result.verdict is :kept | :improved) == is_valid(draft)
-  claim if is_valid(draft) and result.containers != draft {
-    total_lifts(result.containers) < total_lifts(draft)
+pub inline fn decide(draft: [Container], proposal: Proposal?, edit is_placed: [Bool]) -> Verdict {
+  require is_placed.size == draft.size
+  tested claim (result is :kept | :improved) == is_valid(draft)
+  tested claim if proposal is some(order) { is_permitted(draft, order.tiers) }
+
+  // A permitted order is never passed over for a flag, or for a draft that takes more lifts.
+  tested claim result.is_changed
+    == (proposal is some(order) and (order.saves_lifts or not is_valid(draft)))
+
+  is_draft_valid = is_within_limits(draft)
+  order = proposal else return if is_draft_valid { :kept } else { :flagged }
+  if not check_order(draft, order.tiers, edit is_placed) {
+    panic("the search lost a container, moved a pin or broke a load limit")
   }
 
-  // A permitted order is never passed over for a worse one, or for a flag.
-  claim if old proposal is some(order) {
-    is_valid(result.containers) and total_lifts(result.containers) <= total_lifts(order)
-  }
-
-  is_draft_valid = find_overload(draft) is none
-  order = take proposal else return Decision {
-    verdict: if is_draft_valid { :kept } else { :flagged },
-    containers: draft,
-  }
-
-  if not is_rearrangement(draft, order) { panic("the search lost a container or moved a pin") }
-  if find_overload(order) is not none { panic("the search overloaded a container") }
-
-  if not is_draft_valid {
-    Decision { verdict: :repaired, containers: order }
-  } else if count_lifts(order) < count_lifts(draft) {
-    Decision { verdict: :improved, containers: order }
-  } else {
-    Decision { verdict: :kept, containers: draft }
-  }
+  if not is_draft_valid { :repaired } else if order.saves_lifts { :improved } else { :kept }
 }

@@ -42,27 +42,27 @@ fn run(options: Options, route: Route) -> Size {
   refuse_to_overwrite_draft(options)
   text = read_text(options.plan)
   plan = Plan.parse(text, route) catch e { fail Failure.bad_input("line {e.line}: {e.message}") }
-  outcomes = stowage.stow(plan.drafts)
+  stowed = stowage.stow(plan.drafts, route.names.size)
 
   // This comes first, since a reader that closes the report's pipe ends the program.
   if options.out is some(out) {
-    proposed = plan.rewrite(text, outcomes.map(outcome => outcome.decision))
+    proposed = plan.rewrite(text, stowed)
     io.save_or_print(out.path(), add => add(proposed)) catch e {
       fail Failure.write_failed("the proposed plan wasn't saved: {e}")
     }
   }
 
   printed = if options.summary {
-    report.summary(route, plan, outcomes)
+    report.summary(route, plan, stowed)
   } else {
-    report.full(route, plan, outcomes)
+    report.full(route, plan, stowed)
   }
 
   io.with_stdout(add => add(printed)) catch e {
     fail Failure.write_failed("the report is incomplete: {e}")
   }
 
-  stowage.count(outcomes, :flagged)
+  stowed.count(:flagged)
 }
 
 // Prints the message on standard error, with any control characters escaped, and returns the code.

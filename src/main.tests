@@ -129,9 +129,9 @@ test "a damaged plan is refused or reported, with no panic or hang" (position: u
     route = Route.parse(ports)
     text = input.utf8_lossy()
     plan = Plan.parse(text, route) catch _ { return 0 }
-    outcomes = stowage.stow(plan.drafts)
-    proposed = plan.rewrite(text, outcomes.map(outcome => outcome.decision))
-    proposed.size + report.full(route, plan, outcomes).size
+    stowed = stowage.stow(plan.drafts, route.names.size)
+    proposed = plan.rewrite(text, stowed)
+    proposed.size + report.full(route, plan, stowed).size
   })
 }
 

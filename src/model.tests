@@ -2,7 +2,7 @@
 // calls the program's code.
 import random
 import ./ordering { Ordering }
-import ./stack { Container }
+import ./stack { Container, Stacks }
 
 pub const port_count = 4
 
@@ -27,6 +27,12 @@ pub fn stack_of(boxes: [(Int, Int, Int)], pinned: [Int] = []) -> List<Container>
     (port, weight, limit) = boxes[row]
     Container { row, port, weight, limit, is_pinned: pinned.has(row) }
   })
+}
+
+pub fn end_to_end(stacks: [List<Container>]) -> Stacks {
+  var bounds: List<Size> = [0]
+  for at, stack in stacks { bounds.push(bounds[at] + stack.size) }
+  Stacks { containers: stacks.flatten(), bounds }
 }
 
 // Returns the lowest container that has too much on it, and that load.

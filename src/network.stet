@@ -43,13 +43,12 @@ pub type Batch { tiers: List<Tier>, total_weight: Row = [0; lanes] }
 pub fn Batch.new(height: Size) -> Batch { Batch { tiers: List.filled(height, Tier {}) } }
 
 // Puts a stack in a lane, in place of the one that was there.
-pub fn Batch.load(edit self, lane: Lane, stack: [Container]) {
+pub inline fn Batch.load(edit self, lane: Lane, stack: [Container]) {
   require stack.size == @tiers.size
 
-  weight = stack.sum(container => container.weight)
-  if weight > max_kilograms { panic("a heavier stack is refused when the plan is read") }
-  @total_weight[lane] = i32(weight)
+  var weight = 0
   for at, container in stack {
+    weight += container.weight
     edit tier = @tiers[at]
     tier.pinned[lane] = if container.is_pinned { 1 } else { 0 }
     tier.set(lane, Cargo {
@@ -59,11 +58,9 @@ pub fn Batch.load(edit self, lane: Lane, stack: [Container]) {
       draft_tier: i32(at),
     })
   }
-}
 
-// Returns the containers of `draft`, which was loaded into this lane, in their present order.
-pub fn Batch.unload(self, lane: Lane, draft: [Container]) -> List<Container> {
-  @tiers.map(tier => draft[tier.draft_tier[lane]])
+  if weight > max_kilograms { panic("a heavier stack is refused when the plan is read") }
+  @total_weight[lane] = i32(weight)
 }
 
 // Sorts every lane. No ordering has ties, so the result doesn't depend on an earlier sort.
@@ -107,45 +104,72 @@ inline fn compare_and_swap(edit lower: Tier, edit upper: Tier, unstacked: Row, o
 // that container is in the draft.
 pub data Score { lifts: Int, overload: Overload? }
 
-// Scores each lane's present order.
-pub simd fn Batch.scores(self) -> [Score; lanes] {
-  lifts = count_lifts(@tiers)
-  (draft_tiers, loads) = find_overloads(@tiers)
+// One tier of a trial: where its container is in the draft, and the lifts that dig it out.
+data Place { draft_tier: Row = [0; lanes], lifts: Row = [0; lanes] }
 
-  var scores = [Score { lifts: 0, overload: none }; lanes]
-  for lane, edit score in scores {
-    score.lifts = lifts[lane]
-    if loads[lane] > 0 {
-      score.overload = Overload { tier: draft_tiers[lane], load: loads[lane] }
-    }
-  }
-
-  scores
+// An order of each lane's stack, and how it turned out.
+pub type Trial {
+  places: List<Place>,
+  lifts: [Int; lanes] = [0; lanes],
+  overloaded_tier: Row = [0; lanes],
+  overload: Row = [0; lanes],  // The load on that container, or 0 if none is overloaded.
 }
 
-// The lowest container for each port costs a lift for each one above it that goes further.
-inline fn count_lifts(tiers: [Tier]) -> [Int; lanes] {
+pub fn Trial.new(height: Size) -> Trial { Trial { places: List.filled(height, Place {}) } }
+
+pub inline fn Trial.total_lifts(self, lane: Lane) -> Int { @lifts[lane] }
+
+pub inline fn Trial.is_valid(self, lane: Lane) -> Bool { @overload[lane] == 0 }
+
+pub inline fn Trial.score(self, lane: Lane) -> Score {
+  overload = Overload { tier: @overloaded_tier[lane], load: @overload[lane] }
+  Score { lifts: @lifts[lane], overload: if @is_valid(lane) { none } else { overload } }
+}
+
+// Returns where the container at this tier is in the draft.
+pub inline fn Trial.draft_tier(self, lane: Lane, tier: Size) -> Size {
+  @places[tier].draft_tier[lane]
+}
+
+// Only the lowest container for each port takes any lifts, since the others come off on the way
+// down to it.
+pub inline fn Trial.lifts_to_reach(self, lane: Lane, tier: Size) -> Int {
+  @places[tier].lifts[lane]
+}
+
+// Records and scores each lane's present order.
+pub simd fn Batch.record(self, edit trial: Trial) {
+  require trial.places.size == @tiers.size
+
   var lifts = [0; lanes]
-  for at, tier in tiers {
-    var in_the_way: Row = [0; lanes]
-    for above in tiers[at + 1..] {
-      // This can't wrap, since a tier's number fits in a lane.
-      for lane in 0..lanes {
-        in_the_way[lane] = in_the_way[lane]
-          +% if above.port[lane] > tier.port[lane] { 1 } else { 0 }
-      }
-    }
-
-    for below in tiers[..at] {
-      for lane in 0..lanes {
-        in_the_way[lane] = if below.port[lane] == tier.port[lane] { 0 } else { in_the_way[lane] }
-      }
-    }
-
+  for at, tier in @tiers {
+    in_the_way = count_in_the_way(@tiers, at)
+    trial.places[at] = Place { draft_tier: tier.draft_tier, lifts: in_the_way }
     for lane in 0..lanes { lifts[lane] = lifts[lane] +% Int(in_the_way[lane]) }
   }
 
-  lifts
+  trial.lifts = lifts
+  (trial.overloaded_tier, trial.overload) = find_overloads(@tiers)
+}
+
+// The lowest container for each port costs a lift for each one above it that goes further.
+inline fn count_in_the_way(tiers: [Tier], at: Size) -> Row {
+  port = tiers[at].port
+  var in_the_way: Row = [0; lanes]
+  for above in tiers[at + 1..] {
+    // This can't wrap, since a tier's number fits in a lane.
+    for lane in 0..lanes {
+      in_the_way[lane] = in_the_way[lane] +% if above.port[lane] > port[lane] { 1 } else { 0 }
+    }
+  }
+
+  for below in tiers[..at] {
+    for lane in 0..lanes {
+      in_the_way[lane] = if below.port[lane] == port[lane] { 0 } else { in_the_way[lane] }
+    }
+  }
+
+  in_the_way
 }
 
 // Returns the draft tier of each lane's lowest overloaded container, and the load on it. That load

@@ -1,5 +1,12 @@
 import ./model { Sample, stack_of }
 
+// Returns the containers of `draft`, which was loaded into this lane, in their present order.
+fn Batch.unload(self, lane: Lane, draft: [Container]) -> List<Container> {
+  var trial = Trial.new(draft.size)
+  @record(edit trial)
+  List.filled_by(draft.size, tier => draft[trial.draft_tier(lane, tier)])
+}
+
 fn sorted_rows(stack: [Container], ordering: Ordering) -> List<Size> {
   var batch = Batch.new(stack.size)
   batch.load(3, stack)

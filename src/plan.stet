@@ -1,8 +1,9 @@
 // Reads and writes a plan, which is a CSV file with a row for each container.
 import csv
-import ./decision { Decision, Verdict }
+import ./decision { Verdict }
 import ./route { Route }
-import ./stack { Container, Kilograms, max_kilograms }
+import ./stack { Container, Kilograms, Stacks, max_kilograms }
+import ./stowage { Stowage }
 
 type Column = stack | tier | container | destination | weight_kg | limit_kg | pinned
 
@@ -14,8 +15,8 @@ const result_column = "stack_result"
 data Row { id: Text, tier: Int, tier_cell: Text, line: Size }
 
 pub type Plan {
-  pub readonly stack_names: List<Text>,        // In the order that they first appear.
-  pub readonly drafts: List<List<Container>>,  // One for each name.
+  pub readonly stack_names: List<Text>,  // In the order that they first appear.
+  pub readonly drafts: Stacks,           // One for each name.
   rows: List<Row>,
 }
 
@@ -24,25 +25,28 @@ pub data PlanError { line: Size, message: Text }
 pub fn Plan.id(self, container: Container) -> Str { @rows[container.row].id }
 
 pub fn Plan.parse(text: Str, route: Route) -> Plan {
-  var plan = read_rows(text, route) catch csv.ParseError(e) {
+  (stack_names, unsorted, rows) = read_rows(text, route) catch csv.ParseError(e) {
     fail PlanError { line: e.line, message: "{e.kind.message()}" }
   }
 
-  for index, edit draft in plan.drafts {
-    draft.sort_by(container => plan.rows[container.row].tier)
-    check_stack(plan.stack_names[index], draft, plan.rows)
+  var drafts = Stacks { containers: [], bounds: [0] }
+  for index, containers in unsorted {
+    draft = containers.sorted_by(container => rows[container.row].tier)
+    check_stack(stack_names[index], draft, rows)
+    drafts.containers.extend(draft)
+    drafts.bounds.push(drafts.containers.size)
   }
 
-  plan
+  Plan { stack_names, drafts, rows }
 }
 
 // Leaves each stack's containers in the order of their rows.
-fn read_rows(text: Str, route: Route) -> Plan {
+fn read_rows(text: Str, route: Route) -> (List<Text>, List<List<Container>>, List<Row>) {
   var reader = csv.named_reader(text, ',')
   reader.rename_columns(column_name)
   positions = find_columns(reader)
 
-  var plan = Plan { stack_names: [], drafts: [], rows: [] }
+  var stack_names = List<Text>(), drafts = List<List<Container>>(), rows = List<Row>()
   var stack_indexes = Map<Text, Size>(), first_lines = Map<Text, Size>()
   while reader.next() {
     cells = Cells { texts: reader.row, positions, line: reader.line }
@@ -53,17 +57,17 @@ fn read_rows(text: Str, route: Route) -> Plan {
       fail cells.error(:container, "is already on line {first_line}")
     }
 
-    index = stack_indexes.get_or_insert(stack_name, plan.drafts.size)
-    if index == plan.drafts.size {
-      plan.stack_names.push(stack_name)
-      plan.drafts.push([])
+    index = stack_indexes.get_or_insert(stack_name, drafts.size)
+    if index == drafts.size {
+      stack_names.push(stack_name)
+      drafts.push([])
     }
 
-    plan.drafts[index].push(cells.container(plan.rows.size, route))
-    plan.rows.push(Row { id, tier: cells.tier(), tier_cell: cells.get(:tier), line: cells.line })
+    drafts[index].push(cells.container(rows.size, route))
+    rows.push(Row { id, tier: cells.tier(), tier_cell: cells.get(:tier), line: cells.line })
   }
 
-  plan
+  (stack_names, drafts, rows)
 }
 
 fn column_name(heading: Str) -> Text { heading.trim().lower_ascii() }
@@ -146,14 +150,13 @@ data Placement { tier_cell: Str, verdict: Verdict }
 
 // Returns `text`, which this plan was parsed from, with each container's new tier and its stack's
 // verdict. The rows stay in their order, and all their other cells are kept.
-pub fn Plan.rewrite(self, text: Str, decisions: [Decision]) -> Text {
-  require decisions.size == @drafts.size
-
+pub fn Plan.rewrite(self, text: Str, stowage: Stowage) -> Text {
   var placements: List<Placement?> = List.filled(@rows.size, none)
-  for index, decision in decisions {
-    for at, container in decision.containers {
-      tier_cell = @rows[@drafts[index][at].row].tier_cell[..]
-      placements[container.row] = Placement { tier_cell, verdict: decision.verdict }
+  for index, outcome in stowage.outcomes {
+    draft = @drafts.get(index)
+    for at, tier in stowage.order(@drafts, index) {
+      tier_cell = @rows[draft[at].row].tier_cell[..]
+      placements[draft[tier].row] = Placement { tier_cell, verdict: outcome.verdict }
     }
   }
 

@@ -10,12 +10,13 @@ fn refusal(text: Str) -> Text {
 test "rows come in any order, and tiers are numbers that may skip" {
   plan = parse(header + "S2,10,top,A,1,2,\nS1,82,only,B,3,4,no\nS2,08,bottom,B,5,6,yes\n")
   expect plan.stack_names == ["S2", "S1"]
-  expect plan.drafts[0] == [
+  expect plan.drafts.get(0) == [
     Container { row: 2, port: 1, weight: 5, limit: 6, is_pinned: true },
     Container { row: 0, port: 0, weight: 1, limit: 2, is_pinned: false },
   ]
-  expect plan.drafts[1] == [Container { row: 1, port: 1, weight: 3, limit: 4, is_pinned: false }]
-  expect plan.id(plan.drafts[0][0]) == "bottom"
+  expect plan.drafts.get(1)
+    == [Container { row: 1, port: 1, weight: 3, limit: 4, is_pinned: false }]
+  expect plan.id(plan.drafts.get(0)[0]) == "bottom"
 }
 
 test "a spreadsheet's export is read, with its columns in any order" {
@@ -24,11 +25,11 @@ test "a spreadsheet's export is read, with its columns in any order" {
       + "YES,\"cold, keep shut\", 9 ,7,B,c1,1,S1\r\n\r\n,,9,7, A,c2,2, S1 \r\n"
   )
   expect plan.stack_names == ["S1"]
-  expect plan.drafts[0].map(container => container.is_pinned) == [true, false]
+  expect plan.drafts.get(0).map(container => container.is_pinned) == [true, false]
 }
 
 test "a plan may be empty, but it needs every column" {
-  expect parse(header).drafts.is_empty()
+  expect parse(header).drafts.count() == 0
   expect refusal("") == "1: the header has no stack column"
   expect refusal(header.replace("pinned", "pin")) == "1: the header has no pinned column"
 }

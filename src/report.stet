@@ -3,19 +3,19 @@ import unicode { format_table }
 import ./decision { Verdict }
 import ./plan { Plan }
 import ./route { Route }
-import ./stack { Container, Overload, count_lifts, find_overload }
-import ./stowage { Outcome }
+import ./stack { Container, Overload }
+import ./stowage { Stowage }
 
 type Table = List<List<Text>>
 
 // The totals come last, so that they're what's left on the screen after a long report.
-pub fn full(route: Route, plan: Plan, outcomes: [Outcome]) -> Text {
-  join([changed_stacks(plan, outcomes), conflicts(plan, outcomes), summary(route, plan, outcomes)])
+pub fn full(route: Route, plan: Plan, stowage: Stowage) -> Text {
+  join([changed_stacks(plan, stowage), conflicts(plan, stowage), summary(route, plan, stowage)])
 }
 
 // Even a summary names the flagged stacks, since they aren't safe to load.
-pub fn summary(route: Route, plan: Plan, outcomes: [Outcome]) -> Text {
-  join([flagged_stacks(plan, outcomes), verdicts(outcomes), ports(route, plan, outcomes)])
+pub fn summary(route: Route, plan: Plan, stowage: Stowage) -> Text {
+  join([flagged_stacks(plan, stowage), verdicts(stowage), ports(route, stowage)])
 }
 
 fn join(sections: [Text]) -> Text { sections.filter(text => not text.is_empty()).join("\n") }
@@ -25,36 +25,35 @@ fn section(title: Str, rows: Table, alignments: [unicode.Align]) -> Text {
   if rows.size == 1 { "" } else { "{title}\n{format_table(rows, alignments)}" }
 }
 
-fn changed_stacks(plan: Plan, outcomes: [Outcome]) -> Text {
+fn changed_stacks(plan: Plan, stowage: Stowage) -> Text {
   var rows: Table = [["Stack", "Result", "Draft", "Proposed", "Ordering", "From the bottom up"]]
-  for index, outcome in outcomes {
-    decision = outcome.decision
-    if not decision.verdict.is_changed { continue }
-    best = outcome.finding.best else panic("a changed stack had a proposal")
+  for index, outcome in stowage.outcomes {
+    if not outcome.verdict.is_changed { continue }
+    draft = plan.drafts.get(index)
     rows.push([
       plan.stack_names[index],
-      decision.verdict.name,
-      count_lifts(plan.drafts[index]).with_commas(),
-      count_lifts(decision.containers).with_commas(),
-      best.ordering.title,
-      decision.containers.map(container => plan.id(container)).join(" "),
+      outcome.verdict.name,
+      outcome.draft.lifts.with_commas(),
+      outcome.lifts.with_commas(),
+      outcome.ordering.title,
+      stowage.order(plan.drafts, index).map(tier => plan.id(draft[tier])).join(" "),
     ])
   }
 
   section("Changed stacks, and their extra lifts", rows, [:left, :left, :right, :right])
 }
 
-fn conflicts(plan: Plan, outcomes: [Outcome]) -> Text {
+fn conflicts(plan: Plan, stowage: Stowage) -> Text {
   var rows: Table = [["Stack", "Unloading", "Proposed", "Heavy low", "Unloading order would put"]]
-  for index, outcome in outcomes {
+  for index, outcome in stowage.outcomes {
     overload = outcome.conflict() else continue
-    heavy_low = outcome.finding.score(:heavy_low)
+    heavy_low = outcome.heavy_low
     rows.push([
       plan.stack_names[index],
-      outcome.finding.score(:unloading).lifts.with_commas(),
-      count_lifts(outcome.decision.containers).with_commas(),
+      outcome.unloading.lifts.with_commas(),
+      outcome.lifts.with_commas(),
       if heavy_low.overload is none { heavy_low.lifts.with_commas() } else { "overloads" },
-      describe(overload, plan.drafts[index], plan),
+      describe(overload, plan.drafts.get(index), plan),
     ])
   }
 
@@ -62,12 +61,12 @@ fn conflicts(plan: Plan, outcomes: [Outcome]) -> Text {
   section(title, rows, [:left, :right, :right, :right])
 }
 
-fn flagged_stacks(plan: Plan, outcomes: [Outcome]) -> Text {
+fn flagged_stacks(plan: Plan, stowage: Stowage) -> Text {
   var rows: Table = [["Stack", "As drafted"]]
-  for index, outcome in outcomes {
-    if outcome.decision.verdict is not :flagged { continue }
-    draft = plan.drafts[index]
-    overload = find_overload(draft) else panic("a flagged stack is overloaded")
+  for index, outcome in stowage.outcomes {
+    if outcome.verdict is not :flagged { continue }
+    draft = plan.drafts.get(index)
+    overload = outcome.draft.overload else panic("a flagged stack is overloaded")
     rows.push([plan.stack_names[index], describe(overload, draft, plan)])
   }
 
@@ -81,22 +80,19 @@ fn describe(overload: Overload, draft: [Container], plan: Plan) -> Text {
   "{overload.load.with_commas()} kg on {name}, limit {container.limit.with_commas()} kg"
 }
 
-fn verdicts(outcomes: [Outcome]) -> Text {
+fn verdicts(stowage: Stowage) -> Text {
   var rows: Table = []
   for verdict in Verdict.all {
-    rows.push([verdict.name, stowage.count(outcomes, verdict).with_commas(), verdict.meaning])
+    rows.push([verdict.name, stowage.count(verdict).with_commas(), verdict.meaning])
   }
 
   section("Stacks", rows, [:left, :right])
 }
 
-fn ports(route: Route, plan: Plan, outcomes: [Outcome]) -> Text {
-  before = stowage.draft_lifts(plan.drafts, route.names.size)
-  after = stowage.proposed_lifts(outcomes, route.names.size)
-  var unloaded = List.filled(route.names.size, 0)
-  for draft in plan.drafts {
-    for container in draft { unloaded[container.port] += 1 }
-  }
+fn ports(route: Route, stowage: Stowage) -> Text {
+  before = stowage.by_port.map(totals => totals.draft_lifts)
+  after = stowage.by_port.map(totals => totals.proposed_lifts)
+  unloaded = stowage.by_port.map(totals => totals.unloaded)
 
   var rows: Table = [["Port", "Unloaded", "Draft", "Proposed", "Saved"]]
   for port, name in route.names {

@@ -1,8 +1,34 @@
 import random
 import ./model { Sample }
+import ./network { Score }
+import ./stack { Container }
+
+data Proposal { ordering: Ordering, containers: List<Container> }
+data Finding { scores: List<Score>, best: Proposal? }
+
+fn Finding.score(self, ordering: Ordering) -> Score { @scores[Int(ordering)] }
+
+fn findings_of(drafts: [List<Container>]) -> List<Finding> {
+  var found: List<Finding?> = List.filled(drafts.size, none)
+  search(model.end_to_end(drafts), (index, findings, lane) => {
+    draft = drafts[index]
+    best = findings.best(lane).map(ordering => Proposal {
+      ordering,
+      containers: List.filled_by(
+        draft.size,
+        at => draft[findings.under(ordering).draft_tier(lane, at)],
+      ),
+    })
+
+    scores = Ordering.all.map(ordering => findings.under(ordering).score(lane))
+    found[index] = Finding { scores, best }
+  })
+
+  found.map(finding => finding else panic("every draft is visited"))
+}
 
 fn expect_model_findings(drafts: [List<Container>]) {
-  findings = search(drafts)
+  findings = findings_of(drafts)
   expect findings.size == drafts.size
   for index, draft in drafts {
     var permitted = List<Proposal>()
@@ -30,7 +56,7 @@ test "so do full batches, and the part of a batch that's left after them" {
 
 test "a valid order is found whenever there is one" (samples: [Sample; 5]) {
   draft = model.from_samples(samples)
-  expect (search([draft])[0].best is none) == (model.fewest_lifts(draft) is none)
+  expect (findings_of([draft])[0].best is none) == (model.fewest_lifts(draft) is none)
 }
 
 test "a tall stack that's loaded to its limits is put right after a shuffle" (seed: u32) {
@@ -46,13 +72,13 @@ test "a tall stack that's loaded to its limits is put right after a shuffle" (se
     if not draft[tier].is_pinned and not draft[other].is_pinned { draft.swap(tier, other) }
   }
 
-  expect search([draft])[0].best is some(best) and model.is_safe(best.containers)
+  expect findings_of([draft])[0].best is some(best) and model.is_safe(best.containers)
 }
 
 test "nearly every small stack gets the best order that there is" {
   var rng = random.new(2), possible = 0, found = 0, best_found = 0
   drafts = List.filled_by(400, _ => model.random_stack(edit rng, 6))
-  for index, finding in search(drafts) {
+  for index, finding in findings_of(drafts) {
     fewest = model.fewest_lifts(drafts[index]) else continue
     possible += 1
     best = finding.best else continue

@@ -18,6 +18,15 @@ pub data Container {
   is_pinned: Bool,
 }
 
+// Many stacks, end to end. `bounds` has where each one starts, and then where the last one ends.
+pub data Stacks { containers: List<Container>, bounds: List<Size> }
+
+pub fn Stacks.count(self) -> Size { @bounds.size - 1 }
+
+pub fn Stacks.get(self, index: Size) -> [Container] {
+  @containers[@bounds[index]..@bounds[index + 1]]
+}
+
 // A container that has more on it than its limit.
 pub data Overload { tier: Size, load: Int }
 
@@ -31,25 +40,16 @@ pub spec fn is_valid(stack: [Container]) -> Bool {
   every tier in 0..stack.size { load_on(stack, tier) <= stack[tier].limit }
 }
 
-// Returns the lowest container that's overloaded.
-pub fn find_overload(stack: [Container]) -> Overload? {
-  claim (result is none) == is_valid(stack)
-  claim if result is some(found) {
-    found.tier < stack.size
-      and found.load == load_on(stack, found.tier)
-      and found.load > stack[found.tier].limit
+pub fn is_within_limits(stack: [Container]) -> Bool {
+  tested claim result == is_valid(stack)
+
+  var load = 0, is_within = true
+  for container in reverse stack {
+    is_within = is_within & (load <= container.limit)
+    load += container.weight
   }
 
-  var load = stack.sum(container => container.weight)
-  for tier, container in stack {
-    invariant load == stack[tier..].sum(above => above.weight)
-    invariant every below in 0..tier { load_on(stack, below) <= stack[below].limit }
-
-    load -= container.weight
-    if load > container.limit { return Overload { tier, load } }
-  }
-
-  none
+  is_within
 }
 
 // A container is in the way at a port if it stays aboard, and one beneath it comes off there.
@@ -72,41 +72,4 @@ spec fn share_of_lifts(stack: [Container], tier: Int) -> Int {
 // Adds up `lifts_at` over the stack's destinations, taking each one once.
 pub spec fn total_lifts(stack: [Container]) -> Int {
   range_list(0, stack.size).sum(tier => share_of_lifts(stack, tier))
-}
-
-// Returns the lifts that it takes to dig out the container at this tier. Only the lowest one for
-// each port is charged, since the others come off on the way down to it.
-fn lifts_to_reach(stack: [Container], tier: Size) -> Int {
-  require tier < stack.size
-  claim result == share_of_lifts(stack, tier)
-
-  port = stack[tier].port
-  if stack[..tier].any(container => container.port == port) { return 0 }
-  stack[tier + 1..].count(container => container.port > port)
-}
-
-// Returns the extra lifts over the whole voyage.
-pub fn count_lifts(stack: [Container]) -> Int {
-  claim result == total_lifts(stack)
-
-  var lifts = 0
-  for tier in 0..stack.size { lifts += lifts_to_reach(stack, tier) }
-
-  lifts
-}
-
-// Adds the stack's extra lifts to each port's total.
-pub fn add_lifts(stack: [Container], edit by_port: [Int]) {
-  claim every port in 0..by_port.size {
-    by_port[port] == (old by_port)[port] + lifts_at(stack, port)
-  }
-
-  for tier, container in stack {
-    invariant every port in 0..by_port.size {
-      is_counted = stack[..tier].any(below => below.port == port)
-      by_port[port] == (old by_port)[port] + if is_counted { lifts_at(stack, port) } else { 0 }
-    }
-
-    by_port[container.port] += lifts_to_reach(stack, tier)
-  }
 }

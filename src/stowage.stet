@@ -1,65 +1,122 @@
 // Searches and decides for every stack of a plan, and adds up the extra lifts at each port.
-import ./decision { Decision, Verdict, decide, keeps_pins }
-import ./search { Finding }
-import ./stack { Container, Overload, add_lifts, count_lifts, is_valid, lifts_at, total_lifts }
+import ./decision { Proposal, Verdict, arranged, decide, is_permitted, is_rearrangement }
+import ./network { Lane, Score, Trial }
+import ./ordering { Ordering }
+import ./search { Findings, search }
+import ./stack { Container, Overload, Stacks, is_valid, lifts_at, total_lifts }
 
 // What became of one stack.
-pub data Outcome { finding: Finding, decision: Decision }
-
-// Returns an outcome for each draft.
-pub fn stow(drafts: [List<Container>]) -> List<Outcome> {
-  claim result.size == drafts.size
-  claim every index, draft in drafts { follows_rules(draft, result[index].decision) }
-
-  findings = search.search(drafts)
-  var outcomes = List<Outcome>()
-  for index, draft in drafts {
-    finding = findings[index]
-    decision = decide(draft, finding.best.map(best => best.containers))
-    outcomes.push(Outcome { finding, decision })
-  }
-
-  outcomes
-}
-
-// What a planner relies on, whatever the search does.
-spec fn follows_rules(draft: [Container], decision: Decision) -> Bool {
-  order = decision.containers
-  is_permutation(order, draft)
-    and keeps_pins(draft, order)
-    and (if decision.verdict is :flagged { order == draft } else { is_valid(order) })
-    and (order == draft or not is_valid(draft) or total_lifts(order) < total_lifts(draft))
+pub data Outcome {
+  verdict: Verdict = :kept,
+  ordering: Ordering = :unloading,  // The one that was used, if the stack is changed.
+  draft: Score = Score { lifts: 0, overload: none },
+  lifts: Int = 0,
+  unloading: Score = Score { lifts: 0, overload: none },
+  heavy_low: Score = Score { lifts: 0, overload: none },
 }
 
 // Unloading order conflicts with the weights if it would save lifts, but overloads a container.
 // This returns that overload.
-pub fn Outcome.conflict(self) -> Overload? {
-  if @decision.verdict is :flagged { return none }
-  unloading = @finding.score(:unloading)
-  overload = try unloading.overload
-  if unloading.lifts < count_lifts(@decision.containers) { overload } else { none }
+pub inline fn Outcome.conflict(self) -> Overload? {
+  if (@verdict is not :flagged) & (@unloading.lifts < @lifts) { @unloading.overload } else { none }
 }
 
-pub fn count(outcomes: [Outcome], verdict: Verdict) -> Size {
-  outcomes.count(outcome => outcome.decision.verdict == verdict)
+pub data PortTotals { unloaded: Int = 0, draft_lifts: Int = 0, proposed_lifts: Int = 0 }
+
+// `orders` lines up with the drafts' containers. For each place, it has the draft tier of the
+// container that ends up there.
+pub data Stowage { outcomes: List<Outcome>, orders: List<Size>, by_port: List<PortTotals> }
+
+pub fn Stowage.order(self, drafts: Stacks, index: Size) -> [Size] {
+  from self
+
+  @orders[drafts.bounds[index]..drafts.bounds[index + 1]]
 }
 
-pub fn draft_lifts(drafts: [List<Container>], port_count: Size) -> List<Int> {
-  claim result.size == port_count
-  claim every port, lifts in result { lifts == drafts.sum(draft => lifts_at(draft, port)) }
-
-  var by_port = List.filled(port_count, 0)
-  for draft in drafts { add_lifts(draft, edit by_port) }
-  by_port
-}
-
-pub fn proposed_lifts(outcomes: [Outcome], port_count: Size) -> List<Int> {
-  claim result.size == port_count
-  claim every port, lifts in result {
-    lifts == outcomes.sum(outcome => lifts_at(outcome.decision.containers, port))
+pub fn stow(drafts: Stacks, port_count: Size) -> Stowage {
+  tested claim result.outcomes.size == drafts.count()
+  tested claim every index, outcome in result.outcomes {
+    follows_rules(drafts.get(index), result.order(drafts, index), outcome.verdict)
   }
 
-  var by_port = List.filled(port_count, 0)
-  for outcome in outcomes { add_lifts(outcome.decision.containers, edit by_port) }
-  by_port
+  tested claim result.by_port.size == port_count
+  tested claim every port, totals in result.by_port {
+    indexes = range_list(0, drafts.count())
+    totals.draft_lifts == indexes.sum(index => lifts_at(drafts.get(index), port))
+      and totals.proposed_lifts == indexes.sum(
+        index => lifts_at(arranged(drafts.get(index), result.order(drafts, index)), port)
+      )
+  }
+
+  var outcomes = List.filled(drafts.count(), Outcome {})
+  var orders = List<Size>.filled(drafts.containers.size, 0)
+  var is_placed = List.filled(drafts.containers.size, false)
+  var by_port = List.filled(port_count, PortTotals {})
+  search(drafts, (index, findings, lane) => {
+    (start, end) = (drafts.bounds[index], drafts.bounds[index + 1])
+    draft = drafts.containers[start..end]
+    outcomes[index] = settle(
+      draft,
+      findings,
+      lane,
+      edit orders[start..end],
+      edit is_placed[start..end],
+      edit by_port,
+    )
+  })
+
+  Stowage { outcomes, orders, by_port }
+}
+
+// What a planner relies on, whatever the search does.
+spec fn follows_rules(draft: [Container], order: [Size], verdict: Verdict) -> Bool {
+  is_unchanged = every at, tier in order { tier == at }
+  is_rearrangement(draft, order)
+    and verdict.is_changed == not is_unchanged
+    and (if verdict is :flagged { not is_valid(draft) } else { is_permitted(draft, order) })
+    and (is_unchanged
+      or not is_valid(draft)
+      or total_lifts(arranged(draft, order)) < total_lifts(draft))
+}
+
+// Chooses one stack's order, and adds its lifts to each port's.
+inline fn settle(
+  draft: [Container],
+  findings: Findings,
+  lane: Lane,
+  edit order: [Size],
+  edit is_placed: [Bool],
+  edit by_port: [PortTotals],
+) -> Outcome {
+  best = findings.best(lane)
+  ordering = best else :unloading
+  proposed = findings.under(ordering)
+  for at, edit tier in order { tier = proposed.draft_tier(lane, at) }
+
+  saves_lifts = proposed.total_lifts(lane) < findings.draft.total_lifts(lane)
+  verdict = decide(draft, best.map(_ => Proposal { tiers: order, saves_lifts }), edit is_placed)
+  if not verdict.is_changed {
+    for at, edit tier in order { tier = at }
+  }
+
+  chosen: read Trial = if verdict.is_changed { proposed } else { findings.draft }
+  for at, container in draft {
+    edit totals = by_port[container.port]
+    totals.unloaded += 1
+    totals.draft_lifts += findings.draft.lifts_to_reach(lane, at)
+    by_port[draft[order[at]].port].proposed_lifts += chosen.lifts_to_reach(lane, at)
+  }
+
+  Outcome {
+    verdict,
+    ordering,
+    draft: findings.draft.score(lane),
+    lifts: chosen.total_lifts(lane),
+    unloading: findings.under(:unloading).score(lane),
+    heavy_low: findings.under(:heavy_low).score(lane),
+  }
+}
+
+pub fn Stowage.count(self, verdict: Verdict) -> Size {
+  @outcomes.count(outcome => outcome.verdict == verdict)
 }

@@ -1,7 +1,24 @@
 import ./model { Sample, stack_of }
-import ./ordering { Ordering }
 
-fn conflict_of(draft: [Container]) -> Overload? { stow([draft])[0].conflict() }
+fn stowed(drafts: [List<Container>]) -> Stowage { stow(model.end_to_end(drafts), model.port_count) }
+
+fn outcome_of(draft: [Container]) -> Outcome { stowed([draft]).outcomes[0] }
+
+fn conflict_of(draft: [Container]) -> Overload? { outcome_of(draft).conflict() }
+
+test "a draft's overload is its lowest" {
+  expect outcome_of(stack_of([(0, 30, 20), (0, 12, 8), (0, 8, 0)])).draft.overload is none
+  expect outcome_of(stack_of([(0, 30, 19), (0, 12, 7), (0, 8, 0)])).draft.overload
+    == Overload { tier: 0, load: 20 }
+  expect outcome_of(stack_of([(0, 30, 20), (0, 12, 7), (0, 8, 0)])).draft.overload
+    == Overload { tier: 1, load: 8 }
+}
+
+test "a container is lifted once at each port where it's in the way" {
+  stack = stack_of([(0, 1, 9), (0, 1, 9), (1, 1, 9), (2, 1, 9)])
+  expect stowed([stack]).by_port.map(totals => totals.draft_lifts) == [2, 1, 0, 0]
+  expect outcome_of(stack).draft.lifts == 3
+}
 
 test "there's a conflict only where a load limit costs lifts" {
   // The container for the last port is too weak to go at the bottom.
@@ -20,7 +37,7 @@ test "there's a conflict only where a load limit costs lifts" {
 
 test "a whole plan agrees with the model" (stacks: List<List<Sample>>) {
   drafts = stacks.map(samples => model.from_samples(samples))
-  outcomes = stow(drafts)
+  stowage = stowed(drafts)
   var before = [0; model.port_count], after = [0; model.port_count]
   for index, draft in drafts {
     // The draft is first, so it wins a tie.
@@ -29,12 +46,15 @@ test "a whole plan agrees with the model" (stacks: List<List<Sample>>) {
     permitted = orders.filter(order => model.is_safe(order))
     best = permitted.min_by(order => model.sail(order).sum()) else draft
 
-    expect outcomes[index].decision.containers == best
-    expect (outcomes[index].decision.verdict is :flagged) == permitted.is_empty()
+    outcome = stowage.outcomes[index]
+    expect stowage.order(model.end_to_end(drafts), index).map(tier => draft[tier]) == best
+    expect (outcome.verdict is :flagged) == permitted.is_empty()
+    expect outcome.draft.lifts == model.sail(draft).sum()
+    expect outcome.lifts == model.sail(best).sum()
     for port, lifts in model.sail(draft) { before[port] += lifts }
     for port, lifts in model.sail(best) { after[port] += lifts }
   }
 
-  expect draft_lifts(drafts, model.port_count) == before
-  expect proposed_lifts(outcomes, model.port_count) == after
+  expect stowage.by_port.map(totals => totals.draft_lifts) == before
+  expect stowage.by_port.map(totals => totals.proposed_lifts) == after
 }
