@@ -4,7 +4,8 @@
 import cli
 import io
 import system
-import ./plan { Plan, PlanError }
+import ./plan { Plan }
+import ./proposed
 import ./report
 import ./route { Route }
 import ./stowage
@@ -46,8 +47,10 @@ fn run(options: Options, route: Route) -> Size {
 
   // This comes first, since a reader that closes the report's pipe ends the program.
   if options.out is some(out) {
-    proposed = plan.rewrite(text, stowed)
-    io.save_or_print(out.path(), add => add(proposed)) catch e {
+    io.save_or_print(out.path(), add => {
+      add(plan.header.proposed())
+      add(proposed.rows(plan, stowed))
+    }) catch e {
       fail Failure.write_failed("the proposed plan wasn't saved: {e}")
     }
   }

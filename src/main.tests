@@ -130,8 +130,7 @@ test "a damaged plan is refused or reported, with no panic or hang" (position: u
     text = input.utf8_lossy()
     plan = Plan.parse(text, route) catch _ { return 0 }
     stowed = stowage.stow(plan.drafts, route.names.size)
-    proposed = plan.rewrite(text, stowed)
-    proposed.size + report.full(route, plan, stowed).size
+    proposed.rows(plan, stowed).size + report.full(route, plan, stowed).size
   })
 }
 

@@ -1,195 +1,186 @@
-// Reads and writes a plan, which is a CSV file with a row for each container.
-import csv
-import ./decision { Verdict }
+// Reads a plan, which is a CSV file with a row for each container.
+import hint
+import ./grid { Grid, Span }
+import ./header { Column, Header, PlanError }
 import ./route { Route }
-import ./stack { Container, Kilograms, Stacks, max_kilograms }
-import ./stowage { Stowage }
-
-type Column = stack | tier | container | destination | weight_kg | limit_kg | pinned
-
-// The column that's added to a proposed plan, so that a flag travels with its stack.
-const result_column = "stack_result"
-
-// What the search doesn't need to know about a container. `tier_cell` is the tier as it was
-// written, such as 02.
-data Row { id: Text, tier: Int, tier_cell: Text, line: Size }
+import ./stack { Container, Kilograms, Port, Stacks, max_kilograms }
 
 pub type Plan {
-  pub readonly stack_names: List<Text>,  // In the order that they first appear.
-  pub readonly drafts: Stacks,           // One for each name.
-  rows: List<Row>,
+  pub readonly header: Header,
+  pub readonly grid: Grid,
+  pub readonly drafts: Stacks = Stacks { containers: [], bounds: [0] },  // As they first appear.
 }
 
-pub data PlanError { line: Size, message: Text }
+// Finds a cell, without the spaces around it.
+pub inline fn Plan.cell(self, row: Size, column: Column) -> Span {
+  @grid.span(row, @header.position(column))
+}
 
-pub fn Plan.id(self, container: Container) -> Str { @rows[container.row].id }
+pub inline fn Plan.id(self, container: Container) -> Span { @cell(container.row, :container) }
 
+pub inline fn Plan.stack_name(self, index: Size) -> Span {
+  @cell(@drafts.containers[@drafts.bounds[index]].row, :stack)
+}
+
+// Reads a whole plan, or fails with its first mistake. Those in a row come before any in a stack.
 pub fn Plan.parse(text: Str, route: Route) -> Plan {
-  (stack_names, unsorted, rows) = read_rows(text, route) catch csv.ParseError(e) {
-    fail PlanError { line: e.line, message: "{e.kind.message()}" }
+  header_end = header.find_end(text) else text.size
+  var plan = Plan.split(Header.parse(text[..header_end]), text.bytes[header_end..])
+
+  if plan.find_repeated_id() is some((first, again)) {
+    _ = plan.read_rows(again, route)
+    _ = plan.name(again, :stack)
+    fail plan.error(again, :container, "is already on line {plan.grid.line(first)}")
   }
 
-  var drafts = Stacks { containers: [], bounds: [0] }
-  for index, containers in unsorted {
-    draft = containers.sorted_by(container => rows[container.row].tier)
-    check_stack(stack_names[index], draft, rows)
-    drafts.containers.extend(draft)
-    drafts.bounds.push(drafts.containers.size)
-  }
-
-  Plan { stack_names, drafts, rows }
+  rows = plan.read_rows(plan.grid.row_count, route)
+  if plan.grid.error is some(error) { fail PlanError.of(error) }
+  plan.drafts = plan.sorted(plan.join_runs(rows.runs), rows.tiers)
+  plan
 }
 
-// Leaves each stack's containers in the order of their rows.
-fn read_rows(text: Str, route: Route) -> (List<Text>, List<List<Container>>, List<Row>) {
-  var reader = csv.named_reader(text, ',')
-  reader.rename_columns(column_name)
-  positions = find_columns(reader)
+fn Plan.split(header: Header, take body: List<u8>) -> Plan {
+  Plan { header, grid: Grid.read(header.text, header.headings.size, body) }
+}
 
-  var stack_names = List<Text>(), drafts = List<List<Container>>(), rows = List<Row>()
-  var stack_indexes = Map<Text, Size>(), first_lines = Map<Text, Size>()
-  while reader.next() {
-    cells = Cells { texts: reader.row, positions, line: reader.line }
-    stack_name = cells.name(:stack)
-    id = cells.name(:container)
-    first_line = first_lines.get_or_insert(id, cells.line)
-    if first_line != cells.line {
-      fail cells.error(:container, "is already on line {first_line}")
+// Returns the first two rows that have the same id, by the later one.
+fn Plan.find_repeated_id(self) -> (Size, Size)? {
+  var first_rows = Map<[u8], Size>()
+  for row in 0..@grid.row_count {
+    first = first_rows.get_or_insert(@grid.get(@cell(row, :container)), row)
+    if first != row { return (first, row) }
+  }
+
+  none
+}
+
+// Each row's container and tier. A run is some rows together that have the same stack.
+data Rows { runs: Stacks, tiers: List<Int> }
+
+simd fn Plan.read_rows(self, count: Size, route: Route) -> Rows {
+  blank = Container { row: 0, port: 0, weight: 0, limit: 0, is_pinned: false }
+  var containers = List.filled(count, blank), tiers = List.filled(count, 0)
+  var bounds = List<Size>.filled(count + 1, 0), run_count: Size = 0
+  var previous = Span { start: 0, end: 0 }
+  for row in 0..count {
+    stack = @name(row, :stack)
+    _ = @name(row, :container)
+    containers[row] = Container {
+      row,
+      port: @port(row, route),
+      weight: @kilograms(row, :weight_kg),
+      limit: @kilograms(row, :limit_kg),
+      is_pinned: @is_pinned(row),
     }
 
-    index = stack_indexes.get_or_insert(stack_name, drafts.size)
-    if index == drafts.size {
-      stack_names.push(stack_name)
-      drafts.push([])
+    tiers[row] =
+      @grid.number(@cell(row, :tier)) else fail @error(row, :tier, "isn't a whole number")
+
+    // Where a run ends can't be predicted, so each row is noted, and kept only if it starts one.
+    bounds[run_count] = row
+    run_count += Int(not @grid.are_equal(stack, previous))
+    previous = stack
+  }
+
+  bounds[run_count] = count
+  bounds.truncate(run_count + 1)
+  Rows { runs: Stacks { containers, bounds }, tiers }
+}
+
+// Puts together the runs that have the same stack.
+fn Plan.join_runs(self, runs: Stacks) -> Stacks {
+  var indexes = Map<[u8], Size>(), heights = List<Size>()
+  stack_of_run = List.filled_by(runs.count(), run => {
+    containers = runs.get(run)
+    index = indexes.get_or_insert(@grid.get(@cell(containers[0].row, :stack)), heights.size)
+    if index == heights.size { heights.push(0) }
+    heights[index] += containers.size
+    index
+  })
+
+  var joined = Stacks { containers: runs.containers, bounds: [0] }
+  for index, height in heights { joined.bounds.push(joined.bounds[index] + height) }
+
+  var next = copy joined.bounds
+  for run, index in stack_of_run {
+    for container in runs.get(run) {
+      joined.containers[next[index]] = container
+      next[index] += 1
     }
-
-    drafts[index].push(cells.container(rows.size, route))
-    rows.push(Row { id, tier: cells.tier(), tier_cell: cells.get(:tier), line: cells.line })
   }
 
-  (stack_names, drafts, rows)
+  joined
 }
 
-fn column_name(heading: Str) -> Text { heading.trim().lower_ascii() }
-
-// Returns the position of each `Column` in the header.
-fn find_columns(reader: csv.Reader) -> List<Size> {
-  var positions = List<Size>()
-  for column in Column.all {
-    position = reader.names.find(column.name)
-      else fail PlanError { line: reader.line, message: "the header has no {column.name} column" }
-
-    positions.push(position)
+// Puts each stack in the order of its tiers, and checks it.
+fn Plan.sorted(self, take stacks: Stacks, tiers: [Int]) -> Stacks {
+  var sorted = stacks
+  for index in 0..sorted.count() {
+    edit stack = sorted.containers[sorted.bounds[index]..sorted.bounds[index + 1]]
+    stack.sort_by(container => tiers[container.row])
+    @check_stack(stack, tiers)
   }
 
-  positions
+  sorted
 }
 
-fn check_stack(name: Str, draft: [Container], rows: [Row]) {
+fn Plan.check_stack(self, draft: [Container], tiers: [Int]) {
   var weight = 0
   for at, container in draft {
-    Row { tier, line, .. } = rows[container.row]
-    if at > 0 and rows[draft[at - 1].row].tier == tier {
-      fail PlanError { line, message: "stack {name} already has a container at tier {tier}" }
+    tier = tiers[container.row]
+    if at > 0 and tiers[draft[at - 1].row] == tier {
+      fail @stack_error(container.row, "already has a container at tier {tier}")
     }
 
     weight += container.weight
     if weight > max_kilograms {
-      fail PlanError { line, message: "stack {name} weighs over {max_kilograms.with_commas()} kg" }
+      fail @stack_error(container.row, "weighs over {max_kilograms.with_commas()} kg")
     }
   }
 }
 
-// One row of the file.
-type Cells { texts: [Text], positions: [Size], line: Size }
-
-fn Cells.get(self, column: Column) -> Str { @texts[@positions[Int(column)]].trim() }
-
-fn Cells.error(self, column: Column, problem: Str) -> PlanError {
-  PlanError { line: @line, message: "{column.name} \"{@get(column)}\" {problem}" }
+fn Plan.stack_error(self, row: Size, problem: Str) -> PlanError {
+  PlanError { line: @grid.line(row), message: "stack {@grid.text(@cell(row, :stack))} {problem}" }
 }
 
-fn Cells.name(self, column: Column) -> Str {
-  name = @get(column)
-  if name.is_empty() {
-    fail PlanError { line: @line, message: "{column.name} is blank" }
+fn Plan.error(self, row: Size, column: Column, problem: Str) -> PlanError {
+  hint.no_inline()
+  cell = @grid.text(@cell(row, column))
+  PlanError { line: @grid.line(row), message: "{column.name} \"{cell}\" {problem}" }
+}
+
+inline fn Plan.name(self, row: Size, column: Column) -> Span {
+  name = @cell(row, column)
+  if name.size() == 0 {
+    fail PlanError { line: @grid.line(row), message: "{column.name} is blank" }
   }
 
   name
 }
 
-fn Cells.tier(self) -> Int {
-  @get(:tier).parse_digits(10) else fail @error(:tier, "isn't a whole number")
+inline fn Plan.port(self, row: Size, route: Route) -> Port {
+  cell = @cell(row, :destination)
+  route.find_short(@grid.word(cell), cell.size())
+    else route.find(@grid.text(cell))
+    else fail @error(row, :destination, "isn't in --ports")
 }
 
-fn Cells.kilograms(self, column: Column) -> Kilograms {
-  if @get(column).parse_digits(10) is some(number) and number <= max_kilograms { return number }
-  fail @error(column, "isn't a whole number from 0 to {max_kilograms.with_commas()}")
+inline fn Plan.kilograms(self, row: Size, column: Column) -> Kilograms {
+  if @grid.number(@cell(row, column)) is some(number) and number <= max_kilograms { return number }
+  fail @error(row, column, "isn't a whole number from 0 to {max_kilograms.with_commas()}")
 }
 
-fn Cells.is_pinned(self) -> Bool {
-  cell = @get(:pinned)
-  if cell.is_empty() or cell.equals_no_case_ascii("no") { return false }
-  if cell.equals_no_case_ascii("yes") { return true }
-  fail @error(:pinned, "isn't yes, no or blank")
-}
+const yes_word = "yes".bytes.load_le64_padded()
+const no_word = "no".bytes.load_le64_padded()
 
-fn Cells.container(self, row: Size, route: Route) -> Container {
-  port = route.find(@get(:destination)) else fail @error(:destination, "isn't in --ports")
-  Container {
-    row,
-    port,
-    weight: @kilograms(:weight_kg),
-    limit: @kilograms(:limit_kg),
-    is_pinned: @is_pinned(),
-  }
-}
-
-// Where a row's container ends up.
-data Placement { tier_cell: Str, verdict: Verdict }
-
-// Returns `text`, which this plan was parsed from, with each container's new tier and its stack's
-// verdict. The rows stay in their order, and all their other cells are kept.
-pub fn Plan.rewrite(self, text: Str, stowage: Stowage) -> Text {
-  var placements: List<Placement?> = List.filled(@rows.size, none)
-  for index, outcome in stowage.outcomes {
-    draft = @drafts.get(index)
-    for at, tier in stowage.order(@drafts, index) {
-      tier_cell = @rows[draft[at].row].tier_cell[..]
-      placements[draft[tier].row] = Placement { tier_cell, verdict: outcome.verdict }
-    }
+inline fn Plan.is_pinned(self, row: Size) -> Bool {
+  cell = @cell(row, :pinned)
+  lower_case = @grid.word(cell) | 0x20_2020
+  is_yes = (cell.size() == 3) & ((lower_case & 0xff_ffff) == yes_word)
+  is_no = (cell.size() == 2) & ((lower_case & 0xffff) == no_word)
+  if not (is_yes | is_no | (cell.size() == 0)) {
+    fail @error(row, :pinned, "isn't yes, no or blank")
   }
 
-  write_rows(text, placements) catch _ { panic("the plan has been read once already") }
-}
-
-fn write_rows(text: Str, placements: [Placement?]) -> Text {
-  var reader = csv.named_reader(text, ','), header = copy reader.names
-  names = header.map(heading => column_name(heading))
-  tier_at = names.find(Column.tier.name) else panic("the plan has a tier column")
-  result_at = names.find(result_column) else header.size
-  if result_at == header.size { header.push(result_column) }
-
-  var writer = csv.Writer.for_programs(',', line_ending: :lf)
-  writer.write_row(header)
-  for placement in placements {
-    Placement { tier_cell, verdict } = placement else panic("every container has a place")
-    if not reader.next() { panic("every container has a row") }
-    for at in 0..header.size {
-      writer.write_cell(
-        if at == tier_at {
-          tier_cell
-        } else if at == result_at {
-          verdict.name
-        } else {
-          reader.row[at]
-        }
-      )
-    }
-
-    writer.end_row()
-  }
-
-  // A spreadsheet that wrote a byte-order mark needs it to read accents.
-  if text.starts_with("\u{feff}") { "\u{feff}{writer.take_text()}" } else { writer.take_text() }
+  is_yes
 }

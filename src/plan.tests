@@ -1,6 +1,10 @@
-const header = "stack,tier,container,destination,weight_kg,limit_kg,pinned\n"
+const headings = "stack,tier,container,destination,weight_kg,limit_kg,pinned\n"
 
 fn parse(text: Str) -> Plan { Plan.parse(text, Route.parse("A,B")) }
+
+fn Plan.stack_names(self) -> List<Str> {
+  List.filled_by(@drafts.count(), index => @grid.text(@stack_name(index)))
+}
 
 fn refusal(text: Str) -> Text {
   _ = parse(text) catch PlanError(e) { return "{e.line}: {e.message}" }
@@ -8,15 +12,15 @@ fn refusal(text: Str) -> Text {
 }
 
 test "rows come in any order, and tiers are numbers that may skip" {
-  plan = parse(header + "S2,10,top,A,1,2,\nS1,82,only,B,3,4,no\nS2,08,bottom,B,5,6,yes\n")
-  expect plan.stack_names == ["S2", "S1"]
+  plan = parse(headings + "S2,10,top,A,1,2,\nS1,82,only,B,3,4,no\nS2,08,bottom,B,5,6,yes\n")
+  expect plan.stack_names() == ["S2", "S1"]
   expect plan.drafts.get(0) == [
     Container { row: 2, port: 1, weight: 5, limit: 6, is_pinned: true },
     Container { row: 0, port: 0, weight: 1, limit: 2, is_pinned: false },
   ]
   expect plan.drafts.get(1)
     == [Container { row: 1, port: 1, weight: 3, limit: 4, is_pinned: false }]
-  expect plan.id(plan.drafts.get(0)[0]) == "bottom"
+  expect plan.grid.text(plan.id(plan.drafts.get(0)[0])) == "bottom"
 }
 
 test "a spreadsheet's export is read, with its columns in any order" {
@@ -24,14 +28,14 @@ test "a spreadsheet's export is read, with its columns in any order" {
     "\u{feff}Pinned,Note, Limit_kg,Weight_kg,Destination,Container,Tier,Stack\r\n"
       + "YES,\"cold, keep shut\", 9 ,7,B,c1,1,S1\r\n\r\n,,9,7, A,c2,2, S1 \r\n"
   )
-  expect plan.stack_names == ["S1"]
+  expect plan.stack_names() == ["S1"]
   expect plan.drafts.get(0).map(container => container.is_pinned) == [true, false]
 }
 
 test "a plan may be empty, but it needs every column" {
-  expect parse(header).drafts.count() == 0
+  expect parse(headings).drafts.count() == 0
   expect refusal("") == "1: the header has no stack column"
-  expect refusal(header.replace("pinned", "pin")) == "1: the header has no pinned column"
+  expect refusal(headings.replace("pinned", "pin")) == "1: the header has no pinned column"
 }
 
 test "each mistake is refused with its line" {
@@ -50,7 +54,7 @@ test "each mistake is refused with its line" {
     ("S,2,c2,A,1000000000,1,", "stack S weighs over 1,000,000,000 kg"),
     ("S,2,\"c2,A,1,1,", "a quote isn't closed"),
   )
-  expect refusal("{header}S,1,c1,A,1,1,\n{row}\n") == "3: {message}"
+  expect refusal("{headings}S,1,c1,A,1,1,\n{row}\n") == "3: {message}"
 }
 
-expect refusal("{header}S,1,c1,A,1000000000,1000000000,\n") == "accepted"
+expect refusal("{headings}S,1,c1,A,1000000000,1000000000,\n") == "accepted"

@@ -31,12 +31,12 @@ fn changed_stacks(plan: Plan, stowage: Stowage) -> Text {
     if not outcome.verdict.is_changed { continue }
     draft = plan.drafts.get(index)
     rows.push([
-      plan.stack_names[index],
+      plan.grid.text(plan.stack_name(index)),
       outcome.verdict.name,
       outcome.draft.lifts.with_commas(),
       outcome.lifts.with_commas(),
       outcome.ordering.title,
-      stowage.order(plan.drafts, index).map(tier => plan.id(draft[tier])).join(" "),
+      stowage.order(plan.drafts, index).map(tier => plan.grid.text(plan.id(draft[tier]))).join(" "),
     ])
   }
 
@@ -49,7 +49,7 @@ fn conflicts(plan: Plan, stowage: Stowage) -> Text {
     overload = outcome.conflict() else continue
     heavy_low = outcome.heavy_low
     rows.push([
-      plan.stack_names[index],
+      plan.grid.text(plan.stack_name(index)),
       outcome.unloading.lifts.with_commas(),
       outcome.lifts.with_commas(),
       if heavy_low.overload is none { heavy_low.lifts.with_commas() } else { "overloads" },
@@ -67,7 +67,7 @@ fn flagged_stacks(plan: Plan, stowage: Stowage) -> Text {
     if outcome.verdict is not :flagged { continue }
     draft = plan.drafts.get(index)
     overload = outcome.draft.overload else panic("a flagged stack is overloaded")
-    rows.push([plan.stack_names[index], describe(overload, draft, plan)])
+    rows.push([plan.grid.text(plan.stack_name(index)), describe(overload, draft, plan)])
   }
 
   section("FLAGGED: no valid order was found, so these are still overloaded", rows, [])
@@ -75,7 +75,7 @@ fn flagged_stacks(plan: Plan, stowage: Stowage) -> Text {
 
 fn describe(overload: Overload, draft: [Container], plan: Plan) -> Text {
   container = draft[overload.tier]
-  id = plan.id(container)
+  id = plan.grid.text(plan.id(container))
   name = if container.is_pinned { "{id} (pinned)" } else { "{id}" }
   "{overload.load.with_commas()} kg on {name}, limit {container.limit.with_commas()} kg"
 }

@@ -1,0 +1,69 @@
+// A plan's first row, which says where its columns are.
+import csv
+
+pub type Column = stack | tier | container | destination | weight_kg | limit_kg | pinned
+
+// The column that's added to a proposed plan, so that a flag travels with its stack.
+const result_column = "stack_result"
+
+const byte_order_mark = "\u{feff}"
+
+pub data PlanError { line: Size, message: Text }
+
+pub fn PlanError.of(error: csv.ParseError) -> PlanError {
+  PlanError { line: error.line, message: "{error.kind.message()}" }
+}
+
+pub type Header {
+  pub readonly text: Text,  // All that comes before the first container's row.
+  pub readonly headings: List<Text>,
+  positions: [Size; Column.all.size],
+
+  // Where a proposed plan has its results. That's past the last heading if the draft has none.
+  pub readonly result_at: Size,
+}
+
+pub inline fn Header.position(self, column: Column) -> Size { @positions[Int(column)] }
+
+// Returns where the header ends, or none if it goes on to the end of `bytes`.
+pub fn find_end(bytes: [u8]) -> Size? {
+  mark_size = if bytes.starts_with(byte_order_mark) { byte_order_mark.size } else { 0 }
+  var is_quoted = false
+  for at in bytes.skip(mark_size, ascii_set("\r\n"))..bytes.size {
+    if bytes[at] == '"' { is_quoted = not is_quoted }
+    if bytes[at] == '\n' and not is_quoted { return at + 1 }
+  }
+
+  none
+}
+
+// `text` is the plan as far as `find_end`.
+pub fn Header.parse(text: Str) -> Header {
+  var reader = csv.named_reader(text, ',') catch e { fail PlanError.of(e) }
+  headings = copy reader.names
+  reader.rename_columns(heading => heading.trim().lower_ascii()) catch e { fail PlanError.of(e) }
+
+  var positions: [Size; Column.all.size] = [0; Column.all.size]
+  for column in Column.all {
+    positions[Int(column)] = reader.names.find(column.name)
+      else fail PlanError { line: reader.line, message: "the header has no {column.name} column" }
+  }
+
+  Header {
+    text,
+    headings,
+    positions,
+    result_at: reader.names.find(result_column) else headings.size,
+  }
+}
+
+// Returns the first row of a proposed plan.
+pub fn Header.proposed(self) -> Text {
+  var headings = copy @headings, writer = csv.Writer.for_programs(',', line_ending: :lf)
+  if @result_at == headings.size { headings.push(result_column) }
+  writer.write_row(headings)
+
+  // A spreadsheet that wrote a byte-order mark needs it to read accents.
+  mark = if @text.starts_with(byte_order_mark) { byte_order_mark } else { "" }
+  "{mark}{writer.take_text()}"
+}
