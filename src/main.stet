@@ -6,7 +6,7 @@ import io
 import system
 import ./plan { Plan }
 import ./proposed
-import ./report
+import ./report { Excerpt }
 import ./route { Route }
 import ./stowage
 
@@ -55,17 +55,12 @@ fn run(options: Options, route: Route) -> Size {
     }
   }
 
-  printed = if options.summary {
-    report.summary(route, plan, stowed)
-  } else {
-    report.full(route, plan, stowed)
-  }
-
-  io.with_stdout(add => add(printed)) catch e {
+  excerpts = [Excerpt.of(plan, stowed, options.summary)]
+  io.with_stdout(add => report.print(route, excerpts, add)) catch e {
     fail Failure.write_failed("the report is incomplete: {e}")
   }
 
-  stowed.count(:flagged)
+  report.count(excerpts, :flagged)
 }
 
 // Prints the message on standard error, with any control characters escaped, and returns the code.

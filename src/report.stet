@@ -1,109 +1,179 @@
 // Writes the report for the planner.
+import io
 import unicode { format_table }
 import ./decision { Verdict }
+import ./listing {
+  Headings, Layout, Listing, count_mark, ordering_mark, overloads_mark, verdict_mark,
+}
 import ./plan { Plan }
 import ./route { Route }
-import ./stack { Container, Overload }
-import ./stowage { Stowage }
+import ./stack { Overload }
+import ./stowage { PortTotals, Stowage }
 
-type Table = List<List<Text>>
+// The tables that have a row for each stack of some kind, in the order that they're printed.
+table Section | title: Str {
+  changed     | "Changed stacks, and their extra lifts"
+  conflicts   | "Conflicts: unloading order would take fewer extra lifts, but breaks a load limit"
+  flagged     | "FLAGGED: no valid order was found, so these are still overloaded"
+}
 
-// The totals come last, so that they're what's left on the screen after a long report.
-pub fn full(route: Route, plan: Plan, stowage: Stowage) -> Text {
-  join([changed_stacks(plan, stowage), conflicts(plan, stowage), summary(route, plan, stowage)])
+fn Section.headings(self) -> Headings {
+  match self {
+    :changed => Headings {
+      name: "Stack",
+      marks: [("Result", :left), ("Draft", :right), ("Proposed", :right), ("Ordering", :left)],
+      remark: "From the bottom up",
+    }
+    :conflicts => Headings {
+      name: "Stack",
+      marks: [("Unloading", :right), ("Proposed", :right), ("Heavy low", :right)],
+      remark: "Unloading order would put",
+    }
+    :flagged => Headings { name: "Stack", marks: [], remark: "As drafted" }
+  }
+}
+
+// All that the report says about some of a plan's stacks.
+pub type Excerpt {
+  listings: List<Listing>,  // One for each section.
+  counts: [Size; Verdict.all.size],
+  by_port: List<PortTotals>,
 }
 
 // Even a summary names the flagged stacks, since they aren't safe to load.
-pub fn summary(route: Route, plan: Plan, stowage: Stowage) -> Text {
-  join([flagged_stacks(plan, stowage), verdicts(stowage), ports(route, stowage)])
+pub fn Excerpt.of(plan: Plan, stowage: Stowage, is_summary: Bool) -> Excerpt {
+  var counts: [Size; Verdict.all.size] = [0; Verdict.all.size]
+  for outcome in stowage.outcomes { counts[Int(outcome.verdict)] += 1 }
+
+  listings = Section.all.map(section => match section {
+    :changed | :conflicts if is_summary => Listing.new()
+    :changed => changed_stacks(plan, stowage)
+    :conflicts => conflicts(plan, stowage)
+    :flagged => flagged_stacks(plan, stowage)
+  })
+
+  Excerpt { listings, counts, by_port: stowage.by_port }
 }
 
-fn join(sections: [Text]) -> Text { sections.filter(text => not text.is_empty()).join("\n") }
-
-// A section that has only its header row is left out.
-fn section(title: Str, rows: Table, alignments: [unicode.Align]) -> Text {
-  if rows.size == 1 { "" } else { "{title}\n{format_table(rows, alignments)}" }
+pub fn count(excerpts: [Excerpt], verdict: Verdict) -> Size {
+  excerpts.sum(excerpt => excerpt.counts[Int(verdict)])
 }
 
-fn changed_stacks(plan: Plan, stowage: Stowage) -> Text {
-  var rows: Table = [["Stack", "Result", "Draft", "Proposed", "Ordering", "From the bottom up"]]
+simd fn changed_stacks(plan: Plan, stowage: Stowage) -> Listing {
+  var rows = Listing.new()
   for index, outcome in stowage.outcomes {
     if not outcome.verdict.is_changed { continue }
-    draft = plan.drafts.get(index)
-    rows.push([
-      plan.grid.text(plan.stack_name(index)),
-      outcome.verdict.name,
-      outcome.draft.lifts.with_commas(),
-      outcome.lifts.with_commas(),
-      outcome.ordering.title,
-      stowage.order(plan.drafts, index).map(tier => plan.grid.text(plan.id(draft[tier]))).join(" "),
+    rows.start_row(plan.grid, plan.stack_name(index), [
+      verdict_mark(outcome.verdict),
+      count_mark(outcome.draft.lifts),
+      count_mark(outcome.lifts),
+      ordering_mark(outcome.ordering),
     ])
+
+    draft = plan.drafts.get(index)
+    for at, tier in stowage.order(plan.drafts, index) {
+      if at > 0 { rows.add(" ") }
+      rows.add_cell(plan.grid, plan.id(draft[tier]))
+    }
+
+    rows.end_row()
   }
 
-  section("Changed stacks, and their extra lifts", rows, [:left, :left, :right, :right])
+  rows.compact()
 }
 
-fn conflicts(plan: Plan, stowage: Stowage) -> Text {
-  var rows: Table = [["Stack", "Unloading", "Proposed", "Heavy low", "Unloading order would put"]]
+fn conflicts(plan: Plan, stowage: Stowage) -> Listing {
+  var rows = Listing.new()
   for index, outcome in stowage.outcomes {
     overload = outcome.conflict() else continue
     heavy_low = outcome.heavy_low
-    rows.push([
-      plan.grid.text(plan.stack_name(index)),
-      outcome.unloading.lifts.with_commas(),
-      outcome.lifts.with_commas(),
-      if heavy_low.overload is none { heavy_low.lifts.with_commas() } else { "overloads" },
-      describe(overload, plan.drafts.get(index), plan),
+    rows.start_row(plan.grid, plan.stack_name(index), [
+      count_mark(outcome.unloading.lifts),
+      count_mark(outcome.lifts),
+      if heavy_low.overload is none { count_mark(heavy_low.lifts) } else { overloads_mark() },
     ])
+
+    describe(overload, plan, index, edit rows)
+    rows.end_row()
   }
 
-  title = "Conflicts: unloading order would take fewer extra lifts, but breaks a load limit"
-  section(title, rows, [:left, :right, :right, :right])
+  rows.compact()
 }
 
-fn flagged_stacks(plan: Plan, stowage: Stowage) -> Text {
-  var rows: Table = [["Stack", "As drafted"]]
+fn flagged_stacks(plan: Plan, stowage: Stowage) -> Listing {
+  var rows = Listing.new()
   for index, outcome in stowage.outcomes {
     if outcome.verdict is not :flagged { continue }
-    draft = plan.drafts.get(index)
     overload = outcome.draft.overload else panic("a flagged stack is overloaded")
-    rows.push([plan.grid.text(plan.stack_name(index)), describe(overload, draft, plan)])
+    rows.start_row(plan.grid, plan.stack_name(index), [])
+    describe(overload, plan, index, edit rows)
+    rows.end_row()
   }
 
-  section("FLAGGED: no valid order was found, so these are still overloaded", rows, [])
+  rows.compact()
 }
 
-fn describe(overload: Overload, draft: [Container], plan: Plan) -> Text {
-  container = draft[overload.tier]
-  id = plan.grid.text(plan.id(container))
-  name = if container.is_pinned { "{id} (pinned)" } else { "{id}" }
-  "{overload.load.with_commas()} kg on {name}, limit {container.limit.with_commas()} kg"
+fn describe(overload: Overload, plan: Plan, index: Size, edit rows: Listing) {
+  container = plan.drafts.get(index)[overload.tier]
+  rows.add_count(overload.load)
+  rows.add(" kg on ")
+  rows.add_cell(plan.grid, plan.id(container))
+  if container.is_pinned { rows.add(" (pinned)") }
+  rows.add(", limit ")
+  rows.add_count(container.limit)
+  rows.add(" kg")
 }
 
-fn verdicts(stowage: Stowage) -> Text {
+// The totals come last, so that they're what's left on the screen after a long report.
+pub fn print(route: Route, excerpts: [Excerpt], add: fn([u8]) fails io.Error) {
+  var lines = List<u8>()
+  for section in Section.all {
+    var listings = List<read Listing>()
+    for excerpt in excerpts {
+      rows = excerpt.listings[Int(section)]
+      if rows.row_count > 0 { listings.push(rows) }
+    }
+
+    if listings.is_empty() { continue }
+    layout = Layout.new(section.headings(), listings)
+    add("{section.title}\n{layout.header_row}")
+    for rows in listings {
+      size = layout.write(rows, edit lines)
+      add(lines[..size])
+    }
+
+    add("\n")
+  }
+
+  add("Stacks\n{verdicts(excerpts)}\nExtra lifts at each port\n{ports(route, excerpts)}")
+}
+
+type Table = List<List<Text>>
+
+fn verdicts(excerpts: [Excerpt]) -> Text {
   var rows: Table = []
   for verdict in Verdict.all {
-    rows.push([verdict.name, stowage.count(verdict).with_commas(), verdict.meaning])
+    rows.push([verdict.name, count(excerpts, verdict).with_commas(), verdict.meaning])
   }
 
-  section("Stacks", rows, [:left, :right])
+  format_table(rows, [:left, :right])
 }
 
-fn ports(route: Route, stowage: Stowage) -> Text {
-  before = stowage.by_port.map(totals => totals.draft_lifts)
-  after = stowage.by_port.map(totals => totals.proposed_lifts)
-  unloaded = stowage.by_port.map(totals => totals.unloaded)
-
-  var rows: Table = [["Port", "Unloaded", "Draft", "Proposed", "Saved"]]
+fn ports(route: Route, excerpts: [Excerpt]) -> Text {
+  var rows: Table = [["Port", "Unloaded", "Draft", "Proposed", "Saved"]], voyage = PortTotals {}
   for port, name in route.names {
-    rows.push(port_row(name, unloaded[port], before[port], after[port]))
+    var totals = PortTotals {}
+    for excerpt in excerpts { totals.add(excerpt.by_port[port]) }
+    rows.push(port_row(name, totals))
+    voyage.add(totals)
   }
 
-  rows.push(port_row("Total", unloaded.sum(), before.sum(), after.sum()))
-  section("Extra lifts at each port", rows, [:left, :right, :right, :right, :right])
+  rows.push(port_row("Total", voyage))
+  format_table(rows, [:left, :right, :right, :right, :right])
 }
 
-fn port_row(name: Str, unloaded: Int, before: Int, after: Int) -> List<Text> {
+fn port_row(name: Str, totals: PortTotals) -> List<Text> {
+  PortTotals { unloaded, draft_lifts: before, proposed_lifts: after } = totals
   var row: List<Text> = [name]
   for number in [unloaded, before, after, before - after] { row.push(number.with_commas()) }
   row

@@ -23,6 +23,12 @@ pub inline fn Outcome.conflict(self) -> Overload? {
 
 pub data PortTotals { unloaded: Int = 0, draft_lifts: Int = 0, proposed_lifts: Int = 0 }
 
+pub fn PortTotals.add(edit self, other: PortTotals) {
+  @unloaded += other.unloaded
+  @draft_lifts += other.draft_lifts
+  @proposed_lifts += other.proposed_lifts
+}
+
 // `orders` lines up with the drafts' containers. For each place, it has the draft tier of the
 // container that ends up there.
 pub data Stowage { outcomes: List<Outcome>, orders: List<Size>, by_port: List<PortTotals> }
@@ -115,8 +121,4 @@ inline fn settle(
     unloading: findings.under(:unloading).score(lane),
     heavy_low: findings.under(:heavy_low).score(lane),
   }
-}
-
-pub fn Stowage.count(self, verdict: Verdict) -> Size {
-  @outcomes.count(outcome => outcome.verdict == verdict)
 }

@@ -1,0 +1,228 @@
+// Holds the rows of one of the report's long tables, compactly, until every row has been seen and
+// the columns' widths are known. They're laid out just as `unicode.format_table` would do it.
+//
+// A row has a stack's name, then some marks, and then a remark.
+import hint
+import leb128
+import unicode { Align }
+import ./decision { Verdict }
+import ./grid { Grid, Span, slack }
+import ./ordering { Ordering }
+
+const max_marks = 4
+const gap = 2  // The spaces between two columns.
+const block = 32
+
+// A short cell: a position among `labels`, or a count that has been put after them.
+pub type Mark = Size
+
+const labels: List<Str> = Verdict.all.map(verdict => verdict.name)
+  + Ordering.all.map(ordering => ordering.title)
+  + ["overloads"]
+
+pub fn verdict_mark(verdict: Verdict) -> Mark { Int(verdict) }
+pub fn ordering_mark(ordering: Ordering) -> Mark { Verdict.all.size + Int(ordering) }
+pub fn overloads_mark() -> Mark { labels.size - 1 }
+pub fn count_mark(count: Size) -> Mark { labels.size + count }
+
+fn mark_text(mark: Mark) -> Text {
+  if mark < labels.size { labels[mark] } else { (mark - labels.size).with_commas() }
+}
+
+// Nearly all marks are below this, and their text is looked up.
+const common_marks = 128
+const common_widths: List<Size> = List.filled_by(common_marks, mark => mark_text(mark).size)
+
+inline fn mark_width(mark: Mark) -> Size {
+  if mark < common_marks { common_widths[mark] } else { mark_text(mark).size }
+}
+
+pub type Listing {
+  pub readonly row_count: Size = 0,
+
+  // Each row's name and remark. The first `text_size` bytes are in use, and `slack` more follow.
+  text: List<u8> = [],
+  text_size: Size = 0,
+
+  // For each row, in LEB128: its name's size and width, its marks, and its remark's size.
+  numbers: List<u8> = [],
+  name_width: Size = 0,
+  mark_widths: [Size; max_marks] = [0; max_marks],
+  remark_start: Size = 0,
+}
+
+pub fn Listing.new() -> Listing { Listing {} }
+
+pub inline fn Listing.start_row(edit self, grid: Grid, name: Span, marks: [Mark]) {
+  start = @text_size
+  @add_cell(grid, name)
+  size = @text_size - start
+  width = if grid.is_plain { size } else { display_width(@text[start..@text_size]) }
+  @name_width = max(@name_width, width)
+  @add_number(size)
+  @add_number(width)
+  for column, mark in marks {
+    @mark_widths[column] = max(@mark_widths[column], mark_width(mark))
+    @add_number(mark)
+  }
+
+  @remark_start = @text_size
+}
+
+pub inline fn Listing.end_row(edit self) {
+  @add_number(@text_size - @remark_start)
+  @row_count += 1
+}
+
+inline fn Listing.add_number(edit self, number: Int) {
+  if number < 0x80 { @numbers.push(u8(number)) } else { leb128.put(edit @numbers, u64(number)) }
+}
+
+inline fn Listing.make_room(edit self, size: Int) {
+  if @text_size + size + slack > @text.size { @text.grow_to(2 * (@text_size + size + slack), 0) }
+}
+
+// Adds printable text to the row's remark.
+pub inline fn Listing.add(edit self, text: [u8]) {
+  @make_room(text.size)
+  @text[@text_size..@text_size + text.size].copy_from(text)
+  @text_size += text.size
+}
+
+// Adds one of the plan's cells, with whatever isn't safe to print replaced.
+pub inline fn Listing.add_cell(edit self, grid: Grid, cell: Span) {
+  if grid.is_plain {
+    @make_room(cell.size())
+    @text_size = grid.copy_to<16>(cell, edit @text, @text_size)
+  } else {
+    @add_odd_cell(grid.text(cell))
+  }
+}
+
+fn Listing.add_odd_cell(edit self, cell: Str) {
+  hint.no_inline()
+  if cell.bytes.all(byte => byte is ' '..='~') { return @add(cell) }
+  @add(unicode.format_table([[cell]], []).trim_suffix("\n"))
+}
+
+fn display_width(text: [u8]) -> Size {
+  unicode.display_width(text.utf8() else panic("a name is UTF-8"))
+}
+
+// Adds a number with commas.
+pub inline fn Listing.add_count(edit self, count: Size) {
+  if count >= 1_000_000 { return @add(count.with_commas()) }
+
+  // All of "ddd,ddd" is made, and the leading zeros are shifted out, with the comma if need be.
+  word = three_digits(count / 1000) | (u64(',') << 24) | (three_digits(count % 1000) << 32)
+  skipped = Int(count < 100_000)
+    + Int(count < 10_000)
+    + 2 * Int(count < 1000)
+    + Int(count < 100)
+    + Int(count < 10)
+  @make_room(8)
+  @text.store_le64(@text_size, word >> (8 * skipped))
+  @text_size += 7 - skipped
+}
+
+inline fn three_digits(number: Int) -> u64 {
+  u64(number / 100 + ((number / 10 % 10) << 8) + ((number % 10) << 16)) | 0x30_3030
+}
+
+// Returns a copy that has no room to spare.
+pub fn Listing.compact(self) -> Listing {
+  if @row_count == 0 { return Listing {} }
+  Listing { ..self, text: copy @text[..@text_size + slack], numbers: copy @numbers[..] }
+}
+
+// A column of marks. `common` has each common mark's text, padded to the column and its gap.
+type MarkColumn { width: Size, align: Align, common: List<[u8; block]> }
+
+fn MarkColumn.new(width: Size, align: Align) -> MarkColumn {
+  common = List.filled_by(common_marks, mark => {
+    var padded = [u8(' '); block]
+    text = mark_text(mark)
+    start = if align is :right { max(width - text.size, 0) } else { 0 }
+    padded[start..start + text.size].copy_from(text)
+    padded
+  })
+
+  MarkColumn { width, align, common }
+}
+
+fn MarkColumn.padded(self, text: Str) -> Text {
+  aligned = if @align is :right { text.pad_start(@width) } else { text.pad_end(@width) }
+  aligned.pad_end(@width + gap)
+}
+
+pub data Headings { name: Str, marks: List<(Str, Align)>, remark: Str }
+
+// The columns of a table that's made of several listings.
+pub type Layout { name_width: Size, columns: List<MarkColumn>, pub readonly header_row: Text }
+
+pub fn Layout.new(headings: Headings, listings: [read Listing]) -> Layout {
+  name_width = max(headings.name.size, listings.map(listing => listing.name_width).max() else 0)
+  var columns = List<MarkColumn>(), header_row = headings.name.pad_end(name_width + gap)
+  for at, (heading, align) in headings.marks {
+    widest = listings.map(listing => listing.mark_widths[at]).max() else 0
+    column = MarkColumn.new(max(heading.size, widest), align)
+    header_row.add(column.padded(heading))
+    columns.push(column)
+  }
+
+  Layout { name_width, columns, header_row: "{header_row}{headings.remark}\n" }
+}
+
+// Writes the listing's lines at the start of `out`, which grows if need be, and returns their size.
+pub simd fn Layout.write(self, listing: Listing, edit out: List<u8>) -> Size {
+  most_added = @name_width + gap + @columns.sum(column => column.width + gap) + 1
+  out.grow_to(listing.text_size + listing.row_count * most_added + slack, 0)
+
+  var at: Size = 0, text_at: Size = 0, numbers_at = 0
+  for _ in 0..listing.row_count {
+    name_size = next_number(listing.numbers, edit numbers_at)
+    copy_text<block>(listing.text[text_at..], name_size, edit out[at..])
+    (at, text_at) = (at + name_size, text_at + name_size)
+
+    spaces = @name_width + gap - next_number(listing.numbers, edit numbers_at)
+    if spaces <= block { out[at..at + block].fill(' ') } else { out[at..at + spaces].fill(' ') }
+    at += spaces
+
+    for column in @columns {
+      mark = next_number(listing.numbers, edit numbers_at)
+      if mark < common_marks {
+        out[at..at + block].copy_from(column.common[mark])
+      } else {
+        out[at..at + column.width + gap].copy_from(column.padded(mark_text(mark)))
+      }
+
+      at += column.width + gap
+    }
+
+    remark_size = next_number(listing.numbers, edit numbers_at)
+    copy_text<slack>(listing.text[text_at..], remark_size, edit out[at..])
+    out[at + remark_size] = '\n'
+    (at, text_at) = (at + remark_size + 1, text_at + remark_size)
+  }
+
+  at
+}
+
+inline fn next_number(numbers: [u8], edit at: Int) -> Size {
+  first = numbers[at]
+  if first >= 0x80 {
+    return Int(leb128.read(numbers, edit at) else panic("`put` wrote it"))
+  }
+
+  at += 1
+  first
+}
+
+// Copies at least `size` bytes. A fixed number is quicker, so short text takes what follows it too.
+inline fn copy_text<usual>(from: [u8], size: Size, edit to: [u8]) {
+  if size <= usual {
+    to[..usual].copy_from(from[..usual])
+  } else {
+    to[..size].copy_from(from[..size])
+  }
+}

@@ -1,0 +1,43 @@
+import sim
+
+const headings = Headings {
+  name: "Stack",
+  marks: [("Left", :left), ("Right", :right)],
+  remark: "End",
+}
+
+fn printed(listings: [Listing]) -> Text {
+  layout = Layout.new(headings, List<read Listing>.filled_by(listings.size, at => listings[at]))
+  var text = layout.header_row, out = List<u8>()
+  for listing in listings {
+    size = layout.write(listing, edit out)
+    text.add(out[..size].utf8_lossy())
+  }
+
+  text
+}
+
+fn any_count() -> Size {
+  power = Int(10).pow(Sim.below(13))
+  sim.one_of([power - 1, power, Sim.below(power), Sim.below(200)])
+}
+
+test "several listings are laid out as one table would be" (size: u8) {
+  var rows: List<List<Text>> = [["Stack", "Left", "Right", "End"]], listings: List<Listing> = []
+  var listing = Listing {}
+  for _ in 0..size % 12 {
+    name = "{"n".repeat(Sim.below(150))}{sim.one_of(["1", "1", "1", "東", "\u{200e}", "\u{1b}", "e\u{301}"])}"
+    grid = Grid.read("a,b\n", 2, "{name},\n".bytes)
+    (ordering, lifts, load) = (sim.one_of(Ordering.all), any_count(), any_count())
+    listing.start_row(grid, grid.span(0, 0), [ordering_mark(ordering), count_mark(lifts)])
+    listing.add_count(load)
+    listing.add(" on ")
+    listing.add_cell(grid, grid.span(0, 0))
+    listing.end_row()
+    rows.push([name, ordering.title, lifts.with_commas(), "{load.with_commas()} on {name}"])
+    if Sim.below(3) == 0 { listings.push(replace(edit listing, Listing {}).compact()) }
+  }
+
+  listings.push(listing.compact())
+  expect printed(listings) == unicode.format_table(rows, [:left, :left, :right])
+}
