@@ -4,10 +4,12 @@
 import cli
 import io
 import system
+import ./pieces { Job, Results }
 import ./plan { Plan }
 import ./proposed
 import ./report { Excerpt }
 import ./route { Route }
+import ./source { Source }
 import ./stowage
 
 // Reorders the containers within each stack of a draft plan, for fewer extra lifts. PLAN is a CSV
@@ -27,35 +29,50 @@ Options is cli.Cli {
 // The ways that a run can fail. Each one holds the message for the user.
 type Failure = bad_input(Text) | write_failed(Text)
 
-fn read_text(file: cli.FileOrDash) -> Text {
-  bytes = io.reader_or_stdin(file.path()).read_all() catch e { fail Failure.bad_input("{e}") }
-  bytes.into_text() else fail Failure.bad_input("the plan isn't UTF-8 text")
-}
-
 fn refuse_to_overwrite_draft(options: Options) {
   (some(draft), some(out)) = (options.plan.path(), options.out) else return
   is_draft = io.is_same_file(draft, out.path()) catch e { fail Failure.bad_input("{e}") }
   if is_draft { fail Failure.bad_input("--out would overwrite the draft") }
 }
 
+// Reads the plan all at once. This takes rows in any order, and finds a plan's first mistake.
+fn solve_whole(take source: Source, job: Job) -> Results {
+  bytes = source.read_all() catch e { fail Failure.bad_input("{e}") }
+  text = bytes.into_text() else fail Failure.bad_input("the plan isn't UTF-8 text")
+  plan = Plan.parse(text, job.route) catch e {
+    fail Failure.bad_input("line {e.line}: {e.message}")
+  }
+
+  stowed = stowage.stow(plan.drafts, job.route.names.size)
+  Results {
+    excerpts: [Excerpt.of(plan, stowed, job.is_summary)],
+    proposed: if job.is_saved {
+      [plan.header.proposed().into_bytes(), proposed.rows(plan, stowed)]
+    } else {
+      []
+    },
+  }
+}
+
+fn solve(take source: Source, job: Job) -> Results {
+  if source.size() <= job.piece_size { return solve_whole(source, job) }
+  pieces.solve(source, job) catch _ { solve_whole(source, job) }
+}
+
 // Returns the number of stacks that were flagged.
-fn run(options: Options, route: Route) -> Size {
+fn run(options: Options, route: Route, piece_size: Size) -> Size {
   refuse_to_overwrite_draft(options)
-  text = read_text(options.plan)
-  plan = Plan.parse(text, route) catch e { fail Failure.bad_input("line {e.line}: {e.message}") }
-  stowed = stowage.stow(plan.drafts, route.names.size)
+  source = Source.open(options.plan.path()) catch e { fail Failure.bad_input("{e}") }
+  job = Job { route, is_summary: options.summary, is_saved: options.out is not none, piece_size }
+  Results { excerpts, proposed: parts } = solve(source, job)
 
   // This comes first, since a reader that closes the report's pipe ends the program.
   if options.out is some(out) {
-    io.save_or_print(out.path(), add => {
-      add(plan.header.proposed())
-      add(proposed.rows(plan, stowed))
-    }) catch e {
+    io.save_or_print(out.path(), add => for part in parts { add(part) }) catch e {
       fail Failure.write_failed("the proposed plan wasn't saved: {e}")
     }
   }
 
-  excerpts = [Excerpt.of(plan, stowed, options.summary)]
   io.with_stdout(add => report.print(route, excerpts, add)) catch e {
     fail Failure.write_failed("the report is incomplete: {e}")
   }
@@ -68,13 +85,16 @@ fn report_error(exit_code: u8, message: Str) -> u8 {
   io.report(exit_code, "restack: {system.unquoted_line(message)}")
 }
 
-fn main() -> u8 {
+fn main() -> u8 { restack(pieces.usual_size) }
+
+// Tests pass a small `piece_size`, so that a short plan has many pieces.
+fn restack(piece_size: Size) -> u8 {
   options = cli.read<Options>("restack") catch e { return cli.report(e) }
   route = Route.parse(options.ports) catch e {
     return cli.report(cli.invalid("restack", e.message))
   }
 
-  flagged = run(options, route) catch failure {
+  flagged = run(options, route, piece_size) catch failure {
     return match failure {
       :bad_input(message) => report_error(2, message)
       :write_failed(message) => report_error(3, message)

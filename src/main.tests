@@ -167,3 +167,10 @@ test "a generated plan gets the plain version's output" (seed: u32, is_summary: 
     with scenarios {
   with_tool(() => expect_plain_output(samples.any_plan(seed, 20), is_summary))
 }
+
+// Pieces of this size hold a few rows each.
+fn with_small_pieces(scene: fn()) { scenarios.run(() => restack(300), autostart: false, scene) }
+
+test "so does one that's cut into many pieces" (seed: u32, is_summary: Bool) with scenarios {
+  with_small_pieces(() => expect_plain_output(samples.any_plan(seed, 20), is_summary))
+}

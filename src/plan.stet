@@ -39,6 +39,16 @@ pub fn Plan.parse(text: Str, route: Route) -> Plan {
   plan
 }
 
+// Reads some of a plan's rows. It takes each run of rows with one stack's name to be a whole stack,
+// and doesn't look for repeated ids. A mistake's line is counted as if these rows came first.
+pub fn Plan.parse_piece(header: Header, take body: List<u8>, route: Route) -> Plan {
+  var plan = Plan.split(header, body)
+  Rows { runs, tiers, are_runs_ready } = plan.read_rows(plan.grid.row_count, route)
+  if plan.grid.error is some(error) { fail PlanError.of(error) }
+  plan.drafts = if are_runs_ready { runs } else { plan.sorted(runs, tiers) }
+  plan
+}
+
 fn Plan.split(header: Header, take body: List<u8>) -> Plan {
   Plan { header, grid: Grid.read(header.text, header.headings.size, body) }
 }
@@ -55,13 +65,17 @@ fn Plan.find_repeated_id(self) -> (Size, Size)? {
 }
 
 // Each row's container and tier. A run is some rows together that have the same stack.
-data Rows { runs: Stacks, tiers: List<Int> }
+data Rows {
+  runs: Stacks,
+  tiers: List<Int>,
+  are_runs_ready: Bool,  // Each run's tiers are rising, and it isn't too heavy.
+}
 
 simd fn Plan.read_rows(self, count: Size, route: Route) -> Rows {
   blank = Container { row: 0, port: 0, weight: 0, limit: 0, is_pinned: false }
   var containers = List.filled(count, blank), tiers = List.filled(count, 0)
   var bounds = List<Size>.filled(count + 1, 0), run_count: Size = 0
-  var previous = Span { start: 0, end: 0 }
+  var previous = Span { start: 0, end: 0 }, previous_tier = 0, run_weight = 0, are_runs_ready = true
   for row in 0..count {
     stack = @name(row, :stack)
     _ = @name(row, :container)
@@ -73,18 +87,22 @@ simd fn Plan.read_rows(self, count: Size, route: Route) -> Rows {
       is_pinned: @is_pinned(row),
     }
 
-    tiers[row] =
-      @grid.number(@cell(row, :tier)) else fail @error(row, :tier, "isn't a whole number")
+    tier = @grid.number(@cell(row, :tier)) else fail @error(row, :tier, "isn't a whole number")
+    tiers[row] = tier
 
     // Where a run ends can't be predicted, so each row is noted, and kept only if it starts one.
+    continues = @grid.are_equal(stack, previous)
     bounds[run_count] = row
-    run_count += Int(not @grid.are_equal(stack, previous))
-    previous = stack
+    run_count += Int(not continues)
+    run_weight = run_weight * Int(continues) + containers[row].weight
+    are_runs_ready =
+      are_runs_ready & ((not continues) | (tier > previous_tier)) & (run_weight <= max_kilograms)
+    (previous, previous_tier) = (stack, tier)
   }
 
   bounds[run_count] = count
   bounds.truncate(run_count + 1)
-  Rows { runs: Stacks { containers, bounds }, tiers }
+  Rows { runs: Stacks { containers, bounds }, tiers, are_runs_ready }
 }
 
 // Puts together the runs that have the same stack.

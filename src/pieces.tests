@@ -1,0 +1,66 @@
+import ./plain
+
+const headings = "stack,tier,container,destination,weight_kg,limit_kg,pinned\n"
+
+// Forty stacks of three, in about twenty pieces.
+fn long_plan() -> Text {
+  rows =
+    List.filled_by(120, row => "S{row / 3},{row % 3},C{row},{["A", "B"][row % 2]},{row},150,\n")
+  headings + rows.join("")
+}
+
+fn job() -> Job {
+  Job {
+    route: Route.parse("A,B") catch _ { panic("it's a route") },
+    is_summary: false,
+    is_saved: true,
+    piece_size: 200,
+  }
+}
+
+fn solved(text: Str) -> Results { solve(:memory(copy text.bytes), job()) }
+
+test "a plan whose stacks are together is done in pieces, however it's written" {
+  plan = long_plan()
+  text: Text = each(
+    plan,
+    plan.trim_end(),
+    plan.replace("\n", "\r\n"),
+    plan.replace("\n", "\n\n"),
+    plan
+      .replace("\nS", "\n\"S,")
+      .replace(",0,C", "\",0,C")
+      .replace(",1,C", "\",1,C")
+      .replace(",2,C", "\",2,C"),
+    plan.replace("C", "é"),
+    plan.replace(",0,C", ",9,C"),
+    plan.replace("C", "S"),
+    plan + List.filled_by(50, tier => "tall,{tier},T{tier},A,1,99,\n").join("") + "Z,1,Z,A,1,1,\n",
+  )
+
+  results = solved(text)
+  expect results.excerpts.size > 10
+  expect results.proposed.flatten().utf8_lossy() == plain.run(text, ["A", "B"], false).proposed
+}
+
+test "a container or a stack that comes again is noticed, from any piece" {
+  row = each(0..120)
+  expect solved("{long_plan()}Z,1,C{row},A,1,1,\n") fails NotInPieces {}
+  expect solved("{long_plan()}Z,1,Z,A,1,1,\nS{row / 3},7,Y,A,1,1,\n") fails NotInPieces {}
+}
+
+test "names that only share a fingerprint aren't taken for a repeat" {
+  // A name that starts with the seed's bytes is multiplied by zero.
+  seed = "SEEDSEED".bytes.load_le64(0)
+  (first, second) = ("S,1,SEEDSEED1,A,1,1,\nS,2,SEEDSEED2,A,1,1,\n", "T,1,SEEDSEED3,A,1,1,\n")
+  source: Source = :memory(concat([first, second]))
+  small_job = job()
+  shared = Shared { source, job: small_job, header: Header.parse(headings), seed }
+  spans = [Span { start: 0, end: first.size }, Span { start: first.size, end: source.size() }]
+  expect shared.names_with(0, spans[0]).size == 2 and shared.names_with(0, spans[1]).size == 1
+
+  names = spans.map(
+    span => shared.solve(Piece { span, bytes: source.read(span.start, span.end, 0) }).names
+  )
+  shared.refuse_repeats(spans, names)
+}

@@ -1,0 +1,57 @@
+// The draft's bytes, which any core can read a part of.
+import io
+
+// A pipe can be read only once, so all that comes through it is kept.
+pub type Source = file(io.File, Size) | memory(List<u8>)
+
+// Opens the file, or standard input if there's no path.
+pub fn Source.open(path: Path?) -> Source {
+  if path is none and io.open_stdin() is some(file) { return of_file(file) }
+  if path is some(named) and is_regular_file(named) { return of_file(io.open(named)) }
+  :memory(io.reader_or_stdin(path).read_all())
+}
+
+fn of_file(take file: io.File) -> Source {
+  size = file.size()
+  :file(file, size)
+}
+
+// Any failure is left for the read to report.
+fn is_regular_file(path: Path) -> Bool {
+  stat = io.stat(path) catch _ { return false }
+  stat?.kind is :file
+}
+
+pub fn Source.size(self) -> Size {
+  match self {
+    :file(_, size) => size
+    :memory(bytes) => bytes.size
+  }
+}
+
+// Returns the bytes from `start` to `end`, in a list that has room for `spare` more.
+pub fn Source.read(self, start: Size, end: Size, spare: Size) -> List<u8> {
+  var bytes = List<u8>.filled(end - start + spare, 0)
+  bytes.truncate(end - start)
+  match self {
+    :file(file, _) => if file.read_at(start, edit bytes) < bytes.size { fail file.error(:changed) }
+    :memory(all) => bytes.copy_from(all[start..end])
+  }
+
+  bytes
+}
+
+// Calls `f`, and fails if the file changed meanwhile.
+pub fn Source.while_unchanged<T: Owned, E>(self, f: fn() -> T fails E | io.Error) -> T {
+  match self {
+    :file(file, _) => file.fail_if_changed(f)
+    :memory(_) => f()
+  }
+}
+
+pub fn Source.read_all(take self) -> List<u8> {
+  match take self {
+    :file(file, _) => file.into_reader().read_all()
+    :memory(bytes) => bytes
+  }
+}
