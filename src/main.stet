@@ -3,12 +3,13 @@
 // Reads a draft plan, reorders each stack for fewer extra lifts, and prints a report.
 import cli
 import io
-import system
+import system { OpenFile }
 import ./pieces { Job, Results }
 import ./plan { Plan }
 import ./proposed
 import ./report { Excerpt }
 import ./route { Route }
+import ./saving
 import ./source { Source }
 import ./stowage
 
@@ -54,9 +55,35 @@ fn solve_whole(take source: Source, job: Job) -> Results {
   }
 }
 
-fn solve(take source: Source, job: Job) -> Results {
-  if source.size() <= job.piece_size { return solve_whole(source, job) }
-  pieces.solve(source, job) catch _ { solve_whole(source, job) }
+// Returns none if the plan can't be done in pieces.
+fn solve_in_pieces(source: Source, job: Job, out: read OpenFile?) -> Results? {
+  pieces.solve(source, job, out) catch _ { none }
+}
+
+// Solves the plan, and saves it if there's an `out`. If anything goes wrong in pieces, it starts
+// again with the whole plan, which says what's wrong.
+fn solve_and_save(take source: Source, job: Job, out: Path?) -> List<Excerpt> {
+  var found: Results? = none
+  if source.size() > job.piece_size {
+    if out is some(path) and saving.can_save(path) {
+      saved: Results? = saving.save(path, file => solve_in_pieces(source, job, file)) catch _ {
+        none
+      }
+
+      if take saved is some(results) { return take results.excerpts }
+    } else {
+      found = solve_in_pieces(source, job, none)
+    }
+  }
+
+  results = take found else solve_whole(source, job)
+  if out is not none {
+    io.save_or_print(out, add => for part in results.proposed { add(part) }) catch e {
+      fail Failure.write_failed("the proposed plan wasn't saved: {e}")
+    }
+  }
+
+  take results.excerpts
 }
 
 // Returns the number of stacks that were flagged.
@@ -64,15 +91,9 @@ fn run(options: Options, route: Route, piece_size: Size) -> Size {
   refuse_to_overwrite_draft(options)
   source = Source.open(options.plan.path()) catch e { fail Failure.bad_input("{e}") }
   job = Job { route, is_summary: options.summary, is_saved: options.out is not none, piece_size }
-  Results { excerpts, proposed: parts } = solve(source, job)
 
-  // This comes first, since a reader that closes the report's pipe ends the program.
-  if options.out is some(out) {
-    io.save_or_print(out.path(), add => for part in parts { add(part) }) catch e {
-      fail Failure.write_failed("the proposed plan wasn't saved: {e}")
-    }
-  }
-
+  // The report comes second, since a reader that closes its pipe ends the program.
+  excerpts = solve_and_save(source, job, options.out?.path())
   io.with_stdout(add => report.print(route, excerpts, add)) catch e {
     fail Failure.write_failed("the report is incomplete: {e}")
   }

@@ -174,3 +174,41 @@ fn with_small_pieces(scene: fn()) { scenarios.run(() => restack(300), autostart:
 test "so does one that's cut into many pieces" (seed: u32, is_summary: Bool) with scenarios {
   with_small_pieces(() => expect_plain_output(samples.any_plan(seed, 20), is_summary))
 }
+
+fn plan_in_pieces() -> Text {
+  header
+    + List
+      .filled_by(30, row => "S{row / 3},{row % 3},container-{row},{["A", "B"][row % 2]},1,9,\n")
+      .join("")
+}
+
+test "whatever fails, a plan in pieces is saved whole or not at all" with scenarios {
+  with_small_pieces(() => {
+    scenarios.write_file("new.csv", "an earlier plan")
+    check_all_or_nothing("- -p A,B -o new.csv", input: plan_in_pieces())
+  })
+}
+
+test "a mistake in the last piece leaves no file behind" with scenarios {
+  with_small_pieces(() => {
+    result =
+      run_command("- -p A,B -o new.csv", input: plan_in_pieces() + "T,1,container-0,A,1,9,\n")
+    expect result == CommandResult {
+      exit_code: 2,
+      stderr: "restack: line 32: container \"container-0\" is already on line 2\n",
+    }
+
+    // The fake disk keeps a removed file under a key that starts with NUL, in case the power fails.
+    scenarios.main_host().edit_disk(disk => {
+      expect disk.files.keys().all(name => name.starts_with("\u{0}"))
+    })
+  })
+}
+
+test "a plan in pieces that can't be saved exits with 3, and prints no report" with scenarios {
+  with_small_pieces(() => {
+    result = run_command("- -p A,B -o missing/new.csv", input: plan_in_pieces())
+    expect result.exit_code == 3 and result.stdout == ""
+    expect result.stderr.contains("the proposed plan wasn't saved")
+  })
+}

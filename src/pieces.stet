@@ -5,6 +5,7 @@
 // whole.
 import cores
 import csv
+import system { OpenFile }
 import ./fingerprints { Fingerprint, Fingerprints, bucket_count, fingerprint }
 import ./grid { Span, slack }
 import ./header { Column, Header }
@@ -32,9 +33,16 @@ type Shared { source: read Source, job: read Job, header: Header, seed: u64 }
 
 data Piece { span: Span, bytes: List<u8> }
 data Solved { span: Span, excerpt: Excerpt, proposed: List<u8>, names: Fingerprints }
-data Gathered { results: Results, spans: List<Span> = [], names: List<Fingerprints> = [] }
 
-pub fn solve(source: Source, job: Job) -> Results {
+data Gathered {
+  results: Results = Results {},
+  spans: List<Span> = [],
+  names: List<Fingerprints> = [],
+  written: Size = 0,
+}
+
+// If there's an `out`, the proposed plan is written there, and isn't kept.
+pub fn solve(source: Source, job: Job, out: read OpenFile?) -> Results {
   source.while_unchanged(() => {
     shared = Shared {
       source,
@@ -43,13 +51,15 @@ pub fn solve(source: Source, job: Job) -> Results {
       seed: Random.bytes(8).load_le64(0),
     }
 
+    var start = Gathered {}
+    start.add_proposed(shared.header.proposed().into_bytes(), out)
     (gathered, _) = cores.fold_stream(
       Size(shared.header.text.size),
       (edit at) => shared.next_piece(edit at),
       :in_order,
-      Gathered { results: Results { proposed: [shared.header.proposed().into_bytes()] } },
+      start,
       (take piece) => shared.solve(piece),
-      (edit so_far, take solved) => so_far.add(solved),
+      (edit so_far, take solved) => so_far.add(solved, out),
     )
 
     shared.refuse_repeats(gathered.spans, gathered.names)
@@ -124,12 +134,18 @@ fn Shared.solve(self, take piece: Piece) -> Solved {
   }
 }
 
-fn Gathered.add(edit self, take solved: Solved) {
+fn Gathered.add(edit self, take solved: Solved, out: read OpenFile?) {
   Solved { span, excerpt, proposed: rows, names } = take solved
   @spans.push(span)
   @names.push(names)
   @results.excerpts.push(excerpt)
-  @results.proposed.push(rows)
+  @add_proposed(rows, out)
+}
+
+fn Gathered.add_proposed(edit self, take rows: List<u8>, out: read OpenFile?) {
+  file = out else return @results.proposed.push(rows)
+  file.write_at(@written, rows)
+  @written += rows.size
 }
 
 // Returns the fingerprint of each row's id, and then of each stack's name. Those have another seed,

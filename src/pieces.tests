@@ -18,7 +18,7 @@ fn job() -> Job {
   }
 }
 
-fn solved(text: Str) -> Results { solve(:memory(copy text.bytes), job()) }
+fn solved(text: Str) -> Results { solve(:memory(copy text.bytes), job(), none) }
 
 test "a plan whose stacks are together is done in pieces, however it's written" {
   plan = long_plan()
