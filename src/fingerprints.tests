@@ -33,7 +33,7 @@ test "every two that are the same are found, and no others" (parts: List<List<(F
 
 test "a fingerprint depends on each byte of a name, and on nothing around it" (seed: u64) {
   name = "a name that takes three rounds to mix in"
-  var lines: List<Text> = ["{name},x", "  {name} ,y"]
+  var lines: List<Text> = ["{name},x", "{name},y"]
   for at in 0..name.size { lines.push("{name[..at]}#{name[at + 1..]},x") }
   grid = Grid.read("a,b\n", 2, lines.join("\n").bytes)
   found = List.filled_by(grid.row_count, row => fingerprint(grid, grid.span(row, 0), seed))

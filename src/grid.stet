@@ -1,7 +1,6 @@
 // Splits rows of CSV into cells. Plain rows are split where they lie, 64 bytes at a time, and any
 // others go through the csv library.
 import csv
-import hint
 import masks
 
 // The bytes that follow the last cell, so that a cell can be read or copied in whole blocks.
@@ -15,12 +14,12 @@ pub data Span { start: Size, end: Size }
 pub inline fn Span.size(self) -> Int { @end - @start }
 
 pub type Grid {
-  pub readonly bytes: List<u8>,  // Each cell, with one more byte after it. Then `slack`.
-  starts: List<Size>,            // Where each cell starts, and where one more would.
-  width: Size,
+  pub readonly bytes: List<u8>,     // Each cell, with one more byte after it. Then `slack`.
+  pub readonly starts: List<Size>,  // Where each cell starts, and where one more would.
+  pub readonly width: Size,
   pub readonly row_count: Size,
 
-  // A plain grid has only printable ASCII that never needs quotes, so `bytes` is its CSV.
+  // A plain grid's cells have only printable ASCII that never needs quotes.
   pub readonly is_plain: Bool,
   may_have_spaces: Bool,
   first_line: Size,
@@ -189,22 +188,27 @@ pub fn Grid.line(self, row: Size) -> Size {
   if @is_plain { @first_line + row } else { @lines[row] }
 }
 
-// Finds a cell, with any spaces around it.
-pub inline fn Grid.whole_span(self, row: Size, column: Size) -> Span {
+pub inline fn Grid.span(self, row: Size, column: Size) -> Span {
   cell = row * @width + column
   Span { start: @starts[cell], end: @starts[cell + 1] - 1 }
 }
 
-// Finds a cell, without the spaces around it.
-pub inline fn Grid.span(self, row: Size, column: Size) -> Span {
-  whole = @whole_span(row, column)
-  if @may_have_spaces { @trimmed(whole) } else { whole }
-}
+// Returns a copy without the spaces around its cells, or none if they have no spaces.
+pub fn Grid.trimmed(self) -> Grid? {
+  if not @may_have_spaces { return none }
 
-fn Grid.trimmed(self, span: Span) -> Span {
-  hint.no_inline()
-  start = span.end - @get(span).trim_start().size
-  Span { start, end: start + @get(span).trim().size }
+  var bytes = List<u8>(), starts: List<Size> = [0]
+  bytes.reserve(@bytes.size)
+  starts.reserve(@starts.size)
+  for cell in 1..@starts.size {
+    bytes.extend(@bytes[@starts[cell - 1]..@starts[cell] - 1].trim())
+    bytes.push(',')
+    starts.push(bytes.size)
+  }
+
+  if bytes.size + slack == @bytes.size { return none }
+  bytes.grow_by(slack, 0)
+  Grid { ..self, bytes, starts, may_have_spaces: false }
 }
 
 pub inline fn Grid.get(self, span: Span) -> [u8] { @bytes[span.start..span.end] }
@@ -212,9 +216,6 @@ pub inline fn Grid.get(self, span: Span) -> [u8] { @bytes[span.start..span.end] 
 pub fn Grid.text(self, span: Span) -> Str {
   @get(span).utf8() else panic("a grid's cells are UTF-8")
 }
-
-// Returns a cell's first eight bytes, and then whatever follows it.
-pub inline fn Grid.word(self, span: Span) -> u64 { @bytes.load_le64(span.start) }
 
 // Returns a cell's first sixteen bytes, with zeros after its end.
 pub inline fn Grid.head(self, span: Span) -> (u64, u64) {
@@ -228,28 +229,6 @@ const head_masks: List<(u64, u64)> =
 
 fn low_bytes(count: Int) -> u64 {
   if count >= 8 { u64.max_value() } else { (u64(1) << (8 * max(count, 0))) - 1 }
-}
-
-pub inline fn Grid.are_equal(self, a: Span, b: Span) -> Bool {
-  if a.size() > 16 { return @get(a) == @get(b) }
-  ((a_low, a_high), (b_low, b_high)) = (@head(a), @head(b))
-  (a.size() == b.size()) & (((a_low ^ b_low) | (a_high ^ b_high)) == 0)
-}
-
-// Reads a cell that has only digits.
-pub inline fn Grid.number(self, span: Span) -> Int? {
-  if 1 <= span.size() <= 8 {
-    // Each byte becomes its digit, and zeros are shifted in before the first. The products wrap,
-    // to add pairs of digits, then pairs of those, and then the two halves.
-    digits = (@word(span) ^ 0x3030_3030_3030_3030) <<% (64 - 8 * span.size())
-    if (((digits +% 0x7676_7676_7676_7676) | digits) & 0x8080_8080_8080_8080) != 0 { return none }
-    pairs = ((digits *% 0x0a01) >> 8) & 0x00ff_00ff_00ff_00ff
-    fours = ((pairs *% 0x64_0001) >> 16) & 0x0000_ffff_0000_ffff
-    return Int((fours *% 0x2710_0000_0001) >> 32)
-  }
-
-  hint.cold_path()
-  @get(span).parse_digits(10)
 }
 
 // Copies a span to `out[at..]`, and returns where it ends. It may overwrite up to `slack` bytes

@@ -7,7 +7,7 @@ fn grid_of(body: Str) -> Grid { Grid.read(header, 3, body.bytes) }
 // Lists each row's line and cells, and then any mistake.
 fn contents(grid: Grid) -> (List<(Size, List<Text>)>, csv.ParseError?) {
   rows = List.filled_by(grid.row_count, row => {
-    cells: List<Text> = List.filled_by(3, column => grid.text(grid.whole_span(row, column)))
+    cells: List<Text> = List.filled_by(3, column => grid.text(grid.span(row, column)))
     (grid.line(row), cells)
   })
 
@@ -33,32 +33,7 @@ test "any rows are split as the csv library splits them" (size: u8) {
   expect contents(grid_of(body)) == contents(parse(header, 3, body))
 }
 
-test "a number is read as the library reads it, whatever its length and wherever a bad byte is" {
-  for size in 0..=20 {
-    digits = "90817263549081726354"[..size]
-    var cells: List<Text> = [digits, "0".repeat(size), "9".repeat(size)]
-    for at in 0..size {
-      for bad in ["/", ":", "a", "-", "é", "\u{0}"] {
-        cells.push("{digits[..at]}{bad}{digits[at + 1..]}")
-      }
-    }
-
-    for cell in cells {
-      grid = grid_of("7,{cell},7")
-      expect grid.number(grid.span(0, 1)) == cell.parse_digits(10)
-    }
-  }
-}
-
-test "cells are equal only if every byte is" {
-  for size in 0..=20 {
-    name = "n".repeat(size)
-    var others: List<Text> = [name, "{name}n", "{name}\u{0}"]
-    for at in 0..size { others.push("{name[..at]}m{name[at + 1..]}") }
-    for other in others {
-      grid = grid_of("{name},{other},x")
-      expect grid.are_equal(grid.span(0, 0), grid.span(0, 1)) == (name == other)
-      expect grid.are_equal(grid.span(0, 1), grid.span(0, 0)) == (name == other)
-    }
-  }
+test "the spaces around a cell can be left out" {
+  expect grid_of("1,2 2,3\n").trimmed() is none
+  expect contents(try grid_of(" 1,2 2  , \n").trimmed()).0 == [(2, ["1", "2 2", ""])]
 }

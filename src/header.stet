@@ -17,7 +17,7 @@ pub fn PlanError.of(error: csv.ParseError) -> PlanError {
 pub type Header {
   pub readonly text: Text,  // All that comes before the first container's row.
   pub readonly headings: List<Text>,
-  positions: [Size; Column.all.size],
+  pub readonly positions: [Size; Column.all.size],
 
   // Where a proposed plan has its results. That's past the last heading if the draft has none.
   pub readonly result_at: Size,

@@ -151,14 +151,14 @@ fn Gathered.add_proposed(edit self, take rows: List<u8>, out: read OpenFile?) {
 // Returns the fingerprint of each row's id, and then of each stack's name. Those have another seed,
 // since a stack may have the same name as a container.
 simd fn Shared.fingerprints(self, plan: Plan) -> List<Fingerprint> {
-  row_count = plan.grid.row_count
+  row_count = plan.grid().row_count
   var all = List<Fingerprint>.filled(row_count + plan.drafts.count(), 0)
   for row, edit id in all[..row_count] {
-    id = fingerprint(plan.grid, plan.cell(row, :container), @seed)
+    id = fingerprint(plan.grid(), plan.cell(row, :container), @seed)
   }
 
   for index, edit name in all[row_count..] {
-    name = fingerprint(plan.grid, plan.stack_name(index), ~@seed)
+    name = fingerprint(plan.grid(), plan.stack_name(index), ~@seed)
   }
 
   all
@@ -183,10 +183,10 @@ fn Shared.names_with(self, wanted: Fingerprint, piece: Span) -> List<(Column, Te
   for at, each_one in @fingerprints(plan) {
     if each_one != wanted { continue }
     found.push(
-      if at < plan.grid.row_count {
-        (:container, plan.grid.text(plan.cell(at, :container)))
+      if at < plan.grid().row_count {
+        (:container, plan.grid().text(plan.cell(at, :container)))
       } else {
-        (:stack, plan.grid.text(plan.stack_name(at - plan.grid.row_count)))
+        (:stack, plan.grid().text(plan.stack_name(at - plan.grid().row_count)))
       }
     )
   }

@@ -1,5 +1,5 @@
 // Reads a plan, which is a CSV file with a row for each container.
-import hint
+import ./cells
 import ./grid { Grid, Span }
 import ./header { Column, Header, PlanError }
 import ./route { Route }
@@ -7,14 +7,21 @@ import ./stack { Container, Kilograms, Port, Stacks, max_kilograms }
 
 pub type Plan {
   pub readonly header: Header,
-  pub readonly grid: Grid,
+  pub readonly written: Grid,  // The cells as they were written.
+  trimmed: Grid?,
   pub readonly drafts: Stacks = Stacks { containers: [], bounds: [0] },  // As they first appear.
 }
 
-// Finds a cell, without the spaces around it.
-pub inline fn Plan.cell(self, row: Size, column: Column) -> Span {
-  @grid.span(row, @header.position(column))
+// The cells without the spaces around them.
+pub inline fn Plan.grid(self) -> read Grid {
+  if @trimmed is some(grid) { grid } else { @written }
 }
+
+pub inline fn Plan.cell(self, row: Size, column: Column) -> Span {
+  @grid().span(row, @header.position(column))
+}
+
+fn Plan.text(self, row: Size, column: Column) -> Str { @grid().text(@cell(row, column)) }
 
 pub inline fn Plan.id(self, container: Container) -> Span { @cell(container.row, :container) }
 
@@ -28,14 +35,14 @@ pub fn Plan.parse(text: Str, route: Route) -> Plan {
   var plan = Plan.split(Header.parse(text[..header_end]), text.bytes[header_end..])
 
   if plan.find_repeated_id() is some((first, again)) {
-    _ = plan.read_rows(again, route)
-    _ = plan.name(again, :stack)
-    fail plan.error(again, :container, "is already on line {plan.grid.line(first)}")
+    for row in 0..again { _ = plan.read_row(row, route) }
+    plan.check_name(again, :stack)
+    fail plan.error(again, :container, "is already on line {plan.written.line(first)}")
   }
 
-  rows = plan.read_rows(plan.grid.row_count, route)
-  if plan.grid.error is some(error) { fail PlanError.of(error) }
-  plan.drafts = plan.sorted(plan.join_runs(rows.runs), rows.tiers)
+  _ = plan.read_runs(route)
+  plan.join_runs()
+  plan.sort_stacks()
   plan
 }
 
@@ -43,103 +50,160 @@ pub fn Plan.parse(text: Str, route: Route) -> Plan {
 // and doesn't look for repeated ids. A mistake's line is counted as if these rows came first.
 pub fn Plan.parse_piece(header: Header, take body: List<u8>, route: Route) -> Plan {
   var plan = Plan.split(header, body)
-  Rows { runs, tiers, are_runs_ready } = plan.read_rows(plan.grid.row_count, route)
-  if plan.grid.error is some(error) { fail PlanError.of(error) }
-  plan.drafts = if are_runs_ready { runs } else { plan.sorted(runs, tiers) }
+  if not plan.read_runs(route) { plan.sort_stacks() }
   plan
 }
 
 fn Plan.split(header: Header, take body: List<u8>) -> Plan {
-  Plan { header, grid: Grid.read(header.text, header.headings.size, body) }
+  written = Grid.read(header.text, header.headings.size, body)
+  trimmed = written.trimmed()
+  Plan { header, written, trimmed }
 }
 
 // Returns the first two rows that have the same id, by the later one.
 fn Plan.find_repeated_id(self) -> (Size, Size)? {
   var first_rows = Map<[u8], Size>()
-  for row in 0..@grid.row_count {
-    first = first_rows.get_or_insert(@grid.get(@cell(row, :container)), row)
+  for row in 0..@grid().row_count {
+    first = first_rows.get_or_insert(@grid().get(@cell(row, :container)), row)
     if first != row { return (first, row) }
   }
 
   none
 }
 
-// Each row's container and tier. A run is some rows together that have the same stack.
-data Rows {
-  runs: Stacks,
-  tiers: List<Int>,
-  are_runs_ready: Bool,  // Each run's tiers are rising, and it isn't too heavy.
-}
-
-simd fn Plan.read_rows(self, count: Size, route: Route) -> Rows {
-  blank = Container { row: 0, port: 0, weight: 0, limit: 0, is_pinned: false }
-  var containers = List.filled(count, blank), tiers = List.filled(count, 0)
-  var bounds = List<Size>.filled(count + 1, 0), run_count: Size = 0
-  var previous = Span { start: 0, end: 0 }, previous_tier = 0, run_weight = 0, are_runs_ready = true
-  for row in 0..count {
-    stack = @name(row, :stack)
-    _ = @name(row, :container)
-    containers[row] = Container {
-      row,
-      port: @port(row, route),
-      weight: @kilograms(row, :weight_kg),
-      limit: @kilograms(row, :limit_kg),
-      is_pinned: @is_pinned(row),
-    }
-
-    tier = @grid.number(@cell(row, :tier)) else fail @error(row, :tier, "isn't a whole number")
-    tiers[row] = tier
-
-    // Where a run ends can't be predicted, so each row is noted, and kept only if it starts one.
-    continues = @grid.are_equal(stack, previous)
-    bounds[run_count] = row
-    run_count += Int(not continues)
-    run_weight = run_weight * Int(continues) + containers[row].weight
-    are_runs_ready =
-      are_runs_ready & ((not continues) | (tier > previous_tier)) & (run_weight <= max_kilograms)
-    (previous, previous_tier) = (stack, tier)
+// Fills `drafts` with a stack for each run of rows that have the same stack's name. Returns true if
+// it's known that each run's tiers are rising, and that none is too heavy.
+fn Plan.read_runs(edit self, route: Route) -> Bool {
+  var runs = replace(edit @drafts, Stacks { containers: [], bounds: [] })
+  are_ready = read_usual_runs(@grid(), @header, route, edit runs) else {
+    runs = @read_any_runs(route)
+    false
   }
 
-  bounds[run_count] = count
-  bounds.truncate(run_count + 1)
-  Rows { runs: Stacks { containers, bounds }, tiers, are_runs_ready }
+  if @written.error is some(error) { fail PlanError.of(error) }
+  @drafts = runs
+  are_ready
+}
+
+fn Plan.read_any_runs(self, route: Route) -> Stacks {
+  var runs = Stacks { containers: [], bounds: [] }, previous: [u8] = []
+  for row in 0..@written.row_count {
+    runs.containers.push(@read_row(row, route))
+    name = @grid().get(@cell(row, :stack))
+    if name != previous { runs.bounds.push(row) }
+    previous = name
+  }
+
+  runs.bounds.push(@written.row_count)
+  runs
+}
+
+// Does the work of `read_runs` several times faster. Returns none if a row has a mistake, or a
+// number that's too long.
+simd fn read_usual_runs(grid: Grid, header: Header, route: Route, edit runs: Stacks) -> Bool? {
+  resize(edit runs.containers, grid.row_count, Container {
+    row: 0,
+    port: 0,
+    weight: 0,
+    limit: 0,
+    is_pinned: false,
+  })
+
+  resize(edit runs.bounds, grid.row_count + 1, 0)
+
+  (bytes, width, at) = (grid.bytes[..], grid.width, header.positions)
+  if at.any(position => position >= width) { panic("a grid is as wide as its header") }
+
+  edit bounds = runs.bounds[..]
+  var run_count: Size = 0, total_weight = 0, falls = 0
+  var previous_start: Size = 0, previous_size = 0, previous_tier: u64 = 0
+  var rest = grid.starts[..]
+  for row, edit container in runs.containers {
+    if rest.size <= width { panic("each row has all its cells") }
+    (stack_start, stack_size) = cell_in(rest, at[Int(Column.stack)])
+    if stack_size == 0 or cell_in(rest, at[Int(Column.container)]).1 == 0 { return none }
+
+    tier = digits_in(bytes, cell_in(rest, at[Int(Column.tier)]))
+    weight = digits_in(bytes, cell_in(rest, at[Int(Column.weight_kg)]))
+    limit = digits_in(bytes, cell_in(rest, at[Int(Column.limit_kg)]))
+    if (cells.faults(tier) | cells.faults(weight) | cells.faults(limit)) != 0 { return none }
+
+    (pin_start, pin_size) = cell_in(rest, at[Int(Column.pinned)])
+    (port_start, port_size) = cell_in(rest, at[Int(Column.destination)])
+    container = Container {
+      row,
+      weight: Int(cells.value(weight)),
+      limit: Int(cells.value(limit)),
+      is_pinned: try cells.yes_or_no(bytes.load_le64(pin_start), pin_size),
+      port: try route.find_at(bytes, port_start, port_size),
+    }
+
+    // Where a run ends can't be predicted, so each row is noted, and kept only if it starts one.
+    continues = (stack_size == previous_size)
+      & (not cells.differ(bytes, previous_start, stack_start, stack_size))
+    bounds[run_count] = row
+    run_count += Int(not continues)
+
+    // With the first digit at the top, the digits compare as their number does.
+    falls |= Int(continues & (tier.swap_bytes() <= previous_tier))
+    total_weight += container.weight
+    (previous_start, previous_size, previous_tier) = (stack_start, stack_size, tier.swap_bytes())
+    rest = rest[width..]
+  }
+
+  bounds[run_count] = grid.row_count
+  runs.bounds.truncate(run_count + 1)
+  falls == 0 and total_weight <= max_kilograms
+}
+
+fn resize<T: Copy>(edit items: List<T>, size: Size, filler: T) {
+  from filler
+
+  items.grow_to(size, filler)
+  items.truncate(size)
+}
+
+// Returns a cell's start and size.
+inline fn cell_in(starts: [Size], column: Size) -> (Size, Int) {
+  (starts[column], starts[column + 1] - starts[column] - 1)
+}
+
+inline fn digits_in(bytes: [u8], cell: (Size, Int)) -> u64 {
+  cells.digits(bytes.load_le64(cell.0), cell.1)
 }
 
 // Puts together the runs that have the same stack.
-fn Plan.join_runs(self, runs: Stacks) -> Stacks {
+fn Plan.join_runs(edit self) {
   var indexes = Map<[u8], Size>(), heights = List<Size>()
-  stack_of_run = List.filled_by(runs.count(), run => {
-    containers = runs.get(run)
-    index = indexes.get_or_insert(@grid.get(@cell(containers[0].row, :stack)), heights.size)
+  stack_of_run = List.filled_by(@drafts.count(), run => {
+    index = indexes.get_or_insert(@grid().get(@stack_name(run)), heights.size)
     if index == heights.size { heights.push(0) }
-    heights[index] += containers.size
+    heights[index] += @drafts.get(run).size
     index
   })
 
-  var joined = Stacks { containers: runs.containers, bounds: [0] }
+  var joined = Stacks { containers: @drafts.containers, bounds: [0] }
   for index, height in heights { joined.bounds.push(joined.bounds[index] + height) }
 
   var next = copy joined.bounds
   for run, index in stack_of_run {
-    for container in runs.get(run) {
+    for container in @drafts.get(run) {
       joined.containers[next[index]] = container
       next[index] += 1
     }
   }
 
-  joined
+  @drafts = joined
 }
 
 // Puts each stack in the order of its tiers, and checks it.
-fn Plan.sorted(self, take stacks: Stacks, tiers: [Int]) -> Stacks {
-  var sorted = stacks
-  for index in 0..sorted.count() {
-    edit stack = sorted.containers[sorted.bounds[index]..sorted.bounds[index + 1]]
-    stack.sort_by(container => tiers[container.row])
-    @check_stack(stack, tiers)
+fn Plan.sort_stacks(edit self) {
+  tiers = List.filled_by(@written.row_count, row => @tier(row))
+  for index in 0..@drafts.count() {
+    (start, end) = (@drafts.bounds[index], @drafts.bounds[index + 1])
+    @drafts.containers[start..end].sort_by(container => tiers[container.row])
+    @check_stack(@drafts.get(index), tiers)
   }
-
-  sorted
 }
 
 fn Plan.check_stack(self, draft: [Container], tiers: [Int]) {
@@ -158,47 +222,54 @@ fn Plan.check_stack(self, draft: [Container], tiers: [Int]) {
 }
 
 fn Plan.stack_error(self, row: Size, problem: Str) -> PlanError {
-  PlanError { line: @grid.line(row), message: "stack {@grid.text(@cell(row, :stack))} {problem}" }
+  PlanError { line: @written.line(row), message: "stack {@text(row, :stack)} {problem}" }
 }
 
-fn Plan.error(self, row: Size, column: Column, problem: Str) -> PlanError {
-  hint.no_inline()
-  cell = @grid.text(@cell(row, column))
-  PlanError { line: @grid.line(row), message: "{column.name} \"{cell}\" {problem}" }
-}
-
-inline fn Plan.name(self, row: Size, column: Column) -> Span {
-  name = @cell(row, column)
-  if name.size() == 0 {
-    fail PlanError { line: @grid.line(row), message: "{column.name} is blank" }
+// Fails with the row's first mistake, if it has one.
+fn Plan.read_row(self, row: Size, route: Route) -> Container {
+  @check_name(row, :stack)
+  @check_name(row, :container)
+  container = Container {
+    row,
+    port: route.find(@text(row, :destination))
+      else fail @error(row, :destination, "isn't in --ports"),
+    weight: @kilograms(row, :weight_kg),
+    limit: @kilograms(row, :limit_kg),
+    is_pinned: @is_pinned(row),
   }
 
-  name
+  _ = @tier(row)
+  container
 }
 
-inline fn Plan.port(self, row: Size, route: Route) -> Port {
-  cell = @cell(row, :destination)
-  route.find_short(@grid.word(cell), cell.size())
-    else route.find(@grid.text(cell))
-    else fail @error(row, :destination, "isn't in --ports")
+fn Plan.tier(self, row: Size) -> Int {
+  @grid().get(@cell(row, :tier)).parse_digits(10)
+    else fail @error(row, :tier, "isn't a whole number")
 }
 
-inline fn Plan.kilograms(self, row: Size, column: Column) -> Kilograms {
-  if @grid.number(@cell(row, column)) is some(number) and number <= max_kilograms { return number }
+fn Plan.is_pinned(self, row: Size) -> Bool {
+  cell = @text(row, :pinned)
+  if cell.is_empty() or cell.equals_no_case_ascii("no") { return false }
+  if cell.equals_no_case_ascii("yes") { return true }
+  fail @error(row, :pinned, "isn't yes, no or blank")
+}
+
+fn Plan.check_name(self, row: Size, column: Column) {
+  if @cell(row, column).size() > 0 { return }
+  fail PlanError { line: @written.line(row), message: "{column.name} is blank" }
+}
+
+fn Plan.kilograms(self, row: Size, column: Column) -> Kilograms {
+  if @text(row, column).parse_digits(10) is some(number) and number <= max_kilograms {
+    return number
+  }
+
   fail @error(row, column, "isn't a whole number from 0 to {max_kilograms.with_commas()}")
 }
 
-const yes_word = "yes".bytes.load_le64_padded()
-const no_word = "no".bytes.load_le64_padded()
-
-inline fn Plan.is_pinned(self, row: Size) -> Bool {
-  cell = @cell(row, :pinned)
-  lower_case = @grid.word(cell) | 0x20_2020
-  is_yes = (cell.size() == 3) & ((lower_case & 0xff_ffff) == yes_word)
-  is_no = (cell.size() == 2) & ((lower_case & 0xffff) == no_word)
-  if not (is_yes | is_no | (cell.size() == 0)) {
-    fail @error(row, :pinned, "isn't yes, no or blank")
+fn Plan.error(self, row: Size, column: Column, problem: Str) -> PlanError {
+  PlanError {
+    line: @written.line(row),
+    message: "{column.name} \"{@text(row, column)}\" {problem}",
   }
-
-  is_yes
 }

@@ -3,7 +3,7 @@ const headings = "stack,tier,container,destination,weight_kg,limit_kg,pinned\n"
 fn parse(text: Str) -> Plan { Plan.parse(text, Route.parse("A,B")) }
 
 fn Plan.stack_names(self) -> List<Str> {
-  List.filled_by(@drafts.count(), index => @grid.text(@stack_name(index)))
+  List.filled_by(@drafts.count(), index => @grid().text(@stack_name(index)))
 }
 
 fn refusal(text: Str) -> Text {
@@ -20,7 +20,7 @@ test "rows come in any order, and tiers are numbers that may skip" {
   ]
   expect plan.drafts.get(1)
     == [Container { row: 1, port: 1, weight: 3, limit: 4, is_pinned: false }]
-  expect plan.grid.text(plan.id(plan.drafts.get(0)[0])) == "bottom"
+  expect plan.grid().text(plan.id(plan.drafts.get(0)[0])) == "bottom"
 }
 
 test "a spreadsheet's export is read, with its columns in any order" {

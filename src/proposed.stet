@@ -11,7 +11,7 @@ data Placement { tier_row: Size, verdict: Verdict }
 // Returns the plan's rows, with each container's new tier and its stack's verdict. The rows stay in
 // their order, and all their other cells are kept.
 pub fn rows(plan: Plan, stowage: Stowage) -> List<u8> {
-  var placements = List.filled(plan.grid.row_count, Placement { tier_row: 0, verdict: :kept })
+  var placements = List.filled(plan.written.row_count, Placement { tier_row: 0, verdict: :kept })
   for index, outcome in stowage.outcomes {
     draft = plan.drafts.get(index)
     for at, tier in stowage.order(plan.drafts, index) {
@@ -20,7 +20,7 @@ pub fn rows(plan: Plan, stowage: Stowage) -> List<u8> {
   }
 
   is_result_last = plan.header.result_at + 1 >= plan.header.headings.size
-  if plan.grid.is_plain and is_result_last {
+  if plan.written.is_plain and is_result_last {
     splice_rows(plan, placements)
   } else {
     write_cells(plan, placements)
@@ -43,16 +43,16 @@ const endings: List<Ending> = Verdict.all.map(verdict => Ending.of(verdict))
 
 // Copies what comes before and after each row's tier, just as it is.
 simd fn splice_rows(plan: Plan, placements: [Placement]) -> List<u8> {
-  grid = plan.grid
+  (grid, trimmed) = (plan.written, plan.grid())
   (tier_at, last_at) = (plan.header.position(:tier), plan.header.result_at - 1)
   var out = List<u8>.filled(grid.bytes.size + placements.size * ending_room + slack, 0)
   var at: Size = 0
   for row, placement in placements {
-    old_tier = grid.whole_span(row, tier_at)
-    before = Span { start: grid.whole_span(row, 0).start, end: old_tier.start }
-    after = Span { start: old_tier.end, end: grid.whole_span(row, last_at).end }
+    old_tier = grid.span(row, tier_at)
+    before = Span { start: grid.span(row, 0).start, end: old_tier.start }
+    after = Span { start: old_tier.end, end: grid.span(row, last_at).end }
     at = grid.copy_to<32>(before, edit out, at)
-    at = grid.copy_to<8>(grid.span(placement.tier_row, tier_at), edit out, at)
+    at = trimmed.copy_to<8>(trimmed.span(placement.tier_row, tier_at), edit out, at)
     at = grid.copy_to<64>(after, edit out, at)
 
     ending = endings[Int(placement.verdict)]
@@ -65,17 +65,17 @@ simd fn splice_rows(plan: Plan, placements: [Placement]) -> List<u8> {
 }
 
 fn write_cells(plan: Plan, placements: [Placement]) -> List<u8> {
-  (grid, header) = (plan.grid, plan.header)
+  (grid, header) = (plan.written, plan.header)
   var writer = csv.Writer.for_programs(',', line_ending: :lf)
   for row, placement in placements {
     for at in 0..max(header.headings.size, header.result_at + 1) {
       writer.write_cell(
         if at == header.position(:tier) {
-          grid.text(grid.span(placement.tier_row, at))
+          plan.grid().text(plan.cell(placement.tier_row, :tier))
         } else if at == header.result_at {
           placement.verdict.name
         } else {
-          grid.text(grid.whole_span(row, at))
+          grid.text(grid.span(row, at))
         }
       )
     }

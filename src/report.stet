@@ -63,7 +63,7 @@ simd fn changed_stacks(plan: Plan, stowage: Stowage) -> Listing {
   var rows = Listing.new()
   for index, outcome in stowage.outcomes {
     if not outcome.verdict.is_changed { continue }
-    rows.start_row(plan.grid, plan.stack_name(index), [
+    rows.start_row(plan.grid(), plan.stack_name(index), [
       verdict_mark(outcome.verdict),
       count_mark(outcome.draft.lifts),
       count_mark(outcome.lifts),
@@ -73,7 +73,7 @@ simd fn changed_stacks(plan: Plan, stowage: Stowage) -> Listing {
     draft = plan.drafts.get(index)
     for at, tier in stowage.order(plan.drafts, index) {
       if at > 0 { rows.add(" ") }
-      rows.add_cell(plan.grid, plan.id(draft[tier]))
+      rows.add_cell(plan.grid(), plan.id(draft[tier]))
     }
 
     rows.end_row()
@@ -87,7 +87,7 @@ fn conflicts(plan: Plan, stowage: Stowage) -> Listing {
   for index, outcome in stowage.outcomes {
     overload = outcome.conflict() else continue
     heavy_low = outcome.heavy_low
-    rows.start_row(plan.grid, plan.stack_name(index), [
+    rows.start_row(plan.grid(), plan.stack_name(index), [
       count_mark(outcome.unloading.lifts),
       count_mark(outcome.lifts),
       if heavy_low.overload is none { count_mark(heavy_low.lifts) } else { overloads_mark() },
@@ -105,7 +105,7 @@ fn flagged_stacks(plan: Plan, stowage: Stowage) -> Listing {
   for index, outcome in stowage.outcomes {
     if outcome.verdict is not :flagged { continue }
     overload = outcome.draft.overload else panic("a flagged stack is overloaded")
-    rows.start_row(plan.grid, plan.stack_name(index), [])
+    rows.start_row(plan.grid(), plan.stack_name(index), [])
     describe(overload, plan, index, edit rows)
     rows.end_row()
   }
@@ -117,7 +117,7 @@ fn describe(overload: Overload, plan: Plan, index: Size, edit rows: Listing) {
   container = plan.drafts.get(index)[overload.tier]
   rows.add_count(overload.load)
   rows.add(" kg on ")
-  rows.add_cell(plan.grid, plan.id(container))
+  rows.add_cell(plan.grid(), plan.id(container))
   if container.is_pinned { rows.add(" (pinned)") }
   rows.add(", limit ")
   rows.add_count(container.limit)

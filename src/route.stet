@@ -1,7 +1,8 @@
 // The ports that the ship calls at.
+import hint
 import ./stack { Port }
 
-const slot_bits = 10
+const slot_bits = 12
 
 // A port whose name is short enough to fit in `key`, along with its size.
 data Slot { key: u64 = 0, port: Port = 0 }
@@ -9,7 +10,7 @@ data Slot { key: u64 = 0, port: Port = 0 }
 pub type Route {
   pub readonly names: List<Text>,
   ports: Map<Text, Port>,
-  slots: List<Slot> = List.filled(1 << slot_bits, Slot {}),  // A cache of `ports`.
+  slots: Box<[Slot; 1 << slot_bits]> = Box.of([Slot {}; 1 << slot_bits]),  // A cache of `ports`.
 }
 
 pub table RouteError | message: LogLine {
@@ -37,12 +38,20 @@ pub fn Route.parse(text: Str) -> Route {
 
 pub fn Route.find(self, name: Str) -> Port? { @ports.get(name) }
 
-// Finds most short names without a call. `word` begins with the name, which has `size` bytes. If
-// this returns none, `find` has the answer.
-pub inline fn Route.find_short(self, word: u64, size: Int) -> Port? {
-  key = try short_key(word, size)
-  slot = @slots[slot_of(key)]
-  if slot.key == key { slot.port } else { none }
+// Like `find`, for a name among some bytes. At least eight of those follow its start.
+pub inline fn Route.find_at(self, bytes: [u8], start: Size, size: Int) -> Port? {
+  if short_key(bytes.load_le64(start), size) is some(key) {
+    slot = @slots[slot_of(key)]
+    if slot.key == key { return slot.port }
+  }
+
+  hint.cold_path()
+  @find_bytes(bytes[start..start + size])
+}
+
+fn Route.find_bytes(self, name: [u8]) -> Port? {
+  hint.no_inline()
+  @find(try name.utf8())
 }
 
 // The shift drops the bytes after the name.
@@ -54,17 +63,13 @@ inline fn slot_of(key: u64) -> Size {
   Int(((key ^ (key >> 32)) *% 0x9e37_79b9_7f4a_7c15) >> (64 - slot_bits))
 }
 
-test "a short name is found as its own port or not at all, even on a crowded route" {
-  route = Route.parse(List.filled_by(2_000, port => "P{port}").join(","))
-  var found_count = 0
+test "each name is found as its own port, even on a crowded route" {
+  route = Route.parse(List.filled_by(1_000, port => "P{port * port}").join(","))
   for number in 0..3_000 {
-    name = "P{number}"
-    port = route.find_short("{name},9".bytes.load_le64_padded(), name.size) else continue
-    expect port == number
-    found_count += 1
+    name = "P{number * number}"
+    expect route.find_at(",{name},9999999", 1, name.size)
+      == if number < 1_000 { number } else { none }
   }
-
-  expect found_count > 500
 }
 
 test "ports are numbered in the order of their calls" {
