@@ -7,7 +7,7 @@
 import ./ordering { Cargo, Ordering }
 import ./stack { Container, Overload, max_kilograms }
 
-pub const lanes = 8
+pub const lanes = 16
 
 pub type Lane = Int where 0 <= it < lanes
 type Row = [i32; lanes]
