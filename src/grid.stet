@@ -30,31 +30,38 @@ pub type Grid {
 }
 
 // Splits `body`, which is whole rows. `header` is the text before it, and has `width` cells.
-pub fn Grid.read(header: Str, width: Size, take body: List<u8>) -> Grid {
-  var bytes = body, survey = Survey.of(edit bytes)
+// `spare` is a list whose memory can be reused.
+pub fn Grid.read(
+  header: Str,
+  width: Size,
+  take body: List<u8>,
+  take spare: List<Size> = [],
+) -> Grid {
+  var bytes = body, starts = spare, survey = split(edit bytes, edit starts)
   if survey.has_odd_bytes and has_only_crlf_rows(bytes) {
     bytes = bytes.replace("\r\n", "\n")
-    survey = Survey.of(edit bytes)
+    survey = split(edit bytes, edit starts)
   }
 
-  if not survey.has_odd_bytes and survey.cell_count == survey.row_count * width {
-    starts = survey.starts()
-    if ends_each_row(bytes, starts, width) {
-      bytes.grow_by(slack, 0)
-      return Grid {
-        bytes,
-        starts,
-        width,
-        row_count: survey.row_count,
-        is_plain: true,
-        may_have_spaces: survey.has_spaces,
-        first_line: header.count("\n") + 1,
-      }
-    }
-  }
+  is_plain = not survey.has_odd_bytes
+    and starts.size - 1 == survey.row_count * width
+    and ends_each_row(bytes, starts, width)
+  if not is_plain { return parse(header, width, bytes) }
 
-  parse(header, width, bytes)
+  bytes.grow_by(slack, 0)
+  Grid {
+    bytes,
+    starts,
+    width,
+    row_count: survey.row_count,
+    is_plain,
+    may_have_spaces: survey.has_spaces,
+    first_line: header.count("\n") + 1,
+  }
 }
+
+// Returns the grid's bytes and starts, for their memory to be reused.
+pub fn Grid.into_lists(take self) -> (List<u8>, List<Size>) { (take @bytes, take @starts) }
 
 // Whether each CR is part of a row's ending.
 fn has_only_crlf_rows(bytes: [u8]) -> Bool {
@@ -62,60 +69,74 @@ fn has_only_crlf_rows(bytes: [u8]) -> Bool {
 }
 
 fn ends_each_row(bytes: [u8], starts: [Size], width: Size) -> Bool {
-  var has_ended = true, next = width
-  while next < starts.size {
-    has_ended = has_ended & (bytes[starts[next] - 1] == '\n')
-    next += width
+  require width > 0
+
+  for next in width..starts.size by width {
+    if bytes[starts[next] - 1] != '\n' { return false }
   }
 
-  has_ended
+  true
 }
 
-// What a first look at some rows finds.
-data Survey {
-  separators: List<u64>,  // A bit for each comma and LF.
-  cell_count: Size,
-  row_count: Size,
-  has_spaces: Bool,
-  has_odd_bytes: Bool,
-}
+data Survey { row_count: Size, has_spaces: Bool, has_odd_bytes: Bool }
 
-// Also ends the last row, if it has no ending.
-fn Survey.of(edit bytes: List<u8>) -> Survey {
+// Fills `starts` with 0, and then the position after each comma and LF. It also ends the last row,
+// if that has no ending.
+fn split(edit bytes: List<u8>, edit starts: List<Size>) -> Survey {
   // An LF would make a stray CR look like part of an ending.
   if bytes.last() is some(last) and last != '\n' and last != '\r' { bytes.push('\n') }
 
   size = bytes.size
   bytes.grow_to(size.round_up(block_size), '.')
-  survey = survey_blocks(bytes)
+  survey = split_blocks(bytes, edit starts)
   bytes.truncate(size)
   survey
 }
 
-simd fn survey_blocks(bytes: [u8]) -> Survey {
-  var separators = List<u64>.filled(bytes.size / block_size, 0), cell_count = 0, row_count = 0
-  var spaces = [u8(0); 32], odd = [u8(0); 32]
-  for index, edit found in separators {
-    block = bytes[index * block_size..index * block_size + block_size]
-    line_ends = masks.bitmask_x64(at => block[at] == '\n')
-    found = masks.bitmask_x64(at => block[at] == ',') | line_ends
-    cell_count += found.count_ones()
-    row_count += line_ends.count_ones()
-    for half in 0..2 {
-      for at in 0..32 {
-        byte = block[32 * half + at]
-        spaces[at] |= if byte == ' ' { 0xff } else { 0 }
-        odd[at] |= if is_odd(byte) { 0xff } else { 0 }
+// Taking a fixed number of starts from each block saves a branch that can't be predicted. Any that
+// aren't real are overwritten by the next block's.
+const usual_starts = 12
+
+// `starts` is given room before each stretch of this many bytes.
+const stretch_size = 16 * block_size
+
+simd fn split_blocks(bytes: [u8], edit starts: List<Size>) -> Survey {
+  var count: Size = 1, row_count = 0, spaces = [u8(0); block_size], odd = [u8(0); block_size]
+  starts.grow_to(1, 0)
+  starts[0] = 0
+  for stretch in 0..bytes.size by stretch_size {
+    starts.grow_to(count + stretch_size, 0)
+    edit room = starts[..]
+    for start in stretch..min(stretch + stretch_size, bytes.size) by block_size {
+      block = bytes[start..start + block_size]
+      for at in 0..block_size {
+        spaces[at] |= if block[at] == ' ' { 0xff } else { 0 }
+        odd[at] |= if is_odd(block[at]) { 0xff } else { 0 }
       }
+
+      line_ends = masks.bitmask_x64(at => block[at] == '\n')
+      separators = masks.bitmask_x64(at => block[at] == ',') | line_ends
+      list_bits(separators, start + 1, edit room[count..count + block_size])
+      count += separators.count_ones()
+      row_count += line_ends.count_ones()
     }
   }
 
-  Survey {
-    separators,
-    cell_count,
-    row_count,
-    has_spaces: spaces != [u8(0); 32],
-    has_odd_bytes: odd != [u8(0); 32],
+  starts.truncate(count)
+  none_found = [u8(0); block_size]
+  Survey { row_count, has_spaces: spaces != none_found, has_odd_bytes: odd != none_found }
+}
+
+inline fn list_bits(bits: u64, offset: Size, edit slots: [Size]) {
+  var left = bits
+  for slot in 0..usual_starts {
+    slots[slot] = offset + masks.first_set_bit(left)
+    left = masks.clear_first_set_bit(left)
+  }
+
+  for slot in usual_starts..bits.count_ones() {
+    slots[slot] = offset + masks.first_set_bit(left)
+    left = masks.clear_first_set_bit(left)
   }
 }
 
@@ -123,32 +144,6 @@ simd fn survey_blocks(bytes: [u8]) -> Survey {
 inline fn is_odd(byte: u8) -> Bool {
   is_printable = (byte -% ' ') <= '~' - ' '
   (not (is_printable | (byte == '\n'))) | (byte == '"') | (byte == '\\')
-}
-
-simd fn Survey.starts(self) -> List<Size> {
-  // Taking a fixed number from each block saves a branch that can't be predicted. Any that aren't
-  // real are overwritten by the next block's.
-  at_once = 12
-  var starts = List<Size>.filled(@cell_count + 1 + block_size, 0), count: Size = 1
-  for index, found in @separators {
-    edit slots = starts[count..count + block_size]
-    after = index * block_size + 1
-    var left = found
-    for slot in 0..at_once {
-      slots[slot] = after + masks.first_set_bit(left)
-      left = masks.clear_first_set_bit(left)
-    }
-
-    for slot in at_once..found.count_ones() {
-      slots[slot] = after + masks.first_set_bit(left)
-      left = masks.clear_first_set_bit(left)
-    }
-
-    count += found.count_ones()
-  }
-
-  starts.truncate(count)
-  starts
 }
 
 fn parse(header: Str, width: Size, body: [u8]) -> Grid {

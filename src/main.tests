@@ -169,7 +169,7 @@ test "a generated plan gets the plain version's output" (seed: u32, is_summary: 
 }
 
 // Pieces of this size hold a few rows each.
-fn with_small_pieces(scene: fn()) { scenarios.run(() => restack(300), autostart: false, scene) }
+fn with_small_pieces(scene: fn()) { scenarios.run(() => restack(150), autostart: false, scene) }
 
 test "so does one that's cut into many pieces" (seed: u32, is_summary: Bool) with scenarios {
   with_small_pieces(() => expect_plain_output(samples.any_plan(seed, 20), is_summary))

@@ -7,9 +7,9 @@ import cores
 import csv
 import system { OpenFile }
 import ./fingerprints { Fingerprint, Fingerprints, bucket_count, fingerprint }
-import ./grid { Span, slack }
+import ./grid { Span }
 import ./header { Column, Header }
-import ./plan { Plan }
+import ./plan { Buffers, Plan }
 import ./proposed
 import ./report { Excerpt }
 import ./route { Route }
@@ -19,8 +19,8 @@ import ./stowage
 // A piece of this size stays in a core's own cache, along with all that's made from it.
 pub const usual_size = 256 << 10
 
-// A stack that doesn't fit in a piece of this size is left for the caller.
-const max_size = 1 << 30
+// A stack that doesn't end within this many bytes is left for the caller.
+const max_stack_size = 1 << 30
 
 pub data NotInPieces {}
 
@@ -31,7 +31,6 @@ pub data Results { excerpts: List<Excerpt> = [], proposed: List<List<u8>> = [] }
 // What every piece needs.
 type Shared { source: read Source, job: read Job, header: Header, seed: u64 }
 
-data Piece { span: Span, bytes: List<u8> }
 data Solved { span: Span, excerpt: Excerpt, proposed: List<u8>, names: Fingerprints }
 
 data Gathered {
@@ -40,6 +39,19 @@ data Gathered {
   names: List<Fingerprints> = [],
   written: Size = 0,
 }
+
+// The lists that the cores have finished with.
+locked port Spares = Shelf
+
+port type Shelf { buffers: List<Buffers> = [], rows: List<List<u8>> = [] }
+
+pub fn Shelf.borrow(edit self) -> (Buffers, List<u8>) {
+  (@buffers.pop() else Buffers {}, @rows.pop() else [])
+}
+
+pub fn Shelf.return_buffers(edit self, take buffers: Buffers) { @buffers.push(buffers) }
+
+pub fn Shelf.return_rows(edit self, take rows: List<u8>) { @rows.push(rows) }
 
 // If there's an `out`, the proposed plan is written there, and isn't kept.
 pub fn solve(source: Source, job: Job, out: read OpenFile?) -> Results {
@@ -51,64 +63,70 @@ pub fn solve(source: Source, job: Job, out: read OpenFile?) -> Results {
       seed: Random.bytes(8).load_le64(0),
     }
 
-    var start = Gathered {}
-    start.add_proposed(shared.header.proposed().into_bytes(), out)
-    (gathered, _) = cores.fold_stream(
-      Size(shared.header.text.size),
-      (edit at) => shared.next_piece(edit at),
-      :in_order,
-      start,
-      (take piece) => shared.solve(piece),
-      (edit so_far, take solved) => so_far.add(solved, out),
-    )
-
+    gathered = with Spares = Shelf {} { shared.solve_all(out) }
     shared.refuse_repeats(gathered.spans, gathered.names)
     take gathered.results
   })
 }
 
 fn read_header(source: Source, job: Job) -> Header {
-  start = source.read(0, min(job.piece_size, source.size()), 0)
+  var start = List<u8>()
+  source.read(0, min(job.piece_size, source.size()), edit start)
   end = header.find_end(start) else fail NotInPieces {}
   Header.parse(start[..end].utf8() else fail NotInPieces {})
 }
 
-fn Shared.next_piece(self, edit at: Size) -> Piece? {
+fn Shared.solve_all(self, out: read OpenFile?) -> Gathered {
+  var start = Gathered {}
+  start.add_proposed(@header.proposed().into_bytes(), out)
+  (gathered, _) = cores.fold_stream(
+    Size(@header.text.size),
+    (edit at) => @next_piece(edit at),
+    :in_order,
+    start,
+    (take span) => @solve(span),
+    (edit so_far, take solved) => so_far.add(solved, out),
+  )
+
+  gathered
+}
+
+fn Shared.next_piece(self, edit at: Size) -> Span? {
   if at == @source.size() { return none }
+  start = at
+  at = @stack_start_after(min(start + @job.piece_size, @source.size()))
+  Span { start, end: at }
+}
 
-  var size = @job.piece_size
-  while size <= max_size {
-    end = min(at + size, @source.size())
-    var bytes = @source.read(at, end, 2 * slack)
-    kept = if end == @source.size() { bytes.size } else { last_stack_start(bytes, @header) }
-    if kept > 0 {
-      bytes.truncate(kept)
-      at += kept
-      return Piece { span: Span { start: at - kept, end: at }, bytes }
-    }
-
-    size *= 2
+// Finds where a stack seems to start, soon after this place, or else the end of the plan. A line
+// break in a quoted cell can mislead this. But then a piece ends with its quote open, or two pieces
+// have the same stack, and both of those are refused.
+fn Shared.stack_start_after(self, place: Size) -> Size {
+  var size = 1024, bytes = List<u8>()
+  while size <= max_stack_size {
+    @source.read(place, min(place + size, @source.size()), edit bytes)
+    if find_new_stack(bytes, @header) is some(offset) { return place + offset }
+    if place + size >= @source.size() { return @source.size() }
+    size *= 4
   }
 
   fail NotInPieces {}
 }
 
-// Finds where the rows of the last stack seem to start, since it may go on past these bytes. A line
-// break in a quoted cell can mislead this. But then a piece ends with its quote open, or two pieces
-// have the same stack, and both of those are refused.
-fn last_stack_start(bytes: [u8], header: Header) -> Size {
-  var end = bytes.find_last('\n') else return 0
-  var last_name: List<u8>? = none
-  while bytes[..end].find_last('\n') is some(before) {
-    if stack_on(bytes[before + 1..end + 1], header) is some(name) {
-      if last_name is some(last) and name != last { return end + 1 }
-      last_name = name
+// Returns the start of a line whose stack differs from the one before it. The first and last lines
+// may be only parts of rows, so they aren't looked at.
+fn find_new_stack(bytes: [u8], header: Header) -> Size? {
+  var start = (try bytes.find('\n')) + 1, previous: List<u8>? = none
+  while bytes[start..].find('\n') is some(size) {
+    if stack_on(bytes[start..start + size + 1], header) is some(name) {
+      if previous is some(before) and name != before { return start }
+      previous = name
     }
 
-    end = before
+    start += size + 1
   }
 
-  0
+  none
 }
 
 // Returns none for a line that isn't a whole row.
@@ -123,15 +141,25 @@ fn stack_on(line: [u8], header: Header) -> List<u8>? {
   copy (try (try rows.first()).get(column)).trim().bytes
 }
 
-fn Shared.solve(self, take piece: Piece) -> Solved {
-  plan = Plan.parse_piece(@header, take piece.bytes, @job.route)
+fn Shared.read(self, piece: Span, take spare: Buffers) -> Plan {
+  var buffers = spare
+  @source.read(piece.start, piece.end, edit buffers.bytes)
+  Plan.parse_piece(@header, buffers, @job.route)
+}
+
+fn Shared.solve(self, span: Span) -> Solved {
+  (buffers, spare_rows) = Spares.borrow()
+  plan = @read(span, buffers)
   stowed = stowage.stow(plan.drafts, @job.route.names.size)
-  Solved {
-    span: piece.span,
+  solved = Solved {
+    span,
     names: Fingerprints.of(@fingerprints(plan)),
     excerpt: Excerpt.of(plan, stowed, @job.is_summary),
-    proposed: if @job.is_saved { proposed.rows(plan, stowed) } else { [] },
+    proposed: if @job.is_saved { proposed.rows(plan, stowed, spare_rows) } else { [] },
   }
+
+  Spares.return_buffers(plan.into_buffers())
+  solved
 }
 
 fn Gathered.add(edit self, take solved: Solved, out: read OpenFile?) {
@@ -146,6 +174,7 @@ fn Gathered.add_proposed(edit self, take rows: List<u8>, out: read OpenFile?) {
   file = out else return @results.proposed.push(rows)
   file.write_at(@written, rows)
   @written += rows.size
+  Spares.return_rows(rows)
 }
 
 // Returns the fingerprint of each row's id, and then of each stack's name. Those have another seed,
@@ -178,7 +207,7 @@ fn Shared.refuse_repeats(self, spans: [Span], names: [Fingerprints]) {
 
 // Reads a piece again, and returns its ids and stacks' names that have this fingerprint.
 fn Shared.names_with(self, wanted: Fingerprint, piece: Span) -> List<(Column, Text)> {
-  plan = Plan.parse_piece(@header, @source.read(piece.start, piece.end, 2 * slack), @job.route)
+  plan = @read(piece, Buffers {})
   var found = List<(Column, Text)>()
   for at, each_one in @fingerprints(plan) {
     if each_one != wanted { continue }

@@ -14,7 +14,7 @@ fn job() -> Job {
     route: Route.parse("A,B") catch _ { panic("it's a route") },
     is_summary: false,
     is_saved: true,
-    piece_size: 200,
+    piece_size: 100,
   }
 }
 
@@ -59,8 +59,6 @@ test "names that only share a fingerprint aren't taken for a repeat" {
   spans = [Span { start: 0, end: first.size }, Span { start: first.size, end: source.size() }]
   expect shared.names_with(0, spans[0]).size == 2 and shared.names_with(0, spans[1]).size == 1
 
-  names = spans.map(
-    span => shared.solve(Piece { span, bytes: source.read(span.start, span.end, 0) }).names
-  )
+  names = spans.map(span => Fingerprints.of(shared.fingerprints(shared.read(span, Buffers {}))))
   shared.refuse_repeats(spans, names)
 }

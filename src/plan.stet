@@ -2,6 +2,7 @@
 import ./cells
 import ./grid { Grid, Span }
 import ./header { Column, Header, PlanError }
+import ./lists { resize }
 import ./route { Route }
 import ./stack { Container, Kilograms, Port, Stacks, max_kilograms }
 
@@ -9,7 +10,7 @@ pub type Plan {
   pub readonly header: Header,
   pub readonly written: Grid,  // The cells as they were written.
   trimmed: Grid?,
-  pub readonly drafts: Stacks = Stacks { containers: [], bounds: [0] },  // As they first appear.
+  pub readonly drafts: Stacks,  // As they first appear.
 }
 
 // The cells without the spaces around them.
@@ -32,7 +33,8 @@ pub inline fn Plan.stack_name(self, index: Size) -> Span {
 // Reads a whole plan, or fails with its first mistake. Those in a row come before any in a stack.
 pub fn Plan.parse(text: Str, route: Route) -> Plan {
   header_end = header.find_end(text) else text.size
-  var plan = Plan.split(Header.parse(text[..header_end]), text.bytes[header_end..])
+  var plan =
+    Plan.split(Header.parse(text[..header_end]), Buffers { bytes: text.bytes[header_end..] })
 
   if plan.find_repeated_id() is some((first, again)) {
     for row in 0..again { _ = plan.read_row(row, route) }
@@ -46,18 +48,32 @@ pub fn Plan.parse(text: Str, route: Route) -> Plan {
   plan
 }
 
-// Reads some of a plan's rows. It takes each run of rows with one stack's name to be a whole stack,
-// and doesn't look for repeated ids. A mistake's line is counted as if these rows came first.
-pub fn Plan.parse_piece(header: Header, take body: List<u8>, route: Route) -> Plan {
-  var plan = Plan.split(header, body)
+// Reads the rows in `buffers.bytes`, which are some of a plan's. It takes each run of rows with one
+// stack's name to be a whole stack, and doesn't look for repeated ids. A mistake's line is counted
+// as if these rows came first.
+pub fn Plan.parse_piece(header: Header, take buffers: Buffers, route: Route) -> Plan {
+  var plan = Plan.split(header, buffers)
   if not plan.read_runs(route) { plan.sort_stacks() }
   plan
 }
 
-fn Plan.split(header: Header, take body: List<u8>) -> Plan {
-  written = Grid.read(header.text, header.headings.size, body)
+// A plan's largest lists. Reusing them for the next piece saves clearing and fetching new ones.
+pub data Buffers {
+  bytes: List<u8> = [],
+  starts: List<Size> = [],
+  drafts: Stacks = Stacks { containers: [], bounds: [0] },
+}
+
+fn Plan.split(header: Header, take buffers: Buffers) -> Plan {
+  Buffers { bytes, starts, drafts } = take buffers
+  written = Grid.read(header.text, header.headings.size, bytes, starts)
   trimmed = written.trimmed()
-  Plan { header, written, trimmed }
+  Plan { header, written, trimmed, drafts }
+}
+
+pub fn Plan.into_buffers(take self) -> Buffers {
+  (bytes, starts) = (take @written).into_lists()
+  Buffers { bytes, starts, drafts: take @drafts }
 }
 
 // Returns the first two rows that have the same id, by the later one.
@@ -154,13 +170,6 @@ simd fn read_usual_runs(grid: Grid, header: Header, route: Route, edit runs: Sta
   bounds[run_count] = grid.row_count
   runs.bounds.truncate(run_count + 1)
   falls == 0 and total_weight <= max_kilograms
-}
-
-fn resize<T: Copy>(edit items: List<T>, size: Size, filler: T) {
-  from filler
-
-  items.grow_to(size, filler)
-  items.truncate(size)
 }
 
 // Returns a cell's start and size.

@@ -9,8 +9,8 @@ import ./stowage { Stowage }
 data Placement { tier_row: Size, verdict: Verdict }
 
 // Returns the plan's rows, with each container's new tier and its stack's verdict. The rows stay in
-// their order, and all their other cells are kept.
-pub fn rows(plan: Plan, stowage: Stowage) -> List<u8> {
+// their order, and all their other cells are kept. `spare` is a list whose memory can be reused.
+pub fn rows(plan: Plan, stowage: Stowage, take spare: List<u8> = []) -> List<u8> {
   var placements = List.filled(plan.written.row_count, Placement { tier_row: 0, verdict: :kept })
   for index, outcome in stowage.outcomes {
     draft = plan.drafts.get(index)
@@ -21,7 +21,7 @@ pub fn rows(plan: Plan, stowage: Stowage) -> List<u8> {
 
   is_result_last = plan.header.result_at + 1 >= plan.header.headings.size
   if plan.written.is_plain and is_result_last {
-    splice_rows(plan, placements)
+    splice_rows(plan, placements, spare)
   } else {
     write_cells(plan, placements)
   }
@@ -41,12 +41,14 @@ fn Ending.of(verdict: Verdict) -> Ending {
 
 const endings: List<Ending> = Verdict.all.map(verdict => Ending.of(verdict))
 
+const longest_ending = endings.map(ending => ending.size).max() else 0
+
 // Copies what comes before and after each row's tier, just as it is.
-simd fn splice_rows(plan: Plan, placements: [Placement]) -> List<u8> {
+simd fn splice_rows(plan: Plan, placements: [Placement], take spare: List<u8>) -> List<u8> {
   (grid, trimmed) = (plan.written, plan.grid())
   (tier_at, last_at) = (plan.header.position(:tier), plan.header.result_at - 1)
-  var out = List<u8>.filled(grid.bytes.size + placements.size * ending_room + slack, 0)
-  var at: Size = 0
+  var out = spare, at: Size = 0
+  out.grow_to(grid.bytes.size + placements.size * longest_ending + slack, 0)
   for row, placement in placements {
     old_tier = grid.span(row, tier_at)
     before = Span { start: grid.span(row, 0).start, end: old_tier.start }

@@ -1,5 +1,6 @@
 // The draft's bytes, which any core can read a part of.
 import io
+import ./lists { resize }
 
 // A pipe can be read only once, so all that comes through it is kept.
 pub type Source = file(io.File, Size) | memory(List<u8>)
@@ -29,16 +30,13 @@ pub fn Source.size(self) -> Size {
   }
 }
 
-// Returns the bytes from `start` to `end`, in a list that has room for `spare` more.
-pub fn Source.read(self, start: Size, end: Size, spare: Size) -> List<u8> {
-  var bytes = List<u8>.filled(end - start + spare, 0)
-  bytes.truncate(end - start)
+// Replaces what's in `bytes` with the draft's from `start` to `end`.
+pub fn Source.read(self, start: Size, end: Size, edit bytes: List<u8>) {
+  resize(edit bytes, end - start, 0)
   match self {
     :file(file, _) => if file.read_at(start, edit bytes) < bytes.size { fail file.error(:changed) }
     :memory(all) => bytes.copy_from(all[start..end])
   }
-
-  bytes
 }
 
 // Calls `f`, and fails if the file changed meanwhile.
