@@ -1,5 +1,5 @@
-// Reads short cells without a loop. Each function takes the cell's size, and a `word` that has its
-// first eight bytes, and then whatever follows it.
+// Reads short cells without a loop or a branch, so that it can be done in vectors. Each function
+// takes the cell's size, and a `word` that has its first eight bytes, and then whatever follows it.
 import hint
 import masks
 
@@ -8,9 +8,12 @@ pub const max_digits = 8
 // Returns the digits, one in each byte, with the last at the top and zeros before the first. If the
 // cell isn't a number of up to `max_digits` digits, they have `faults`.
 pub inline fn digits(word: u64, size: Int) -> u64 {
-  if not (1 <= size <= max_digits) { return u64.max_value() }
-  (word ^ 0x3030_3030_3030_3030) <<% (64 - 8 * size)
+  aligned = (word ^ 0x3030_3030_3030_3030) <<% bits_after(size)
+  if (1 <= size) & (size <= max_digits) { aligned } else { u64.max_value() }
 }
+
+// The number of a word's bits that follow a cell of one to eight bytes.
+inline fn bits_after(size: Int) -> Int { (size *% -8) & 63 }
 
 // Has a bit set for each byte that's over 9.
 pub inline fn faults(digits: u64) -> u64 {
@@ -18,29 +21,28 @@ pub inline fn faults(digits: u64) -> u64 {
 }
 
 // The products wrap, to add pairs of digits, then pairs of those, and then the two halves.
-pub inline fn value(digits: u64) -> u32 {
+pub inline fn value(digits: u64) -> u64 {
   pairs = ((digits *% 0x0a01) >> 8) & 0x00ff_00ff_00ff_00ff
   fours = ((pairs *% 0x64_0001) >> 16) & 0x0000_ffff_0000_ffff
-  u32((fours *% 0x2710_0000_0001) >> 32)
+  (fours & 0xffff) * 10_000 + (fours >> 32)
 }
 
-// For each size, the bits that a yes, a no or a blank has, whatever its case.
-data Answer { mask: u64, bits: u64 }
+const yes_word = "YES".bytes.load_le64_padded()
+const no_word = "NO".bytes.load_le64_padded()
 
-const answers: [Answer; 4] = [
-  Answer { mask: 0, bits: 0 },
-  Answer { mask: 0, bits: 1 },
-  Answer { mask: 0xdfdf, bits: "NO".bytes.load_le64_padded() },
-  Answer { mask: 0xdf_dfdf, bits: "YES".bytes.load_le64_padded() },
-]
+// Whether the cell is yes, no or blank, in either case.
+pub inline fn is_yes_or_no(word: u64, size: Int) -> Bool {
+  is_yes = (size == 3) & ((word & 0xdf_dfdf) == yes_word)
+  is_no = (size == 2) & ((word & 0xdfdf) == no_word)
+  is_yes | is_no | (size == 0)
+}
 
-// Returns true for yes, and false for no or a blank.
-pub inline fn yes_or_no(word: u64, size: Int) -> Bool? {
-  if 0 <= size <= 3 and (word & answers[size].mask) == answers[size].bits {
-    size == 3
-  } else {
-    none
-  }
+pub const no_key = u64.max_value()
+
+// Returns a number that only this cell has, if it has one to seven bytes, and otherwise `no_key`.
+pub inline fn key(word: u64, size: Int) -> u64 {
+  bytes = word & (u64.max_value() >> bits_after(size))
+  if (1 <= size) & (size <= 7) { bytes | (u64(size & 7) << 56) } else { no_key }
 }
 
 // Whether the `size` bytes at one place differ from those at another. At least 32 follow each.

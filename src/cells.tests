@@ -19,11 +19,17 @@ test "a number is read as the library reads it, whatever its length and wherever
 }
 
 test "an answer is yes, no or blank, in either case" {
-  for cell in ["yes", "YeS"] { expect yes_or_no(word_of(cell), cell.size) == true }
-  for cell in ["", "no", "NO"] { expect yes_or_no(word_of(cell), cell.size) == false }
+  for cell in ["yes", "YeS", "", "no", "NO"] { expect is_yes_or_no(word_of(cell), cell.size) }
   for cell in ["y", "ye", "yess", "xno", "n", "\u{0}", "\u{1}", "yesyesyes"] {
-    expect yes_or_no(word_of(cell), cell.size) is none
+    expect not is_yes_or_no(word_of(cell), cell.size)
   }
+}
+
+test "only a short cell has a key, and it's its own" {
+  short: List<Text> = ["A", "A\u{0}", "A,", "B", "SGSINSG", "SGSINSH"]
+  keys = Set.of(short.map(cell => key(word_of(cell), cell.size)))
+  expect keys.size == short.size and not keys.has(no_key)
+  expect key(word_of(""), 0) == no_key and key(word_of("SGSINSGS"), 8) == no_key
 }
 
 test "cells are the same only if every byte is" {

@@ -1,9 +1,8 @@
 // Reads a plan, which is a CSV file with a row for each container.
-import ./cells
 import ./grid { Grid, Span }
 import ./header { Column, Header, PlanError }
-import ./lists { resize }
 import ./route { Route }
+import ./runs { read_usual }
 import ./stack { Container, Kilograms, Port, Stacks, max_kilograms }
 
 pub type Plan {
@@ -90,95 +89,28 @@ fn Plan.find_repeated_id(self) -> (Size, Size)? {
 // Fills `drafts` with a stack for each run of rows that have the same stack's name. Returns true if
 // it's known that each run's tiers are rising, and that none is too heavy.
 fn Plan.read_runs(edit self, route: Route) -> Bool {
-  var runs = replace(edit @drafts, Stacks { containers: [], bounds: [] })
-  are_ready = read_usual_runs(@grid(), @header, route, edit runs) else {
-    runs = @read_any_runs(route)
+  var stacks = replace(edit @drafts, Stacks { containers: [], bounds: [] })
+  are_ready = read_usual(@grid(), @header, route, edit stacks) else {
+    stacks = @read_any_runs(route)
     false
   }
 
   if @written.error is some(error) { fail PlanError.of(error) }
-  @drafts = runs
+  @drafts = stacks
   are_ready
 }
 
 fn Plan.read_any_runs(self, route: Route) -> Stacks {
-  var runs = Stacks { containers: [], bounds: [] }, previous: [u8] = []
+  var stacks = Stacks { containers: [], bounds: [] }, previous: [u8] = []
   for row in 0..@written.row_count {
-    runs.containers.push(@read_row(row, route))
+    stacks.containers.push(@read_row(row, route))
     name = @grid().get(@cell(row, :stack))
-    if name != previous { runs.bounds.push(row) }
+    if name != previous { stacks.bounds.push(row) }
     previous = name
   }
 
-  runs.bounds.push(@written.row_count)
-  runs
-}
-
-// Does the work of `read_runs` several times faster. Returns none if a row has a mistake, or a
-// number that's too long.
-simd fn read_usual_runs(grid: Grid, header: Header, route: Route, edit runs: Stacks) -> Bool? {
-  resize(edit runs.containers, grid.row_count, Container {
-    row: 0,
-    port: 0,
-    weight: 0,
-    limit: 0,
-    is_pinned: false,
-  })
-
-  resize(edit runs.bounds, grid.row_count + 1, 0)
-
-  (bytes, width, at) = (grid.bytes[..], grid.width, header.positions)
-  if at.any(position => position >= width) { panic("a grid is as wide as its header") }
-
-  edit bounds = runs.bounds[..]
-  var run_count: Size = 0, total_weight = 0, falls = 0
-  var previous_start: Size = 0, previous_size = 0, previous_tier: u64 = 0
-  var rest = grid.starts[..]
-  for row, edit container in runs.containers {
-    if rest.size <= width { panic("each row has all its cells") }
-    (stack_start, stack_size) = cell_in(rest, at[Int(Column.stack)])
-    if stack_size == 0 or cell_in(rest, at[Int(Column.container)]).1 == 0 { return none }
-
-    tier = digits_in(bytes, cell_in(rest, at[Int(Column.tier)]))
-    weight = digits_in(bytes, cell_in(rest, at[Int(Column.weight_kg)]))
-    limit = digits_in(bytes, cell_in(rest, at[Int(Column.limit_kg)]))
-    if (cells.faults(tier) | cells.faults(weight) | cells.faults(limit)) != 0 { return none }
-
-    (pin_start, pin_size) = cell_in(rest, at[Int(Column.pinned)])
-    (port_start, port_size) = cell_in(rest, at[Int(Column.destination)])
-    container = Container {
-      row,
-      weight: Int(cells.value(weight)),
-      limit: Int(cells.value(limit)),
-      is_pinned: try cells.yes_or_no(bytes.load_le64(pin_start), pin_size),
-      port: try route.find_at(bytes, port_start, port_size),
-    }
-
-    // Where a run ends can't be predicted, so each row is noted, and kept only if it starts one.
-    continues = (stack_size == previous_size)
-      & (not cells.differ(bytes, previous_start, stack_start, stack_size))
-    bounds[run_count] = row
-    run_count += Int(not continues)
-
-    // With the first digit at the top, the digits compare as their number does.
-    falls |= Int(continues & (tier.swap_bytes() <= previous_tier))
-    total_weight += container.weight
-    (previous_start, previous_size, previous_tier) = (stack_start, stack_size, tier.swap_bytes())
-    rest = rest[width..]
-  }
-
-  bounds[run_count] = grid.row_count
-  runs.bounds.truncate(run_count + 1)
-  falls == 0 and total_weight <= max_kilograms
-}
-
-// Returns a cell's start and size.
-inline fn cell_in(starts: [Size], column: Size) -> (Size, Int) {
-  (starts[column], starts[column + 1] - starts[column] - 1)
-}
-
-inline fn digits_in(bytes: [u8], cell: (Size, Int)) -> u64 {
-  cells.digits(bytes.load_le64(cell.0), cell.1)
+  stacks.bounds.push(@written.row_count)
+  stacks
 }
 
 // Puts together the runs that have the same stack.

@@ -1,10 +1,10 @@
 // The ports that the ship calls at.
-import hint
+import ./cells
 import ./stack { Port }
 
 const slot_bits = 12
 
-// A port whose name is short enough to fit in `key`, along with its size.
+// A port whose name has a key. No name's is 0, so that marks an empty slot.
 data Slot { key: u64 = 0, port: Port = 0 }
 
 pub type Route {
@@ -26,7 +26,8 @@ pub fn Route.parse(text: Str) -> Route {
     if name.is_empty() { fail RouteError.blank_port }
     if route.ports.has(name) { fail RouteError.repeated_port }
     route.ports[name] = route.names.size
-    if short_key(name.bytes.load_le64_padded(), name.size) is some(key) {
+    key = cells.key(name.bytes.load_le64_padded(), name.size)
+    if key != cells.no_key {
       route.slots[slot_of(key)] = Slot { key, port: route.names.size }
     }
 
@@ -38,38 +39,25 @@ pub fn Route.parse(text: Str) -> Route {
 
 pub fn Route.find(self, name: Str) -> Port? { @ports.get(name) }
 
-// Like `find`, for a name among some bytes. At least eight of those follow its start.
-pub inline fn Route.find_at(self, bytes: [u8], start: Size, size: Int) -> Port? {
-  if short_key(bytes.load_le64(start), size) is some(key) {
-    slot = @slots[slot_of(key)]
-    if slot.key == key { return slot.port }
-  }
-
-  hint.cold_path()
-  @find_bytes(bytes[start..start + size])
+// Finds most short names without a call. If this returns none, `find` has the answer.
+pub inline fn Route.find_by_key(self, key: u64) -> Port? {
+  slot = @slots[slot_of(key)]
+  if slot.key == key { slot.port } else { none }
 }
 
-fn Route.find_bytes(self, name: [u8]) -> Port? {
-  hint.no_inline()
-  @find(try name.utf8())
-}
+inline fn slot_of(key: u64) -> Size { Int((key *% 0x9e37_79b9_7f4a_7c15) >> (64 - slot_bits)) }
 
-// The shift drops the bytes after the name.
-inline fn short_key(word: u64, size: Int) -> u64? {
-  if 1 <= size <= 7 { (word <<% (64 - 8 * size)) | u64(size) } else { none }
-}
-
-inline fn slot_of(key: u64) -> Size {
-  Int(((key ^ (key >> 32)) *% 0x9e37_79b9_7f4a_7c15) >> (64 - slot_bits))
-}
-
-test "each name is found as its own port, even on a crowded route" {
+test "a key finds its own port or none, even on a crowded route" {
   route = Route.parse(List.filled_by(1_000, port => "P{port * port}").join(","))
+  var found_count = 0
   for number in 0..3_000 {
     name = "P{number * number}"
-    expect route.find_at(",{name},9999999", 1, name.size)
-      == if number < 1_000 { number } else { none }
+    port = route.find_by_key(cells.key(name.bytes.load_le64_padded(), name.size)) else continue
+    expect port == number
+    found_count += 1
   }
+
+  expect found_count > 800
 }
 
 test "ports are numbered in the order of their calls" {

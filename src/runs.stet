@@ -1,0 +1,209 @@
+// Reads the usual kind of row quickly. For a few dozen rows at a time, one loop copies out the
+// short cells, another converts them in vectors, and the last two build the containers and find the
+// runs. Each loop is small enough for its values to stay in registers.
+import hint
+import ./cells
+import ./grid { Grid }
+import ./header { Column, Header }
+import ./lists { resize }
+import ./route { Route }
+import ./stack { Container, Stacks, max_kilograms }
+
+const stage_size = 64
+const lanes = 8
+
+// A column's cells in the rows that are being read. A word has a cell's first eight bytes, until
+// it's converted.
+data Cells {
+  words: [u64; stage_size] = [0; stage_size],
+  sizes: [Int; stage_size] = [0; stage_size],
+}
+
+data Stage {
+  tiers: Cells = Cells {},
+  ports: Cells = Cells {},
+  weights: Cells = Cells {},
+  limits: Cells = Cells {},
+  pins: Cells = Cells {},
+}
+
+// What's known of the runs so far.
+data Progress {
+  run_count: Size = 0,
+  name_start: Size = 0,
+  name_size: Int = 0,
+  tier: u64 = 0,
+  has_fallen: Bool = false,  // A row's tier wasn't above that of the one before it in its run.
+  total_weight: Int = 0,
+}
+
+// Fills `runs` with a stack for each run of rows that have the same stack's name. Returns true if
+// it's known that each run's tiers are rising, and that none is too heavy. Returns none if a row
+// has a mistake, or a number of more than eight digits.
+pub fn read_usual(grid: Grid, header: Header, route: Route, edit runs: Stacks) -> Bool? {
+  blank = Container { row: 0, port: 0, weight: 0, limit: 0, is_pinned: false }
+  resize(edit runs.containers, grid.row_count, blank)
+  resize(edit runs.bounds, grid.row_count + 1, 0)
+
+  var stage = Stage {}, progress = Progress {}
+  for first in 0..grid.row_count by stage_size {
+    end = min(first + stage_size, grid.row_count)
+    rows = Rows {
+      first,
+      count: end - first,
+      bytes: grid.bytes,
+      starts: grid.starts[first * grid.width..],
+      width: grid.width,
+    }
+
+    stage.gather(rows, header)
+    if not stage.convert(rows.count) { return none }
+    progress.total_weight += try stage.build(rows, header, route, edit runs.containers[first..end])
+    if not progress.find_runs(rows, header, stage.tiers, edit runs.bounds) { return none }
+  }
+
+  runs.bounds[progress.run_count] = grid.row_count
+  runs.bounds.truncate(progress.run_count + 1)
+  not progress.has_fallen and progress.total_weight <= max_kilograms
+}
+
+type StageCount = Int where 1 <= it <= stage_size
+
+// Some of a grid's rows. `starts` begins at the first one's first cell.
+data Rows { first: Size, count: StageCount, bytes: [u8], starts: [Size], width: Size }
+
+// Calls `visit` with each row's place in the stage, and the starts of its cells.
+inline fn Rows.each(self, visit: fn(Size, [Size])) {
+  var rest = @starts
+  for at in 0..@count {
+    if rest.size <= @width { panic("each row has all its cells") }
+    visit(at, rest)
+    rest = rest[@width..]
+  }
+}
+
+inline fn Rows.position(self, header: Header, column: Column) -> Size {
+  position = header.position(column)
+  if position >= @width { panic("a grid is as wide as its header") }
+  position
+}
+
+inline fn size_at(starts: [Size], column: Size) -> Int { starts[column + 1] - starts[column] - 1 }
+
+inline fn Cells.set(edit self, at: Size, bytes: [u8], starts: [Size], column: Size) {
+  (start, size) = (starts[column], size_at(starts, column))
+  @words[at] = bytes.load_le64(start)
+  @sizes[at] = size
+}
+
+fn Stage.gather(edit self, rows: Rows, header: Header) {
+  hint.no_inline()
+  (tier, port) = (rows.position(header, :tier), rows.position(header, :destination))
+  (weight, limit) = (rows.position(header, :weight_kg), rows.position(header, :limit_kg))
+  (pin, bytes) = (rows.position(header, :pinned), rows.bytes)
+  rows.each((at, starts) => {
+    @tiers.set(at, bytes, starts, tier)
+    @ports.set(at, bytes, starts, port)
+    @weights.set(at, bytes, starts, weight)
+    @limits.set(at, bytes, starts, limit)
+    @pins.set(at, bytes, starts, pin)
+  })
+}
+
+// Turns each word into a number, or a port's key. Returns false if any in the first `count` rows
+// can't be.
+simd fn Stage.convert(edit self, count: StageCount) -> Bool {
+  var faults = [u64(0); lanes]
+  for group in 0..stage_size / lanes {
+    var found = [u64(0); lanes]
+    @tiers.read_numbers(group, edit found)
+    @weights.read_numbers(group, edit found)
+    @limits.read_numbers(group, edit found)
+    for lane in 0..lanes {
+      at = group * lanes + lane
+      @ports.words[at] = cells.key(@ports.words[at], @ports.sizes[at])
+      is_answer = cells.is_yes_or_no(@pins.words[at], @pins.sizes[at])
+      faults[lane] |= if at >= count { 0 } else if is_answer { found[lane] } else { 1 }
+    }
+  }
+
+  faults == [u64(0); lanes]
+}
+
+inline fn Cells.read_numbers(edit self, group: Size, edit faults: [u64; lanes]) {
+  for lane in 0..lanes {
+    at = group * lanes + lane
+    digits = cells.digits(@words[at], @sizes[at])
+    faults[lane] |= cells.faults(digits)
+    @words[at] = cells.value(digits)
+  }
+}
+
+// Returns the containers' weight, or none if one isn't for a port on the route.
+fn Stage.build(
+  self,
+  rows: Rows,
+  header: Header,
+  route: Route,
+  edit containers: [Container],
+) -> Int? {
+  require containers.size <= stage_size
+
+  hint.no_inline()
+  var weight = 0, are_all_found = true
+  first = rows.first
+  for at, edit container in containers {
+    port = route.find_by_key(@ports.words[at]) else {
+      are_all_found = false
+      0
+    }
+
+    container = Container {
+      row: first + at,
+      port,
+      weight: Int(@weights.words[at]),
+      limit: Int(@limits.words[at]),
+      is_pinned: @pins.sizes[at] == "yes".size,
+    }
+
+    weight += container.weight
+  }
+
+  if are_all_found { return weight }
+  column = header.position(:destination)
+  for at, edit container in containers {
+    starts = rows.starts[at * rows.width..]
+    container.port = try route.find(try rows.bytes[starts[column]..starts[column + 1] - 1].utf8())
+  }
+
+  weight
+}
+
+// Returns false if a row has a blank name or id.
+simd fn Progress.find_runs(
+  edit self,
+  rows: Rows,
+  header: Header,
+  tiers: Cells,
+  edit bounds: [Size],
+) -> Bool {
+  (name, id) = (rows.position(header, :stack), rows.position(header, :container))
+  (bytes, first) = (rows.bytes, rows.first)
+  var count = @run_count, last_start = @name_start, last_size = @name_size, last_tier = @tier
+  var falls = 0, least_size = 1
+  rows.each((at, starts) => {
+    (start, size, tier) = (starts[name], size_at(starts, name), tiers.words[at])
+    least_size = min(least_size, min(size, size_at(starts, id)))
+
+    // Where a run ends can't be predicted, so each row is noted, and kept only if it starts one.
+    is_new = Int(size != last_size) | Int(cells.differ(bytes, last_start, start, size))
+    bounds[count] = first + at
+    count += is_new
+    falls |= Int(tier <= last_tier) & ~is_new
+    (last_start, last_size, last_tier) = (start, size, tier)
+  })
+
+  (@run_count, @name_start, @name_size, @tier) = (count, last_start, last_size, last_tier)
+  @has_fallen = @has_fallen or falls != 0
+  least_size > 0
+}
