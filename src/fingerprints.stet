@@ -2,26 +2,41 @@
 //
 // A fingerprint has 40 bits. Its top eight choose a bucket, so they needn't be stored. Among a few
 // million names, one or two pairs will share a fingerprint by chance.
-import ./grid { Grid, Span }
+import hint
+import ./grid { Span }
 
 pub const bucket_count = 256
 
 pub type Fingerprint = Int where 0 <= it < bucket_count << 32
 
 // `seed` is random, so that nobody can write a plan whose names share their fingerprints.
-pub inline fn fingerprint(grid: Grid, name: Span, seed: u64) -> Fingerprint {
-  var hash = mix(grid.head(name), seed, u64(name.size())), start = name.start + 16
-  while start < name.end {
-    hash = mix(grid.head(Span { start, end: name.end }), seed, hash)
-    start += 16
+pub inline fn fingerprint(bytes: [u8], name: Span, seed: u64) -> Fingerprint {
+  var hash = mix(bytes, name, seed, seed *% u64.wrap(name.size))
+  if name.size > 16 {
+    hint.cold_path()
+    for done in 16..name.size by 16 {
+      hash = mix(bytes, Span { start: name.start + done, size: name.size - done }, seed, hash)
+    }
   }
 
   Int((hash *% 0x9e37_79b9_7f4a_7c15) >> 24)
 }
 
-inline fn mix(words: (u64, u64), seed: u64, hash: u64) -> u64 {
-  (a, b) = (words.0 ^ seed, words.1 ^ seed.rotate_left(29) ^ hash.swap_bytes())
+// Mixes in the span's first sixteen bytes. That many have to follow its start, even if it's
+// shorter.
+inline fn mix(bytes: [u8], span: Span, seed: u64, hash: u64) -> u64 {
+  (low, high) = head_masks[min(span.size, 16)]
+  head = bytes[span.start..span.start + 16]
+  (a, b) =
+    ((head.load_le64(0) & low) ^ seed, (head.load_le64(8) & high) ^ seed.rotate_left(29) ^ hash)
   (a *% b) ^ a.mul_high(b)
+}
+
+const head_masks: List<(u64, u64)> =
+  List.filled_by(17, size => (low_bytes(size), low_bytes(size - 8)))
+
+fn low_bytes(count: Int) -> u64 {
+  if count >= 8 { u64.max_value() } else { (u64(1) << (8 * max(count, 0))) - 1 }
 }
 
 // The fingerprints of one piece, by bucket.
@@ -53,38 +68,44 @@ pub fn each_match<E>(
   buckets: [Size],
   check: fn(Fingerprint, Size, Size) fails E,
 ) {
-  // Few fingerprints share their last bits with another. So one pass finds those few, with a bit
-  // for each ending, and a second pass looks for just them.
-  var seen = List<u64>(), wanted = List<u64>(), earlier = Map<u32, List<Size>>()
+  var all = List<u32>(), ends = List<Size>(), seen = List<u64>()
   for bucket in buckets {
-    size = pieces.sum(piece => piece.bucket(bucket).size)
-    word_count = 1 << size.bit_width()
-    seen.clear()
-    seen.grow_to(word_count, 0)
-    wanted.clear()
-    wanted.grow_to(word_count, 0)
-    earlier.clear()
-
+    all.clear()
+    ends.clear()
     for piece in pieces {
-      for low in piece.bucket(bucket) {
-        (word, bits) = probe(low, word_count)
-        if (seen[word] & bits) == bits { wanted[word] |= bits }
-        seen[word] |= bits
-      }
+      part = piece.bucket(bucket)
+      all.extend(part)
+      ends.push(all.size)
+      piece.low_bits.prefetch(Int(piece.bounds[bucket + 1]) + 16)
     }
 
-    for index, piece in pieces {
-      for low in piece.bucket(bucket) {
-        (word, bits) = probe(low, word_count)
-        if (wanted[word] & bits) != bits { continue }
-        edit holders = earlier.get_or_insert(low, [])
-        for holder in holders { check((bucket << 32) | Int(low), holder, index) }
-        holders.push(index)
+    for later in find_suspects(all, edit seen) {
+      var from: Size = 0
+      while all[from..later].find(all[later]) is some(offset) {
+        from += offset + 1
+        (first, second) =
+          (ends.partition_point(end => end < from), ends.partition_point(end => end <= later))
+        check((bucket << 32) | Int(all[later]), first, second)
       }
     }
   }
 }
 
-inline fn probe(low: u32, word_count: Int) -> (Size, u64) {
-  (Int(low) & (word_count - 1), (u64(1) << Int(low >> 26)) | (u64(1) << Int((low >> 20) & 63)))
+// Returns the position of each number that's the same as an earlier one, and of a very few others.
+// `seen` is scratch space, for a Bloom filter.
+simd fn find_suspects(numbers: [u32], edit seen: List<u64>) -> List<Size> {
+  seen.clear()
+  seen.grow_to(1 << numbers.size.bit_width(), 0)
+  edit words = seen[..]
+  var suspects = List<Size>()
+  for at, number in numbers {
+    edit word = words[Int(number) & (words.size - 1)]
+    bits = (u64(1) << Int(number >> 26))
+      | (u64(1) << Int((number >> 20) & 63))
+      | (u64(1) << Int((number >> 14) & 63))
+    if (word & bits) == bits { suspects.push(at) }
+    word |= bits
+  }
+
+  suspects
 }

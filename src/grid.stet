@@ -1,6 +1,7 @@
 // Splits rows of CSV into cells. Plain rows are split where they lie, 64 bytes at a time, and any
 // others go through the csv library.
 import csv
+import hint
 import masks
 
 // The bytes that follow the last cell, so that a cell can be read or copied in whole blocks.
@@ -8,10 +9,10 @@ pub const slack = 128
 
 const block_size = 64
 
-// Where a cell is among a grid's bytes.
-pub data Span { start: Size, end: Size }
+// Where some bytes are. Plain Ints cost no guards in the loops that work these out.
+pub data Span { start: Int, size: Int }
 
-pub inline fn Span.size(self) -> Int { @end - @start }
+pub inline fn Span.end(self) -> Int { @start + @size }
 
 pub type Grid {
   pub readonly bytes: List<u8>,     // Each cell, with one more byte after it. Then `slack`.
@@ -183,9 +184,37 @@ pub fn Grid.line(self, row: Size) -> Size {
   if @is_plain { @first_line + row } else { @lines[row] }
 }
 
-pub inline fn Grid.span(self, row: Size, column: Size) -> Span {
-  cell = row * @width + column
-  Span { start: @starts[cell], end: @starts[cell + 1] - 1 }
+// One column of a grid. A loop that has one in a local needn't go back to the grid for each cell.
+pub data GridColumn { bytes: [u8], starts: [Size], width: Size }
+
+pub inline fn Grid.column(self, position: Size) -> GridColumn {
+  GridColumn { bytes: @bytes, starts: @starts[min(position, @starts.size)..], width: @width }
+}
+
+pub inline fn GridColumn.span(self, row: Int) -> Span { span_at(@starts, row * @width) }
+
+pub inline fn span_at(starts: [Size], cell: Int) -> Span {
+  Span { start: starts[cell], size: starts[cell + 1] - starts[cell] - 1 }
+}
+
+pub inline fn Grid.span(self, row: Size, column: Size) -> Span { @column(column).span(row) }
+
+// Calls `visit` for each of these rows, with its place among them and a list that begins with the
+// starts of its cells.
+pub inline fn Grid.each_row(self, first: Size, count: Size, visit: fn(Size, [Size])) {
+  width = @width
+  var rest = @starts[first * width..]
+  for at in 0..count {
+    if rest.size <= width { panic("each row has all its cells") }
+    visit(at, rest)
+    rest = rest[width..]
+  }
+}
+
+// Returns the position of a column, having tested it so that the loop that uses it needn't.
+pub inline fn Grid.checked(self, position: Int) -> Size {
+  if not (0 <= position < @width) { panic("a grid is as wide as its header") }
+  position
 }
 
 // Returns a copy without the spaces around its cells, or none if they have no spaces.
@@ -206,34 +235,21 @@ pub fn Grid.trimmed(self) -> Grid? {
   Grid { ..self, bytes, starts, may_have_spaces: false }
 }
 
-pub inline fn Grid.get(self, span: Span) -> [u8] { @bytes[span.start..span.end] }
+pub inline fn Grid.get(self, span: Span) -> [u8] { @bytes[span.start..span.end()] }
 
 pub fn Grid.text(self, span: Span) -> Str {
   @get(span).utf8() else panic("a grid's cells are UTF-8")
 }
 
-// Returns a cell's first sixteen bytes, with zeros after its end.
-pub inline fn Grid.head(self, span: Span) -> (u64, u64) {
-  (low, high) = head_masks[min(span.size(), 16)]
-  window = @bytes[span.start..span.start + 16]
-  (window.load_le64(0) & low, window.load_le64(8) & high)
-}
-
-const head_masks: List<(u64, u64)> =
-  List.filled_by(17, size => (low_bytes(size), low_bytes(size - 8)))
-
-fn low_bytes(count: Int) -> u64 {
-  if count >= 8 { u64.max_value() } else { (u64(1) << (8 * max(count, 0))) - 1 }
-}
-
-// Copies a span to `out[at..]`, and returns where it ends. It may overwrite up to `slack` bytes
-// after that, so `out` needs room for them.
-pub inline fn Grid.copy_to<block>(self, span: Span, edit out: [u8], at: Size) -> Size {
-  if span.size() <= block {
-    out[at..at + block].copy_from(@bytes[span.start..span.start + block])
+// Copies a span to `out[at..]`, and returns where it ends. One that fits in a block is copied as a
+// whole block, which is quicker, so there has to be room for that on both sides.
+pub inline fn copy_span<block>(bytes: [u8], span: Span, edit out: [u8], at: Int) -> Int {
+  if span.size <= block {
+    out[at..at + block].copy_from(bytes[span.start..span.start + block])
   } else {
-    out[at..at + span.size()].copy_from(@get(span))
+    hint.cold_path()
+    out[at..at + span.size].copy_from(bytes[span.start..span.end()])
   }
 
-  at + span.size()
+  at + span.size
 }

@@ -6,12 +6,13 @@ import hint
 import leb128
 import unicode { Align }
 import ./decision { Verdict }
-import ./grid { Grid, Span, slack }
+import ./grid { Grid, GridColumn, Span, copy_span, slack }
 import ./ordering { Ordering }
 
 const max_marks = 4
 const gap = 2  // The spaces between two columns.
 const block = 32
+const short_cell = 16
 
 // A short cell: a position among `labels`, or a count that has been put after them.
 pub type Mark = Size
@@ -92,11 +93,51 @@ pub inline fn Listing.add(edit self, text: [u8]) {
 // Adds one of the plan's cells, with whatever isn't safe to print replaced.
 pub inline fn Listing.add_cell(edit self, grid: Grid, cell: Span) {
   if grid.is_plain {
-    @make_room(cell.size())
-    @text_size = grid.copy_to<16>(cell, edit @text, @text_size)
+    @make_room(cell.size)
+    @text_size = copy_span<16>(grid.bytes, cell, edit @text, @text_size)
   } else {
     @add_odd_cell(grid.text(cell))
   }
+}
+
+// Adds the cell that `row_of` picks from this column for each item, with spaces between them.
+pub inline fn Listing.add_cells<T>(
+  edit self,
+  grid: Grid,
+  column: Size,
+  items: [T],
+  row_of: fn(T) -> Size,
+) {
+  if grid.is_plain and @add_short_cells(grid.column(column), items, row_of) { return }
+  for at, item in items {
+    if at > 0 { @add(" ") }
+    @add_cell(grid, grid.span(row_of(item), column))
+  }
+}
+
+// Returns false, having added nothing, if any cell is long.
+inline fn Listing.add_short_cells<T>(
+  edit self,
+  cells: GridColumn,
+  items: [T],
+  row_of: fn(T) -> Size,
+) -> Bool {
+  require not items.is_empty()
+
+  @make_room(items.size * short_cell)
+  edit room = @text[..]
+  var at: Int = @text_size
+  for item in items {
+    cell = cells.span(row_of(item))
+    if not (0 <= cell.size < short_cell) { return false }
+    edit slot = room[at..at + short_cell]
+    slot.copy_from(cells.bytes[cell.start..cell.start + short_cell])
+    slot[cell.size] = ' '
+    at += cell.size + 1
+  }
+
+  @text_size = at - 1
+  true
 }
 
 fn Listing.add_odd_cell(edit self, cell: Str) {
@@ -129,10 +170,21 @@ inline fn three_digits(number: Int) -> u64 {
   u64(number / 100 + ((number / 10 % 10) << 8) + ((number % 10) << 16)) | 0x30_3030
 }
 
-// Returns a copy that has no room to spare.
-pub fn Listing.compact(self) -> Listing {
+// Returns the rows, in a listing that has no room to spare. This one is left empty, to be reused.
+pub fn Listing.take_rows(edit self) -> Listing {
   if @row_count == 0 { return Listing {} }
-  Listing { ..self, text: copy @text[..@text_size + slack], numbers: copy @numbers[..] }
+  rows = Listing {
+    row_count: @row_count,
+    text: @text[..@text_size + slack],
+    text_size: @text_size,
+    numbers: @numbers[..],
+    name_width: @name_width,
+    mark_widths: @mark_widths,
+  }
+
+  @numbers.clear()
+  self = Listing { text: @text.take(), numbers: @numbers.take() }
+  rows
 }
 
 // A column of marks. `common` has each common mark's text, padded to the column and its gap.

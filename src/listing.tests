@@ -26,18 +26,18 @@ test "several listings are laid out as one table would be" (size: u8) {
   var rows: List<List<Text>> = [["Stack", "Left", "Right", "End"]], listings: List<Listing> = []
   var listing = Listing {}
   for _ in 0..size % 12 {
-    name = "{"n".repeat(Sim.below(150))}{sim.one_of(["1", "1", "1", "東", "\u{200e}", "\u{1b}", "e\u{301}"])}"
+    name = "{"n".repeat(Sim.below(sim.one_of([20, 150])))}{sim.one_of(["1", "1", "1", "東", "\u{200e}", "\u{1b}", "e\u{301}"])}"
     grid = Grid.read("a,b\n", 2, "{name},\n".bytes)
     (ordering, lifts, load) = (sim.one_of(Ordering.all), any_count(), any_count())
     listing.start_row(grid, grid.span(0, 0), [ordering_mark(ordering), count_mark(lifts)])
     listing.add_count(load)
     listing.add(" on ")
-    listing.add_cell(grid, grid.span(0, 0))
+    listing.add_cells(grid, 0, [0, 0], row => row)
     listing.end_row()
-    rows.push([name, ordering.title, lifts.with_commas(), "{load.with_commas()} on {name}"])
-    if Sim.below(3) == 0 { listings.push(replace(edit listing, Listing {}).compact()) }
+    rows.push([name, ordering.title, lifts.with_commas(), "{load.with_commas()} on {name} {name}"])
+    if Sim.below(3) == 0 { listings.push(listing.take_rows()) }
   }
 
-  listings.push(listing.compact())
+  listings.push(listing.take_rows())
   expect printed(listings) == unicode.format_table(rows, [:left, :left, :right])
 }

@@ -4,6 +4,7 @@
 import cli
 import io
 import system { OpenFile }
+import ./listing { Listing }
 import ./pieces { Job, Results }
 import ./plan { Plan }
 import ./proposed
@@ -45,8 +46,9 @@ fn solve_whole(take source: Source, job: Job) -> Results {
   }
 
   stowed = stowage.stow(plan.drafts, job.route.names.size)
+  var scratch = Listing.new()
   Results {
-    excerpts: [Excerpt.of(plan, stowed, job.is_summary)],
+    excerpts: [Excerpt.of(plan, stowed, job.is_summary, edit scratch)],
     proposed: if job.is_saved {
       [plan.header.proposed().into_bytes(), proposed.rows(plan, stowed)]
     } else {

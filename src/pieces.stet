@@ -7,8 +7,9 @@ import cores
 import csv
 import system { OpenFile }
 import ./fingerprints { Fingerprint, Fingerprints, bucket_count, fingerprint }
-import ./grid { Span }
+import ./grid { Span, span_at }
 import ./header { Column, Header }
+import ./listing { Listing }
 import ./plan { Buffers, Plan }
 import ./proposed
 import ./report { Excerpt }
@@ -43,13 +44,13 @@ data Gathered {
 // The lists that the cores have finished with.
 locked port Spares = Shelf
 
-port type Shelf { buffers: List<Buffers> = [], rows: List<List<u8>> = [] }
+port type Shelf { kits: List<Kit> = [], rows: List<List<u8>> = [] }
 
-pub fn Shelf.borrow(edit self) -> (Buffers, List<u8>) {
-  (@buffers.pop() else Buffers {}, @rows.pop() else [])
-}
+pub data Kit { buffers: Buffers = Buffers {}, listing: Listing = Listing.new() }
 
-pub fn Shelf.return_buffers(edit self, take buffers: Buffers) { @buffers.push(buffers) }
+pub fn Shelf.borrow(edit self) -> (Kit, List<u8>) { (@kits.pop() else Kit {}, @rows.pop() else []) }
+
+pub fn Shelf.return_kit(edit self, take kit: Kit) { @kits.push(kit) }
 
 pub fn Shelf.return_rows(edit self, take rows: List<u8>) { @rows.push(rows) }
 
@@ -95,7 +96,7 @@ fn Shared.next_piece(self, edit at: Size) -> Span? {
   if at == @source.size() { return none }
   start = at
   at = @stack_start_after(min(start + @job.piece_size, @source.size()))
-  Span { start, end: at }
+  Span { start, size: at - start }
 }
 
 // Finds where a stack seems to start, soon after this place, or else the end of the plan. A line
@@ -143,22 +144,23 @@ fn stack_on(line: [u8], header: Header) -> List<u8>? {
 
 fn Shared.read(self, piece: Span, take spare: Buffers) -> Plan {
   var buffers = spare
-  @source.read(piece.start, piece.end, edit buffers.bytes)
+  @source.read(piece.start, piece.end(), edit buffers.bytes)
   Plan.parse_piece(@header, buffers, @job.route)
 }
 
 fn Shared.solve(self, span: Span) -> Solved {
-  (buffers, spare_rows) = Spares.borrow()
-  plan = @read(span, buffers)
+  (kit, spare_rows) = Spares.borrow()
+  plan = @read(span, take kit.buffers)
+  var listing = take kit.listing
   stowed = stowage.stow(plan.drafts, @job.route.names.size)
   solved = Solved {
     span,
     names: Fingerprints.of(@fingerprints(plan)),
-    excerpt: Excerpt.of(plan, stowed, @job.is_summary),
+    excerpt: Excerpt.of(plan, stowed, @job.is_summary, edit listing),
     proposed: if @job.is_saved { proposed.rows(plan, stowed, spare_rows) } else { [] },
   }
 
-  Spares.return_buffers(plan.into_buffers())
+  Spares.return_kit(Kit { buffers: plan.into_buffers(), listing })
   solved
 }
 
@@ -180,14 +182,17 @@ fn Gathered.add_proposed(edit self, take rows: List<u8>, out: read OpenFile?) {
 // Returns the fingerprint of each row's id, and then of each stack's name. Those have another seed,
 // since a stack may have the same name as a container.
 simd fn Shared.fingerprints(self, plan: Plan) -> List<Fingerprint> {
-  row_count = plan.grid().row_count
-  var all = List<Fingerprint>.filled(row_count + plan.drafts.count(), 0)
-  for row, edit id in all[..row_count] {
-    id = fingerprint(plan.grid(), plan.cell(row, :container), @seed)
-  }
+  (grid, seed) = (plan.grid(), @seed)
+  (id_at, names) =
+    (grid.checked(@header.position(:container)), grid.column(@header.position(:stack)))
+  var all = List<Fingerprint>.filled(grid.row_count + plan.drafts.count(), 0)
+  edit ids = all[..grid.row_count]
+  grid.each_row(0, ids.size, (row, starts) => {
+    ids[row] = fingerprint(names.bytes, span_at(starts, id_at), seed)
+  })
 
-  for index, edit name in all[row_count..] {
-    name = fingerprint(plan.grid(), plan.stack_name(index), ~@seed)
+  for index, edit name in all[grid.row_count..] {
+    name = fingerprint(names.bytes, names.span(plan.drafts.get(index)[0].row), ~seed)
   }
 
   all

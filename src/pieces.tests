@@ -56,7 +56,7 @@ test "names that only share a fingerprint aren't taken for a repeat" {
   source: Source = :memory(concat([first, second]))
   small_job = job()
   shared = Shared { source, job: small_job, header: Header.parse(headings), seed }
-  spans = [Span { start: 0, end: first.size }, Span { start: first.size, end: source.size() }]
+  spans = [Span { start: 0, size: first.size }, Span { start: first.size, size: second.size }]
   expect shared.names_with(0, spans[0]).size == 2 and shared.names_with(0, spans[1]).size == 1
 
   names = spans.map(span => Fingerprints.of(shared.fingerprints(shared.read(span, Buffers {}))))

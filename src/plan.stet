@@ -196,7 +196,7 @@ fn Plan.is_pinned(self, row: Size) -> Bool {
 }
 
 fn Plan.check_name(self, row: Size, column: Column) {
-  if @cell(row, column).size() > 0 { return }
+  if @cell(row, column).size > 0 { return }
   fail PlanError { line: @written.line(row), message: "{column.name} is blank" }
 }
 

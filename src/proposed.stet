@@ -1,7 +1,7 @@
 // Writes the rows of a proposed plan.
 import csv
 import ./decision { Verdict }
-import ./grid { Span, slack }
+import ./grid { Span, copy_span, slack }
 import ./plan { Plan }
 import ./stowage { Stowage }
 
@@ -45,22 +45,26 @@ const longest_ending = endings.map(ending => ending.size).max() else 0
 
 // Copies what comes before and after each row's tier, just as it is.
 simd fn splice_rows(plan: Plan, placements: [Placement], take spare: List<u8>) -> List<u8> {
-  (grid, trimmed) = (plan.written, plan.grid())
-  (tier_at, last_at) = (plan.header.position(:tier), plan.header.result_at - 1)
-  var out = spare, at: Size = 0
+  (grid, new_tiers) = (plan.written, plan.grid().column(plan.header.position(:tier)))
+  (tier_at, last_at) =
+    (grid.checked(plan.header.position(:tier)), grid.checked(plan.header.result_at - 1))
+  var out = spare, at = 0
   out.grow_to(grid.bytes.size + placements.size * longest_ending + slack, 0)
-  for row, placement in placements {
-    old_tier = grid.span(row, tier_at)
-    before = Span { start: grid.span(row, 0).start, end: old_tier.start }
-    after = Span { start: old_tier.end, end: grid.span(row, last_at).end }
-    at = grid.copy_to<32>(before, edit out, at)
-    at = trimmed.copy_to<8>(trimmed.span(placement.tier_row, tier_at), edit out, at)
-    at = grid.copy_to<64>(after, edit out, at)
+
+  bytes = grid.bytes[..]
+  edit room = out[..]
+  grid.each_row(0, placements.size, (row, starts) => {
+    placement = placements[row]
+    before = Span { start: starts[0], size: starts[tier_at] - starts[0] }
+    after = Span { start: starts[tier_at + 1] - 1, size: starts[last_at + 1] - starts[tier_at + 1] }
+    at = copy_span<32>(bytes, before, edit room, at)
+    at = copy_span<8>(new_tiers.bytes, new_tiers.span(placement.tier_row), edit room, at)
+    at = copy_span<64>(bytes, after, edit room, at)
 
     ending = endings[Int(placement.verdict)]
-    out[at..at + ending_room].copy_from(ending.bytes)
+    room[at..at + ending_room].copy_from(ending.bytes)
     at += ending.size
-  }
+  })
 
   out.truncate(at)
   out

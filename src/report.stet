@@ -41,15 +41,24 @@ pub type Excerpt {
 }
 
 // Even a summary names the flagged stacks, since they aren't safe to load.
-pub fn Excerpt.of(plan: Plan, stowage: Stowage, is_summary: Bool) -> Excerpt {
+pub fn Excerpt.of(
+  plan: Plan,
+  stowage: Stowage,
+  is_summary: Bool,
+  edit scratch: Listing,
+) -> Excerpt {
   var counts: [Size; Verdict.all.size] = [0; Verdict.all.size]
   for outcome in stowage.outcomes { counts[Int(outcome.verdict)] += 1 }
 
-  listings = Section.all.map(section => match section {
-    :changed | :conflicts if is_summary => Listing.new()
-    :changed => changed_stacks(plan, stowage)
-    :conflicts => conflicts(plan, stowage)
-    :flagged => flagged_stacks(plan, stowage)
+  listings = Section.all.map(section => {
+    match section {
+      :changed | :conflicts if is_summary => {}
+      :changed => list_changed(plan, stowage, edit scratch)
+      :conflicts => list_conflicts(plan, stowage, edit scratch)
+      :flagged => list_flagged(plan, stowage, edit scratch)
+    }
+
+    scratch.take_rows()
   })
 
   Excerpt { listings, counts, by_port: stowage.by_port }
@@ -59,8 +68,7 @@ pub fn count(excerpts: [Excerpt], verdict: Verdict) -> Size {
   excerpts.sum(excerpt => excerpt.counts[Int(verdict)])
 }
 
-simd fn changed_stacks(plan: Plan, stowage: Stowage) -> Listing {
-  var rows = Listing.new()
+simd fn list_changed(plan: Plan, stowage: Stowage, edit rows: Listing) {
   for index, outcome in stowage.outcomes {
     if not outcome.verdict.is_changed { continue }
     rows.start_row(plan.grid(), plan.stack_name(index), [
@@ -71,19 +79,13 @@ simd fn changed_stacks(plan: Plan, stowage: Stowage) -> Listing {
     ])
 
     draft = plan.drafts.get(index)
-    for at, tier in stowage.order(plan.drafts, index) {
-      if at > 0 { rows.add(" ") }
-      rows.add_cell(plan.grid(), plan.id(draft[tier]))
-    }
-
+    order = stowage.order(plan.drafts, index)
+    rows.add_cells(plan.grid(), plan.header.position(:container), order, tier => draft[tier].row)
     rows.end_row()
   }
-
-  rows.compact()
 }
 
-fn conflicts(plan: Plan, stowage: Stowage) -> Listing {
-  var rows = Listing.new()
+fn list_conflicts(plan: Plan, stowage: Stowage, edit rows: Listing) {
   for index, outcome in stowage.outcomes {
     overload = outcome.conflict() else continue
     heavy_low = outcome.heavy_low
@@ -96,12 +98,9 @@ fn conflicts(plan: Plan, stowage: Stowage) -> Listing {
     describe(overload, plan, index, edit rows)
     rows.end_row()
   }
-
-  rows.compact()
 }
 
-fn flagged_stacks(plan: Plan, stowage: Stowage) -> Listing {
-  var rows = Listing.new()
+fn list_flagged(plan: Plan, stowage: Stowage, edit rows: Listing) {
   for index, outcome in stowage.outcomes {
     if outcome.verdict is not :flagged { continue }
     overload = outcome.draft.overload else panic("a flagged stack is overloaded")
@@ -109,8 +108,6 @@ fn flagged_stacks(plan: Plan, stowage: Stowage) -> Listing {
     describe(overload, plan, index, edit rows)
     rows.end_row()
   }
-
-  rows.compact()
 }
 
 fn describe(overload: Overload, plan: Plan, index: Size, edit rows: Listing) {

@@ -3,7 +3,7 @@
 // runs. Each loop is small enough for its values to stay in registers.
 import hint
 import ./cells
-import ./grid { Grid }
+import ./grid { Grid, span_at }
 import ./header { Column, Header }
 import ./lists { resize }
 import ./route { Route }
@@ -48,14 +48,7 @@ pub fn read_usual(grid: Grid, header: Header, route: Route, edit runs: Stacks) -
   var stage = Stage {}, progress = Progress {}
   for first in 0..grid.row_count by stage_size {
     end = min(first + stage_size, grid.row_count)
-    rows = Rows {
-      first,
-      count: end - first,
-      bytes: grid.bytes,
-      starts: grid.starts[first * grid.width..],
-      width: grid.width,
-    }
-
+    rows = Rows { grid, first, count: end - first }
     stage.gather(rows, header)
     if not stage.convert(rows.count) { return none }
     progress.total_weight += try stage.build(rows, header, route, edit runs.containers[first..end])
@@ -69,38 +62,25 @@ pub fn read_usual(grid: Grid, header: Header, route: Route, edit runs: Stacks) -
 
 type StageCount = Int where 1 <= it <= stage_size
 
-// Some of a grid's rows. `starts` begins at the first one's first cell.
-data Rows { first: Size, count: StageCount, bytes: [u8], starts: [Size], width: Size }
+data Rows { grid: read Grid, first: Size, count: StageCount }
 
-// Calls `visit` with each row's place in the stage, and the starts of its cells.
-inline fn Rows.each(self, visit: fn(Size, [Size])) {
-  var rest = @starts
-  for at in 0..@count {
-    if rest.size <= @width { panic("each row has all its cells") }
-    visit(at, rest)
-    rest = rest[@width..]
-  }
-}
+inline fn Rows.each(self, visit: fn(Size, [Size])) { @grid.each_row(@first, @count, visit) }
 
 inline fn Rows.position(self, header: Header, column: Column) -> Size {
-  position = header.position(column)
-  if position >= @width { panic("a grid is as wide as its header") }
-  position
+  @grid.checked(header.position(column))
 }
 
-inline fn size_at(starts: [Size], column: Size) -> Int { starts[column + 1] - starts[column] - 1 }
-
 inline fn Cells.set(edit self, at: Size, bytes: [u8], starts: [Size], column: Size) {
-  (start, size) = (starts[column], size_at(starts, column))
-  @words[at] = bytes.load_le64(start)
-  @sizes[at] = size
+  cell = span_at(starts, column)
+  @words[at] = bytes.load_le64(cell.start)
+  @sizes[at] = cell.size
 }
 
 fn Stage.gather(edit self, rows: Rows, header: Header) {
   hint.no_inline()
   (tier, port) = (rows.position(header, :tier), rows.position(header, :destination))
   (weight, limit) = (rows.position(header, :weight_kg), rows.position(header, :limit_kg))
-  (pin, bytes) = (rows.position(header, :pinned), rows.bytes)
+  (pin, bytes) = (rows.position(header, :pinned), rows.grid.bytes[..])
   rows.each((at, starts) => {
     @tiers.set(at, bytes, starts, tier)
     @ports.set(at, bytes, starts, port)
@@ -172,8 +152,7 @@ fn Stage.build(
   if are_all_found { return weight }
   column = header.position(:destination)
   for at, edit container in containers {
-    starts = rows.starts[at * rows.width..]
-    container.port = try route.find(try rows.bytes[starts[column]..starts[column + 1] - 1].utf8())
+    container.port = try route.find(rows.grid.text(rows.grid.span(first + at, column)))
   }
 
   weight
@@ -188,12 +167,12 @@ simd fn Progress.find_runs(
   edit bounds: [Size],
 ) -> Bool {
   (name, id) = (rows.position(header, :stack), rows.position(header, :container))
-  (bytes, first) = (rows.bytes, rows.first)
+  (bytes, first) = (rows.grid.bytes[..], rows.first)
   var count = @run_count, last_start = @name_start, last_size = @name_size, last_tier = @tier
   var falls = 0, least_size = 1
   rows.each((at, starts) => {
-    (start, size, tier) = (starts[name], size_at(starts, name), tiers.words[at])
-    least_size = min(least_size, min(size, size_at(starts, id)))
+    (start, size, tier) = (starts[name], span_at(starts, name).size, tiers.words[at])
+    least_size = min(least_size, min(size, span_at(starts, id).size))
 
     // Where a run ends can't be predicted, so each row is noted, and kept only if it starts one.
     is_new = Int(size != last_size) | Int(cells.differ(bytes, last_start, start, size))
