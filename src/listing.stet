@@ -225,39 +225,55 @@ pub fn Layout.new(headings: Headings, listings: [read Listing]) -> Layout {
   Layout { name_width, columns, header_row: "{header_row}{headings.remark}\n" }
 }
 
-// Writes the listing's lines at the start of `out`, which grows if need be, and returns their size.
-pub simd fn Layout.write(self, listing: Listing, edit out: List<u8>) -> Size {
+// Returns at least the size of the listing's lines.
+pub fn Layout.room_for(self, listing: Listing) -> Size {
   most_added = @name_width + gap + @columns.sum(column => column.width + gap) + 1
-  out.grow_to(listing.text_size + listing.row_count * most_added + slack, 0)
+  listing.text_size + listing.row_count * most_added
+}
 
-  var at: Size = 0, text_at: Size = 0, numbers_at = 0
+pub fn Layout.lines(self, listings: [read Listing]) -> List<u8> {
+  var out = List<u8>.filled(listings.sum(listing => @room_for(listing)) + slack, 0), size = 0
+  for listing in listings { size += @write(listing, edit out[size..]) }
+  out.truncate(size)
+  out
+}
+
+// Writes the listing's lines at the start of `out`, and returns their size.
+simd fn Layout.write(self, listing: Listing, edit out: [u8]) -> Int {
+  (text, numbers, columns) = (listing.text[..], listing.numbers[..], @columns[..])
+  name_room = @name_width + gap
+  var at = 0, text_at = 0, numbers_at = 0
   for _ in 0..listing.row_count {
-    name_size = next_number(listing.numbers, edit numbers_at)
-    copy_text<block>(listing.text[text_at..], name_size, edit out[at..])
-    (at, text_at) = (at + name_size, text_at + name_size)
+    name = Span { start: text_at, size: next_number(numbers, edit numbers_at) }
+    at = copy_span<block>(text, name, edit out, at)
 
-    spaces = @name_width + gap - next_number(listing.numbers, edit numbers_at)
+    spaces = name_room - next_number(numbers, edit numbers_at)
     if spaces <= block { out[at..at + block].fill(' ') } else { out[at..at + spaces].fill(' ') }
     at += spaces
 
-    for column in @columns {
-      mark = next_number(listing.numbers, edit numbers_at)
+    for column in columns {
+      mark = next_number(numbers, edit numbers_at)
       if mark < common_marks {
         out[at..at + block].copy_from(column.common[mark])
       } else {
-        out[at..at + column.width + gap].copy_from(column.padded(mark_text(mark)))
+        column.write_rare(mark, edit out[at..])
       }
 
       at += column.width + gap
     }
 
-    remark_size = next_number(listing.numbers, edit numbers_at)
-    copy_text<slack>(listing.text[text_at..], remark_size, edit out[at..])
-    out[at + remark_size] = '\n'
-    (at, text_at) = (at + remark_size + 1, text_at + remark_size)
+    remark = Span { start: name.end(), size: next_number(numbers, edit numbers_at) }
+    at = copy_span<slack>(text, remark, edit out, at)
+    out[at] = '\n'
+    (at, text_at) = (at + 1, remark.end())
   }
 
   at
+}
+
+fn MarkColumn.write_rare(self, mark: Mark, edit out: [u8]) {
+  hint.no_inline()
+  out[..@width + gap].copy_from(@padded(mark_text(mark)))
 }
 
 inline fn next_number(numbers: [u8], edit at: Int) -> Size {
@@ -268,13 +284,4 @@ inline fn next_number(numbers: [u8], edit at: Int) -> Size {
 
   at += 1
   first
-}
-
-// Copies at least `size` bytes. A fixed number is quicker, so short text takes what follows it too.
-inline fn copy_text<usual>(from: [u8], size: Size, edit to: [u8]) {
-  if size <= usual {
-    to[..usual].copy_from(from[..usual])
-  } else {
-    to[..size].copy_from(from[..size])
-  }
 }

@@ -7,14 +7,9 @@ const headings = Headings {
 }
 
 fn printed(listings: [Listing]) -> Text {
-  layout = Layout.new(headings, List<read Listing>.filled_by(listings.size, at => listings[at]))
-  var text = layout.header_row, out = List<u8>()
-  for listing in listings {
-    size = layout.write(listing, edit out)
-    text.add(out[..size].utf8_lossy())
-  }
-
-  text
+  all = List<read Listing>.filled_by(listings.size, at => listings[at])
+  layout = Layout.new(headings, all)
+  layout.header_row + layout.lines(all).utf8_lossy()
 }
 
 fn any_count() -> Size {

@@ -96,7 +96,7 @@ fn run(options: Options, route: Route, piece_size: Size) -> Size {
 
   // The report comes second, since a reader that closes its pipe ends the program.
   excerpts = solve_and_save(source, job, options.out?.path())
-  io.with_stdout(add => report.print(route, excerpts, add)) catch e {
+  report.print(route, excerpts, lines => io.with_stdout(add => add(lines))) catch e {
     fail Failure.write_failed("the report is incomplete: {e}")
   }
 

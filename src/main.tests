@@ -130,12 +130,9 @@ test "a damaged plan is refused or reported, with no panic or hang" (position: u
     text = input.utf8_lossy()
     plan = Plan.parse(text, route) catch _ { return 0 }
     stowed = stowage.stow(plan.drafts, route.names.size)
-    var size = proposed.rows(plan, stowed).size, scratch = Listing.new()
-    report.print(route, [Excerpt.of(plan, stowed, false, edit scratch)], lines => {
-      size += lines.size
-    })
-
-    size
+    var scratch = Listing.new()
+    report.print(route, [Excerpt.of(plan, stowed, false, edit scratch)], _ => {})
+    proposed.rows(plan, stowed).size
   })
 }
 

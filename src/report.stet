@@ -1,4 +1,5 @@
 // Writes the report for the planner.
+import cores
 import io
 import unicode { format_table }
 import ./decision { Verdict }
@@ -122,8 +123,7 @@ fn describe(overload: Overload, plan: Plan, index: Size, edit rows: Listing) {
 }
 
 // The totals come last, so that they're what's left on the screen after a long report.
-pub fn print(route: Route, excerpts: [Excerpt], add: fn([u8]) fails io.Error) {
-  var lines = List<u8>()
+pub fn print(route: Route, excerpts: [Excerpt], write: concurrent fn([u8]) fails io.Error) {
   for section in Section.all {
     var listings = List<read Listing>()
     for excerpt in excerpts {
@@ -131,18 +131,39 @@ pub fn print(route: Route, excerpts: [Excerpt], add: fn([u8]) fails io.Error) {
       if rows.row_count > 0 { listings.push(rows) }
     }
 
-    if listings.is_empty() { continue }
-    layout = Layout.new(section.headings(), listings)
-    add("{section.title}\n{layout.header_row}")
-    for rows in listings {
-      size = layout.write(rows, edit lines)
-      add(lines[..size])
-    }
-
-    add("\n")
+    if not listings.is_empty() { print_section(section, listings, write) }
   }
 
-  add("Stacks\n{verdicts(excerpts)}\nExtra lifts at each port\n{ports(route, excerpts)}")
+  write("Stacks\n{verdicts(excerpts)}\nExtra lifts at each port\n{ports(route, excerpts)}")
+}
+
+// Fewer and longer writes cost the system less.
+const batch_size = 1 << 20
+
+// The cores lay out batches of rows, and take turns to write them.
+fn print_section(
+  section: Section,
+  listings: [read Listing],
+  write: concurrent fn([u8]) fails io.Error,
+) {
+  layout = Layout.new(section.headings(), listings)
+  write("{section.title}\n{layout.header_row}")
+
+  size = listings.sum(rows => layout.room_for(rows))
+  batches = listings.chunks(listings.size.ceil_div(size.ceil_div(batch_size))).list()
+  if batches.size == 1 {
+    write(layout.lines(listings))
+  } else {
+    _ = cores.fold(
+      batches,
+      :in_order,
+      0,
+      batch => layout.lines(batch),
+      (edit _, take lines) => write(lines),
+    )
+  }
+
+  write("\n")
 }
 
 type Table = List<List<Text>>
