@@ -4,6 +4,7 @@
     python3 bench/measure.py PLAN RUNS PROGRAM...
 
 The report and the proposed plan are written beside PLAN, and have to be the same for every build.
+With REPLACE=1, each run replaces the proposed plan of the run before it.
 """
 import hashlib
 import os
@@ -19,7 +20,7 @@ from fleet import PORTS
 def run(program, plan):
     """Returns the wall time and CPU time in ms, the peak memory in MB, and a digest of the output."""
     outputs = [f"{plan}.report", f"{plan}.proposed"]
-    for path in filter(os.path.exists, outputs):
+    for path in filter(os.path.exists, outputs[:1] if os.environ.get("REPLACE") else outputs):
         os.remove(path)
     os.sync()
 

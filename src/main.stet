@@ -10,7 +10,7 @@ import ./plan { Plan }
 import ./proposed
 import ./report { Excerpt }
 import ./route { Route }
-import ./saving
+import ./saving { Replaced }
 import ./source { Source }
 import ./stowage
 
@@ -64,15 +64,18 @@ fn solve_in_pieces(source: Source, job: Job, out: read OpenFile?) -> Results? {
 
 // Solves the plan, and saves it if there's an `out`. If anything goes wrong in pieces, it starts
 // again with the whole plan, which says what's wrong.
-fn solve_and_save(take source: Source, job: Job, out: Path?) -> List<Excerpt> {
+fn solve_and_save(take source: Source, job: Job, out: Path?) -> (List<Excerpt>, Replaced) {
   var found: Results? = none
   if source.size() > job.piece_size {
     if out is some(path) and saving.can_save(path) {
-      saved: Results? = saving.save(path, file => solve_in_pieces(source, job, file)) catch _ {
+      saved: (Results, Replaced)? = saving.save(
+        path,
+        file => solve_in_pieces(source, job, file),
+      ) catch _ {
         none
       }
 
-      if take saved is some(results) { return take results.excerpts }
+      if take saved is some((results, replaced)) { return (take results.excerpts, replaced) }
     } else {
       found = solve_in_pieces(source, job, none)
     }
@@ -85,8 +88,10 @@ fn solve_and_save(take source: Source, job: Job, out: Path?) -> List<Excerpt> {
     }
   }
 
-  take results.excerpts
+  (take results.excerpts, Replaced.nothing())
 }
+
+fn print(lines: [u8]) { io.with_stdout(add => add(lines)) }
 
 // Returns the number of stacks that were flagged.
 fn run(options: Options, route: Route, piece_size: Size) -> Size {
@@ -95,8 +100,8 @@ fn run(options: Options, route: Route, piece_size: Size) -> Size {
   job = Job { route, is_summary: options.summary, is_saved: options.out is not none, piece_size }
 
   // The report comes second, since a reader that closes its pipe ends the program.
-  excerpts = solve_and_save(source, job, options.out?.path())
-  report.print(route, excerpts, lines => io.with_stdout(add => add(lines))) catch e {
+  (excerpts, replaced) = solve_and_save(source, job, options.out?.path())
+  replaced.free_during(() => report.print(route, excerpts, print)) catch e {
     fail Failure.write_failed("the report is incomplete: {e}")
   }
 
