@@ -5,12 +5,12 @@
 // pinned. Any two tiers might be the only free ones, so every pair needs a step of its own. Filling
 // the tiers from the bottom also tells an ordering how much weight is still to be stacked.
 import ./ordering { Cargo, Ordering }
-import ./stack { Container, Overload, max_kilograms }
+import ./stack { Container, Overload, PortTotals, max_kilograms }
 
 pub const lanes = 16
 
 pub type Lane = Int where 0 <= it < lanes
-type Row = [i32; lanes]
+pub type Row = [i32; lanes]
 
 // One tier of all the stacks.
 data Tier {
@@ -102,10 +102,15 @@ inline fn compare_and_swap(edit lower: Tier, edit upper: Tier, unstacked: Row, o
 
 // How one order of a stack turned out. The overload is the lowest one, and its `tier` says where
 // that container is in the draft.
-pub data Score { lifts: Int, overload: Overload? }
+pub data Score { lifts: Int = 0, overloaded_tier: i32 = 0, load: i32 = 0 }
 
-// One tier of a trial: where its container is in the draft, and the lifts that dig it out.
-data Place { draft_tier: Row = [0; lanes], lifts: Row = [0; lanes] }
+pub inline fn Score.overload(self) -> Overload? {
+  if @load == 0 { none } else { Overload { tier: @overloaded_tier, load: @load } }
+}
+
+// One tier of a trial: its container's tier in the draft and its port, and the lifts that dig it
+// out. Only the lowest container for each port takes any, since the others come off on the way.
+data Place { draft_tier: Row = [0; lanes], port: Row = [0; lanes], lifts: Row = [0; lanes] }
 
 // An order of each lane's stack, and how it turned out.
 pub type Trial {
@@ -117,13 +122,16 @@ pub type Trial {
 
 pub fn Trial.new(height: Size) -> Trial { Trial { places: List.filled(height, Place {}) } }
 
+// Unlike an assignment, this reuses the trial's memory.
+pub fn Trial.copy_from(edit self, other: Trial) {
+  @places.copy_from(other.places)
+  (@lifts, @overloaded_tier, @overload) = (other.lifts, other.overloaded_tier, other.overload)
+}
+
 pub inline fn Trial.total_lifts(self, lane: Lane) -> Int { @lifts[lane] }
 
-pub inline fn Trial.is_valid(self, lane: Lane) -> Bool { @overload[lane] == 0 }
-
 pub inline fn Trial.score(self, lane: Lane) -> Score {
-  overload = Overload { tier: @overloaded_tier[lane], load: @overload[lane] }
-  Score { lifts: @lifts[lane], overload: if @is_valid(lane) { none } else { overload } }
+  Score { lifts: @lifts[lane], overloaded_tier: @overloaded_tier[lane], load: @overload[lane] }
 }
 
 // Returns where the container at this tier is in the draft.
@@ -131,10 +139,88 @@ pub inline fn Trial.draft_tier(self, lane: Lane, tier: Size) -> Size {
   @places[tier].draft_tier[lane]
 }
 
-// Only the lowest container for each port takes any lifts, since the others come off on the way
-// down to it.
-pub inline fn Trial.lifts_to_reach(self, lane: Lane, tier: Size) -> Int {
-  @places[tier].lifts[lane]
+// Takes the other's order in each lane where that's valid, and this one is overloaded or takes more
+// lifts. It sets those lanes of `sources` to `source`.
+pub simd fn Trial.keep_better(edit self, other: Trial, source: i32, edit sources: Row) {
+  require other.places.size == @places.size
+
+  var is_better: Row = [0; lanes]
+  for lane in 0..lanes {
+    wins = (@overload[lane] != 0) | (other.lifts[lane] < @lifts[lane])
+    is_better[lane] = if wins & (other.overload[lane] == 0) { 1 } else { 0 }
+  }
+
+  for lane in 0..lanes {
+    @lifts[lane] = if is_better[lane] != 0 { other.lifts[lane] } else { @lifts[lane] }
+    @overload[lane] = if is_better[lane] != 0 { 0 } else { @overload[lane] }
+    sources[lane] = if is_better[lane] != 0 { source } else { sources[lane] }
+  }
+
+  for at, edit place in @places {
+    theirs = other.places[at]
+    place.draft_tier = blend(is_better, theirs.draft_tier, place.draft_tier)
+    place.port = blend(is_better, theirs.port, place.port)
+    place.lifts = blend(is_better, theirs.lifts, place.lifts)
+  }
+}
+
+inline fn blend(takes_first: Row, first: Row, second: Row) -> Row {
+  var blended = second
+  for lane in 0..lanes {
+    blended[lane] = if takes_first[lane] != 0 { first[lane] } else { second[lane] }
+  }
+
+  blended
+}
+
+// Adds the first `lane_count` lanes to each port's totals. `proposed` has the same containers.
+pub simd fn Trial.add_totals(self, proposed: Trial, lane_count: Size, edit by_port: [PortTotals]) {
+  require proposed.places.size == @places.size
+
+  // It goes through just the ports that these stacks have, in order. It starts from one before the
+  // first, which adds nothing.
+  var port: i32 = -1
+  loop {
+    var unloaded: Row = [0; lanes], before: Row = [0; lanes], after: Row = [0; lanes]
+    var next: Row = [i32.max_value(); lanes]
+    for at, place in @places {
+      other = proposed.places[at]
+
+      // These can't wrap, since none is more than the stack's height.
+      for lane in 0..lanes {
+        unloaded[lane] = unloaded[lane] +% if place.port[lane] == port { 1 } else { 0 }
+        before[lane] |= if place.port[lane] == port { place.lifts[lane] } else { 0 }
+        after[lane] |= if other.port[lane] == port { other.lifts[lane] } else { 0 }
+        next[lane] = if place.port[lane] > port {
+          min(next[lane], place.port[lane])
+        } else {
+          next[lane]
+        }
+      }
+    }
+
+    if port >= 0 {
+      by_port[port].add(PortTotals {
+        unloaded: sum_of(unloaded, lane_count),
+        draft_lifts: sum_of(before, lane_count),
+        proposed_lifts: sum_of(after, lane_count),
+      })
+    }
+
+    var least = i32.max_value()
+    for lane in 0..lanes { least = min(least, next[lane]) }
+    if least == i32.max_value() { return }
+    port = least
+  }
+}
+
+inline fn sum_of(row: Row, lane_count: Size) -> Int {
+  var sum = 0
+  for lane in 0..lanes {
+    sum += if lane < lane_count { Int(row[lane]) } else { 0 }
+  }
+
+  sum
 }
 
 // Records and scores each lane's present order.
@@ -144,7 +230,7 @@ pub simd fn Batch.record(self, edit trial: Trial) {
   var lifts = [0; lanes]
   for at, tier in @tiers {
     in_the_way = count_in_the_way(@tiers, at)
-    trial.places[at] = Place { draft_tier: tier.draft_tier, lifts: in_the_way }
+    trial.places[at] = Place { draft_tier: tier.draft_tier, port: tier.port, lifts: in_the_way }
     for lane in 0..lanes { lifts[lane] = lifts[lane] +% Int(in_the_way[lane]) }
   }
 

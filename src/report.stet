@@ -8,8 +8,8 @@ import ./listing {
 }
 import ./plan { Plan }
 import ./route { Route }
-import ./stack { Overload }
-import ./stowage { PortTotals, Stowage }
+import ./stack { Overload, PortTotals }
+import ./stowage { Stowage }
 
 // The tables that have a row for each stack of some kind, in the order that they're printed.
 table Section | title: Str {
@@ -93,7 +93,7 @@ fn list_conflicts(plan: Plan, stowage: Stowage, edit rows: Listing) {
     rows.start_row(plan.grid(), plan.stack_name(index), [
       count_mark(outcome.unloading.lifts),
       count_mark(outcome.lifts),
-      if heavy_low.overload is none { count_mark(heavy_low.lifts) } else { overloads_mark() },
+      if heavy_low.overload() is none { count_mark(heavy_low.lifts) } else { overloads_mark() },
     ])
 
     describe(overload, plan, index, edit rows)
@@ -104,7 +104,7 @@ fn list_conflicts(plan: Plan, stowage: Stowage, edit rows: Listing) {
 fn list_flagged(plan: Plan, stowage: Stowage, edit rows: Listing) {
   for index, outcome in stowage.outcomes {
     if outcome.verdict is not :flagged { continue }
-    overload = outcome.draft.overload else panic("a flagged stack is overloaded")
+    overload = outcome.draft.overload() else panic("a flagged stack is overloaded")
     rows.start_row(plan.grid(), plan.stack_name(index), [])
     describe(overload, plan, index, edit rows)
     rows.end_row()

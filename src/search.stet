@@ -1,47 +1,57 @@
 // Runs every stack through the network under each ordering, and finds its best permitted order.
-import ./network { Batch, Lane, Trial, lanes }
+import arrays
+import ./network { Batch, Lane, Row, Trial, lanes }
 import ./ordering { Ordering }
 import ./stack { Stacks }
 
-// What the search found for a batch of stacks.
-pub type Findings { pub readonly draft: Trial, sorted: List<Trial> }
+const no_ordering = -1
+
+// What the search found for a batch of stacks. `best` is the valid order that takes the fewest
+// lifts, or else the draft. The draft wins a tie, and then the earlier ordering.
+pub type Findings {
+  pub readonly draft: Trial,
+  pub readonly best: Trial,
+  sorted: [Trial; Ordering.all.size],
+  best_orderings: Row = [no_ordering; lanes],
+}
 
 pub inline fn Findings.under(self, ordering: Ordering) -> read Trial { @sorted[Int(ordering)] }
 
-// Returns the first of the orderings whose order is valid and takes the fewest lifts.
-pub inline fn Findings.best(self, lane: Lane) -> Ordering? {
-  // The ordering is in the low bits of the cost, so finding the least takes no branches.
-  count = Ordering.all.size
-  var least = Int.max_value()
-  for position in 0..count {
-    trial = @sorted[position]
-    cost = trial.total_lifts(lane) * count + position
-    least = min(least, cost | (Int.max_value() * Int(not trial.is_valid(lane))))
-  }
-
-  if least == Int.max_value() { none } else { Ordering.all[least % count] }
+// Returns the ordering that gave the best order, or none if that's the draft.
+pub inline fn Findings.best_ordering(self, lane: Lane) -> Ordering? {
+  Ordering.all.get(@best_orderings[lane])
 }
 
-// Calls `visit` once for each draft, with its index, the findings of its batch and its lane there.
-// No draft may weigh more than `stack.max_kilograms`.
-pub inline fn search(drafts: Stacks, visit: fn(Size, Findings, Lane)) {
+fn Findings.new(height: Size) -> Findings {
+  Findings {
+    draft: Trial.new(height),
+    best: Trial.new(height),
+    sorted: arrays.map(Ordering.all, _ => Trial.new(height)),
+  }
+}
+
+fn Findings.find(edit self, edit batch: Batch) {
+  batch.record(edit @draft)
+  @best.copy_from(@draft)
+  @best_orderings = [no_ordering; lanes]
+  for ordering in Ordering.all {
+    edit trial = @sorted[Int(ordering)]
+    batch.sort(ordering)
+    batch.record(edit trial)
+    @best.keep_better(trial, i32(Int(ordering)), edit @best_orderings)
+  }
+}
+
+// Calls `visit` for each batch, with the index of the draft that's in each lane. No draft may weigh
+// more than `stack.max_kilograms`.
+pub inline fn search(drafts: Stacks, visit: fn([Size], Findings)) {
   for height, indexes in group_by_height(drafts) {
     if indexes.is_empty() { continue }
-    var batch = Batch.new(height)
-    var findings = Findings {
-      draft: Trial.new(height),
-      sorted: List.filled(Ordering.all.size, Trial.new(height)),
-    }
-
+    var batch = Batch.new(height), findings = Findings.new(height)
     for group in indexes.chunks(lanes) {
       for lane, index in group { batch.load(lane, drafts.get(index)) }
-      batch.record(edit findings.draft)
-      for ordering in Ordering.all {
-        batch.sort(ordering)
-        batch.record(edit findings.sorted[Int(ordering)])
-      }
-
-      for lane, index in group { visit(index, findings, lane) }
+      findings.find(edit batch)
+      visit(group, findings)
     }
   }
 }

@@ -3,25 +3,27 @@ import ./model { Sample }
 import ./network { Score }
 import ./stack { Container }
 
-data Proposal { ordering: Ordering, containers: List<Container> }
-data Finding { scores: List<Score>, best: Proposal? }
+// An order, and the ordering that gave it, unless it's the draft.
+data Order { ordering: Ordering?, containers: List<Container> }
+data Finding { scores: List<Score>, best: Order, best_score: Score }
 
-fn Finding.score(self, ordering: Ordering) -> Score { @scores[Int(ordering)] }
+// Returns the best order, if it's valid.
+fn Finding.permitted(self) -> List<Container>? {
+  if @best_score.overload() is none { @best.containers } else { none }
+}
 
 fn findings_of(drafts: [List<Container>]) -> List<Finding> {
   var found: List<Finding?> = List.filled(drafts.size, none)
-  search(model.end_to_end(drafts), (index, findings, lane) => {
-    draft = drafts[index]
-    best = findings.best(lane).map(ordering => Proposal {
-      ordering,
-      containers: List.filled_by(
-        draft.size,
-        at => draft[findings.under(ordering).draft_tier(lane, at)],
-      ),
-    })
-
-    scores = Ordering.all.map(ordering => findings.under(ordering).score(lane))
-    found[index] = Finding { scores, best }
+  search(model.end_to_end(drafts), (indexes, findings) => {
+    for lane, index in indexes {
+      draft = drafts[index]
+      containers = List.filled_by(draft.size, at => draft[findings.best.draft_tier(lane, at)])
+      found[index] = Finding {
+        scores: Ordering.all.map(ordering => findings.under(ordering).score(lane)),
+        best: Order { ordering: findings.best_ordering(lane), containers },
+        best_score: findings.best.score(lane),
+      }
+    }
   })
 
   found.map(finding => finding else panic("every draft is visited"))
@@ -31,17 +33,20 @@ fn expect_model_findings(drafts: [List<Container>]) {
   findings = findings_of(drafts)
   expect findings.size == drafts.size
   for index, draft in drafts {
-    var permitted = List<Proposal>()
+    as_drafted = Order { ordering: none, containers: draft }
+    var orders: List<Order> = [as_drafted]
     for ordering in Ordering.all {
       order = model.arrange(draft, ordering)
-      score = findings[index].score(ordering)
+      score = findings[index].scores[Int(ordering)]
       expect score.lifts == model.sail(order).sum()
-      expect score.overload.map(found => (draft[found.tier], found.load))
+      expect score.overload().map(found => (draft[found.tier], found.load))
         == model.lowest_overload(order)
-      if model.is_safe(order) { permitted.push(Proposal { ordering, containers: order }) }
+      orders.push(Order { ordering, containers: order })
     }
 
-    expect findings[index].best == permitted.min_by(each => model.sail(each.containers).sum())
+    permitted = orders.filter(order => model.is_safe(order.containers))
+    expect findings[index].best
+      == (permitted.min_by(order => model.sail(order.containers).sum()) else as_drafted)
   }
 }
 
@@ -56,7 +61,7 @@ test "so do full batches, and the part of a batch that's left after them" {
 
 test "a valid order is found whenever there is one" (samples: [Sample; 5]) {
   draft = model.from_samples(samples)
-  expect (findings_of([draft])[0].best is none) == (model.fewest_lifts(draft) is none)
+  expect (findings_of([draft])[0].permitted() is none) == (model.fewest_lifts(draft) is none)
 }
 
 test "a tall stack that's loaded to its limits is put right after a shuffle" (seed: u32) {
@@ -72,7 +77,7 @@ test "a tall stack that's loaded to its limits is put right after a shuffle" (se
     if not draft[tier].is_pinned and not draft[other].is_pinned { draft.swap(tier, other) }
   }
 
-  expect findings_of([draft])[0].best is some(best) and model.is_safe(best.containers)
+  expect findings_of([draft])[0].permitted() is some(best) and model.is_safe(best)
 }
 
 test "nearly every small stack gets the best order that there is" {
@@ -81,9 +86,9 @@ test "nearly every small stack gets the best order that there is" {
   for index, finding in findings_of(drafts) {
     fewest = model.fewest_lifts(drafts[index]) else continue
     possible += 1
-    best = finding.best else continue
+    best = finding.permitted() else continue
     found += 1
-    if finding.score(best.ordering).lifts == fewest { best_found += 1 }
+    if model.sail(best).sum() == fewest { best_found += 1 }
   }
 
   expect possible >= 300 and found == possible and best_found * 100 >= possible * 95

@@ -27,6 +27,14 @@ pub fn Stacks.get(self, index: Size) -> [Container] {
   @containers[@bounds[index]..@bounds[index + 1]]
 }
 
+pub data PortTotals { unloaded: Int = 0, draft_lifts: Int = 0, proposed_lifts: Int = 0 }
+
+pub inline fn PortTotals.add(edit self, other: PortTotals) {
+  @unloaded += other.unloaded
+  @draft_lifts += other.draft_lifts
+  @proposed_lifts += other.proposed_lifts
+}
+
 // A container that has more on it than its limit.
 pub data Overload { tier: Size, load: Int }
 

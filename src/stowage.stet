@@ -1,32 +1,28 @@
 // Searches and decides for every stack of a plan, and adds up the extra lifts at each port.
 import ./decision { Proposal, Verdict, arranged, decide, is_permitted, is_rearrangement }
-import ./network { Lane, Score, Trial }
+import ./network { Lane, Score }
 import ./ordering { Ordering }
 import ./search { Findings, search }
-import ./stack { Container, Overload, Stacks, is_valid, lifts_at, total_lifts }
+import ./stack { Container, Overload, PortTotals, Stacks, is_valid, lifts_at, total_lifts }
 
 // What became of one stack.
 pub data Outcome {
   verdict: Verdict = :kept,
   ordering: Ordering = :unloading,  // The one that was used, if the stack is changed.
-  draft: Score = Score { lifts: 0, overload: none },
+  draft: Score = Score {},
   lifts: Int = 0,
-  unloading: Score = Score { lifts: 0, overload: none },
-  heavy_low: Score = Score { lifts: 0, overload: none },
+  unloading: Score = Score {},
+  heavy_low: Score = Score {},
 }
 
 // Unloading order conflicts with the weights if it would save lifts, but overloads a container.
 // This returns that overload.
 pub inline fn Outcome.conflict(self) -> Overload? {
-  if (@verdict is not :flagged) & (@unloading.lifts < @lifts) { @unloading.overload } else { none }
-}
-
-pub data PortTotals { unloaded: Int = 0, draft_lifts: Int = 0, proposed_lifts: Int = 0 }
-
-pub fn PortTotals.add(edit self, other: PortTotals) {
-  @unloaded += other.unloaded
-  @draft_lifts += other.draft_lifts
-  @proposed_lifts += other.proposed_lifts
+  if (@verdict is not :flagged) & (@unloading.lifts < @lifts) {
+    @unloading.overload()
+  } else {
+    none
+  }
 }
 
 // `orders` lines up with the drafts' containers. For each place, it has the draft tier of the
@@ -58,17 +54,14 @@ pub fn stow(drafts: Stacks, port_count: Size) -> Stowage {
   var orders = List<Size>.filled(drafts.containers.size, 0)
   var is_placed = List.filled(drafts.containers.size, false)
   var by_port = List.filled(port_count, PortTotals {})
-  search(drafts, (index, findings, lane) => {
-    (start, end) = (drafts.bounds[index], drafts.bounds[index + 1])
-    draft = drafts.containers[start..end]
-    outcomes[index] = settle(
-      draft,
-      findings,
-      lane,
-      edit orders[start..end],
-      edit is_placed[start..end],
-      edit by_port,
-    )
+  search(drafts, (indexes, findings) => {
+    findings.draft.add_totals(findings.best, indexes.size, edit by_port)
+    for lane, index in indexes {
+      (start, end) = (drafts.bounds[index], drafts.bounds[index + 1])
+      draft = drafts.containers[start..end]
+      outcomes[index] =
+        settle(draft, findings, lane, edit orders[start..end], edit is_placed[start..end])
+    }
   })
 
   Stowage { outcomes, orders, by_port }
@@ -85,39 +78,29 @@ spec fn follows_rules(draft: [Container], order: [Size], verdict: Verdict) -> Bo
       or total_lifts(arranged(draft, order)) < total_lifts(draft))
 }
 
-// Chooses one stack's order, and adds its lifts to each port's.
+// Takes one stack's best order out of its lane, and has it checked.
 inline fn settle(
   draft: [Container],
   findings: Findings,
   lane: Lane,
   edit order: [Size],
   edit is_placed: [Bool],
-  edit by_port: [PortTotals],
 ) -> Outcome {
-  best = findings.best(lane)
-  ordering = best else :unloading
-  proposed = findings.under(ordering)
-  for at, edit tier in order { tier = proposed.draft_tier(lane, at) }
+  for at, edit tier in order { tier = findings.best.draft_tier(lane, at) }
 
-  saves_lifts = proposed.total_lifts(lane) < findings.draft.total_lifts(lane)
-  verdict = decide(draft, best.map(_ => Proposal { tiers: order, saves_lifts }), edit is_placed)
-  if not verdict.is_changed {
-    for at, edit tier in order { tier = at }
-  }
-
-  chosen: read Trial = if verdict.is_changed { proposed } else { findings.draft }
-  for at, container in draft {
-    edit totals = by_port[container.port]
-    totals.unloaded += 1
-    totals.draft_lifts += findings.draft.lifts_to_reach(lane, at)
-    by_port[draft[order[at]].port].proposed_lifts += chosen.lifts_to_reach(lane, at)
+  ordering = findings.best_ordering(lane)
+  saves_lifts = findings.best.total_lifts(lane) < findings.draft.total_lifts(lane)
+  proposal = ordering.map(_ => Proposal { tiers: order, saves_lifts })
+  verdict = decide(draft, proposal, edit is_placed)
+  if verdict.is_changed != (ordering is not none) {
+    panic("the search changed a stack for no gain")
   }
 
   Outcome {
     verdict,
-    ordering,
+    ordering: ordering else :unloading,
     draft: findings.draft.score(lane),
-    lifts: chosen.total_lifts(lane),
+    lifts: findings.best.total_lifts(lane),
     unloading: findings.under(:unloading).score(lane),
     heavy_low: findings.under(:heavy_low).score(lane),
   }

@@ -7,10 +7,10 @@ fn outcome_of(draft: [Container]) -> Outcome { stowed([draft]).outcomes[0] }
 fn conflict_of(draft: [Container]) -> Overload? { outcome_of(draft).conflict() }
 
 test "a draft's overload is its lowest" {
-  expect outcome_of(stack_of([(0, 30, 20), (0, 12, 8), (0, 8, 0)])).draft.overload is none
-  expect outcome_of(stack_of([(0, 30, 19), (0, 12, 7), (0, 8, 0)])).draft.overload
+  expect outcome_of(stack_of([(0, 30, 20), (0, 12, 8), (0, 8, 0)])).draft.overload() is none
+  expect outcome_of(stack_of([(0, 30, 19), (0, 12, 7), (0, 8, 0)])).draft.overload()
     == Overload { tier: 0, load: 20 }
-  expect outcome_of(stack_of([(0, 30, 20), (0, 12, 7), (0, 8, 0)])).draft.overload
+  expect outcome_of(stack_of([(0, 30, 20), (0, 12, 7), (0, 8, 0)])).draft.overload()
     == Overload { tier: 1, load: 8 }
 }
 
