@@ -137,8 +137,8 @@ pub fn print(route: Route, excerpts: [Excerpt], write: concurrent fn([u8]) fails
   write("Stacks\n{verdicts(excerpts)}\nExtra lifts at each port\n{ports(route, excerpts)}")
 }
 
-// Fewer and longer writes cost the system less.
-const batch_size = 1 << 20
+// Shorter writes cost the system more, and longer ones only take more memory.
+const batch_size = 256 << 10
 
 // The cores lay out batches of rows, and take turns to write them.
 fn print_section(

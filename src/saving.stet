@@ -55,10 +55,14 @@ pub fn Replaced.free_during<E>(take self, work: fn() fails E) {
 
 // Syncs the file again and again until the task is canceled. Returns false if a sync fails.
 fn keep_syncing(file: OpenFile) -> Bool {
-  while tasks.sleep(sync_interval) is :woke {
+  while not tasks.is_canceled() {
+    next = Clock.monotonic() + sync_interval
     if tasks.uncanceled(forever, () => Disk.sync_yielding(file, false)) is not :done {
       return false
     }
+
+    // A quick sync had little to do, so it's worth waiting for more.
+    if Clock.monotonic() < next { _ = tasks.sleep(sync_interval) }
   }
 
   true
