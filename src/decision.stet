@@ -1,6 +1,6 @@
 // Decides between a stack's draft and the order that the search proposes. The search isn't trusted:
 // every order that leaves the program has come through `decide`.
-import ./stack { Container, is_valid, is_within_limits }
+import ./stack { Container, is_valid, is_within_limits, load_on }
 
 pub table Verdict | is_changed: Bool | meaning: Str {
   kept            | false            | "valid, and no better order was found"
@@ -38,11 +38,25 @@ pub spec fn is_permitted(draft: [Container], tiers: [Size]) -> Bool {
 // `is_placed` is scratch space, with a false for each of the draft's containers.
 inline fn check_order(draft: [Container], tiers: [Size], edit is_placed: [Bool]) -> Bool {
   require is_placed.size == draft.size
-  tested claim if result { is_permitted(draft, tiers) }
+  claim if result { is_permitted(draft, tiers) }
 
   if tiers.size != draft.size { return false }
   var load = 0
   for at, tier in reverse tiers {
+    invariant every done in at..tiers.size { tiers[done] < draft.size and is_placed[tiers[done]] }
+    invariant every high in at..tiers.size {
+      every low in at..high { tiers[low] != tiers[high] }
+    }
+
+    invariant every done in at..tiers.size {
+      if draft[tiers[done]].is_pinned { tiers[done] == done }
+    }
+
+    invariant load == weight_from(draft, tiers, at)
+    invariant every done in at..tiers.size {
+      weight_from(draft, tiers, done + 1) <= draft[tiers[done]].limit
+    }
+
     if tier >= draft.size or is_placed[tier] { return false }
     container = draft[tier]
     if container.is_pinned & (tier != at) { return false }
@@ -51,17 +65,39 @@ inline fn check_order(draft: [Container], tiers: [Size], edit is_placed: [Bool])
     load += container.weight
   }
 
+  prove every at in 0..tiers.size {
+    load_on(arranged(draft, tiers), at) == weight_from(draft, tiers, at + 1)
+  } by {
+    weight_is_sum(draft, tiers, at + 1)
+  }
+
   true
+}
+
+// The weight of the order's containers from this tier to the top.
+spec fn weight_from(draft: [Container], tiers: [Size], at: Int) -> Int {
+  decreases tiers.size - at
+
+  if not (0 <= at < tiers.size and tiers[at] < draft.size) { return 0 }
+  draft[tiers[at]].weight + weight_from(draft, tiers, at + 1)
+}
+
+proof fn weight_is_sum(draft: [Container], tiers: [Size], at: Int) {
+  require is_rearrangement(draft, tiers), 0 <= at <= tiers.size
+  decreases tiers.size - at
+  claim weight_from(draft, tiers, at) == arranged(draft, tiers)[at..].sum(above => above.weight)
+
+  if at < tiers.size { weight_is_sum(draft, tiers, at + 1) }
 }
 
 // `proposal` is the best permitted order that the search found. It panics if that breaks a rule.
 pub inline fn decide(draft: [Container], proposal: Proposal?, edit is_placed: [Bool]) -> Verdict {
   require is_placed.size == draft.size
-  tested claim (result is :kept | :improved) == is_valid(draft)
-  tested claim if proposal is some(order) { is_permitted(draft, order.tiers) }
+  claim (result is :kept | :improved) == is_valid(draft)
+  claim if proposal is some(order) { is_permitted(draft, order.tiers) }
 
   // A permitted order is never passed over for a flag, or for a draft that takes more lifts.
-  tested claim result.is_changed
+  claim result.is_changed
     == (proposal is some(order) and (order.saves_lifts or not is_valid(draft)))
 
   is_draft_valid = is_within_limits(draft)

@@ -49,7 +49,7 @@ pub spec fn is_valid(stack: [Container]) -> Bool {
 }
 
 pub fn is_within_limits(stack: [Container]) -> Bool {
-  tested claim result == is_valid(stack)
+  claim result == is_valid(stack)
 
   var load = 0, is_within = true
   for container in reverse stack {

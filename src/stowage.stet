@@ -36,18 +36,15 @@ pub fn Stowage.order(self, drafts: Stacks, index: Size) -> [Size] {
 }
 
 pub fn stow(drafts: Stacks, port_count: Size) -> Stowage {
-  tested claim result.outcomes.size == drafts.count()
+  claim result.outcomes.size == drafts.count()
   tested claim every index, outcome in result.outcomes {
     follows_rules(drafts.get(index), result.order(drafts, index), outcome.verdict)
   }
 
-  tested claim result.by_port.size == port_count
+  claim result.by_port.size == port_count
   tested claim every port, totals in result.by_port {
-    indexes = range_list(0, drafts.count())
-    totals.draft_lifts == indexes.sum(index => lifts_at(drafts.get(index), port))
-      and totals.proposed_lifts == indexes.sum(
-        index => lifts_at(arranged(drafts.get(index), result.order(drafts, index)), port)
-      )
+    (totals.draft_lifts, totals.proposed_lifts)
+      == lifts_before(drafts, result, port, drafts.count())
   }
 
   var outcomes = List.filled(drafts.count(), Outcome {})
@@ -65,6 +62,16 @@ pub fn stow(drafts: Stacks, port_count: Size) -> Stowage {
   })
 
   Stowage { outcomes, orders, by_port }
+}
+
+// The lifts at this port for the stacks before `end`, as drafted and as proposed.
+spec fn lifts_before(drafts: Stacks, stowage: Stowage, port: Int, end: Int) -> (Int, Int) {
+  decreases end
+
+  if end <= 0 { return (0, 0) }
+  (draft, order) = (drafts.get(end - 1), stowage.order(drafts, end - 1))
+  (drafted, proposed) = lifts_before(drafts, stowage, port, end - 1)
+  (drafted + lifts_at(draft, port), proposed + lifts_at(arranged(draft, order), port))
 }
 
 // What a planner relies on, whatever the search does.
