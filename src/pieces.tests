@@ -62,3 +62,10 @@ test "names that only share a fingerprint aren't taken for a repeat" {
   names = spans.map(span => Fingerprints.of(shared.fingerprints(shared.read(span, Buffers {}))))
   shared.refuse_repeats(spans, names)
 }
+
+test "the answer is the same however the cores take their turns" {
+  expected = plain.run(long_plan(), ["A", "B"], false).proposed
+  simulate(() => {
+    expect solved(long_plan()).proposed.flatten().utf8_lossy() == expected
+  })
+}

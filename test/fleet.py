@@ -1,0 +1,72 @@
+#!/usr/bin/env python3
+"""Runs the built program on a whole fleet's plans, which it does in pieces on every core, and
+compares what it writes with what it writes when it has to read the same plan whole."""
+import os
+import subprocess
+import sys
+import time
+
+sys.dont_write_bytecode = True
+sys.path.insert(0, os.path.join(os.path.dirname(os.path.abspath(__file__)), "..", "bench"))
+import fleet
+
+
+def run(plan, out, **options):
+    start = time.monotonic()
+    result = subprocess.run(
+        [os.environ["PROGRAM"], plan, "--ports", ",".join(fleet.PORTS), "--out", out],
+        capture_output=True, timeout=60, **options)
+    print(f"{plan} to {out} took {time.monotonic() - start:.2f} s")
+    return result
+
+
+def write(path, lines):
+    with open(path, "wb") as file:
+        file.writelines(lines)
+
+
+def read(path):
+    with open(path, "rb") as file:
+        return file.readlines()
+
+
+def with_second_container_last(lines):
+    return lines[:2] + lines[3:] + [lines[2]]
+
+
+draft = [f"{row}\n".encode() for row in fleet.rows(300_000)]
+write("together.csv", draft)
+in_pieces = run("together.csv", "new.csv")
+proposed = read("new.csv")
+assert in_pieces.returncode == 1, in_pieces.stderr
+assert len(proposed) == len(draft)
+
+umask = os.umask(0)
+assert os.stat("new.csv").st_mode & 0o777 == 0o666 & ~umask
+
+# One row that's apart from its stack makes the program read the plan whole.
+write("apart.csv", with_second_container_last(draft))
+whole = run("apart.csv", "whole.csv")
+assert (whole.returncode, whole.stderr) == (1, in_pieces.stderr)
+assert whole.stdout == in_pieces.stdout
+assert read("whole.csv") == with_second_container_last(proposed)
+
+# A file that's replaced keeps its mode, and a link stays a link.
+os.chmod("whole.csv", 0o640)
+assert run("-", "whole.csv", input=b"".join(draft)).stdout == in_pieces.stdout
+assert read("whole.csv") == proposed and os.stat("whole.csv").st_mode & 0o777 == 0o640
+
+os.symlink("target.csv", "link.csv")
+with open("together.csv", "rb") as file:
+    assert run("-", "link.csv", stdin=file).stdout == in_pieces.stdout
+assert read("target.csv") == proposed and os.path.islink("link.csv")
+
+# A mistake on the last line is found after the rest has been written, and leaves nothing of that.
+stack, tier, container, rest = draft[1].split(b",", 3)
+write("repeat.csv", draft + [b",".join([b"another", tier, container, rest])])
+names = sorted(os.listdir())
+refused = run("repeat.csv", "new.csv")
+assert (refused.returncode, refused.stdout) == (2, b"")
+assert refused.stderr.decode() == (
+    f'restack: line {len(draft) + 1}: container "{container.decode()}" is already on line 2\n')
+assert read("new.csv") == proposed and sorted(os.listdir()) == names
