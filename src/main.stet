@@ -62,20 +62,20 @@ fn solve_in_pieces(source: Source, job: Job, out: read OpenFile?) -> Results? {
   pieces.solve(source, job, out) catch _ { none }
 }
 
+// Saves each piece as soon as it's solved. Returns none if anything goes wrong.
+fn save_in_pieces(source: Source, job: Job, out: Path) -> (Results, Replaced)? {
+  saving.save(out, file => solve_in_pieces(source, job, file)) catch _ { none }
+}
+
 // Solves the plan, and saves it if there's an `out`. If anything goes wrong in pieces, it starts
 // again with the whole plan, which says what's wrong.
 fn solve_and_save(take source: Source, job: Job, out: Path?) -> (List<Excerpt>, Replaced) {
   var found: Results? = none
   if source.size() > job.piece_size {
     if out is some(path) and saving.can_save(path) {
-      saved: (Results, Replaced)? = saving.save(
-        path,
-        file => solve_in_pieces(source, job, file),
-      ) catch _ {
-        none
+      if save_in_pieces(source, job, path) is some((results, replaced)) {
+        return (take results.excerpts, replaced)
       }
-
-      if take saved is some((results, replaced)) { return (take results.excerpts, replaced) }
     } else {
       found = solve_in_pieces(source, job, none)
     }
