@@ -58,7 +58,7 @@ may come in any order, and other columns are passed through.
 | `pinned` | `yes` if it must keep its tier, or else `no` or blank |
 
 ## How it works
-Stacks of one height go through a sorting network eight at a time, one in each vector lane. The
+Stacks of one height go through a sorting network sixteen at a time, one in each vector lane. The
 network skips the pinned tiers, and is run under four orderings:
 
 | Ordering | What goes lowest |
@@ -71,24 +71,47 @@ network skips the pinned tiers, and is run under four orderings:
 The valid order with the fewest extra lifts wins. That isn't always the best order there is: on
 random stacks of six, it's the best about 19 times in 20.
 
-A plan of 20,000 stacks (130,000 containers) takes about 0.2 s and 65 MB, mostly to read and write
-text. One of 300,000 stacks takes 3 s and 1.3 GB. A stack's time grows with the square of its
-height, so a single stack of 50,000 takes over a minute.
+## Speed
+A long plan is cut into pieces of whole stacks. Every core reads, sorts and writes pieces, and the
+proposed plan is synced to the disk as it grows. What stays in memory is the report's rows, and four
+bytes for each name, to find repeats.
+
+That needs each stack's rows to be together, in any order of tiers. If they aren't, or the plan has
+a mistake, it's read again whole, on one core. The answers are the same either way.
+
+| 300,000 stacks (96 MB), with `--out`, on four cores | Time | Memory |
+|-|-|-|
+| Each stack's rows together | 0.15 s | 59 MB |
+| The same, with quotes or accents on every row | 0.3 s | 70 MB |
+| Rows shuffled | 2.1 s | 500 MB |
+
+A plan that comes through a pipe is also kept in memory, and so is a proposed plan that goes to a
+pipe, a device or a link. A stack's time grows with the square of its height, so a single stack of
+20,000 takes about 15 s.
+
+    python3 bench/fleet.py > tmp/fleet.csv
+    python3 bench/measure.py tmp/fleet.csv 10 tmp/restack
 
 ## What's proved, checked and tested
-**Proved,** for any stacks, once they've been read:
-- A valid stack is changed only to an order with fewer extra lifts.
-- A stack is flagged exactly when it's left overloaded, and then it's left as drafted.
-- The extra lifts that are added up for each port are the containers that stay aboard there, above
-  one that comes off.
+**Proved,** of the decision that's made for each stack, once it has been read:
+- A stack is called kept or improved exactly when its draft is within the load limits.
+- An overloaded draft is called repaired if the network proposes an order, and flagged if not.
 
-**Checked on every run,** by a test that's proved to let no bad order through. If the network ever
-broke one of these, the program would stop before it wrote anything:
+**Checked on every run,** by a test that's proved to let no bad order through. If an order that the
+network proposed ever broke one of these, the program would stop before it saved or printed anything:
 - Every container stays in its stack, once, and the pinned ones keep their tiers.
 - No proposed order exceeds a load limit.
 
 **Only tested:**
 - The network sorts and scores as a plain model does, and the best of its orders is the one chosen.
+- A valid stack is changed only to an order with fewer extra lifts. The decision is proved to go by
+  the network's count of lifts, but that count is only tested.
+- The extra lifts that are added up for each port are the containers that stay aboard there, above
+  one that comes off.
+- Every stack goes through the decision and the check, and one that's kept or flagged is left as
+  drafted.
 - A valid order is found whenever one exists. This is compared with trying every order.
-- Finding the conflicts, reading the plan, printing the report and saving the proposed plan. A
-  script checks the saved plan and the printed totals against the rules, on 20,000 stacks.
+- Finding the conflicts, reading the plan, printing the report and saving the proposed plan. On
+  generated plans, whole and in pieces, all the output is compared with that of a plain version in
+  src/plain.tests. One script checks the saved plan and the printed totals against the rules, on
+  20,000 stacks. Another checks that 300,000 stacks get the same output in pieces as whole.

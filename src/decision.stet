@@ -94,6 +94,7 @@ proof fn weight_is_sum(draft: [Container], tiers: [Size], at: Int) {
 pub inline fn decide(draft: [Container], proposal: Proposal?, edit is_placed: [Bool]) -> Verdict {
   require is_placed.size == draft.size
   claim (result is :kept | :improved) == is_valid(draft)
+  claim (result is :repaired) == (proposal is not none and not is_valid(draft))
   claim if proposal is some(order) { is_permitted(draft, order.tiers) }
 
   // A permitted order is never passed over for a flag, or for a draft that takes more lifts.
