@@ -1,6 +1,5 @@
 // Reads short cells without a loop or a branch, so that it can be done in vectors. Each function
 // takes the cell's size, and a `word` that has its first eight bytes, and then whatever follows it.
-import hint
 import masks
 
 pub const max_digits = 8
@@ -48,7 +47,6 @@ pub inline fn key(word: u64, size: Int) -> u64 {
 // Whether the `size` bytes at one place differ from those at another. At least 32 follow each.
 pub inline fn differ(bytes: [u8], first: Size, second: Size, size: Int) -> Bool {
   if size > 32 {
-    hint.cold_path()
     return bytes[first..first + size] != bytes[second..second + size]
   }
 

@@ -2,7 +2,6 @@
 //
 // A fingerprint has 40 bits. Its top eight choose a bucket, so they needn't be stored. Among a few
 // million names, one or two pairs will share a fingerprint by chance.
-import hint
 import ./grid { Span }
 
 pub const bucket_count = 256
@@ -13,7 +12,6 @@ pub type Fingerprint = Int where 0 <= it < bucket_count << 32
 pub inline fn fingerprint(bytes: [u8], name: Span, seed: u64) -> Fingerprint {
   var hash = mix(bytes, name, seed, seed *% u64.wrap(name.size))
   if name.size > 16 {
-    hint.cold_path()
     for done in 16..name.size by 16 {
       hash = mix(bytes, Span { start: name.start + done, size: name.size - done }, seed, hash)
     }

@@ -1,7 +1,6 @@
 // Splits rows of CSV into cells. Plain rows are split where they lie, 64 bytes at a time, and any
 // others go through the csv library.
 import csv
-import hint
 import masks
 
 // The bytes that follow the last cell, so that a cell can be read or copied in whole blocks.
@@ -247,7 +246,6 @@ pub inline fn copy_span<block>(bytes: [u8], span: Span, edit out: [u8], at: Int)
   if span.size <= block {
     out[at..at + block].copy_from(bytes[span.start..span.start + block])
   } else {
-    hint.cold_path()
     out[at..at + span.size].copy_from(bytes[span.start..span.end()])
   }
 

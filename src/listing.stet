@@ -2,7 +2,6 @@
 // the columns' widths are known. They're laid out just as `unicode.format_table` would do it.
 //
 // A row has a stack's name, then some marks, and then a remark.
-import hint
 import leb128
 import unicode { Align }
 import ./decision { Verdict }
@@ -141,7 +140,6 @@ inline fn Listing.add_short_cells<T>(
 }
 
 fn Listing.add_odd_cell(edit self, cell: Str) {
-  hint.no_inline()
   if cell.bytes.all(byte => byte is ' '..='~') { return @add(cell) }
   @add(unicode.format_table([[cell]], []).trim_suffix("\n"))
 }
@@ -272,7 +270,6 @@ simd fn Layout.write(self, listing: Listing, edit out: [u8]) -> Int {
 }
 
 fn MarkColumn.write_rare(self, mark: Mark, edit out: [u8]) {
-  hint.no_inline()
   out[..@width + gap].copy_from(@padded(mark_text(mark)))
 }
 

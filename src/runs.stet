@@ -1,7 +1,6 @@
 // Reads the usual kind of row quickly. For a few dozen rows at a time, one loop copies out the
 // short cells, another converts them in vectors, and the last two build the containers and find the
 // runs. Each loop is small enough for its values to stay in registers.
-import hint
 import ./cells
 import ./grid { Grid, span_at }
 import ./header { Column, Header }
@@ -77,7 +76,6 @@ inline fn Cells.set(edit self, at: Size, bytes: [u8], starts: [Size], column: Si
 }
 
 fn Stage.gather(edit self, rows: Rows, header: Header) {
-  hint.no_inline()
   (tier, port) = (rows.position(header, :tier), rows.position(header, :destination))
   (weight, limit) = (rows.position(header, :weight_kg), rows.position(header, :limit_kg))
   (pin, bytes) = (rows.position(header, :pinned), rows.grid.bytes[..])
@@ -129,7 +127,6 @@ fn Stage.build(
 ) -> Int? {
   require containers.size <= stage_size
 
-  hint.no_inline()
   var weight = 0, are_all_found = true
   first = rows.first
   for at, edit container in containers {

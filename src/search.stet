@@ -1,5 +1,4 @@
 // Runs every stack through the network under each ordering, and finds its best permitted order.
-import arrays
 import ./network { Batch, Lane, Row, Trial, lanes }
 import ./ordering { Ordering }
 import ./stack { Stacks }
@@ -11,7 +10,7 @@ const no_ordering = -1
 pub type Findings {
   pub readonly draft: Trial,
   pub readonly best: Trial,
-  sorted: [Trial; Ordering.all.size],
+  sorted: List<Trial>,
   best_orderings: Row = [no_ordering; lanes],
 }
 
@@ -26,7 +25,7 @@ fn Findings.new(height: Size) -> Findings {
   Findings {
     draft: Trial.new(height),
     best: Trial.new(height),
-    sorted: arrays.map(Ordering.all, _ => Trial.new(height)),
+    sorted: List.filled(Ordering.all.size, Trial.new(height)),
   }
 }
 
