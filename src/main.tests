@@ -189,6 +189,13 @@ test "whatever fails, a plan in pieces is saved whole or not at all" with scenar
   })
 }
 
+// The fake disk keeps a removed file under a key that starts with NUL, in case the power fails.
+fn expect_files(names: [Text]) {
+  scenarios.main_host().edit_disk(disk => {
+    expect disk.files.keys().filter(name => not name.starts_with("\u{0}")) == names
+  })
+}
+
 test "a mistake in the last piece leaves no file behind" with scenarios {
   with_small_pieces(() => {
     result =
@@ -198,10 +205,22 @@ test "a mistake in the last piece leaves no file behind" with scenarios {
       stderr: "restack: line 32: container \"container-0\" is already on line 2\n",
     }
 
-    // The fake disk keeps a removed file under a key that starts with NUL, in case the power fails.
-    scenarios.main_host().edit_disk(disk => {
-      expect disk.files.keys().all(name => name.starts_with("\u{0}"))
-    })
+    expect_files([])
+  })
+}
+
+test "a disk that fills up partway leaves an earlier file whole, and no other" with scenarios {
+  room = each(0, 100, 400, plan_in_pieces().size)
+  with_small_pieces(() => {
+    scenarios.write_file("new.csv", "an earlier plan")
+    scenarios.main_host().edit_disk(disk => { disk.free_bytes = room })
+    expect run_command("- -p A,B -o new.csv", input: plan_in_pieces()) == CommandResult {
+      exit_code: 3,
+      stderr: "restack: the proposed plan wasn't saved: \"new.csv\": the disk is full\n",
+    }
+
+    expect read_file("new.csv") == "an earlier plan"
+    expect_files(["new.csv"])
   })
 }
 

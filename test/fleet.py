@@ -2,6 +2,7 @@
 """Runs the built program on a whole fleet's plans, which it does in pieces on every core, and
 compares what it writes with what it writes when it has to read the same plan whole."""
 import os
+import resource
 import subprocess
 import sys
 import time
@@ -69,4 +70,12 @@ refused = run("repeat.csv", "new.csv")
 assert (refused.returncode, refused.stdout) == (2, b"")
 assert refused.stderr.decode() == (
     f'restack: line {len(draft) + 1}: container "{container.decode()}" is already on line 2\n')
+assert read("new.csv") == proposed and sorted(os.listdir()) == names
+
+# Nor does a write that fails partway, here at a limit on the size of a file.
+limit = 20 << 20
+cut_off = run("together.csv", "new.csv",
+              preexec_fn=lambda: resource.setrlimit(resource.RLIMIT_FSIZE, (limit, limit)))
+assert (cut_off.returncode, cut_off.stdout) == (3, b""), cut_off.stderr
+assert b"the proposed plan wasn't saved" in cut_off.stderr
 assert read("new.csv") == proposed and sorted(os.listdir()) == names
