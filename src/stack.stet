@@ -1,5 +1,6 @@
 // What a stack of containers can bear, and what it costs to unload. A stack is a list of
 // containers, from the bottom up.
+part proofs/stack
 
 // A million tonnes, for a weight, a limit or a whole stack. It lets a weight plus a limit fit in a
 // 32-bit vector lane.
@@ -71,7 +72,7 @@ pub spec fn lifts_at(stack: [Container], port: Int) -> Int {
 }
 
 // The lifts at this tier's port, or 0 if a lower tier has already accounted for that port.
-spec fn share_of_lifts(stack: [Container], tier: Int) -> Int {
+pub spec fn share_of_lifts(stack: [Container], tier: Int) -> Int {
   if not (0 <= tier < stack.size) { return 0 }
   port = stack[tier].port
   if stack[..tier].any(container => container.port == port) { 0 } else { lifts_at(stack, port) }
@@ -80,4 +81,27 @@ spec fn share_of_lifts(stack: [Container], tier: Int) -> Int {
 // Adds up `lifts_at` over the stack's destinations, taking each one once.
 pub spec fn total_lifts(stack: [Container]) -> Int {
   range_list(0, stack.size).sum(tier => share_of_lifts(stack, tier))
+}
+
+// A stack's total is the sum of its lifts at each port of the route.
+pub proof fn total_is_sum_over_ports(stack: [Container], port_count: Int) {
+  require every container in stack { container.port < port_count }
+  claim total_lifts(stack) == range_list(0, port_count).sum(port => lifts_at(stack, port))
+
+  shares_add_up(stack, stack.size, port_count)
+}
+
+// How many containers a crane sets aside at this port. It takes them off the top of those that are
+// still aboard, until none is left that's for the port.
+pub spec fn set_aside(aboard: [Container], port: Int) -> Int {
+  if not aboard.any(container => container.port == port) { return 0 }
+  top = aboard[aboard.size - 1]
+  set_aside(aboard[..aboard.size - 1], port) + if top.port == port { 0 } else { 1 }
+}
+
+// The lifts at a port are what its crane has to do, once the earlier ports have had theirs.
+pub proof fn lifts_are_the_cranes(stack: [Container], port: Int) {
+  claim lifts_at(stack, port) == set_aside(stack.filter(container => container.port >= port), port)
+
+  if stack.size > 0 { lifts_are_the_cranes(stack[..stack.size - 1], port) }
 }
