@@ -1,5 +1,6 @@
 // Decides between a stack's draft and the order that the search proposes. The search isn't trusted:
 // every order that leaves the program has come through `decide`.
+import ./orders { arranged, is_permitted, weight_from, weight_is_sum }
 import ./stack { Container, is_valid, is_within_limits, load_on }
 
 pub table Verdict | is_changed: Bool | meaning: Str {
@@ -11,29 +12,6 @@ pub table Verdict | is_changed: Bool | meaning: Str {
 
 // An order of a draft's containers: the tier that each has in the draft, from the bottom up.
 pub data Proposal { tiers: [Size], saves_lifts: Bool }
-
-// Whether `tiers` has each of the draft's tiers once.
-pub spec fn is_rearrangement(draft: [Container], tiers: [Size]) -> Bool {
-  tiers.size == draft.size
-    and (every at in 0..tiers.size { tiers[at] < draft.size })
-    and every high in 0..tiers.size {
-      every low in 0..high { tiers[low] != tiers[high] }
-    }
-}
-
-pub spec fn arranged(draft: [Container], tiers: [Size]) -> [Container] {
-  require is_rearrangement(draft, tiers)
-
-  tiers.map(tier => draft[tier])
-}
-
-pub spec fn is_permitted(draft: [Container], tiers: [Size]) -> Bool {
-  is_rearrangement(draft, tiers)
-    and (every at in 0..tiers.size {
-      if draft[tiers[at]].is_pinned { tiers[at] == at }
-    })
-    and is_valid(arranged(draft, tiers))
-}
 
 // `is_placed` is scratch space, with a false for each of the draft's containers.
 inline fn check_order(draft: [Container], tiers: [Size], edit is_placed: [Bool]) -> Bool {
@@ -72,22 +50,6 @@ inline fn check_order(draft: [Container], tiers: [Size], edit is_placed: [Bool])
   }
 
   true
-}
-
-// The weight of the order's containers from this tier to the top.
-spec fn weight_from(draft: [Container], tiers: [Size], at: Int) -> Int {
-  decreases tiers.size - at
-
-  if not (0 <= at < tiers.size and tiers[at] < draft.size) { return 0 }
-  draft[tiers[at]].weight + weight_from(draft, tiers, at + 1)
-}
-
-proof fn weight_is_sum(draft: [Container], tiers: [Size], at: Int) {
-  require is_rearrangement(draft, tiers), 0 <= at <= tiers.size
-  decreases tiers.size - at
-  claim weight_from(draft, tiers, at) == arranged(draft, tiers)[at..].sum(above => above.weight)
-
-  if at < tiers.size { weight_is_sum(draft, tiers, at + 1) }
 }
 
 // `proposal` is the best permitted order that the search found. It panics if that breaks a rule.

@@ -1,7 +1,8 @@
 // Searches and decides for every stack of a plan, and adds up the extra lifts at each port.
-import ./decision { Proposal, Verdict, arranged, decide, is_permitted, is_rearrangement }
+import ./decision { Proposal, Verdict, decide }
 import ./network { Lane, Score }
 import ./ordering { Ordering }
+import ./orders { arranged, is_permitted, is_rearrangement }
 import ./search { Findings, search }
 import ./stack { Container, Overload, PortTotals, Stacks, is_valid, lifts_at, total_lifts }
 

@@ -1,0 +1,116 @@
+// What claims say about an order of a draft's containers. An order lists the tier that each
+// container has in the draft, from the bottom up. Nothing here is built.
+import ./stack { Container, is_valid }
+
+// The order that changes nothing.
+pub spec fn as_drafted(draft: [Container]) -> [Size] {
+  require draft.size <= Size.max_items()
+  claim result.size == draft.size and every at in 0..result.size { result[at] == at }
+
+  range_list(0, draft.size).map(tier => Size(tier))
+}
+
+// Whether `tiers` has each of the draft's tiers once.
+pub spec fn is_rearrangement(draft: [Container], tiers: [Size]) -> Bool {
+  tiers.size == draft.size
+    and (every at in 0..tiers.size { tiers[at] < draft.size })
+    and every high in 0..tiers.size {
+      every low in 0..high { tiers[low] != tiers[high] }
+    }
+}
+
+pub spec fn arranged(draft: [Container], tiers: [Size]) -> [Container] {
+  require is_rearrangement(draft, tiers)
+
+  tiers.map(tier => draft[tier])
+}
+
+// Whether the order has every container once, with the pinned ones where they were.
+pub spec fn keeps_pins(draft: [Container], tiers: [Size]) -> Bool {
+  is_rearrangement(draft, tiers) and every at in 0..tiers.size {
+    if draft[tiers[at]].is_pinned { tiers[at] == at }
+  }
+}
+
+pub spec fn is_permitted(draft: [Container], tiers: [Size]) -> Bool {
+  keeps_pins(draft, tiers) and is_valid(arranged(draft, tiers))
+}
+
+// The weight of the order's containers from this tier to the top.
+pub spec fn weight_from(draft: [Container], tiers: [Size], at: Int) -> Int {
+  decreases tiers.size - at
+  claim result >= 0
+
+  if not (0 <= at < tiers.size and tiers[at] < draft.size) { return 0 }
+  draft[tiers[at]].weight + weight_from(draft, tiers, at + 1)
+}
+
+pub proof fn weight_is_sum(draft: [Container], tiers: [Size], at: Int) {
+  require is_rearrangement(draft, tiers), 0 <= at <= tiers.size
+  decreases tiers.size - at
+  claim weight_from(draft, tiers, at) == arranged(draft, tiers)[at..].sum(above => above.weight)
+
+  if at < tiers.size { weight_is_sum(draft, tiers, at + 1) }
+}
+
+pub proof fn weight_falls(draft: [Container], tiers: [Size], low: Int, high: Int) {
+  require is_rearrangement(draft, tiers), 0 <= low <= high <= tiers.size
+  decreases high - low
+  claim weight_from(draft, tiers, high) <= weight_from(draft, tiers, low)
+
+  if low < high { weight_falls(draft, tiers, low + 1, high) }
+}
+
+// Where a container of the draft ends up. No container is lost, so there always is such a tier.
+pub spec fn new_tier(draft: [Container], tiers: [Size], tier: Int) -> Int {
+  require is_rearrangement(draft, tiers), 0 <= tier < draft.size
+  claim 0 <= result < tiers.size and tiers[result] == tier
+
+  proof pigeonhole_in_range(tiers, each => each, 0, draft.size)
+
+  tiers.find_where(each => each == tier) else 0
+}
+
+pub proof fn pins_stay(draft: [Container], tiers: [Size]) {
+  require keeps_pins(draft, tiers)
+  claim every at in 0..draft.size { draft[tiers[at]].is_pinned == draft[at].is_pinned } by {
+    prove tiers[new_tier(draft, tiers, at)] == at
+  }
+
+  claim every at in 0..draft.size {
+    if draft[at].is_pinned { tiers[at] == at }
+  } by {
+    prove tiers[new_tier(draft, tiers, at)] == at
+  }
+}
+
+pub proof fn swap_keeps_pins(draft: [Container], tiers: [Size], low: Int, high: Int) {
+  require keeps_pins(draft, tiers), 0 <= low <= high < tiers.size
+  require low == high or not (draft[low].is_pinned or draft[high].is_pinned)
+  claim keeps_pins(draft, tiers.swapped(low, high))
+}
+
+// A swap only changes the weight from the tiers between the two.
+pub proof fn swap_moves_weight(draft: [Container], tiers: [Size], low: Int, high: Int, at: Int) {
+  require is_rearrangement(draft, tiers), 0 <= low <= high < tiers.size, 0 <= at <= tiers.size
+  decreases tiers.size - at
+  claim weight_from(draft, tiers.swapped(low, high), at)
+    == weight_from(draft, tiers, at)
+      + if low < at <= high { draft[tiers[low]].weight - draft[tiers[high]].weight } else { 0 }
+
+  if at < tiers.size { swap_moves_weight(draft, tiers, low, high, at + 1) }
+}
+
+// Two orders that agree below a tier have the same weight from there up.
+pub proof fn same_weight_left(draft: [Container], first: [Size], second: [Size], at: Int) {
+  require is_rearrangement(draft, first), is_rearrangement(draft, second), 0 <= at <= draft.size
+  require every below in 0..at { first[below] == second[below] }
+  decreases draft.size - at
+  claim weight_from(draft, first, at) == weight_from(draft, second, at)
+
+  if at < draft.size {
+    high = new_tier(draft, second, first[at])
+    swap_moves_weight(draft, second, at, high, at)
+    same_weight_left(draft, first, second.swapped(at, high), at + 1)
+  }
+}

@@ -1,0 +1,214 @@
+part of sorting
+
+// One stack's order, when the network has compared `low` with each tier above it and below `end`.
+pub spec fn after_steps(
+  draft: [Container],
+  start: [Size],
+  ordering: Ordering,
+  low: Int,
+  end: Int,
+) -> [Size] {
+  require keeps_pins(draft, start), 0 <= low < end <= draft.size
+  decreases end
+  claim keeps_pins(draft, result)
+
+  if end == low + 1 { return start }
+  (high, before) = (end - 1, after_steps(draft, start, ordering, low, end - 1))
+  swaps = not (draft[low].is_pinned or draft[high].is_pinned)
+    and outranks(draft, before[high], before[low], ordering, weight_from(draft, start, low))
+  if not swaps { return before }
+  proof swap_keeps_pins(draft, before, low, high)
+  before.swapped(low, high)
+}
+
+// Its order when the network has filled this many tiers.
+pub spec fn after_passes(
+  draft: [Container],
+  start: [Size],
+  ordering: Ordering,
+  count: Int,
+) -> [Size] {
+  require keeps_pins(draft, start), 0 <= count <= draft.size
+  decreases count
+  claim keeps_pins(draft, result)
+
+  if count == 0 { return start }
+  before = after_passes(draft, start, ordering, count - 1)
+  after_steps(draft, before, ordering, count - 1, draft.size)
+}
+
+pub proof fn steps_keep_weight(
+  draft: [Container],
+  start: [Size],
+  ordering: Ordering,
+  low: Int,
+  end: Int,
+  at: Int,
+) {
+  require keeps_pins(draft, start), 0 <= at <= low < end <= draft.size
+  decreases end
+  claim weight_from(draft, after_steps(draft, start, ordering, low, end), at)
+    == weight_from(draft, start, at)
+
+  if end > low + 1 {
+    steps_keep_weight(draft, start, ordering, low, end - 1, at)
+    swap_moves_weight(draft, after_steps(draft, start, ordering, low, end - 1), low, end - 1, at)
+  }
+}
+
+proof fn steps_find_best(
+  draft: [Container],
+  start: [Size],
+  ordering: Ordering,
+  low: Int,
+  end: Int,
+) {
+  require keeps_pins(draft, start), 0 <= low < end <= draft.size
+  decreases end
+
+  spec tiers = after_steps(draft, start, ordering, low, end)
+  claim every high in low + 1..end {
+    if not (draft[low].is_pinned or draft[high].is_pinned) {
+      outranks(draft, tiers[low], tiers[high], ordering, weight_from(draft, start, low))
+    }
+  }
+
+  if end > low + 1 { steps_find_best(draft, start, ordering, low, end - 1) }
+}
+
+proof fn steps_leave_lower_tiers(
+  draft: [Container],
+  start: [Size],
+  ordering: Ordering,
+  low: Int,
+  end: Int,
+  at: Int,
+) {
+  require keeps_pins(draft, start), 0 <= at < low < end <= draft.size
+  require is_filled_well(draft, start, ordering, at)
+  decreases end
+  claim is_filled_well(draft, after_steps(draft, start, ordering, low, end), ordering, at)
+
+  if end > low + 1 {
+    steps_leave_lower_tiers(draft, start, ordering, low, end - 1, at)
+    swap_moves_weight(draft, after_steps(draft, start, ordering, low, end - 1), low, end - 1, at)
+  }
+}
+
+pub proof fn passes_sort(draft: [Container], start: [Size], ordering: Ordering, count: Int) {
+  require keeps_pins(draft, start), 0 <= count <= draft.size
+  decreases count
+
+  spec tiers = after_passes(draft, start, ordering, count)
+  claim every at in 0..count { is_filled_well(draft, tiers, ordering, at) }
+
+  if count > 0 {
+    (low, before) = (count - 1, after_passes(draft, start, ordering, count - 1))
+    passes_sort(draft, start, ordering, low)
+    prove every at in 0..low { is_filled_well(draft, tiers, ordering, at) } by {
+      steps_leave_lower_tiers(draft, before, ordering, low, draft.size, at)
+    }
+
+    prove is_filled_well(draft, tiers, ordering, low) by {
+      steps_find_best(draft, before, ordering, low, draft.size)
+      steps_keep_weight(draft, before, ordering, low, draft.size, low)
+    }
+  }
+}
+
+proof fn sorted_orders_agree(
+  draft: [Container],
+  first: [Size],
+  second: [Size],
+  ordering: Ordering,
+  count: Int,
+) {
+  require is_sorted(draft, first, ordering), is_sorted(draft, second, ordering)
+  require 0 <= count <= draft.size
+  decreases count
+  claim every at in 0..count { first[at] == second[at] }
+
+  if count > 0 {
+    low = count - 1
+    sorted_orders_agree(draft, first, second, ordering, low)
+    rivals(draft, first, second, ordering, low)
+    rivals(draft, second, first, ordering, low)
+    same_weight_left(draft, first, second, low)
+  }
+}
+
+// Where another order first differs from a sorted one, its container is outranked.
+proof fn rivals(draft: [Container], tiers: [Size], other: [Size], ordering: Ordering, low: Int) {
+  require is_sorted(draft, tiers, ordering), keeps_pins(draft, other), 0 <= low < draft.size
+  require every at in 0..low { tiers[at] == other[at] }
+  claim tiers[low] == other[low]
+    or outranks(draft, tiers[low], other[low], ordering, weight_from(draft, tiers, low))
+
+  pins_stay(draft, tiers)
+  pins_stay(draft, other)
+  prove is_filled_well(draft, tiers, ordering, low)
+  prove new_tier(draft, tiers, other[low]) >= low
+}
+
+// `is_valid`, in the terms that the orderings use.
+spec fn all_bear(draft: [Container], tiers: [Size]) -> Bool {
+  require keeps_pins(draft, tiers)
+
+  every at in 0..draft.size {
+    weight_from(draft, tiers, at) <= draft[tiers[at]].weight + draft[tiers[at]].limit
+  }
+}
+
+proof fn bearing_is_validity(draft: [Container], tiers: [Size]) {
+  require keeps_pins(draft, tiers)
+  claim all_bear(draft, tiers) == is_permitted(draft, tiers)
+
+  prove every at in 0..draft.size {
+    weight_from(draft, tiers, at) == draft[tiers[at]].weight + load_on(arranged(draft, tiers), at)
+  } by {
+    weight_is_sum(draft, tiers, at + 1)
+  }
+}
+
+// Turns a valid order into the safest one, a tier at a time. It's still valid after each swap.
+proof fn exchange(draft: [Container], safest: [Size], valid: [Size], low: Int) {
+  require is_sorted(draft, safest, :heavy_low_bearing)
+  require keeps_pins(draft, valid), all_bear(draft, valid)
+  require 0 <= low <= draft.size, every at in 0..low { safest[at] == valid[at] }
+  decreases draft.size - low
+  claim all_bear(draft, safest)
+
+  if low == draft.size {
+    prove safest == valid
+    return
+  }
+
+  high = new_tier(draft, valid, safest[low])
+  prove low == high or (low < high and not (draft[low].is_pinned or draft[high].is_pinned)) by {
+    pins_stay(draft, safest)
+    pins_stay(draft, valid)
+  }
+
+  rivals(draft, safest, valid, :heavy_low_bearing, low)
+  same_weight_left(draft, safest, valid, low)
+  swap_keeps_pins(draft, valid, low, high)
+  heavier_goes_down(draft, valid, low, high)
+  exchange(draft, safest, valid.swapped(low, high), low + 1)
+}
+
+// The one that moves up bore more before, and those in between get no more load.
+proof fn heavier_goes_down(draft: [Container], tiers: [Size], low: Int, high: Int) {
+  require keeps_pins(draft, tiers), all_bear(draft, tiers), 0 <= low <= high < draft.size
+  require keeps_pins(draft, tiers.swapped(low, high))
+  require draft[tiers[high]].weight >= draft[tiers[low]].weight
+  require weight_from(draft, tiers, low) <= draft[tiers[high]].weight + draft[tiers[high]].limit
+  claim all_bear(draft, tiers.swapped(low, high))
+
+  swapped = tiers.swapped(low, high)
+  weight_falls(draft, tiers, low, high)
+  prove every at in 0..draft.size {
+    weight_from(draft, swapped, at) <= draft[swapped[at]].weight + draft[swapped[at]].limit
+  } by {
+    swap_moves_weight(draft, tiers, low, high, at)
+  }
+}

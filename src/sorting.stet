@@ -1,0 +1,81 @@
+// What it means for a stack to be in an ordering's order, and what follows from that. Nothing here
+// is built. The network is proved to give these orders.
+import ./ordering { Ordering }
+import ./orders {
+  arranged, as_drafted, is_permitted, keeps_pins, new_tier, pins_stay, same_weight_left,
+  swap_keeps_pins, swap_moves_weight, weight_falls, weight_from, weight_is_sum,
+}
+import ./stack { Container, load_on }
+
+part proofs/sorting
+
+// How much an ordering wants a container at a tier, where `unstacked` is the weight of everything
+// from that tier to the top.
+spec fn rank(container: Container, ordering: Ordering, unstacked: Int) -> (Int, Int, Int) {
+  (port, weight, limit) = (Int(container.port), Int(container.weight), Int(container.limit))
+  bears = if unstacked - weight <= limit { 1 } else { 0 }
+  match ordering {
+    :unloading => (0, port, weight + limit)
+    :unloading_bearing => (bears, port, weight)
+    :heavy_low => (0, weight, port)
+    :heavy_low_bearing => (bears, weight, port)
+  }
+}
+
+// Compares the containers at two of the draft's tiers. The lower one wins a tie.
+pub spec fn outranks(
+  draft: [Container],
+  a: Int,
+  b: Int,
+  ordering: Ordering,
+  unstacked: Int,
+) -> Bool {
+  require 0 <= a < draft.size, 0 <= b < draft.size
+
+  (first, second) = (rank(draft[a], ordering, unstacked), rank(draft[b], ordering, unstacked))
+  first > second or (first == second and a < b)
+}
+
+// Whether this tier is pinned, or its container outranks every free one above it.
+spec fn is_filled_well(draft: [Container], tiers: [Size], ordering: Ordering, low: Int) -> Bool {
+  require keeps_pins(draft, tiers), 0 <= low < draft.size
+
+  every high in low + 1..draft.size {
+    if not (draft[low].is_pinned or draft[high].is_pinned) {
+      outranks(draft, tiers[low], tiers[high], ordering, weight_from(draft, tiers, low))
+    }
+  }
+}
+
+pub spec fn is_sorted(draft: [Container], tiers: [Size], ordering: Ordering) -> Bool {
+  keeps_pins(draft, tiers)
+    and every low in 0..draft.size { is_filled_well(draft, tiers, ordering, low) }
+}
+
+// The one order that `is_sorted`.
+pub spec fn sorted(draft: [Container], ordering: Ordering) -> [Size] {
+  require draft.size <= Size.max_items()
+  claim is_sorted(draft, result, ordering)
+
+  proof passes_sort(draft, as_drafted(draft), ordering, draft.size)
+
+  after_passes(draft, as_drafted(draft), ordering, draft.size)
+}
+
+pub proof fn only_one_is_sorted(draft: [Container], tiers: [Size], ordering: Ordering) {
+  require draft.size <= Size.max_items(), is_sorted(draft, tiers, ordering)
+  claim tiers == sorted(draft, ordering)
+
+  sorted_orders_agree(draft, tiers, sorted(draft, ordering), ordering, draft.size)
+}
+
+// If any order of a stack is permitted, so is this one.
+pub proof fn heavy_low_bearing_is_safest(draft: [Container], other: [Size]) {
+  require draft.size <= Size.max_items(), is_permitted(draft, other)
+  claim is_permitted(draft, sorted(draft, :heavy_low_bearing))
+
+  safest = sorted(draft, :heavy_low_bearing)
+  bearing_is_validity(draft, other)
+  bearing_is_validity(draft, safest)
+  exchange(draft, safest, other, 0)
+}
