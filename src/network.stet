@@ -5,7 +5,13 @@
 // pinned. Any two tiers might be the only free ones, so every pair needs a step of its own. Filling
 // the tiers from the bottom also tells an ordering how much weight is still to be stacked.
 import ./ordering { Cargo, Ordering }
+import ./orders { as_drafted, keeps_pins, pins_stay, same_weight_left, weight_falls, weight_from }
+import ./sorting {
+  after_passes, after_steps, only_one_is_sorted, outranks, passes_sort, sorted, steps_keep_weight,
+}
 import ./stack { Container, Overload, PortTotals, max_kilograms }
+
+part proofs/network
 
 pub const lanes = 16
 
@@ -37,17 +43,33 @@ inline fn Tier.set(edit self, lane: Lane, cargo: Cargo) {
   @draft_tier[lane] = cargo.draft_tier
 }
 
-// A lane that's given no stack holds weightless containers.
-pub type Batch { tiers: List<Tier>, total_weight: Row = [0; lanes] }
+// For claims: the draft that's in a lane, and the order that its containers are in.
+pub spec data Loaded { draft: List<Container>, order: List<Size> }
 
-pub fn Batch.new(height: Size) -> Batch { Batch { tiers: List.filled(height, Tier {}) } }
+// A lane that's given no stack holds weightless containers.
+pub type Batch {
+  tiers: List<Tier>,
+  total_weight: Row = [0; lanes],
+  pub readonly stacks: ProofOnly<List<Loaded>>,
+}
+  claim holds_all(@tiers, @total_weight, @stacks)
+
+pub fn Batch.new(height: Size) -> Batch {
+  tiers = List.filled_by(height, at => Tier { draft_tier: [i32(at); lanes] })
+  Batch { tiers, stacks: proof_only(range_list(0, lanes).map(_ => weightless(height))) }
+}
 
 // Puts a stack in a lane, in place of the one that was there.
 pub inline fn Batch.load(edit self, lane: Lane, stack: [Container]) {
   require stack.size == @tiers.size
+  claim @stacks
+    == (old @stacks).with_item_at(lane, Loaded { draft: stack, order: as_drafted(stack) })
 
   var weight = 0
   for at, container in stack {
+    invariant weight + weight_from(stack, as_drafted(stack), at)
+      == weight_from(stack, as_drafted(stack), 0)
+
     weight += container.weight
     edit tier = @tiers[at]
     tier.pinned[lane] = if container.is_pinned { 1 } else { 0 }
@@ -61,36 +83,72 @@ pub inline fn Batch.load(edit self, lane: Lane, stack: [Container]) {
 
   if weight > max_kilograms { panic("a heavier stack is refused when the plan is read") }
   @total_weight[lane] = i32(weight)
+  @stacks =
+    proof_only(@stacks.with_item_at(lane, Loaded { draft: stack, order: as_drafted(stack) }))
 }
 
 // Sorts every lane. No ordering has ties, so the result doesn't depend on an earlier sort.
 pub simd fn Batch.sort(edit self, ordering: Ordering) {
+  claim every lane: Lane {
+    @stacks[lane].draft == old @stacks[lane].draft
+      and @stacks[lane].order == sorted(@stacks[lane].draft, ordering)
+  }
+
   // Each literal gets a copy of the network with its own comparison compiled in.
   match ordering {
-    :unloading => run_network(edit @tiers, @total_weight, :unloading)
-    :unloading_bearing => run_network(edit @tiers, @total_weight, :unloading_bearing)
-    :heavy_low => run_network(edit @tiers, @total_weight, :heavy_low)
-    :heavy_low_bearing => run_network(edit @tiers, @total_weight, :heavy_low_bearing)
+    :unloading => run_network(edit @tiers, @total_weight, :unloading, @stacks)
+    :unloading_bearing => run_network(edit @tiers, @total_weight, :unloading_bearing, @stacks)
+    :heavy_low => run_network(edit @tiers, @total_weight, :heavy_low, @stacks)
+    :heavy_low_bearing => run_network(edit @tiers, @total_weight, :heavy_low_bearing, @stacks)
   }
+
+  @stacks = proof_only(all_sorted(@stacks, ordering))
 }
 
-inline fn run_network(edit tiers: [Tier], total_weight: Row, ordering: Ordering) {
+inline fn run_network(
+  edit tiers: [Tier],
+  total_weight: Row,
+  ordering: Ordering,
+  stacks: ProofOnly<List<Loaded>>,
+) {
+  proved require holds_all(tiers, total_weight, stacks)
+  claim holds_all(tiers, total_weight, all_sorted(stacks, ordering))
+
   var unstacked = total_weight
   for low in 0..tiers.size {
+    invariant are_at_pass(tiers, unstacked, stacks, ordering, low)
+
     var lower = tiers[low]
     for high in low + 1..tiers.size {
+      invariant are_at_step(tiers.with_item_at(low, lower), unstacked, stacks, ordering, low, high)
+
+      spec before = tiers.with_item_at(low, lower)
       compare_and_swap(edit lower, edit tiers[high], unstacked, ordering)
+      spec after = tiers.with_item_at(low, lower)
+      proof step_follows(before, after, unstacked, stacks, ordering, low, high)
     }
 
     tiers[low] = lower
 
     // This can't wrap, since it only counts down from the stack's weight to 0.
+    spec with_lower = unstacked
     for lane in 0..lanes { unstacked[lane] = unstacked[lane] -% lower.weight[lane] }
+    proof pass_follows(tiers, with_lower, unstacked, stacks, ordering, low)
   }
+
+  proof passes_end(tiers, total_weight, unstacked, stacks, ordering)
 }
 
 inline fn compare_and_swap(edit lower: Tier, edit upper: Tier, unstacked: Row, ordering: Ordering) {
+  claim every lane: Lane {
+    is_step(old lower, old upper, lower, upper, lane, unstacked[lane], ordering)
+  }
+
   for lane in 0..lanes {
+    invariant every done in 0..lane {
+      is_step(old lower, old upper, lower, upper, done, unstacked[done], ordering)
+    }
+
     below = lower.get(lane)
     above = upper.get(lane)
     are_free = (lower.pinned[lane] | upper.pinned[lane]) == 0
