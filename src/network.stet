@@ -5,13 +5,18 @@
 // pinned. Any two tiers might be the only free ones, so every pair needs a step of its own. Filling
 // the tiers from the bottom also tells an ordering how much weight is still to be stacked.
 import ./ordering { Cargo, Ordering }
-import ./orders { as_drafted, keeps_pins, pins_stay, same_weight_left, weight_falls, weight_from }
+import ./orders {
+  arranged, is_lowest_overload, is_permitted, lifts_of, new_tier, weight_is_sum, as_drafted,
+  keeps_pins, pins_stay, same_weight_left, weight_falls, weight_from,
+}
 import ./sorting {
   after_passes, after_steps, only_one_is_sorted, outranks, passes_sort, sorted, steps_keep_weight,
 }
-import ./stack { Container, Overload, PortTotals, max_kilograms }
+import ./stack {
+  Container, Overload, PortTotals, is_valid, load_on, max_kilograms, share_is_count, share_of_lifts,
+}
 
-part proofs/network
+part proofs/network, proofs/scores
 
 pub const lanes = 16
 
@@ -162,7 +167,18 @@ inline fn compare_and_swap(edit lower: Tier, edit upper: Tier, unstacked: Row, o
 // that container is in the draft.
 pub data Score { lifts: Int = 0, overloaded_tier: i32 = 0, load: i32 = 0 }
 
+// Whether this is the true score of an order of the draft.
+pub spec fn Score.describes(self, draft: [Container], order: [Size]) -> Bool {
+  keeps_pins(draft, order)
+    and @lifts == lifts_of(draft, order)
+    and (@load == 0) == is_permitted(draft, order)
+    and (@load == 0 or is_lowest_overload(draft, order, @overloaded_tier, @load))
+}
+
 pub inline fn Score.overload(self) -> Overload? {
+  claim (result is none) == (@load == 0)
+  claim if result is some(found) { found.tier == @overloaded_tier and found.load == @load }
+
   if @load == 0 { none } else { Overload { tier: @overloaded_tier, load: @load } }
 }
 
@@ -176,36 +192,76 @@ pub type Trial {
   lifts: [Int; lanes] = [0; lanes],
   overloaded_tier: Row = [0; lanes],
   overload: Row = [0; lanes],  // The load on that container, or 0 if none is overloaded.
+  pub readonly stacks: ProofOnly<List<Loaded>>,
 }
+  claim @stacks.size == lanes
+  claim every lane: Lane { has_places(@places, lane, @stacks[lane]) }
+  claim every lane: Lane {
+    is_scored(@lifts, @overloaded_tier, @overload, lane, @stacks[lane])
+  }
 
-pub fn Trial.new(height: Size) -> Trial { Trial { places: List.filled(height, Place {}) } }
+pub fn Trial.new(height: Size) -> Trial {
+  places = List.filled_by(height, at => Place { draft_tier: [i32(at); lanes] })
+  proof weightless_scores_nothing(height)
+  Trial { places, stacks: proof_only(range_list(0, lanes).map(_ => weightless(height))) }
+}
 
 // Unlike an assignment, this reuses the trial's memory.
 pub fn Trial.copy_from(edit self, other: Trial) {
+  claim @stacks == other.stacks
+
+  @stacks = other.stacks
   @places.copy_from(other.places)
   (@lifts, @overloaded_tier, @overload) = (other.lifts, other.overloaded_tier, other.overload)
 }
 
-pub inline fn Trial.total_lifts(self, lane: Lane) -> Int { @lifts[lane] }
+pub inline fn Trial.total_lifts(self, lane: Lane) -> Int {
+  claim result == lifts_of(@stacks[lane].draft, @stacks[lane].order)
+
+  @lifts[lane]
+}
 
 pub inline fn Trial.score(self, lane: Lane) -> Score {
+  claim result.describes(@stacks[lane].draft, @stacks[lane].order)
+
   Score { lifts: @lifts[lane], overloaded_tier: @overloaded_tier[lane], load: @overload[lane] }
 }
 
 // Returns where the container at this tier is in the draft.
 pub inline fn Trial.draft_tier(self, lane: Lane, tier: Size) -> Size {
+  claim result == @stacks[lane].order[tier]
+
   @places[tier].draft_tier[lane]
+}
+
+// Whether this order is permitted, and the other is overloaded or takes more lifts.
+pub spec fn Loaded.beats(self, other: Loaded) -> Bool {
+  is_permitted(@draft, @order)
+    and (not is_permitted(other.draft, other.order)
+      or lifts_of(@draft, @order) < lifts_of(other.draft, other.order))
 }
 
 // Takes the other's order in each lane where that's valid, and this one is overloaded or takes more
 // lifts. It sets those lanes of `sources` to `source`.
 pub simd fn Trial.keep_better(edit self, other: Trial, source: i32, edit sources: Row) {
   require other.places.size == @places.size
+  claim every lane: Lane {
+    if other.stacks[lane].beats(old @stacks[lane]) {
+      @stacks[lane] == other.stacks[lane] and sources[lane] == source
+    } else {
+      @stacks[lane] == old @stacks[lane] and sources[lane] == old sources[lane]
+    }
+  }
 
+  spec before = self
   var is_better: Row = [0; lanes]
   for lane in 0..lanes {
     wins = (@overload[lane] != 0) | (other.lifts[lane] < @lifts[lane])
     is_better[lane] = if wins & (other.overload[lane] == 0) { 1 } else { 0 }
+  }
+
+  prove every lane: Lane {
+    (is_better[lane] != 0) == other.stacks[lane].beats(@stacks[lane])
   }
 
   for lane in 0..lanes {
@@ -215,14 +271,39 @@ pub simd fn Trial.keep_better(edit self, other: Trial, source: i32, edit sources
   }
 
   for at, edit place in @places {
+    invariant every done in 0..at {
+      is_blend(@places[done], is_better, other.places[done], before.places[done])
+    }
+
     theirs = other.places[at]
     place.draft_tier = blend(is_better, theirs.draft_tier, place.draft_tier)
     place.port = blend(is_better, theirs.port, place.port)
     place.lifts = blend(is_better, theirs.lifts, place.lifts)
   }
+
+  @stacks = proof_only(blended_stacks(is_better, other.stacks, @stacks))
+  proof blend_has_places(
+    @places, is_better, other.places, other.stacks, before.places, before.stacks,
+  )
+  prove every lane: Lane {
+    is_scored(@lifts, @overloaded_tier, @overload, lane, @stacks[lane])
+  } by {
+    prove is_scored(
+      before.lifts,
+      before.overloaded_tier,
+      before.overload,
+      lane,
+      before.stacks[lane],
+    )
+    prove is_scored(other.lifts, other.overloaded_tier, other.overload, lane, other.stacks[lane])
+  }
 }
 
 inline fn blend(takes_first: Row, first: Row, second: Row) -> Row {
+  claim every lane: Lane {
+    result[lane] == if takes_first[lane] != 0 { first[lane] } else { second[lane] }
+  }
+
   var blended = second
   for lane in 0..lanes {
     blended[lane] = if takes_first[lane] != 0 { first[lane] } else { second[lane] }
@@ -284,30 +365,57 @@ inline fn sum_of(row: Row, lane_count: Size) -> Int {
 // Records and scores each lane's present order.
 pub simd fn Batch.record(self, edit trial: Trial) {
   require trial.places.size == @tiers.size
+  claim trial.stacks == @stacks
 
   var lifts = [0; lanes]
   for at, tier in @tiers {
+    invariant trial.places.size == @tiers.size
+    invariant every lane: Lane {
+      every done in 0..at { has_place(trial.places[done], lane, @stacks[lane], done) }
+    }
+
+    invariant every lane: Lane { lifts[lane] == shares_below(@stacks[lane], at) }
+
     in_the_way = count_in_the_way(@tiers, at)
+    proof counts_are_shares(@tiers, @total_weight, @stacks, at, in_the_way)
     trial.places[at] = Place { draft_tier: tier.draft_tier, port: tier.port, lifts: in_the_way }
     for lane in 0..lanes { lifts[lane] = lifts[lane] +% Int(in_the_way[lane]) }
   }
 
   trial.lifts = lifts
-  (trial.overloaded_tier, trial.overload) = find_overloads(@tiers)
+  (trial.overloaded_tier, trial.overload) =
+    find_overloads(@tiers, proof_only(@total_weight), @stacks)
+  trial.stacks = @stacks
 }
 
 // The lowest container for each port costs a lift for each one above it that goes further.
 inline fn count_in_the_way(tiers: [Tier], at: Size) -> Row {
+  proved require tiers.size <= 1 << 31
+  claim every lane: Lane { result[lane] == lifts_to_reach(tiers, lane, at) }
+
   port = tiers[at].port
   var in_the_way: Row = [0; lanes]
-  for above in tiers[at + 1..] {
+  for passed, above in tiers[at + 1..] {
+    invariant every lane: Lane {
+      in_the_way[lane] == going_further(tiers, lane, at, at + 1 + passed)
+    }
+
     // This can't wrap, since a tier's number fits in a lane.
     for lane in 0..lanes {
       in_the_way[lane] = in_the_way[lane] +% if above.port[lane] > port[lane] { 1 } else { 0 }
     }
   }
 
-  for below in tiers[..at] {
+  for passed, below in tiers[..at] {
+    invariant every lane: Lane {
+      in_the_way[lane]
+        == if has_port_below(tiers, lane, at, passed) {
+          0
+        } else {
+          going_further(tiers, lane, at, tiers.size)
+        }
+    }
+
     for lane in 0..lanes {
       in_the_way[lane] = if below.port[lane] == port[lane] { 0 } else { in_the_way[lane] }
     }
@@ -318,9 +426,21 @@ inline fn count_in_the_way(tiers: [Tier], at: Size) -> Row {
 
 // Returns the draft tier of each lane's lowest overloaded container, and the load on it. That load
 // is 0 if there's no such container.
-inline fn find_overloads(tiers: [Tier]) -> (Row, Row) {
+inline fn find_overloads(
+  tiers: [Tier],
+  total_weight: ProofOnly<Row>,
+  stacks: ProofOnly<List<Loaded>>,
+) -> (Row, Row) {
+  proved require holds_all(tiers, total_weight, stacks)
+  claim every lane: Lane { is_overload_of(stacks[lane], result.0[lane], result.1[lane]) }
+
   var draft_tiers: Row = [0; lanes], loads: Row = [0; lanes], above: Row = [0; lanes]
-  for tier in reverse tiers {
+  for at, tier in reverse tiers {
+    invariant every lane: Lane {
+      has_searched(stacks[lane], at, draft_tiers[lane], loads[lane], above[lane])
+    }
+
+    spec (tiers_before, loads_before, above_before) = (draft_tiers, loads, above)
     for lane in 0..lanes {
       with_own = above[lane] +% tier.weight[lane]  // At most the stack's weight, so it can't wrap.
       is_overloaded = with_own > tier.strength[lane]
@@ -328,6 +448,25 @@ inline fn find_overloads(tiers: [Tier]) -> (Row, Row) {
       loads[lane] = if is_overloaded { above[lane] } else { loads[lane] }
       above[lane] = with_own
     }
+
+    prove every lane: Lane {
+      has_searched(stacks[lane], at, draft_tiers[lane], loads[lane], above[lane])
+    } by {
+      search_follows(
+        tiers,
+        total_weight,
+        lane,
+        stacks[lane],
+        at,
+        tiers_before[lane],
+        loads_before[lane],
+        above_before[lane],
+      )
+    }
+  }
+
+  prove every lane: Lane { is_overload_of(stacks[lane], draft_tiers[lane], loads[lane]) } by {
+    search_ends(stacks[lane], draft_tiers[lane], loads[lane], above[lane])
   }
 
   (draft_tiers, loads)

@@ -1,6 +1,6 @@
 // What claims say about an order of a draft's containers. An order lists the tier that each
 // container has in the draft, from the bottom up. Nothing here is built.
-import ./stack { Container, is_valid }
+import ./stack { Container, is_valid, load_on, total_lifts }
 
 // The order that changes nothing.
 pub spec fn as_drafted(draft: [Container]) -> [Size] {
@@ -34,6 +34,24 @@ pub spec fn keeps_pins(draft: [Container], tiers: [Size]) -> Bool {
 
 pub spec fn is_permitted(draft: [Container], tiers: [Size]) -> Bool {
   keeps_pins(draft, tiers) and is_valid(arranged(draft, tiers))
+}
+
+pub spec fn lifts_of(draft: [Container], tiers: [Size]) -> Int {
+  require is_rearrangement(draft, tiers)
+
+  total_lifts(arranged(draft, tiers))
+}
+
+// Whether the order's lowest overloaded container is the one at `tier` in the draft, and has this
+// load on it.
+pub spec fn is_lowest_overload(draft: [Container], tiers: [Size], tier: Int, load: Int) -> Bool {
+  require is_rearrangement(draft, tiers)
+
+  if not (0 <= tier < draft.size) { return false }
+  (stack, at) = (arranged(draft, tiers), new_tier(draft, tiers, tier))
+  load == load_on(stack, at)
+    and load > draft[tier].limit
+    and every below in 0..at { load_on(stack, below) <= stack[below].limit }
 }
 
 // The weight of the order's containers from this tier to the top.

@@ -78,6 +78,17 @@ pub spec fn share_of_lifts(stack: [Container], tier: Int) -> Int {
   if stack[..tier].any(container => container.port == port) { 0 } else { lifts_at(stack, port) }
 }
 
+// That share is a lift for each container above the tier that goes further.
+pub proof fn share_is_count(stack: [Container], tier: Int) {
+  require 0 <= tier < stack.size
+  require every below in 0..tier { stack[below].port != stack[tier].port }
+  decreases stack.size
+  claim lifts_at(stack, stack[tier].port)
+    == stack[tier + 1..].count(above => above.port > stack[tier].port)
+
+  if tier + 1 < stack.size { share_is_count(stack[..stack.size - 1], tier) }
+}
+
 // Adds up `lifts_at` over the stack's destinations, taking each one once.
 pub spec fn total_lifts(stack: [Container]) -> Int {
   range_list(0, stack.size).sum(tier => share_of_lifts(stack, tier))
