@@ -51,6 +51,10 @@ inline fn Tier.set(edit self, lane: Lane, cargo: Cargo) {
 // For claims: the draft that's in a lane, and the order that its containers are in.
 pub spec data Loaded { draft: List<Container>, order: List<Size> }
 
+pub spec fn Loaded.is_as_drafted(self) -> Bool {
+  @draft.size <= Size.max_items() and @order == as_drafted(@draft)
+}
+
 // A lane that's given no stack holds weightless containers.
 pub type Batch {
   tiers: List<Tier>,

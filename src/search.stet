@@ -1,7 +1,9 @@
 // Runs every stack through the network under each ordering, and finds its best permitted order.
-import ./network { Batch, Lane, Row, Trial, lanes }
+import ./network { Batch, Lane, Loaded, Row, Trial, lanes }
 import ./ordering { Ordering }
-import ./stack { Stacks }
+import ./orders { as_drafted }
+import ./sorting { best_order, best_ordering, order_under, sorted, winner }
+import ./stack { Container, Stacks }
 
 const no_ordering = -1
 
@@ -12,6 +14,25 @@ pub type Findings {
   pub readonly best: Trial,
   sorted: List<Trial>,
   best_orderings: Row = [no_ordering; lanes],
+}
+
+// Whether a lane has the draft's order under each of the first `count` orderings, and the best of
+// those.
+spec fn Findings.has_tried(self, lane: Lane, draft: [Container], count: Int) -> Bool {
+  require 0 <= count <= Ordering.all.size
+
+  if draft.size > Size.max_items() or @sorted.size < count { return false }
+  best = winner(draft, count)
+  @draft.stacks[lane] == Loaded { draft, order: as_drafted(draft) }
+    and @best.stacks[lane] == Loaded { draft, order: order_under(draft, best) }
+    and @best_orderings[lane] == (if best is some(ordering) { Int(ordering) } else { no_ordering })
+    and every at in 0..count {
+      @sorted[at].stacks[lane] == Loaded { draft, order: sorted(draft, Ordering.all[at]) }
+    }
+}
+
+pub spec fn Findings.are_for(self, lane: Lane, draft: [Container]) -> Bool {
+  @has_tried(lane, draft, Ordering.all.size)
 }
 
 pub inline fn Findings.under(self, ordering: Ordering) -> read Trial { @sorted[Int(ordering)] }
@@ -30,10 +51,26 @@ fn Findings.new(height: Size) -> Findings {
 }
 
 fn Findings.find(edit self, edit batch: Batch) {
+  spec loaded = old batch.stacks
+  claim every lane: Lane { @best.stacks[lane].draft == @draft.stacks[lane].draft }
+  claim every lane: Lane {
+    if loaded[lane].is_as_drafted() { @are_for(lane, loaded[lane].draft) }
+  }
+
   batch.record(edit @draft)
   @best.copy_from(@draft)
   @best_orderings = [no_ordering; lanes]
-  for ordering in Ordering.all {
+  for count, ordering in Ordering.all {
+    invariant @draft.stacks == loaded
+    invariant every lane: Lane {
+      batch.stacks[lane].draft == loaded[lane].draft
+        and @best.stacks[lane].draft == loaded[lane].draft
+    }
+
+    invariant every lane: Lane {
+      if loaded[lane].is_as_drafted() { @has_tried(lane, loaded[lane].draft, count) }
+    }
+
     edit trial = @sorted[Int(ordering)]
     batch.sort(ordering)
     batch.record(edit trial)

@@ -212,3 +212,25 @@ proof fn heavier_goes_down(draft: [Container], tiers: [Size], low: Int, high: In
     swap_moves_weight(draft, tiers, low, high, at)
   }
 }
+
+proof fn winner_is_best(draft: [Container], count: Int) {
+  require draft.size <= Size.max_items(), 0 <= count <= Ordering.all.size
+  decreases count
+
+  spec best = order_under(draft, winner(draft, count))
+  claim if winner(draft, count) is some(chosen) {
+    Int(chosen) < count and beats(draft, best, as_drafted(draft))
+  }
+
+  claim every ordering: Ordering {
+    if winner(draft, count) is some(chosen) and Int(ordering) < Int(chosen) {
+      beats(draft, best, sorted(draft, ordering))
+    }
+  }
+
+  claim every ordering: Ordering {
+    if Int(ordering) < count { not beats(draft, sorted(draft, ordering), best) }
+  }
+
+  if count > 0 { winner_is_best(draft, count - 1) }
+}
