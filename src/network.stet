@@ -14,9 +14,10 @@ import ./sorting {
 }
 import ./stack {
   Container, Overload, PortTotals, is_valid, load_on, max_kilograms, share_is_count, share_of_lifts,
+  lifts_accounted, lifts_at, unloaded_at,
 }
 
-part proofs/network, proofs/scores
+part proofs/network, proofs/scores, proofs/totals
 
 pub const lanes = 16
 
@@ -64,6 +65,8 @@ pub type Batch {
   claim holds_all(@tiers, @total_weight, @stacks)
 
 pub fn Batch.new(height: Size) -> Batch {
+  require height < 1 << 31
+
   tiers = List.filled_by(height, at => Tier { draft_tier: [i32(at); lanes] })
   Batch { tiers, stacks: proof_only(range_list(0, lanes).map(_ => weightless(height))) }
 }
@@ -205,6 +208,8 @@ pub type Trial {
   }
 
 pub fn Trial.new(height: Size) -> Trial {
+  require height < 1 << 31
+
   places = List.filled_by(height, at => Place { draft_tier: [i32(at); lanes] })
   proof weightless_scores_nothing(height)
   Trial { places, stacks: proof_only(range_list(0, lanes).map(_ => weightless(height))) }
@@ -316,18 +321,76 @@ inline fn blend(takes_first: Row, first: Row, second: Row) -> Row {
   blended
 }
 
+// The containers that the first `count` of these stacks have for a port, and their lifts there.
+pub spec fn unloaded_from(stacks: [Loaded], count: Int, port: Int) -> Int {
+  require 0 <= count <= stacks.size, every stack in stacks { keeps_pins(stack.draft, stack.order) }
+  decreases count
+
+  if count == 0 { return 0 }
+  unloaded_from(stacks, count - 1, port) + unloaded_at(stacks[count - 1].containers(), port)
+}
+
+pub spec fn lifts_from(stacks: [Loaded], count: Int, port: Int) -> Int {
+  require 0 <= count <= stacks.size, every stack in stacks { keeps_pins(stack.draft, stack.order) }
+  decreases count
+
+  if count == 0 { return 0 }
+  lifts_from(stacks, count - 1, port) + lifts_at(stacks[count - 1].containers(), port)
+}
+
+// Whether a port's totals have grown by those of the first `count` stacks.
+pub spec fn has_added(
+  totals: PortTotals,
+  earlier: PortTotals,
+  drafted: [Loaded],
+  proposed: [Loaded],
+  count: Int,
+  port: Int,
+) -> Bool {
+  require 0 <= count <= drafted.size,
+    every stack in drafted { keeps_pins(stack.draft, stack.order) }
+  require count <= proposed.size, every stack in proposed { keeps_pins(stack.draft, stack.order) }
+
+  totals.unloaded == earlier.unloaded + unloaded_from(drafted, count, port)
+    and totals.draft_lifts == earlier.draft_lifts + lifts_from(drafted, count, port)
+    and totals.proposed_lifts == earlier.proposed_lifts + lifts_from(proposed, count, port)
+}
+
 // Adds the first `lane_count` lanes to each port's totals. `proposed` has the same containers.
 pub simd fn Trial.add_totals(self, proposed: Trial, lane_count: Size, edit by_port: [PortTotals]) {
   require proposed.places.size == @places.size
+  proved require lane_count <= lanes
+  proved require every lane: Lane { proposed.stacks[lane].draft == @stacks[lane].draft }
+  claim every port in 0..by_port.size {
+    has_added(by_port[port], old by_port[port], @stacks, proposed.stacks, lane_count, port)
+  }
 
   // It goes through just the ports that these stacks have, in order. It starts from one before the
   // first, which adds nothing.
   var port: i32 = -1
   loop {
+    invariant -1 <= port < i32.max_value()
+    invariant has_added_below(by_port, old by_port, @stacks, proposed.stacks, lane_count, port)
+
     var unloaded: Row = [0; lanes], before: Row = [0; lanes], after: Row = [0; lanes]
     var next: Row = [i32.max_value(); lanes]
     for at, place in @places {
+      invariant every lane: Lane {
+        has_tallied(@stacks[lane], at, port, unloaded[lane], next[lane])
+      }
+
+      invariant every lane: Lane {
+        before[lane] == lifts_accounted(@stacks[lane].containers(), at, port)
+      }
+
+      invariant every lane: Lane {
+        after[lane] == lifts_accounted(proposed.stacks[lane].containers(), at, port)
+      }
+
       other = proposed.places[at]
+      proof tally_follows(@places, @stacks, at, port, unloaded, next)
+      proof lifts_follow(@places, @stacks, at, port, before)
+      proof lifts_follow(proposed.places, proposed.stacks, at, port, after)
 
       // These can't wrap, since none is more than the stack's height.
       for lane in 0..lanes {
@@ -342,6 +405,9 @@ pub simd fn Trial.add_totals(self, proposed: Trial, lane_count: Size, edit by_po
       }
     }
 
+    proof rows_add_up(
+      @stacks, proposed.stacks, @places.size, port, unloaded, next, before, after, lane_count,
+    )
     if port >= 0 {
       by_port[port].add(PortTotals {
         unloaded: sum_of(unloaded, lane_count),
@@ -352,14 +418,19 @@ pub simd fn Trial.add_totals(self, proposed: Trial, lane_count: Size, edit by_po
 
     var least = i32.max_value()
     for lane in 0..lanes { least = min(least, next[lane]) }
+    proof ports_between_add_nothing(@stacks, proposed.stacks, lane_count, port, least)
     if least == i32.max_value() { return }
     port = least
   }
 }
 
 inline fn sum_of(row: Row, lane_count: Size) -> Int {
+  claim result == lane_sum(row, min(lane_count, lanes))
+
   var sum = 0
   for lane in 0..lanes {
+    invariant sum == lane_sum(row, min(lane_count, lane))
+
     sum += if lane < lane_count { Int(row[lane]) } else { 0 }
   }
 
@@ -394,7 +465,7 @@ pub simd fn Batch.record(self, edit trial: Trial) {
 
 // The lowest container for each port costs a lift for each one above it that goes further.
 inline fn count_in_the_way(tiers: [Tier], at: Size) -> Row {
-  proved require tiers.size <= 1 << 31
+  proved require tiers.size < 1 << 31
   claim every lane: Lane { result[lane] == lifts_to_reach(tiers, lane, at) }
 
   port = tiers[at].port

@@ -8,8 +8,9 @@ pub const max_kilograms = 1_000_000_000
 
 pub type Kilograms = Int where 0 <= it <= max_kilograms
 
-// A port's position on the route, from 0 for the first call.
-pub type Port = Int where 0 <= it < 1 << 31
+// A port's position on the route, from 0 for the first call. It fits in a vector lane, whose
+// largest value is kept to mean no port.
+pub type Port = Int where 0 <= it < (1 << 31) - 1
 
 pub data Container {
   row: Size,  // Its position among the plan's rows, which identifies it.
@@ -59,6 +60,10 @@ pub fn is_within_limits(stack: [Container]) -> Bool {
   }
 
   is_within
+}
+
+pub spec fn unloaded_at(stack: [Container], port: Int) -> Int {
+  stack.count(container => container.port == port)
 }
 
 // A container is in the way at a port if it stays aboard, and one beneath it comes off there.

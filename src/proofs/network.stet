@@ -21,7 +21,7 @@ spec fn holds(tiers: [Tier], lane: Lane, draft: [Container], order: [Size]) -> B
 
 spec fn holds_stack(tiers: [Tier], total_weight: Row, lane: Lane, stack: Loaded) -> Bool {
   holds(tiers, lane, stack.draft, stack.order)
-    and tiers.size <= 1 << 31
+    and tiers.size < 1 << 31
     and total_weight[lane] == weight_from(stack.draft, stack.order, 0)
 }
 
@@ -200,7 +200,7 @@ proof fn passes_end(
   stacks: [Loaded],
   ordering: Ordering,
 ) {
-  require are_at_pass(tiers, unstacked, stacks, ordering, tiers.size), tiers.size <= 1 << 31
+  require are_at_pass(tiers, unstacked, stacks, ordering, tiers.size), tiers.size < 1 << 31
   require every lane: Lane {
     total_weight[lane] == weight_from(stacks[lane].draft, stacks[lane].order, 0)
   }

@@ -1,6 +1,6 @@
 part of network
 
-spec fn Loaded.containers(self) -> [Container] {
+pub spec fn Loaded.containers(self) -> [Container] {
   require keeps_pins(@draft, @order)
 
   arranged(@draft, @order)
@@ -18,7 +18,7 @@ spec fn has_place(place: Place, lane: Lane, stack: Loaded, at: Int) -> Bool {
 spec fn has_places(places: [Place], lane: Lane, stack: Loaded) -> Bool {
   keeps_pins(stack.draft, stack.order)
     and places.size == stack.draft.size
-    and places.size <= 1 << 31
+    and places.size < 1 << 31
     and every at in 0..places.size { has_place(places[at], lane, stack, at) }
 }
 
@@ -134,7 +134,7 @@ proof fn count_is_share(tiers: [Tier], lane: Lane, stack: Loaded, at: Int) {
 
 // The bound shows that adding up the shares doesn't wrap.
 proof fn shares_are_bounded(tiers: [Tier], lane: Lane, stack: Loaded, end: Int) {
-  require holds(tiers, lane, stack.draft, stack.order), 0 <= end <= tiers.size <= 1 << 31
+  require holds(tiers, lane, stack.draft, stack.order), 0 <= end <= tiers.size < 1 << 31
   decreases end
   claim 0 <= shares_below(stack, end) <= end * (1 << 31)
 

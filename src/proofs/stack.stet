@@ -1,7 +1,7 @@
 part of stack
 
 // The lifts at this port, if one of the containers below `end` is for it.
-spec fn lifts_accounted(stack: [Container], end: Int, port: Int) -> Int {
+pub spec fn lifts_accounted(stack: [Container], end: Int, port: Int) -> Int {
   require 0 <= end <= stack.size
 
   if stack[..end].any(container => container.port == port) { lifts_at(stack, port) } else { 0 }
