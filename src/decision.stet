@@ -1,7 +1,7 @@
 // Decides between a stack's draft and the order that the search proposes. The search isn't trusted:
 // every order that leaves the program has come through `decide`.
-import ./orders { arranged, is_permitted, weight_from, weight_is_sum }
-import ./stack { Container, is_valid, is_within_limits, load_on }
+import ./orders { arranged, is_permitted, is_rearrangement, lifts_of, weight_from, weight_is_sum }
+import ./stack { Container, is_valid, is_within_limits, load_on, total_lifts }
 
 pub table Verdict | is_changed: Bool | meaning: Str {
   kept            | false            | "valid, and no better order was found"
@@ -55,13 +55,18 @@ inline fn check_order(draft: [Container], tiers: [Size], edit is_placed: [Bool])
 // `proposal` is the best permitted order that the search found. It panics if that breaks a rule.
 pub inline fn decide(draft: [Container], proposal: Proposal?, edit is_placed: [Bool]) -> Verdict {
   require is_placed.size == draft.size
+  proved require if proposal is some(order) and is_rearrangement(draft, order.tiers) {
+    order.saves_lifts == (lifts_of(draft, order.tiers) < total_lifts(draft))
+  }
+
   claim (result is :kept | :improved) == is_valid(draft)
   claim (result is :repaired) == (proposal is not none and not is_valid(draft))
   claim if proposal is some(order) { is_permitted(draft, order.tiers) }
 
   // A permitted order is never passed over for a flag, or for a draft that takes more lifts.
   claim result.is_changed
-    == (proposal is some(order) and (order.saves_lifts or not is_valid(draft)))
+    == (proposal is some(order)
+      and (lifts_of(draft, order.tiers) < total_lifts(draft) or not is_valid(draft)))
 
   is_draft_valid = is_within_limits(draft)
   order = proposal else return if is_draft_valid { :kept } else { :flagged }

@@ -42,6 +42,11 @@ pub spec fn lifts_of(draft: [Container], tiers: [Size]) -> Int {
   total_lifts(arranged(draft, tiers))
 }
 
+pub proof fn nothing_moves(draft: [Container]) {
+  require draft.size <= Size.max_items()
+  claim keeps_pins(draft, as_drafted(draft)) and arranged(draft, as_drafted(draft)) == draft
+}
+
 // Whether the order's lowest overloaded container is the one at `tier` in the draft, and has this
 // load on it.
 pub spec fn is_lowest_overload(draft: [Container], tiers: [Size], tier: Int, load: Int) -> Bool {

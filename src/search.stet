@@ -2,7 +2,7 @@
 import ./network { Batch, Lane, Loaded, Row, Trial, lanes }
 import ./ordering { Ordering }
 import ./orders { as_drafted }
-import ./sorting { best_order, best_ordering, order_under, sorted, winner }
+import ./sorting { order_under, sorted, winner }
 import ./stack { Container, Stacks }
 
 const no_ordering = -1
@@ -78,24 +78,61 @@ fn Findings.find(edit self, edit batch: Batch) {
   }
 }
 
-// Calls `visit` for each batch, with the index of the draft that's in each lane. No draft may weigh
-// more than `stack.max_kilograms`.
-pub inline fn search(drafts: Stacks, visit: fn([Size], Findings)) {
-  for height, indexes in group_by_height(drafts) {
-    if indexes.is_empty() { continue }
-    var batch = Batch.new(height), findings = Findings.new(height)
-    for group in indexes.chunks(lanes) {
-      for lane, index in group { batch.load(lane, drafts.get(index)) }
-      findings.find(edit batch)
-      visit(group, findings)
-    }
+// Searches stacks of one height, a batch at a time.
+pub type Search { batch: Batch, pub readonly findings: Findings }
+
+pub fn Search.new(height: Size) -> Search {
+  Search { batch: Batch.new(height), findings: Findings.new(height) }
+}
+
+// `indexes` has the draft for each lane. None may weigh more than `stack.max_kilograms`.
+pub inline fn Search.run(edit self, drafts: Stacks, indexes: [Size]) {
+  require indexes.size <= lanes
+  claim every lane, index in indexes { @findings.are_for(lane, drafts.draft(index)) }
+  claim every lane: Lane {
+    @findings.best.stacks[lane].draft == @findings.draft.stacks[lane].draft
   }
+
+  for lane, index in indexes {
+    invariant every done in 0..lane {
+      @batch.stacks[done].draft == drafts.draft(indexes[done])
+        and @batch.stacks[done].is_as_drafted()
+    }
+
+    @batch.load(lane, drafts.get(index))
+  }
+
+  @findings.find(edit @batch)
+}
+
+// The stacks before `end` that have this height.
+pub spec fn with_height(drafts: Stacks, height: Int, end: Size) -> [Size] {
+  decreases end
+  claim every index in result { index < end }
+  claim every index in 0..end {
+    if drafts.draft(index).size == height { result.has(Size(index)) }
+  }
+
+  claim result.size == 0 or any index in 0..end { drafts.draft(index).size == height }
+
+  if end == 0 { return [] }
+  last: Size = end - 1
+  earlier = with_height(drafts, height, last)
+  if drafts.draft(last).size == height { earlier + [last] } else { earlier }
 }
 
 // Returns a list of indexes for each height from 0.
-fn group_by_height(drafts: Stacks) -> List<List<Size>> {
+pub fn group_by_height(drafts: Stacks) -> List<List<Size>> {
+  claim drafts.is_well_formed()
+  claim every index in 0..drafts.count() { drafts.draft(index).size < result.size }
+  claim every height, group in result { group == with_height(drafts, height, drafts.count()) }
+
   var groups = List<List<Size>>()
   for index in 0..drafts.count() {
+    invariant drafts.has_stacks(index)
+    invariant every done in 0..index { drafts.draft(done).size < groups.size }
+    invariant every at, group in groups { group == with_height(drafts, at, index) }
+
     height = drafts.get(index).size
     if height >= groups.size { groups.grow_to(height + 1, []) }
     groups[height].push(index)

@@ -1,7 +1,6 @@
 import random
 import ./model { Sample }
 import ./network { Score }
-import ./stack { Container }
 
 // An order, and the ordering that gave it, unless it's the draft.
 data Order { ordering: Ordering?, containers: List<Container> }
@@ -12,19 +11,25 @@ fn Finding.permitted(self) -> List<Container>? {
   if @best_score.overload() is none { @best.containers } else { none }
 }
 
+fn Findings.of(self, lane: Lane, draft: [Container]) -> Finding {
+  containers = List.filled_by(draft.size, at => draft[@best.draft_tier(lane, at)])
+  Finding {
+    scores: Ordering.all.map(ordering => @under(ordering).score(lane)),
+    best: Order { ordering: @best_ordering(lane), containers },
+    best_score: @best.score(lane),
+  }
+}
+
 fn findings_of(drafts: [List<Container>]) -> List<Finding> {
   var found: List<Finding?> = List.filled(drafts.size, none)
-  search(model.end_to_end(drafts), (indexes, findings) => {
-    for lane, index in indexes {
-      draft = drafts[index]
-      containers = List.filled_by(draft.size, at => draft[findings.best.draft_tier(lane, at)])
-      found[index] = Finding {
-        scores: Ordering.all.map(ordering => findings.under(ordering).score(lane)),
-        best: Order { ordering: findings.best_ordering(lane), containers },
-        best_score: findings.best.score(lane),
-      }
+  stacks = model.end_to_end(drafts)
+  for height, of_height in group_by_height(stacks) {
+    var search = Search.new(height)
+    for indexes in of_height.chunks(lanes) {
+      search.run(stacks, indexes)
+      for lane, index in indexes { found[index] = search.findings.of(lane, drafts[index]) }
     }
-  })
+  }
 
   found.map(finding => finding else panic("every draft is visited"))
 }

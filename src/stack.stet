@@ -29,6 +29,30 @@ pub fn Stacks.get(self, index: Size) -> [Container] {
   @containers[@bounds[index]..@bounds[index + 1]]
 }
 
+// Whether the first `count` stacks lie one after another among the containers.
+pub spec fn Stacks.has_stacks(self, count: Int) -> Bool {
+  0 <= count < @bounds.size
+    and @containers.size <= Size.max_items()
+    and (every index in 0..count { @bounds[index + 1] <= @containers.size })
+    and every high in 0..count + 1 {
+      every low in 0..high { @bounds[low] <= @bounds[high] }
+    }
+}
+
+pub spec fn Stacks.is_well_formed(self) -> Bool { @has_stacks(@bounds.size - 1) }
+
+// What `get` returns, or nothing if there's no such stack.
+pub spec fn Stacks.draft(self, index: Int) -> [Container] {
+  claim result.size <= @containers.size
+
+  if not (0 <= index < @bounds.size - 1
+      and @bounds[index] <= @bounds[index + 1] <= @containers.size) {
+    return []
+  }
+
+  @containers[@bounds[index]..@bounds[index + 1]]
+}
+
 pub data PortTotals { unloaded: Int = 0, draft_lifts: Int = 0, proposed_lifts: Int = 0 }
 
 pub inline fn PortTotals.add(edit self, other: PortTotals) {

@@ -1,10 +1,15 @@
 // Searches and decides for every stack of a plan, and adds up the extra lifts at each port.
 import ./decision { Proposal, Verdict, decide }
-import ./network { Lane, Score }
+import ./network { Lane, Score, lanes }
 import ./ordering { Ordering }
-import ./orders { arranged, is_permitted, is_rearrangement }
-import ./search { Findings, search }
+import ./orders {
+  arranged, as_drafted, is_permitted, is_rearrangement, lifts_of, nothing_moves, pins_stay,
+}
+import ./search { Findings, Search, group_by_height, with_height }
+import ./sorting { best_order, best_ordering, heavy_low_bearing_is_safest, sorted }
 import ./stack { Container, Overload, PortTotals, Stacks, is_valid, lifts_at, total_lifts }
+
+part proofs/stowage
 
 // What became of one stack.
 pub data Outcome {
@@ -14,6 +19,18 @@ pub data Outcome {
   lifts: Int = 0,
   unloading: Score = Score {},
   heavy_low: Score = Score {},
+}
+
+// Whether this is the true outcome for a draft.
+pub spec fn Outcome.describes(self, draft: [Container]) -> Bool {
+  draft.size <= Size.max_items()
+    and (@verdict is :kept | :improved) == is_valid(draft)
+    and @verdict.is_changed == (best_ordering(draft) is not none)
+    and (if best_ordering(draft) is some(best) { @ordering == best })
+    and @lifts == lifts_of(draft, best_order(draft))
+    and @draft.describes(draft, as_drafted(draft))
+    and @unloading.describes(draft, sorted(draft, :unloading))
+    and @heavy_low.describes(draft, sorted(draft, :heavy_low))
 }
 
 // Unloading order conflicts with the weights if it would save lifts, but overloads a container.
@@ -36,10 +53,45 @@ pub fn Stowage.order(self, drafts: Stacks, index: Size) -> [Size] {
   @orders[drafts.bounds[index]..drafts.bounds[index + 1]]
 }
 
+// What `order` returns, or nothing if there's no such stack.
+pub spec fn Stowage.order_of(self, drafts: Stacks, index: Int) -> [Size] {
+  if not (0 <= index < drafts.bounds.size - 1) { return [] }
+  (start, end) = (drafts.bounds[index], drafts.bounds[index + 1])
+  if start <= end <= @orders.size { @orders[start..end] } else { [] }
+}
+
+pub spec fn Stowage.has_settled(self, drafts: Stacks, index: Int) -> Bool {
+  0 <= index < @outcomes.size
+    and @outcomes[index].describes(drafts.draft(index))
+    and @order_of(drafts, index) == best_order(drafts.draft(index))
+}
+
+// Whether every stack has its best order, and its true outcome.
+pub spec fn Stowage.is_for(self, drafts: Stacks) -> Bool {
+  @has_room_for(drafts) and every index in 0..@outcomes.size { @has_settled(drafts, index) }
+}
+
+pub spec fn Stowage.has_room_for(self, drafts: Stacks) -> Bool {
+  drafts.is_well_formed()
+    and @outcomes.size == drafts.bounds.size - 1
+    and @orders.size == drafts.containers.size
+}
+
+// No draft may weigh more than `stack.max_kilograms`.
 pub fn stow(drafts: Stacks, port_count: Size) -> Stowage {
   claim result.outcomes.size == drafts.count()
-  tested claim every index, outcome in result.outcomes {
-    follows_rules(drafts.get(index), result.order(drafts, index), outcome.verdict)
+  claim result.is_for(drafts)
+  claim every index, outcome in result.outcomes {
+    follows_rules(drafts.draft(index), result.order_of(drafts, index), outcome.verdict)
+  } by {
+    best_follows_rules(drafts.draft(index), outcome)
+  }
+
+  // A stack is flagged only if no order at all is permitted.
+  claim every index, outcome in result.outcomes {
+    if outcome.verdict is :flagged { has_no_permitted_order(drafts.draft(index)) }
+  } by {
+    flag_is_needed(drafts.draft(index), outcome)
   }
 
   claim result.by_port.size == port_count
@@ -48,21 +100,75 @@ pub fn stow(drafts: Stacks, port_count: Size) -> Stowage {
       == lifts_before(drafts, result, port, drafts.count())
   }
 
-  var outcomes = List.filled(drafts.count(), Outcome {})
-  var orders = List<Size>.filled(drafts.containers.size, 0)
-  var is_placed = List.filled(drafts.containers.size, false)
-  var by_port = List.filled(port_count, PortTotals {})
-  search(drafts, (indexes, findings) => {
-    findings.draft.add_totals(findings.best, indexes.size, edit by_port)
-    for lane, index in indexes {
-      (start, end) = (drafts.bounds[index], drafts.bounds[index + 1])
-      draft = drafts.containers[start..end]
-      outcomes[index] =
-        settle(draft, findings, lane, edit orders[start..end], edit is_placed[start..end])
-    }
-  })
+  var stowage = Stowage {
+    outcomes: List.filled(drafts.count(), Outcome {}),
+    orders: List.filled(drafts.containers.size, 0),
+    by_port: List.filled(port_count, PortTotals {}),
+  }
 
-  Stowage { outcomes, orders, by_port }
+  var is_placed = List.filled(drafts.containers.size, false)
+  for height, indexes in group_by_height(drafts) {
+    invariant stowage.has_room_for(drafts) and stowage.by_port.size == port_count
+    invariant every index in 0..drafts.count() {
+      if drafts.draft(index).size < height { stowage.has_settled(drafts, index) }
+    }
+
+    if not indexes.is_empty() { stowage.add_stacks(drafts, height, indexes, edit is_placed) }
+  }
+
+  stowage
+}
+
+inline fn Stowage.add_stacks(
+  edit self,
+  drafts: Stacks,
+  height: Size,
+  indexes: [Size],
+  edit is_placed: [Bool],
+) {
+  proved require @has_room_for(drafts)
+  claim @has_room_for(drafts) and @by_port.size == old @by_port.size
+  claim has_also_settled(self, old self, drafts, indexes)
+
+  var search = Search.new(height), done: Size = 0
+  while done < indexes.size {
+    invariant done <= indexes.size and @has_room_for(drafts) and @by_port.size == old @by_port.size
+    invariant has_also_settled(self, old self, drafts, indexes[..done])
+
+    batch = indexes[done..min(done + lanes, indexes.size)]
+    search.run(drafts, batch)
+    @add_batch(drafts, batch, search.findings, edit is_placed)
+    done += batch.size
+  }
+}
+
+inline fn Stowage.add_batch(
+  edit self,
+  drafts: Stacks,
+  indexes: [Size],
+  findings: Findings,
+  edit is_placed: [Bool],
+) {
+  proved require @has_room_for(drafts), indexes.size <= lanes
+  proved require every lane, index in indexes { findings.are_for(lane, drafts.draft(index)) }
+  proved require every lane: Lane {
+    findings.best.stacks[lane].draft == findings.draft.stacks[lane].draft
+  }
+
+  claim @has_room_for(drafts) and @by_port.size == old @by_port.size
+  claim has_also_settled(self, old self, drafts, indexes)
+
+  findings.draft.add_totals(findings.best, indexes.size, edit @by_port)
+  for lane, index in indexes {
+    invariant @has_room_for(drafts) and has_also_settled(self, old self, drafts, indexes[..lane])
+
+    spec before = self
+    (start, end) = (drafts.bounds[index], drafts.bounds[index + 1])
+    draft = drafts.containers[start..end]
+    @outcomes[index] =
+      settle(draft, findings, lane, edit @orders[start..end], edit is_placed[start..end])
+    proof others_stay_settled(self, before, drafts, index)
+  }
 }
 
 // The lifts at this port for the stacks before `end`, as drafted and as proposed.
@@ -79,11 +185,18 @@ spec fn lifts_before(drafts: Stacks, stowage: Stowage, port: Int, end: Int) -> (
 spec fn follows_rules(draft: [Container], order: [Size], verdict: Verdict) -> Bool {
   is_unchanged = every at, tier in order { tier == at }
   is_rearrangement(draft, order)
+    and (every at, container in draft {
+      if container.is_pinned { order[at] == at }
+    })
     and verdict.is_changed == not is_unchanged
     and (if verdict is :flagged { not is_valid(draft) } else { is_permitted(draft, order) })
     and (is_unchanged
       or not is_valid(draft)
       or total_lifts(arranged(draft, order)) < total_lifts(draft))
+}
+
+spec fn has_no_permitted_order(draft: [Container]) -> Bool {
+  every order: List<Size> { not is_permitted(draft, order) }
 }
 
 // Takes one stack's best order out of its lane, and has it checked.
@@ -94,7 +207,16 @@ inline fn settle(
   edit order: [Size],
   edit is_placed: [Bool],
 ) -> Outcome {
-  for at, edit tier in order { tier = findings.best.draft_tier(lane, at) }
+  proved require findings.are_for(lane, draft), order.size == draft.size
+  claim result.describes(draft) and order == best_order(draft)
+
+  for at, edit tier in order {
+    invariant every done in 0..at { order[done] == best_order(draft)[done] }
+
+    tier = findings.best.draft_tier(lane, at)
+  }
+
+  proof nothing_moves(draft)
 
   ordering = findings.best_ordering(lane)
   saves_lifts = findings.best.total_lifts(lane) < findings.draft.total_lifts(lane)
