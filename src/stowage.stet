@@ -1,13 +1,15 @@
 // Searches and decides for every stack of a plan, and adds up the extra lifts at each port.
 import ./decision { Proposal, Verdict, decide }
-import ./network { Lane, Score, lanes }
+import ./network { Lane, Score, has_added, lanes, lifts_from, unloaded_from }
 import ./ordering { Ordering }
 import ./orders {
   arranged, as_drafted, is_permitted, is_rearrangement, lifts_of, nothing_moves, pins_stay,
 }
 import ./search { Findings, Search, group_by_height, with_height }
 import ./sorting { best_order, best_ordering, heavy_low_bearing_is_safest, sorted }
-import ./stack { Container, Overload, PortTotals, Stacks, is_valid, lifts_at, total_lifts }
+import ./stack {
+  Container, Overload, PortTotals, Stacks, is_valid, lifts_at, total_lifts, unloaded_at,
+}
 
 part proofs/stowage
 
@@ -95,9 +97,14 @@ pub fn stow(drafts: Stacks, port_count: Size) -> Stowage {
   }
 
   claim result.by_port.size == port_count
-  tested claim every port, totals in result.by_port {
-    (totals.draft_lifts, totals.proposed_lifts)
-      == lifts_before(drafts, result, port, drafts.count())
+  claim every port, totals in result.by_port {
+    totals.unloaded == result.sum_at(drafts, port, :unloaded)
+      and totals.draft_lifts == result.sum_at(drafts, port, :draft_lifts)
+      and totals.proposed_lifts == result.sum_at(drafts, port, :proposed_lifts)
+  } by {
+    prove totals.unloaded == figure_in(totals, :unloaded)
+    prove totals.draft_lifts == figure_in(totals, :draft_lifts)
+    prove totals.proposed_lifts == figure_in(totals, :proposed_lifts)
   }
 
   var stowage = Stowage {
@@ -107,15 +114,21 @@ pub fn stow(drafts: Stacks, port_count: Size) -> Stowage {
   }
 
   var is_placed = List.filled(drafts.containers.size, false)
-  for height, indexes in group_by_height(drafts) {
+  groups = group_by_height(drafts)
+  proof none_is_shorter_than_empty(drafts)
+  for height, indexes in groups {
+    invariant has_added_shorter(stowage.by_port, drafts, height)
     invariant stowage.has_room_for(drafts) and stowage.by_port.size == port_count
     invariant every index in 0..drafts.count() {
       if drafts.draft(index).size < height { stowage.has_settled(drafts, index) }
     }
 
+    spec before = stowage.by_port
     if not indexes.is_empty() { stowage.add_stacks(drafts, height, indexes, edit is_placed) }
+    proof height_adds_up(stowage.by_port, before, drafts, height)
   }
 
+  proof all_are_added(stowage, drafts, groups.size)
   stowage
 }
 
@@ -129,15 +142,20 @@ inline fn Stowage.add_stacks(
   proved require @has_room_for(drafts)
   claim @has_room_for(drafts) and @by_port.size == old @by_port.size
   claim has_also_settled(self, old self, drafts, indexes)
+  claim has_also_added(@by_port, old @by_port, drafts, indexes)
 
   var search = Search.new(height), done: Size = 0
   while done < indexes.size {
     invariant done <= indexes.size and @has_room_for(drafts) and @by_port.size == old @by_port.size
     invariant has_also_settled(self, old self, drafts, indexes[..done])
+    invariant has_also_added(@by_port, old @by_port, drafts, indexes[..done])
 
     batch = indexes[done..min(done + lanes, indexes.size)]
     search.run(drafts, batch)
+    spec before = @by_port
     @add_batch(drafts, batch, search.findings, edit is_placed)
+    proof additions_join(@by_port, before, old @by_port, drafts, indexes[..done], batch)
+    prove indexes[..done] + batch == indexes[..done + batch.size]
     done += batch.size
   }
 }
@@ -157,8 +175,10 @@ inline fn Stowage.add_batch(
 
   claim @has_room_for(drafts) and @by_port.size == old @by_port.size
   claim has_also_settled(self, old self, drafts, indexes)
+  claim has_also_added(@by_port, old @by_port, drafts, indexes)
 
   findings.draft.add_totals(findings.best, indexes.size, edit @by_port)
+  proof batch_adds_up(@by_port, old @by_port, drafts, indexes, findings)
   for lane, index in indexes {
     invariant @has_room_for(drafts) and has_also_settled(self, old self, drafts, indexes[..lane])
 
@@ -171,14 +191,25 @@ inline fn Stowage.add_batch(
   }
 }
 
-// The lifts at this port for the stacks before `end`, as drafted and as proposed.
-spec fn lifts_before(drafts: Stacks, stowage: Stowage, port: Int, end: Int) -> (Int, Int) {
-  decreases end
+// The numbers that are printed for each port.
+type Figure = unloaded | draft_lifts | proposed_lifts
 
-  if end <= 0 { return (0, 0) }
-  (draft, order) = (drafts.get(end - 1), stowage.order(drafts, end - 1))
-  (drafted, proposed) = lifts_before(drafts, stowage, port, end - 1)
-  (drafted + lifts_at(draft, port), proposed + lifts_at(arranged(draft, order), port))
+spec fn figure_at(draft: [Container], order: [Size], port: Int, figure: Figure) -> Int {
+  match figure {
+    :unloaded => unloaded_at(draft, port)
+    :draft_lifts => lifts_at(draft, port)
+    :proposed_lifts => if is_rearrangement(draft, order) {
+      lifts_at(arranged(draft, order), port)
+    } else {
+      0
+    }
+  }
+}
+
+// Adds up a figure over all the stacks.
+spec fn Stowage.sum_at(self, drafts: Stacks, port: Int, figure: Figure) -> Int {
+  range_list(0, @outcomes.size)
+    .sum(index => figure_at(drafts.draft(index), @order_of(drafts, index), port, figure))
 }
 
 // What a planner relies on, whatever the search does.

@@ -52,3 +52,183 @@ proof fn flag_is_needed(draft: [Container], outcome: Outcome) {
     heavy_low_bearing_is_safest(draft, order)
   }
 }
+
+spec fn figure_in(totals: PortTotals, figure: Figure) -> Int {
+  match figure {
+    :unloaded => totals.unloaded
+    :draft_lifts => totals.draft_lifts
+    :proposed_lifts => totals.proposed_lifts
+  }
+}
+
+// One stack's part of a figure, when it's in its best order.
+spec fn part_of(drafts: Stacks, index: Int, port: Int, figure: Figure) -> Int {
+  draft = drafts.draft(index)
+  if draft.size > Size.max_items() { 0 } else { figure_at(draft, best_order(draft), port, figure) }
+}
+
+spec fn parts_of(drafts: Stacks, indexes: [Size], port: Int, figure: Figure) -> Int {
+  indexes.sum(index => part_of(drafts, index, port, figure))
+}
+
+// The parts of the stacks before `end` that are shorter than `height`.
+spec fn shorter_parts(drafts: Stacks, height: Int, end: Int, port: Int, figure: Figure) -> Int {
+  decreases end
+
+  if end <= 0 { return 0 }
+  last = if drafts.draft(end - 1).size < height {
+    part_of(drafts, end - 1, port, figure)
+  } else {
+    0
+  }
+
+  shorter_parts(drafts, height, end - 1, port, figure) + last
+}
+
+spec fn has_also_added(
+  by_port: [PortTotals],
+  before: [PortTotals],
+  drafts: Stacks,
+  indexes: [Size],
+) -> Bool {
+  by_port.size == before.size and every port in 0..by_port.size {
+    every figure: Figure {
+      figure_in(by_port[port], figure)
+        == figure_in(before[port], figure) + parts_of(drafts, indexes, port, figure)
+    }
+  }
+}
+
+spec fn has_added_shorter(by_port: [PortTotals], drafts: Stacks, height: Int) -> Bool {
+  every port in 0..by_port.size {
+    every figure: Figure {
+      figure_in(by_port[port], figure)
+        == shorter_parts(drafts, height, drafts.bounds.size - 1, port, figure)
+    }
+  }
+}
+
+proof fn lanes_add_up(drafts: Stacks, indexes: [Size], findings: Findings, count: Int, port: Int) {
+  require 0 <= count <= indexes.size <= lanes
+  require every lane, index in indexes { findings.are_for(lane, drafts.draft(index)) }
+  decreases count
+  claim unloaded_from(findings.draft.stacks, count, port)
+    == parts_of(drafts, indexes[..count], port, :unloaded)
+  claim lifts_from(findings.draft.stacks, count, port)
+    == parts_of(drafts, indexes[..count], port, :draft_lifts)
+  claim lifts_from(findings.best.stacks, count, port)
+    == parts_of(drafts, indexes[..count], port, :proposed_lifts)
+
+  if count > 0 {
+    lanes_add_up(drafts, indexes, findings, count - 1, port)
+    nothing_moves(drafts.draft(indexes[count - 1]))
+  }
+}
+
+proof fn batch_adds_up(
+  by_port: [PortTotals],
+  before: [PortTotals],
+  drafts: Stacks,
+  indexes: [Size],
+  findings: Findings,
+) {
+  require indexes.size <= lanes, by_port.size == before.size
+  require every lane, index in indexes { findings.are_for(lane, drafts.draft(index)) }
+  require every port in 0..by_port.size {
+    has_added(
+      by_port[port],
+      before[port],
+      findings.draft.stacks,
+      findings.best.stacks,
+      indexes.size,
+      port,
+    )
+  }
+
+  claim has_also_added(by_port, before, drafts, indexes)
+
+  prove every port in 0..by_port.size {
+    every figure: Figure {
+      figure_in(by_port[port], figure)
+        == figure_in(before[port], figure) + parts_of(drafts, indexes, port, figure)
+    }
+  } by {
+    lanes_add_up(drafts, indexes, findings, indexes.size, port)
+  }
+}
+
+proof fn additions_join(
+  last: [PortTotals],
+  middle: [PortTotals],
+  first: [PortTotals],
+  drafts: Stacks,
+  earlier: [Size],
+  later: [Size],
+) {
+  require has_also_added(middle, first, drafts, earlier),
+    has_also_added(last, middle, drafts, later)
+  claim has_also_added(last, first, drafts, earlier + later)
+}
+
+proof fn shorter_grows(drafts: Stacks, height: Int, end: Size, port: Int, figure: Figure) {
+  decreases end
+  claim shorter_parts(drafts, 0, end, port, figure) == 0
+  claim shorter_parts(drafts, height + 1, end, port, figure)
+    == shorter_parts(drafts, height, end, port, figure)
+      + parts_of(drafts, with_height(drafts, height, end), port, figure)
+
+  if end > 0 { shorter_grows(drafts, height, end - 1, port, figure) }
+}
+
+proof fn none_is_shorter_than_empty(drafts: Stacks) {
+  require drafts.is_well_formed()
+  claim every port: Size {
+    every figure: Figure { shorter_parts(drafts, 0, drafts.count(), port, figure) == 0 }
+  } by {
+    shorter_grows(drafts, 0, drafts.count(), port, figure)
+  }
+}
+
+proof fn height_adds_up(by_port: [PortTotals], before: [PortTotals], drafts: Stacks, height: Int) {
+  require drafts.is_well_formed(), has_added_shorter(before, drafts, height)
+  require has_also_added(by_port, before, drafts, with_height(drafts, height, drafts.count()))
+  claim every port in 0..by_port.size {
+    every figure: Figure {
+      figure_in(by_port[port], figure)
+        == shorter_parts(drafts, height + 1, drafts.count(), port, figure)
+    }
+  } by {
+    shorter_grows(drafts, height, drafts.count(), port, figure)
+  }
+}
+
+proof fn all_are_shorter(
+  stowage: Stowage,
+  drafts: Stacks,
+  height: Int,
+  end: Int,
+  port: Int,
+  figure: Figure,
+) {
+  require stowage.is_for(drafts), 0 <= end <= stowage.outcomes.size
+  require every index in 0..end { drafts.draft(index).size < height }
+  decreases end
+  claim shorter_parts(drafts, height, end, port, figure) == range_list(0, end)
+    .sum(index => figure_at(drafts.draft(index), stowage.order_of(drafts, index), port, figure))
+
+  if end > 0 {
+    all_are_shorter(stowage, drafts, height, end - 1, port, figure)
+  }
+}
+
+proof fn all_are_added(stowage: Stowage, drafts: Stacks, height: Int) {
+  require stowage.is_for(drafts), has_added_shorter(stowage.by_port, drafts, height)
+  require every index in 0..stowage.outcomes.size { drafts.draft(index).size < height }
+  claim every port, totals in stowage.by_port {
+    every figure: Figure {
+      figure_in(totals, figure) == stowage.sum_at(drafts, port, figure)
+    }
+  } by {
+    all_are_shorter(stowage, drafts, height, stowage.outcomes.size, port, figure)
+  }
+}
