@@ -48,8 +48,19 @@ pub fn Excerpt.of(
   is_summary: Bool,
   edit scratch: Listing,
 ) -> Excerpt {
+  claim result.by_port == stowage.by_port
+  claim every verdict: Verdict {
+    result.counts[Int(verdict)] == stowage.outcomes.count(outcome => outcome.verdict == verdict)
+  }
+
   var counts: [Size; Verdict.all.size] = [0; Verdict.all.size]
-  for outcome in stowage.outcomes { counts[Int(outcome.verdict)] += 1 }
+  for at, outcome in stowage.outcomes {
+    invariant every verdict: Verdict {
+      counts[Int(verdict)] == stowage.outcomes[..at].count(each => each.verdict == verdict)
+    }
+
+    counts[Int(outcome.verdict)] += 1
+  }
 
   listings = Section.all.map(section => {
     match section {
@@ -103,8 +114,7 @@ fn list_conflicts(plan: Plan, stowage: Stowage, edit rows: Listing) {
 
 fn list_flagged(plan: Plan, stowage: Stowage, edit rows: Listing) {
   for index, outcome in stowage.outcomes {
-    if outcome.verdict is not :flagged { continue }
-    overload = outcome.draft.overload() else panic("a flagged stack is overloaded")
+    overload = outcome.flag() else continue
     rows.start_row(plan.grid(), plan.stack_name(index), [])
     describe(overload, plan, index, edit rows)
     rows.end_row()
@@ -180,14 +190,24 @@ fn verdicts(excerpts: [Excerpt]) -> Text {
 fn ports(route: Route, excerpts: [Excerpt]) -> Text {
   var rows: Table = [["Port", "Unloaded", "Draft", "Proposed", "Saved"]], voyage = PortTotals {}
   for port, name in route.names {
-    var totals = PortTotals {}
-    for excerpt in excerpts { totals.add(excerpt.by_port[port]) }
+    totals = totals_at(excerpts, port)
     rows.push(port_row(name, totals))
     voyage.add(totals)
   }
 
   rows.push(port_row("Total", voyage))
   format_table(rows, [:left, :right, :right, :right, :right])
+}
+
+fn totals_at(excerpts: [Excerpt], port: Size) -> PortTotals {
+  spec parts = excerpts.map(excerpt => excerpt.by_port.get(port) else PortTotals {})
+  claim result.unloaded == parts.sum(part => part.unloaded)
+  claim result.draft_lifts == parts.sum(part => part.draft_lifts)
+  claim result.proposed_lifts == parts.sum(part => part.proposed_lifts)
+
+  var totals = PortTotals {}
+  for excerpt in excerpts { totals.add(excerpt.by_port[port]) }
+  totals
 }
 
 fn port_row(name: Str, totals: PortTotals) -> List<Text> {

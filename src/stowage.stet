@@ -3,10 +3,11 @@ import ./decision { Proposal, Verdict, decide }
 import ./network { Lane, Score, has_added, lanes, lifts_from, unloaded_from }
 import ./ordering { Ordering }
 import ./orders {
-  arranged, as_drafted, is_permitted, is_rearrangement, lifts_of, nothing_moves, pins_stay,
+  arranged, as_drafted, is_lowest_overload, is_permitted, is_rearrangement, lifts_of, nothing_moves,
+  pins_stay,
 }
 import ./search { Findings, Search, group_by_height, with_height }
-import ./sorting { best_order, best_ordering, heavy_low_bearing_is_safest, sorted }
+import ./sorting { beats, best_order, best_ordering, heavy_low_bearing_is_safest, sorted }
 import ./stack {
   Container, Overload, PortTotals, Stacks, is_valid, lifts_at, total_lifts, unloaded_at,
 }
@@ -35,9 +36,43 @@ pub spec fn Outcome.describes(self, draft: [Container]) -> Bool {
     and @heavy_low.describes(draft, sorted(draft, :heavy_low))
 }
 
+// Returns the overload that a stack is flagged for.
+pub inline fn Outcome.flag(self) -> Overload? {
+  claim (result is not none) == (@verdict is :flagged)
+  claim every draft: List<Container> {
+    if @describes(draft) and result is some(found) {
+      is_lowest_overload(draft, as_drafted(draft), found.tier, found.load)
+    }
+  }
+
+  if @verdict is not :flagged { return none }
+  @draft.overload() else panic("a flagged stack is overloaded")
+}
+
 // Unloading order conflicts with the weights if it would save lifts, but overloads a container.
-// This returns that overload.
+spec fn has_conflict(draft: [Container]) -> Bool {
+  require draft.size <= Size.max_items()
+
+  (unloading, best) = (sorted(draft, :unloading), best_order(draft))
+  is_permitted(draft, best)
+    and not is_permitted(draft, unloading)
+    and lifts_of(draft, unloading) < lifts_of(draft, best)
+}
+
+// Returns the overload in unloading order, if that's a conflict.
 pub inline fn Outcome.conflict(self) -> Overload? {
+  claim every draft: List<Container> {
+    if @describes(draft) { (result is not none) == has_conflict(draft) }
+  } by {
+    nothing_moves(draft)
+  }
+
+  claim every draft: List<Container> {
+    if @describes(draft) and result is some(found) {
+      is_lowest_overload(draft, sorted(draft, :unloading), found.tier, found.load)
+    }
+  }
+
   if (@verdict is not :flagged) & (@unloading.lifts < @lifts) {
     @unloading.overload()
   } else {
@@ -94,6 +129,14 @@ pub fn stow(drafts: Stacks, port_count: Size) -> Stowage {
     if outcome.verdict is :flagged { has_no_permitted_order(drafts.draft(index)) }
   } by {
     flag_is_needed(drafts.draft(index), outcome)
+  }
+
+  // No ordering's order is both permitted and better than the one that's proposed.
+  claim every index in 0..drafts.count() {
+    every ordering: Ordering {
+      draft = drafts.draft(index)
+      not beats(draft, sorted(draft, ordering), result.order_of(drafts, index))
+    }
   }
 
   claim result.by_port.size == port_count
