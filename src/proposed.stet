@@ -3,28 +3,87 @@ import csv
 import ./decision { Verdict }
 import ./grid { Span, copy_span, slack }
 import ./plan { Plan }
+import ./stack { Stacks }
 import ./stowage { Stowage }
+
+part proofs/proposed
 
 // Where a row's container ends up: at the tier that `tier_row` has in the draft.
 data Placement { tier_row: Size, verdict: Verdict }
 
+const no_row = Size.max_items()
+
 // Returns the plan's rows, with each container's new tier and its stack's verdict. The rows stay in
 // their order, and all their other cells are kept. `spare` is a list whose memory can be reused.
 pub fn rows(plan: Plan, stowage: Stowage, take spare: List<u8> = []) -> List<u8> {
-  var placements = List.filled(plan.written.row_count, Placement { tier_row: 0, verdict: :kept })
-  for index, outcome in stowage.outcomes {
-    draft = plan.drafts.get(index)
-    for at, tier in stowage.order(plan.drafts, index) {
-      placements[draft[tier].row] = Placement { tier_row: draft[at].row, verdict: outcome.verdict }
-    }
-  }
+  proved require stowage.is_for(plan.drafts)
 
+  placements = place_rows(plan.drafts, stowage, plan.written.row_count)
   is_result_last = plan.header.result_at + 1 >= plan.header.headings.size
   if plan.written.is_plain and is_result_last {
     splice_rows(plan, placements, spare)
   } else {
     write_cells(plan, placements)
   }
+}
+
+// Whether the container that the stowage puts at `at` in a stack is given the tier that was there
+// in the draft.
+spec fn is_placed(
+  placements: [Placement],
+  drafts: Stacks,
+  stowage: Stowage,
+  index: Int,
+  at: Int,
+) -> Bool {
+  require stowage.has_settled(drafts, index), 0 <= at < drafts.draft(index).size
+
+  draft = drafts.draft(index)
+  row = draft[stowage.order_of(drafts, index)[at]].row
+  row < placements.size
+    and placements[row].tier_row == draft[at].row
+    and placements[row].verdict == stowage.outcomes[index].verdict
+}
+
+// Whether every stack is placed in its proposed order, and every row is in a stack.
+spec fn are_placed(placements: [Placement], drafts: Stacks, stowage: Stowage) -> Bool {
+  stowage.is_for(drafts)
+    and (every index in 0..stowage.outcomes.size {
+      every at in 0..drafts.draft(index).size { is_placed(placements, drafts, stowage, index, at) }
+    })
+    and every row in 0..placements.size { has_row(drafts, row) }
+}
+
+spec fn has_row(drafts: Stacks, row: Int) -> Bool {
+  any container in drafts.containers { container.row == row }
+}
+
+// Returns a placement for each row. It panics unless the drafts have each of the rows once.
+fn place_rows(drafts: Stacks, stowage: Stowage, row_count: Size) -> List<Placement> {
+  proved require stowage.is_for(drafts)
+  claim result.size == row_count and are_placed(result, drafts, stowage)
+
+  var placements = List.filled(row_count, Placement { tier_row: no_row, verdict: :kept })
+  for index, outcome in stowage.outcomes {
+    invariant placements.size == row_count and has_placed(placements, drafts, stowage, index, 0)
+
+    draft = drafts.get(index)
+    for at, tier in stowage.order(drafts, index) {
+      invariant placements.size == row_count and has_placed(placements, drafts, stowage, index, at)
+
+      spec before = placements
+      (row, tier_row) = (draft[tier].row, draft[at].row)
+      if tier_row >= row_count or placements[row].tier_row != no_row {
+        panic("each row is read once")
+      }
+
+      placements[row] = Placement { tier_row, verdict: outcome.verdict }
+      proof placing_goes_on(placements, before, drafts, stowage, index, at)
+    }
+  }
+
+  if placements.any(placement => placement.tier_row == no_row) { panic("each row is in a stack") }
+  placements
 }
 
 const ending_room = 16
