@@ -196,6 +196,19 @@ pub inline fn span_at(starts: [Size], cell: Int) -> Span {
   Span { start: starts[cell], size: starts[cell + 1] - starts[cell] - 1 }
 }
 
+// Where a cell starts. It ends a byte before the next one's start.
+pub spec fn Grid.start_of(self, row: Int, column: Int) -> Int {
+  @starts.get(row * @width + column) else 0
+}
+
+pub spec fn Grid.between(self, start: Int, end: Int) -> [u8] {
+  if 0 <= start <= end <= @bytes.size { @bytes[start..end] } else { [] }
+}
+
+pub spec fn Grid.cell(self, row: Int, column: Int) -> [u8] {
+  @between(@start_of(row, column), @start_of(row, column + 1) - 1)
+}
+
 pub inline fn Grid.span(self, row: Size, column: Size) -> Span { @column(column).span(row) }
 
 // Calls `visit` for each of these rows, with its place among them and a list that begins with the
@@ -204,6 +217,8 @@ pub inline fn Grid.each_row(self, first: Size, count: Size, visit: fn(Size, [Siz
   width = @width
   var rest = @starts[first * width..]
   for at in 0..count {
+    invariant (first + at) * width <= @starts.size and rest == @starts[(first + at) * width..]
+
     if rest.size <= width { panic("each row has all its cells") }
     visit(at, rest)
     rest = rest[width..]
@@ -243,7 +258,11 @@ pub fn Grid.text(self, span: Span) -> Str {
 // Copies a span to `out[at..]`, and returns where it ends. One that fits in a block is copied as a
 // whole block, which is quicker, so there has to be room for that on both sides.
 pub inline fn copy_span<block>(bytes: [u8], span: Span, edit out: [u8], at: Int) -> Int {
-  if span.size <= block {
+  claim 0 <= span.start <= span.start + span.size <= bytes.size
+  claim 0 <= at <= result <= out.size
+    and out[..result] == (old out)[..at] + bytes[span.start..span.start + span.size]
+
+  if 0 <= span.size <= block {
     out[at..at + block].copy_from(bytes[span.start..span.start + block])
   } else {
     out[at..at + span.size].copy_from(bytes[span.start..span.end()])

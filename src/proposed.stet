@@ -102,8 +102,33 @@ const endings: List<Ending> = Verdict.all.map(verdict => Ending.of(verdict))
 
 const longest_ending = endings.map(ending => ending.size).max() else 0
 
+// A row as it was written, but with the tier of its placement, and its verdict after its other
+// cells.
+spec fn spliced_row(plan: Plan, row: Int, placement: Placement) -> [u8] {
+  (grid, tier_at) = (plan.written, plan.header.position(:tier))
+  grid.between(grid.start_of(row, 0), grid.start_of(row, tier_at))
+    + plan.grid().cell(placement.tier_row, tier_at)
+    + grid.between(
+      grid.start_of(row, tier_at + 1) - 1,
+      grid.start_of(row, plan.header.result_at) - 1,
+    )
+    + ending_of(placement.verdict)
+}
+
+spec fn ending_of(verdict: Verdict) -> [u8] { "," + verdict.name + "\n" }
+
+spec fn spliced_rows(plan: Plan, placements: [Placement], count: Int) -> [u8] {
+  require 0 <= count <= placements.size
+  decreases count
+
+  if count == 0 { return [] }
+  spliced_rows(plan, placements, count - 1) + spliced_row(plan, count - 1, placements[count - 1])
+}
+
 // Copies what comes before and after each row's tier, just as it is.
 simd fn splice_rows(plan: Plan, placements: [Placement], take spare: List<u8>) -> List<u8> {
+  claim result == spliced_rows(plan, placements, placements.size)
+
   (grid, new_tiers) = (plan.written, plan.grid().column(plan.header.position(:tier)))
   (tier_at, last_at) =
     (grid.checked(plan.header.position(:tier)), grid.checked(plan.header.result_at - 1))
@@ -112,7 +137,12 @@ simd fn splice_rows(plan: Plan, placements: [Placement], take spare: List<u8>) -
 
   bytes = grid.bytes[..]
   edit room = out[..]
+  spec var done = 0
   grid.each_row(0, placements.size, (row, starts) => {
+    invariant 0 <= done <= placements.size and 0 <= at <= room.size
+    invariant room[..at] == spliced_rows(plan, placements, done)
+
+    spec earlier = room[..at]
     placement = placements[row]
     before = Span { start: starts[0], size: starts[tier_at] - starts[0] }
     after = Span { start: starts[tier_at + 1] - 1, size: starts[last_at + 1] - starts[tier_at + 1] }
@@ -123,6 +153,16 @@ simd fn splice_rows(plan: Plan, placements: [Placement], take spare: List<u8>) -
     ending = endings[Int(placement.verdict)]
     room[at..at + ending_room].copy_from(ending.bytes)
     at += ending.size
+    prove ending.size <= ending_room
+        and ending.bytes[..ending.size] == ending_of(placement.verdict) by {
+      cases placement.verdict
+    }
+
+    prove starts[0] == grid.start_of(row, 0) and starts[tier_at] == grid.start_of(row, tier_at)
+    prove starts[tier_at + 1] == grid.start_of(row, tier_at + 1)
+      and starts[last_at + 1] == grid.start_of(row, last_at + 1)
+    prove room[..at] == earlier + spliced_row(plan, row, placement)
+    spec done += 1
   })
 
   out.truncate(at)
