@@ -17,14 +17,29 @@ const no_row = Size.max_items()
 // their order, and all their other cells are kept. `spare` is a list whose memory can be reused.
 pub fn rows(plan: Plan, stowage: Stowage, take spare: List<u8> = []) -> List<u8> {
   proved require stowage.is_for(plan.drafts)
+  claim any placements: List<Placement> { is_proposal(result, plan, stowage, placements) }
 
   placements = place_rows(plan.drafts, stowage, plan.written.row_count)
   is_result_last = plan.header.result_at + 1 >= plan.header.headings.size
-  if plan.written.is_plain and is_result_last {
+  written = if plan.written.is_plain and is_result_last {
     splice_rows(plan, placements, spare)
   } else {
     write_cells(plan, placements)
   }
+
+  prove is_proposal(written, plan, stowage, placements)
+  written
+}
+
+// Whether `bytes` has each of the plan's rows in turn, placed as the stowage says.
+spec fn is_proposal(bytes: [u8], plan: Plan, stowage: Stowage, placements: [Placement]) -> Bool {
+  placements.size == plan.written.row_count
+    and are_placed(placements, plan.drafts, stowage)
+    and if plan.written.is_plain and plan.header.result_at + 1 >= plan.header.headings.size {
+      bytes == spliced_rows(plan, placements, placements.size)
+    } else {
+      csv.is_written_table(bytes, proposed_table(plan, placements), ',', false)
+    }
 }
 
 // Whether the container that the stowage puts at `at` in a stack is given the tier that was there
@@ -169,23 +184,59 @@ simd fn splice_rows(plan: Plan, placements: [Placement], take spare: List<u8>) -
   out
 }
 
+// A row's cells as they were read, but with the tier and the verdict of its placement.
+spec fn proposed_cells(plan: Plan, row: Int, placement: Placement) -> [Text] {
+  header = plan.header
+  range_list(0, max(header.headings.size, header.result_at + 1)).map(at => {
+    if at == header.position(:tier) {
+      as_text(plan.grid().cell(placement.tier_row, at))
+    } else if at == header.result_at {
+      placement.verdict.name
+    } else {
+      as_text(plan.written.cell(row, at))
+    }
+  })
+}
+
+spec fn as_text(cell: [u8]) -> Text {
+  if cell.size <= Size.max_items() { cell.utf8() else "" } else { "" }
+}
+
+spec fn proposed_table(plan: Plan, placements: [Placement]) -> [List<Text>] {
+  range_list(0, placements.size).map(row => proposed_cells(plan, row, placements[row]))
+}
+
 fn write_cells(plan: Plan, placements: [Placement]) -> List<u8> {
+  spec table = proposed_table(plan, placements)
+  claim csv.is_written_table(result, table, ',', false)
+
   (grid, header) = (plan.written, plan.header)
   var writer = csv.Writer.for_programs(',', line_ending: :lf)
   for row, placement in placements {
+    invariant is_plain_writer(writer) and writer.is_between_rows()
+    invariant csv.is_written_table(writer.pending_text(), table[..row], ',', false)
+
+    spec start = writer.pending_text()
     for at in 0..max(header.headings.size, header.result_at + 1) {
-      writer.write_cell(
-        if at == header.position(:tier) {
-          plan.grid().text(plan.cell(placement.tier_row, :tier))
-        } else if at == header.result_at {
-          placement.verdict.name
-        } else {
-          grid.text(grid.span(row, at))
-        }
-      )
+      invariant is_plain_writer(writer) and writer.has_started_row(start, table[row], at)
+
+      spec before = writer
+      cell = if at == header.position(:tier) {
+        plan.grid().text(plan.cell(placement.tier_row, :tier))
+      } else if at == header.result_at {
+        placement.verdict.name
+      } else {
+        grid.text(grid.span(row, at))
+      }
+
+      prove cell == table[row][at]
+      writer.write_cell(cell)
+      proof csv.started_row_grows(writer, before, start, table[row], at)
     }
 
+    proof csv.started_row_ends(writer, start, table[row])
     writer.end_row()
+    proof csv.written_table_grows(writer.pending_text(), start, table, row, writer)
   }
 
   writer.take_text().into_bytes()

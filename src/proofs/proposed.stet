@@ -55,3 +55,7 @@ proof fn placing_goes_on(
 
   prove drafts.containers[drafts.bounds[index] + stowage.order_of(drafts, index)[at]].row == row
 }
+
+spec fn is_plain_writer(writer: csv.Writer) -> Bool {
+  not writer.escapes_formulas() and writer.separator_byte() == ',' and writer.row_ending() is :lf
+}
