@@ -6,15 +6,15 @@
 // the tiers from the bottom also tells an ordering how much weight is still to be stacked.
 import ./ordering { Cargo, Ordering }
 import ./orders {
-  arranged, is_lowest_overload, is_permitted, lifts_of, new_tier, weight_is_sum, as_drafted,
-  keeps_pins, pins_stay, same_weight_left, weight_falls, weight_from,
+  arranged, as_drafted, is_lowest_overload, is_permitted, keeps_pins, lifts_of, new_tier,
+  same_weight_left, weight_from, weight_is_sum,
 }
 import ./sorting {
-  after_passes, after_steps, only_one_is_sorted, outranks, passes_sort, sorted, steps_keep_weight,
+  after_passes, after_steps, only_one_is_sorted, passes_sort, sorted, steps_keep_weight,
 }
 import ./stack {
-  Container, Overload, PortTotals, is_valid, load_on, max_kilograms, share_is_count, share_of_lifts,
-  lifts_accounted, lifts_at, unloaded_at,
+  Container, Overload, PortTotals, lifts_accounted, lifts_at, load_on, max_kilograms,
+  share_is_count, share_of_lifts, unloaded_at,
 }
 
 part proofs/network, proofs/scores, proofs/totals
@@ -132,6 +132,7 @@ inline fn run_network(
 
     var lower = tiers[low]
     for high in low + 1..tiers.size {
+      // Each lane is where the network for one stack would be, with `lower` standing for its tier.
       invariant are_at_step(tiers.with_item_at(low, lower), unstacked, stacks, ordering, low, high)
 
       spec before = tiers.with_item_at(low, lower)
@@ -269,10 +270,6 @@ pub simd fn Trial.keep_better(edit self, other: Trial, source: i32, edit sources
     is_better[lane] = if wins & (other.overload[lane] == 0) { 1 } else { 0 }
   }
 
-  prove every lane: Lane {
-    (is_better[lane] != 0) == other.stacks[lane].beats(@stacks[lane])
-  }
-
   for lane in 0..lanes {
     @lifts[lane] = if is_better[lane] != 0 { other.lifts[lane] } else { @lifts[lane] }
     @overload[lane] = if is_better[lane] != 0 { 0 } else { @overload[lane] }
@@ -280,10 +277,6 @@ pub simd fn Trial.keep_better(edit self, other: Trial, source: i32, edit sources
   }
 
   for at, edit place in @places {
-    invariant every done in 0..at {
-      is_blend(@places[done], is_better, other.places[done], before.places[done])
-    }
-
     theirs = other.places[at]
     place.draft_tier = blend(is_better, theirs.draft_tier, place.draft_tier)
     place.port = blend(is_better, theirs.port, place.port)
@@ -296,15 +289,6 @@ pub simd fn Trial.keep_better(edit self, other: Trial, source: i32, edit sources
   )
   prove every lane: Lane {
     is_scored(@lifts, @overloaded_tier, @overload, lane, @stacks[lane])
-  } by {
-    prove is_scored(
-      before.lifts,
-      before.overloaded_tier,
-      before.overload,
-      lane,
-      before.stacks[lane],
-    )
-    prove is_scored(other.lifts, other.overloaded_tier, other.overload, lane, other.stacks[lane])
   }
 }
 
@@ -375,20 +359,12 @@ pub simd fn Trial.add_totals(self, proposed: Trial, lane_count: Size, edit by_po
     var unloaded: Row = [0; lanes], before: Row = [0; lanes], after: Row = [0; lanes]
     var next: Row = [i32.max_value(); lanes]
     for at, place in @places {
+      // Each lane has counted this port's containers so far, and passed over no later port.
       invariant every lane: Lane {
         has_tallied(@stacks[lane], at, port, unloaded[lane], next[lane])
       }
 
-      invariant every lane: Lane {
-        before[lane] == lifts_accounted(@stacks[lane].containers(), at, port)
-      }
-
-      invariant every lane: Lane {
-        after[lane] == lifts_accounted(proposed.stacks[lane].containers(), at, port)
-      }
-
       other = proposed.places[at]
-      proof tally_follows(@places, @stacks, at, port, unloaded, next)
       proof lifts_follow(@places, @stacks, at, port, before)
       proof lifts_follow(proposed.places, proposed.stacks, at, port, after)
 
@@ -444,7 +420,6 @@ pub simd fn Batch.record(self, edit trial: Trial) {
 
   var lifts = [0; lanes]
   for at, tier in @tiers {
-    invariant trial.places.size == @tiers.size
     invariant every lane: Lane {
       every done in 0..at { has_place(trial.places[done], lane, @stacks[lane], done) }
     }
@@ -470,11 +445,7 @@ inline fn count_in_the_way(tiers: [Tier], at: Size) -> Row {
 
   port = tiers[at].port
   var in_the_way: Row = [0; lanes]
-  for passed, above in tiers[at + 1..] {
-    invariant every lane: Lane {
-      in_the_way[lane] == going_further(tiers, lane, at, at + 1 + passed)
-    }
-
+  for above in tiers[at + 1..] {
     // This can't wrap, since a tier's number fits in a lane.
     for lane in 0..lanes {
       in_the_way[lane] = in_the_way[lane] +% if above.port[lane] > port[lane] { 1 } else { 0 }
@@ -515,7 +486,6 @@ inline fn find_overloads(
       has_searched(stacks[lane], at, draft_tiers[lane], loads[lane], above[lane])
     }
 
-    spec (tiers_before, loads_before, above_before) = (draft_tiers, loads, above)
     for lane in 0..lanes {
       with_own = above[lane] +% tier.weight[lane]  // At most the stack's weight, so it can't wrap.
       is_overloaded = with_own > tier.strength[lane]
@@ -526,17 +496,6 @@ inline fn find_overloads(
 
     prove every lane: Lane {
       has_searched(stacks[lane], at, draft_tiers[lane], loads[lane], above[lane])
-    } by {
-      search_follows(
-        tiers,
-        total_weight,
-        lane,
-        stacks[lane],
-        at,
-        tiers_before[lane],
-        loads_before[lane],
-        above_before[lane],
-      )
     }
   }
 

@@ -102,8 +102,6 @@ pub proof fn pins_stay(draft: [Container], tiers: [Size]) {
 
   claim every at in 0..draft.size {
     if draft[at].is_pinned { tiers[at] == at }
-  } by {
-    prove tiers[new_tier(draft, tiers, at)] == at
   }
 }
 

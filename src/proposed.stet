@@ -21,14 +21,11 @@ pub fn rows(plan: Plan, stowage: Stowage, take spare: List<u8> = []) -> List<u8>
 
   placements = place_rows(plan.drafts, stowage, plan.written.row_count)
   is_result_last = plan.header.result_at + 1 >= plan.header.headings.size
-  written = if plan.written.is_plain and is_result_last {
+  if plan.written.is_plain and is_result_last {
     splice_rows(plan, placements, spare)
   } else {
     write_cells(plan, placements)
   }
-
-  prove is_proposal(written, plan, stowage, placements)
-  written
 }
 
 // Whether `bytes` has each of the plan's rows in turn, placed as the stowage says.
@@ -80,20 +77,16 @@ fn place_rows(drafts: Stacks, stowage: Stowage, row_count: Size) -> List<Placeme
 
   var placements = List.filled(row_count, Placement { tier_row: no_row, verdict: :kept })
   for index, outcome in stowage.outcomes {
-    invariant placements.size == row_count and has_placed(placements, drafts, stowage, index, 0)
-
     draft = drafts.get(index)
     for at, tier in stowage.order(drafts, index) {
       invariant placements.size == row_count and has_placed(placements, drafts, stowage, index, at)
 
-      spec before = placements
       (row, tier_row) = (draft[tier].row, draft[at].row)
       if tier_row >= row_count or placements[row].tier_row != no_row {
         panic("each row is read once")
       }
 
       placements[row] = Placement { tier_row, verdict: outcome.verdict }
-      proof placing_goes_on(placements, before, drafts, stowage, index, at)
     }
   }
 
@@ -154,8 +147,10 @@ simd fn splice_rows(plan: Plan, placements: [Placement], take spare: List<u8>) -
   edit room = out[..]
   spec var done = 0
   grid.each_row(0, placements.size, (row, starts) => {
-    invariant 0 <= done <= placements.size and 0 <= at <= room.size
-    invariant room[..at] == spliced_rows(plan, placements, done)
+    // A block that's copied runs past its span, but never changes what's already been written.
+    invariant 0 <= done <= placements.size
+      and 0 <= at <= room.size
+      and room[..at] == spliced_rows(plan, placements, done)
 
     spec earlier = room[..at]
     placement = placements[row]
@@ -168,14 +163,19 @@ simd fn splice_rows(plan: Plan, placements: [Placement], take spare: List<u8>) -
     ending = endings[Int(placement.verdict)]
     room[at..at + ending_room].copy_from(ending.bytes)
     at += ending.size
+
+    // The padded ending starts with the verdict's text.
     prove ending.size <= ending_room
         and ending.bytes[..ending.size] == ending_of(placement.verdict) by {
       cases placement.verdict
     }
 
+    // The spans that were copied are this row's.
     prove starts[0] == grid.start_of(row, 0) and starts[tier_at] == grid.start_of(row, tier_at)
     prove starts[tier_at + 1] == grid.start_of(row, tier_at + 1)
       and starts[last_at + 1] == grid.start_of(row, last_at + 1)
+
+    // So the whole row has been added.
     prove room[..at] == earlier + spliced_row(plan, row, placement)
     spec done += 1
   })

@@ -54,13 +54,7 @@ pub fn Excerpt.of(
   }
 
   var counts: [Size; Verdict.all.size] = [0; Verdict.all.size]
-  for at, outcome in stowage.outcomes {
-    invariant every verdict: Verdict {
-      counts[Int(verdict)] == stowage.outcomes[..at].count(each => each.verdict == verdict)
-    }
-
-    counts[Int(outcome.verdict)] += 1
-  }
+  for outcome in stowage.outcomes { counts[Int(outcome.verdict)] += 1 }
 
   listings = Section.all.map(section => {
     match section {

@@ -61,7 +61,6 @@ fn Findings.find(edit self, edit batch: Batch) {
   @best.copy_from(@draft)
   @best_orderings = [no_ordering; lanes]
   for count, ordering in Ordering.all {
-    invariant @draft.stacks == loaded
     invariant every lane: Lane {
       batch.stacks[lane].draft == loaded[lane].draft
         and @best.stacks[lane].draft == loaded[lane].draft
@@ -129,7 +128,6 @@ pub fn group_by_height(drafts: Stacks) -> List<List<Size>> {
 
   var groups = List<List<Size>>()
   for index in 0..drafts.count() {
-    invariant drafts.has_stacks(index)
     invariant every done in 0..index { drafts.draft(done).size < groups.size }
     invariant every at, group in groups { group == with_height(drafts, at, index) }
 

@@ -2,7 +2,7 @@
 // is built. The network is proved to give these orders.
 import ./ordering { Ordering }
 import ./orders {
-  arranged, as_drafted, lifts_of, is_permitted, keeps_pins, new_tier, pins_stay, same_weight_left,
+  arranged, as_drafted, is_permitted, keeps_pins, lifts_of, new_tier, pins_stay, same_weight_left,
   swap_keeps_pins, swap_moves_weight, weight_falls, weight_from, weight_is_sum,
 }
 import ./stack { Container, load_on }
@@ -76,7 +76,6 @@ pub proof fn heavy_low_bearing_is_safest(draft: [Container], other: [Size]) {
 
   safest = sorted(draft, :heavy_low_bearing)
   bearing_is_validity(draft, other)
-  bearing_is_validity(draft, safest)
   exchange(draft, safest, other, 0)
 }
 

@@ -144,10 +144,6 @@ pub fn stow(drafts: Stacks, port_count: Size) -> Stowage {
     totals.unloaded == result.sum_at(drafts, port, :unloaded)
       and totals.draft_lifts == result.sum_at(drafts, port, :draft_lifts)
       and totals.proposed_lifts == result.sum_at(drafts, port, :proposed_lifts)
-  } by {
-    prove totals.unloaded == figure_in(totals, :unloaded)
-    prove totals.draft_lifts == figure_in(totals, :draft_lifts)
-    prove totals.proposed_lifts == figure_in(totals, :proposed_lifts)
   }
 
   var stowage = Stowage {
@@ -158,10 +154,9 @@ pub fn stow(drafts: Stacks, port_count: Size) -> Stowage {
 
   var is_placed = List.filled(drafts.containers.size, false)
   groups = group_by_height(drafts)
-  proof none_is_shorter_than_empty(drafts)
   for height, indexes in groups {
+    // The shorter stacks are in the totals, once each, and are settled.
     invariant has_added_shorter(stowage.by_port, drafts, height)
-    invariant stowage.has_room_for(drafts) and stowage.by_port.size == port_count
     invariant every index in 0..drafts.count() {
       if drafts.draft(index).size < height { stowage.has_settled(drafts, index) }
     }
@@ -189,16 +184,9 @@ inline fn Stowage.add_stacks(
 
   var search = Search.new(height), done: Size = 0
   while done < indexes.size {
-    invariant done <= indexes.size and @has_room_for(drafts) and @by_port.size == old @by_port.size
-    invariant has_also_settled(self, old self, drafts, indexes[..done])
-    invariant has_also_added(@by_port, old @by_port, drafts, indexes[..done])
-
     batch = indexes[done..min(done + lanes, indexes.size)]
     search.run(drafts, batch)
-    spec before = @by_port
     @add_batch(drafts, batch, search.findings, edit is_placed)
-    proof additions_join(@by_port, before, old @by_port, drafts, indexes[..done], batch)
-    prove indexes[..done] + batch == indexes[..done + batch.size]
     done += batch.size
   }
 }

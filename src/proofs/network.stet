@@ -150,17 +150,6 @@ proof fn step_follows(
 
   claim every lane: Lane {
     is_at_step(after, unstacked, lane, stacks[lane], ordering, low, high + 1)
-  } by {
-    prove is_at_step(before, unstacked, lane, stacks[lane], ordering, low, high)
-    prove is_step(
-      before[low],
-      before[high],
-      after[low],
-      after[high],
-      lane,
-      unstacked[lane],
-      ordering,
-    )
   }
 }
 
@@ -181,7 +170,6 @@ proof fn pass_follows(
     is_at_pass(tiers, unstacked, lane, stacks[lane], ordering, low + 1)
   } by {
     Loaded { draft, order } = stacks[lane]
-    prove is_at_step(tiers, with_lower, lane, stacks[lane], ordering, low, tiers.size)
     steps_keep_weight(
       draft,
       after_passes(draft, order, ordering, low),
@@ -209,7 +197,6 @@ proof fn passes_end(
     holds_stack(tiers, total_weight, lane, all_sorted(stacks, ordering)[lane])
   } by {
     Loaded { draft, order } = stacks[lane]
-    prove is_at_pass(tiers, unstacked, lane, stacks[lane], ordering, tiers.size)
     passes_sort(draft, order, ordering, tiers.size)
     only_one_is_sorted(draft, after_passes(draft, order, ordering, tiers.size), ordering)
     same_weight_left(draft, order, sorted(draft, ordering), 0)

@@ -33,29 +33,6 @@ spec fn has_placed(
     }
 }
 
-proof fn placing_goes_on(
-  placements: [Placement],
-  before: [Placement],
-  drafts: Stacks,
-  stowage: Stowage,
-  index: Int,
-  at: Int,
-) {
-  require has_placed(before, drafts, stowage, index, at)
-  require 0 <= index < stowage.outcomes.size, 0 <= at < drafts.draft(index).size
-
-  spec row = drafts.draft(index)[stowage.order_of(drafts, index)[at]].row
-
-  require row < before.size, before[row].tier_row == no_row
-  require placements.size == before.size,
-    every other in 0..before.size { other == row or placements[other] == before[other] }
-  require is_marked(placements, drafts, stowage, index, at)
-
-  claim has_placed(placements, drafts, stowage, index, at + 1)
-
-  prove drafts.containers[drafts.bounds[index] + stowage.order_of(drafts, index)[at]].row == row
-}
-
 spec fn is_plain_writer(writer: csv.Writer) -> Bool {
   not writer.escapes_formulas() and writer.separator_byte() == ',' and writer.row_ending() is :lf
 }

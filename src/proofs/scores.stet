@@ -106,16 +106,6 @@ spec fn lifts_to_reach(tiers: [Tier], lane: Lane, at: Int) -> Int {
   if has_port_below(tiers, lane, at, at) { 0 } else { going_further(tiers, lane, at, tiers.size) }
 }
 
-proof fn going_further_is_count(tiers: [Tier], lane: Lane, stack: [Container], at: Int, end: Int) {
-  require 0 <= at < end <= tiers.size, stack.size == tiers.size
-  require every tier in 0..tiers.size { tiers[tier].port[lane] == stack[tier].port }
-  decreases end
-  claim going_further(tiers, lane, at, end)
-    == stack[at + 1..end].count(above => above.port > stack[at].port)
-
-  if end > at + 1 { going_further_is_count(tiers, lane, stack, at, end - 1) }
-}
-
 spec fn shares_below(stack: Loaded, end: Int) -> Int {
   require keeps_pins(stack.draft, stack.order)
 
@@ -125,11 +115,6 @@ spec fn shares_below(stack: Loaded, end: Int) -> Int {
 proof fn count_is_share(tiers: [Tier], lane: Lane, stack: Loaded, at: Int) {
   require holds(tiers, lane, stack.draft, stack.order), 0 <= at < tiers.size
   claim lifts_to_reach(tiers, lane, at) == share_of_lifts(stack.containers(), at)
-
-  containers = stack.containers()
-  prove every tier in 0..tiers.size { tiers[tier].port[lane] == containers[tier].port }
-  going_further_is_count(tiers, lane, containers, at, tiers.size)
-  if not has_port_below(tiers, lane, at, at) { share_is_count(containers, at) }
 }
 
 // The bound shows that adding up the shares doesn't wrap.
@@ -155,15 +140,12 @@ proof fn counts_are_shares(
   require every lane: Lane { counts[lane] == lifts_to_reach(tiers, lane, at) }
   claim every lane: Lane {
     counts[lane] == share_of_lifts(stacks[lane].containers(), at)
-  } by {
-    count_is_share(tiers, lane, stacks[lane], at)
   }
 
   claim every lane: Lane {
     shares_below(stacks[lane], at + 1) == shares_below(stacks[lane], at) + counts[lane]
       and 0 <= shares_below(stacks[lane], at + 1) <= 1 << 62
   } by {
-    count_is_share(tiers, lane, stacks[lane], at)
     shares_are_bounded(tiers, lane, stacks[lane], at + 1)
   }
 }
@@ -189,32 +171,6 @@ spec fn has_searched(stack: Loaded, start: Int, tier: Int, load: Int, above: Int
     and load == weight_from(draft, order, lowest + 1)
     and not bears_load(stack, lowest)
     and every at in start..lowest { bears_load(stack, at) }
-}
-
-proof fn search_follows(
-  tiers: [Tier],
-  total_weight: Row,
-  lane: Lane,
-  stack: Loaded,
-  at: Int,
-  tier: i32,
-  load: i32,
-  above: i32,
-) {
-  require holds_stack(tiers, total_weight, lane, stack), 0 <= at < tiers.size
-  require has_searched(stack, at + 1, tier, load, above)
-
-  spec with_own = above +% tiers[at].weight[lane]
-  claim if with_own > tiers[at].strength[lane] {
-    has_searched(stack, at, tiers[at].draft_tier[lane], above, with_own)
-  } else {
-    has_searched(stack, at, tier, load, with_own)
-  }
-
-  weight_falls(stack.draft, stack.order, 0, at)
-  prove holds_at(tiers[at], lane, stack.draft, at, stack.order[at])
-  prove with_own == weight_from(stack.draft, stack.order, at)
-  prove new_tier(stack.draft, stack.order, stack.order[at]) == at
 }
 
 proof fn search_ends(stack: Loaded, tier: Int, load: Int, above: Int) {

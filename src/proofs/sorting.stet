@@ -131,6 +131,8 @@ proof fn sorted_orders_agree(
   if count > 0 {
     low = count - 1
     sorted_orders_agree(draft, first, second, ordering, low)
+
+    // If they differed here, each one's container would outrank the other's.
     rivals(draft, first, second, ordering, low)
     rivals(draft, second, first, ordering, low)
     same_weight_left(draft, first, second, low)
@@ -146,7 +148,6 @@ proof fn rivals(draft: [Container], tiers: [Size], other: [Size], ordering: Orde
 
   pins_stay(draft, tiers)
   pins_stay(draft, other)
-  prove is_filled_well(draft, tiers, ordering, low)
   prove new_tier(draft, tiers, other[low]) >= low
 }
 
@@ -178,10 +179,7 @@ proof fn exchange(draft: [Container], safest: [Size], valid: [Size], low: Int) {
   decreases draft.size - low
   claim all_bear(draft, safest)
 
-  if low == draft.size {
-    prove safest == valid
-    return
-  }
+  if low == draft.size { return }
 
   high = new_tier(draft, valid, safest[low])
   prove low == high or (low < high and not (draft[low].is_pinned or draft[high].is_pinned)) by {
@@ -191,7 +189,6 @@ proof fn exchange(draft: [Container], safest: [Size], valid: [Size], low: Int) {
 
   rivals(draft, safest, valid, :heavy_low_bearing, low)
   same_weight_left(draft, safest, valid, low)
-  swap_keeps_pins(draft, valid, low, high)
   heavier_goes_down(draft, valid, low, high)
   exchange(draft, safest, valid.swapped(low, high), low + 1)
 }

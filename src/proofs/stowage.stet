@@ -36,9 +36,6 @@ proof fn best_follows_rules(draft: [Container], outcome: Outcome) {
 
   nothing_moves(draft)
   pins_stay(draft, best_order(draft))
-  prove if every at, tier in best_order(draft) { tier == at } {
-    best_order(draft) == as_drafted(draft)
-  }
 }
 
 proof fn flag_is_needed(draft: [Container], outcome: Outcome) {
@@ -157,19 +154,6 @@ proof fn batch_adds_up(
   }
 }
 
-proof fn additions_join(
-  last: [PortTotals],
-  middle: [PortTotals],
-  first: [PortTotals],
-  drafts: Stacks,
-  earlier: [Size],
-  later: [Size],
-) {
-  require has_also_added(middle, first, drafts, earlier),
-    has_also_added(last, middle, drafts, later)
-  claim has_also_added(last, first, drafts, earlier + later)
-}
-
 proof fn shorter_grows(drafts: Stacks, height: Int, end: Size, port: Int, figure: Figure) {
   decreases end
   claim shorter_parts(drafts, 0, end, port, figure) == 0
@@ -178,15 +162,6 @@ proof fn shorter_grows(drafts: Stacks, height: Int, end: Size, port: Int, figure
       + parts_of(drafts, with_height(drafts, height, end), port, figure)
 
   if end > 0 { shorter_grows(drafts, height, end - 1, port, figure) }
-}
-
-proof fn none_is_shorter_than_empty(drafts: Stacks) {
-  require drafts.is_well_formed()
-  claim every port: Size {
-    every figure: Figure { shorter_parts(drafts, 0, drafts.count(), port, figure) == 0 }
-  } by {
-    shorter_grows(drafts, 0, drafts.count(), port, figure)
-  }
 }
 
 proof fn height_adds_up(by_port: [PortTotals], before: [PortTotals], drafts: Stacks, height: Int) {

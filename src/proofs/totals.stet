@@ -36,37 +36,6 @@ spec fn has_tallied(stack: Loaded, end: Int, port: Int, unloaded: Int, next: Int
     and every at in 0..end { not (port < stack.containers()[at].port < next) }
 }
 
-proof fn tally_follows(
-  places: [Place],
-  stacks: [Loaded],
-  at: Int,
-  port: i32,
-  unloaded: Row,
-  next: Row,
-) {
-  require stacks.size == lanes, every lane: Lane { has_places(places, lane, stacks[lane]) }
-  require 0 <= at < places.size
-  require every lane: Lane {
-    has_tallied(stacks[lane], at, port, unloaded[lane], next[lane])
-  }
-
-  claim every lane: Lane {
-    found = places[at].port[lane]
-    count = unloaded[lane] +% if found == port { 1 } else { 0 }
-    has_tallied(
-      stacks[lane],
-      at + 1,
-      port,
-      count,
-      if found > port { min(next[lane], found) } else { next[lane] },
-    )
-  } by {
-    prove has_places(places, lane, stacks[lane])
-    prove has_place(places[at], lane, stacks[lane], at)
-    prove has_tallied(stacks[lane], at, port, unloaded[lane], next[lane])
-  }
-}
-
 // Only a port's lowest container has a share of its lifts, so `|` adds the shares.
 proof fn lifts_follow(places: [Place], stacks: [Loaded], at: Int, port: i32, lifts: Row) {
   require stacks.size == lanes, every lane: Lane { has_places(places, lane, stacks[lane]) }
@@ -78,12 +47,6 @@ proof fn lifts_follow(places: [Place], stacks: [Loaded], at: Int, port: i32, lif
   claim every lane: Lane {
     share = if places[at].port[lane] == port { places[at].lifts[lane] } else { 0 }
     (lifts[lane] | share) == lifts_accounted(stacks[lane].containers(), at + 1, port)
-  } by {
-    prove has_places(places, lane, stacks[lane])
-    prove has_place(places[at], lane, stacks[lane], at)
-    share = if places[at].port[lane] == port { places[at].lifts[lane] } else { 0 }
-    prove lifts[lane] == 0 or share == 0
-    prove lifts[lane] + share == lifts_accounted(stacks[lane].containers(), at + 1, port)
   }
 }
 
