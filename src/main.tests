@@ -182,6 +182,50 @@ fn plan_in_pieces() -> Text {
       .join("")
 }
 
+test "a plan in pieces gets the same report without --out" (seed: u32, is_summary: Bool)
+    with scenarios {
+  text = samples.any_plan(seed, 20)
+  flag = if is_summary { "--summary" } else { "" }
+  with_small_pieces(() => {
+    result = run_command("- -p '{samples.ports.join(",")}' {flag}", input: text)
+    expected = plain.run(text, samples.ports, is_summary) catch _ {
+      expect result.exit_code == 2 and result.stdout == ""
+      return
+    }
+
+    expect result.stdout == expected.report
+    expect result.exit_code == if expected.flagged > 0 { 1 } else { 0 }
+  })
+}
+
+// The usual rows are read by other code than the rest, and have at most eight digits in a number.
+test "a stack in a later piece may weigh the most that's allowed, but no more" with scenarios {
+  top_weight = each(10, 11)
+  heavy = List.filled_by(10, tier => "T,{tier},heavy-{tier},A,99999999,99999999,\n").join("")
+  text = plan_in_pieces().replace(",B,", ",SGSIN,") + heavy + "T,10,top,A,{top_weight},0,\n"
+  with_small_pieces(() => {
+    expect_plain_output(text, false)
+    expect (read_file("new.csv") == "untouched") == (top_weight == 11)
+  })
+}
+
+test "a header that's longer than a piece, or has a column twice, is read as usual" with scenarios {
+  heading = each("n".repeat(200), " TIER")
+  rows = plan_in_pieces().trim_prefix(header).replace(",B,", ",SGSIN,").replace("\n", ",1\n")
+  with_small_pieces(() => expect_plain_output("{header.trim_end()},{heading}\n{rows}", false))
+}
+
+test "a byte that isn't UTF-8 is refused, in the header or in any piece" with scenarios {
+  var input = copy plan_in_pieces().replace("\n", ",note\n").bytes
+  row_ends = List.filled_by(input.size, at => at).filter(at => input[at] == '\n')
+  input[row_ends[each(0, 1, 15, 30)] - 1] = 0xff
+  with_small_pieces(() => {
+    expect run_command("- -p A,B -o new.csv", input: input)
+      == CommandResult { exit_code: 2, stderr: "restack: the plan isn't UTF-8 text\n" }
+    expect_files([])
+  })
+}
+
 test "whatever fails, a plan in pieces is saved whole or not at all" with scenarios {
   with_small_pieces(() => {
     scenarios.write_file("new.csv", "an earlier plan")
