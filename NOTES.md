@@ -13,7 +13,7 @@
 2. A pinned container never moves.
 3. No order that's proposed puts more on a container than its load limit.
 4. A valid stack is changed only if that saves extra lifts.
-5. A stack with no valid order found is flagged and left as drafted. No other stack is flagged.
+5. A stack that has no valid order is flagged and left as drafted. No other stack is flagged.
 6. Each stack gets the permitted order with the fewest extra lifts, out of those that were tried.
 7. The extra lifts that are printed for a port are those that its cranes would have to make.
 
@@ -36,3 +36,5 @@
 - A conflict, or a flag, names the lowest container that's overloaded.
 - `--out` refuses the draft's own file, is saved whole or not at all, and has LF line endings. It
   overwrites a `stack_result` column that's already there.
+- A run that's killed while it saves, even by Ctrl-C, can leave a hidden file beside `--out`. The
+  next save to that name removes it.

@@ -93,25 +93,50 @@ pipe, a device or a link. A stack's time grows with the square of its height, so
     python3 bench/measure.py tmp/fleet.csv 10 tmp/restack
 
 ## What's proved, checked and tested
-**Proved,** of the decision that's made for each stack, once it has been read:
-- A stack is called kept or improved exactly when its draft is within the load limits.
-- An overloaded draft is called repaired if the network proposes an order, and flagged if not.
-
-**Checked on every run,** by a test that's proved to let no bad order through. If an order that the
-network proposed ever broke one of these, the program would stop before it saved or printed anything:
+**Proved,** of every stack once it has been read, through the vector code itself:
 - Every container stays in its stack, once, and the pinned ones keep their tiers.
-- No proposed order exceeds a load limit.
+- A stack that isn't flagged ends up within its load limits.
+- A valid stack is changed only to an order with fewer extra lifts.
+- A stack is flagged exactly when no order that keeps its pins is valid. So a valid order is found
+  whenever one exists.
+- A stack is called kept or improved exactly when its draft is valid. One that's kept or flagged is
+  left as drafted, and any other is changed.
+- The network gives each ordering's order, as the table above describes it, and no valid one of
+  those takes fewer lifts than the order that's proposed. Ties go as NOTES.md says.
+- The extra lifts that are counted for a stack, as drafted and as proposed, are the containers that
+  a crane would set aside, added up over the ports.
+- Each port's totals are the sums over the stacks: the containers unloaded, and the extra lifts as
+  drafted and as proposed. Adding up the pieces' totals for a port is proved too.
+- A stack has a conflict exactly when it isn't flagged, and unloading order would take fewer lifts
+  but is overloaded. The container that a conflict or a flag picks out is the lowest overloaded
+  one, and the load is what rests on it.
+- In the rows that are made for `--out`, each container has the tier of its place in the proposed
+  order and its stack's result, and its other cells are as they were read. That holds for both ways
+  that rows are written.
+
+**Where the proofs stop.** They start from the stacks and cells that were read. They end at the
+numbers that are handed to the report, and at the bytes of the proposed plan's rows. They're about
+runs that finish, so that a run doesn't stop with an internal error is only tested.
+
+The main claims are on `stow` in src/stowage.stet and `rows` in src/proposed.stet. Their terms are
+defined there and in src/stack.stet, src/orders.stet and src/sorting.stet, and the longer proofs
+are in src/proofs/. `stet prove --list-claims` lists them all.
+
+**Checked on every run.** If one of these failed, the program would stop before it replaced the
+saved plan or printed a report:
+- Each proposed order has every container once, keeps the pins and is within the limits. That's
+  proved, and the check is kept as well.
+- With `--out`, the stacks that were read have each row exactly once.
 
 **Only tested:**
-- The network sorts and scores as a plain model does, and the best of its orders is the one chosen.
-- A valid stack is changed only to an order with fewer extra lifts. The decision is proved to go by
-  the network's count of lifts, but that count is only tested.
-- The extra lifts that are added up for each port are the containers that stay aboard there, above
-  one that comes off.
-- Every stack goes through the decision and the check, and one that's kept or flagged is left as
-  drafted.
-- A valid order is found whenever one exists. This is compared with trying every order.
-- Finding the conflicts, reading the plan, printing the report and saving the proposed plan. On
-  generated plans, whole and in pieces, all the output is compared with that of a plain version in
-  src/plain.tests. One script checks the saved plan and the printed totals against the rules, on
-  20,000 stacks. Another checks that 300,000 stacks get the same output in pieces as whole.
+- Reading the plan and the route, refusing their mistakes, and cutting a long plan into pieces and
+  joining them again.
+- Laying out and printing the report, with its `Saved` column and `Total` row, the saved plan's
+  header, and the exit code. On generated plans, whole and in pieces, all the output is compared
+  with that of a plain version in src/plain.tests. One script checks the saved plan and the printed
+  totals against the rules, on 20,000 stacks. Another checks that 300,000 stacks get the same output
+  in pieces as whole.
+- `--out` is saved whole or not at all, whether the disk fills, a write or a sync fails, or the
+  power is cut. A save that fails partway leaves an earlier file as it was, with no hidden file
+  beside it.
+- How often the proposed order is the best that there is.

@@ -1,5 +1,5 @@
-// Decides between a stack's draft and the order that the search proposes. The search isn't trusted:
-// every order that leaves the program has come through `decide`.
+// Decides between a stack's draft and the order that the search proposes. The search is proved, but
+// every order that leaves the program is still checked here, by code that shares nothing with it.
 import ./orders { arranged, is_permitted, is_rearrangement, lifts_of, weight_from, weight_is_sum }
 import ./stack { Container, is_valid, is_within_limits, load_on, total_lifts }
 

@@ -6,7 +6,7 @@
 // heavy_low_bearing is valid whenever any order is, even with pins. Take a valid order, and swap
 // its lowest free container with the heaviest one that could stand there. The one that moves up
 // bore more before, and those in between get no more load. The same then goes for the next free
-// tier.
+// tier. `sorting.heavy_low_bearing_is_safest` proves this.
 pub table Ordering  | is_by_port: Bool | is_bearing: Bool | title: Str {
   unloading         | true             | false            | "unloading"
   unloading_bearing | true             | true             | "unloading, bearing"
