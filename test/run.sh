@@ -23,6 +23,11 @@ expect_exit 1 "$PROGRAM" "$examples/draft.csv" --ports SGSIN,AEJEA,NLRTM -o prop
 diff "$examples/report.txt" out
 diff "$examples/proposed.csv" proposed.csv
 
+cp "$examples/draft.csv" draft.csv
+expect_exit 2 "$PROGRAM" - --ports SGSIN,AEJEA,NLRTM -o draft.csv < draft.csv
+expect_text err 'would overwrite the draft'
+diff "$examples/draft.csv" draft.csv
+
 expect_exit 2 "$PROGRAM" missing --ports A
 expect_text err 'no such file or folder'
 
