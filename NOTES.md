@@ -34,7 +34,9 @@
 - A flagged stack counts toward the lifts in its drafted order. It's saved in that order by `--out`,
   marked `flagged`, and isn't listed as a conflict.
 - A conflict, or a flag, names the lowest container that's overloaded.
-- `--out` refuses the draft's own file, is saved whole or not at all, and has LF line endings. It
-  overwrites a `stack_result` column that's already there.
+- `--out` refuses the draft's own file, by any name, even if that's given as `- < draft.csv`. It
+  can't tell which file a pipe was filled from.
+- `--out` is saved whole or not at all, and has LF line endings. It overwrites a `stack_result`
+  column that's already there.
 - A run that's killed while it saves, even by Ctrl-C, can leave a hidden file beside `--out`. The
   next save to that name removes it.

@@ -3,7 +3,7 @@
 // Reads a draft plan, reorders each stack for fewer extra lifts, and prints a report.
 import cli
 import io
-import system { OpenFile }
+import system { OpenFile, Stdin }
 import ./listing { Listing }
 import ./pieces { Job, Results }
 import ./plan { Plan }
@@ -31,9 +31,16 @@ Options is cli.Cli {
 // The ways that a run can fail. Each one holds the message for the user.
 type Failure = bad_input(Text) | write_failed(Text)
 
+// With no path, the draft is whichever file standard input is redirected from.
+fn is_same_file(draft: Path?, out: Path) -> Bool {
+  if draft is some(path) { return io.is_same_file(path, out) }
+  :ok(input) = Stdin.stat_file() else return false
+  io.stat(out) is some(output) and output.is_same_file(input)
+}
+
 fn refuse_to_overwrite_draft(options: Options) {
-  (some(draft), some(out)) = (options.plan.path(), options.out) else return
-  is_draft = io.is_same_file(draft, out.path()) catch e { fail Failure.bad_input("{e}") }
+  out = options.out else return
+  is_draft = is_same_file(options.plan.path(), out.path()) catch e { fail Failure.bad_input("{e}") }
   if is_draft { fail Failure.bad_input("--out would overwrite the draft") }
 }
 
