@@ -114,6 +114,17 @@ test "a plan that can't be saved exits with 3" with scenarios {
   })
 }
 
+test "so does an --out in a folder that can't be entered" with scenarios {
+  with_tool(() => {
+    scenarios.write_file("private/new.csv", "an earlier plan")
+    scenarios.main_host().edit_disk(disk => { disk.denied = ["private/new.csv"] })
+    expect run_command("draft.csv -p {ports} -o private/new.csv") == CommandResult {
+      exit_code: 3,
+      stderr: "restack: the proposed plan wasn't saved: \"private/new.csv\": access is denied\n",
+    }
+  })
+}
+
 test "whatever fails, the proposed plan is saved whole or not at all" with scenarios {
   with_tool(() => {
     check_all_or_nothing("- -p A,B -o draft.csv", input: header + "S,1,a,A,1,9,\nS,2,b,B,1,9,\n")
