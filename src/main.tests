@@ -125,6 +125,21 @@ test "so does an --out in a folder that can't be entered" with scenarios {
   })
 }
 
+test "the exit code blames whichever of the plan and --out can't be used" with scenarios {
+  unusable = each("missing/a.csv", "private/a.csv", "private", "draft.csv/a.csv", "n".repeat(300))
+  with_tool(() => {
+    scenarios.write_file("private/a.csv", example)
+    scenarios.write_file("new.csv", "an earlier plan")
+    scenarios.main_host().edit_disk(disk => { disk.denied = ["private/a.csv"] })
+    expect run_command("{unusable} -p {ports} -o new.csv").exit_code == 2
+    for plan in ["draft.csv", "-"] {
+      result = run_command("{plan} -p {ports} -o {unusable}", input: example)
+      expect result.exit_code == 3 and result.stdout == ""
+      expect result.stderr.starts_with("restack: the proposed plan wasn't saved: ")
+    }
+  })
+}
+
 test "whatever fails, the proposed plan is saved whole or not at all" with scenarios {
   with_tool(() => {
     check_all_or_nothing("- -p A,B -o draft.csv", input: header + "S,1,a,A,1,9,\nS,2,b,B,1,9,\n")
