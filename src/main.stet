@@ -3,7 +3,7 @@
 // Reads a draft plan, reorders each stack for fewer extra lifts, and prints a report.
 import cli
 import io
-import system { OpenFile, Stdin }
+import system { OpenFile }
 import ./listing { Listing }
 import ./pieces { Job, Results }
 import ./plan { Plan }
@@ -31,22 +31,22 @@ Options is cli.Cli {
 // The ways that a run can fail. Each one holds the message for the user.
 type Failure = bad_input(Text) | write_failed(Text)
 
-// With no path, the draft is whichever file standard input is redirected from.
-fn is_same_file(draft: Path?, out: Path) -> Bool {
-  if draft is some(path) { return io.is_same_file(path, out) }
-  :ok(input) = Stdin.stat_file() else return false
-  io.stat(out) is some(output) and output.is_same_file(input)
+fn Failure.unreadable(error: io.Error) -> Failure { :bad_input("{error}") }
+
+fn Failure.not_saved(error: io.Error) -> Failure {
+  :write_failed("the proposed plan wasn't saved: {error}")
 }
 
 fn refuse_to_overwrite_draft(options: Options) {
   out = options.out else return
-  is_draft = is_same_file(options.plan.path(), out.path()) catch e { fail Failure.bad_input("{e}") }
-  if is_draft { fail Failure.bad_input("--out would overwrite the draft") }
+  draft = (source.stat(options.plan.path()) catch e { fail Failure.unreadable(e) }) else return
+  earlier = (io.stat(out.path()) catch e { fail Failure.not_saved(e) }) else return
+  if draft.is_same_file(earlier) { fail Failure.bad_input("--out would overwrite the draft") }
 }
 
 // Reads the plan all at once. This takes rows in any order, and finds a plan's first mistake.
 fn solve_whole(take source: Source, job: Job) -> Results {
-  bytes = source.read_all() catch e { fail Failure.bad_input("{e}") }
+  bytes = source.read_all() catch e { fail Failure.unreadable(e) }
   text = bytes.into_text() else fail Failure.bad_input("the plan isn't UTF-8 text")
   plan = Plan.parse(text, job.route) catch e {
     fail Failure.bad_input("line {e.line}: {e.message}")
@@ -91,7 +91,7 @@ fn solve_and_save(take source: Source, job: Job, out: Path?) -> (List<Excerpt>, 
   results = take found else solve_whole(source, job)
   if out is not none {
     io.save_or_print(out, add => for part in results.proposed { add(part) }) catch e {
-      fail Failure.write_failed("the proposed plan wasn't saved: {e}")
+      fail Failure.not_saved(e)
     }
   }
 
@@ -103,7 +103,7 @@ fn print(lines: [u8]) { io.with_stdout(add => add(lines)) }
 // Returns the number of stacks that were flagged.
 fn run(options: Options, route: Route, piece_size: Size) -> Size {
   refuse_to_overwrite_draft(options)
-  source = Source.open(options.plan.path()) catch e { fail Failure.bad_input("{e}") }
+  source = Source.open(options.plan.path()) catch e { fail Failure.unreadable(e) }
   job = Job { route, is_summary: options.summary, is_saved: options.out is not none, piece_size }
 
   // The report comes second, since a reader that closes its pipe ends the program.

@@ -1,5 +1,6 @@
 // The draft's bytes, which any core can read a part of.
 import io
+import system { Stdin }
 import ./lists { resize }
 
 // A pipe can be read only once, so all that comes through it is kept.
@@ -10,6 +11,13 @@ pub fn Source.open(path: Path?) -> Source {
   if path is none and io.open_stdin() is some(file) { return of_file(file) }
   if path is some(named) and is_regular_file(named) { return of_file(io.open(named)) }
   :memory(io.reader_or_stdin(path).read_all())
+}
+
+// Describes the file that `Source.open` would read. Returns none if that's missing, or if standard
+// input isn't redirected from a file.
+pub fn stat(path: Path?) -> io.Stat? {
+  if path is some(named) { return io.stat(named) }
+  if Stdin.stat_file() is :ok(found) { found } else { none }
 }
 
 fn of_file(take file: io.File) -> Source {
