@@ -1,4 +1,5 @@
 // These tests run the real main on a simulated machine.
+import sim
 import tasks
 import server/scenarios {
   CommandResult, check_all_or_nothing, read_file, run_command, start_command,
@@ -299,5 +300,38 @@ test "a plan in pieces that can't be saved exits with 3, and prints no report" w
     result = run_command("- -p A,B -o missing/new.csv", input: plan_in_pieces())
     expect result.exit_code == 3 and result.stdout == ""
     expect result.stderr.contains("the proposed plan wasn't saved")
+  })
+}
+
+// A stack with a long note between its ends, so that no one read gets both of them.
+fn long_draft(bottom: Str, top: Str) -> Text {
+  "{header.trim_end()},note\nS,1,{bottom},A,1,9,,{"n".repeat(70_000)}\nS,2,{top},A,1,9,,\n"
+}
+
+// Rewrites plan.csv in place, just before one of the tool's file operations. Returns false if the
+// tool ended before that one.
+fn is_rewritten_at(operation: Int, before: Str, after: Str) -> Bool {
+  scenarios.write_file("plan.csv", before)
+  _ = tasks.sleep(1s)  // The file's time has to change.
+  (result, rewrite) = sim.pause_at_file_operation(
+    operation,
+    1m,
+    () => run_command("plan.csv -p A -o new.csv"),
+    _ => scenarios.write_file("plan.csv", after),
+  )
+
+  // The answer is the one for the draft as it was, or as it is.
+  answer = (result, read_file("new.csv") else "")
+  expect [before, after].any(draft => {
+    expected = plain.run(draft, ["A"], false) catch _ { panic("it has no mistake") }
+    answer == (CommandResult { stdout: expected.report }, expected.proposed)
+  })
+
+  rewrite is not none
+}
+
+test "a draft that's rewritten while it's read isn't mixed with its old rows" with scenarios {
+  with_tool(() => {
+    _ = is_rewritten_at(each(1..=12), long_draft("old-1", "old-2"), long_draft("new-1", "new-2"))
   })
 }
