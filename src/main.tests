@@ -335,3 +335,24 @@ test "a draft that's rewritten while it's read isn't mixed with its old rows" wi
     _ = is_rewritten_at(each(1..=12), long_draft("old-1", "old-2"), long_draft("new-1", "new-2"))
   })
 }
+
+// Every row has the version, and one in the middle is longer than a read.
+fn versioned_draft(version: Str, row_count: Size) -> Text {
+  rows = List.filled_by(row_count, row => {
+    note = "n".repeat(if row == 3 { 70_000 } else { 60 })
+    "S{row / 2},{row % 2},{version}-{row},A,1,9,,{note}\n"
+  })
+
+  "{header.trim_end()},note\n{rows.join("")}"
+}
+
+test "however and whenever a draft is rewritten, the answer is for one version" with scenarios {
+  piece_size = each(150, pieces.usual_size)
+  (version, row_count) = each(("new", 5), ("new", 6), ("new", 7), ("old", 7))
+  operation = each(1..=40)
+  scenarios.run(() => restack(piece_size), autostart: false, () => {
+    was_rewritten =
+      is_rewritten_at(operation, versioned_draft("old", 6), versioned_draft(version, row_count))
+    if operation == 40 { expect not was_rewritten }  // So no operation was left out.
+  })
+}
