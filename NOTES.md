@@ -34,6 +34,7 @@
 - A flagged stack counts toward the lifts in its drafted order. It's saved in that order by `--out`,
   marked `flagged`, and isn't listed as a conflict.
 - A conflict, or a flag, names the lowest container that's overloaded.
+- A draft that changes while it's being read is read again, and is refused if that keeps happening.
 - `--out` refuses the draft's own file, by any name, even if that's given as `- < draft.csv`. It
   can't tell which file a pipe was filled from.
 - `--out` is saved whole or not at all, and has LF line endings. It overwrites a `stack_result`

@@ -47,17 +47,22 @@ pub fn Source.read(self, start: Size, end: Size, edit bytes: List<u8>) {
   }
 }
 
-// Calls `f`, and fails if the file changed meanwhile.
+// Calls `f`, and fails if the file changed meanwhile, or no longer has the size that it was opened
+// with.
 pub fn Source.while_unchanged<T: Owned, E>(self, f: fn() -> T fails E | io.Error) -> T {
   match self {
-    :file(file, _) => file.fail_if_changed(f)
+    :file(file, size) => file.fail_if_changed(() => {
+      if file.size() != size { fail file.error(:changed) }
+      f()
+    })
     :memory(_) => f()
   }
 }
 
+// A file that changes meanwhile is read again.
 pub fn Source.read_all(take self) -> List<u8> {
   match take self {
-    :file(file, _) => file.into_reader().read_all()
+    :file(file, _) => file.read_all()
     :memory(bytes) => bytes
   }
 }
