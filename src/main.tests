@@ -48,6 +48,15 @@ test "a conflict says so if heavy low breaks a limit too" with scenarios {
   })
 }
 
+test "a no-break space after a stack's name doesn't hide its overload" with scenarios {
+  input = header + "S,1,weak,A,1,1,yes\nS\u{a0},2,heavy,A,5,9,\n"
+  with_tool(() => {
+    result = run_command("- -p A", input: input)
+    expect result.exit_code == 1
+    expect result.stdout.lines()[2] == "S      5 kg on weak (pinned), limit 1 kg"
+  })
+}
+
 test "an empty plan has no lifts, and every port is still listed" with scenarios {
   with_tool(() => {
     result = run_command("- -p A,B", input: header)
