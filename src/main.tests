@@ -57,6 +57,15 @@ test "a no-break space after a stack's name doesn't hide its overload" with scen
   })
 }
 
+test "no kind of space around a cell, a heading or a port changes the report" with scenarios {
+  space = samples.spaces[each(0..samples.spaces.size)]
+  spaced = example_text().replace(",", "{space},{space}").replace("\n0", "{space}\n{space}0")
+  route = "{space}{ports.replace(",", "{space},{space}")}{space}"
+  with_tool(() => {
+    expect run_command("- -p '{route}'", input: spaced).stdout == example_report.utf8_lossy()
+  })
+}
+
 test "an empty plan has no lifts, and every port is still listed" with scenarios {
   with_tool(() => {
     result = run_command("- -p A,B", input: header)

@@ -33,6 +33,7 @@ test "a plan whose stacks are together is done in pieces, however it's written" 
       .replace(",1,C", "\",1,C")
       .replace(",2,C", "\",2,C"),
     plan.replace("C", "é"),
+    plan.replace(",1,C", "\u{a0},1,C"),
     plan.replace(",0,C", ",9,C"),
     plan.replace("C", "S"),
     plan + List.filled_by(50, tier => "tall,{tier},T{tier},A,1,99,\n").join("") + "Z,1,Z,A,1,1,\n",

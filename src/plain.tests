@@ -41,7 +41,7 @@ pub fn run(text: Str, ports: [Text], is_summary: Bool) -> Output {
 
 fn read_plan(text: Str, ports: [Text]) -> Plan {
   var reader = csv.named_reader(text, ',')
-  reader.rename_columns(heading => heading.trim().lower_ascii())
+  reader.rename_columns(heading => unicode.trim(heading).lower_ascii())
   if columns.first_where(name => not reader.names.has(name)) is some(missing) {
     fail Mistake { line: reader.line, message: "the header has no {missing} column" }
   }
@@ -67,7 +67,7 @@ fn read_plan(text: Str, ports: [Text]) -> Plan {
   plan
 }
 
-fn cell(reader: csv.Reader, column: Str) -> Text { (reader.get(column) else "").trim() }
+fn cell(reader: csv.Reader, column: Str) -> Text { unicode.trim(reader.get(column) else "") }
 
 fn bad_cell(reader: csv.Reader, column: Str, problem: Str) -> Mistake {
   Mistake { line: reader.line, message: "{column} \"{cell(reader, column)}\" {problem}" }
@@ -127,7 +127,7 @@ fn Plan.solve(self, draft: [Container]) -> Result {
 
 fn Plan.rewrite(self, text: Str, results: [Result]) -> Text {
   var rows = csv.rows(text, ',')
-  names = rows[0].map(heading => heading.trim().lower_ascii())
+  names = rows[0].map(heading => unicode.trim(heading).lower_ascii())
   tier_at = names.find("tier") else panic("the plan has a tier column")
   result_at = names.find("stack_result") else names.size
   if result_at == names.size {

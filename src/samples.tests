@@ -21,6 +21,12 @@ const odd_texts: List<Text> = [
   "\u{202e}",
 ]
 
+// Unicode's spaces, apart from those that would need quotes.
+const all_spaces = " \t\u{b}\u{c}\u{85}\u{a0}\u{1680}\u{2000}\u{2001}\u{2002}\u{2003}\u{2004}"
+  + "\u{2005}\u{2006}\u{2007}\u{2008}\u{2009}\u{200a}\u{2028}\u{2029}\u{202f}\u{205f}\u{3000}"
+
+pub const spaces: List<Text> = all_spaces.char_list().map(space => "{space}")
+
 const bad_cells: List<Text> = [
   "", " ", "x", "-1", "1.5", "1:", "/1", "1000000001", "1000000000", "99999999999999999999", "yess",
   "SGSI", "a\"b", "\"", "a\rb", "1,2", "\n",
@@ -29,6 +35,7 @@ const bad_cells: List<Text> = [
 data Style {
   headings: List<Text>,
   has_spaces: Bool,
+  has_odd_spaces: Bool,
   has_odd_text: Bool,
   has_long_cells: Bool,
   has_extra_quotes: Bool,
@@ -47,7 +54,8 @@ fn any_style(edit rng: Rng) -> Style {
   if rng.chance(0.4) { rng.shuffle(edit headings) }
   Style {
     headings,
-    has_spaces: rng.chance(0.2),
+    has_spaces: rng.chance(0.3),
+    has_odd_spaces: rng.chance(0.3),
     has_odd_text: rng.chance(0.2),
     has_long_cells: rng.chance(0.3),
     has_extra_quotes: rng.chance(0.1),
@@ -91,8 +99,9 @@ fn Style.add_stack(self, edit rng: Rng, number: Int, edit rows: List<List<Text>>
 }
 
 fn Style.written(self, edit rng: Rng, cell: Str) -> Text {
-  spaces = if @has_spaces { rng.below(4) } else { 0 }
-  spaced = "{" ".repeat(spaces / 2)}{cell}{" ".repeat(spaces % 2)}"
+  sides = if @has_spaces { rng.below(4) } else { 0 }
+  space = if @has_odd_spaces { one_of(edit rng, spaces) } else { " " }
+  spaced = "{space.repeat(sides / 2)}{cell}{space.repeat(sides % 2)}"
   needs_quotes = cell.bytes.any(byte => byte is ',' | '"' | '\n' | '\r')
   if not (needs_quotes or (@has_extra_quotes and rng.chance(0.1))) { return spaced }
   "\"{spaced.replace("\"", "\"\"")}\""
