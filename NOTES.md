@@ -26,8 +26,8 @@
   already uses.
 - One mistake refuses the whole plan, with its line. That includes a missing column, a repeated
   container, a repeated tier in a stack, and a destination that isn't on the route.
-- Spaces around a cell are ignored. Case is ignored in headings and in `yes` and `no`, but not in
-  names.
+- Spaces of any kind around a cell or a port are ignored, no-break spaces too. Case is ignored in
+  headings and in `yes` and `no`, but not in names.
 - A port may be on the route only once. For a second call there, give that call its own name.
 - Between orders with equal lifts, a valid draft wins, and then the ordering that README.md lists
   first.

@@ -2,6 +2,7 @@
 // others go through the csv library.
 import csv
 import masks
+import unicode
 
 // The bytes that follow the last cell, so that a cell can be read or copied in whole blocks.
 pub const slack = 128
@@ -239,7 +240,7 @@ pub fn Grid.trimmed(self) -> Grid? {
   bytes.reserve(@bytes.size)
   starts.reserve(@starts.size)
   for cell in 1..@starts.size {
-    bytes.extend(@bytes[@starts[cell - 1]..@starts[cell] - 1].trim())
+    bytes.extend(@without_spaces(span_at(@starts, cell - 1)))
     bytes.push(',')
     starts.push(bytes.size)
   }
@@ -247,6 +248,10 @@ pub fn Grid.trimmed(self) -> Grid? {
   if bytes.size + slack == @bytes.size { return none }
   bytes.grow_by(slack, 0)
   Grid { ..self, bytes, starts, may_have_spaces: false }
+}
+
+inline fn Grid.without_spaces(self, cell: Span) -> [u8] {
+  if @is_plain { @get(cell).trim() } else { unicode.trim(@text(cell)).bytes }
 }
 
 pub inline fn Grid.get(self, span: Span) -> [u8] { @bytes[span.start..span.end()] }

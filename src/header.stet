@@ -1,5 +1,6 @@
 // A plan's first row, which says where its columns are.
 import csv
+import unicode
 
 pub type Column = stack | tier | container | destination | weight_kg | limit_kg | pinned
 
@@ -41,7 +42,9 @@ pub fn find_end(bytes: [u8]) -> Size? {
 pub fn Header.parse(text: Str) -> Header {
   var reader = csv.named_reader(text, ',') catch e { fail PlanError.of(e) }
   headings = copy reader.names
-  reader.rename_columns(heading => heading.trim().lower_ascii()) catch e { fail PlanError.of(e) }
+  reader.rename_columns(heading => unicode.trim(heading).lower_ascii()) catch e {
+    fail PlanError.of(e)
+  }
 
   var positions: [Size; Column.all.size] = [0; Column.all.size]
   for column in Column.all {

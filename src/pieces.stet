@@ -6,6 +6,7 @@
 import cores
 import csv
 import system { OpenFile }
+import unicode
 import ./fingerprints { Fingerprint, Fingerprints, bucket_count, fingerprint }
 import ./grid { Span, span_at }
 import ./header { Column, Header }
@@ -132,14 +133,14 @@ fn find_new_stack(bytes: [u8], header: Header) -> Size? {
 
 // Returns none for a line that isn't a whole row.
 fn stack_on(line: [u8], header: Header) -> List<u8>? {
-  column = header.position(:stack)
-  if not line.has('"') {
-    name = (try line.split(',').get(column)).trim()
-    return if name.is_empty() { none } else { copy name }
+  (text, column) = (try line.utf8(), header.position(:stack))
+  if not text.has('"') {
+    name = unicode.trim(try text.split(',').get(column))
+    return if name.is_empty() { none } else { copy name.bytes }
   }
 
-  rows = csv.rows(try line.utf8(), ',') catch _ { return none }
-  copy (try (try rows.first()).get(column)).trim().bytes
+  rows = csv.rows(text, ',') catch _ { return none }
+  copy unicode.trim(try (try rows.first()).get(column)).bytes
 }
 
 fn Shared.read(self, piece: Span, take spare: Buffers) -> Plan {

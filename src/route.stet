@@ -1,4 +1,5 @@
 // The ports that the ship calls at.
+import unicode
 import ./cells
 import ./stack { Port }
 
@@ -22,7 +23,7 @@ pub table RouteError | message: LogLine {
 pub fn Route.parse(text: Str) -> Route {
   var route = Route { names: [], ports: Map() }
   for part in text.split(',') {
-    name = part.trim()
+    name = unicode.trim(part)
     if name.is_empty() { fail RouteError.blank_port }
     if route.ports.has(name) { fail RouteError.repeated_port }
     route.ports[name] = route.names.size
