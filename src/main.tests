@@ -313,6 +313,20 @@ test "a disk that fills up partway leaves an earlier file whole, and no other" w
   })
 }
 
+test "Ctrl-C during a save leaves no hidden file" with scenarios {
+  with_small_pieces(() => {
+    process = start_command("- -p A,B -o new.csv", piped_input: plan_in_pieces())
+    _ = sim.pause_at_file_operation(
+      8,
+      1m,
+      () => process.wait_for_exit(1m),
+      _ => process.signal(:int),
+    )
+    expect process.exit_code() == 130
+    expect_files([])
+  })
+}
+
 test "a plan in pieces that can't be saved exits with 3, and prints no report" with scenarios {
   with_small_pieces(() => {
     result = run_command("- -p A,B -o missing/new.csv", input: plan_in_pieces())
