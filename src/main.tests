@@ -1,6 +1,7 @@
 // These tests run the real main on a simulated machine.
 import sim
 import tasks
+import unix
 import server/scenarios {
   CommandResult, check_all_or_nothing, read_file, run_command, start_command,
 }
@@ -324,6 +325,36 @@ test "Ctrl-C during a save leaves no hidden file" with scenarios {
     )
     expect process.exit_code() == 130
     expect_files([])
+  })
+}
+
+test "Ctrl-C at any point leaves --out as it was or whole, and no other file" with scenarios {
+  piece_size = each(150, pieces.usual_size)
+  signal: unix.SignalKind = each(:int, :term, :hup)
+  operation = each(1..=40)
+  (earlier, proposal) = ("an earlier plan", plain.run(plan_in_pieces(), ["A", "B"], false).proposed)
+  scenarios.run(() => restack(piece_size), autostart: false, () => {
+    scenarios.write_file("new.csv", earlier)
+    process = start_command("- -p A,B -o new.csv", piped_input: plan_in_pieces())
+    (exit_code, file_at_signal) = sim.pause_at_file_operation(
+      operation,
+      1m,
+      () => process.wait_for_exit(1m),
+      _ => {
+        process.signal(signal)
+        read_file("new.csv") else ""
+      },
+    )
+
+    if operation == 40 { expect file_at_signal is none }  // So no operation was left out.
+    saved = read_file("new.csv")
+    expect saved == proposal or (saved == earlier and file_at_signal == earlier)
+    expect exit_code == if file_at_signal is none { 0 } else { signal.exit_code() }
+    expect process.stderr() == ""
+    expect_files(["new.csv"])
+
+    // A save that's stopped doesn't start again with the whole plan, or go on to the report.
+    if file_at_signal == earlier { expect process.stdout() == "" }
   })
 }
 
