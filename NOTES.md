@@ -39,5 +39,6 @@
   can't tell which file a pipe was filled from.
 - `--out` is saved whole or not at all, and has LF line endings. It overwrites a `stack_result`
   column that's already there.
-- A run that's killed while it saves, even by Ctrl-C, can leave a hidden file beside `--out`. The
-  next save to that name removes it.
+- Ctrl-C, SIGTERM or SIGHUP during a save gives the run two seconds to remove its hidden file from
+  beside `--out`. A run that's killed outright, or is still sorting a stack of many thousands, can
+  leave that file. The next save to that name removes it.

@@ -71,7 +71,21 @@ fn solve_in_pieces(source: Source, job: Job, out: read OpenFile?) -> Results? {
 
 // Saves each piece as soon as it's solved. Returns none if anything goes wrong.
 fn save_in_pieces(source: Source, job: Job, out: Path) -> (Results, Replaced)? {
-  saving.save(out, file => solve_in_pieces(source, job, file)) catch _ { none }
+  saving.until_stopped(out, () => {
+    saving.save(out, file => solve_in_pieces(source, job, file)) catch _ { none }
+  })
+}
+
+fn save_parts(parts: [List<u8>], out: Path) {
+  failure: Failure? = saving.until_stopped(out, () => {
+    io.save_or_print(out, add => for part in parts { add(part) }) catch e {
+      return Failure.not_saved(e)
+    }
+
+    none
+  })
+
+  if failure is some(reason) { fail reason }
 }
 
 // Solves the plan, and saves it if there's an `out`. If anything goes wrong in pieces, it starts
@@ -89,12 +103,7 @@ fn solve_and_save(take source: Source, job: Job, out: Path?) -> (List<Excerpt>, 
   }
 
   results = take found else solve_whole(source, job)
-  if out is not none {
-    io.save_or_print(out, add => for part in results.proposed { add(part) }) catch e {
-      fail Failure.not_saved(e)
-    }
-  }
-
+  if out is some(path) { save_parts(results.proposed, path) }
   (take results.excerpts, Replaced.nothing())
 }
 

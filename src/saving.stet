@@ -2,12 +2,14 @@
 // The disk then works alongside the cores, and little is left for the last sync.
 import cores
 import io
+import sockets
 import system { Disk, FsError, OpenFile }
 import tasks
 import unix { FileInfo }
 
 const new_file_mode = 0o666  // Less the umask.
 const sync_interval = 1ms
+const time_to_clean_up = 2s
 
 // Whether `save` can take this path. A link, a pipe or a device needs `io.save_or_print`.
 pub fn can_save(path: Path) -> Bool {
@@ -39,8 +41,21 @@ pub fn save<T: Owned>(path: Path, fill: fn(OpenFile) -> T?) -> (T, Replaced) {
     return (answer, replaced)
   }
 
-  _ = Disk.unlink(file)
+  _ = as_cleanup(() => Disk.unlink(file))
   fail NotSaved {}
+}
+
+// Runs a save to `path`. A signal such as Ctrl-C cancels it, so that it removes its hidden file,
+// and then ends the program.
+pub fn until_stopped<R>(path: Path, work: fn() -> R) -> R {
+  // A pipe or a device has no hidden file, and a write to it may block where it can't be canceled.
+  earlier = io.stat(path) catch _ { none }
+  if earlier is some(stat) and stat.kind is not :file { return work() }
+
+  (answer, received) = sockets.until_signal([:int, :term, :hup], time_to_clean_up, work)
+  signal = received else return answer
+  Signals.exit_with_signal(signal)
+  tasks.quit(signal.exit_code())
 }
 
 // Freeing a long file takes a good part of the time that it took to write. The system would do that

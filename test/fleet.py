@@ -3,6 +3,7 @@
 compares what it writes with what it writes when it has to read the same plan whole."""
 import os
 import resource
+import signal
 import subprocess
 import sys
 import time
@@ -79,3 +80,11 @@ cut_off = run("together.csv", "new.csv",
 assert (cut_off.returncode, cut_off.stdout) == (3, b""), cut_off.stderr
 assert b"the proposed plan wasn't saved" in cut_off.stderr
 assert read("new.csv") == proposed and sorted(os.listdir()) == names
+
+# A reader of the proposed plan that goes away ends the program quietly.
+with subprocess.Popen(
+        [os.environ["PROGRAM"], "together.csv", "-p", ",".join(fleet.PORTS), "-o", "/dev/stdout"],
+        stdout=subprocess.PIPE, stderr=subprocess.PIPE) as piped:
+    assert piped.stdout.readline() == proposed[0]
+    piped.stdout.close()
+    assert (piped.stderr.read(), piped.wait(timeout=60)) == (b"", -signal.SIGPIPE)
