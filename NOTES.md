@@ -5,14 +5,31 @@
   lift each time that a container is set aside and put back, and nothing is loaded on the way.
 - **Is a heavy box above a light one a conflict in itself?** The only rule on weight that the spec
   gives is the load limit. So a conflict is reported only where unloading order breaks a limit, and
-  the stack pays for that in extra lifts. The ship's stability isn't considered.
+  the stack pays for that in extra lifts. The ship's stability isn't considered: 30,000 kg goes on
+  top of 2,200 kg to save one lift, and no conflict is shown. On bench/fleet.py's plan, about three
+  in four improved stacks end up with their weight higher. The report could list those.
 - **May repairing an overloaded draft add lifts?** This program assumes so: the limits come first.
+- **May a change add lifts at one port, if it saves more at the others?** This program assumes so,
+  and compares the whole voyage. It happens to about one improved stack in 150 on that plan. The
+  alternative is to keep the draft in such a case.
+- **Is the best of four orderings good enough?** This program assumes so. On that plan it takes
+  about 1% more lifts than the best possible orders, and up to six more in one stack. An exact
+  search is possible for stacks of real heights, but would be far slower.
+- **Should a plan whose last row has no line ending be refused?** This program accepts it, as CSV
+  allows. So a file that's cut short isn't noticed if its last row still reads. If the cut takes a
+  final `yes`, that container loses its pin, and rows that are missing put no load on their stack.
+- **Should names that only look alike be refused?** This program takes `S1`, `s1` and `S1` with a
+  zero-width space for three stacks, so a mistyped name hides its row's weight from the real stack.
+  A gap in the tiers can't show that, since tiers may skip. It could refuse names that differ only
+  in case or in invisible characters.
+- **Should there be a limit on a stack's height?** There's none, so a stack of 20,000 takes about
+  15 s. No real stack comes near that, and a limit would also catch a wrong `stack` column.
 
 ## Rules that must always hold
 1. Every container stays in its stack. None is lost, and none appears twice.
 2. A pinned container never moves.
 3. No order that's proposed puts more on a container than its load limit.
-4. A valid stack is changed only if that saves extra lifts.
+4. A valid stack is changed only if that saves extra lifts over the voyage.
 5. A stack that has no valid order is flagged and left as drafted. No other stack is flagged.
 6. Each stack gets the permitted order with the fewest extra lifts, out of those that were tried.
 7. The extra lifts that are printed for a port are those that its cranes would have to make.
@@ -36,7 +53,8 @@
 - A conflict, or a flag, names the lowest container that's overloaded.
 - A draft that changes while it's being read is read again, and is refused if that keeps happening.
 - `--out` refuses the draft's own file, by any name, even if that's given as `- < draft.csv`. It
-  can't tell which file a pipe was filled from.
+  can't tell which file is behind a pipe, or behind an input that's also open for writing or has
+  been partly read.
 - `--out` is saved whole or not at all, and has LF line endings. It overwrites a `stack_result`
   column that's already there.
 - Ctrl-C, SIGTERM or SIGHUP during a save gives the run two seconds to remove its hidden file from

@@ -96,7 +96,8 @@ pipe, a device or a link. A stack's time grows with the square of its height, so
 **Proved,** of every stack once it has been read, through the vector code itself:
 - Every container stays in its stack, once, and the pinned ones keep their tiers.
 - A stack that isn't flagged ends up within its load limits.
-- A valid stack is changed only to an order with fewer extra lifts.
+- A valid stack is changed only to an order with fewer extra lifts over the whole voyage. One port
+  may still get more.
 - A stack is flagged exactly when no order that keeps its pins is valid. So a valid order is found
   whenever one exists.
 - A stack is called kept or improved exactly when its draft is valid. One that's kept or flagged is
@@ -114,9 +115,11 @@ pipe, a device or a link. A stack's time grows with the square of its height, so
   order and its stack's result, and its other cells are as they were read. That holds for both ways
   that rows are written.
 
-**Where the proofs stop.** They start from the stacks and cells that were read. They end at the
-numbers that are handed to the report, and at the bytes of the proposed plan's rows. They're about
-runs that finish, so that a run doesn't stop with an internal error is only tested.
+**Where the proofs stop.** They start from the stacks and cells that were read, so they don't say
+which rows make up a stack, or that its weights, limits and pins were read correctly. They end at
+the numbers that are handed to the report, and at the bytes of the proposed plan's rows, so they
+don't say that the report lists the right stacks and containers. They're about runs that finish, so
+that a run doesn't stop with an internal error is only tested.
 
 The main claims are on `stow` in src/stowage.stet and `rows` in src/proposed.stet. Their terms are
 defined there and in src/stack.stet, src/orders.stet and src/sorting.stet, and the longer proofs
@@ -130,13 +133,15 @@ saved plan or printed a report:
 
 **Only tested:**
 - Reading the plan and the route, refusing their mistakes, and cutting a long plan into pieces and
-  joining them again.
+  joining them again. A draft that's rewritten during a run is read as it was or as it is, and not
+  as a mixture.
+- `--out` doesn't overwrite the draft.
 - Laying out and printing the report, with its `Saved` column and `Total` row, the saved plan's
   header, and the exit code. On generated plans, whole and in pieces, all the output is compared
   with that of a plain version in src/plain.tests. One script checks the saved plan and the printed
   totals against the rules, on 20,000 stacks. Another checks that 300,000 stacks get the same output
   in pieces as whole.
 - `--out` is saved whole or not at all, whether the disk fills, a write or a sync fails, or the
-  power is cut. A save that fails partway leaves an earlier file as it was, with no hidden file
-  beside it.
+  power is cut. A save that fails partway leaves an earlier file as it was. Neither that nor Ctrl-C
+  leaves a hidden file beside it.
 - How often the proposed order is the best that there is.
