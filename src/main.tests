@@ -67,6 +67,70 @@ test "no kind of space around a cell, a heading or a port changes the report" wi
   })
 }
 
+fn refusal(message: Str) -> CommandResult {
+  CommandResult { exit_code: 2, stderr: "restack: {message}\n" }
+}
+
+test "two stacks or two containers whose names look alike are refused" with scenarios {
+  lower_two = "01-A,2,BOX1,SGSIN,8000,90000,\n01-A,4,BOX2,NLRTM,4000,30000,\n"
+  (rows, message): (Text, Text) = each(
+    (
+      "{lower_two}01-a,6,BOX3,SGSIN,28000,90000,\n",
+      `line 4: stack "01-a" looks like "01-A" on line 2`,
+    ),
+    (
+      "{lower_two}01-A\u{200b},6,BOX3,SGSIN,28000,90000,\n",
+      `line 4: stack "01-A<U+200B>" looks like "01-A" on line 2`,
+    ),
+    (
+      "Bay 2,2,BOX0,NLRTM,9000,90000,\nBay 1,2,BOX1,NLRTM,4000,10000,yes\n"
+        + "Bay 3,2,BOX2,NLRTM,9000,90000,\n\u{feff} Bay\u{a0}1,4,BOX3,SGSIN,28000,90000,\n",
+      `line 5: stack "<U+FEFF> Bay<U+00A0>1" looks like "Bay 1" on line 3`,
+    ),
+    (
+      "Calé,2,BOX1,NLRTM,4000,10000,yes\nCALE\u{301},4,BOX2,SGSIN,28000,90000,\n",
+      "line 3: stack \"CALE\u{301}\" looks like \"Calé\" on line 2",
+    ),
+    (
+      "01-A,2,BOX1,NLRTM,4000,90000,\n01-B,2,box1,NLRTM,4000,90000,\n",
+      `line 3: container "box1" is already on line 2`,
+    ),
+    (
+      "01-A,2,BOX1,NLRTM,4000,90000,\n01-B,2,BOX\u{ad}1,NLRTM,4000,90000,\n",
+      `line 3: container "BOX<U+00AD>1" is already on line 2`,
+    ),
+  )
+
+  with_tool(() => {
+    expect run_command("- -p SGSIN,NLRTM -o new.csv", input: header + rows) == refusal(message)
+    expect read_file("new.csv") is none
+  })
+}
+
+test "an accent, or an O for a 0, makes another stack" with scenarios {
+  input = header
+    + "calé,2,BOX1,NLRTM,4000,10000,yes\ncale,4,BOX2,SGSIN,28000,90000,\n"
+    + "O1,2,BOX3,NLRTM,4000,10000,yes\n01,4,BOX 3,SGSIN,28000,90000,\n"
+  with_tool(() => {
+    result = run_command("- -p SGSIN,NLRTM", input: input)
+    expect result.exit_code == 0 and result.stdout.starts_with("Stacks\nkept      4  ")
+    expect result.stdout == plain.run(input, ["SGSIN", "NLRTM"], false).report
+  })
+}
+
+test "a name that's spelled one way is printed and saved as it's written" with scenarios {
+  input = header
+    + "01-a,2,box1,SGSIN,8000,90000,\n 01-a\u{a0},4,Box2,NLRTM,4000,30000,\n"
+    + "01-B\u{200b},2,BOX3,NLRTM,20000,90000,\n01-B\u{200b},4,BOX4\u{200e},SGSIN,9000,90000,\n"
+  with_tool(() => {
+    result = run_command("- -p SGSIN,NLRTM -o new.csv", input: input)
+    expect result.exit_code == 0
+    expect result.stdout.lines()[2] == "01-a   improved      1         0  unloading  Box2 box1"
+    expected = plain.run(input, ["SGSIN", "NLRTM"], false)
+    expect result.stdout == expected.report and read_file("new.csv") == expected.proposed
+  })
+}
+
 test "an empty plan has no lifts, and every port is still listed" with scenarios {
   with_tool(() => {
     result = run_command("- -p A,B", input: header)
