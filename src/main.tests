@@ -1,4 +1,5 @@
 // These tests run the real main on a simulated machine.
+import random
 import sim
 import tasks
 import unix
@@ -7,6 +8,7 @@ import server/scenarios {
 }
 import ./plain
 import ./samples
+import ./spellings
 
 const example: [u8] = embed "../examples/draft.csv"
 const example_report: [u8] = embed "../examples/report.txt"
@@ -305,6 +307,36 @@ test "a plan in pieces gets the same report without --out" (seed: u32, is_summar
 
     expect result.stdout == expected.report
     expect result.exit_code == if expected.flagged > 0 { 1 } else { 0 }
+  })
+}
+
+// Each row is a stack of its own, but for these two names. Some rows have an accent, since a piece
+// with one is read by other code.
+test "two names are refused exactly if they look alike, wherever they are" (seed: u32)
+    with scenarios {
+  var rng = random.new(seed)
+  pair = spellings.any_pair(edit rng)
+  (column, piece_size) = (each("stack", "container"), each(150, pieces.usual_size))
+  first = rng.below(29)
+  second = if rng.chance(0.3) { first + 1 } else { rng.between(first + 1, 29) }
+  var text = "{header.trim_end()},note\n"
+  for row in 0..30 {
+    name = if row == first { pair.first } else if row == second { pair.second } else { "N{row}" }
+    (stack, id) = if column == "stack" { (name, "N{row}") } else { ("N{row}", name) }
+    text.add("{stack},{row},{id},A,1,9,,{if rng.chance(0.03) { "é" } else { "" }}\n")
+  }
+
+  scenarios.run(() => restack(piece_size), autostart: false, () => {
+    result = run_command("- -p A -o new.csv", input: text)
+    if pair.look_alike and (column == "container" or pair.first != pair.second) {
+      expect result.exit_code == 2 and result.stdout == "" and read_file("new.csv") is none
+      expect result.stderr.starts_with("restack: line {second + 2}: {column} \"")
+      expect result.stderr.ends_with(" on line {first + 2}\n")
+    } else {
+      expect result.exit_code == 0
+      expect read_file("new.csv")
+        == text.replace("\n", ",kept\n").replace("note,kept", "note,stack_result")
+    }
   })
 }
 

@@ -14,7 +14,8 @@ const columns: List<Text> = [
 pub data Output { report: Text, proposed: Text, flagged: Size }
 pub data Mistake { line: Size, message: Text }
 
-data Row { id: Text, tier: Int, tier_cell: Text, line: Size }
+data Name { text: Text, look: Text }
+data Row { stack: Name, id: Name, tier: Int, tier_cell: Text, line: Size }
 data Plan { names: List<Text>, drafts: List<List<Container>>, rows: List<Row>, ports: List<Text> }
 data Result { verdict: Verdict, order: List<Container>, ordering: Ordering? = none }
 type Table = List<List<Text>>
@@ -69,6 +70,23 @@ fn read_plan(text: Str, ports: [Text]) -> Plan {
 
 fn cell(reader: csv.Reader, column: Str) -> Text { unicode.trim(reader.get(column) else "") }
 
+// The look is what's left without invisible characters, the spaces at the ends, the kinds of the
+// other spaces, case, and the way that accents are written.
+fn Name.new(text: Str) -> Name {
+  visible = text.char_list().filter(each => not unicode.is_default_ignorable(each))
+  spaced = visible.map(each => if each.is_space() { " " } else { "{each}" }).join("")
+  Name { text, look: unicode.nfd(unicode.fold_full(unicode.nfd(spaced.trim()))) }
+}
+
+fn Name.quoted(self) -> Text {
+  parts = @text.char_list().map(each => {
+    is_hidden = unicode.is_default_ignorable(each) or (each.is_space() and each != ' ')
+    if is_hidden { "<U+{Int(each).hex(4).upper_ascii()}>" } else { "{each}" }
+  })
+
+  "\"{parts.join("")}\""
+}
+
 fn bad_cell(reader: csv.Reader, column: Str, problem: Str) -> Mistake {
   Mistake { line: reader.line, message: "{column} \"{cell(reader, column)}\" {problem}" }
 }
@@ -80,11 +98,16 @@ fn kilograms(reader: csv.Reader, column: Str) -> Int {
 
 fn Plan.add_row(edit self, reader: csv.Reader) {
   line = reader.line
-  (name, id) = (cell(reader, "stack"), cell(reader, "container"))
-  if name.is_empty() { fail Mistake { line, message: "stack is blank" } }
-  if id.is_empty() { fail Mistake { line, message: "container is blank" } }
-  if @rows.first_where(row => row.id == id) is some(first) {
-    fail bad_cell(reader, "container", "is already on line {first.line}")
+  (stack, id) = (Name(cell(reader, "stack")), Name(cell(reader, "container")))
+  if stack.text.is_empty() { fail Mistake { line, message: "stack is blank" } }
+  if @rows.first_where(row => row.stack.look == stack.look and row.stack != stack) is some(first) {
+    message = "stack {stack.quoted()} looks like {first.stack.quoted()} on line {first.line}"
+    fail Mistake { line, message }
+  }
+
+  if id.text.is_empty() { fail Mistake { line, message: "container is blank" } }
+  if @rows.first_where(row => row.id.look == id.look) is some(first) {
+    fail Mistake { line, message: "container {id.quoted()} is already on line {first.line}" }
   }
 
   port = @ports.find(cell(reader, "destination"))
@@ -99,14 +122,14 @@ fn Plan.add_row(edit self, reader: csv.Reader) {
   tier_cell = cell(reader, "tier")
   tier = tier_cell.parse_digits(10) else fail bad_cell(reader, "tier", "isn't a whole number")
 
-  index = @names.find(name) else @names.size
+  index = @names.find(stack.text) else @names.size
   if index == @names.size {
-    @names.push(name)
+    @names.push(stack.text)
     @drafts.push([])
   }
 
   @drafts[index].push(Container { row: @rows.size, port, weight, limit, is_pinned: pin == "yes" })
-  @rows.push(Row { id, tier, tier_cell, line })
+  @rows.push(Row { stack, id, tier, tier_cell, line })
 }
 
 fn Plan.lifts(self, order: [Container]) -> Int { model.sail(order, @ports.size).sum() }
@@ -166,7 +189,7 @@ fn Plan.changed_stacks(self, results: [Result]) -> Text {
       @lifts(@drafts[index]).with_commas(),
       @lifts(outcome.order).with_commas(),
       ordering.title,
-      outcome.order.map(container => @rows[container.row].id).join(" "),
+      outcome.order.map(container => @rows[container.row].id.text).join(" "),
     ])
   }
 
@@ -205,7 +228,7 @@ fn Plan.flagged_stacks(self, results: [Result]) -> Text {
 
 fn Plan.describe_overload(self, order: [Container]) -> Text {
   (container, load) = model.lowest_overload(order) else panic("it's overloaded")
-  id = @rows[container.row].id
+  id = @rows[container.row].id.text
   name = if container.is_pinned { "{id} (pinned)" } else { "{id}" }
   "{load.with_commas()} kg on {name}, limit {container.limit.with_commas()} kg"
 }

@@ -57,4 +57,32 @@ test "each mistake is refused with its line" {
   expect refusal("{headings}S,1,c1,A,1,1,\n{row}\n") == "3: {message}"
 }
 
+test "a second spelling is a mistake in its row, and names the first row with the first" {
+  rows = "{headings}S,1,c1,A,1,1,\nS,1,c2,A,1,1,\n"  // A repeated tier is found after any row's.
+  (more, message) = each(
+    ("s,2,c3,A,1,1,\ns,3,c4,A,1,1,", `4: stack "s" looks like "S" on line 2`),
+    ("s,2,c3,C,1,1,", `4: stack "s" looks like "S" on line 2`),
+    ("s,2,c1,A,1,1,", `4: stack "s" looks like "S" on line 2`),
+    ("S,2,c3,C,1,1,\ns,3,c4,A,1,1,", `4: destination "C" isn't in --ports`),
+    ("S,2,C2,A,1,1,\ns,3,c4,A,1,1,", `4: container "C2" is already on line 3`),
+    ("s,2,c3,A,1,1,\nS,3,\"c4,A,1,1,", `4: stack "s" looks like "S" on line 2`),
+    (
+      "a\tb,1,c3,A,1,1,\n\"a\nb\",2,c4,A,1,1,",
+      `5: stack "a<U+000A>b" looks like "a<U+0009>b" on line 4`,
+    ),
+  )
+  expect refusal("{rows}{more}\n") == message
+}
+
+test "a name with nothing visible in it isn't blank, and looks like any other such name" {
+  (row, message) = each(
+    ("\u{200b},2,c2,A,1,1,", "accepted"),
+    (",2,c2,A,1,1,", "3: stack is blank"),
+    ("S,2,,A,1,1,", "3: container is blank"),
+    ("\u{ad},2,c2,A,1,1,", `3: stack "<U+00AD>" looks like "<U+200B>" on line 2`),
+    ("S,2,\u{e0041},A,1,1,", `3: container "<U+E0041>" is already on line 2`),
+  )
+  expect refusal("{headings}\u{200b},1,\u{200b},A,1,1,\n{row}\n") == message
+}
+
 expect refusal("{headings}S,1,c1,A,1000000000,1000000000,\n") == "accepted"

@@ -43,7 +43,7 @@ data Style {
   line_ending: Text,
 }
 
-fn one_of(edit rng: Rng, texts: [Text]) -> Text { texts[rng.below(texts.size)] }
+pub fn one_of(edit rng: Rng, texts: [Text]) -> Text { texts[rng.below(texts.size)] }
 
 fn any_style(edit rng: Rng) -> Style {
   var headings: List<Text> = [
@@ -107,7 +107,15 @@ fn Style.written(self, edit rng: Rng, cell: Str) -> Text {
   "\"{spaced.replace("\"", "\"\"")}\""
 }
 
-// Returns a plan for `ports`, with up to `max_stacks` stacks. About one in four has a mistake.
+// Gives one row a name that looks like another row's, or like its own.
+fn Style.respell(self, edit rng: Rng, edit rows: List<List<Text>>) {
+  column = @headings.find(one_of(edit rng, ["stack", "container"])) else panic("it has both")
+  name = rows[rng.below(rows.size)][column]
+  rows[rng.below(rows.size)][column] =
+    one_of(edit rng, [name.lower_ascii(), "{name}\u{200b}", "\u{ad}\u{a0}{name}"])
+}
+
+// Returns a plan for `ports`, with up to `max_stacks` stacks. About one in three has a mistake.
 pub fn any_plan(seed: u32, max_stacks: Size) -> Text {
   var rng = random.new(seed), rows = List<List<Text>>()
   style = any_style(edit rng)
@@ -115,6 +123,7 @@ pub fn any_plan(seed: u32, max_stacks: Size) -> Text {
 
   if rng.chance(0.1) { rng.shuffle(edit rows) }
   if rng.chance(0.1) { rows.swap(rng.below(rows.size), rng.below(rows.size)) }
+  while rng.chance(0.15) { style.respell(edit rng, edit rows) }
   rows.insert(0, style.headings.map(h => if rng.chance(0.1) { h.upper_ascii() } else { h }))
 
   var written = rows.map(row => row.map(cell => style.written(edit rng, cell)))

@@ -73,6 +73,19 @@ assert refused.stderr.decode() == (
     f'restack: line {len(draft) + 1}: container "{container.decode()}" is already on line 2\n')
 assert read("new.csv") == proposed and sorted(os.listdir()) == names
 
+# Nor does a last line whose stack or container only looks like the first row's.
+name, box = stack.decode(), container.decode()
+for last, problem in [
+    (f"{name.lower()},99,another", f'stack "{name.lower()}" looks like "{name}"'),
+    (f"another,99,{box}\u200b", f'container "{box}<U+200B>" is already'),
+]:
+    write("alike.csv", draft + [f"{last},".encode() + rest])
+    refused = run("alike.csv", "new.csv")
+    os.remove("alike.csv")
+    assert (refused.returncode, refused.stdout) == (2, b"")
+    assert refused.stderr.decode() == f"restack: line {len(draft) + 1}: {problem} on line 2\n"
+    assert read("new.csv") == proposed and sorted(os.listdir()) == names
+
 # Nor does a write that fails partway, here at a limit on the size of a file.
 limit = 20 << 20
 cut_off = run("together.csv", "new.csv",
