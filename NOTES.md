@@ -18,10 +18,6 @@
 - **Should a plan whose last row has no line ending be refused?** This program accepts it, as CSV
   allows. So a file that's cut short isn't noticed if its last row still reads. If the cut takes a
   final `yes`, that container loses its pin, and rows that are missing put no load on their stack.
-- **Should names that only look alike be refused?** This program takes `S1`, `s1` and `S1` with a
-  zero-width space for three stacks, so a mistyped name hides its row's weight from the real stack.
-  A gap in the tiers can't show that, since tiers may skip. It could refuse names that differ only
-  in case or in invisible characters.
 - **Should there be a limit on a stack's height?** There's none, so a stack of 20,000 takes about
   15 s. No real stack comes near that, and a limit would also catch a wrong `stack` column.
 
@@ -33,6 +29,7 @@
 5. A stack that has no valid order is flagged and left as drafted. No other stack is flagged.
 6. Each stack gets the permitted order with the fewest extra lifts, out of those that were tried.
 7. The extra lifts that are printed for a port are those that its cranes would have to make.
+8. No plan is accepted with two stacks, or two containers, whose names look alike.
 
 ## Other rules
 - A weight, a limit and a whole stack's weight are each at most 1,000,000,000 kg, so that they fit
@@ -43,8 +40,14 @@
   already uses.
 - One mistake refuses the whole plan, with its line. That includes a missing column, a repeated
   container, a repeated tier in a stack, and a destination that isn't on the route.
+- A stack's second spelling is a mistake in the first row that has it, and is named before that
+  row's other mistakes. An id that looks like an earlier one is a repeated container. A stack may
+  look like a container.
+- When names are compared for their look, `ß` is `ss`, and the Turkish `ı` and `İ` aren't `i`. A tab
+  or a line break is a kind of space, but two spaces aren't one. A name that has only invisible
+  characters isn't blank, and looks like any other such name.
 - Spaces of any kind around a cell or a port are ignored, no-break spaces too. Case is ignored in
-  headings and in `yes` and `no`, but not in names.
+  headings and in `yes` and `no`. Otherwise a destination has to be spelled exactly as its port is.
 - A port may be on the route only once. For a second call there, give that call its own name.
 - Between orders with equal lifts, a valid draft wins, and then the ordering that README.md lists
   first.

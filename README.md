@@ -57,6 +57,20 @@ may come in any order, and other columns are passed through.
 | `limit_kg` | The most that may rest on it, in whole kilograms |
 | `pinned` | `yes` if it must keep its tier, or else `no` or blank |
 
+A plan is refused if two stacks' names look alike but aren't the same, since a stack that's taken
+for two could hide an overload. Two ids that look alike are a repeated container. Names look alike
+if they're the same once these are ignored:
+- Case, by Unicode's default rules.
+- Invisible characters anywhere, and any spaces that are then at either end.
+- Which kind of space is inside the name.
+- Whether an accented letter is one character or two. The accent itself still counts.
+
+The message writes an invisible character or an unusual space by its code:
+
+    restack: line 4: stack "01-A<U+200B>" looks like "01-A" on line 2
+
+A name that's spelled one way throughout is accepted, whatever is in it.
+
 ## How it works
 Stacks of one height go through a sorting network sixteen at a time, one in each vector lane. The
 network skips the pinned tiers, and is run under four orderings:
@@ -81,8 +95,8 @@ a mistake, it's read again whole, on one core. The answers are the same either w
 
 | 300,000 stacks (96 MB), with `--out`, on four cores | Time | Memory |
 |-|-|-|
-| Each stack's rows together | 0.15 s | 59 MB |
-| The same, with quotes or accents on every row | 0.3 s | 70 MB |
+| Each stack's rows together | 0.15 s | 65 MB |
+| The same, with quotes or accents on every row | 0.3 s | 75 MB |
 | Rows shuffled | 2.1 s | 500 MB |
 
 A plan that comes through a pipe is also kept in memory, and so is a proposed plan that goes to a
@@ -135,6 +149,8 @@ saved plan or printed a report:
 - Reading the plan and the route, refusing their mistakes, and cutting a long plan into pieces and
   joining them again. A draft that's rewritten during a run is read as it was or as it is, and not
   as a mixture.
+- Refusing names that look alike, and no others. Generated pairs of names are put in any two rows of
+  a plan, whole and in pieces, and a script has them at the two ends of 300,000 stacks.
 - `--out` doesn't overwrite the draft.
 - Laying out and printing the report, with its `Saved` column and `Total` row, the saved plan's
   header, and the exit code. On generated plans, whole and in pieces, all the output is compared

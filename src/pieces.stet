@@ -8,9 +8,10 @@ import csv
 import system { OpenFile }
 import unicode
 import ./fingerprints { Fingerprint, Fingerprints, bucket_count, fingerprint }
-import ./grid { Span, span_at }
+import ./grid { Span }
 import ./header { Column, Header }
 import ./listing { Listing }
+import ./names { Keys }
 import ./plan { Buffers, Plan }
 import ./proposed
 import ./report { Excerpt }
@@ -180,26 +181,29 @@ fn Gathered.add_proposed(edit self, take rows: List<u8>, out: read OpenFile?) {
   Spares.return_rows(rows)
 }
 
+// Returns the keys of each row's id, and of each stack's name.
+fn keys_of(plan: Plan) -> (Keys, Keys) {
+  (grid, drafts) = (plan.grid(), plan.drafts)
+  (
+    Keys.of(grid, plan.header.position(:container), grid.row_count, row => row),
+    Keys.of(grid, plan.header.position(:stack), drafts.count(), index => drafts.get(index)[0].row),
+  )
+}
+
 // Returns the fingerprint of each row's id, and then of each stack's name. Those have another seed,
 // since a stack may have the same name as a container.
 simd fn Shared.fingerprints(self, plan: Plan) -> List<Fingerprint> {
-  (grid, seed) = (plan.grid(), @seed)
-  (id_at, names) =
-    (grid.checked(@header.position(:container)), grid.column(@header.position(:stack)))
-  var all = List<Fingerprint>.filled(grid.row_count + plan.drafts.count(), 0)
-  edit ids = all[..grid.row_count]
-  grid.each_row(0, ids.size, (row, starts) => {
-    ids[row] = fingerprint(names.bytes, span_at(starts, id_at), seed)
-  })
-
-  for index, edit name in all[grid.row_count..] {
-    name = fingerprint(names.bytes, names.span(plan.drafts.get(index)[0].row), ~seed)
+  ((ids, stacks), seed, id_count) = (keys_of(plan), @seed, plan.grid().row_count)
+  var all = List<Fingerprint>.filled(id_count + plan.drafts.count(), 0)
+  for row, edit id in all[..id_count] { id = fingerprint(ids.bytes, ids.span(row), seed) }
+  for index, edit name in all[id_count..] {
+    name = fingerprint(stacks.bytes, stacks.span(index), ~seed)
   }
 
   all
 }
 
-// Fails if a container is in the plan twice, or a stack's rows aren't all together.
+// Fails if two containers or two stacks look alike, as they do if a stack's rows aren't together.
 fn Shared.refuse_repeats(self, spans: [Span], names: [Fingerprints]) {
   buckets: List<Size> = List.filled_by(bucket_count, bucket => bucket)
   _ = cores.map(buckets.chunks(16).list(), some_buckets => {
@@ -211,18 +215,15 @@ fn Shared.refuse_repeats(self, spans: [Span], names: [Fingerprints]) {
   })
 }
 
-// Reads a piece again, and returns its ids and stacks' names that have this fingerprint.
-fn Shared.names_with(self, wanted: Fingerprint, piece: Span) -> List<(Column, Text)> {
+// Reads a piece again, and returns the keys of its ids and stacks that have this fingerprint.
+fn Shared.names_with(self, wanted: Fingerprint, piece: Span) -> List<(Column, List<u8>)> {
   plan = @read(piece, Buffers {})
-  var found = List<(Column, Text)>()
+  ((ids, stacks), id_count) = (keys_of(plan), plan.grid().row_count)
+  var found = List<(Column, List<u8>)>()
   for at, each_one in @fingerprints(plan) {
     if each_one != wanted { continue }
     found.push(
-      if at < plan.grid().row_count {
-        (:container, plan.grid().text(plan.cell(at, :container)))
-      } else {
-        (:stack, plan.grid().text(plan.stack_name(at - plan.grid().row_count)))
-      }
+      if at < id_count { (:container, ids.get(at)) } else { (:stack, stacks.get(at - id_count)) }
     )
   }
 

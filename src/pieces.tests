@@ -51,8 +51,8 @@ test "a container or a stack that comes again is noticed, from any piece" {
 }
 
 test "names that only share a fingerprint aren't taken for a repeat" {
-  // A name that starts with the seed's bytes is multiplied by zero.
-  seed = "SEEDSEED".bytes.load_le64(0)
+  // A name whose key starts with the seed's bytes is multiplied by zero.
+  seed = "seedseed".bytes.load_le64(0)
   (first, second) = ("S,1,SEEDSEED1,A,1,1,\nS,2,SEEDSEED2,A,1,1,\n", "T,1,SEEDSEED3,A,1,1,\n")
   source: Source = :memory(concat([first, second]))
   small_job = job()

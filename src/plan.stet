@@ -1,6 +1,7 @@
 // Reads a plan, which is a CSV file with a row for each container.
 import ./grid { Grid, Span }
 import ./header { Column, Header, PlanError }
+import ./names { Keys, quoted }
 import ./route { Route }
 import ./runs { read_usual }
 import ./stack { Container, Kilograms, Port, Stacks, max_kilograms }
@@ -35,21 +36,17 @@ pub fn Plan.parse(text: Str, route: Route) -> Plan {
   var plan =
     Plan.split(Header.parse(text[..header_end]), Buffers { bytes: text.bytes[header_end..] })
 
-  if plan.find_repeated_id() is some((first, again)) {
-    for row in 0..again { _ = plan.read_row(row, route) }
-    plan.check_name(again, :stack)
-    fail plan.error(again, :container, "is already on line {plan.written.line(first)}")
-  }
-
+  numbering = plan.number_stacks()
+  plan.refuse_look_alikes(numbering.first_rows, route)
   _ = plan.read_runs(route)
-  plan.join_runs()
+  plan.join_runs(numbering)
   plan.sort_stacks()
   plan
 }
 
 // Reads the rows in `buffers.bytes`, which are some of a plan's. It takes each run of rows with one
-// stack's name to be a whole stack, and doesn't look for repeated ids. A mistake's line is counted
-// as if these rows came first.
+// stack's name to be a whole stack, and doesn't look for names that look alike. A mistake's line is
+// counted as if these rows came first.
 pub fn Plan.parse_piece(header: Header, take buffers: Buffers, route: Route) -> Plan {
   var plan = Plan.split(header, buffers)
   if not plan.read_runs(route) { plan.sort_stacks() }
@@ -75,12 +72,49 @@ pub fn Plan.into_buffers(take self) -> Buffers {
   Buffers { bytes, starts, drafts: take @drafts }
 }
 
-// Returns the first two rows that have the same id, by the later one.
-fn Plan.find_repeated_id(self) -> (Size, Size)? {
+// Each spelling of a stack's name has an index, in the order that they first appear.
+data Numbering { stack_of_row: List<Size>, first_rows: List<Size> }
+
+fn Plan.number_stacks(self) -> Numbering {
+  var indexes = Map<[u8], Size>(), first_rows = List<Size>()
+  stack_of_row = List.filled_by(@grid().row_count, row => {
+    index = indexes.get_or_insert(@grid().get(@cell(row, :stack)), first_rows.size)
+    if index == first_rows.size { first_rows.push(row) }
+    index
+  })
+
+  Numbering { stack_of_row, first_rows }
+}
+
+// If two stacks or two containers look alike, fails with the plan's first mistake. `stack_rows` has
+// each stack's first row.
+fn Plan.refuse_look_alikes(self, stack_rows: [Size], route: Route) {
+  stacks = @find_alike(:stack, stack_rows.size, index => stack_rows[index])
+  ids = @find_alike(:container, @grid().row_count, row => row)
+  alike = [stacks, ids].filter_map(found => found).min_by(found => found.again) else return
+
+  for row in 0..alike.again { _ = @read_row(row, route) }
+  @check_name(alike.again, :stack)
+  @check_name(alike.again, alike.column)
+  (first, again) = (@text(alike.first, alike.column), @text(alike.again, alike.column))
+  problem = if alike.column is :stack { "looks like {quoted(first)}" } else { "is already" }
+  fail PlanError {
+    line: @written.line(alike.again),
+    message: "{alike.column.name} {quoted(again)} {problem} on line {@written.line(alike.first)}",
+  }
+}
+
+// Two rows whose names in this column look alike.
+data Alike { column: Column, first: Size, again: Size }
+
+// Returns the first two, by the later one, of the rows that `row_of` gives for `0..count`.
+fn Plan.find_alike(self, column: Column, count: Size, row_of: fn(Size) -> Size) -> Alike? {
+  keys = Keys.of(@grid(), @header.position(column), count, row_of)
   var first_rows = Map<[u8], Size>()
-  for row in 0..@grid().row_count {
-    first = first_rows.get_or_insert(@grid().get(@cell(row, :container)), row)
-    if first != row { return (first, row) }
+  for at in 0..count {
+    row = row_of(at)
+    first = first_rows.get_or_insert(keys.get(at), row)
+    if first != row { return Alike { column, first, again: row } }
   }
 
   none
@@ -114,24 +148,18 @@ fn Plan.read_any_runs(self, route: Route) -> Stacks {
 }
 
 // Puts together the runs that have the same stack.
-fn Plan.join_runs(edit self) {
-  var indexes = Map<[u8], Size>(), heights = List<Size>()
-  stack_of_run = List.filled_by(@drafts.count(), run => {
-    index = indexes.get_or_insert(@grid().get(@stack_name(run)), heights.size)
-    if index == heights.size { heights.push(0) }
-    heights[index] += @drafts.get(run).size
-    index
-  })
+fn Plan.join_runs(edit self, numbering: Numbering) {
+  var heights = List<Size>.filled(numbering.first_rows.size, 0)
+  for index in numbering.stack_of_row { heights[index] += 1 }
 
   var joined = Stacks { containers: @drafts.containers, bounds: [0] }
   for index, height in heights { joined.bounds.push(joined.bounds[index] + height) }
 
   var next = copy joined.bounds
-  for run, index in stack_of_run {
-    for container in @drafts.get(run) {
-      joined.containers[next[index]] = container
-      next[index] += 1
-    }
+  for container in @drafts.containers {
+    edit at = next[numbering.stack_of_row[container.row]]
+    joined.containers[at] = container
+    at += 1
   }
 
   @drafts = joined
