@@ -1,25 +1,7 @@
 # Notes
 
 ## Open questions about the spec
-- **Does a lifted container go back where it was?** This program assumes so. It counts one extra
-  lift each time that a container is set aside and put back, and nothing is loaded on the way.
-- **Is a heavy box above a light one a conflict in itself?** The only rule on weight that the spec
-  gives is the load limit. So a conflict is reported only where unloading order breaks a limit, and
-  the stack pays for that in extra lifts. The ship's stability isn't considered: 30,000 kg goes on
-  top of 2,200 kg to save one lift, and no conflict is shown. On bench/fleet.py's plan, about three
-  in four improved stacks end up with their weight higher. The report could list those.
-- **May repairing an overloaded draft add lifts?** This program assumes so: the limits come first.
-- **May a change add lifts at one port, if it saves more at the others?** This program assumes so,
-  and compares the whole voyage. It happens to about one improved stack in 150 on that plan. The
-  alternative is to keep the draft in such a case.
-- **Is the best of four orderings good enough?** This program assumes so. On that plan it takes
-  about 1% more lifts than the best possible orders, and up to six more in one stack. An exact
-  search is possible for stacks of real heights, but would be far slower.
-- **Should a plan whose last row has no line ending be refused?** This program accepts it, as CSV
-  allows. So a file that's cut short isn't noticed if its last row still reads. If the cut takes a
-  final `yes`, that container loses its pin, and rows that are missing put no load on their stack.
-- **Should there be a limit on a stack's height?** There's none, so a stack of 20,000 takes about
-  15 s. No real stack comes near that, and a limit would also catch a wrong `stack` column.
+None.
 
 ## Rules that must always hold
 1. Every container stays in its stack. None is lost, and none appears twice.
@@ -32,6 +14,16 @@
 8. No plan is accepted with two stacks, or two containers, whose names look alike.
 
 ## Other rules
+- A lifted container goes back as it was. That's one extra lift, and nothing is loaded on the way.
+- A repair may add lifts, since the limits come first. Any change may add lifts at one port, if the
+  voyage has fewer.
+- The best of the four orderings is enough, and a stack's height has no limit.
+- For now, heavy over light is a conflict only through load limits: where unloading order breaks
+  one, and the stack pays for that in extra lifts.
+- A last row needs no line ending, so a file that's cut short can pass unnoticed.
+- A mistyped name that doesn't look alike by README.md's rule, such as `O1` for `01`, is another
+  stack.
+- A plan that's saved to standard output is followed by the report.
 - A weight, a limit and a whole stack's weight are each at most 1,000,000,000 kg, so that they fit
   in a 32-bit vector lane. A plan with more is refused.
 - A load may equal its limit. It's the weight of everything above, without the container's own.

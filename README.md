@@ -85,6 +85,22 @@ network skips the pinned tiers, and is run under four orderings:
 The valid order with the fewest extra lifts wins. That isn't always the best order there is: on
 random stacks of six, it's the best about 19 times in 20.
 
+## Limits
+- Lifted boxes are taken to go back as they were, and nothing is loaded on the way.
+- Repairing an overloaded draft may add lifts. A change may also add lifts at one port, if the whole
+  voyage has fewer.
+- Only the four orderings are tried. On bench/fleet.py's plan, they take about 1% more lifts than
+  the best possible orders, and up to six more in one stack.
+- A stack's height has no limit, so a wrong `stack` column isn't caught by that.
+- Heavy over light is a conflict only through load limits. The ship's stability isn't considered, so
+  30,000 kg may go on top of 2,200 kg to save one lift, with no conflict shown.
+- A last row needs no line ending, so a file that's cut short can pass unnoticed. Its missing rows
+  put no load on their stack, and a cut that takes a final `yes` takes that container's pin.
+- Any other mistyped name than the look-alikes above, such as `O1` for `01`, is another stack. Its
+  row's weight is then hidden from the real one.
+- A plan that's saved to standard output, by `--out /dev/stdout`, is followed by the report. So it
+  can't be piped into another run as it is.
+
 ## Speed
 A long plan is cut into pieces of whole stacks. Every core reads, sorts and writes pieces, and the
 proposed plan is synced to the disk as it grows. What stays in memory is the report's rows, and four
