@@ -334,8 +334,7 @@ test "two names are refused exactly if they look alike, wherever they are" (seed
       expect result.stderr.ends_with(" on line {first + 2}\n")
     } else {
       expect result.exit_code == 0
-      expect read_file("new.csv")
-        == text.replace("\n", ",kept\n").replace("note,kept", "note,stack_result")
+      expect read_file("new.csv") == plain.run(text, ["A"], false).proposed
     }
   })
 }

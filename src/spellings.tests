@@ -113,7 +113,7 @@ fn with_invisibles(edit rng: Rng, name: Str) -> Text {
   text
 }
 
-// Neither name has a space at either end, or needs quotes.
+// Neither name has a space at either end, or needs quotes to be read.
 pub data Pair { first: Text, second: Text, look_alike: Bool }
 
 pub fn any_pair(edit rng: Rng) -> Pair {
