@@ -9,17 +9,29 @@ None.
 3. No order that's proposed puts more on a container than its load limit.
 4. A valid stack is changed only if that saves extra lifts over the voyage.
 5. A stack that has no valid order is flagged and left as drafted. No other stack is flagged.
-6. Each stack gets the permitted order with the fewest extra lifts, out of those that were tried.
+6. Each stack gets the order with the fewest extra lifts, out of the valid ones that were tried and
+   are within its allowance. If none is within it, the smallest inversion wins, and then the fewest
+   lifts.
 7. The extra lifts that are printed for a port are those that its cranes would have to make.
 8. No plan is accepted with two stacks, or two containers, whose names look alike.
+9. No proposed order's inversion exceeds its stack's allowance, unless every valid order that keeps
+   the pins does.
+10. A plan with neither `--max-inversion` nor a `max_inversion_kg` column is ordered, reported and
+    saved with no regard to inversion, and takes about no more time for it.
 
 ## Other rules
 - A lifted container goes back as it was. That's one extra lift, and nothing is loaded on the way.
 - A repair may add lifts, since the limits come first. Any change may add lifts at one port, if the
   voyage has fewer.
-- The best of the four orderings is enough, and a stack's height has no limit.
-- For now, heavy over light is a conflict only through load limits: where unloading order breaks
-  one, and the stack pays for that in extra lifts.
+- The best of the four orderings is enough, or of five for a stack with an inversion limit. A
+  stack's height has no limit.
+- `--max-inversion` takes only digits, so a sign, a space, a comma or a blank is refused.
+- A bad `max_inversion_kg` cell is named after its row's other mistakes, and is refused even if
+  another row has a smaller value. In a saved plan, each such cell stays on its container's row.
+- An allowance comes from the draft that's given. So a saved plan that's run again may have another
+  allowance, and be improved again.
+- The pair that's named for an inversion isn't marked as pinned. Between equal pairs, lowest means
+  in the order that's described, and not in the draft.
 - A last row needs no line ending, so a file that's cut short can pass unnoticed.
 - A mistyped name that doesn't look alike by README.md's rule, such as `O1` for `01`, is another
   stack.
@@ -44,8 +56,8 @@ None.
 - Between orders with equal lifts, a valid draft wins, and then the ordering that README.md lists
   first.
 - A flagged stack counts toward the lifts in its drafted order. It's saved in that order by `--out`,
-  marked `flagged`, and isn't listed as a conflict.
-- A conflict, or a flag, names the lowest container that's overloaded.
+  marked `flagged`, and isn't listed as a conflict of either kind.
+- A conflict with a load limit, or a flag, names the lowest container that's overloaded.
 - A draft that changes while it's being read is read again, and is refused if that keeps happening.
 - `--out` refuses the draft's own file, by any name, even if that's given as `- < draft.csv`. It
   can't tell which file is behind a pipe, or behind an input that's also open for writing or has
