@@ -48,6 +48,26 @@ pub fn lowest_overload(stack: [Container]) -> (Container, Int)? {
 
 pub fn is_safe(stack: [Container]) -> Bool { lowest_overload(stack) is none }
 
+// Returns the heavy container and the light one below it that differ the most. Of equal pairs, it
+// takes the lowest light container, and then the lowest heavy one.
+pub fn worst_pair(stack: [Container]) -> (Container, Container)? {
+  var worst: (Container, Container)? = none, most = 0
+  for tier, light in stack {
+    for heavy in stack[tier + 1..] {
+      if heavy.weight - light.weight <= most { continue }
+      most = heavy.weight - light.weight
+      worst = (heavy, light)
+    }
+  }
+
+  worst
+}
+
+pub fn inversion(stack: [Container]) -> Int {
+  (heavy, light) = worst_pair(stack) else return 0
+  heavy.weight - light.weight
+}
+
 // Works the stack as a crane would, and returns the extra lifts at each port.
 pub fn sail(stack: [Container], ports: Size = port_count) -> List<Int> {
   var aboard = copy stack, lifts = List<Int>()

@@ -6,8 +6,8 @@
 // the tiers from the bottom also tells an ordering how much weight is still to be stacked.
 import ./ordering { Cargo, Ordering }
 import ./orders {
-  arranged, as_drafted, is_lowest_overload, is_permitted, keeps_pins, lifts_of, new_tier,
-  same_weight_left, weight_from, weight_is_sum,
+  arranged, as_drafted, inversion_of, is_lowest_overload, is_permitted, is_worst_pair, keeps_pins,
+  lifts_of, new_tier, same_weight_left, weight_from, weight_is_sum,
 }
 import ./sorting {
   after_passes, after_steps, only_one_is_sorted, passes_sort, sorted, steps_keep_weight,
@@ -171,6 +171,30 @@ inline fn compare_and_swap(edit lower: Tier, edit upper: Tier, unstacked: Row, o
   }
 }
 
+// An order's inversion. Unless that's 0, the tiers say where its worst pair are in the draft.
+pub data Inversion { kilograms: i32 = 0, heavy_tier: i32 = 0, light_tier: i32 = 0 }
+
+pub spec fn Inversion.describes(self, draft: [Container], order: [Size]) -> Bool {
+  keeps_pins(draft, order)
+    and @kilograms == inversion_of(draft, order)
+    and (@kilograms == 0 or is_worst_pair(draft, order, @heavy_tier, @light_tier))
+}
+
+// One for each lane.
+data Inversions {
+  kilograms: Row = [0; lanes],
+  heavy_tier: Row = [0; lanes],
+  light_tier: Row = [0; lanes],
+}
+
+inline fn Inversions.get(self, lane: Lane) -> Inversion {
+  Inversion {
+    kilograms: @kilograms[lane],
+    heavy_tier: @heavy_tier[lane],
+    light_tier: @light_tier[lane],
+  }
+}
+
 // How one order of a stack turned out. The overload is the lowest one, and its `tier` says where
 // that container is in the draft.
 pub data Score { lifts: Int = 0, overloaded_tier: i32 = 0, load: i32 = 0 }
@@ -200,12 +224,16 @@ pub type Trial {
   lifts: [Int; lanes] = [0; lanes],
   overloaded_tier: Row = [0; lanes],
   overload: Row = [0; lanes],  // The load on that container, or 0 if none is overloaded.
+  inversions: Inversions = Inversions {},
   pub readonly stacks: ProofOnly<List<Loaded>>,
 }
   claim @stacks.size == lanes
   claim every lane: Lane { has_places(@places, lane, @stacks[lane]) }
   claim every lane: Lane {
     is_scored(@lifts, @overloaded_tier, @overload, lane, @stacks[lane])
+  }
+  claim every lane: Lane {
+    @inversions.get(lane).describes(@stacks[lane].draft, @stacks[lane].order)
   }
 
 pub fn Trial.new(height: Size) -> Trial {
@@ -223,6 +251,7 @@ pub fn Trial.copy_from(edit self, other: Trial) {
   @stacks = other.stacks
   @places.copy_from(other.places)
   (@lifts, @overloaded_tier, @overload) = (other.lifts, other.overloaded_tier, other.overload)
+  @inversions = other.inversions
 }
 
 pub inline fn Trial.total_lifts(self, lane: Lane) -> Int {
@@ -235,6 +264,12 @@ pub inline fn Trial.score(self, lane: Lane) -> Score {
   claim result.describes(@stacks[lane].draft, @stacks[lane].order)
 
   Score { lifts: @lifts[lane], overloaded_tier: @overloaded_tier[lane], load: @overload[lane] }
+}
+
+pub inline fn Trial.inversion(self, lane: Lane) -> Inversion {
+  claim result.describes(@stacks[lane].draft, @stacks[lane].order)
+
+  @inversions.get(lane)
 }
 
 // Returns where the container at this tier is in the draft.
@@ -274,6 +309,12 @@ pub simd fn Trial.keep_better(edit self, other: Trial, source: i32, edit sources
     @lifts[lane] = if is_better[lane] != 0 { other.lifts[lane] } else { @lifts[lane] }
     @overload[lane] = if is_better[lane] != 0 { 0 } else { @overload[lane] }
     sources[lane] = if is_better[lane] != 0 { source } else { sources[lane] }
+  }
+
+  @inversions = Inversions {
+    kilograms: blend(is_better, other.inversions.kilograms, @inversions.kilograms),
+    heavy_tier: blend(is_better, other.inversions.heavy_tier, @inversions.heavy_tier),
+    light_tier: blend(is_better, other.inversions.light_tier, @inversions.light_tier),
   }
 
   for at, edit place in @places {
@@ -435,6 +476,7 @@ pub simd fn Batch.record(self, edit trial: Trial) {
   trial.lifts = lifts
   (trial.overloaded_tier, trial.overload) =
     find_overloads(@tiers, proof_only(@total_weight), @stacks)
+  trial.inversions = find_inversions(@tiers, proof_only(@total_weight), @stacks)
   trial.stacks = @stacks
 }
 
@@ -504,4 +546,32 @@ inline fn find_overloads(
   }
 
   (draft_tiers, loads)
+}
+
+// Compares each container with the lightest one below it. A tie never replaces what was found
+// first, so the lowest pair is kept.
+inline fn find_inversions(
+  tiers: [Tier],
+  total_weight: ProofOnly<Row>,
+  stacks: ProofOnly<List<Loaded>>,
+) -> Inversions {
+  proved require holds_all(tiers, total_weight, stacks)
+  claim every lane: Lane {
+    result.get(lane).describes(stacks[lane].draft, stacks[lane].order)
+  }
+
+  var worst = Inversions {}, lightest: Row = [max_kilograms; lanes], lightest_tier: Row = [0; lanes]
+  for tier in tiers {
+    for lane in 0..lanes {
+      excess = tier.weight[lane] -% lightest[lane]  // Neither is negative, so it can't wrap.
+      is_worse = excess > worst.kilograms[lane]
+      worst.kilograms[lane] = max(worst.kilograms[lane], excess)
+      worst.heavy_tier[lane] = if is_worse { tier.draft_tier[lane] } else { worst.heavy_tier[lane] }
+      worst.light_tier[lane] = if is_worse { lightest_tier[lane] } else { worst.light_tier[lane] }
+      lightest[lane] = min(lightest[lane], tier.weight[lane])
+      lightest_tier[lane] = if excess < 0 { tier.draft_tier[lane] } else { lightest_tier[lane] }
+    }
+  }
+
+  worst
 }

@@ -1,6 +1,6 @@
 // What claims say about an order of a draft's containers. An order lists the tier that each
 // container has in the draft, from the bottom up. Nothing here is built.
-import ./stack { Container, is_valid, load_on, total_lifts }
+import ./stack { Container, inversion, is_valid, load_on, total_lifts }
 
 // The order that changes nothing.
 pub spec fn as_drafted(draft: [Container]) -> [Size] {
@@ -40,6 +40,31 @@ pub spec fn lifts_of(draft: [Container], tiers: [Size]) -> Int {
   require is_rearrangement(draft, tiers)
 
   total_lifts(arranged(draft, tiers))
+}
+
+pub spec fn inversion_of(draft: [Container], tiers: [Size]) -> Int {
+  require is_rearrangement(draft, tiers)
+
+  inversion(arranged(draft, tiers))
+}
+
+// Whether the containers at these two tiers of the draft give the order's inversion. Of the pairs
+// that do, they have the lowest light container, and then the lowest heavy one.
+pub spec fn is_worst_pair(draft: [Container], tiers: [Size], heavy: Int, light: Int) -> Bool {
+  require is_rearrangement(draft, tiers)
+
+  if not (0 <= heavy < draft.size and 0 <= light < draft.size) { return false }
+  (light_at, heavy_at) = (new_tier(draft, tiers, light), new_tier(draft, tiers, heavy))
+  worst = inversion_of(draft, tiers)
+  light_at < heavy_at
+    and draft[heavy].weight - draft[light].weight == worst
+    and every high in 0..tiers.size {
+      every low in 0..high {
+        if draft[tiers[high]].weight - draft[tiers[low]].weight == worst {
+          (light_at, heavy_at) <= (low, high)
+        }
+      }
+    }
 }
 
 pub proof fn nothing_moves(draft: [Container]) {

@@ -86,6 +86,23 @@ pub fn is_within_limits(stack: [Container]) -> Bool {
   is_within
 }
 
+// The most by which a container outweighs one anywhere below it, or else 0.
+pub spec fn inversion(stack: [Container]) -> Int {
+  claim 0 <= result <= max_kilograms
+  claim every high in 0..stack.size {
+    every low in 0..high { stack[high].weight - stack[low].weight <= result }
+  }
+
+  claim result == 0 or any high in 0..stack.size {
+    any low in 0..high { stack[high].weight - stack[low].weight == result }
+  }
+
+  top = stack.last() else return 0
+  beneath = stack[..stack.size - 1]
+  lightest = beneath.min_by(container => container.weight) else return 0
+  max(inversion(beneath), top.weight - lightest.weight)
+}
+
 pub spec fn unloaded_at(stack: [Container], port: Int) -> Int {
   stack.count(container => container.port == port)
 }
