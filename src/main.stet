@@ -1,4 +1,4 @@
-// restack PLAN --ports A,B,C [--out FILE] [--summary]
+// restack PLAN --ports A,B,C [--max-inversion KG] [--out FILE] [--summary]
 //
 // Reads a draft plan, reorders each stack for fewer extra lifts, and prints a report.
 import cli
@@ -12,6 +12,7 @@ import ./report { Excerpt }
 import ./route { Route }
 import ./saving { Replaced }
 import ./source { Source }
+import ./stack { Kilograms, no_inversion_limit, not_kilograms, parse_kilograms }
 import ./stowage
 
 // Reorders the containers within each stack of a draft plan, for fewer extra lifts. PLAN is a CSV
@@ -19,13 +20,23 @@ import ./stowage
 // limit_kg and pinned.
 data Options {
   plan: cli.FileOrDash,
-  ports: Text,     // the ports in the order of their calls, such as SGSIN,AEJEA,NLRTM
-  out: cli.File?,  // also save the proposed plan, as CSV
-  summary: Bool,   // print only the flagged stacks and the totals
+  ports: Text,           // the ports in the order of their calls, such as SGSIN,AEJEA,NLRTM
+  max_inversion: Text?,  // the most by which a container should outweigh one below it
+  out: cli.File?,        // also save the proposed plan, as CSV
+  summary: Bool,         // print only the flagged stacks and the totals
 }
 
 Options is cli.Cli {
-  plan as "PLAN", ports as "-p --ports PORTS", out as "-o --out"
+  plan as "PLAN",
+  ports as "-p --ports PORTS",
+  max_inversion as "--max-inversion KG",
+  out as "-o --out"
+}
+
+// It's read as a cell is, since cli would also accept a sign.
+fn Options.inversion_limit(self) -> Kilograms {
+  text = @max_inversion else return no_inversion_limit
+  parse_kilograms(text) else fail Failure.bad_input("--max-inversion \"{text}\" {not_kilograms}")
 }
 
 // The ways that a run can fail. Each one holds the message for the user.
@@ -48,7 +59,7 @@ fn refuse_to_overwrite_draft(options: Options) {
 fn solve_whole(take source: Source, job: Job) -> Results {
   bytes = source.read_all() catch e { fail Failure.unreadable(e) }
   text = bytes.into_text() else fail Failure.bad_input("the plan isn't UTF-8 text")
-  plan = Plan.parse(text, job.route) catch e {
+  plan = Plan.parse(text, job.route, job.max_inversion) catch e {
     fail Failure.bad_input("line {e.line}: {e.message}")
   }
 
@@ -111,9 +122,16 @@ fn print(lines: [u8]) { io.with_stdout(add => add(lines)) }
 
 // Returns the number of stacks that were flagged.
 fn run(options: Options, route: Route, piece_size: Size) -> Size {
+  max_inversion = options.inversion_limit()
   refuse_to_overwrite_draft(options)
   source = Source.open(options.plan.path()) catch e { fail Failure.unreadable(e) }
-  job = Job { route, is_summary: options.summary, is_saved: options.out is not none, piece_size }
+  job = Job {
+    route,
+    max_inversion,
+    is_summary: options.summary,
+    is_saved: options.out is not none,
+    piece_size,
+  }
 
   // The report comes second, since a reader that closes its pipe ends the program.
   (excerpts, replaced) = solve_and_save(source, job, options.out?.path())

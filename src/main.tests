@@ -6,6 +6,7 @@ import unix
 import server/scenarios {
   CommandResult, check_all_or_nothing, read_file, run_command, start_command,
 }
+import ./model { SmallWeight }
 import ./plain
 import ./samples
 import ./spellings
@@ -236,11 +237,12 @@ test "whatever fails, the proposed plan is saved whole or not at all" with scena
 test "a damaged plan is refused or reported, with no panic or hang" (position: u16, new_byte: u8?) {
   var input = copy example
   index = Int(position) % input.size
+  max_inversion: Kilograms = each(no_inversion_limit, 5_000)
   if new_byte is some(byte) { input[index] = byte } else { input.truncate(index) }
   _ = tasks.isolated(limits: tasks.Limits { cpu: :total(1s), memory: 1 << 28 }, () => {
     route = Route.parse(ports)
     text = input.utf8_lossy()
-    plan = Plan.parse(text, route) catch _ { return 0 }
+    plan = Plan.parse(text, route, max_inversion) catch _ { return 0 }
     stowed = stowage.stow(plan.drafts, route.names.size)
     var scratch = Listing.new()
     report.print(route, [Excerpt.of(plan, stowed, false, edit scratch)], _ => {})
@@ -256,14 +258,19 @@ test "a reader that goes away ends the tool with 141" with scenarios {
   })
 }
 
+fn flags(is_summary: Bool, max_inversion: Kilograms?) -> Text {
+  summary = if is_summary { "--summary" } else { "" }
+  if max_inversion is some(limit) { "{summary} --max-inversion {limit}" } else { summary }
+}
+
 // Runs the tool on a plan for `samples.ports`, and compares all that it writes with the plain
 // one's.
-fn expect_plain_output(text: Str, is_summary: Bool) {
+fn expect_plain_output(text: Str, is_summary: Bool, max_inversion: Kilograms? = none) {
   scenarios.write_file("plan.csv", text)
   scenarios.write_file("new.csv", "untouched")
-  flag = if is_summary { "--summary" } else { "" }
+  flag = flags(is_summary, max_inversion)
   result = run_command("plan.csv -p '{samples.ports.join(",")}' -o new.csv {flag}")
-  expected = plain.run(text, samples.ports, is_summary) catch mistake {
+  expected = plain.run(text, samples.ports, is_summary, max_inversion) catch mistake {
     message = system.unquoted_line("line {mistake.line}: {mistake.message}")
     expect result == CommandResult { exit_code: 2, stderr: "restack: {message}\n" }
     expect read_file("new.csv") == "untouched"
@@ -285,6 +292,38 @@ fn with_small_pieces(scene: fn()) { scenarios.run(() => restack(150), autostart:
 
 test "so does one that's cut into many pieces" (seed: u32, is_summary: Bool) with scenarios {
   with_small_pieces(() => expect_plain_output(samples.any_plan(seed, 20), is_summary))
+}
+
+test "and so does either with --max-inversion" (seed: u32, is_summary: Bool, limit: SmallWeight)
+    with scenarios {
+  piece_size = each(150, pieces.usual_size)
+  scenarios.run(() => restack(piece_size), autostart: false, () => {
+    expect_plain_output(samples.any_plan(seed, 20), is_summary, limit)
+  })
+}
+
+test "--max-inversion takes only whole kilograms, up to a billion" with scenarios {
+  with_tool(() => {
+    for bad in [
+      "",
+      " 5",
+      "+5",
+      "-0",
+      "-1",
+      "1.5",
+      "5t",
+      "5,000",
+      "1e3",
+      "1000000001",
+      "9".repeat(30),
+    ] {
+      expect run_command("draft.csv -p {ports} --max-inversion '{bad}'")
+        == refusal("--max-inversion \"{bad}\" isn't a whole number from 0 to 1,000,000,000")
+    }
+
+    expect run_command("draft.csv -p {ports} --max-inversion 1000000000").stdout
+      == example_report.utf8_lossy()
+  })
 }
 
 fn plan_in_pieces() -> Text {

@@ -2,12 +2,12 @@
 // calls the program's code.
 import random
 import ./ordering { Ordering }
-import ./stack { Container, Stacks }
+import ./stack { Container, Kilograms, Stacks, no_inversion_limit }
 
 pub const port_count = 4
 
 type SmallPort = Int where 0 <= it < port_count
-type SmallWeight = Int where 0 <= it <= 5
+pub type SmallWeight = Int where 0 <= it <= 5
 type SmallLimit = Int where 0 <= it <= 30
 type OneInFive = Int where 0 <= it < 5
 
@@ -29,10 +29,21 @@ pub fn stack_of(boxes: [(Int, Int, Int)], pinned: [Int] = []) -> List<Container>
   })
 }
 
-pub fn end_to_end(stacks: [List<Container>]) -> Stacks {
+// The stacks take turns with the inversion limits.
+pub fn limit_of(limits: [Kilograms?], index: Size) -> Kilograms? {
+  if limits.is_empty() { none } else { limits[index % limits.size] }
+}
+
+pub fn from_small_limits(limits: [SmallWeight?]) -> List<Kilograms?> {
+  limits.map(limit => limit.map(small => Kilograms(small)))
+}
+
+pub fn end_to_end(stacks: [List<Container>], limits: [Kilograms?] = []) -> Stacks {
   var bounds: List<Size> = [0]
   for at, stack in stacks { bounds.push(bounds[at] + stack.size) }
-  Stacks { containers: stacks.flatten(), bounds }
+  inversion_limits: List<Kilograms> =
+    List.filled_by(stacks.size, index => limit_of(limits, index) else no_inversion_limit)
+  Stacks { containers: stacks.flatten(), bounds, inversion_limits }
 }
 
 // Returns the lowest container that has too much on it, and that load.
@@ -67,6 +78,8 @@ pub fn inversion(stack: [Container]) -> Int {
   (heavy, light) = worst_pair(stack) else return 0
   heavy.weight - light.weight
 }
+
+pub fn allowance(draft: [Container], limit: Kilograms?) -> Int? { max(try limit, inversion(draft)) }
 
 // Works the stack as a crane would, and returns the extra lifts at each port.
 pub fn sail(stack: [Container], ports: Size = port_count) -> List<Int> {
@@ -115,23 +128,52 @@ fn rank(container: Container, ordering: Ordering, unstacked: Int) -> (Bool, Int,
   }
 }
 
-// Tries every order that keeps the pins, and returns the fewest lifts that a safe one takes.
-pub fn fewest_lifts(stack: [Container], from_tier: Size = 0) -> Int? {
-  if from_tier == stack.size {
-    return if is_safe(stack) { sail(stack).sum() } else { none }
+// An order, and the ordering that gave it, unless it's the draft.
+pub data Order { ordering: Ordering?, containers: List<Container> }
+
+// Returns the order that a stack should get, or none if it should be flagged.
+pub fn choose(draft: [Container], limit: Kilograms?, ports: Size = port_count) -> Order? {
+  // The draft is first, so it wins a tie.
+  var orders: List<Order> = [Order { ordering: none, containers: draft }]
+  for ordering in Ordering.all {
+    orders.push(Order { ordering, containers: arrange(draft, ordering) })
   }
 
-  if stack[from_tier].is_pinned { return fewest_lifts(stack, from_tier + 1) }
+  orders.retain(order => is_safe(order.containers))
+  if allowance(draft, limit) is some(most) {
+    if orders.all(order => inversion(order.containers) > most) {
+      return orders.min_by(
+        order => (inversion(order.containers), sail(order.containers, ports).sum())
+      )
+    }
 
-  var found = List<Int>()
+    orders.retain(order => inversion(order.containers) <= most)
+  }
+
+  orders.min_by(order => sail(order.containers, ports).sum())
+}
+
+pub fn fewest_lifts(stack: [Container]) -> Int? {
+  safe_orders(stack).map(order => sail(order).sum()).min()
+}
+
+// Tries every order that keeps the pins, and returns the safe ones.
+pub fn safe_orders(stack: [Container], from_tier: Size = 0) -> List<List<Container>> {
+  if from_tier == stack.size {
+    return if is_safe(stack) { [stack] } else { [] }
+  }
+
+  if stack[from_tier].is_pinned { return safe_orders(stack, from_tier + 1) }
+
+  var found = List<List<Container>>()
   for tier in from_tier..stack.size {
     if stack[tier].is_pinned { continue }
     var order = copy stack
     order.swap(from_tier, tier)
-    if fewest_lifts(order, from_tier + 1) is some(lifts) { found.push(lifts) }
+    found.append(safe_orders(order, from_tier + 1))
   }
 
-  found.min()
+  found
 }
 
 // Returns a stack with weights and limits like real ones, and a pin on one container in ten.

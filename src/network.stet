@@ -6,8 +6,8 @@
 // the tiers from the bottom also tells an ordering how much weight is still to be stacked.
 import ./ordering { Cargo, Ordering }
 import ./orders {
-  arranged, as_drafted, inversion_of, is_lowest_overload, is_permitted, is_worst_pair, keeps_pins,
-  lifts_of, new_tier, same_weight_left, weight_from, weight_is_sum,
+  arranged, as_drafted, cost_of, inversion_of, is_lowest_overload, is_permitted, is_worst_pair,
+  keeps_pins, lifts_of, new_tier, same_weight_left, weight_from, weight_is_sum,
 }
 import ./sorting {
   after_passes, after_steps, only_one_is_sorted, passes_sort, sorted, steps_keep_weight,
@@ -279,19 +279,26 @@ pub inline fn Trial.draft_tier(self, lane: Lane, tier: Size) -> Size {
   @places[tier].draft_tier[lane]
 }
 
-// Whether this order is permitted, and the other is overloaded or takes more lifts.
-pub spec fn Loaded.beats(self, other: Loaded) -> Bool {
+// Whether this order is permitted, and the other is overloaded or costs more.
+pub spec fn Loaded.beats(self, other: Loaded, allowance: Int) -> Bool {
   is_permitted(@draft, @order)
     and (not is_permitted(other.draft, other.order)
-      or lifts_of(@draft, @order) < lifts_of(other.draft, other.order))
+      or cost_of(@draft, @order, allowance) < cost_of(other.draft, other.order, allowance))
 }
 
-// Takes the other's order in each lane where that's valid, and this one is overloaded or takes more
-// lifts. It sets those lanes of `sources` to `source`.
-pub simd fn Trial.keep_better(edit self, other: Trial, source: i32, edit sources: Row) {
+// Takes the other's order in each lane where that's valid, and this one is overloaded, is further
+// over the allowance, or ties on that and takes more lifts. It sets those lanes of `sources` to
+// `source`.
+pub simd fn Trial.keep_better(
+  edit self,
+  other: Trial,
+  allowances: Row,
+  source: i32,
+  edit sources: Row,
+) {
   require other.places.size == @places.size
   claim every lane: Lane {
-    if other.stacks[lane].beats(old @stacks[lane]) {
+    if other.stacks[lane].beats(old @stacks[lane], allowances[lane]) {
       @stacks[lane] == other.stacks[lane] and sources[lane] == source
     } else {
       @stacks[lane] == old @stacks[lane] and sources[lane] == old sources[lane]
@@ -301,7 +308,11 @@ pub simd fn Trial.keep_better(edit self, other: Trial, source: i32, edit sources
   spec before = self
   var is_better: Row = [0; lanes]
   for lane in 0..lanes {
-    wins = (@overload[lane] != 0) | (other.lifts[lane] < @lifts[lane])
+    // All the inversions that are within the allowance count as equal.
+    ours = max(@inversions.kilograms[lane], allowances[lane])
+    theirs = max(other.inversions.kilograms[lane], allowances[lane])
+    costs_less = (theirs < ours) | ((theirs == ours) & (other.lifts[lane] < @lifts[lane]))
+    wins = (@overload[lane] != 0) | costs_less
     is_better[lane] = if wins & (other.overload[lane] == 0) { 1 } else { 0 }
   }
 

@@ -48,6 +48,13 @@ pub spec fn inversion_of(draft: [Container], tiers: [Size]) -> Int {
   inversion(arranged(draft, tiers))
 }
 
+// Permitted orders are compared by how far they're over the allowance, and then by their lifts.
+pub spec fn cost_of(draft: [Container], tiers: [Size], allowance: Int) -> (Int, Int) {
+  require is_rearrangement(draft, tiers)
+
+  (max(inversion_of(draft, tiers) - allowance, 0), lifts_of(draft, tiers))
+}
+
 // Whether the containers at these two tiers of the draft give the order's inversion. Of the pairs
 // that do, they have the lowest light container, and then the lowest heavy one.
 pub spec fn is_worst_pair(draft: [Container], tiers: [Size], heavy: Int, light: Int) -> Bool {

@@ -17,6 +17,7 @@ import ./proposed
 import ./report { Excerpt }
 import ./route { Route }
 import ./source { Source }
+import ./stack { Kilograms }
 import ./stowage
 
 // A piece of this size stays in a core's own cache, along with all that's made from it.
@@ -27,7 +28,13 @@ const max_stack_size = 1 << 30
 
 pub data NotInPieces {}
 
-pub data Job { route: Route, is_summary: Bool, is_saved: Bool, piece_size: Size }
+pub data Job {
+  route: Route,
+  max_inversion: Kilograms,
+  is_summary: Bool,
+  is_saved: Bool,
+  piece_size: Size,
+}
 
 pub data Results { excerpts: List<Excerpt> = [], proposed: List<List<u8>> = [] }
 
@@ -147,7 +154,7 @@ fn stack_on(line: [u8], header: Header) -> List<u8>? {
 fn Shared.read(self, piece: Span, take spare: Buffers) -> Plan {
   var buffers = spare
   @source.read(piece.start, piece.end(), edit buffers.bytes)
-  Plan.parse_piece(@header, buffers, @job.route)
+  Plan.parse_piece(@header, buffers, @job.route, @job.max_inversion)
 }
 
 fn Shared.solve(self, span: Span) -> Solved {

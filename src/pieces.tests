@@ -12,6 +12,7 @@ fn long_plan() -> Text {
 fn job() -> Job {
   Job {
     route: Route.parse("A,B") catch _ { panic("it's a route") },
+    max_inversion: stack.no_inversion_limit,
     is_summary: false,
     is_saved: true,
     piece_size: 100,

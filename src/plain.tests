@@ -5,7 +5,7 @@ import unicode { format_table }
 import ./decision { Verdict }
 import ./model
 import ./ordering { Ordering }
-import ./stack { Container }
+import ./stack { Container, Kilograms }
 
 const columns: List<Text> = [
   "stack", "tier", "container", "destination", "weight_kg", "limit_kg", "pinned",
@@ -20,10 +20,10 @@ data Plan { names: List<Text>, drafts: List<List<Container>>, rows: List<Row>, p
 data Result { verdict: Verdict, order: List<Container>, ordering: Ordering? = none }
 type Table = List<List<Text>>
 
-pub fn run(text: Str, ports: [Text], is_summary: Bool) -> Output {
+pub fn run(text: Str, ports: [Text], is_summary: Bool, max_inversion: Kilograms? = none) -> Output {
   {
     plan = read_plan(text, ports)
-    results = plan.drafts.map(draft => plan.solve(draft))
+    results = plan.drafts.map(draft => plan.solve(draft, max_inversion))
     var sections = List<Text>()
     if not is_summary {
       sections = [plan.changed_stacks(results), plan.conflicts(results)]
@@ -134,18 +134,12 @@ fn Plan.add_row(edit self, reader: csv.Reader) {
 
 fn Plan.lifts(self, order: [Container]) -> Int { model.sail(order, @ports.size).sum() }
 
-fn Plan.solve(self, draft: [Container]) -> Result {
-  is_valid = model.is_safe(draft)
-  var best = Result { verdict: if is_valid { :kept } else { :flagged }, order: draft }
-  for ordering in Ordering.all {
-    order = model.arrange(draft, ordering)
-    if not model.is_safe(order) { continue }
-    if best.verdict is :flagged or @lifts(order) < @lifts(best.order) {
-      best = Result { verdict: if is_valid { :improved } else { :repaired }, order, ordering }
-    }
-  }
-
-  best
+fn Plan.solve(self, draft: [Container], limit: Kilograms?) -> Result {
+  best = model.choose(draft, limit, @ports.size)
+    else return Result { verdict: :flagged, order: draft }
+  if best.ordering is none { return Result { verdict: :kept, order: draft } }
+  verdict: Verdict = if model.is_safe(draft) { :improved } else { :repaired }
+  Result { verdict, order: best.containers, ordering: best.ordering }
 }
 
 fn Plan.rewrite(self, text: Str, results: [Result]) -> Text {

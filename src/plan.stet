@@ -4,7 +4,7 @@ import ./header { Column, Header, PlanError }
 import ./names { Keys, quoted }
 import ./route { Route }
 import ./runs { read_usual }
-import ./stack { Container, Kilograms, Port, Stacks, max_kilograms }
+import ./stack { Container, Kilograms, Port, Stacks, max_kilograms, not_kilograms, parse_kilograms }
 
 pub type Plan {
   pub readonly header: Header,
@@ -31,7 +31,7 @@ pub inline fn Plan.stack_name(self, index: Size) -> Span {
 }
 
 // Reads a whole plan, or fails with its first mistake. Those in a row come before any in a stack.
-pub fn Plan.parse(text: Str, route: Route) -> Plan {
+pub fn Plan.parse(text: Str, route: Route, max_inversion: Kilograms) -> Plan {
   header_end = header.find_end(text) else text.size
   var plan =
     Plan.split(Header.parse(text[..header_end]), Buffers { bytes: text.bytes[header_end..] })
@@ -40,6 +40,7 @@ pub fn Plan.parse(text: Str, route: Route) -> Plan {
   plan.refuse_look_alikes(numbering.first_rows, route)
   _ = plan.read_runs(route)
   plan.join_runs(numbering)
+  plan.set_inversion_limits(max_inversion)
   plan.sort_stacks()
   plan
 }
@@ -47,9 +48,15 @@ pub fn Plan.parse(text: Str, route: Route) -> Plan {
 // Reads the rows in `buffers.bytes`, which are some of a plan's. It takes each run of rows with one
 // stack's name to be a whole stack, and doesn't look for names that look alike. A mistake's line is
 // counted as if these rows came first.
-pub fn Plan.parse_piece(header: Header, take buffers: Buffers, route: Route) -> Plan {
+pub fn Plan.parse_piece(
+  header: Header,
+  take buffers: Buffers,
+  route: Route,
+  max_inversion: Kilograms,
+) -> Plan {
   var plan = Plan.split(header, buffers)
   if not plan.read_runs(route) { plan.sort_stacks() }
+  plan.set_inversion_limits(max_inversion)
   plan
 }
 
@@ -165,6 +172,10 @@ fn Plan.join_runs(edit self, numbering: Numbering) {
   @drafts = joined
 }
 
+fn Plan.set_inversion_limits(edit self, max_inversion: Kilograms) {
+  @drafts.inversion_limits = List.filled(@drafts.count(), max_inversion)
+}
+
 // Puts each stack in the order of its tiers, and checks it.
 fn Plan.sort_stacks(edit self) {
   tiers = List.filled_by(@written.row_count, row => @tier(row))
@@ -229,11 +240,7 @@ fn Plan.check_name(self, row: Size, column: Column) {
 }
 
 fn Plan.kilograms(self, row: Size, column: Column) -> Kilograms {
-  if @text(row, column).parse_digits(10) is some(number) and number <= max_kilograms {
-    return number
-  }
-
-  fail @error(row, column, "isn't a whole number from 0 to {max_kilograms.with_commas()}")
+  parse_kilograms(@grid().get(@cell(row, column))) else fail @error(row, column, not_kilograms)
 }
 
 fn Plan.error(self, row: Size, column: Column, problem: Str) -> PlanError {

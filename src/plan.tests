@@ -1,6 +1,6 @@
 const headings = "stack,tier,container,destination,weight_kg,limit_kg,pinned\n"
 
-fn parse(text: Str) -> Plan { Plan.parse(text, Route.parse("A,B")) }
+fn parse(text: Str) -> Plan { Plan.parse(text, Route.parse("A,B"), 500) }
 
 fn Plan.stack_names(self) -> List<Str> {
   List.filled_by(@drafts.count(), index => @grid().text(@stack_name(index)))

@@ -3,12 +3,13 @@ import ./network { Batch, Lane, Loaded, Row, Trial, lanes }
 import ./ordering { Ordering }
 import ./orders { as_drafted }
 import ./sorting { order_under, sorted, winner }
-import ./stack { Container, Stacks }
+import ./stack { Container, Stacks, allowance_for, no_inversion_limit }
 
 const no_ordering = -1
 
-// What the search found for a batch of stacks. `best` is the valid order that takes the fewest
-// lifts, or else the draft. The draft wins a tie, and then the earlier ordering.
+// What the search found for a batch of stacks. `best` is the valid order that's least over its
+// allowance and then takes the fewest lifts, or else the draft. The draft wins a tie, and then the
+// earlier ordering.
 pub type Findings {
   pub readonly draft: Trial,
   pub readonly best: Trial,
@@ -18,11 +19,17 @@ pub type Findings {
 
 // Whether a lane has the draft's order under each of the first `count` orderings, and the best of
 // those.
-spec fn Findings.has_tried(self, lane: Lane, draft: [Container], count: Int) -> Bool {
+spec fn Findings.has_tried(
+  self,
+  lane: Lane,
+  draft: [Container],
+  allowance: Int,
+  count: Int,
+) -> Bool {
   require 0 <= count <= Ordering.all.size
 
   if draft.size > Size.max_items() or @sorted.size < count { return false }
-  best = winner(draft, count)
+  best = winner(draft, allowance, count)
   @draft.stacks[lane] == Loaded { draft, order: as_drafted(draft) }
     and @best.stacks[lane] == Loaded { draft, order: order_under(draft, best) }
     and @best_orderings[lane] == (if best is some(ordering) { Int(ordering) } else { no_ordering })
@@ -31,8 +38,8 @@ spec fn Findings.has_tried(self, lane: Lane, draft: [Container], count: Int) -> 
     }
 }
 
-pub spec fn Findings.are_for(self, lane: Lane, draft: [Container]) -> Bool {
-  @has_tried(lane, draft, Ordering.all.size)
+pub spec fn Findings.are_for(self, lane: Lane, draft: [Container], allowance: Int) -> Bool {
+  @has_tried(lane, draft, allowance, Ordering.all.size)
 }
 
 pub inline fn Findings.under(self, ordering: Ordering) -> read Trial { @sorted[Int(ordering)] }
@@ -50,14 +57,22 @@ fn Findings.new(height: Size) -> Findings {
   }
 }
 
-fn Findings.find(edit self, edit batch: Batch) {
+fn Findings.find(edit self, edit batch: Batch, inversion_limits: Row) {
   spec loaded = old batch.stacks
   claim every lane: Lane { @best.stacks[lane].draft == @draft.stacks[lane].draft }
   claim every lane: Lane {
-    if loaded[lane].is_as_drafted() { @are_for(lane, loaded[lane].draft) }
+    draft = loaded[lane].draft
+    if loaded[lane].is_as_drafted() {
+      @are_for(lane, draft, allowance_for(draft, inversion_limits[lane]))
+    }
   }
 
   batch.record(edit @draft)
+  var allowances = inversion_limits
+  for lane in 0..lanes {
+    allowances[lane] = max(inversion_limits[lane], @draft.inversion(lane).kilograms)
+  }
+
   @best.copy_from(@draft)
   @best_orderings = [no_ordering; lanes]
   for count, ordering in Ordering.all {
@@ -67,13 +82,15 @@ fn Findings.find(edit self, edit batch: Batch) {
     }
 
     invariant every lane: Lane {
-      if loaded[lane].is_as_drafted() { @has_tried(lane, loaded[lane].draft, count) }
+      if loaded[lane].is_as_drafted() {
+        @has_tried(lane, loaded[lane].draft, allowances[lane], count)
+      }
     }
 
     edit trial = @sorted[Int(ordering)]
     batch.sort(ordering)
     batch.record(edit trial)
-    @best.keep_better(trial, i32(Int(ordering)), edit @best_orderings)
+    @best.keep_better(trial, allowances, i32(Int(ordering)), edit @best_orderings)
   }
 }
 
@@ -87,21 +104,27 @@ pub fn Search.new(height: Size) -> Search {
 // `indexes` has the draft for each lane. None may weigh more than `stack.max_kilograms`.
 pub inline fn Search.run(edit self, drafts: Stacks, indexes: [Size]) {
   require indexes.size <= lanes
-  claim every lane, index in indexes { @findings.are_for(lane, drafts.draft(index)) }
+  claim every lane, index in indexes {
+    @findings.are_for(lane, drafts.draft(index), drafts.allowance(index))
+  }
+
   claim every lane: Lane {
     @findings.best.stacks[lane].draft == @findings.draft.stacks[lane].draft
   }
 
+  var inversion_limits: Row = [no_inversion_limit; lanes]
   for lane, index in indexes {
     invariant every done in 0..lane {
       @batch.stacks[done].draft == drafts.draft(indexes[done])
         and @batch.stacks[done].is_as_drafted()
+        and inversion_limits[done] == drafts.inversion_limit(indexes[done])
     }
 
     @batch.load(lane, drafts.get(index))
+    inversion_limits[lane] = i32(drafts.inversion_limits[index])
   }
 
-  @findings.find(edit @batch)
+  @findings.find(edit @batch, inversion_limits)
 }
 
 // The stacks before `end` that have this height.

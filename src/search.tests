@@ -1,9 +1,8 @@
 import random
-import ./model { Sample }
+import ./model { Order, Sample, SmallWeight }
 import ./network { Score }
+import ./stack { Kilograms }
 
-// An order, and the ordering that gave it, unless it's the draft.
-data Order { ordering: Ordering?, containers: List<Container> }
 data Finding { scores: List<Score>, best: Order, best_score: Score }
 
 // Returns the best order, if it's valid.
@@ -20,9 +19,9 @@ fn Findings.of(self, lane: Lane, draft: [Container]) -> Finding {
   }
 }
 
-fn findings_of(drafts: [List<Container>]) -> List<Finding> {
+fn findings_of(drafts: [List<Container>], limits: [Kilograms?] = []) -> List<Finding> {
   var found: List<Finding?> = List.filled(drafts.size, none)
-  stacks = model.end_to_end(drafts)
+  stacks = model.end_to_end(drafts, limits)
   for height, of_height in group_by_height(stacks) {
     var search = Search.new(height)
     for indexes in of_height.chunks(lanes) {
@@ -34,34 +33,38 @@ fn findings_of(drafts: [List<Container>]) -> List<Finding> {
   found.map(finding => finding else panic("every draft is visited"))
 }
 
-fn expect_model_findings(drafts: [List<Container>]) {
-  findings = findings_of(drafts)
+fn expect_model_findings(drafts: [List<Container>], limits: [Kilograms?]) {
+  findings = findings_of(drafts, limits)
   expect findings.size == drafts.size
   for index, draft in drafts {
-    as_drafted = Order { ordering: none, containers: draft }
-    var orders: List<Order> = [as_drafted]
+    limit = model.limit_of(limits, index)
     for ordering in Ordering.all {
       order = model.arrange(draft, ordering)
       score = findings[index].scores[Int(ordering)]
       expect score.lifts == model.sail(order).sum()
       expect score.overload().map(found => (draft[found.tier], found.load))
         == model.lowest_overload(order)
-      orders.push(Order { ordering, containers: order })
     }
 
-    permitted = orders.filter(order => model.is_safe(order.containers))
     expect findings[index].best
-      == (permitted.min_by(order => model.sail(order.containers).sum()) else as_drafted)
+      == (model.choose(draft, limit) else Order { ordering: none, containers: draft })
   }
 }
 
-test "each stack gets the model's scores and best order" (stacks: List<List<Sample>>) {
-  expect_model_findings(stacks.map(samples => model.from_samples(samples)))
+test "each stack gets the model's scores and best order" (
+  stacks: List<List<Sample>>,
+  limits: List<SmallWeight?>,
+) {
+  drafts = stacks.map(samples => model.from_samples(samples))
+  expect_model_findings(drafts, [])
+  expect_model_findings(drafts, model.from_small_limits(limits))
 }
 
 test "so do full batches, and the part of a batch that's left after them" {
   var rng = random.new(1)
-  expect_model_findings(List.filled_by(300, index => model.random_stack(edit rng, 1 + index % 14)))
+  drafts = List.filled_by(300, index => model.random_stack(edit rng, 1 + index % 14))
+  expect_model_findings(drafts, [])
+  expect_model_findings(drafts, [0, none, 15_000])
 }
 
 test "a valid order is found whenever there is one" (samples: [Sample; 5]) {

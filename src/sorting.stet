@@ -2,7 +2,7 @@
 // is built. The network is proved to give these orders.
 import ./ordering { Ordering }
 import ./orders {
-  arranged, as_drafted, is_permitted, keeps_pins, lifts_of, new_tier, pins_stay, same_weight_left,
+  arranged, as_drafted, cost_of, is_permitted, keeps_pins, new_tier, pins_stay, same_weight_left,
   swap_keeps_pins, swap_moves_weight, weight_falls, weight_from, weight_is_sum,
 }
 import ./stack { Container, load_on }
@@ -79,10 +79,11 @@ pub proof fn heavy_low_bearing_is_safest(draft: [Container], other: [Size]) {
   exchange(draft, safest, other, 0)
 }
 
-// Whether the first order is permitted, and the second is overloaded or takes more lifts.
-pub spec fn beats(draft: [Container], first: [Size], second: [Size]) -> Bool {
+// Whether the first order is permitted, and the second is overloaded or costs more.
+pub spec fn beats(draft: [Container], first: [Size], second: [Size], allowance: Int) -> Bool {
   is_permitted(draft, first)
-    and (not is_permitted(draft, second) or lifts_of(draft, first) < lifts_of(draft, second))
+    and (not is_permitted(draft, second)
+      or cost_of(draft, first, allowance) < cost_of(draft, second, allowance))
 }
 
 pub spec fn order_under(draft: [Container], ordering: Ordering?) -> [Size] {
@@ -93,39 +94,46 @@ pub spec fn order_under(draft: [Container], ordering: Ordering?) -> [Size] {
 }
 
 // The winner among the draft, which is none, and the first `count` orderings.
-pub spec fn winner(draft: [Container], count: Int) -> Ordering? {
+pub spec fn winner(draft: [Container], allowance: Int, count: Int) -> Ordering? {
   require draft.size <= Size.max_items(), 0 <= count <= Ordering.all.size
   decreases count
 
   if count == 0 { return none }
-  (so_far, next) = (winner(draft, count - 1), Ordering.all[count - 1])
-  if beats(draft, sorted(draft, next), order_under(draft, so_far)) { next } else { so_far }
+  (so_far, next) = (winner(draft, allowance, count - 1), Ordering.all[count - 1])
+  if beats(draft, sorted(draft, next), order_under(draft, so_far), allowance) {
+    next
+  } else {
+    so_far
+  }
 }
 
-pub spec fn best_ordering(draft: [Container]) -> Ordering? {
+pub spec fn best_ordering(draft: [Container], allowance: Int) -> Ordering? {
   require draft.size <= Size.max_items()
 
   // An ordering wins only if it beats the draft and every earlier ordering.
-  claim if result is some(chosen) { beats(draft, sorted(draft, chosen), as_drafted(draft)) }
+  claim if result is some(chosen) {
+    beats(draft, sorted(draft, chosen), as_drafted(draft), allowance)
+  }
+
   claim every ordering: Ordering {
     if result is some(chosen) and Int(ordering) < Int(chosen) {
-      beats(draft, sorted(draft, chosen), sorted(draft, ordering))
+      beats(draft, sorted(draft, chosen), sorted(draft, ordering), allowance)
     }
   }
 
   // No ordering beats the winner.
   claim every ordering: Ordering {
-    not beats(draft, sorted(draft, ordering), order_under(draft, result))
+    not beats(draft, sorted(draft, ordering), order_under(draft, result), allowance)
   }
 
-  proof winner_is_best(draft, Ordering.all.size)
+  proof winner_is_best(draft, allowance, Ordering.all.size)
 
-  winner(draft, Ordering.all.size)
+  winner(draft, allowance, Ordering.all.size)
 }
 
-pub spec fn best_order(draft: [Container]) -> [Size] {
+pub spec fn best_order(draft: [Container], allowance: Int) -> [Size] {
   require draft.size <= Size.max_items()
   claim keeps_pins(draft, result)
 
-  order_under(draft, best_ordering(draft))
+  order_under(draft, best_ordering(draft, allowance))
 }

@@ -8,6 +8,14 @@ pub const max_kilograms = 1_000_000_000
 
 pub type Kilograms = Int where 0 <= it <= max_kilograms
 
+// No inversion can be over this, so a stack with this limit is just like one with none.
+pub const no_inversion_limit = max_kilograms
+
+// Reads a whole number that has only digits.
+pub inline fn parse_kilograms(text: [u8]) -> Kilograms? { Kilograms.of(try text.parse_digits(10)) }
+
+pub const not_kilograms: Text = "isn't a whole number from 0 to {Int(max_kilograms).with_commas()}"
+
 // A port's position on the route, from 0 for the first call. It fits in a vector lane, whose
 // largest value is kept to mean no port.
 pub type Port = Int where 0 <= it < (1 << 31) - 1
@@ -21,7 +29,11 @@ pub data Container {
 }
 
 // Many stacks, end to end. `bounds` has where each one starts, and then where the last one ends.
-pub data Stacks { containers: List<Container>, bounds: List<Size> }
+pub data Stacks {
+  containers: List<Container>,
+  bounds: List<Size>,
+  inversion_limits: List<Kilograms> = [],  // One for each stack, once they've all been read.
+}
 
 pub fn Stacks.count(self) -> Size { @bounds.size - 1 }
 
@@ -51,6 +63,14 @@ pub spec fn Stacks.draft(self, index: Int) -> [Container] {
   }
 
   @containers[@bounds[index]..@bounds[index + 1]]
+}
+
+pub spec fn Stacks.inversion_limit(self, index: Int) -> Kilograms {
+  @inversion_limits.get(index) else no_inversion_limit
+}
+
+pub spec fn Stacks.allowance(self, index: Int) -> Int {
+  allowance_for(@draft(index), @inversion_limit(index))
 }
 
 pub data PortTotals { unloaded: Int = 0, draft_lifts: Int = 0, proposed_lifts: Int = 0 }
@@ -102,6 +122,8 @@ pub spec fn inversion(stack: [Container]) -> Int {
   lightest = beneath.min_by(container => container.weight) else return 0
   max(inversion(beneath), top.weight - lightest.weight)
 }
+
+pub spec fn allowance_for(draft: [Container], limit: Int) -> Int { max(limit, inversion(draft)) }
 
 pub spec fn unloaded_at(stack: [Container], port: Int) -> Int {
   stack.count(container => container.port == port)

@@ -9,7 +9,8 @@ import ./orders {
 import ./search { Findings, Search, group_by_height, with_height }
 import ./sorting { beats, best_order, best_ordering, heavy_low_bearing_is_safest, sorted }
 import ./stack {
-  Container, Overload, PortTotals, Stacks, is_valid, lifts_at, total_lifts, unloaded_at,
+  Container, Kilograms, Overload, PortTotals, Stacks, allowance_for, is_valid, lifts_at,
+  no_inversion_limit, total_lifts, unloaded_at,
 }
 
 part proofs/stowage
@@ -22,15 +23,17 @@ pub data Outcome {
   lifts: Int = 0,
   unloading: Score = Score {},
   heavy_low: Score = Score {},
+  inversion_limit: Kilograms = no_inversion_limit,
 }
 
-// Whether this is the true outcome for a draft.
+// Whether this is the true outcome for a draft that has its inversion limit.
 pub spec fn Outcome.describes(self, draft: [Container]) -> Bool {
+  allowance = allowance_for(draft, @inversion_limit)
   draft.size <= Size.max_items()
     and (@verdict is :kept | :improved) == is_valid(draft)
-    and @verdict.is_changed == (best_ordering(draft) is not none)
-    and (if best_ordering(draft) is some(best) { @ordering == best })
-    and @lifts == lifts_of(draft, best_order(draft))
+    and @verdict.is_changed == (best_ordering(draft, allowance) is not none)
+    and (if best_ordering(draft, allowance) is some(best) { @ordering == best })
+    and @lifts == lifts_of(draft, best_order(draft, allowance))
     and @draft.describes(draft, as_drafted(draft))
     and @unloading.describes(draft, sorted(draft, :unloading))
     and @heavy_low.describes(draft, sorted(draft, :heavy_low))
@@ -50,10 +53,10 @@ pub inline fn Outcome.flag(self) -> Overload? {
 }
 
 // Unloading order conflicts with the weights if it would save lifts, but overloads a container.
-spec fn has_conflict(draft: [Container]) -> Bool {
+spec fn has_conflict(draft: [Container], allowance: Int) -> Bool {
   require draft.size <= Size.max_items()
 
-  (unloading, best) = (sorted(draft, :unloading), best_order(draft))
+  (unloading, best) = (sorted(draft, :unloading), best_order(draft, allowance))
   is_permitted(draft, best)
     and not is_permitted(draft, unloading)
     and lifts_of(draft, unloading) < lifts_of(draft, best)
@@ -62,7 +65,9 @@ spec fn has_conflict(draft: [Container]) -> Bool {
 // Returns the overload in unloading order, if that's a conflict.
 pub inline fn Outcome.conflict(self) -> Overload? {
   claim every draft: List<Container> {
-    if @describes(draft) { (result is not none) == has_conflict(draft) }
+    if @describes(draft) {
+      (result is not none) == has_conflict(draft, allowance_for(draft, @inversion_limit))
+    }
   } by {
     nothing_moves(draft)
   }
@@ -100,7 +105,8 @@ pub spec fn Stowage.order_of(self, drafts: Stacks, index: Int) -> [Size] {
 pub spec fn Stowage.has_settled(self, drafts: Stacks, index: Int) -> Bool {
   0 <= index < @outcomes.size
     and @outcomes[index].describes(drafts.draft(index))
-    and @order_of(drafts, index) == best_order(drafts.draft(index))
+    and @outcomes[index].inversion_limit == drafts.inversion_limit(index)
+    and @order_of(drafts, index) == best_order(drafts.draft(index), drafts.allowance(index))
 }
 
 // Whether every stack has its best order, and its true outcome.
@@ -134,8 +140,8 @@ pub fn stow(drafts: Stacks, port_count: Size) -> Stowage {
   // No ordering's order is both permitted and better than the one that's proposed.
   claim every index in 0..drafts.count() {
     every ordering: Ordering {
-      draft = drafts.draft(index)
-      not beats(draft, sorted(draft, ordering), result.order_of(drafts, index))
+      (draft, allowance) = (drafts.draft(index), drafts.allowance(index))
+      not beats(draft, sorted(draft, ordering), result.order_of(drafts, index), allowance)
     }
   }
 
@@ -199,7 +205,10 @@ inline fn Stowage.add_batch(
   edit is_placed: [Bool],
 ) {
   proved require @has_room_for(drafts), indexes.size <= lanes
-  proved require every lane, index in indexes { findings.are_for(lane, drafts.draft(index)) }
+  proved require every lane, index in indexes {
+    findings.are_for(lane, drafts.draft(index), drafts.allowance(index))
+  }
+
   proved require every lane: Lane {
     findings.best.stacks[lane].draft == findings.draft.stacks[lane].draft
   }
@@ -215,9 +224,9 @@ inline fn Stowage.add_batch(
 
     spec before = self
     (start, end) = (drafts.bounds[index], drafts.bounds[index + 1])
-    draft = drafts.containers[start..end]
+    (draft, limit) = (drafts.containers[start..end], drafts.inversion_limits[index])
     @outcomes[index] =
-      settle(draft, findings, lane, edit @orders[start..end], edit is_placed[start..end])
+      settle(draft, limit, findings, lane, edit @orders[start..end], edit is_placed[start..end])
     proof others_stay_settled(self, before, drafts, index)
   }
 }
@@ -264,16 +273,19 @@ spec fn has_no_permitted_order(draft: [Container]) -> Bool {
 // Takes one stack's best order out of its lane, and has it checked.
 inline fn settle(
   draft: [Container],
+  inversion_limit: Kilograms,
   findings: Findings,
   lane: Lane,
   edit order: [Size],
   edit is_placed: [Bool],
 ) -> Outcome {
-  proved require findings.are_for(lane, draft), order.size == draft.size
-  claim result.describes(draft) and order == best_order(draft)
+  spec allowance = allowance_for(draft, inversion_limit)
+  proved require findings.are_for(lane, draft, allowance), order.size == draft.size
+  claim result.describes(draft) and result.inversion_limit == inversion_limit
+  claim order == best_order(draft, allowance)
 
   for at, edit tier in order {
-    invariant every done in 0..at { order[done] == best_order(draft)[done] }
+    invariant every done in 0..at { order[done] == best_order(draft, allowance)[done] }
 
     tier = findings.best.draft_tier(lane, at)
   }
@@ -295,5 +307,6 @@ inline fn settle(
     lifts: findings.best.total_lifts(lane),
     unloading: findings.under(:unloading).score(lane),
     heavy_low: findings.under(:heavy_low).score(lane),
+    inversion_limit,
   }
 }

@@ -1,4 +1,5 @@
-import ./model { Sample, stack_of }
+import random
+import ./model { Sample, SmallWeight, stack_of }
 
 fn stowed(drafts: [List<Container>]) -> Stowage { stow(model.end_to_end(drafts), model.port_count) }
 
@@ -35,20 +36,21 @@ test "there's a conflict only where a load limit costs lifts" {
   expect conflict_of(stack_of([(0, 9, 0), (1, 2, 0)])) is none
 }
 
-test "a whole plan agrees with the model" (stacks: List<List<Sample>>) {
+test "a whole plan agrees with the model" (
+  stacks: List<List<Sample>>,
+  small_limits: List<SmallWeight?>,
+) {
   drafts = stacks.map(samples => model.from_samples(samples))
-  stowage = stowed(drafts)
+  limits: List<Kilograms?> = each([], model.from_small_limits(small_limits))
+  stowage = stow(model.end_to_end(drafts, limits), model.port_count)
   var before = [0; model.port_count], after = [0; model.port_count]
   for index, draft in drafts {
-    // The draft is first, so it wins a tie.
-    var orders: List<List<Container>> = [draft]
-    for ordering in Ordering.all { orders.push(model.arrange(draft, ordering)) }
-    permitted = orders.filter(order => model.is_safe(order))
-    best = permitted.min_by(order => model.sail(order).sum()) else draft
+    chosen = model.choose(draft, model.limit_of(limits, index))
+    best = chosen?.containers else draft
 
     outcome = stowage.outcomes[index]
     expect stowage.order(model.end_to_end(drafts), index).map(tier => draft[tier]) == best
-    expect (outcome.verdict is :flagged) == permitted.is_empty()
+    expect (outcome.verdict is :flagged) == (chosen is none)
     expect outcome.draft.lifts == model.sail(draft).sum()
     expect outcome.lifts == model.sail(best).sum()
     for port, lifts in model.sail(draft) { before[port] += lifts }
@@ -57,4 +59,16 @@ test "a whole plan agrees with the model" (stacks: List<List<Sample>>) {
 
   expect stowage.by_port.map(totals => totals.draft_lifts) == before
   expect stowage.by_port.map(totals => totals.proposed_lifts) == after
+}
+
+// The drafts are mostly heavy low, so that their own inversions leave the limits something to do.
+test "a stack goes over its allowance only as far as every valid order does" (seed: u32) {
+  var rng = random.new(seed)
+  var draft = model.random_stack(edit rng, 5).sorted_by(container => -container.weight)
+  draft.swap(rng.below(5), rng.below(5))
+  limit: Kilograms = rng.below(10_000)
+  order = stow(model.end_to_end([draft], [limit]), model.port_count).orders.map(tier => draft[tier])
+
+  least = model.safe_orders(draft).map(valid => model.inversion(valid)).min() else 0
+  expect model.inversion(order) <= max(max(limit, model.inversion(draft)), least)
 }

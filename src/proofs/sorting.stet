@@ -210,24 +210,24 @@ proof fn heavier_goes_down(draft: [Container], tiers: [Size], low: Int, high: In
   }
 }
 
-proof fn winner_is_best(draft: [Container], count: Int) {
+proof fn winner_is_best(draft: [Container], allowance: Int, count: Int) {
   require draft.size <= Size.max_items(), 0 <= count <= Ordering.all.size
   decreases count
 
-  spec best = order_under(draft, winner(draft, count))
-  claim if winner(draft, count) is some(chosen) {
-    Int(chosen) < count and beats(draft, best, as_drafted(draft))
+  spec best = order_under(draft, winner(draft, allowance, count))
+  claim if winner(draft, allowance, count) is some(chosen) {
+    Int(chosen) < count and beats(draft, best, as_drafted(draft), allowance)
   }
 
   claim every ordering: Ordering {
-    if winner(draft, count) is some(chosen) and Int(ordering) < Int(chosen) {
-      beats(draft, best, sorted(draft, ordering))
+    if winner(draft, allowance, count) is some(chosen) and Int(ordering) < Int(chosen) {
+      beats(draft, best, sorted(draft, ordering), allowance)
     }
   }
 
   claim every ordering: Ordering {
-    if Int(ordering) < count { not beats(draft, sorted(draft, ordering), best) }
+    if Int(ordering) < count { not beats(draft, sorted(draft, ordering), best, allowance) }
   }
 
-  if count > 0 { winner_is_best(draft, count - 1) }
+  if count > 0 { winner_is_best(draft, allowance, count - 1) }
 }

@@ -32,10 +32,12 @@ proof fn others_stay_settled(stowage: Stowage, before: Stowage, drafts: Stacks, 
 
 proof fn best_follows_rules(draft: [Container], outcome: Outcome) {
   require outcome.describes(draft)
-  claim follows_rules(draft, best_order(draft), outcome.verdict)
+
+  spec best = best_order(draft, allowance_for(draft, outcome.inversion_limit))
+  claim follows_rules(draft, best, outcome.verdict)
 
   nothing_moves(draft)
-  pins_stay(draft, best_order(draft))
+  pins_stay(draft, best)
 }
 
 proof fn flag_is_needed(draft: [Container], outcome: Outcome) {
@@ -61,7 +63,8 @@ spec fn figure_in(totals: PortTotals, figure: Figure) -> Int {
 // One stack's part of a figure, when it's in its best order.
 spec fn part_of(drafts: Stacks, index: Int, port: Int, figure: Figure) -> Int {
   draft = drafts.draft(index)
-  if draft.size > Size.max_items() { 0 } else { figure_at(draft, best_order(draft), port, figure) }
+  if draft.size > Size.max_items() { return 0 }
+  figure_at(draft, best_order(draft, drafts.allowance(index)), port, figure)
 }
 
 spec fn parts_of(drafts: Stacks, indexes: [Size], port: Int, figure: Figure) -> Int {
@@ -107,7 +110,10 @@ spec fn has_added_shorter(by_port: [PortTotals], drafts: Stacks, height: Int) ->
 
 proof fn lanes_add_up(drafts: Stacks, indexes: [Size], findings: Findings, count: Int, port: Int) {
   require 0 <= count <= indexes.size <= lanes
-  require every lane, index in indexes { findings.are_for(lane, drafts.draft(index)) }
+  require every lane, index in indexes {
+    findings.are_for(lane, drafts.draft(index), drafts.allowance(index))
+  }
+
   decreases count
   claim unloaded_from(findings.draft.stacks, count, port)
     == parts_of(drafts, indexes[..count], port, :unloaded)
@@ -130,7 +136,10 @@ proof fn batch_adds_up(
   findings: Findings,
 ) {
   require indexes.size <= lanes, by_port.size == before.size
-  require every lane, index in indexes { findings.are_for(lane, drafts.draft(index)) }
+  require every lane, index in indexes {
+    findings.are_for(lane, drafts.draft(index), drafts.allowance(index))
+  }
+
   require every port in 0..by_port.size {
     has_added(
       by_port[port],
