@@ -100,31 +100,43 @@ pub fn sail(stack: [Container], ports: Size = port_count) -> List<Int> {
 
 // Fills each free tier, from the bottom, with the container that the ordering ranks first. Of two
 // that tie, that's the lower in the draft.
-pub fn arrange(stack: [Container], ordering: Ordering) -> List<Container> {
+pub fn arrange(stack: [Container], ordering: Ordering, limit: Kilograms?) -> List<Container> {
+  most = allowance(stack, limit)
   var free = stack.filter(container => not container.is_pinned), order = List<Container>()
-  for container in stack {
+  for tier, container in stack {
     if container.is_pinned {
       order.push(container)
       continue
     }
 
     unstacked = stack.sum(each => each.weight) - order.sum(each => each.weight)
-    best = free.find_max_by(each => (rank(each, ordering, unstacked), -(free.find(each) else 0)))
-      else panic("one is left")
+    left = free + stack[tier..].filter(each => each.is_pinned)
+    best = free.find_max_by(each => {
+      is_outweighed =
+        most is some(allowed) and left.any(other => other.weight - each.weight > allowed)
+      (rank(each, ordering, unstacked, is_outweighed), -(free.find(each) else 0))
+    }) else panic("one is left")
+
     order.push(free.remove(best))
   }
 
   order
 }
 
-fn rank(container: Container, ordering: Ordering, unstacked: Int) -> (Bool, Int, Int) {
+fn rank(
+  container: Container,
+  ordering: Ordering,
+  unstacked: Int,
+  is_outweighed: Bool,
+) -> (Bool, Bool, Int, Int) {
   Container { port, weight, limit, .. } = container
   bears = unstacked - weight <= limit
   match ordering {
-    :unloading => (true, port, weight + limit)
-    :unloading_bearing => (bears, port, weight)
-    :heavy_low => (true, weight, port)
-    :heavy_low_bearing => (bears, weight, port)
+    :unloading => (true, true, port, weight + limit)
+    :unloading_bearing => (bears, true, port, weight)
+    :heavy_low => (true, true, weight, port)
+    :heavy_low_bearing => (bears, true, weight, port)
+    :unloading_steady => (bears, not is_outweighed, port, weight)
   }
 }
 
@@ -136,7 +148,8 @@ pub fn choose(draft: [Container], limit: Kilograms?, ports: Size = port_count) -
   // The draft is first, so it wins a tie.
   var orders: List<Order> = [Order { ordering: none, containers: draft }]
   for ordering in Ordering.all {
-    orders.push(Order { ordering, containers: arrange(draft, ordering) })
+    if ordering is :unloading_steady and limit is none { continue }
+    orders.push(Order { ordering, containers: arrange(draft, ordering, limit) })
   }
 
   orders.retain(order => is_safe(order.containers))

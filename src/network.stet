@@ -6,8 +6,8 @@
 // the tiers from the bottom also tells an ordering how much weight is still to be stacked.
 import ./ordering { Cargo, Ordering }
 import ./orders {
-  arranged, as_drafted, cost_of, inversion_of, is_lowest_overload, is_permitted, is_worst_pair,
-  keeps_pins, lifts_of, new_tier, same_weight_left, weight_from, weight_is_sum,
+  arranged, as_drafted, cost_of, heaviest_from, inversion_of, is_lowest_overload, is_permitted,
+  is_worst_pair, keeps_pins, lifts_of, new_tier, same_weight_left, weight_from, weight_is_sum,
 }
 import ./sorting {
   after_passes, after_steps, only_one_is_sorted, passes_sort, sorted, steps_keep_weight,
@@ -100,45 +100,64 @@ pub inline fn Batch.load(edit self, lane: Lane, stack: [Container]) {
 }
 
 // Sorts every lane. No ordering has ties, so the result doesn't depend on an earlier sort.
-pub simd fn Batch.sort(edit self, ordering: Ordering) {
+pub simd fn Batch.sort(edit self, ordering: Ordering, allowances: Row) {
+  proved require every lane: Lane { allowances[lane] >= 0 }
   claim every lane: Lane {
     @stacks[lane].draft == old @stacks[lane].draft
-      and @stacks[lane].order == sorted(@stacks[lane].draft, ordering)
+      and @stacks[lane].order == sorted(@stacks[lane].draft, ordering, allowances[lane])
   }
 
   // Each literal gets a copy of the network with its own comparison compiled in.
   match ordering {
-    :unloading => run_network(edit @tiers, @total_weight, :unloading, @stacks)
-    :unloading_bearing => run_network(edit @tiers, @total_weight, :unloading_bearing, @stacks)
-    :heavy_low => run_network(edit @tiers, @total_weight, :heavy_low, @stacks)
-    :heavy_low_bearing => run_network(edit @tiers, @total_weight, :heavy_low_bearing, @stacks)
+    :unloading => run_network(edit @tiers, @total_weight, :unloading, allowances, @stacks)
+    :unloading_bearing =>
+      run_network(edit @tiers, @total_weight, :unloading_bearing, allowances, @stacks)
+    :heavy_low => run_network(edit @tiers, @total_weight, :heavy_low, allowances, @stacks)
+    :heavy_low_bearing =>
+      run_network(edit @tiers, @total_weight, :heavy_low_bearing, allowances, @stacks)
+    :unloading_steady =>
+      run_network(edit @tiers, @total_weight, :unloading_steady, allowances, @stacks)
   }
 
-  @stacks = proof_only(all_sorted(@stacks, ordering))
+  @stacks = proof_only(all_sorted(@stacks, ordering, allowances))
 }
 
 inline fn run_network(
   edit tiers: [Tier],
   total_weight: Row,
   ordering: Ordering,
+  allowances: Row,
   stacks: ProofOnly<List<Loaded>>,
 ) {
+  proved require every lane: Lane { allowances[lane] >= 0 }
   proved require holds_all(tiers, total_weight, stacks)
-  claim holds_all(tiers, total_weight, all_sorted(stacks, ordering))
+  claim holds_all(tiers, total_weight, all_sorted(stacks, ordering, allowances))
 
   var unstacked = total_weight
   for low in 0..tiers.size {
-    invariant are_at_pass(tiers, unstacked, stacks, ordering, low)
+    invariant are_at_pass(tiers, unstacked, stacks, ordering, allowances, low)
 
+    // Only the steady ordering reads these, so the others' copies of the network leave them out.
+    steady_weights = find_steady_weights(tiers, low, allowances)
     var lower = tiers[low]
     for high in low + 1..tiers.size {
       // Each lane is where the network for one stack would be, with `lower` standing for its tier.
-      invariant are_at_step(tiers.with_item_at(low, lower), unstacked, stacks, ordering, low, high)
+      invariant are_at_step(
+        tiers.with_item_at(low, lower),
+        unstacked,
+        stacks,
+        ordering,
+        allowances,
+        low,
+        high,
+      )
 
       spec before = tiers.with_item_at(low, lower)
-      compare_and_swap(edit lower, edit tiers[high], unstacked, ordering)
+      compare_and_swap(edit lower, edit tiers[high], unstacked, steady_weights, ordering)
       spec after = tiers.with_item_at(low, lower)
-      proof step_follows(before, after, unstacked, stacks, ordering, low, high)
+      proof step_follows(
+        before, after, unstacked, steady_weights, stacks, ordering, allowances, low, high,
+      )
     }
 
     tiers[low] = lower
@@ -146,26 +165,69 @@ inline fn run_network(
     // This can't wrap, since it only counts down from the stack's weight to 0.
     spec with_lower = unstacked
     for lane in 0..lanes { unstacked[lane] = unstacked[lane] -% lower.weight[lane] }
-    proof pass_follows(tiers, with_lower, unstacked, stacks, ordering, low)
+    proof pass_follows(tiers, with_lower, unstacked, stacks, ordering, allowances, low)
   }
 
-  proof passes_end(tiers, total_weight, unstacked, stacks, ordering)
+  proof passes_end(tiers, total_weight, unstacked, stacks, ordering, allowances)
 }
 
-inline fn compare_and_swap(edit lower: Tier, edit upper: Tier, unstacked: Row, ordering: Ordering) {
+// Returns the least weight that nothing from `low` to the top exceeds by more than the allowance.
+inline fn find_steady_weights(tiers: [Tier], low: Size, allowances: Row) -> Row {
+  proved require low <= tiers.size, every lane: Lane { allowances[lane] >= 0 }
   claim every lane: Lane {
-    is_step(old lower, old upper, lower, upper, lane, unstacked[lane], ordering)
+    result[lane] == heaviest_in(tiers, lane, low) - allowances[lane]
+  }
+
+  var weights: Row = [0; lanes]
+  for at in reverse low..tiers.size {
+    invariant every lane: Lane { weights[lane] == heaviest_in(tiers, lane, at) }
+
+    for lane in 0..lanes { weights[lane] = max(weights[lane], tiers[at].weight[lane]) }
+  }
+
+  // Neither is negative, so this can't wrap.
+  for lane in 0..lanes { weights[lane] = weights[lane] -% allowances[lane] }
+  weights
+}
+
+inline fn compare_and_swap(
+  edit lower: Tier,
+  edit upper: Tier,
+  unstacked: Row,
+  steady_weights: Row,
+  ordering: Ordering,
+) {
+  claim every lane: Lane {
+    is_step(
+      old lower,
+      old upper,
+      lower,
+      upper,
+      lane,
+      unstacked[lane],
+      steady_weights[lane],
+      ordering,
+    )
   }
 
   for lane in 0..lanes {
     invariant every done in 0..lane {
-      is_step(old lower, old upper, lower, upper, done, unstacked[done], ordering)
+      is_step(
+        old lower,
+        old upper,
+        lower,
+        upper,
+        done,
+        unstacked[done],
+        steady_weights[done],
+        ordering,
+      )
     }
 
     below = lower.get(lane)
     above = upper.get(lane)
     are_free = (lower.pinned[lane] | upper.pinned[lane]) == 0
-    swaps = are_free & ordering.goes_below(above, below, unstacked[lane])
+    swaps = are_free & ordering.goes_below(above, below, unstacked[lane], steady_weights[lane])
     lower.set(lane, if swaps { above } else { below })
     upper.set(lane, if swaps { below } else { above })
   }

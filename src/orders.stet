@@ -1,6 +1,6 @@
 // What claims say about an order of a draft's containers. An order lists the tier that each
 // container has in the draft, from the bottom up. Nothing here is built.
-import ./stack { Container, inversion, is_valid, load_on, total_lifts }
+import ./stack { Container, inversion, is_valid, load_on, max_kilograms, total_lifts }
 
 // The order that changes nothing.
 pub spec fn as_drafted(draft: [Container]) -> [Size] {
@@ -98,6 +98,15 @@ pub spec fn weight_from(draft: [Container], tiers: [Size], at: Int) -> Int {
 
   if not (0 <= at < tiers.size and tiers[at] < draft.size) { return 0 }
   draft[tiers[at]].weight + weight_from(draft, tiers, at + 1)
+}
+
+// The weight of the heaviest of those.
+pub spec fn heaviest_from(draft: [Container], tiers: [Size], at: Int) -> Int {
+  decreases tiers.size - at
+  claim 0 <= result <= max_kilograms
+
+  if not (0 <= at < tiers.size and tiers[at] < draft.size) { return 0 }
+  max(draft[tiers[at]].weight, heaviest_from(draft, tiers, at + 1))
 }
 
 pub proof fn weight_is_sum(draft: [Container], tiers: [Size], at: Int) {

@@ -193,8 +193,8 @@ fn Plan.changed_stacks(self, results: [Result]) -> Text {
 fn Plan.conflicts(self, results: [Result]) -> Text {
   var rows: Table = [["Stack", "Unloading", "Proposed", "Heavy low", "Unloading order would put"]]
   for index, outcome in results {
-    unloading = model.arrange(@drafts[index], :unloading)
-    heavy_low = model.arrange(@drafts[index], :heavy_low)
+    unloading = model.arrange(@drafts[index], :unloading, none)
+    heavy_low = model.arrange(@drafts[index], :heavy_low, none)
     if outcome.verdict is :flagged or model.is_safe(unloading) { continue }
     if @lifts(unloading) >= @lifts(outcome.order) { continue }
     rows.push([

@@ -6,6 +6,7 @@ import ./sorting { order_under, sorted, winner }
 import ./stack { Container, Stacks, allowance_for, no_inversion_limit }
 
 const no_ordering = -1
+const no_limits: Row = [no_inversion_limit; lanes]
 
 // What the search found for a batch of stacks. `best` is the valid order that's least over its
 // allowance and then takes the fewest lifts, or else the draft. The draft wins a tie, and then the
@@ -31,10 +32,13 @@ spec fn Findings.has_tried(
   if draft.size > Size.max_items() or @sorted.size < count { return false }
   best = winner(draft, allowance, count)
   @draft.stacks[lane] == Loaded { draft, order: as_drafted(draft) }
-    and @best.stacks[lane] == Loaded { draft, order: order_under(draft, best) }
+    and @best.stacks[lane] == Loaded { draft, order: order_under(draft, best, allowance) }
     and @best_orderings[lane] == (if best is some(ordering) { Int(ordering) } else { no_ordering })
     and every at in 0..count {
-      @sorted[at].stacks[lane] == Loaded { draft, order: sorted(draft, Ordering.all[at]) }
+      ordering = Ordering.all[at]
+      if ordering is not :unloading_steady or allowance < no_inversion_limit {
+        @sorted[at].stacks[lane] == Loaded { draft, order: sorted(draft, ordering, allowance) }
+      }
     }
 }
 
@@ -42,6 +46,7 @@ pub spec fn Findings.are_for(self, lane: Lane, draft: [Container], allowance: In
   @has_tried(lane, draft, allowance, Ordering.all.size)
 }
 
+// A lane may have no steady order if its stack has no inversion limit.
 pub inline fn Findings.under(self, ordering: Ordering) -> read Trial { @sorted[Int(ordering)] }
 
 // Returns the ordering that gave the best order, or none if that's the draft.
@@ -87,8 +92,11 @@ fn Findings.find(edit self, edit batch: Batch, inversion_limits: Row) {
       }
     }
 
+    // With no limit, the steady order is the same as unloading_bearing's, so it can't win.
+    if ordering is :unloading_steady and allowances == no_limits { continue }
+
     edit trial = @sorted[Int(ordering)]
-    batch.sort(ordering)
+    batch.sort(ordering, allowances)
     batch.record(edit trial)
     @best.keep_better(trial, allowances, i32(Int(ordering)), edit @best_orderings)
   }
@@ -112,7 +120,7 @@ pub inline fn Search.run(edit self, drafts: Stacks, indexes: [Size]) {
     @findings.best.stacks[lane].draft == @findings.draft.stacks[lane].draft
   }
 
-  var inversion_limits: Row = [no_inversion_limit; lanes]
+  var inversion_limits = no_limits
   for lane, index in indexes {
     invariant every done in 0..lane {
       @batch.stacks[done].draft == drafts.draft(indexes[done])

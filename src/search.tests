@@ -39,7 +39,8 @@ fn expect_model_findings(drafts: [List<Container>], limits: [Kilograms?]) {
   for index, draft in drafts {
     limit = model.limit_of(limits, index)
     for ordering in Ordering.all {
-      order = model.arrange(draft, ordering)
+      if ordering is :unloading_steady and limit is none { continue }
+      order = model.arrange(draft, ordering, limit)
       score = findings[index].scores[Int(ordering)]
       expect score.lifts == model.sail(order).sum()
       expect score.overload().map(found => (draft[found.tier], found.load))

@@ -2,81 +2,126 @@
 // is built. The network is proved to give these orders.
 import ./ordering { Ordering }
 import ./orders {
-  arranged, as_drafted, cost_of, is_permitted, keeps_pins, new_tier, pins_stay, same_weight_left,
-  swap_keeps_pins, swap_moves_weight, weight_falls, weight_from, weight_is_sum,
+  arranged, as_drafted, cost_of, heaviest_from, is_permitted, keeps_pins, new_tier, pins_stay,
+  same_weight_left, swap_keeps_pins, swap_moves_weight, weight_falls, weight_from, weight_is_sum,
 }
 import ./stack { Container, load_on }
 
 part proofs/sorting
 
-// How much an ordering wants a container at a tier, where `unstacked` is the weight of everything
-// from that tier to the top.
-spec fn rank(container: Container, ordering: Ordering, unstacked: Int) -> (Int, Int, Int) {
+// Everything from the tier that's being filled to the top, pinned or not.
+spec data Unstacked { weight: Int, heaviest: Int }
+
+spec fn unstacked_from(draft: [Container], tiers: [Size], at: Int) -> Unstacked {
+  Unstacked { weight: weight_from(draft, tiers, at), heaviest: heaviest_from(draft, tiers, at) }
+}
+
+// How much an ordering wants a container at a tier.
+spec fn rank(
+  container: Container,
+  ordering: Ordering,
+  allowance: Int,
+  unstacked: Unstacked,
+) -> (Int, Int, Int, Int) {
   (port, weight, limit) = (Int(container.port), Int(container.weight), Int(container.limit))
-  bears = if unstacked - weight <= limit { 1 } else { 0 }
+  bears = if unstacked.weight - weight <= limit { 1 } else { 0 }
+  is_steady = if unstacked.heaviest - weight <= allowance { 1 } else { 0 }
   match ordering {
-    :unloading => (0, port, weight + limit)
-    :unloading_bearing => (bears, port, weight)
-    :heavy_low => (0, weight, port)
-    :heavy_low_bearing => (bears, weight, port)
+    :unloading => (0, 0, port, weight + limit)
+    :unloading_bearing => (bears, 0, port, weight)
+    :heavy_low => (0, 0, weight, port)
+    :heavy_low_bearing => (bears, 0, weight, port)
+    :unloading_steady => (bears, is_steady, port, weight)
   }
 }
 
 // Compares the containers at two of the draft's tiers. The lower one wins a tie.
-pub spec fn outranks(
+spec fn outranks(
   draft: [Container],
   a: Int,
   b: Int,
   ordering: Ordering,
-  unstacked: Int,
+  allowance: Int,
+  unstacked: Unstacked,
 ) -> Bool {
   require 0 <= a < draft.size, 0 <= b < draft.size
 
-  (first, second) = (rank(draft[a], ordering, unstacked), rank(draft[b], ordering, unstacked))
+  first = rank(draft[a], ordering, allowance, unstacked)
+  second = rank(draft[b], ordering, allowance, unstacked)
   first > second or (first == second and a < b)
 }
 
 // Whether this tier is pinned, or its container outranks every free one above it.
-spec fn is_filled_well(draft: [Container], tiers: [Size], ordering: Ordering, low: Int) -> Bool {
+spec fn is_filled_well(
+  draft: [Container],
+  tiers: [Size],
+  ordering: Ordering,
+  allowance: Int,
+  low: Int,
+) -> Bool {
   require keeps_pins(draft, tiers), 0 <= low < draft.size
 
   every high in low + 1..draft.size {
     if not (draft[low].is_pinned or draft[high].is_pinned) {
-      outranks(draft, tiers[low], tiers[high], ordering, weight_from(draft, tiers, low))
+      outranks(
+        draft,
+        tiers[low],
+        tiers[high],
+        ordering,
+        allowance,
+        unstacked_from(draft, tiers, low),
+      )
     }
   }
 }
 
-pub spec fn is_sorted(draft: [Container], tiers: [Size], ordering: Ordering) -> Bool {
+pub spec fn is_sorted(
+  draft: [Container],
+  tiers: [Size],
+  ordering: Ordering,
+  allowance: Int,
+) -> Bool {
   keeps_pins(draft, tiers)
-    and every low in 0..draft.size { is_filled_well(draft, tiers, ordering, low) }
+    and every low in 0..draft.size { is_filled_well(draft, tiers, ordering, allowance, low) }
 }
 
 // The one order that `is_sorted`.
-pub spec fn sorted(draft: [Container], ordering: Ordering) -> [Size] {
+pub spec fn sorted(draft: [Container], ordering: Ordering, allowance: Int) -> [Size] {
   require draft.size <= Size.max_items()
-  claim is_sorted(draft, result, ordering)
+  claim is_sorted(draft, result, ordering, allowance)
 
-  proof passes_sort(draft, as_drafted(draft), ordering, draft.size)
+  proof passes_sort(draft, as_drafted(draft), ordering, allowance, draft.size)
 
-  after_passes(draft, as_drafted(draft), ordering, draft.size)
+  after_passes(draft, as_drafted(draft), ordering, allowance, draft.size)
 }
 
-pub proof fn only_one_is_sorted(draft: [Container], tiers: [Size], ordering: Ordering) {
-  require draft.size <= Size.max_items(), is_sorted(draft, tiers, ordering)
-  claim tiers == sorted(draft, ordering)
+pub proof fn only_one_is_sorted(
+  draft: [Container],
+  tiers: [Size],
+  ordering: Ordering,
+  allowance: Int,
+) {
+  require draft.size <= Size.max_items(), is_sorted(draft, tiers, ordering, allowance)
+  claim tiers == sorted(draft, ordering, allowance)
 
-  sorted_orders_agree(draft, tiers, sorted(draft, ordering), ordering, draft.size)
+  sorted_orders_agree(
+    draft,
+    tiers,
+    sorted(draft, ordering, allowance),
+    ordering,
+    allowance,
+    draft.size,
+  )
 }
 
 // If any order of a stack is permitted, so is this one.
-pub proof fn heavy_low_bearing_is_safest(draft: [Container], other: [Size]) {
+pub proof fn heavy_low_bearing_is_safest(draft: [Container], allowance: Int, other: [Size]) {
   require draft.size <= Size.max_items(), is_permitted(draft, other)
-  claim is_permitted(draft, sorted(draft, :heavy_low_bearing))
+  claim is_permitted(draft, sorted(draft, :heavy_low_bearing, allowance))
 
-  safest = sorted(draft, :heavy_low_bearing)
+  safest = sorted(draft, :heavy_low_bearing, allowance)
   bearing_is_validity(draft, other)
-  exchange(draft, safest, other, 0)
+  exchange(draft, allowance, safest, other, 0)
 }
 
 // Whether the first order is permitted, and the second is overloaded or costs more.
@@ -86,11 +131,11 @@ pub spec fn beats(draft: [Container], first: [Size], second: [Size], allowance: 
       or cost_of(draft, first, allowance) < cost_of(draft, second, allowance))
 }
 
-pub spec fn order_under(draft: [Container], ordering: Ordering?) -> [Size] {
+pub spec fn order_under(draft: [Container], ordering: Ordering?, allowance: Int) -> [Size] {
   require draft.size <= Size.max_items()
   claim keeps_pins(draft, result)
 
-  if ordering is some(chosen) { sorted(draft, chosen) } else { as_drafted(draft) }
+  if ordering is some(chosen) { sorted(draft, chosen, allowance) } else { as_drafted(draft) }
 }
 
 // The winner among the draft, which is none, and the first `count` orderings.
@@ -100,7 +145,12 @@ pub spec fn winner(draft: [Container], allowance: Int, count: Int) -> Ordering? 
 
   if count == 0 { return none }
   (so_far, next) = (winner(draft, allowance, count - 1), Ordering.all[count - 1])
-  if beats(draft, sorted(draft, next), order_under(draft, so_far), allowance) {
+  if beats(
+    draft,
+    sorted(draft, next, allowance),
+    order_under(draft, so_far, allowance),
+    allowance,
+  ) {
     next
   } else {
     so_far
@@ -112,18 +162,23 @@ pub spec fn best_ordering(draft: [Container], allowance: Int) -> Ordering? {
 
   // An ordering wins only if it beats the draft and every earlier ordering.
   claim if result is some(chosen) {
-    beats(draft, sorted(draft, chosen), as_drafted(draft), allowance)
+    beats(draft, sorted(draft, chosen, allowance), as_drafted(draft), allowance)
   }
 
   claim every ordering: Ordering {
     if result is some(chosen) and Int(ordering) < Int(chosen) {
-      beats(draft, sorted(draft, chosen), sorted(draft, ordering), allowance)
+      beats(draft, sorted(draft, chosen, allowance), sorted(draft, ordering, allowance), allowance)
     }
   }
 
   // No ordering beats the winner.
   claim every ordering: Ordering {
-    not beats(draft, sorted(draft, ordering), order_under(draft, result), allowance)
+    not beats(
+      draft,
+      sorted(draft, ordering, allowance),
+      order_under(draft, result, allowance),
+      allowance,
+    )
   }
 
   proof winner_is_best(draft, allowance, Ordering.all.size)
@@ -135,5 +190,5 @@ pub spec fn best_order(draft: [Container], allowance: Int) -> [Size] {
   require draft.size <= Size.max_items()
   claim keeps_pins(draft, result)
 
-  order_under(draft, best_ordering(draft, allowance))
+  order_under(draft, best_ordering(draft, allowance), allowance)
 }

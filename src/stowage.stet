@@ -35,8 +35,8 @@ pub spec fn Outcome.describes(self, draft: [Container]) -> Bool {
     and (if best_ordering(draft, allowance) is some(best) { @ordering == best })
     and @lifts == lifts_of(draft, best_order(draft, allowance))
     and @draft.describes(draft, as_drafted(draft))
-    and @unloading.describes(draft, sorted(draft, :unloading))
-    and @heavy_low.describes(draft, sorted(draft, :heavy_low))
+    and @unloading.describes(draft, sorted(draft, :unloading, allowance))
+    and @heavy_low.describes(draft, sorted(draft, :heavy_low, allowance))
 }
 
 // Returns the overload that a stack is flagged for.
@@ -56,7 +56,7 @@ pub inline fn Outcome.flag(self) -> Overload? {
 spec fn has_conflict(draft: [Container], allowance: Int) -> Bool {
   require draft.size <= Size.max_items()
 
-  (unloading, best) = (sorted(draft, :unloading), best_order(draft, allowance))
+  (unloading, best) = (sorted(draft, :unloading, allowance), best_order(draft, allowance))
   is_permitted(draft, best)
     and not is_permitted(draft, unloading)
     and lifts_of(draft, unloading) < lifts_of(draft, best)
@@ -74,7 +74,8 @@ pub inline fn Outcome.conflict(self) -> Overload? {
 
   claim every draft: List<Container> {
     if @describes(draft) and result is some(found) {
-      is_lowest_overload(draft, sorted(draft, :unloading), found.tier, found.load)
+      unloading = sorted(draft, :unloading, allowance_for(draft, @inversion_limit))
+      is_lowest_overload(draft, unloading, found.tier, found.load)
     }
   }
 
@@ -141,7 +142,12 @@ pub fn stow(drafts: Stacks, port_count: Size) -> Stowage {
   claim every index in 0..drafts.count() {
     every ordering: Ordering {
       (draft, allowance) = (drafts.draft(index), drafts.allowance(index))
-      not beats(draft, sorted(draft, ordering), result.order_of(drafts, index), allowance)
+      not beats(
+        draft,
+        sorted(draft, ordering, allowance),
+        result.order_of(drafts, index),
+        allowance,
+      )
     }
   }
 

@@ -50,10 +50,22 @@ proof fn nothing_weighs_nothing(draft: [Container], order: [Size], at: Int) {
   if at < order.size { nothing_weighs_nothing(draft, order, at + 1) }
 }
 
-spec fn all_sorted(stacks: [Loaded], ordering: Ordering) -> [Loaded] {
-  require every stack in stacks { stack.draft.size <= Size.max_items() }
+spec fn all_sorted(stacks: [Loaded], ordering: Ordering, allowances: Row) -> [Loaded] {
+  require stacks.size == lanes, every stack in stacks { stack.draft.size <= Size.max_items() }
 
-  stacks.map(stack => Loaded { draft: stack.draft, order: sorted(stack.draft, ordering) })
+  range_list(0, lanes).map(lane => {
+    draft = stacks[lane].draft
+    Loaded { draft, order: sorted(draft, ordering, allowances[lane]) }
+  })
+}
+
+// The heaviest weight that a lane has from this tier to the top.
+spec fn heaviest_in(tiers: [Tier], lane: Lane, at: Int) -> Int {
+  decreases tiers.size - at
+  claim result >= 0
+
+  if not (0 <= at < tiers.size) { return 0 }
+  max(tiers[at].weight[lane], heaviest_in(tiers, lane, at + 1))
 }
 
 // What `compare_and_swap` does to one lane.
@@ -64,12 +76,13 @@ spec fn is_step(
   new_upper: Tier,
   lane: Lane,
   unstacked: i32,
+  steady_weight: i32,
   ordering: Ordering,
 ) -> Bool {
   (below, above) = (lower.get(lane), upper.get(lane))
   swaps = lower.pinned[lane] == 0
     and upper.pinned[lane] == 0
-    and ordering.goes_below(above, below, unstacked)
+    and ordering.goes_below(above, below, unstacked, steady_weight)
   new_lower.pinned[lane] == lower.pinned[lane]
     and new_upper.pinned[lane] == upper.pinned[lane]
     and new_lower.get(lane) == (if swaps { above } else { below })
@@ -83,10 +96,11 @@ spec fn is_at_pass(
   lane: Lane,
   stack: Loaded,
   ordering: Ordering,
+  allowances: Row,
   low: Int,
 ) -> Bool {
   if not (keeps_pins(stack.draft, stack.order) and 0 <= low <= stack.draft.size) { return false }
-  order = after_passes(stack.draft, stack.order, ordering, low)
+  order = after_passes(stack.draft, stack.order, ordering, allowances[lane], low)
   holds(tiers, lane, stack.draft, order) and unstacked[lane] == weight_from(stack.draft, order, low)
 }
 
@@ -95,10 +109,11 @@ spec fn are_at_pass(
   unstacked: Row,
   stacks: [Loaded],
   ordering: Ordering,
+  allowances: Row,
   low: Int,
 ) -> Bool {
   stacks.size == lanes and every lane: Lane {
-    is_at_pass(tiers, unstacked, lane, stacks[lane], ordering, low)
+    is_at_pass(tiers, unstacked, lane, stacks[lane], ordering, allowances, low)
   }
 }
 
@@ -109,13 +124,14 @@ spec fn is_at_step(
   lane: Lane,
   stack: Loaded,
   ordering: Ordering,
+  allowances: Row,
   low: Int,
   high: Int,
 ) -> Bool {
   Loaded { draft, order } = stack
   if not (keeps_pins(draft, order) and 0 <= low < high <= draft.size) { return false }
-  start = after_passes(draft, order, ordering, low)
-  holds(tiers, lane, draft, after_steps(draft, start, ordering, low, high))
+  start = after_passes(draft, order, ordering, allowances[lane], low)
+  holds(tiers, lane, draft, after_steps(draft, start, ordering, allowances[lane], low, high))
     and unstacked[lane] == weight_from(draft, start, low)
 }
 
@@ -124,11 +140,12 @@ spec fn are_at_step(
   unstacked: Row,
   stacks: [Loaded],
   ordering: Ordering,
+  allowances: Row,
   low: Int,
   high: Int,
 ) -> Bool {
   stacks.size == lanes and every lane: Lane {
-    is_at_step(tiers, unstacked, lane, stacks[lane], ordering, low, high)
+    is_at_step(tiers, unstacked, lane, stacks[lane], ordering, allowances, low, high)
   }
 }
 
@@ -136,20 +153,32 @@ proof fn step_follows(
   before: [Tier],
   after: [Tier],
   unstacked: Row,
+  steady_weights: Row,
   stacks: [Loaded],
   ordering: Ordering,
+  allowances: Row,
   low: Int,
   high: Int,
 ) {
-  require are_at_step(before, unstacked, stacks, ordering, low, high), 0 <= low < high < before.size
+  require are_at_step(before, unstacked, stacks, ordering, allowances, low, high),
+    0 <= low < high < before.size
   require after.size == before.size
   require every at in 0..before.size { at == low or at == high or after[at] == before[at] }
   require every lane: Lane {
-    is_step(before[low], before[high], after[low], after[high], lane, unstacked[lane], ordering)
+    is_step(
+      before[low],
+      before[high],
+      after[low],
+      after[high],
+      lane,
+      unstacked[lane],
+      steady_weights[lane],
+      ordering,
+    )
   }
 
   claim every lane: Lane {
-    is_at_step(after, unstacked, lane, stacks[lane], ordering, low, high + 1)
+    is_at_step(after, unstacked, lane, stacks[lane], ordering, allowances, low, high + 1)
   }
 }
 
@@ -159,21 +188,24 @@ proof fn pass_follows(
   unstacked: Row,
   stacks: [Loaded],
   ordering: Ordering,
+  allowances: Row,
   low: Int,
 ) {
-  require are_at_step(tiers, with_lower, stacks, ordering, low, tiers.size), 0 <= low < tiers.size
+  require are_at_step(tiers, with_lower, stacks, ordering, allowances, low, tiers.size),
+    0 <= low < tiers.size
   require every lane: Lane {
     unstacked[lane] == with_lower[lane] -% tiers[low].weight[lane]
   }
 
   claim every lane: Lane {
-    is_at_pass(tiers, unstacked, lane, stacks[lane], ordering, low + 1)
+    is_at_pass(tiers, unstacked, lane, stacks[lane], ordering, allowances, low + 1)
   } by {
     Loaded { draft, order } = stacks[lane]
     steps_keep_weight(
       draft,
-      after_passes(draft, order, ordering, low),
+      after_passes(draft, order, ordering, allowances[lane], low),
       ordering,
+      allowances[lane],
       low,
       tiers.size,
       low,
@@ -187,18 +219,25 @@ proof fn passes_end(
   unstacked: Row,
   stacks: [Loaded],
   ordering: Ordering,
+  allowances: Row,
 ) {
-  require are_at_pass(tiers, unstacked, stacks, ordering, tiers.size), tiers.size < 1 << 31
+  require are_at_pass(tiers, unstacked, stacks, ordering, allowances, tiers.size),
+    tiers.size < 1 << 31
   require every lane: Lane {
     total_weight[lane] == weight_from(stacks[lane].draft, stacks[lane].order, 0)
   }
 
   claim every lane: Lane {
-    holds_stack(tiers, total_weight, lane, all_sorted(stacks, ordering)[lane])
+    holds_stack(tiers, total_weight, lane, all_sorted(stacks, ordering, allowances)[lane])
   } by {
     Loaded { draft, order } = stacks[lane]
-    passes_sort(draft, order, ordering, tiers.size)
-    only_one_is_sorted(draft, after_passes(draft, order, ordering, tiers.size), ordering)
-    same_weight_left(draft, order, sorted(draft, ordering), 0)
+    passes_sort(draft, order, ordering, allowances[lane], tiers.size)
+    only_one_is_sorted(
+      draft,
+      after_passes(draft, order, ordering, allowances[lane], tiers.size),
+      ordering,
+      allowances[lane],
+    )
+    same_weight_left(draft, order, sorted(draft, ordering, allowances[lane]), 0)
   }
 }

@@ -5,6 +5,7 @@ pub spec fn after_steps(
   draft: [Container],
   start: [Size],
   ordering: Ordering,
+  allowance: Int,
   low: Int,
   end: Int,
 ) -> [Size] {
@@ -13,9 +14,16 @@ pub spec fn after_steps(
   claim keeps_pins(draft, result)
 
   if end == low + 1 { return start }
-  (high, before) = (end - 1, after_steps(draft, start, ordering, low, end - 1))
+  (high, before) = (end - 1, after_steps(draft, start, ordering, allowance, low, end - 1))
   swaps = not (draft[low].is_pinned or draft[high].is_pinned)
-    and outranks(draft, before[high], before[low], ordering, weight_from(draft, start, low))
+    and outranks(
+      draft,
+      before[high],
+      before[low],
+      ordering,
+      allowance,
+      unstacked_from(draft, start, low),
+    )
   if not swaps { return before }
   proof swap_keeps_pins(draft, before, low, high)
   before.swapped(low, high)
@@ -26,6 +34,7 @@ pub spec fn after_passes(
   draft: [Container],
   start: [Size],
   ordering: Ordering,
+  allowance: Int,
   count: Int,
 ) -> [Size] {
   require keeps_pins(draft, start), 0 <= count <= draft.size
@@ -33,26 +42,33 @@ pub spec fn after_passes(
   claim keeps_pins(draft, result)
 
   if count == 0 { return start }
-  before = after_passes(draft, start, ordering, count - 1)
-  after_steps(draft, before, ordering, count - 1, draft.size)
+  before = after_passes(draft, start, ordering, allowance, count - 1)
+  after_steps(draft, before, ordering, allowance, count - 1, draft.size)
 }
 
 pub proof fn steps_keep_weight(
   draft: [Container],
   start: [Size],
   ordering: Ordering,
+  allowance: Int,
   low: Int,
   end: Int,
   at: Int,
 ) {
   require keeps_pins(draft, start), 0 <= at <= low < end <= draft.size
   decreases end
-  claim weight_from(draft, after_steps(draft, start, ordering, low, end), at)
+  claim weight_from(draft, after_steps(draft, start, ordering, allowance, low, end), at)
     == weight_from(draft, start, at)
 
   if end > low + 1 {
-    steps_keep_weight(draft, start, ordering, low, end - 1, at)
-    swap_moves_weight(draft, after_steps(draft, start, ordering, low, end - 1), low, end - 1, at)
+    steps_keep_weight(draft, start, ordering, allowance, low, end - 1, at)
+    swap_moves_weight(
+      draft,
+      after_steps(draft, start, ordering, allowance, low, end - 1),
+      low,
+      end - 1,
+      at,
+    )
   }
 }
 
@@ -60,58 +76,87 @@ proof fn steps_find_best(
   draft: [Container],
   start: [Size],
   ordering: Ordering,
+  allowance: Int,
   low: Int,
   end: Int,
 ) {
   require keeps_pins(draft, start), 0 <= low < end <= draft.size
   decreases end
 
-  spec tiers = after_steps(draft, start, ordering, low, end)
+  spec tiers = after_steps(draft, start, ordering, allowance, low, end)
   claim every high in low + 1..end {
     if not (draft[low].is_pinned or draft[high].is_pinned) {
-      outranks(draft, tiers[low], tiers[high], ordering, weight_from(draft, start, low))
+      outranks(
+        draft,
+        tiers[low],
+        tiers[high],
+        ordering,
+        allowance,
+        unstacked_from(draft, start, low),
+      )
     }
   }
 
-  if end > low + 1 { steps_find_best(draft, start, ordering, low, end - 1) }
+  if end > low + 1 {
+    steps_find_best(draft, start, ordering, allowance, low, end - 1)
+  }
 }
 
 proof fn steps_leave_lower_tiers(
   draft: [Container],
   start: [Size],
   ordering: Ordering,
+  allowance: Int,
   low: Int,
   end: Int,
   at: Int,
 ) {
   require keeps_pins(draft, start), 0 <= at < low < end <= draft.size
-  require is_filled_well(draft, start, ordering, at)
+  require is_filled_well(draft, start, ordering, allowance, at)
   decreases end
-  claim is_filled_well(draft, after_steps(draft, start, ordering, low, end), ordering, at)
+  claim is_filled_well(
+    draft,
+    after_steps(draft, start, ordering, allowance, low, end),
+    ordering,
+    allowance,
+    at,
+  )
 
   if end > low + 1 {
-    steps_leave_lower_tiers(draft, start, ordering, low, end - 1, at)
-    swap_moves_weight(draft, after_steps(draft, start, ordering, low, end - 1), low, end - 1, at)
+    steps_leave_lower_tiers(draft, start, ordering, allowance, low, end - 1, at)
+    swap_moves_weight(
+      draft,
+      after_steps(draft, start, ordering, allowance, low, end - 1),
+      low,
+      end - 1,
+      at,
+    )
   }
 }
 
-pub proof fn passes_sort(draft: [Container], start: [Size], ordering: Ordering, count: Int) {
+pub proof fn passes_sort(
+  draft: [Container],
+  start: [Size],
+  ordering: Ordering,
+  allowance: Int,
+  count: Int,
+) {
   require keeps_pins(draft, start), 0 <= count <= draft.size
   decreases count
 
-  spec tiers = after_passes(draft, start, ordering, count)
-  claim every at in 0..count { is_filled_well(draft, tiers, ordering, at) }
+  spec tiers = after_passes(draft, start, ordering, allowance, count)
+  claim every at in 0..count { is_filled_well(draft, tiers, ordering, allowance, at) }
 
   if count > 0 {
-    (low, before) = (count - 1, after_passes(draft, start, ordering, count - 1))
-    passes_sort(draft, start, ordering, low)
-    prove every at in 0..low { is_filled_well(draft, tiers, ordering, at) } by {
-      steps_leave_lower_tiers(draft, before, ordering, low, draft.size, at)
+    (low, before) = (count - 1, after_passes(draft, start, ordering, allowance, count - 1))
+    passes_sort(draft, start, ordering, allowance, low)
+    prove every at in 0..low { is_filled_well(draft, tiers, ordering, allowance, at) } by {
+      steps_leave_lower_tiers(draft, before, ordering, allowance, low, draft.size, at)
     }
 
-    prove is_filled_well(draft, tiers, ordering, low) by {
-      steps_find_best(draft, before, ordering, low, draft.size)
-      steps_keep_weight(draft, before, ordering, low, draft.size, low)
+    prove is_filled_well(draft, tiers, ordering, allowance, low) by {
+      steps_find_best(draft, before, ordering, allowance, low, draft.size)
+      steps_keep_weight(draft, before, ordering, allowance, low, draft.size, low)
     }
   }
 }
@@ -121,30 +166,48 @@ proof fn sorted_orders_agree(
   first: [Size],
   second: [Size],
   ordering: Ordering,
+  allowance: Int,
   count: Int,
 ) {
-  require is_sorted(draft, first, ordering), is_sorted(draft, second, ordering)
+  require is_sorted(draft, first, ordering, allowance),
+    is_sorted(draft, second, ordering, allowance)
   require 0 <= count <= draft.size
   decreases count
   claim every at in 0..count { first[at] == second[at] }
 
   if count > 0 {
     low = count - 1
-    sorted_orders_agree(draft, first, second, ordering, low)
+    sorted_orders_agree(draft, first, second, ordering, allowance, low)
 
     // If they differed here, each one's container would outrank the other's.
-    rivals(draft, first, second, ordering, low)
-    rivals(draft, second, first, ordering, low)
+    rivals(draft, first, second, ordering, allowance, low)
+    rivals(draft, second, first, ordering, allowance, low)
     same_weight_left(draft, first, second, low)
   }
 }
 
 // Where another order first differs from a sorted one, its container is outranked.
-proof fn rivals(draft: [Container], tiers: [Size], other: [Size], ordering: Ordering, low: Int) {
-  require is_sorted(draft, tiers, ordering), keeps_pins(draft, other), 0 <= low < draft.size
+proof fn rivals(
+  draft: [Container],
+  tiers: [Size],
+  other: [Size],
+  ordering: Ordering,
+  allowance: Int,
+  low: Int,
+) {
+  require is_sorted(draft, tiers, ordering, allowance),
+    keeps_pins(draft, other),
+    0 <= low < draft.size
   require every at in 0..low { tiers[at] == other[at] }
   claim tiers[low] == other[low]
-    or outranks(draft, tiers[low], other[low], ordering, weight_from(draft, tiers, low))
+    or outranks(
+      draft,
+      tiers[low],
+      other[low],
+      ordering,
+      allowance,
+      unstacked_from(draft, tiers, low),
+    )
 
   pins_stay(draft, tiers)
   pins_stay(draft, other)
@@ -172,8 +235,8 @@ proof fn bearing_is_validity(draft: [Container], tiers: [Size]) {
 }
 
 // Turns a valid order into the safest one, a tier at a time. It's still valid after each swap.
-proof fn exchange(draft: [Container], safest: [Size], valid: [Size], low: Int) {
-  require is_sorted(draft, safest, :heavy_low_bearing)
+proof fn exchange(draft: [Container], allowance: Int, safest: [Size], valid: [Size], low: Int) {
+  require is_sorted(draft, safest, :heavy_low_bearing, allowance)
   require keeps_pins(draft, valid), all_bear(draft, valid)
   require 0 <= low <= draft.size, every at in 0..low { safest[at] == valid[at] }
   decreases draft.size - low
@@ -187,10 +250,10 @@ proof fn exchange(draft: [Container], safest: [Size], valid: [Size], low: Int) {
     pins_stay(draft, valid)
   }
 
-  rivals(draft, safest, valid, :heavy_low_bearing, low)
+  rivals(draft, safest, valid, :heavy_low_bearing, allowance, low)
   same_weight_left(draft, safest, valid, low)
   heavier_goes_down(draft, valid, low, high)
-  exchange(draft, safest, valid.swapped(low, high), low + 1)
+  exchange(draft, allowance, safest, valid.swapped(low, high), low + 1)
 }
 
 // The one that moves up bore more before, and those in between get no more load.
@@ -214,19 +277,21 @@ proof fn winner_is_best(draft: [Container], allowance: Int, count: Int) {
   require draft.size <= Size.max_items(), 0 <= count <= Ordering.all.size
   decreases count
 
-  spec best = order_under(draft, winner(draft, allowance, count))
+  spec best = order_under(draft, winner(draft, allowance, count), allowance)
   claim if winner(draft, allowance, count) is some(chosen) {
     Int(chosen) < count and beats(draft, best, as_drafted(draft), allowance)
   }
 
   claim every ordering: Ordering {
     if winner(draft, allowance, count) is some(chosen) and Int(ordering) < Int(chosen) {
-      beats(draft, best, sorted(draft, ordering), allowance)
+      beats(draft, best, sorted(draft, ordering, allowance), allowance)
     }
   }
 
   claim every ordering: Ordering {
-    if Int(ordering) < count { not beats(draft, sorted(draft, ordering), best, allowance) }
+    if Int(ordering) < count {
+      not beats(draft, sorted(draft, ordering, allowance), best, allowance)
+    }
   }
 
   if count > 0 { winner_is_best(draft, allowance, count - 1) }

@@ -48,7 +48,7 @@ proof fn flag_is_needed(draft: [Container], outcome: Outcome) {
   prove every order: List<Size> {
     if is_permitted(draft, order) { outcome.verdict is not :flagged }
   } by {
-    heavy_low_bearing_is_safest(draft, order)
+    heavy_low_bearing_is_safest(draft, allowance_for(draft, outcome.inversion_limit), order)
   }
 }
 
