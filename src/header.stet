@@ -2,7 +2,15 @@
 import csv
 import unicode
 
-pub type Column = stack | tier | container | destination | weight_kg | limit_kg | pinned
+pub type Column =
+  | stack
+  | tier
+  | container
+  | destination
+  | weight_kg
+  | limit_kg
+  | pinned
+  | max_inversion_kg
 
 // The column that's added to a proposed plan, so that a flag travels with its stack.
 const result_column = "stack_result"
@@ -18,13 +26,16 @@ pub fn PlanError.of(error: csv.ParseError) -> PlanError {
 pub type Header {
   pub readonly text: Text,  // All that comes before the first container's row.
   pub readonly headings: List<Text>,
-  pub readonly positions: [Size; Column.all.size],
+  pub readonly positions: [Size; Column.all.size],  // One that's left out is past the last heading.
 
   // Where a proposed plan has its results. That's past the last heading if the draft has none.
   pub readonly result_at: Size,
 }
 
 pub inline fn Header.position(self, column: Column) -> Size { @positions[Int(column)] }
+
+// Only max_inversion_kg may be left out.
+pub fn Header.has(self, column: Column) -> Bool { @position(column) < @headings.size }
 
 // Returns where the header ends, or none if it goes on to the end of `bytes`.
 pub fn find_end(bytes: [u8]) -> Size? {
@@ -48,8 +59,12 @@ pub fn Header.parse(text: Str) -> Header {
 
   var positions: [Size; Column.all.size] = [0; Column.all.size]
   for column in Column.all {
-    positions[Int(column)] = reader.names.find(column.name)
-      else fail PlanError { line: reader.line, message: "the header has no {column.name} column" }
+    position = reader.names.find(column.name)
+    if position is none and column is not :max_inversion_kg {
+      fail PlanError { line: reader.line, message: "the header has no {column.name} column" }
+    }
+
+    positions[Int(column)] = position else headings.size
   }
 
   Header {

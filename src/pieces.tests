@@ -37,6 +37,7 @@ test "a plan whose stacks are together is done in pieces, however it's written" 
     plan.replace(",1,C", "\u{a0},1,C"),
     plan.replace(",0,C", ",9,C"),
     plan.replace("C", "S"),
+    plan.replace("pinned", "pinned,max_inversion_kg").replace(",\n", ",,1\n"),
     plan + List.filled_by(50, tier => "tall,{tier},T{tier},A,1,99,\n").join("") + "Z,1,Z,A,1,1,\n",
   )
 

@@ -15,7 +15,16 @@ pub data Output { report: Text, proposed: Text, flagged: Size }
 pub data Mistake { line: Size, message: Text }
 
 data Name { text: Text, look: Text }
-data Row { stack: Name, id: Name, tier: Int, tier_cell: Text, line: Size }
+
+data Row {
+  stack: Name,
+  id: Name,
+  tier: Int,
+  tier_cell: Text,
+  max_inversion: Kilograms?,
+  line: Size,
+}
+
 data Plan { names: List<Text>, drafts: List<List<Container>>, rows: List<Row>, ports: List<Text> }
 data Result { verdict: Verdict, order: List<Container>, ordering: Ordering? = none }
 type Table = List<List<Text>>
@@ -23,7 +32,7 @@ type Table = List<List<Text>>
 pub fn run(text: Str, ports: [Text], is_summary: Bool, max_inversion: Kilograms? = none) -> Output {
   {
     plan = read_plan(text, ports)
-    results = plan.drafts.map(draft => plan.solve(draft, max_inversion))
+    results = plan.drafts.map(draft => plan.solve(draft, plan.own_limit(draft) else max_inversion))
     var sections = List<Text>()
     if not is_summary {
       sections = [plan.changed_stacks(results), plan.conflicts(results)]
@@ -121,6 +130,10 @@ fn Plan.add_row(edit self, reader: csv.Reader) {
 
   tier_cell = cell(reader, "tier")
   tier = tier_cell.parse_digits(10) else fail bad_cell(reader, "tier", "isn't a whole number")
+  var max_inversion: Kilograms? = none
+  if cell(reader, "max_inversion_kg") != "" {
+    max_inversion = kilograms(reader, "max_inversion_kg")
+  }
 
   index = @names.find(stack.text) else @names.size
   if index == @names.size {
@@ -129,7 +142,11 @@ fn Plan.add_row(edit self, reader: csv.Reader) {
   }
 
   @drafts[index].push(Container { row: @rows.size, port, weight, limit, is_pinned: pin == "yes" })
-  @rows.push(Row { stack, id, tier, tier_cell, line })
+  @rows.push(Row { stack, id, tier, tier_cell, max_inversion, line })
+}
+
+fn Plan.own_limit(self, draft: [Container]) -> Kilograms? {
+  draft.filter_map(container => @rows[container.row].max_inversion).min()
 }
 
 fn Plan.lifts(self, order: [Container]) -> Int { model.sail(order, @ports.size).sum() }

@@ -31,6 +31,7 @@ pub inline fn Plan.stack_name(self, index: Size) -> Span {
 }
 
 // Reads a whole plan, or fails with its first mistake. Those in a row come before any in a stack.
+// `max_inversion` is the limit for the stacks that don't have their own.
 pub fn Plan.parse(text: Str, route: Route, max_inversion: Kilograms) -> Plan {
   header_end = header.find_end(text) else text.size
   var plan =
@@ -40,7 +41,8 @@ pub fn Plan.parse(text: Str, route: Route, max_inversion: Kilograms) -> Plan {
   plan.refuse_look_alikes(numbering.first_rows, route)
   _ = plan.read_runs(route)
   plan.join_runs(numbering)
-  plan.set_inversion_limits(max_inversion)
+  plan.read_inversion_limits(max_inversion)
+  plan.refuse_broken_row()
   plan.sort_stacks()
   plan
 }
@@ -56,7 +58,8 @@ pub fn Plan.parse_piece(
 ) -> Plan {
   var plan = Plan.split(header, buffers)
   if not plan.read_runs(route) { plan.sort_stacks() }
-  plan.set_inversion_limits(max_inversion)
+  plan.read_inversion_limits(max_inversion)
+  plan.refuse_broken_row()
   plan
 }
 
@@ -136,7 +139,6 @@ fn Plan.read_runs(edit self, route: Route) -> Bool {
     false
   }
 
-  if @written.error is some(error) { fail PlanError.of(error) }
   @drafts = stacks
   are_ready
 }
@@ -172,8 +174,28 @@ fn Plan.join_runs(edit self, numbering: Numbering) {
   @drafts = joined
 }
 
-fn Plan.set_inversion_limits(edit self, max_inversion: Kilograms) {
-  @drafts.inversion_limits = List.filled(@drafts.count(), max_inversion)
+// A stack's limit is the smallest on its rows, or else `max_inversion`.
+fn Plan.read_inversion_limits(edit self, max_inversion: Kilograms) {
+  var limits = List.filled(@drafts.count(), max_inversion)
+  if @header.has(:max_inversion_kg) {
+    // The rows are read in their own order, so that it fails with the first mistake.
+    by_row = List.filled_by(@written.row_count, row => @inversion_limit(row))
+    for index, edit limit in limits {
+      var smallest: Kilograms? = none
+      for container in @drafts.get(index) {
+        if by_row[container.row] is some(own) { smallest = min(own, smallest else own) }
+      }
+
+      limit = smallest else max_inversion
+    }
+  }
+
+  @drafts.inversion_limits = limits
+}
+
+// The grid stops at a row that isn't CSV, so that mistake comes after any in the grid's own rows.
+fn Plan.refuse_broken_row(self) {
+  if @written.error is some(error) { fail PlanError.of(error) }
 }
 
 // Puts each stack in the order of its tiers, and checks it.
@@ -219,7 +241,12 @@ fn Plan.read_row(self, row: Size, route: Route) -> Container {
   }
 
   _ = @tier(row)
+  if @header.has(:max_inversion_kg) { _ = @inversion_limit(row) }
   container
+}
+
+inline fn Plan.inversion_limit(self, row: Size) -> Kilograms? {
+  if @cell(row, :max_inversion_kg).size == 0 { none } else { @kilograms(row, :max_inversion_kg) }
 }
 
 fn Plan.tier(self, row: Size) -> Int {

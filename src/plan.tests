@@ -86,3 +86,25 @@ test "a name with nothing visible in it isn't blank, and looks like any other su
 }
 
 expect refusal("{headings}S,1,c1,A,1000000000,1000000000,\n") == "accepted"
+
+const limit_headings: Text = "{headings.trim_end()}, Max_Inversion_KG\n"
+
+test "a stack's inversion limit is the smallest on its rows, or else the one for the whole plan" {
+  rows = "S,1,a,A,1,1,,900\nT,1,b,A,1,1,,\nU,1,c,A,1,1,,\u{a0}\nS,2,d,A,1,1,, 0 \n"
+    + "T,2,e,A,1,1,,1000000000\nS,3,f,A,1,1,,7\n"
+  expect parse(limit_headings + rows).drafts.inversion_limits == [0, 1_000_000_000, 500]
+  expect parse("{headings}S,1,a,A,1,1,\n").drafts.inversion_limits == [500]
+}
+
+test "a bad inversion limit is refused as a bad weight is" {
+  cell = each("5t", "-1", "+5", "1.5", "1000000001", "99999999999999999999")
+  expect refusal("{limit_headings}S,1,a,A,1,1,,0\nS,2,b,A,1,1,,{cell}\n")
+    == "3: max_inversion_kg \"{cell}\" isn't a whole number from 0 to 1,000,000,000"
+}
+
+test "it comes after its row's other mistakes, and before a later row's or a stack's" {
+  later = each("S,2,c,A,1,1,,y", "S,1,c,A,1,1,,", "s,2,c,A,1,1,,", "S,2,c,C,1,1,,", "S,2,\"c")
+  expect refusal("{limit_headings}S,1,a,A,1,1,,\nT,1,b,A,1,1,,x\n{later}\n")
+    .starts_with(`3: max_inversion_kg "x"`)
+  expect refusal("{limit_headings}S,x,a,A,1,1,,x\n") == `2: tier "x" isn't a whole number`
+}

@@ -49,6 +49,7 @@ fn any_style(edit rng: Rng) -> Style {
   var headings: List<Text> = [
     "stack", "tier", "container", "destination", "weight_kg", "limit_kg", "pinned",
   ]
+  if rng.chance(0.4) { headings.push("max_inversion_kg") }
   if rng.chance(0.3) { headings.push("note") }
   if rng.chance(0.3) { headings.push("stack_result") }
   if rng.chance(0.4) { rng.shuffle(edit headings) }
@@ -83,15 +84,21 @@ fn Style.add_stack(self, edit rng: Rng, number: Int, edit rows: List<List<Text>>
   height = if rng.chance(0.03) { rng.between(11, 40) } else { rng.between(1, 10) }
   var tiers = List.filled_by(height, tier => 3 * tier * scale)
   if rng.chance(0.1) { rng.shuffle(edit tiers) }
-  for tier in tiers {
+
+  // A draft that's heavy low has no inversion to raise its allowance.
+  var weights = List.filled_by(height, _ => scale * rng.below(6))
+  if rng.chance(0.3) { weights.sort_by(weight => -weight) }
+  for at, tier in tiers {
     id = @name(edit rng, rows.size)
     rows.push(@headings.map(heading => match heading[..] {
       "stack" => name
       "tier" => @number(edit rng, tier)
       "container" => id
       "destination" => ports[rng.below(if @has_odd_text { ports.size } else { ports.size - 1 })]
-      "weight_kg" => @number(edit rng, scale * rng.below(6))
+      "weight_kg" => @number(edit rng, weights[at])
       "limit_kg" => @number(edit rng, scale * rng.below(8 * height))
+      "max_inversion_kg" if rng.chance(0.7) => ""
+      "max_inversion_kg" => @number(edit rng, scale * rng.below(6))
       "pinned" => one_of(edit rng, if rng.chance(0.1) { ["yes", "YES"] } else { ["", "no", "nO"] })
       else => if rng.chance(0.5) { "" } else { @name(edit rng, rng.below(30)) }
     }))
