@@ -26,7 +26,14 @@ data Row {
 }
 
 data Plan { names: List<Text>, drafts: List<List<Container>>, rows: List<Row>, ports: List<Text> }
-data Result { verdict: Verdict, order: List<Container>, ordering: Ordering? = none }
+
+data Result {
+  verdict: Verdict,
+  order: List<Container>,
+  limit: Kilograms?,
+  ordering: Ordering? = none,
+}
+
 type Table = List<List<Text>>
 
 pub fn run(text: Str, ports: [Text], is_summary: Bool, max_inversion: Kilograms? = none) -> Output {
@@ -35,9 +42,14 @@ pub fn run(text: Str, ports: [Text], is_summary: Bool, max_inversion: Kilograms?
     results = plan.drafts.map(draft => plan.solve(draft, plan.own_limit(draft) else max_inversion))
     var sections = List<Text>()
     if not is_summary {
-      sections = [plan.changed_stacks(results), plan.conflicts(results)]
+      sections = [
+        plan.changed_stacks(results),
+        plan.conflicts(results),
+        plan.weight_conflicts(results),
+      ]
     }
 
+    sections.push(plan.over_limit(results, is_summary))
     sections.extend([plan.flagged_stacks(results), verdicts(results), plan.totals(results)])
     Output {
       report: sections.filter(part => not part.is_empty()).join("\n"),
@@ -153,10 +165,10 @@ fn Plan.lifts(self, order: [Container]) -> Int { model.sail(order, @ports.size).
 
 fn Plan.solve(self, draft: [Container], limit: Kilograms?) -> Result {
   best = model.choose(draft, limit, @ports.size)
-    else return Result { verdict: :flagged, order: draft }
-  if best.ordering is none { return Result { verdict: :kept, order: draft } }
+    else return Result { verdict: :flagged, order: draft, limit }
+  if best.ordering is none { return Result { verdict: :kept, order: draft, limit } }
   verdict: Verdict = if model.is_safe(draft) { :improved } else { :repaired }
-  Result { verdict, order: best.containers, ordering: best.ordering }
+  Result { verdict, order: best.containers, limit, ordering: best.ordering }
 }
 
 fn Plan.rewrite(self, text: Str, results: [Result]) -> Text {
@@ -225,6 +237,51 @@ fn Plan.conflicts(self, results: [Result]) -> Text {
 
   title = "Conflicts: unloading order would take fewer extra lifts, but breaks a load limit"
   section(title, rows, [:left, :right, :right, :right])
+}
+
+fn Plan.weight_conflicts(self, results: [Result]) -> Text {
+  var rows: Table = [["Stack", "Unloading", "Proposed", "Allowance", "Unloading order would put"]]
+  for index, outcome in results {
+    unloading = model.arrange(@drafts[index], :unloading, none)
+    if not model.is_safe(unloading) or @lifts(unloading) >= @lifts(outcome.order) { continue }
+    allowance = model.allowance(@drafts[index], outcome.limit) else panic("only a limit stops it")
+    rows.push([
+      @names[index],
+      @lifts(unloading).with_commas(),
+      @lifts(outcome.order).with_commas(),
+      allowance.with_commas(),
+      @describe_pair(unloading),
+    ])
+  }
+
+  title =
+    "Weight conflicts: unloading order would take fewer extra lifts, but puts heavy over light"
+  section(title, rows, [:left, :right, :right, :right])
+}
+
+fn Plan.over_limit(self, results: [Result], is_summary: Bool) -> Text {
+  var rows: Table = [["Stack", "Limit", "Draft", "Proposed", "Worst pair"]]
+  for index, outcome in results {
+    limit = outcome.limit else continue
+    (before, after) = (model.inversion(@drafts[index]), model.inversion(outcome.order))
+    if after <= limit or (is_summary and after <= before) { continue }
+    rows.push([
+      @names[index],
+      limit.with_commas(),
+      before.with_commas(),
+      after.with_commas(),
+      @describe_pair(outcome.order),
+    ])
+  }
+
+  section("Over the inversion limit, in kg", rows, [:left, :right, :right, :right])
+}
+
+fn Plan.describe_pair(self, order: [Container]) -> Text {
+  (heavy, light) = model.worst_pair(order) else panic("it has an inversion")
+  [heavy, light]
+    .map(each => "{@rows[each.row].id.text} ({each.weight.with_commas()} kg)")
+    .join(" over ")
 }
 
 fn Plan.flagged_stacks(self, results: [Result]) -> Text {

@@ -6,16 +6,24 @@ import ./decision { Verdict }
 import ./listing {
   Headings, Layout, Listing, count_mark, ordering_mark, overloads_mark, verdict_mark,
 }
+import ./network { Inversion }
 import ./plan { Plan }
 import ./route { Route }
-import ./stack { Overload, PortTotals }
+import ./stack { Container, Overload, PortTotals }
 import ./stowage { Stowage }
 
 // The tables that have a row for each stack of some kind, in the order that they're printed.
-table Section | title: Str {
-  changed     | "Changed stacks, and their extra lifts"
-  conflicts   | "Conflicts: unloading order would take fewer extra lifts, but breaks a load limit"
-  flagged     | "FLAGGED: no valid order was found, so these are still overloaded"
+type Section = changed | conflicts | weight_conflicts | over_limit | flagged
+
+fn Section.title(self) -> Str {
+  match self {
+    :changed => "Changed stacks, and their extra lifts"
+    :conflicts => "Conflicts: unloading order would take fewer extra lifts, but breaks a load limit"
+    :weight_conflicts =>
+      "Weight conflicts: unloading order would take fewer extra lifts, but puts heavy over light"
+    :over_limit => "Over the inversion limit, in kg"
+    :flagged => "FLAGGED: no valid order was found, so these are still overloaded"
+  }
 }
 
 fn Section.headings(self) -> Headings {
@@ -30,6 +38,16 @@ fn Section.headings(self) -> Headings {
       marks: [("Unloading", :right), ("Proposed", :right), ("Heavy low", :right)],
       remark: "Unloading order would put",
     }
+    :weight_conflicts => Headings {
+      name: "Stack",
+      marks: [("Unloading", :right), ("Proposed", :right), ("Allowance", :right)],
+      remark: "Unloading order would put",
+    }
+    :over_limit => Headings {
+      name: "Stack",
+      marks: [("Limit", :right), ("Draft", :right), ("Proposed", :right)],
+      remark: "Worst pair",
+    }
     :flagged => Headings { name: "Stack", marks: [], remark: "As drafted" }
   }
 }
@@ -41,7 +59,8 @@ pub type Excerpt {
   by_port: List<PortTotals>,
 }
 
-// Even a summary names the flagged stacks, since they aren't safe to load.
+// Even a summary names the flagged stacks, since they aren't safe to load. It also names those
+// that a repair took over their allowance.
 pub fn Excerpt.of(
   plan: Plan,
   stowage: Stowage,
@@ -58,9 +77,11 @@ pub fn Excerpt.of(
 
   listings = Section.all.map(section => {
     match section {
-      :changed | :conflicts if is_summary => {}
+      :changed | :conflicts | :weight_conflicts if is_summary => {}
       :changed => list_changed(plan, stowage, edit scratch)
       :conflicts => list_conflicts(plan, stowage, edit scratch)
+      :weight_conflicts => list_weight_conflicts(plan, stowage, edit scratch)
+      :over_limit => list_over_limit(plan, stowage, is_summary, edit scratch)
       :flagged => list_flagged(plan, stowage, edit scratch)
     }
 
@@ -106,6 +127,35 @@ fn list_conflicts(plan: Plan, stowage: Stowage, edit rows: Listing) {
   }
 }
 
+fn list_weight_conflicts(plan: Plan, stowage: Stowage, edit rows: Listing) {
+  for index, outcome in stowage.outcomes {
+    inversion = outcome.weight_conflict() else continue
+    rows.start_row(plan.grid(), plan.stack_name(index), [
+      count_mark(outcome.unloading.lifts),
+      count_mark(outcome.lifts),
+      count_mark(outcome.allowance()),
+    ])
+
+    describe_pair(inversion, plan, index, edit rows)
+    rows.end_row()
+  }
+}
+
+fn list_over_limit(plan: Plan, stowage: Stowage, is_summary: Bool, edit rows: Listing) {
+  for index, outcome in stowage.outcomes {
+    inversion = outcome.over_limit() else continue
+    if is_summary and inversion.kilograms <= outcome.draft_inversion { continue }
+    rows.start_row(plan.grid(), plan.stack_name(index), [
+      count_mark(outcome.inversion_limit),
+      count_mark(outcome.draft_inversion),
+      count_mark(inversion.kilograms),
+    ])
+
+    describe_pair(inversion, plan, index, edit rows)
+    rows.end_row()
+  }
+}
+
 fn list_flagged(plan: Plan, stowage: Stowage, edit rows: Listing) {
   for index, outcome in stowage.outcomes {
     overload = outcome.flag() else continue
@@ -124,6 +174,20 @@ fn describe(overload: Overload, plan: Plan, index: Size, edit rows: Listing) {
   rows.add(", limit ")
   rows.add_count(container.limit)
   rows.add(" kg")
+}
+
+fn describe_pair(inversion: Inversion, plan: Plan, index: Size, edit rows: Listing) {
+  draft = plan.drafts.get(index)
+  describe_weight(draft[inversion.heavy_tier], plan, edit rows)
+  rows.add(" over ")
+  describe_weight(draft[inversion.light_tier], plan, edit rows)
+}
+
+inline fn describe_weight(container: Container, plan: Plan, edit rows: Listing) {
+  rows.add_cell(plan.grid(), plan.id(container))
+  rows.add(" (")
+  rows.add_count(container.weight)
+  rows.add(" kg)")
 }
 
 // The totals come last, so that they're what's left on the screen after a long report.
@@ -151,7 +215,7 @@ fn print_section(
   write: concurrent fn([u8]) fails io.Error,
 ) {
   layout = Layout.new(section.headings(), listings)
-  write("{section.title}\n{layout.header_row}")
+  write("{section.title()}\n{layout.header_row}")
 
   size = listings.sum(rows => layout.room_for(rows))
   batches = listings.chunks(listings.size.ceil_div(size.ceil_div(batch_size))).list()

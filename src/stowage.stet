@@ -1,15 +1,15 @@
 // Searches and decides for every stack of a plan, and adds up the extra lifts at each port.
 import ./decision { Proposal, Verdict, decide }
-import ./network { Lane, Score, has_added, lanes, lifts_from, unloaded_from }
+import ./network { Inversion, Lane, Score, has_added, lanes, lifts_from, unloaded_from }
 import ./ordering { Ordering }
 import ./orders {
-  arranged, as_drafted, is_lowest_overload, is_permitted, is_rearrangement, lifts_of, nothing_moves,
-  pins_stay,
+  arranged, as_drafted, inversion_of, is_lowest_overload, is_permitted, is_rearrangement, lifts_of,
+  nothing_moves, pins_stay,
 }
 import ./search { Findings, Search, group_by_height, with_height }
 import ./sorting { beats, best_order, best_ordering, heavy_low_bearing_is_safest, sorted }
 import ./stack {
-  Container, Kilograms, Overload, PortTotals, Stacks, allowance_for, is_valid, lifts_at,
+  Container, Kilograms, Overload, PortTotals, Stacks, allowance_for, inversion, is_valid, lifts_at,
   no_inversion_limit, total_lifts, unloaded_at,
 }
 
@@ -24,6 +24,9 @@ pub data Outcome {
   unloading: Score = Score {},
   heavy_low: Score = Score {},
   inversion_limit: Kilograms = no_inversion_limit,
+  draft_inversion: i32 = 0,
+  inversion: Inversion = Inversion {},
+  unloading_inversion: Inversion = Inversion {},
 }
 
 // Whether this is the true outcome for a draft that has its inversion limit.
@@ -37,6 +40,17 @@ pub spec fn Outcome.describes(self, draft: [Container]) -> Bool {
     and @draft.describes(draft, as_drafted(draft))
     and @unloading.describes(draft, sorted(draft, :unloading, allowance))
     and @heavy_low.describes(draft, sorted(draft, :heavy_low, allowance))
+    and @draft_inversion == inversion(draft)
+    and @inversion.describes(draft, best_order(draft, allowance))
+    and @unloading_inversion.describes(draft, sorted(draft, :unloading, allowance))
+}
+
+pub inline fn Outcome.allowance(self) -> Int {
+  claim every draft: List<Container> {
+    if @describes(draft) { result == allowance_for(draft, @inversion_limit) }
+  }
+
+  max(@inversion_limit, @draft_inversion)
 }
 
 // Returns the overload that a stack is flagged for.
@@ -84,6 +98,50 @@ pub inline fn Outcome.conflict(self) -> Overload? {
   } else {
     none
   }
+}
+
+// It's a weight conflict if unloading order would save lifts, and is valid, but wasn't proposed.
+spec fn has_weight_conflict(draft: [Container], allowance: Int) -> Bool {
+  require draft.size <= Size.max_items()
+
+  (unloading, best) = (sorted(draft, :unloading, allowance), best_order(draft, allowance))
+  is_permitted(draft, unloading) and lifts_of(draft, unloading) < lifts_of(draft, best)
+}
+
+// Returns the inversion in unloading order, if that's a weight conflict.
+pub inline fn Outcome.weight_conflict(self) -> Inversion? {
+  claim every draft: List<Container> {
+    if @describes(draft) {
+      (result is not none) == has_weight_conflict(draft, allowance_for(draft, @inversion_limit))
+    }
+  }
+
+  // The pair that's blamed is really over the allowance, so a stack with no limit has none.
+  claim every draft: List<Container> {
+    if @describes(draft) and result is some(found) {
+      allowance = allowance_for(draft, @inversion_limit)
+      found.describes(draft, sorted(draft, :unloading, allowance)) and found.kilograms > allowance
+    }
+  }
+
+  if (@unloading.lifts < @lifts) & (@unloading.overload() is none) {
+    @unloading_inversion
+  } else {
+    none
+  }
+}
+
+// Returns the proposed order's inversion, if that's over the limit.
+pub inline fn Outcome.over_limit(self) -> Inversion? {
+  claim every draft: List<Container> {
+    if @describes(draft) {
+      best = best_order(draft, allowance_for(draft, @inversion_limit))
+      (result is not none) == (inversion_of(draft, best) > @inversion_limit)
+        and if result is some(found) { found.describes(draft, best) }
+    }
+  }
+
+  if @inversion.kilograms > @inversion_limit { @inversion } else { none }
 }
 
 // `orders` lines up with the drafts' containers. For each place, it has the draft tier of the
@@ -314,5 +372,8 @@ inline fn settle(
     unloading: findings.under(:unloading).score(lane),
     heavy_low: findings.under(:heavy_low).score(lane),
     inversion_limit,
+    draft_inversion: findings.draft.inversion(lane).kilograms,
+    inversion: findings.best.inversion(lane),
+    unloading_inversion: findings.under(:unloading).inversion(lane),
   }
 }
