@@ -29,12 +29,13 @@ fn mark_text(mark: Mark) -> Text {
   if mark < labels.size { labels[mark] } else { (mark - labels.size).with_commas() }
 }
 
-// Nearly all marks are below this, and their text is looked up.
+// Nearly all marks but kilograms are below this, and their text is looked up.
 const common_marks = 128
 const common_widths: List<Size> = List.filled_by(common_marks, mark => mark_text(mark).size)
 
 inline fn mark_width(mark: Mark) -> Size {
-  if mark < common_marks { common_widths[mark] } else { mark_text(mark).size }
+  if mark < common_marks { return common_widths[mark] }
+  ShortCount.of(mark - labels.size)?.size else mark_text(mark).size
 }
 
 pub type Listing {
@@ -150,7 +151,17 @@ fn display_width(text: [u8]) -> Size {
 
 // Adds a number with commas.
 pub inline fn Listing.add_count(edit self, count: Size) {
-  if count >= 1_000_000 { return @add(count.with_commas()) }
+  short = ShortCount.of(count) else return @add(count.with_commas())
+  @make_room(8)
+  @text.store_le64(@text_size, short.word)
+  @text_size += short.size
+}
+
+// A number under a million, with its comma, as the first `size` bytes of a word.
+data ShortCount { word: u64, size: Size }
+
+inline fn ShortCount.of(count: Size) -> ShortCount? {
+  if count >= 1_000_000 { return none }
 
   // All of "ddd,ddd" is made, and the leading zeros are shifted out, with the comma if need be.
   word = three_digits(count / 1000) | (u64(',') << 24) | (three_digits(count % 1000) << 32)
@@ -159,9 +170,7 @@ pub inline fn Listing.add_count(edit self, count: Size) {
     + 2 * Int(count < 1000)
     + Int(count < 100)
     + Int(count < 10)
-  @make_room(8)
-  @text.store_le64(@text_size, word >> (8 * skipped))
-  @text_size += 7 - skipped
+  ShortCount { word: word >> (8 * skipped), size: 7 - skipped }
 }
 
 inline fn three_digits(number: Int) -> u64 {
@@ -254,7 +263,7 @@ simd fn Layout.write(self, listing: Listing, edit out: [u8]) -> Int {
       if mark < common_marks {
         out[at..at + block].copy_from(column.common[mark])
       } else {
-        column.write_rare(mark, edit out[at..])
+        column.write_uncommon(mark, edit out[at..])
       }
 
       at += column.width + gap
@@ -269,8 +278,13 @@ simd fn Layout.write(self, listing: Listing, edit out: [u8]) -> Int {
   at
 }
 
-fn MarkColumn.write_rare(self, mark: Mark, edit out: [u8]) {
-  out[..@width + gap].copy_from(@padded(mark_text(mark)))
+fn MarkColumn.write_uncommon(self, mark: Mark, edit out: [u8]) {
+  short = ShortCount.of(mark - labels.size)
+    else return out[..@width + gap].copy_from(@padded(mark_text(mark)))
+
+  start = if @align is :right { @width - short.size } else { 0 }
+  out[..block].fill(' ')
+  out[start..start + short.size].copy_from(short.word.le_bytes()[..short.size])
 }
 
 inline fn next_number(numbers: [u8], edit at: Int) -> Size {
