@@ -6,8 +6,9 @@
 // the tiers from the bottom also tells an ordering how much weight is still to be stacked.
 import ./ordering { Cargo, Ordering }
 import ./orders {
-  arranged, as_drafted, cost_of, heaviest_from, inversion_of, is_lowest_overload, is_permitted,
-  is_worst_pair, keeps_pins, lifts_of, new_tier, same_weight_left, weight_from, weight_is_sum,
+  arranged, as_drafted, cost_of, has_no_pair_over, heaviest_from, inversion_bounds_pairs,
+  inversion_of, is_lowest_overload, is_permitted, is_worst_pair, keeps_pins, lifts_of, new_tier,
+  same_weight_left, weight_from, weight_is_sum,
 }
 import ./sorting {
   after_passes, after_steps, only_one_is_sorted, passes_sort, sorted, steps_keep_weight,
@@ -17,7 +18,7 @@ import ./stack {
   share_is_count, share_of_lifts, unloaded_at,
 }
 
-part proofs/network, proofs/scores, proofs/totals
+part proofs/inversions, proofs/network, proofs/scores, proofs/totals
 
 pub const lanes = 16
 
@@ -139,6 +140,9 @@ inline fn run_network(
 
     // Only the steady ordering reads these, so the others' copies of the network leave them out.
     steady_weights = find_steady_weights(tiers, low, allowances)
+    proof pass_starts(tiers, unstacked, stacks, ordering, allowances, low)
+    prove are_steady_weights(steady_weights, stacks, ordering, allowances, low)
+
     var lower = tiers[low]
     for high in low + 1..tiers.size {
       // Each lane is where the network for one stack would be, with `lower` standing for its tier.
@@ -634,7 +638,13 @@ inline fn find_inversions(
   }
 
   var worst = Inversions {}, lightest: Row = [max_kilograms; lanes], lightest_tier: Row = [0; lanes]
-  for tier in tiers {
+  for at, tier in tiers {
+    invariant every lane: Lane {
+      is_lightest(stacks[lane], at, lightest[lane], lightest_tier[lane])
+    }
+
+    invariant every lane: Lane { has_compared(stacks[lane], at, worst.get(lane)) }
+
     for lane in 0..lanes {
       excess = tier.weight[lane] -% lightest[lane]  // Neither is negative, so it can't wrap.
       is_worse = excess > worst.kilograms[lane]
@@ -644,6 +654,12 @@ inline fn find_inversions(
       lightest[lane] = min(lightest[lane], tier.weight[lane])
       lightest_tier[lane] = if excess < 0 { tier.draft_tier[lane] } else { lightest_tier[lane] }
     }
+  }
+
+  prove every lane: Lane {
+    worst.get(lane).describes(stacks[lane].draft, stacks[lane].order)
+  } by {
+    comparing_ends(stacks[lane], worst.get(lane))
   }
 
   worst

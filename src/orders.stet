@@ -44,8 +44,23 @@ pub spec fn lifts_of(draft: [Container], tiers: [Size]) -> Int {
 
 pub spec fn inversion_of(draft: [Container], tiers: [Size]) -> Int {
   require is_rearrangement(draft, tiers)
+  claim 0 <= result <= max_kilograms
 
   inversion(arranged(draft, tiers))
+}
+
+// Whether no container below `end` outweighs a lower one by more than `most`.
+pub spec fn has_no_pair_over(draft: [Container], tiers: [Size], end: Int, most: Int) -> Bool {
+  require is_rearrangement(draft, tiers), end <= tiers.size
+
+  every high in 0..end {
+    every low in 0..high { draft[tiers[high]].weight - draft[tiers[low]].weight <= most }
+  }
+}
+
+pub proof fn inversion_bounds_pairs(draft: [Container], tiers: [Size], most: Int) {
+  require is_rearrangement(draft, tiers), most >= 0
+  claim has_no_pair_over(draft, tiers, tiers.size, most) == (inversion_of(draft, tiers) <= most)
 }
 
 // Permitted orders are compared by how far they're over the allowance, and then by their lifts.
@@ -109,6 +124,17 @@ pub spec fn heaviest_from(draft: [Container], tiers: [Size], at: Int) -> Int {
   max(draft[tiers[at]].weight, heaviest_from(draft, tiers, at + 1))
 }
 
+proof fn heaviest_is_most(draft: [Container], tiers: [Size], at: Int) {
+  require is_rearrangement(draft, tiers), 0 <= at <= tiers.size
+  decreases tiers.size - at
+
+  spec heaviest = heaviest_from(draft, tiers, at)
+  claim every above in at..tiers.size { draft[tiers[above]].weight <= heaviest }
+  claim heaviest == 0 or any above in at..tiers.size { draft[tiers[above]].weight == heaviest }
+
+  if at < tiers.size { heaviest_is_most(draft, tiers, at + 1) }
+}
+
 pub proof fn weight_is_sum(draft: [Container], tiers: [Size], at: Int) {
   require is_rearrangement(draft, tiers), 0 <= at <= tiers.size
   decreases tiers.size - at
@@ -163,16 +189,26 @@ pub proof fn swap_moves_weight(draft: [Container], tiers: [Size], low: Int, high
   if at < tiers.size { swap_moves_weight(draft, tiers, low, high, at + 1) }
 }
 
-// Two orders that agree below a tier have the same weight from there up.
+pub proof fn swap_keeps_heaviest(draft: [Container], tiers: [Size], low: Int, high: Int, at: Int) {
+  require is_rearrangement(draft, tiers), 0 <= at <= low <= high < tiers.size
+  claim heaviest_from(draft, tiers.swapped(low, high), at) == heaviest_from(draft, tiers, at)
+
+  heaviest_is_most(draft, tiers, at)
+  heaviest_is_most(draft, tiers.swapped(low, high), at)
+}
+
+// Two orders that agree below a tier have the same weight from there up, and the same heaviest.
 pub proof fn same_weight_left(draft: [Container], first: [Size], second: [Size], at: Int) {
   require is_rearrangement(draft, first), is_rearrangement(draft, second), 0 <= at <= draft.size
   require every below in 0..at { first[below] == second[below] }
   decreases draft.size - at
   claim weight_from(draft, first, at) == weight_from(draft, second, at)
+  claim heaviest_from(draft, first, at) == heaviest_from(draft, second, at)
 
   if at < draft.size {
     high = new_tier(draft, second, first[at])
     swap_moves_weight(draft, second, at, high, at)
+    swap_keeps_heaviest(draft, second, at, high, at)
     same_weight_left(draft, first, second.swapped(at, high), at + 1)
   }
 }

@@ -1,8 +1,8 @@
 // Runs every stack through the network under each ordering, and finds its best permitted order.
 import ./network { Batch, Lane, Loaded, Row, Trial, lanes }
 import ./ordering { Ordering }
-import ./orders { as_drafted }
-import ./sorting { order_under, sorted, winner }
+import ./orders { as_drafted, nothing_moves }
+import ./sorting { order_under, sorted, steady_needs_a_limit, winner }
 import ./stack { Container, Stacks, allowance_for, no_inversion_limit }
 
 const no_ordering = -1
@@ -29,7 +29,7 @@ spec fn Findings.has_tried(
 ) -> Bool {
   require 0 <= count <= Ordering.all.size
 
-  if draft.size > Size.max_items() or @sorted.size < count { return false }
+  if draft.size > Size.max_items() { return false }
   best = winner(draft, allowance, count)
   @draft.stacks[lane] == Loaded { draft, order: as_drafted(draft) }
     and @best.stacks[lane] == Loaded { draft, order: order_under(draft, best, allowance) }
@@ -37,7 +37,9 @@ spec fn Findings.has_tried(
     and every at in 0..count {
       ordering = Ordering.all[at]
       if ordering is not :unloading_steady or allowance < no_inversion_limit {
-        @sorted[at].stacks[lane] == Loaded { draft, order: sorted(draft, ordering, allowance) }
+        at < @sorted.size
+          and @sorted[at].stacks[lane]
+            == Loaded { draft, order: sorted(draft, ordering, allowance) }
       }
     }
 }
@@ -78,6 +80,14 @@ fn Findings.find(edit self, edit batch: Batch, inversion_limits: Row) {
     allowances[lane] = max(inversion_limits[lane], @draft.inversion(lane).kilograms)
   }
 
+  prove every lane: Lane {
+    if loaded[lane].is_as_drafted() {
+      allowances[lane] == allowance_for(loaded[lane].draft, inversion_limits[lane])
+    }
+  } by {
+    nothing_moves(loaded[lane].draft)
+  }
+
   @best.copy_from(@draft)
   @best_orderings = [no_ordering; lanes]
   for count, ordering in Ordering.all {
@@ -93,7 +103,16 @@ fn Findings.find(edit self, edit batch: Batch, inversion_limits: Row) {
     }
 
     // With no limit, the steady order is the same as unloading_bearing's, so it can't win.
-    if ordering is :unloading_steady and allowances == no_limits { continue }
+    if ordering is :unloading_steady and allowances == no_limits {
+      prove every lane: Lane {
+        draft = loaded[lane].draft
+        winner(draft, allowances[lane], count + 1) == winner(draft, allowances[lane], count)
+      } by {
+        steady_needs_a_limit(loaded[lane].draft, allowances[lane])
+      }
+
+      continue
+    }
 
     edit trial = @sorted[Int(ordering)]
     batch.sort(ordering, allowances)

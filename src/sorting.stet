@@ -3,9 +3,10 @@
 import ./ordering { Ordering }
 import ./orders {
   arranged, as_drafted, cost_of, heaviest_from, is_permitted, keeps_pins, new_tier, pins_stay,
-  same_weight_left, swap_keeps_pins, swap_moves_weight, weight_falls, weight_from, weight_is_sum,
+  same_weight_left, swap_keeps_heaviest, swap_keeps_pins, swap_moves_weight, weight_falls,
+  weight_from, weight_is_sum,
 }
-import ./stack { Container, load_on }
+import ./stack { Container, load_on, no_inversion_limit }
 
 part proofs/sorting
 
@@ -61,16 +62,10 @@ spec fn is_filled_well(
 ) -> Bool {
   require keeps_pins(draft, tiers), 0 <= low < draft.size
 
+  unstacked = unstacked_from(draft, tiers, low)
   every high in low + 1..draft.size {
     if not (draft[low].is_pinned or draft[high].is_pinned) {
-      outranks(
-        draft,
-        tiers[low],
-        tiers[high],
-        ordering,
-        allowance,
-        unstacked_from(draft, tiers, low),
-      )
+      outranks(draft, tiers[low], tiers[high], ordering, allowance, unstacked)
     }
   }
 }
@@ -145,16 +140,20 @@ pub spec fn winner(draft: [Container], allowance: Int, count: Int) -> Ordering? 
 
   if count == 0 { return none }
   (so_far, next) = (winner(draft, allowance, count - 1), Ordering.all[count - 1])
-  if beats(
-    draft,
-    sorted(draft, next, allowance),
-    order_under(draft, so_far, allowance),
-    allowance,
-  ) {
-    next
-  } else {
-    so_far
-  }
+  best = order_under(draft, so_far, allowance)
+  if beats(draft, sorted(draft, next, allowance), best, allowance) { next } else { so_far }
+}
+
+// With no limit, the steady order is one that was tried before it.
+pub proof fn steady_needs_a_limit(draft: [Container], allowance: Int) {
+  require draft.size <= Size.max_items(), allowance >= no_inversion_limit
+
+  spec earlier = Int(Ordering.unloading_steady)
+  claim winner(draft, allowance, earlier + 1) == winner(draft, allowance, earlier)
+
+  bearing = sorted(draft, :unloading_bearing, allowance)
+  only_one_is_sorted(draft, bearing, :unloading_steady, allowance)
+  winner_is_best(draft, allowance, earlier)
 }
 
 pub spec fn best_ordering(draft: [Container], allowance: Int) -> Ordering? {
@@ -173,12 +172,8 @@ pub spec fn best_ordering(draft: [Container], allowance: Int) -> Ordering? {
 
   // No ordering beats the winner.
   claim every ordering: Ordering {
-    not beats(
-      draft,
-      sorted(draft, ordering, allowance),
-      order_under(draft, result, allowance),
-      allowance,
-    )
+    best = order_under(draft, result, allowance)
+    not beats(draft, sorted(draft, ordering, allowance), best, allowance)
   }
 
   proof winner_is_best(draft, allowance, Ordering.all.size)

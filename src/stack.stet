@@ -119,8 +119,15 @@ pub spec fn inversion(stack: [Container]) -> Int {
 
   top = stack.last() else return 0
   beneath = stack[..stack.size - 1]
-  lightest = beneath.min_by(container => container.weight) else return 0
-  max(inversion(beneath), top.weight - lightest.weight)
+  max(inversion(beneath), top.weight - lightest(beneath))
+}
+
+spec fn lightest(stack: [Container]) -> Int {
+  claim 0 <= result and every tier in 0..stack.size { result <= stack[tier].weight }
+  claim result == max_kilograms or any tier in 0..stack.size { result == stack[tier].weight }
+
+  top = stack.last() else return max_kilograms
+  min(lightest(stack[..stack.size - 1]), top.weight)
 }
 
 pub spec fn allowance_for(draft: [Container], limit: Int) -> Int { max(limit, inversion(draft)) }

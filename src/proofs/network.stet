@@ -149,6 +149,50 @@ spec fn are_at_step(
   }
 }
 
+// Whether these are the steady weights for the pass that fills `low`.
+spec fn are_steady_weights(
+  weights: Row,
+  stacks: [Loaded],
+  ordering: Ordering,
+  allowances: Row,
+  low: Int,
+) -> Bool {
+  stacks.size == lanes and every lane: Lane {
+    Loaded { draft, order } = stacks[lane]
+    keeps_pins(draft, order)
+      and 0 <= low <= draft.size
+      and weights[lane] + allowances[lane]
+        == heaviest_from(draft, after_passes(draft, order, ordering, allowances[lane], low), low)
+  }
+}
+
+proof fn heaviest_is_held(tiers: [Tier], lane: Lane, draft: [Container], order: [Size], at: Int) {
+  require holds(tiers, lane, draft, order), 0 <= at <= tiers.size
+  decreases tiers.size - at
+  claim heaviest_in(tiers, lane, at) == heaviest_from(draft, order, at)
+
+  if at < tiers.size { heaviest_is_held(tiers, lane, draft, order, at + 1) }
+}
+
+proof fn pass_starts(
+  tiers: [Tier],
+  unstacked: Row,
+  stacks: [Loaded],
+  ordering: Ordering,
+  allowances: Row,
+  low: Int,
+) {
+  require are_at_pass(tiers, unstacked, stacks, ordering, allowances, low)
+  claim every lane: Lane {
+    Loaded { draft, order } = stacks[lane]
+    heaviest_in(tiers, lane, low)
+      == heaviest_from(draft, after_passes(draft, order, ordering, allowances[lane], low), low)
+  } by {
+    start = after_passes(stacks[lane].draft, stacks[lane].order, ordering, allowances[lane], low)
+    heaviest_is_held(tiers, lane, stacks[lane].draft, start, low)
+  }
+}
+
 proof fn step_follows(
   before: [Tier],
   after: [Tier],
@@ -162,6 +206,7 @@ proof fn step_follows(
 ) {
   require are_at_step(before, unstacked, stacks, ordering, allowances, low, high),
     0 <= low < high < before.size
+  require are_steady_weights(steady_weights, stacks, ordering, allowances, low)
   require after.size == before.size
   require every at in 0..before.size { at == low or at == high or after[at] == before[at] }
   require every lane: Lane {

@@ -57,18 +57,16 @@ pub proof fn steps_keep_weight(
 ) {
   require keeps_pins(draft, start), 0 <= at <= low < end <= draft.size
   decreases end
-  claim weight_from(draft, after_steps(draft, start, ordering, allowance, low, end), at)
-    == weight_from(draft, start, at)
+
+  spec tiers = after_steps(draft, start, ordering, allowance, low, end)
+  claim weight_from(draft, tiers, at) == weight_from(draft, start, at)
+  claim heaviest_from(draft, tiers, at) == heaviest_from(draft, start, at)
 
   if end > low + 1 {
     steps_keep_weight(draft, start, ordering, allowance, low, end - 1, at)
-    swap_moves_weight(
-      draft,
-      after_steps(draft, start, ordering, allowance, low, end - 1),
-      low,
-      end - 1,
-      at,
-    )
+    before = after_steps(draft, start, ordering, allowance, low, end - 1)
+    swap_moves_weight(draft, before, low, end - 1, at)
+    swap_keeps_heaviest(draft, before, low, end - 1, at)
   }
 }
 
@@ -124,13 +122,9 @@ proof fn steps_leave_lower_tiers(
 
   if end > low + 1 {
     steps_leave_lower_tiers(draft, start, ordering, allowance, low, end - 1, at)
-    swap_moves_weight(
-      draft,
-      after_steps(draft, start, ordering, allowance, low, end - 1),
-      low,
-      end - 1,
-      at,
-    )
+    before = after_steps(draft, start, ordering, allowance, low, end - 1)
+    swap_moves_weight(draft, before, low, end - 1, at)
+    swap_keeps_heaviest(draft, before, low, end - 1, at)
   }
 }
 
