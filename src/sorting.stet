@@ -2,9 +2,9 @@
 // is built. The network is proved to give these orders.
 import ./ordering { Ordering }
 import ./orders {
-  arranged, as_drafted, cost_of, heaviest_from, is_permitted, keeps_pins, new_tier, pins_stay,
-  same_weight_left, swap_keeps_heaviest, swap_keeps_pins, swap_moves_weight, weight_falls,
-  weight_from, weight_is_sum,
+  arranged, as_drafted, cost_of, heaviest_from, inversion_bounds_pairs, inversion_of, is_permitted,
+  keeps_pins, new_tier, pins_stay, same_weight_left, swap_keeps_heaviest, swap_keeps_pins,
+  swap_moves_weight, weight_falls, weight_from, weight_is_sum,
 }
 import ./stack { Container, load_on, no_inversion_limit }
 
@@ -109,12 +109,14 @@ pub proof fn only_one_is_sorted(
   )
 }
 
-// If any order of a stack is permitted, so is this one.
+// If any order of a stack is permitted, so is this one, and its inversion is no greater.
 pub proof fn heavy_low_bearing_is_safest(draft: [Container], allowance: Int, other: [Size]) {
   require draft.size <= Size.max_items(), is_permitted(draft, other)
-  claim is_permitted(draft, sorted(draft, :heavy_low_bearing, allowance))
 
-  safest = sorted(draft, :heavy_low_bearing, allowance)
+  spec safest = sorted(draft, :heavy_low_bearing, allowance)
+  claim is_permitted(draft, safest)
+  claim inversion_of(draft, safest) <= inversion_of(draft, other)
+
   bearing_is_validity(draft, other)
   exchange(draft, allowance, safest, other, 0)
 }
@@ -150,6 +152,7 @@ pub proof fn steady_needs_a_limit(draft: [Container], allowance: Int) {
 
   spec earlier = Int(Ordering.unloading_steady)
   claim winner(draft, allowance, earlier + 1) == winner(draft, allowance, earlier)
+  claim winner(draft, allowance, earlier + 1) is not some(:unloading_steady)
 
   bearing = sorted(draft, :unloading_bearing, allowance)
   only_one_is_sorted(draft, bearing, :unloading_steady, allowance)

@@ -7,7 +7,9 @@ import ./orders {
   nothing_moves, pins_stay,
 }
 import ./search { Findings, Search, group_by_height, with_height }
-import ./sorting { beats, best_order, best_ordering, heavy_low_bearing_is_safest, sorted }
+import ./sorting {
+  beats, best_order, best_ordering, heavy_low_bearing_is_safest, sorted, steady_needs_a_limit,
+}
 import ./stack {
   Container, Kilograms, Overload, PortTotals, Stacks, allowance_for, inversion, is_valid, lifts_at,
   no_inversion_limit, total_lifts, unloaded_at,
@@ -209,6 +211,24 @@ pub fn stow(drafts: Stacks, port_count: Size) -> Stowage {
     }
   }
 
+  claim every index in 0..drafts.count() {
+    is_steady_enough(
+      drafts.draft(index),
+      result.order_of(drafts, index),
+      drafts.inversion_limit(index),
+    )
+  } by {
+    best_is_steady_enough(drafts.draft(index), drafts.inversion_limit(index))
+  }
+
+  claim every index, outcome in result.outcomes {
+    if drafts.inversion_limit(index) == no_inversion_limit {
+      is_chosen_by_lifts(drafts.draft(index), result.order_of(drafts, index), outcome)
+    }
+  } by {
+    no_limit_leaves_lifts(drafts.draft(index), outcome)
+  }
+
   claim result.by_port.size == port_count
   claim every port, totals in result.by_port {
     totals.unloaded == result.sum_at(drafts, port, :unloaded)
@@ -328,6 +348,26 @@ spec fn follows_rules(draft: [Container], order: [Size], verdict: Verdict) -> Bo
     and (is_unchanged
       or not is_valid(draft)
       or total_lifts(arranged(draft, order)) < total_lifts(draft))
+}
+
+// An inversion may be over both the limit and the draft's only if no permitted order's is smaller.
+spec fn is_steady_enough(draft: [Container], order: [Size], limit: Int) -> Bool {
+  if not is_rearrangement(draft, order) { return false }
+  proposed = inversion_of(draft, order)
+  proposed <= limit or proposed <= inversion(draft) or every other: List<Size> {
+    if is_permitted(draft, other) { proposed <= inversion_of(draft, other) }
+  }
+}
+
+// A stack with no limit never gets the steady ordering, or gives up a lift for its inversion.
+spec fn is_chosen_by_lifts(draft: [Container], order: [Size], outcome: Outcome) -> Bool {
+  draft.size <= Size.max_items()
+    and is_rearrangement(draft, order)
+    and not (outcome.verdict.is_changed and outcome.ordering is :unloading_steady)
+    and every ordering: Ordering {
+      other = sorted(draft, ordering, no_inversion_limit)
+      if is_permitted(draft, other) { lifts_of(draft, order) <= lifts_of(draft, other) }
+    }
 }
 
 spec fn has_no_permitted_order(draft: [Container]) -> Bool {

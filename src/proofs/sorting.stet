@@ -228,13 +228,15 @@ proof fn bearing_is_validity(draft: [Container], tiers: [Size]) {
   }
 }
 
-// Turns a valid order into the safest one, a tier at a time. It's still valid after each swap.
+// Turns a valid order into the safest one, a tier at a time. It's still valid after each swap, and
+// its inversion hasn't grown.
 proof fn exchange(draft: [Container], allowance: Int, safest: [Size], valid: [Size], low: Int) {
   require is_sorted(draft, safest, :heavy_low_bearing, allowance)
   require keeps_pins(draft, valid), all_bear(draft, valid)
   require 0 <= low <= draft.size, every at in 0..low { safest[at] == valid[at] }
   decreases draft.size - low
   claim all_bear(draft, safest)
+  claim inversion_of(draft, safest) <= inversion_of(draft, valid)
 
   if low == draft.size { return }
 
@@ -247,6 +249,7 @@ proof fn exchange(draft: [Container], allowance: Int, safest: [Size], valid: [Si
   rivals(draft, safest, valid, :heavy_low_bearing, allowance, low)
   same_weight_left(draft, safest, valid, low)
   heavier_goes_down(draft, valid, low, high)
+  heavier_down_adds_no_inversion(draft, valid, low, high)
   exchange(draft, allowance, safest, valid.swapped(low, high), low + 1)
 }
 
@@ -265,6 +268,15 @@ proof fn heavier_goes_down(draft: [Container], tiers: [Size], low: Int, high: In
   } by {
     swap_moves_weight(draft, tiers, low, high, at)
   }
+}
+
+proof fn heavier_down_adds_no_inversion(draft: [Container], tiers: [Size], low: Int, high: Int) {
+  require keeps_pins(draft, tiers), 0 <= low <= high < draft.size
+  require draft[tiers[high]].weight >= draft[tiers[low]].weight
+  claim inversion_of(draft, tiers.swapped(low, high)) <= inversion_of(draft, tiers)
+
+  inversion_bounds_pairs(draft, tiers, inversion_of(draft, tiers))
+  inversion_bounds_pairs(draft, tiers.swapped(low, high), inversion_of(draft, tiers))
 }
 
 proof fn winner_is_best(draft: [Container], allowance: Int, count: Int) {

@@ -52,6 +52,29 @@ proof fn flag_is_needed(draft: [Container], outcome: Outcome) {
   }
 }
 
+proof fn best_is_steady_enough(draft: [Container], limit: Int) {
+  require draft.size <= Size.max_items()
+
+  spec allowance = allowance_for(draft, limit)
+  spec best = best_order(draft, allowance)
+  claim is_steady_enough(draft, best, limit)
+
+  prove every other: List<Size> {
+    if is_permitted(draft, other) {
+      inversion_of(draft, best) <= max(allowance, inversion_of(draft, other))
+    }
+  } by {
+    heavy_low_bearing_is_safest(draft, allowance, other)
+  }
+}
+
+proof fn no_limit_leaves_lifts(draft: [Container], outcome: Outcome) {
+  require outcome.describes(draft), outcome.inversion_limit == no_inversion_limit
+  claim is_chosen_by_lifts(draft, best_order(draft, no_inversion_limit), outcome)
+
+  steady_needs_a_limit(draft, no_inversion_limit)
+}
+
 spec fn figure_in(totals: PortTotals, figure: Figure) -> Int {
   match figure {
     :unloaded => totals.unloaded
