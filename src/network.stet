@@ -136,12 +136,12 @@ inline fn run_network(
 
   var unstacked = total_weight
   for low in 0..tiers.size {
+    // Each lane has its tiers below `low` filled, as the network for one stack would.
     invariant are_at_pass(tiers, unstacked, stacks, ordering, allowances, low)
 
     // Only the steady ordering reads these, so the others' copies of the network leave them out.
     steady_weights = find_steady_weights(tiers, low, allowances)
     proof pass_starts(tiers, unstacked, stacks, ordering, allowances, low)
-    prove are_steady_weights(steady_weights, stacks, ordering, allowances, low)
 
     var lower = tiers[low]
     for high in low + 1..tiers.size {
@@ -654,12 +654,6 @@ inline fn find_inversions(
       lightest[lane] = min(lightest[lane], tier.weight[lane])
       lightest_tier[lane] = if excess < 0 { tier.draft_tier[lane] } else { lightest_tier[lane] }
     }
-  }
-
-  prove every lane: Lane {
-    worst.get(lane).describes(stacks[lane].draft, stacks[lane].order)
-  } by {
-    comparing_ends(stacks[lane], worst.get(lane))
   }
 
   worst

@@ -388,11 +388,7 @@ inline fn settle(
   claim result.describes(draft) and result.inversion_limit == inversion_limit
   claim order == best_order(draft, allowance)
 
-  for at, edit tier in order {
-    invariant every done in 0..at { order[done] == best_order(draft, allowance)[done] }
-
-    tier = findings.best.draft_tier(lane, at)
-  }
+  for at, edit tier in order { tier = findings.best.draft_tier(lane, at) }
 
   proof nothing_moves(draft)
 

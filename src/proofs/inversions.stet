@@ -15,7 +15,8 @@ spec fn is_lightest(stack: Loaded, end: Int, weight: Int, tier: Int) -> Bool {
     and every at in 0..lowest { weight < draft[order[at]].weight }
 }
 
-// What `find_inversions` knows of a lane, once it has looked at the tiers below `end`.
+// What `find_inversions` knows of a lane, once it has looked at the tiers below `end`. The lowest
+// heavy container of any worst pair goes with the lowest light one of any.
 spec fn has_compared(stack: Loaded, end: Int, worst: Inversion) -> Bool {
   require keeps_pins(stack.draft, stack.order), 0 <= end <= stack.draft.size
 
@@ -29,15 +30,4 @@ spec fn has_compared(stack: Loaded, end: Int, worst: Inversion) -> Bool {
     and draft[heavy_tier].weight - draft[light_tier].weight == kilograms
     and is_lightest(stack, heavy_at, draft[light_tier].weight, light_tier)
     and has_no_pair_over(draft, order, heavy_at, kilograms - 1)
-}
-
-// The lowest heavy container of any worst pair goes with the lowest light one of any.
-proof fn comparing_ends(stack: Loaded, worst: Inversion) {
-  require keeps_pins(stack.draft, stack.order), has_compared(stack, stack.draft.size, worst)
-  claim worst.describes(stack.draft, stack.order)
-
-  inversion_bounds_pairs(stack.draft, stack.order, worst.kilograms)
-  if worst.kilograms > 0 {
-    inversion_bounds_pairs(stack.draft, stack.order, worst.kilograms - 1)
-  }
 }

@@ -275,7 +275,6 @@ proof fn heavier_down_adds_no_inversion(draft: [Container], tiers: [Size], low: 
   require draft[tiers[high]].weight >= draft[tiers[low]].weight
   claim inversion_of(draft, tiers.swapped(low, high)) <= inversion_of(draft, tiers)
 
-  inversion_bounds_pairs(draft, tiers, inversion_of(draft, tiers))
   inversion_bounds_pairs(draft, tiers.swapped(low, high), inversion_of(draft, tiers))
 }
 
