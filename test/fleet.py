@@ -13,10 +13,10 @@ sys.path.insert(0, os.path.join(os.path.dirname(os.path.abspath(__file__)), ".."
 import fleet
 
 
-def run(plan, out, **options):
+def run(plan, out, *flags, **options):
     start = time.monotonic()
     result = subprocess.run(
-        [os.environ["PROGRAM"], plan, "--ports", ",".join(fleet.PORTS), "--out", out],
+        [os.environ["PROGRAM"], plan, "--ports", ",".join(fleet.PORTS), "--out", out, *flags],
         capture_output=True, timeout=60, **options)
     print(f"{plan} to {out} took {time.monotonic() - start:.2f} s")
     return result
@@ -52,6 +52,19 @@ whole = run("apart.csv", "whole.csv")
 assert (whole.returncode, whole.stderr) == (1, in_pieces.stderr)
 assert whole.stdout == in_pieces.stdout
 assert read("whole.csv") == with_second_container_last(proposed)
+
+# The same goes for a plan with inversion limits, from the option and from a column.
+limits = [b"", b"", b"", b"0", b"", b"", b"", b"", b"", b"1000000000"] + [b""] * 13
+limited = [line[:-1] + b"," + (limits[at % len(limits)] if at else b"max_inversion_kg") + b"\n"
+           for at, line in enumerate(draft)]
+write("limited.csv", limited)
+limited_pieces = run("limited.csv", "limited-new.csv", "--max-inversion", "5000")
+write("apart.csv", with_second_container_last(limited))
+limited_whole = run("apart.csv", "whole.csv", "--max-inversion", "5000")
+assert (limited_pieces.returncode, limited_pieces.stderr) == (1, in_pieces.stderr)
+assert limited_whole.stdout == limited_pieces.stdout != in_pieces.stdout
+assert read("whole.csv") == with_second_container_last(read("limited-new.csv"))
+del limited
 
 # A file that's replaced keeps its mode, and a link stays a link.
 os.chmod("whole.csv", 0o640)
