@@ -17,11 +17,11 @@ None.
 9. No proposed order's inversion exceeds its stack's allowance, unless every valid order that keeps
    the pins does.
 10. A plan with neither `--max-inversion` nor a `max_inversion_kg` column is ordered, reported and
-    saved with no regard to inversion, and takes about no more time for it.
+    saved with no regard to inversion, and about as fast as if limits didn't exist.
 
 ## Other rules
 - A lifted container goes back as it was. That's one extra lift, and nothing is loaded on the way.
-- A repair may add lifts, since the limits come first. Any change may add lifts at one port, if the
+- A repair may add lifts, since load limits come first. Any change may add lifts at one port, if the
   voyage has fewer.
 - The best of the four orderings is enough, or of five for a stack with an inversion limit. A
   stack's height has no limit.

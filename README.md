@@ -39,6 +39,7 @@ Total        13      6         2      4
 
 `--ports` lists the calls in order. `--summary` leaves out the changed stacks and the conflicts.
 `--out` saves the plan with its new tiers, and with each stack's result in a `stack_result` column.
+`--max-inversion KG` limits [heavy over light](#heavy-over-light).
 
 The exit code is 0 if every stack is valid, 1 if any is flagged (as in this example), 2 for bad
 input, and 3 if the output couldn't be written.
@@ -56,6 +57,7 @@ may come in any order, and other columns are passed through.
 | `weight_kg` | The container's gross weight, in whole kilograms |
 | `limit_kg` | The most that may rest on it, in whole kilograms |
 | `pinned` | `yes` if it must keep its tier, or else `no` or blank |
+| `max_inversion_kg` | The stack's own inversion limit, or blank. This column is optional |
 
 A plan is refused if two stacks' names look alike but aren't the same, since a stack that's taken
 for two could hide an overload. Two ids that look alike are a repeated container. Names look alike
@@ -71,9 +73,54 @@ The message writes an invisible character or an unusual space by its code:
 
 A name that's spelled one way throughout is accepted, whatever is in it.
 
+## Heavy over light
+An order's **inversion** is the most by which a container outweighs one anywhere below it, pinned or
+not, or else 0.
+
+`--max-inversion KG` sets a limit on it for every stack. The `max_inversion_kg` column sets one for
+a single stack, such as a deck that's stricter than its hold. The smallest value on a stack's rows
+replaces the option, whether it's higher or lower, and works without it. Blank cells say nothing,
+and the column is saved unchanged. Both take whole kilograms, from 0 to 1,000,000,000, and anything
+else exits with 2. A stack with no limit is ordered with no regard to inversion.
+
+A stack's **allowance** is its limit, or its draft's inversion if that's more. An order may equal
+its allowance.
+- Of the valid orders tried that are within the allowance, the fewest lifts wins. Valid means within
+  the load limits.
+- A valid draft is changed only to save lifts, even if it's over its limit.
+- Load limits come first. If an overloaded draft has no repair within its allowance, it gets the
+  valid order tried with the smallest inversion, and then the fewest lifts.
+- So a limit never changes which stacks are flagged, or the exit code.
+
+The report has two more tables, after the conflicts, if they have any rows:
+
+```text
+Weight conflicts: unloading order would take fewer extra lifts, but puts heavy over light
+Stack  Unloading  Proposed  Allowance  Unloading order would put
+01-01          0         1      5,000  BOX1 (30,000 kg) over BOX2 (2,200 kg)
+
+Over the inversion limit, in kg
+Stack  Limit  Draft  Proposed  Worst pair
+04-01  5,000      0    20,000  E1 (24,000 kg) over E2 (4,000 kg)
+```
+
+The first has each stack whose unloading order is valid, and takes fewer lifts than its proposed
+order. If that unloading order is overloaded, the stack is among the other conflicts instead, whose
+`Heavy low` column ignores inversion.
+
+The second has each stack, flagged or not, whose proposed order is over its limit, with the
+inversions of its draft and its proposed order.
+
+The pair that's named gives that order's inversion. Between equal pairs, it has the lowest light
+container, and then the lowest heavy one.
+
+`--summary` leaves out the first table. In the second, it keeps only the stacks whose inversion is
+greater than their draft's, which are those that a repair took over their allowance.
+
 ## How it works
 Stacks of one height go through a sorting network sixteen at a time, one in each vector lane. The
-network skips the pinned tiers, and is run under four orderings:
+network skips the pinned tiers, and is run under four orderings, or five for a stack with an
+inversion limit:
 
 | Ordering | What goes lowest |
 |-|-|
@@ -81,19 +128,29 @@ network skips the pinned tiers, and is run under four orderings:
 | unloading, bearing | The same, among those that can bear all that's left to stack |
 | heavy low | The heaviest |
 | heavy low, bearing | The same, among those that can bear all that's left to stack |
+| unloading, steady | The container for the latest port, among the steady ones |
 
-The valid order with the fewest extra lifts wins. That isn't always the best order there is: on
-random stacks of six, it's the best about 19 times in 20.
+The steady ordering fills the unpinned tiers from the bottom. It prefers, in turn:
+1. A container that can bear all that's left to stack.
+2. One that nothing left to stack, pinned or not, outweighs by more than the allowance.
+3. The latest port, then the heaviest, then the lowest in the draft.
+
+The valid order with the fewest extra lifts wins, within any allowance. A tie goes to a valid draft,
+and then to the ordering that's listed first. That isn't always the best order there is: on random
+stacks of six with no inversion limit, it's the best about 19 times in 20.
 
 ## Limits
 - Lifted boxes are taken to go back as they were, and nothing is loaded on the way.
 - Repairing an overloaded draft may add lifts. A change may also add lifts at one port, if the whole
   voyage has fewer.
-- Only the four orderings are tried. On bench/fleet.py's plan, they take about 1% more lifts than
-  the best possible orders, and up to six more in one stack.
+- Only those orderings are tried. On bench/fleet.py's plan, they take about 1% more lifts than the
+  best possible orders, and up to six more in one stack. With `--max-inversion 5000`, they take
+  about 2% more than the best that are within the allowances.
 - A stack's height has no limit, so a wrong `stack` column isn't caught by that.
-- Heavy over light is a conflict only through load limits. The ship's stability isn't considered, so
-  30,000 kg may go on top of 2,200 kg to save one lift, with no conflict shown.
+- The ship's stability isn't considered. With no inversion limit, 30,000 kg may go on top of
+  2,200 kg to save one lift, with no conflict shown.
+- An inversion is only a stack's worst pair. A draft with one bad pair may be given more that are no
+  worse, to save lifts.
 - A last row needs no line ending, so a file that's cut short can pass unnoticed. Its missing rows
   put no load on their stack, and a cut that takes a final `yes` takes that container's pin.
 - Any other mistyped name than the look-alikes above, such as `O1` for `01`, is another stack. Its
@@ -115,6 +172,9 @@ a mistake, it's read again whole, on one core. The answers are the same either w
 | The same, with quotes or accents on every row | 0.3 s | 75 MB |
 | Rows shuffled | 2.1 s | 500 MB |
 
+With inversion limits, the first two take up to about half as long again, mostly for the longer
+report, and the first takes 85 MB.
+
 A plan that comes through a pipe is also kept in memory, and so is a proposed plan that goes to a
 pipe, a device or a link. A stack's time grows with the square of its height, so a single stack of
 20,000 takes about 15 s.
@@ -132,8 +192,13 @@ pipe, a device or a link. A stack's time grows with the square of its height, so
   whenever one exists.
 - A stack is called kept or improved exactly when its draft is valid. One that's kept or flagged is
   left as drafted, and any other is changed.
-- The network gives each ordering's order, as the table above describes it, and no valid one of
-  those takes fewer lifts than the order that's proposed. Ties go as NOTES.md says.
+- No proposed order's inversion exceeds its stack's allowance, unless every valid order that keeps
+  the pins does. Then none of those has a smaller inversion.
+- The network gives each ordering's order, as it's described above. No valid one of those that's
+  within the allowance takes fewer lifts than the order that's proposed. Nor, if that's over the
+  allowance, does one with the same inversion. Ties go as described above.
+- A stack with no inversion limit gets the fewest lifts of the valid orders tried, and never the
+  steady ordering.
 - The extra lifts that are counted for a stack, as drafted and as proposed, are the containers that
   a crane would set aside, added up over the ports.
 - Each port's totals are the sums over the stacks: the containers unloaded, and the extra lifts as
@@ -141,15 +206,18 @@ pipe, a device or a link. A stack's time grows with the square of its height, so
 - A stack has a conflict exactly when it isn't flagged, and unloading order would take fewer lifts
   but is overloaded. The container that a conflict or a flag picks out is the lowest overloaded
   one, and the load is what rests on it.
+- A stack has a weight conflict exactly when unloading order is valid and would take fewer lifts,
+  and that order is then over the allowance. It's over its limit exactly when its proposed order's
+  inversion is. The inversions, the allowance and the pairs that go with those are as defined above.
 - In the rows that are made for `--out`, each container has the tier of its place in the proposed
   order and its stack's result, and its other cells are as they were read. That holds for both ways
   that rows are written.
 
 **Where the proofs stop.** They start from the stacks and cells that were read, so they don't say
-which rows make up a stack, or that its weights, limits and pins were read correctly. They end at
-the numbers that are handed to the report, and at the bytes of the proposed plan's rows, so they
-don't say that the report lists the right stacks and containers. They're about runs that finish, so
-that a run doesn't stop with an internal error is only tested.
+which rows make up a stack, or that its weights, pins, load limits and inversion limit were read
+correctly. They end at the numbers that are handed to the report, and at the bytes of the proposed
+plan's rows, so they don't say that the report lists the right stacks and containers. They're about
+runs that finish, so that a run doesn't stop with an internal error is only tested.
 
 The main claims are on `stow` in src/stowage.stet and `rows` in src/proposed.stet. Their terms are
 defined there and in src/stack.stet, src/orders.stet and src/sorting.stet, and the longer proofs
@@ -157,7 +225,7 @@ are in src/proofs/. `stet prove --list-claims` lists them all.
 
 **Checked on every run.** If one of these failed, the program would stop before it replaced the
 saved plan or printed a report:
-- Each proposed order has every container once, keeps the pins and is within the limits. That's
+- Each proposed order has every container once, keeps the pins and is within the load limits. That's
   proved, and the check is kept as well.
 - With `--out`, the stacks that were read have each row exactly once.
 
@@ -165,14 +233,15 @@ saved plan or printed a report:
 - Reading the plan and the route, refusing their mistakes, and cutting a long plan into pieces and
   joining them again. A draft that's rewritten during a run is read as it was or as it is, and not
   as a mixture.
+- Reading `--max-inversion` and `max_inversion_kg`, and finding each stack's limit from them.
 - Refusing names that look alike, and no others. Generated pairs of names are put in any two rows of
   a plan, whole and in pieces, and a script has them at the two ends of 300,000 stacks.
 - `--out` doesn't overwrite the draft.
-- Laying out and printing the report, with its `Saved` column and `Total` row, the saved plan's
-  header, and the exit code. On generated plans, whole and in pieces, all the output is compared
-  with that of a plain version in src/plain.tests. One script checks the saved plan and the printed
-  totals against the rules, on 20,000 stacks. Another checks that 300,000 stacks get the same output
-  in pieces as whole.
+- Laying out and printing the report, with its `Saved` column and `Total` row, what `--summary`
+  keeps, the saved plan's header, and the exit code. On generated plans, whole and in pieces, all
+  the output is compared with that of a plain version in src/plain.tests. One script checks the
+  saved plan and the printed totals against the rules, on 20,000 stacks. Another checks that 300,000
+  stacks get the same output in pieces as whole. All of these run with inversion limits and without.
 - `--out` is saved whole or not at all, whether the disk fills, a write or a sync fails, or the
   power is cut. A save that fails partway leaves an earlier file as it was. Neither that nor Ctrl-C
   leaves a hidden file beside it.

@@ -18,12 +18,24 @@ import ./stowage
 // Reorders the containers within each stack of a draft plan, for fewer extra lifts. PLAN is a CSV
 // file, or - for standard input, with the columns stack, tier, container, destination, weight_kg,
 // limit_kg and pinned.
+//
+// An order's inversion is the most by which a container outweighs one anywhere below it.
+// --max-inversion limits it for every stack. In an optional column, max_inversion_kg, the smallest
+// value on a stack's rows replaces that, and blanks say nothing. Both take whole kilograms, from 0
+// to 1,000,000,000. A stack with a limit also tries a fifth ordering, "unloading, steady".
+//
+// A stack's allowance is its limit, or its draft's inversion if that's more. The fewest lifts
+// within it wins, and a valid draft is changed only to save lifts. Load limits come first, so a
+// repair that can't stay within the allowance gets the smallest inversion that it can.
+//
+// The report lists the weight conflicts, where the allowance rules out an unloading order that
+// would save lifts, and the stacks that are over their limit.
 data Options {
   plan: cli.FileOrDash,
   ports: Text,           // the ports in the order of their calls, such as SGSIN,AEJEA,NLRTM
   max_inversion: Text?,  // the most by which a container should outweigh one below it
   out: cli.File?,        // also save the proposed plan, as CSV
-  summary: Bool,         // print only the flagged stacks and the totals
+  summary: Bool,         // print only the totals, and stacks that are flagged or over allowance
 }
 
 Options is cli.Cli {
