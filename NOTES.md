@@ -1,23 +1,29 @@
 # Notes
 
 ## Open questions about the spec
-None.
+- Is `--min-saving` meant only for valid drafts? Its ticket leaves any stack that saves too little
+  as drafted, and doesn't mention overloaded ones. That would break rules 3 and 5, so an overloaded
+  draft is repaired whatever it saves.
 
 ## Rules that must always hold
 1. Every container stays in its stack. None is lost, and none appears twice.
 2. A pinned container never moves.
 3. No order that's proposed puts more on a container than its load limit.
-4. A valid stack is changed only if that saves extra lifts over the voyage.
+4. A valid stack is changed only if that saves extra lifts over the voyage, and at least
+   `--min-saving` of them if that's given.
 5. A stack that has no valid order is flagged and left as drafted. No other stack is flagged.
 6. Each stack gets the order with the fewest extra lifts, out of the valid ones that were tried and
    are within its allowance. If none is within it, the smallest inversion wins, and then the fewest
-   lifts.
+   lifts. The one exception is a valid draft that this order would save fewer than `--min-saving`
+   lifts on, which is kept. Any other stack gets the same order as without that option.
 7. The extra lifts that are printed for a port are those that its cranes would have to make.
 8. No plan is accepted with two stacks, or two containers, whose names look alike.
 9. No proposed order's inversion exceeds its stack's allowance, unless every valid order that keeps
    the pins does.
 10. A plan with neither `--max-inversion` nor a `max_inversion_kg` column is ordered, reported and
     saved with no regard to inversion, and about as fast as if limits didn't exist.
+11. Without `--min-saving`, a plan is ordered, reported and saved as if there were no such option,
+    and about as fast.
 
 ## Other rules
 - A lifted container goes back as it was. That's one extra lift, and nothing is loaded on the way.
@@ -25,7 +31,12 @@ None.
   voyage has fewer.
 - The best of the four orderings is enough, or of five for a stack with an inversion limit. A
   stack's height has no limit.
-- `--max-inversion` takes only digits, so a sign, a space, a comma or a blank is refused.
+- `--max-inversion` and `--min-saving` take only digits, so a sign, a space, a comma or a blank is
+  refused. Leading zeros are allowed.
+- If unloading order breaks a load limit or is over the allowance, that's a conflict even where it
+  would also save fewer than `--min-saving` lifts.
+- A repair gets the same order whatever `--min-saving` is, even if another would move fewer
+  containers and take almost as few lifts.
 - A bad `max_inversion_kg` cell is named after its row's other mistakes, and is refused even if
   another row has a smaller value. In a saved plan, each such cell stays on its container's row.
 - An allowance comes from the draft that's given. So a saved plan that's run again may have another
