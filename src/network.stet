@@ -371,7 +371,6 @@ pub simd fn Trial.keep_better(
     }
   }
 
-  spec before = self
   var is_better: Row = [0; lanes]
   for lane in 0..lanes {
     // All the inversions that are within the allowance count as equal.
@@ -382,28 +381,51 @@ pub simd fn Trial.keep_better(
     is_better[lane] = if wins & (other.overload[lane] == 0) { 1 } else { 0 }
   }
 
+  @take_lanes(other, is_better, source, edit sources)
+}
+
+// Takes the other's order in the chosen lanes, where it has to be valid, and sets those lanes of
+// `sources` to `source`.
+inline fn Trial.take_lanes(
+  edit self,
+  other: Trial,
+  is_chosen: Row,
+  source: i32,
+  edit sources: Row,
+) {
+  proved require other.places.size == @places.size
+  proved require every lane: Lane { is_chosen[lane] == 0 or other.overload[lane] == 0 }
+  claim every lane: Lane {
+    if is_chosen[lane] != 0 {
+      @stacks[lane] == other.stacks[lane] and sources[lane] == source
+    } else {
+      @stacks[lane] == old @stacks[lane] and sources[lane] == old sources[lane]
+    }
+  }
+
+  spec before = self
   for lane in 0..lanes {
-    @lifts[lane] = if is_better[lane] != 0 { other.lifts[lane] } else { @lifts[lane] }
-    @overload[lane] = if is_better[lane] != 0 { 0 } else { @overload[lane] }
-    sources[lane] = if is_better[lane] != 0 { source } else { sources[lane] }
+    @lifts[lane] = if is_chosen[lane] != 0 { other.lifts[lane] } else { @lifts[lane] }
+    @overload[lane] = if is_chosen[lane] != 0 { 0 } else { @overload[lane] }
+    sources[lane] = if is_chosen[lane] != 0 { source } else { sources[lane] }
   }
 
   @inversions = Inversions {
-    kilograms: blend(is_better, other.inversions.kilograms, @inversions.kilograms),
-    heavy_tier: blend(is_better, other.inversions.heavy_tier, @inversions.heavy_tier),
-    light_tier: blend(is_better, other.inversions.light_tier, @inversions.light_tier),
+    kilograms: blend(is_chosen, other.inversions.kilograms, @inversions.kilograms),
+    heavy_tier: blend(is_chosen, other.inversions.heavy_tier, @inversions.heavy_tier),
+    light_tier: blend(is_chosen, other.inversions.light_tier, @inversions.light_tier),
   }
 
   for at, edit place in @places {
     theirs = other.places[at]
-    place.draft_tier = blend(is_better, theirs.draft_tier, place.draft_tier)
-    place.port = blend(is_better, theirs.port, place.port)
-    place.lifts = blend(is_better, theirs.lifts, place.lifts)
+    place.draft_tier = blend(is_chosen, theirs.draft_tier, place.draft_tier)
+    place.port = blend(is_chosen, theirs.port, place.port)
+    place.lifts = blend(is_chosen, theirs.lifts, place.lifts)
   }
 
-  @stacks = proof_only(blended_stacks(is_better, other.stacks, @stacks))
+  @stacks = proof_only(blended_stacks(is_chosen, other.stacks, @stacks))
   proof blend_has_places(
-    @places, is_better, other.places, other.stacks, before.places, before.stacks,
+    @places, is_chosen, other.places, other.stacks, before.places, before.stacks,
   )
   prove every lane: Lane {
     is_scored(@lifts, @overloaded_tier, @overload, lane, @stacks[lane])
