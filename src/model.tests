@@ -2,12 +2,13 @@
 // calls the program's code.
 import random
 import ./ordering { Ordering }
-import ./stack { Container, Kilograms, Stacks, no_inversion_limit }
+import ./stack { Container, Kilograms, MinSaving, Stacks, no_inversion_limit }
 
 pub const port_count = 4
 
 type SmallPort = Int where 0 <= it < port_count
 pub type SmallWeight = Int where 0 <= it <= 5
+pub type SmallSaving = Int where 1 <= it <= 6
 type SmallLimit = Int where 0 <= it <= 30
 type OneInFive = Int where 0 <= it < 5
 
@@ -144,6 +145,19 @@ fn rank(
 pub data Order { ordering: Ordering?, containers: List<Container> }
 
 // Returns the order that a stack should get, or none if it should be flagged.
+pub fn propose(
+  draft: [Container],
+  limit: Kilograms?,
+  min_saving: MinSaving?,
+  ports: Size = port_count,
+) -> Order? {
+  best = try choose(draft, limit, ports)
+  least = min_saving else return best
+  saving = sail(draft, ports).sum() - sail(best.containers, ports).sum()
+  if is_safe(draft) and saving < least { Order { ordering: none, containers: draft } } else { best }
+}
+
+// The same, with no threshold on the saving.
 pub fn choose(draft: [Container], limit: Kilograms?, ports: Size = port_count) -> Order? {
   // The draft is first, so it wins a tie.
   var orders: List<Order> = [Order { ordering: none, containers: draft }]

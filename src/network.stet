@@ -14,7 +14,7 @@ import ./sorting {
   after_passes, after_steps, only_one_is_sorted, passes_sort, sorted, steps_keep_weight,
 }
 import ./stack {
-  Container, Overload, PortTotals, lifts_accounted, lifts_at, load_on, max_kilograms,
+  Container, MinSaving, Overload, PortTotals, lifts_accounted, lifts_at, load_on, max_kilograms,
   share_is_count, share_of_lifts, unloaded_at,
 }
 
@@ -382,6 +382,26 @@ pub simd fn Trial.keep_better(
   }
 
   @take_lanes(other, is_better, source, edit sources)
+}
+
+// Goes back to the draft in each lane where that's valid, and this order saves fewer lifts than
+// `min_saving`. It sets those lanes of `sources` to `source`.
+pub simd fn Trial.undo_small_savings(
+  edit self,
+  draft: Trial,
+  min_saving: MinSaving,
+  source: i32,
+  edit sources: Row,
+) {
+  require draft.places.size == @places.size
+
+  var is_small: Row = [0; lanes]
+  for lane in 0..lanes {
+    saving = draft.lifts[lane] - @lifts[lane]
+    is_small[lane] = if (draft.overload[lane] == 0) & (saving < min_saving) { 1 } else { 0 }
+  }
+
+  @take_lanes(draft, is_small, source, edit sources)
 }
 
 // Takes the other's order in the chosen lanes, where it has to be valid, and sets those lanes of

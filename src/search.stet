@@ -3,14 +3,14 @@ import ./network { Batch, Lane, Loaded, Row, Trial, lanes }
 import ./ordering { Ordering }
 import ./orders { as_drafted, nothing_moves }
 import ./sorting { order_under, sorted, steady_needs_a_limit, winner }
-import ./stack { Container, Stacks, allowance_for, no_inversion_limit }
+import ./stack { Container, MinSaving, Stacks, allowance_for, any_saving, no_inversion_limit }
 
 const no_ordering = -1
 const no_limits: Row = [no_inversion_limit; lanes]
 
 // What the search found for a batch of stacks. `best` is the valid order that's least over its
 // allowance and then takes the fewest lifts, or else the draft. The draft wins a tie, and then the
-// earlier ordering.
+// earlier ordering. A valid draft also wins if that order would save too little.
 pub type Findings {
   pub readonly draft: Trial,
   pub readonly best: Trial,
@@ -64,7 +64,7 @@ fn Findings.new(height: Size) -> Findings {
   }
 }
 
-fn Findings.find(edit self, edit batch: Batch, inversion_limits: Row) {
+fn Findings.find(edit self, edit batch: Batch, inversion_limits: Row, min_saving: MinSaving) {
   spec loaded = old batch.stacks
   claim every lane: Lane { @best.stacks[lane].draft == @draft.stacks[lane].draft }
   claim every lane: Lane {
@@ -119,6 +119,10 @@ fn Findings.find(edit self, edit batch: Batch, inversion_limits: Row) {
     batch.record(edit trial)
     @best.keep_better(trial, allowances, i32(Int(ordering)), edit @best_orderings)
   }
+
+  if min_saving > any_saving {
+    @best.undo_small_savings(@draft, min_saving, no_ordering, edit @best_orderings)
+  }
 }
 
 // Searches stacks of one height, a batch at a time.
@@ -129,7 +133,7 @@ pub fn Search.new(height: Size) -> Search {
 }
 
 // `indexes` has the draft for each lane. None may weigh more than `stack.max_kilograms`.
-pub inline fn Search.run(edit self, drafts: Stacks, indexes: [Size]) {
+pub inline fn Search.run(edit self, drafts: Stacks, indexes: [Size], min_saving: MinSaving) {
   require indexes.size <= lanes
   claim every lane, index in indexes {
     @findings.are_for(lane, drafts.draft(index), drafts.allowance(index))
@@ -151,7 +155,7 @@ pub inline fn Search.run(edit self, drafts: Stacks, indexes: [Size]) {
     inversion_limits[lane] = i32(drafts.inversion_limits[index])
   }
 
-  @findings.find(edit @batch, inversion_limits)
+  @findings.find(edit @batch, inversion_limits, min_saving)
 }
 
 // The stacks before `end` that have this height.

@@ -25,7 +25,7 @@ fn findings_of(drafts: [List<Container>], limits: [Kilograms?] = []) -> List<Fin
   for height, of_height in group_by_height(stacks) {
     var search = Search.new(height)
     for indexes in of_height.chunks(lanes) {
-      search.run(stacks, indexes)
+      search.run(stacks, indexes, any_saving)
       for lane, index in indexes { found[index] = search.findings.of(lane, drafts[index]) }
     }
   }

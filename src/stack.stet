@@ -16,6 +16,14 @@ pub inline fn parse_kilograms(text: [u8]) -> Kilograms? { Kilograms.of(try text.
 
 pub const not_kilograms: Text = "isn't a whole number from 0 to {Int(max_kilograms).with_commas()}"
 
+pub const max_saving = 1_000_000_000
+
+// The fewest extra lifts that a valid draft may be reordered to save.
+pub type MinSaving = Int where 1 <= it <= max_saving
+
+// A valid draft is only ever changed to save a lift, so this threshold is just like none.
+pub const any_saving = 1
+
 // A port's position on the route, from 0 for the first call. It fits in a vector lane, whose
 // largest value is kept to mean no port.
 pub type Port = Int where 0 <= it < (1 << 31) - 1

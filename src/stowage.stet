@@ -11,8 +11,8 @@ import ./sorting {
   beats, best_order, best_ordering, heavy_low_bearing_is_safest, sorted, steady_needs_a_limit,
 }
 import ./stack {
-  Container, Kilograms, Overload, PortTotals, Stacks, allowance_for, inversion, is_valid, lifts_at,
-  no_inversion_limit, total_lifts, unloaded_at,
+  Container, Kilograms, MinSaving, Overload, PortTotals, Stacks, allowance_for, any_saving,
+  inversion, is_valid, lifts_at, no_inversion_limit, total_lifts, unloaded_at,
 }
 
 part proofs/stowage
@@ -102,12 +102,15 @@ pub inline fn Outcome.conflict(self) -> Overload? {
   }
 }
 
-// It's a weight conflict if unloading order would save lifts, and is valid, but wasn't proposed.
+// It's a weight conflict if unloading order would save lifts, and is valid, but is over the
+// allowance.
 spec fn has_weight_conflict(draft: [Container], allowance: Int) -> Bool {
   require draft.size <= Size.max_items()
 
   (unloading, best) = (sorted(draft, :unloading, allowance), best_order(draft, allowance))
-  is_permitted(draft, unloading) and lifts_of(draft, unloading) < lifts_of(draft, best)
+  is_permitted(draft, unloading)
+    and lifts_of(draft, unloading) < lifts_of(draft, best)
+    and inversion_of(draft, unloading) > allowance
 }
 
 // Returns the inversion in unloading order, if that's a weight conflict.
@@ -126,7 +129,8 @@ pub inline fn Outcome.weight_conflict(self) -> Inversion? {
     }
   }
 
-  if (@unloading.lifts < @lifts) & (@unloading.overload() is none) {
+  is_over_allowance = @unloading_inversion.kilograms > @allowance()
+  if (@unloading.lifts < @lifts) & (@unloading.overload() is none) & is_over_allowance {
     @unloading_inversion
   } else {
     none
@@ -148,7 +152,12 @@ pub inline fn Outcome.over_limit(self) -> Inversion? {
 
 // `orders` lines up with the drafts' containers. For each place, it has the draft tier of the
 // container that ends up there.
-pub data Stowage { outcomes: List<Outcome>, orders: List<Size>, by_port: List<PortTotals> }
+pub data Stowage {
+  min_saving: MinSaving,
+  outcomes: List<Outcome>,
+  orders: List<Size>,
+  by_port: List<PortTotals>,
+}
 
 pub fn Stowage.order(self, drafts: Stacks, index: Size) -> [Size] {
   from self
@@ -182,7 +191,7 @@ pub spec fn Stowage.has_room_for(self, drafts: Stacks) -> Bool {
 }
 
 // No draft may weigh more than `stack.max_kilograms`.
-pub fn stow(drafts: Stacks, port_count: Size) -> Stowage {
+pub fn stow(drafts: Stacks, port_count: Size, min_saving: MinSaving = any_saving) -> Stowage {
   claim result.outcomes.size == drafts.count()
   claim result.is_for(drafts)
   claim every index, outcome in result.outcomes {
@@ -237,6 +246,7 @@ pub fn stow(drafts: Stacks, port_count: Size) -> Stowage {
   }
 
   var stowage = Stowage {
+    min_saving,
     outcomes: List.filled(drafts.count(), Outcome {}),
     orders: List.filled(drafts.containers.size, 0),
     by_port: List.filled(port_count, PortTotals {}),
@@ -275,7 +285,7 @@ inline fn Stowage.add_stacks(
   var search = Search.new(height), done: Size = 0
   while done < indexes.size {
     batch = indexes[done..min(done + lanes, indexes.size)]
-    search.run(drafts, batch)
+    search.run(drafts, batch, @min_saving)
     @add_batch(drafts, batch, search.findings, edit is_placed)
     done += batch.size
   }

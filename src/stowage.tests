@@ -1,5 +1,5 @@
 import random
-import ./model { Sample, SmallWeight, stack_of }
+import ./model { Sample, SmallSaving, SmallWeight, stack_of }
 
 fn stowed(drafts: [List<Container>]) -> Stowage { stow(model.end_to_end(drafts), model.port_count) }
 
@@ -36,16 +36,48 @@ test "there's a conflict only where a load limit costs lifts" {
   expect conflict_of(stack_of([(0, 9, 0), (1, 2, 0)])) is none
 }
 
+fn outcome_with(draft: [Container], min_saving: MinSaving, limit: Kilograms? = none) -> Outcome {
+  stow(model.end_to_end([draft], [limit]), model.port_count, min_saving).outcomes[0]
+}
+
+test "a saving that equals the threshold is enough, and a smaller one isn't" {
+  draft = stack_of([(0, 1, 9), (1, 1, 9), (2, 1, 9)])
+  expect outcome_with(draft, 3) is Outcome { verdict: :improved, lifts: 0, .. }
+  expect outcome_with(draft, 4) is Outcome { verdict: :kept, lifts: 3, .. }
+}
+
+test "an overloaded draft is repaired whether that saves a lift, saves none or adds one" {
+  (bottom, top, lifts) = each((0, 1, 0), (0, 0, 0), (1, 0, 1))
+  outcome = outcome_with(stack_of([(bottom, 1, 4), (top, 5, 9)]), each(2, stack.max_saving))
+  expect outcome.verdict is :repaired and outcome.lifts == lifts
+}
+
+test "a threshold alone makes no conflict, and hides none" {
+  // Unloading order would save one lift, and put 9 kg over 2 kg.
+  strong = stack_of([(0, 9, 99), (1, 2, 9)])
+  for limit in [7, no_inversion_limit] {
+    outcome = outcome_with(strong, 2, limit)
+    expect outcome.verdict is :kept
+    expect outcome.conflict() is none and outcome.weight_conflict() is none
+  }
+
+  expect outcome_with(strong, 2, 6).weight_conflict()?.kilograms == 7
+  expect outcome_with(stack_of([(0, 9, 99), (1, 2, 8)]), 2).conflict()
+    == Overload { tier: 1, load: 9 }
+}
+
 test "a whole plan agrees with the model" (
   stacks: List<List<Sample>>,
   small_limits: List<SmallWeight?>,
+  small_saving: SmallSaving,
 ) {
   drafts = stacks.map(samples => model.from_samples(samples))
   limits: List<Kilograms?> = each([], model.from_small_limits(small_limits))
-  stowage = stow(model.end_to_end(drafts, limits), model.port_count)
+  min_saving: MinSaving? = each(none, small_saving)
+  stowage = stow(model.end_to_end(drafts, limits), model.port_count, min_saving else any_saving)
   var before = [0; model.port_count], after = [0; model.port_count]
   for index, draft in drafts {
-    chosen = model.choose(draft, model.limit_of(limits, index))
+    chosen = model.propose(draft, model.limit_of(limits, index), min_saving)
     best = chosen?.containers else draft
 
     outcome = stowage.outcomes[index]
