@@ -1,4 +1,4 @@
-// restack PLAN --ports A,B,C [--max-inversion KG] [--out FILE] [--summary]
+// restack PLAN --ports A,B,C [--max-inversion KG] [--min-saving N] [--out FILE] [--summary]
 //
 // Reads a draft plan, reorders each stack for fewer extra lifts, and prints a report.
 import cli
@@ -12,7 +12,9 @@ import ./report { Excerpt }
 import ./route { Route }
 import ./saving { Replaced }
 import ./source { Source }
-import ./stack { Kilograms, no_inversion_limit, not_kilograms, parse_kilograms }
+import ./stack {
+  Kilograms, MinSaving, any_saving, max_saving, no_inversion_limit, not_kilograms, parse_kilograms,
+}
 import ./stowage
 
 // Reorders the containers within each stack of a draft plan, for fewer extra lifts. PLAN is a CSV
@@ -34,6 +36,7 @@ data Options {
   plan: cli.FileOrDash,
   ports: Text,           // the ports in the order of their calls, such as SGSIN,AEJEA,NLRTM
   max_inversion: Text?,  // the most by which a container should outweigh one below it
+  min_saving: Text?,     // the fewest extra lifts that a valid stack is reordered to save
   out: cli.File?,        // also save the proposed plan, as CSV
   summary: Bool,         // print only the totals, and stacks that are flagged or over allowance
 }
@@ -42,6 +45,7 @@ Options is cli.Cli {
   plan as "PLAN",
   ports as "-p --ports PORTS",
   max_inversion as "--max-inversion KG",
+  min_saving as "--min-saving N",
   out as "-o --out"
 }
 
@@ -49,6 +53,14 @@ Options is cli.Cli {
 fn Options.inversion_limit(self) -> Kilograms {
   text = @max_inversion else return no_inversion_limit
   parse_kilograms(text) else fail Failure.bad_input("--max-inversion \"{text}\" {not_kilograms}")
+}
+
+fn Options.threshold(self) -> MinSaving? {
+  text = try @min_saving
+  if text.parse_digits(10) is some(number) and 1 <= number <= max_saving { return number }
+  fail Failure.bad_input(
+    "--min-saving \"{text}\" isn't a whole number from 1 to {Int(max_saving).with_commas()}"
+  )
 }
 
 // The ways that a run can fail. Each one holds the message for the user.
@@ -75,7 +87,7 @@ fn solve_whole(take source: Source, job: Job) -> Results {
     fail Failure.bad_input("line {e.line}: {e.message}")
   }
 
-  stowed = stowage.stow(plan.drafts, job.route.names.size)
+  stowed = stowage.stow(plan.drafts, job.route.names.size, job.min_saving)
   var scratch = Listing.new()
   Results {
     excerpts: [Excerpt.of(plan, stowed, job.is_summary, edit scratch)],
@@ -135,11 +147,13 @@ fn print(lines: [u8]) { io.with_stdout(add => add(lines)) }
 // Returns the number of stacks that were flagged.
 fn run(options: Options, route: Route, piece_size: Size) -> Size {
   max_inversion = options.inversion_limit()
+  threshold = options.threshold()
   refuse_to_overwrite_draft(options)
   source = Source.open(options.plan.path()) catch e { fail Failure.unreadable(e) }
   job = Job {
     route,
     max_inversion,
+    min_saving: threshold else any_saving,
     is_summary: options.summary,
     is_saved: options.out is not none,
     piece_size,
@@ -147,7 +161,7 @@ fn run(options: Options, route: Route, piece_size: Size) -> Size {
 
   // The report comes second, since a reader that closes its pipe ends the program.
   (excerpts, replaced) = solve_and_save(source, job, options.out?.path())
-  replaced.free_during(() => report.print(route, excerpts, print)) catch e {
+  replaced.free_during(() => report.print(route, excerpts, threshold, print)) catch e {
     fail Failure.write_failed("the report is incomplete: {e}")
   }
 

@@ -6,7 +6,7 @@ import unix
 import server/scenarios {
   CommandResult, check_all_or_nothing, read_file, run_command, start_command,
 }
-import ./model { SmallWeight }
+import ./model { SmallSaving, SmallWeight }
 import ./plain
 import ./samples
 import ./spellings
@@ -245,7 +245,7 @@ test "a damaged plan is refused or reported, with no panic or hang" (position: u
     plan = Plan.parse(text, route, max_inversion) catch _ { return 0 }
     stowed = stowage.stow(plan.drafts, route.names.size)
     var scratch = Listing.new()
-    report.print(route, [Excerpt.of(plan, stowed, false, edit scratch)], _ => {})
+    report.print(route, [Excerpt.of(plan, stowed, false, edit scratch)], none, _ => {})
     proposed.rows(plan, stowed).size
   })
 }
@@ -258,19 +258,26 @@ test "a reader that goes away ends the tool with 141" with scenarios {
   })
 }
 
-fn flags(is_summary: Bool, max_inversion: Kilograms?) -> Text {
-  summary = if is_summary { "--summary" } else { "" }
-  if max_inversion is some(limit) { "{summary} --max-inversion {limit}" } else { summary }
+fn flags(is_summary: Bool, max_inversion: Kilograms?, min_saving: MinSaving?) -> Text {
+  var text: Text = if is_summary { "--summary" } else { "" }
+  if max_inversion is some(limit) { text.add(" --max-inversion {limit}") }
+  if min_saving is some(lifts) { text.add(" --min-saving {lifts}") }
+  text
 }
 
 // Runs the tool on a plan for `samples.ports`, and compares all that it writes with the plain
 // one's.
-fn expect_plain_output(text: Str, is_summary: Bool, max_inversion: Kilograms? = none) {
+fn expect_plain_output(
+  text: Str,
+  is_summary: Bool,
+  max_inversion: Kilograms? = none,
+  min_saving: MinSaving? = none,
+) {
   scenarios.write_file("plan.csv", text)
   scenarios.write_file("new.csv", "untouched")
-  flag = flags(is_summary, max_inversion)
+  flag = flags(is_summary, max_inversion, min_saving)
   result = run_command("plan.csv -p '{samples.ports.join(",")}' -o new.csv {flag}")
-  expected = plain.run(text, samples.ports, is_summary, max_inversion) catch mistake {
+  expected = plain.run(text, samples.ports, is_summary, max_inversion, min_saving) catch mistake {
     message = system.unquoted_line("line {mistake.line}: {mistake.message}")
     expect result == CommandResult { exit_code: 2, stderr: "restack: {message}\n" }
     expect read_file("new.csv") == "untouched"
@@ -299,6 +306,36 @@ test "and so does either with --max-inversion" (seed: u32, is_summary: Bool, lim
   piece_size = each(150, pieces.usual_size)
   scenarios.run(() => restack(piece_size), autostart: false, () => {
     expect_plain_output(samples.any_plan(seed, 20), is_summary, limit)
+  })
+}
+
+test "and with --min-saving, with or without that" (
+  seed: u32,
+  is_summary: Bool,
+  limit: SmallWeight?,
+  min_saving: SmallSaving,
+) with scenarios {
+  piece_size = each(150, pieces.usual_size)
+  max_inversion = limit.map(small => Kilograms(small))
+  scenarios.run(() => restack(piece_size), autostart: false, () => {
+    expect_plain_output(samples.any_plan(seed, 20), is_summary, max_inversion, min_saving)
+  })
+}
+
+test "--min-saving takes only a whole number, from one to a billion" with scenarios {
+  bad = each("0", "1.5", "", " 5", "+5", "-1", "1,000", "1e3", "1000000001", "9".repeat(30))
+  with_tool(() => {
+    expect run_command("draft.csv -p {ports} -o new.csv --min-saving '{bad}'")
+      == refusal("--min-saving \"{bad}\" isn't a whole number from 1 to 1,000,000,000")
+    expect read_file("new.csv") is none
+  })
+}
+
+test "--min-saving 1 changes only the words of the kept line" with scenarios {
+  expected = example_report.utf8_lossy()
+    .replace("no better order was found", "no order was found that saves 1 or more")
+  with_tool(() => {
+    expect run_command("draft.csv -p {ports} --min-saving {each("1", "001")}").stdout == expected
   })
 }
 

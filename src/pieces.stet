@@ -17,7 +17,7 @@ import ./proposed
 import ./report { Excerpt }
 import ./route { Route }
 import ./source { Source }
-import ./stack { Kilograms }
+import ./stack { Kilograms, MinSaving }
 import ./stowage
 
 // A piece of this size stays in a core's own cache, along with all that's made from it.
@@ -31,6 +31,7 @@ pub data NotInPieces {}
 pub data Job {
   route: Route,
   max_inversion: Kilograms,
+  min_saving: MinSaving,
   is_summary: Bool,
   is_saved: Bool,
   piece_size: Size,
@@ -161,7 +162,7 @@ fn Shared.solve(self, span: Span) -> Solved {
   (kit, spare_rows) = Spares.borrow()
   plan = @read(span, take kit.buffers)
   var listing = take kit.listing
-  stowed = stowage.stow(plan.drafts, @job.route.names.size)
+  stowed = stowage.stow(plan.drafts, @job.route.names.size, @job.min_saving)
   solved = Solved {
     span,
     names: Fingerprints.of(@fingerprints(plan)),

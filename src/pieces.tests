@@ -13,6 +13,7 @@ fn job() -> Job {
   Job {
     route: Route.parse("A,B") catch _ { panic("it's a route") },
     max_inversion: stack.no_inversion_limit,
+    min_saving: stack.any_saving,
     is_summary: false,
     is_saved: true,
     piece_size: 100,

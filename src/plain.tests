@@ -5,7 +5,7 @@ import unicode { format_table }
 import ./decision { Verdict }
 import ./model
 import ./ordering { Ordering }
-import ./stack { Container, Kilograms }
+import ./stack { Container, Kilograms, MinSaving }
 
 const columns: List<Text> = [
   "stack", "tier", "container", "destination", "weight_kg", "limit_kg", "pinned",
@@ -36,10 +36,19 @@ data Result {
 
 type Table = List<List<Text>>
 
-pub fn run(text: Str, ports: [Text], is_summary: Bool, max_inversion: Kilograms? = none) -> Output {
+pub fn run(
+  text: Str,
+  ports: [Text],
+  is_summary: Bool,
+  max_inversion: Kilograms? = none,
+  min_saving: MinSaving? = none,
+) -> Output {
   {
     plan = read_plan(text, ports)
-    results = plan.drafts.map(draft => plan.solve(draft, plan.own_limit(draft) else max_inversion))
+    results = plan.drafts.map(draft => {
+      plan.solve(draft, plan.own_limit(draft) else max_inversion, min_saving)
+    })
+
     var sections = List<Text>()
     if not is_summary {
       sections = [
@@ -50,7 +59,11 @@ pub fn run(text: Str, ports: [Text], is_summary: Bool, max_inversion: Kilograms?
     }
 
     sections.push(plan.over_limit(results, is_summary))
-    sections.extend([plan.flagged_stacks(results), verdicts(results), plan.totals(results)])
+    sections.extend([
+      plan.flagged_stacks(results),
+      verdicts(results, min_saving),
+      plan.totals(results),
+    ])
     Output {
       report: sections.filter(part => not part.is_empty()).join("\n"),
       proposed: plan.rewrite(text, results),
@@ -163,8 +176,8 @@ fn Plan.own_limit(self, draft: [Container]) -> Kilograms? {
 
 fn Plan.lifts(self, order: [Container]) -> Int { model.sail(order, @ports.size).sum() }
 
-fn Plan.solve(self, draft: [Container], limit: Kilograms?) -> Result {
-  best = model.choose(draft, limit, @ports.size)
+fn Plan.solve(self, draft: [Container], limit: Kilograms?, min_saving: MinSaving?) -> Result {
+  best = model.propose(draft, limit, min_saving, @ports.size)
     else return Result { verdict: :flagged, order: draft, limit }
   if best.ordering is none { return Result { verdict: :kept, order: draft, limit } }
   verdict: Verdict = if model.is_safe(draft) { :improved } else { :repaired }
@@ -244,7 +257,8 @@ fn Plan.weight_conflicts(self, results: [Result]) -> Text {
   for index, outcome in results {
     unloading = model.arrange(@drafts[index], :unloading, none)
     if not model.is_safe(unloading) or @lifts(unloading) >= @lifts(outcome.order) { continue }
-    allowance = model.allowance(@drafts[index], outcome.limit) else panic("only a limit stops it")
+    allowance = model.allowance(@drafts[index], outcome.limit) else continue
+    if model.inversion(unloading) <= allowance { continue }
     rows.push([
       @names[index],
       @lifts(unloading).with_commas(),
@@ -301,11 +315,15 @@ fn Plan.describe_overload(self, order: [Container]) -> Text {
   "{load.with_commas()} kg on {name}, limit {container.limit.with_commas()} kg"
 }
 
-fn verdicts(results: [Result]) -> Text {
+fn verdicts(results: [Result], min_saving: MinSaving?) -> Text {
   var rows: Table = []
   for verdict in Verdict.all {
     count = results.count(each => each.verdict == verdict)
     rows.push([verdict.name, count.with_commas(), verdict.meaning])
+  }
+
+  if min_saving is some(least) {
+    rows[0][2] = "valid, and no order was found that saves {least.with_commas()} or more"
   }
 
   section("Stacks", rows, [:left, :right])

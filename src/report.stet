@@ -9,7 +9,7 @@ import ./listing {
 import ./network { Inversion }
 import ./plan { Plan }
 import ./route { Route }
-import ./stack { Container, Overload, PortTotals }
+import ./stack { Container, MinSaving, Overload, PortTotals }
 import ./stowage { Stowage }
 
 // The tables that have a row for each stack of some kind, in the order that they're printed.
@@ -191,7 +191,13 @@ inline fn describe_weight(container: Container, plan: Plan, edit rows: Listing) 
 }
 
 // The totals come last, so that they're what's left on the screen after a long report.
-pub fn print(route: Route, excerpts: [Excerpt], write: concurrent fn([u8]) fails io.Error) {
+// `threshold` is --min-saving, if that was given.
+pub fn print(
+  route: Route,
+  excerpts: [Excerpt],
+  threshold: MinSaving?,
+  write: concurrent fn([u8]) fails io.Error,
+) {
   for section in Section.all {
     var listings = List<read Listing>()
     for excerpt in excerpts {
@@ -202,7 +208,8 @@ pub fn print(route: Route, excerpts: [Excerpt], write: concurrent fn([u8]) fails
     if not listings.is_empty() { print_section(section, listings, write) }
   }
 
-  write("Stacks\n{verdicts(excerpts)}\nExtra lifts at each port\n{ports(route, excerpts)}")
+  stacks = verdicts(excerpts, threshold)
+  write("Stacks\n{stacks}\nExtra lifts at each port\n{ports(route, excerpts)}")
 }
 
 // Shorter writes cost the system more, and longer ones only take more memory.
@@ -236,13 +243,21 @@ fn print_section(
 
 type Table = List<List<Text>>
 
-fn verdicts(excerpts: [Excerpt]) -> Text {
+fn verdicts(excerpts: [Excerpt], threshold: MinSaving?) -> Text {
   var rows: Table = []
   for verdict in Verdict.all {
-    rows.push([verdict.name, count(excerpts, verdict).with_commas(), verdict.meaning])
+    rows.push([verdict.name, count(excerpts, verdict).with_commas(), meaning(verdict, threshold)])
   }
 
   format_table(rows, [:left, :right])
+}
+
+fn meaning(verdict: Verdict, threshold: MinSaving?) -> Text {
+  if verdict is :kept and threshold is some(lifts) {
+    return "valid, and no order was found that saves {lifts.with_commas()} or more"
+  }
+
+  verdict.meaning
 }
 
 fn ports(route: Route, excerpts: [Excerpt]) -> Text {
