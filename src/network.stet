@@ -384,6 +384,14 @@ pub simd fn Trial.keep_better(
   @take_lanes(other, is_better, source, edit sources)
 }
 
+// Whether the other order is permitted, and this one saves fewer lifts on it than `min_saving`.
+pub spec fn Loaded.gives_way_to(self, other: Loaded, min_saving: Int) -> Bool {
+  require keeps_pins(@draft, @order)
+
+  is_permitted(other.draft, other.order)
+    and lifts_of(other.draft, other.order) - lifts_of(@draft, @order) < min_saving
+}
+
 // Goes back to the draft in each lane where that's valid, and this order saves fewer lifts than
 // `min_saving`. It sets those lanes of `sources` to `source`.
 pub simd fn Trial.undo_small_savings(
@@ -394,6 +402,13 @@ pub simd fn Trial.undo_small_savings(
   edit sources: Row,
 ) {
   require draft.places.size == @places.size
+  claim every lane: Lane {
+    if (old @stacks[lane]).gives_way_to(draft.stacks[lane], min_saving) {
+      @stacks[lane] == draft.stacks[lane] and sources[lane] == source
+    } else {
+      @stacks[lane] == old @stacks[lane] and sources[lane] == old sources[lane]
+    }
+  }
 
   var is_small: Row = [0; lanes]
   for lane in 0..lanes {

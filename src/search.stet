@@ -2,7 +2,9 @@
 import ./network { Batch, Lane, Loaded, Row, Trial, lanes }
 import ./ordering { Ordering }
 import ./orders { as_drafted, nothing_moves }
-import ./sorting { order_under, sorted, steady_needs_a_limit, winner }
+import ./sorting {
+  any_saving_is_enough, order_under, proposed_ordering, sorted, steady_needs_a_limit, winner,
+}
 import ./stack { Container, MinSaving, Stacks, allowance_for, any_saving, no_inversion_limit }
 
 const no_ordering = -1
@@ -18,19 +20,19 @@ pub type Findings {
   best_orderings: Row = [no_ordering; lanes],
 }
 
-// Whether a lane has the draft's order under each of the first `count` orderings, and the best of
-// those.
+// Whether a lane has the draft's order under each of the first `count` orderings, and has `best`
+// as its best.
 spec fn Findings.has_tried(
   self,
   lane: Lane,
   draft: [Container],
   allowance: Int,
   count: Int,
+  best: Ordering?,
 ) -> Bool {
   require 0 <= count <= Ordering.all.size
 
   if draft.size > Size.max_items() { return false }
-  best = winner(draft, allowance, count)
   @draft.stacks[lane] == Loaded { draft, order: as_drafted(draft) }
     and @best.stacks[lane] == Loaded { draft, order: order_under(draft, best, allowance) }
     and @best_orderings[lane] == (if best is some(ordering) { Int(ordering) } else { no_ordering })
@@ -44,8 +46,21 @@ spec fn Findings.has_tried(
     }
 }
 
-pub spec fn Findings.are_for(self, lane: Lane, draft: [Container], allowance: Int) -> Bool {
-  @has_tried(lane, draft, allowance, Ordering.all.size)
+pub spec fn Findings.are_for(
+  self,
+  lane: Lane,
+  draft: [Container],
+  allowance: Int,
+  min_saving: Int,
+) -> Bool {
+  if draft.size > Size.max_items() { return false }
+  @has_tried(
+    lane,
+    draft,
+    allowance,
+    Ordering.all.size,
+    proposed_ordering(draft, allowance, min_saving),
+  )
 }
 
 // A lane may have no steady order if its stack has no inversion limit.
@@ -70,7 +85,7 @@ fn Findings.find(edit self, edit batch: Batch, inversion_limits: Row, min_saving
   claim every lane: Lane {
     draft = loaded[lane].draft
     if loaded[lane].is_as_drafted() {
-      @are_for(lane, draft, allowance_for(draft, inversion_limits[lane]))
+      @are_for(lane, draft, allowance_for(draft, inversion_limits[lane]), min_saving)
     }
   }
 
@@ -97,8 +112,9 @@ fn Findings.find(edit self, edit batch: Batch, inversion_limits: Row, min_saving
     }
 
     invariant every lane: Lane {
+      (draft, allowance) = (loaded[lane].draft, allowances[lane])
       if loaded[lane].is_as_drafted() {
-        @has_tried(lane, loaded[lane].draft, allowances[lane], count)
+        @has_tried(lane, draft, allowance, count, winner(draft, allowance, count))
       }
     }
 
@@ -123,6 +139,15 @@ fn Findings.find(edit self, edit batch: Batch, inversion_limits: Row, min_saving
   if min_saving > any_saving {
     @best.undo_small_savings(@draft, min_saving, no_ordering, edit @best_orderings)
   }
+
+  prove every lane: Lane {
+    if loaded[lane].is_as_drafted() {
+      @are_for(lane, loaded[lane].draft, allowances[lane], min_saving)
+    }
+  } by {
+    nothing_moves(loaded[lane].draft)
+    any_saving_is_enough(loaded[lane].draft, allowances[lane])
+  }
 }
 
 // Searches stacks of one height, a batch at a time.
@@ -136,7 +161,7 @@ pub fn Search.new(height: Size) -> Search {
 pub inline fn Search.run(edit self, drafts: Stacks, indexes: [Size], min_saving: MinSaving) {
   require indexes.size <= lanes
   claim every lane, index in indexes {
-    @findings.are_for(lane, drafts.draft(index), drafts.allowance(index))
+    @findings.are_for(lane, drafts.draft(index), drafts.allowance(index), min_saving)
   }
 
   claim every lane: Lane {

@@ -3,10 +3,12 @@
 import ./ordering { Ordering }
 import ./orders {
   arranged, as_drafted, cost_of, heaviest_from, inversion_bounds_pairs, inversion_of, is_permitted,
-  keeps_pins, new_tier, pins_stay, same_weight_left, swap_keeps_heaviest, swap_keeps_pins,
-  swap_moves_weight, weight_falls, weight_from, weight_is_sum,
+  keeps_pins, lifts_of, new_tier, nothing_moves, pins_stay, same_weight_left, swap_keeps_heaviest,
+  swap_keeps_pins, swap_moves_weight, weight_falls, weight_from, weight_is_sum,
 }
-import ./stack { Container, load_on, no_inversion_limit }
+import ./stack {
+  Container, any_saving, inversion, is_valid, load_on, no_inversion_limit, total_lifts,
+}
 
 part proofs/sorting
 
@@ -189,4 +191,34 @@ pub spec fn best_order(draft: [Container], allowance: Int) -> [Size] {
   claim keeps_pins(draft, result)
 
   order_under(draft, best_ordering(draft, allowance), allowance)
+}
+
+// Whether the draft is valid, and this order saves fewer lifts on it than the threshold.
+pub spec fn saves_too_little(draft: [Container], tiers: [Size], min_saving: Int) -> Bool {
+  require keeps_pins(draft, tiers)
+
+  is_valid(draft) and total_lifts(draft) - lifts_of(draft, tiers) < min_saving
+}
+
+// The best ordering, or none if the stack is left as drafted.
+pub spec fn proposed_ordering(draft: [Container], allowance: Int, min_saving: Int) -> Ordering? {
+  require draft.size <= Size.max_items()
+
+  if saves_too_little(draft, best_order(draft, allowance), min_saving) { return none }
+  best_ordering(draft, allowance)
+}
+
+pub spec fn proposed_order(draft: [Container], allowance: Int, min_saving: Int) -> [Size] {
+  require draft.size <= Size.max_items()
+  claim keeps_pins(draft, result)
+
+  order_under(draft, proposed_ordering(draft, allowance, min_saving), allowance)
+}
+
+// The lowest threshold holds nothing back, since only fewer lifts can beat a valid draft.
+pub proof fn any_saving_is_enough(draft: [Container], allowance: Int) {
+  require draft.size <= Size.max_items(), allowance >= inversion(draft)
+  claim proposed_ordering(draft, allowance, any_saving) == best_ordering(draft, allowance)
+
+  nothing_moves(draft)
 }
