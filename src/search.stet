@@ -99,8 +99,6 @@ fn Findings.find(edit self, edit batch: Batch, inversion_limits: Row, min_saving
     if loaded[lane].is_as_drafted() {
       allowances[lane] == allowance_for(loaded[lane].draft, inversion_limits[lane])
     }
-  } by {
-    nothing_moves(loaded[lane].draft)
   }
 
   @best.copy_from(@draft)

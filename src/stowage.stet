@@ -285,8 +285,9 @@ pub fn stow(drafts: Stacks, port_count: Size, min_saving: MinSaving = any_saving
   var is_placed = List.filled(drafts.containers.size, false)
   groups = group_by_height(drafts)
   for height, indexes in groups {
-    // The shorter stacks are in the totals, once each, and are settled.
     invariant stowage.min_saving == min_saving
+
+    // The shorter stacks are in the totals, once each, and are settled.
     invariant has_added_shorter(stowage.by_port, drafts, min_saving, height)
     invariant every index in 0..drafts.count() {
       if drafts.draft(index).size < height { stowage.has_settled(drafts, index) }
