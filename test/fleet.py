@@ -64,6 +64,14 @@ limited_whole = run("apart.csv", "whole.csv", "--max-inversion", "5000")
 assert (limited_pieces.returncode, limited_pieces.stderr) == (1, in_pieces.stderr)
 assert limited_whole.stdout == limited_pieces.stdout != in_pieces.stdout
 assert read("whole.csv") == with_second_container_last(read("limited-new.csv"))
+
+# And for that plan with a threshold too.
+flags = ["--max-inversion", "5000", "--min-saving", "2"]
+sparing_pieces = run("limited.csv", "limited-new.csv", *flags)
+sparing_whole = run("apart.csv", "whole.csv", *flags)
+assert (sparing_pieces.returncode, sparing_pieces.stderr) == (1, in_pieces.stderr)
+assert sparing_whole.stdout == sparing_pieces.stdout != limited_pieces.stdout
+assert read("whole.csv") == with_second_container_last(read("limited-new.csv"))
 del limited
 
 # A file that's replaced keeps its mode, and a link stays a link.

@@ -1,6 +1,6 @@
 #!/usr/bin/env python3
 """Runs the built program on a large plan, without inversion limits and with them, and checks what
-it writes against the spec's rules."""
+it writes against the spec's rules. Each plan is then run again with --min-saving."""
 import csv
 import itertools
 import os
@@ -13,6 +13,7 @@ PORTS = [f"P{number:02}" for number in range(12)]
 COLUMNS = ["stack", "tier", "container", "destination", "weight_kg", "limit_kg", "pinned"]
 
 MAX_INVERSION = 5_000
+MIN_SAVING = 3
 
 
 def write_draft(path, has_limits):
@@ -129,17 +130,17 @@ def check_stack(draft, proposed):
     return "improved"
 
 
-def check_run(has_limits):
-    write_draft("draft.csv", has_limits)
+def check_run(drafts, has_limits, *flags):
+    """Returns the proposed stacks."""
     start = time.monotonic()
     run = subprocess.run(
         [os.environ["PROGRAM"], "draft.csv", "--ports", ",".join(PORTS), "--out", "proposed.csv"]
-        + ["--max-inversion", str(MAX_INVERSION)] * has_limits,
+        + ["--max-inversion", str(MAX_INVERSION)] * has_limits + list(flags),
         capture_output=True, text=True, timeout=60)
     print(f"the run took {time.monotonic() - start:.2f} s")
     assert run.returncode == 1, run.stderr
 
-    drafts, proposals = read_stacks("draft.csv"), read_stacks("proposed.csv")
+    proposals = read_stacks("proposed.csv")
     assert drafts.keys() == proposals.keys()
     results, unloaded, before, after = Counter(), Counter(), Counter(), Counter()
     for name, draft in drafts.items():
@@ -159,7 +160,25 @@ def check_run(has_limits):
         assert [int(number) for number in printed[port]] == expected, port
     if has_limits:
         check_inversions(drafts, proposals, run.stdout)
+    return proposals
 
 
-check_run(has_limits=False)
-check_run(has_limits=True)
+def check_plan(has_limits):
+    write_draft("draft.csv", has_limits)
+    drafts = read_stacks("draft.csv")
+    usual = check_run(drafts, has_limits)
+    with_threshold = check_run(drafts, has_limits, "--min-saving", str(MIN_SAVING))
+
+    seen = Counter()
+    for name, draft in drafts.items():
+        saving = sum(lifts(draft).values()) - sum(lifts(usual[name]).values())
+        expected = draft if is_valid(draft) and saving < MIN_SAVING else usual[name]
+        assert cells(with_threshold[name], COLUMNS) == cells(expected, COLUMNS), name
+        seen[is_valid(draft), saving] += 1
+
+    for case in itertools.product([True, False], [MIN_SAVING - 1, MIN_SAVING]):
+        assert seen[case] > 100, case
+
+
+check_plan(has_limits=False)
+check_plan(has_limits=True)
