@@ -39,7 +39,8 @@ Total        13      6         2      4
 
 `--ports` lists the calls in order. `--summary` leaves out the changed stacks and the conflicts.
 `--out` saves the plan with its new tiers, and with each stack's result in a `stack_result` column.
-`--max-inversion KG` limits [heavy over light](#heavy-over-light).
+`--max-inversion KG` limits [heavy over light](#heavy-over-light). `--min-saving N` skips
+[changes that save too little](#changes-that-save-too-little).
 
 The exit code is 0 if every stack is valid, 1 if any is flagged (as in this example), 2 for bad
 input, and 3 if the output couldn't be written.
@@ -105,8 +106,8 @@ Stack  Limit  Draft  Proposed  Worst pair
 ```
 
 The first has each stack whose unloading order is valid, and takes fewer lifts than its proposed
-order. If that unloading order is overloaded, the stack is among the other conflicts instead, whose
-`Heavy low` column ignores inversion.
+order, but is over the allowance. If that unloading order is overloaded, the stack is among the
+other conflicts instead, whose `Heavy low` column ignores inversion.
 
 The second has each stack, flagged or not, whose proposed order is over its limit, with the
 inversions of its draft and its proposed order.
@@ -116,6 +117,26 @@ container, and then the lowest heavy one.
 
 `--summary` leaves out the first table. In the second, it keeps only the stacks whose inversion is
 greater than their draft's, which are those that a repair took over their allowance.
+
+## Changes that save too little
+Every reordered stack has to be agreed with the terminal, and one lift may not be worth that.
+`--min-saving N` sets a threshold. N is a whole number from 1 to 1,000,000,000, in digits alone, and
+anything else exits with 2.
+
+A stack's **saving** is its draft's extra lifts over the whole voyage, less those of the order that
+it would get without the option.
+- A valid stack that saves less than N is left as drafted. One that saves N or more gets that order.
+- Load limits come first. An overloaded draft gets its usual repair, whatever that saves.
+- So a threshold never changes which stacks are repaired or flagged, or the exit code.
+
+A stack that's left alone counts as `kept`. Its draft is its proposed order in the tables, in each
+port's totals and in the saved plan, so it's listed as over its inversion limit if its draft is.
+It's a conflict only if unloading order would take fewer lifts than its draft, and breaks a load
+limit or is over the allowance. The threshold alone makes no conflict.
+
+With the option, the report's `kept` line names the threshold:
+
+    kept      2  valid, and no order was found that saves 2 or more
 
 ## How it works
 Stacks of one height go through a sorting network sixteen at a time, one in each vector lane. The
@@ -137,7 +158,8 @@ The steady ordering fills the unpinned tiers from the bottom. It prefers, in tur
 
 The valid order with the fewest extra lifts wins, within any allowance. A tie goes to a valid draft,
 and then to the ordering that's listed first. That isn't always the best order there is: on random
-stacks of six with no inversion limit, it's the best about 19 times in 20.
+stacks of six with no inversion limit, it's the best about 19 times in 20. Last, a valid draft is put
+back if the winner saves less than `--min-saving`.
 
 ## Limits
 - Lifted boxes are taken to go back as they were, and nothing is loaded on the way.
@@ -186,8 +208,10 @@ pipe, a device or a link. A stack's time grows with the square of its height, so
 **Proved,** of every stack once it has been read, through the vector code itself:
 - Every container stays in its stack, once, and the pinned ones keep their tiers.
 - A stack that isn't flagged ends up within its load limits.
-- A valid stack is changed only to an order with fewer extra lifts over the whole voyage. One port
-  may still get more.
+- A valid stack is changed only to an order with fewer extra lifts over the whole voyage, and at
+  least `--min-saving` fewer if that's given. One port may still get more.
+- A valid stack that saves less than `--min-saving` is left as drafted. Every other stack, including
+  an overloaded one, gets the same order as with no threshold.
 - A stack is flagged exactly when no order that keeps its pins is valid. So a valid order is found
   whenever one exists.
 - A stack is called kept or improved exactly when its draft is valid. One that's kept or flagged is
@@ -196,9 +220,10 @@ pipe, a device or a link. A stack's time grows with the square of its height, so
   the pins does. Then none of those has a smaller inversion.
 - The network gives each ordering's order, as it's described above. No valid one of those that's
   within the allowance takes fewer lifts than the order that's proposed. Nor, if that's over the
-  allowance, does one with the same inversion. Ties go as described above.
-- A stack with no inversion limit gets the fewest lifts of the valid orders tried, and never the
-  steady ordering.
+  allowance, does one with the same inversion. Ties go as described above. The one exception is a
+  valid draft that's kept, where each such order saves less than `--min-saving`.
+- A stack with no inversion limit gets the fewest lifts of the valid orders tried, with the same
+  exception, and never the steady ordering.
 - The extra lifts that are counted for a stack, as drafted and as proposed, are the containers that
   a crane would set aside, added up over the ports.
 - Each port's totals are the sums over the stacks: the containers unloaded, and the extra lifts as
@@ -207,8 +232,9 @@ pipe, a device or a link. A stack's time grows with the square of its height, so
   but is overloaded. The container that a conflict or a flag picks out is the lowest overloaded
   one, and the load is what rests on it.
 - A stack has a weight conflict exactly when unloading order is valid and would take fewer lifts,
-  and that order is then over the allowance. It's over its limit exactly when its proposed order's
-  inversion is. The inversions, the allowance and the pairs that go with those are as defined above.
+  but is over the allowance. Only `--min-saving` can otherwise rule out such an order. A stack is
+  over its limit exactly when its proposed order's inversion is. The inversions, the allowance and
+  the pairs that go with those are as defined above.
 - In the rows that are made for `--out`, each container has the tier of its place in the proposed
   order and its stack's result, and its other cells are as they were read. That holds for both ways
   that rows are written.
@@ -234,6 +260,7 @@ saved plan or printed a report:
   joining them again. A draft that's rewritten during a run is read as it was or as it is, and not
   as a mixture.
 - Reading `--max-inversion` and `max_inversion_kg`, and finding each stack's limit from them.
+- Reading `--min-saving`, and passing it on for every piece of the plan.
 - Refusing names that look alike, and no others. Generated pairs of names are put in any two rows of
   a plan, whole and in pieces, and a script has them at the two ends of 300,000 stacks.
 - `--out` doesn't overwrite the draft.
@@ -241,7 +268,8 @@ saved plan or printed a report:
   keeps, the saved plan's header, and the exit code. On generated plans, whole and in pieces, all
   the output is compared with that of a plain version in src/plain.tests. One script checks the
   saved plan and the printed totals against the rules, on 20,000 stacks. Another checks that 300,000
-  stacks get the same output in pieces as whole. All of these run with inversion limits and without.
+  stacks get the same output in pieces as whole. All of these run with inversion limits and without,
+  and with `--min-saving` and without.
 - `--out` is saved whole or not at all, whether the disk fills, a write or a sync fails, or the
   power is cut. A save that fails partway leaves an earlier file as it was. Neither that nor Ctrl-C
   leaves a hidden file beside it.

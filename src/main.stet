@@ -32,6 +32,10 @@ import ./stowage
 //
 // The report lists the weight conflicts, where the allowance rules out an unloading order that
 // would save lifts, and the stacks that are over their limit.
+//
+// --min-saving N leaves a valid stack as drafted, and counts it as kept, if its best order saves
+// fewer than N extra lifts over the voyage. That alone is no conflict. An overloaded stack is still
+// repaired, whatever that saves. N is a whole number from 1 to 1,000,000,000.
 data Options {
   plan: cli.FileOrDash,
   ports: Text,           // the ports in the order of their calls, such as SGSIN,AEJEA,NLRTM
