@@ -158,8 +158,8 @@ The steady ordering fills the unpinned tiers from the bottom. It prefers, in tur
 
 The valid order with the fewest extra lifts wins, within any allowance. A tie goes to a valid draft,
 and then to the ordering that's listed first. That isn't always the best order there is: on random
-stacks of six with no inversion limit, it's the best about 19 times in 20. Last, a valid draft is put
-back if the winner saves less than `--min-saving`.
+stacks of six with no inversion limit, it's the best about 19 times in 20. Last, a valid draft is
+put back if the winner saves less than `--min-saving`.
 
 ## Limits
 - Lifted boxes are taken to go back as they were, and nothing is loaded on the way.
