@@ -166,7 +166,7 @@ put back if the winner saves less than `--min-saving`.
 - Repairing an overloaded draft may add lifts. A change may also add lifts at one port, if the whole
   voyage has fewer.
 - Only those orderings are tried. On bench/fleet.py's plan, they take about 1% more lifts than the
-  best possible orders, and up to six more in one stack. With `--max-inversion 5000`, they take
+  best possible orders, and up to ten more in one stack. With `--max-inversion 5000`, they take
   about 2% more than the best that are within the allowances.
 - A stack's height has no limit, so a wrong `stack` column isn't caught by that.
 - The ship's stability isn't considered. With no inversion limit, 30,000 kg may go on top of
