@@ -205,45 +205,53 @@ pipe, a device or a link. A stack's time grows with the square of its height, so
     python3 bench/measure.py tmp/fleet.csv 10 tmp/restack
 
 ## What's proved, checked and tested
-**Proved,** of every stack once it has been read, through the vector code itself:
+**Proved,** of every stack once it has been read, through the vector code itself.
+
+Safety:
 - Every container stays in its stack, once, and the pinned ones keep their tiers.
 - A stack that isn't flagged ends up within its load limits.
-- A valid stack is changed only to an order with fewer extra lifts over the whole voyage, and at
-  least `--min-saving` fewer if that's given. One port may still get more.
-- A valid stack that saves less than `--min-saving` is left as drafted. Every other stack, including
-  an overloaded one, gets the same order as with no threshold.
 - A stack is flagged exactly when no order that keeps its pins is valid. So a valid order is found
   whenever one exists.
+- A stack goes over its inversion allowance only if every valid order that keeps its pins does. It
+  then gets the smallest inversion of any of them.
+
+The choice of order:
+- The network gives each ordering's order, as in [How it works](#how-it-works).
+- The winner has the fewest lifts of the valid orders tried that are within the allowance. If none
+  is within it, the smallest inversion wins, and then the fewest lifts. A tie goes to a valid draft,
+  and then to the earlier ordering. An order that wasn't tried may take fewer lifts.
+- With no inversion limit, the valid orders tried are compared by lifts alone, and the steady
+  ordering is never used.
+- Every stack that isn't flagged gets its winner, except that a valid draft is kept if the winner
+  saves less than `--min-saving`.
+- A valid stack is changed only to save extra lifts over the whole voyage, and at least
+  `--min-saving` of them if that's given. One port may still get more.
 - A stack is called kept or improved exactly when its draft is valid. One that's kept or flagged is
   left as drafted, and any other is changed.
-- No proposed order's inversion exceeds its stack's allowance, unless every valid order that keeps
-  the pins does. Then none of those has a smaller inversion.
-- The network gives each ordering's order, as it's described above. No valid one of those that's
-  within the allowance takes fewer lifts than the order that's proposed. Nor, if that's over the
-  allowance, does one with the same inversion. Ties go as described above. The one exception is a
-  valid draft that's kept, where each such order saves less than `--min-saving`.
-- A stack with no inversion limit gets the fewest lifts of the valid orders tried, with the same
-  exception, and never the steady ordering.
-- The extra lifts that are counted for a stack, as drafted and as proposed, are the containers that
-  a crane would set aside, added up over the ports.
-- Each port's totals are the sums over the stacks: the containers unloaded, and the extra lifts as
-  drafted and as proposed. Adding up the pieces' totals for a port is proved too.
-- A stack has a conflict exactly when it isn't flagged, and unloading order would take fewer lifts
-  but is overloaded. The container that a conflict or a flag picks out is the lowest overloaded
-  one, and the load is what rests on it.
-- A stack has a weight conflict exactly when unloading order is valid and would take fewer lifts,
-  but is over the allowance. Only `--min-saving` can otherwise rule out such an order. A stack is
-  over its limit exactly when its proposed order's inversion is. The inversions, the allowance and
-  the pairs that go with those are as defined above.
-- In the rows that are made for `--out`, each container has the tier of its place in the proposed
-  order and its stack's result, and its other cells are as they were read. That holds for both ways
-  that rows are written.
 
-**Where the proofs stop.** They start from the stacks and cells that were read, so they don't say
-which rows make up a stack, or that its weights, pins, load limits and inversion limit were read
-correctly. They end at the numbers that are handed to the report, and at the bytes of the proposed
-plan's rows, so they don't say that the report lists the right stacks and containers. They're about
-runs that finish, so that a run doesn't stop with an internal error is only tested.
+The figures behind the report:
+- A stack's extra lifts, as drafted and as proposed, are the containers that a crane would set
+  aside, added up over the ports.
+- Each port's totals are the sums over the stacks: the containers unloaded, and the extra lifts as
+  drafted and as proposed. Adding those up over the pieces of a long plan is proved too.
+- A stack has a conflict exactly when it isn't flagged, and unloading order would take fewer lifts
+  than its proposed order, but is overloaded. A conflict or a flag picks out the lowest overloaded
+  container, and the load that rests on it.
+- A stack has a weight conflict exactly when unloading order is valid and would take fewer lifts,
+  but is over the allowance. So `--min-saving` alone makes no conflict of either kind.
+- A stack counts as over its inversion limit exactly when its proposed order is. The inversions, the
+  allowance and the worst pairs are as in [Heavy over light](#heavy-over-light).
+
+The saved plan:
+- In the rows that are made for `--out`, each container has the tier of its place in the proposed
+  order and its stack's result, and its other cells are as they were read.
+
+**Where the proofs stop.** They start from what was read. So it's only tested that a stack has the
+right rows in the right order, and that its weights, destinations, pins and limits, the route and
+the options were read correctly. They end at the figures that are handed to the report, and at the
+saved rows' bytes. So it's only tested that the report lists the right stacks and containers, that
+the `tier` and `stack_result` columns are found, and that a row that's copied without quotes needs
+none. They're about runs that finish, so it's only tested that a run has no internal error.
 
 The main claims are on `stow` in src/stowage.stet and `rows` in src/proposed.stet. Their terms are
 defined there and in src/stack.stet, src/orders.stet and src/sorting.stet, and the longer proofs
@@ -251,8 +259,8 @@ are in src/proofs/. `stet prove --list-claims` lists them all.
 
 **Checked on every run.** If one of these failed, the program would stop before it replaced the
 saved plan or printed a report:
-- Each proposed order has every container once, keeps the pins and is within the load limits. That's
-  proved, and the check is kept as well.
+- Each changed stack has every container once, keeps its pins and is within its load limits. That's
+  proved, and the check is kept as well. A flagged stack is saved as drafted, still overloaded.
 - With `--out`, the stacks that were read have each row exactly once.
 
 **Only tested:**
