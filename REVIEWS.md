@@ -57,3 +57,54 @@ README.md or NOTES.md.
    30,000 kg above it was given three, and `--summary` listed nothing.
 10. **A saved plan can change again.** With `--max-inversion 5000 --min-saving 2`, a second run
     reordered 91 of the 300,000 stacks.
+
+## 2027-01-07, at c0057a5
+A second look, where the review above didn't go. No order, flag or total broke a rule, and nothing
+panicked. The one bug is in time and memory.
+
+### What was tried
+- 6,000 pairs of Unicode names against a separate model of the look-alike rule, half of them at the
+  two ends of a long plan. All agreed.
+- 300 long plans whose line endings, blank lines, padding and notes change partway. The notes had
+  NULs, byte-order marks, CRs and the header. Each gave the plain plan's report, and kept its cells.
+- The bench plan against the build from before `--min-saving`, with and without an inversion limit.
+  The report, the saved plan, the exit code and the speed were the same.
+- That plan sorted by tier, reversed, with one late row, with one id on every row, and on a route of
+  20,000 ports. Also 16,000 columns, UTF-16, CR endings, inch marks and the largest tiers.
+- Closed, full and non-blocking output, partly read input, process substitution, one core, limits on
+  files, ignored signals, long and non-UTF-8 file names, and a save after one that was killed.
+- Eight inversion limits on the same 3,000 stacks, each compared with the others.
+
+### Bugs
+1. **Notes with line breaks take 9 to 30 times the memory that README.md gives.** This is minor,
+   since the report is right and the run takes seconds.
+   - Input: bench/fleet.py's plan, with `--out` and a last column, `note`. In (a), every 100th row's
+     note is three quoted lines: `reefer`, `keep at 4 C` and `call agent`. In (b), every row's is
+     two: `x` and `y`.
+   - Right answer: about 0.3 s and 75 MB, which README.md's Speed gives for quotes on every row. It
+     asks only that each stack's rows are together and that there's no mistake, and both are so.
+   - What it did: (a) took 1 s and 660 MB. (b) took 1.6 to 2.7 s, and from 680 MB to 2.3 GB over
+     eight runs. With `"x, y"` on every row, it took 0.16 s and 73 MB.
+
+### For the owner to decide
+Each of these was seen, and could hurt a user, but may be wanted. The first six aren't spelled out
+in README.md or NOTES.md.
+1. **A valid stack may have every container moved where one swap would do.** The ticket counts moved
+   containers as a cost. In the bench plan, V000-51-11 has all ten moved to save one lift. Among its
+   first 3,000 stacks, 728 of the 2,443 that are improved move more than two containers, though one
+   valid swap saves at least as many lifts. Those move 3,252 containers, where 1,456 would do.
+2. **A looser inversion limit can cost lifts.** V000-14-13 goes from 10 lifts to 5 with
+   `--max-inversion 20000`, but is kept at 10 with `25000`, which allows that same order. Going from
+   10,000 to 15,000 makes 14 of the 3,000 stacks worse.
+3. **A column that describes the position goes stale.** With a `slot` column beside `tier`, a
+   container that goes up a tier is saved with its new tier and its old slot, `010102`.
+4. **A weight of 0 passes without a word.** If it stands for "not weighed yet", it can hide an
+   overload.
+5. **Two unused columns with one name refuse the plan,** even `Ref` and `REF`, though README.md says
+   that other columns are passed through. The message doesn't say which columns they are.
+6. **`--out x > x` loses the report without a word.** Only the saved plan is left in x.
+7. **A hold and its deck under one name trade containers.** Those at tiers 02 and 82 were swapped,
+   through the hatch cover, to save one lift.
+8. **A repair that breaks the inversion limit shows only in the report.** With `--max-inversion 0`,
+   30,000 kg was put over 2,200 kg. The exit code was 0, and the saved plan said just `repaired`.
+9. **One container can be in the plan twice,** as `MSKU1234567` and `MSKU 123456 7`.
