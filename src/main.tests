@@ -1057,3 +1057,58 @@ test "no threshold stops a repair, or changes a flag" with scenarios {
     expect read_file("new.csv") == read_file("usual.csv")
   })
 }
+
+// The report for one stack, in which BOX1 and BOX2 trade places.
+fn report_of_swap(stack: Str) -> Text {
+  """
+    Changed stacks, and their extra lifts
+    Stack  Result    Draft  Proposed  Ordering   From the bottom up
+    {stack}   improved      1         0  unloading  BOX2 BOX1
+
+    Stacks
+    kept      0  valid, and no better order was found
+    improved  1  reordered for fewer extra lifts
+    repaired  0  reordered because the draft broke a load limit
+    flagged   0  no valid order was found
+
+    Extra lifts at each port
+    Port   Unloaded  Draft  Proposed  Saved
+    SGSIN         1      1         0      1
+    NLRTM         1      0         0      0
+    Total         2      1         0      1
+
+    """
+}
+
+fn expect_refusal(draft: Str, message: Str) {
+  with_tool(() => {
+    expect run_command("- -p SGSIN,NLRTM -o new.csv", input: draft) == refusal(message)
+    expect read_file("new.csv") is none
+  })
+}
+
+test "other columns may share a name, and each is saved in its place" with scenarios {
+  draft = """
+    Ref,stack,tier,container,destination,weight_kg,limit_kg,pinned,REF,Ref
+    a1,04-A,2,BOX1,SGSIN,8000,90000,,b1,c1
+    a2,04-A,4,BOX2,NLRTM,9000,90000,,b2,c2
+    """
+  expected = """
+    Ref,stack,tier,container,destination,weight_kg,limit_kg,pinned,REF,Ref,stack_result
+    a1,04-A,4,BOX1,SGSIN,8000,90000,,b1,c1,improved
+    a2,04-A,2,BOX2,NLRTM,9000,90000,,b2,c2,improved
+    """
+  with_tool(() => {
+    expect run_command("- -p SGSIN,NLRTM -o new.csv", input: "{draft}\n")
+      == CommandResult { stdout: report_of_swap("04-A") }
+    expect read_file("new.csv") == "{expected}\n"
+  })
+}
+
+test "a repeat of one of the plan's own columns is named" with scenarios {
+  rows = "04-A,2,BOX1,SGSIN,8000,90000,,4\n04-A,4,BOX2,NLRTM,9000,90000,,2\n"
+  expect_refusal(
+    "{header.trim_end()},Tier\n{rows}",
+    "line 1: the header has more than one tier column",
+  )
+}
