@@ -1,4 +1,5 @@
 // These tests run the real main on a simulated machine.
+import csv
 import random
 import sim
 import tasks
@@ -1111,4 +1112,52 @@ test "a repeat of one of the plan's own columns is named" with scenarios {
     "{header.trim_end()},Tier\n{rows}",
     "line 1: the header has more than one tier column",
   )
+}
+
+// A column of a draft, and what it should hold once it's saved.
+data Passage { heading: Text, drafted: List<Text>, saved: List<Text> }
+
+fn Passage.unchanged(heading: Str, cell: fn(Size) -> Text) -> Passage {
+  cells = List.filled_by(20, cell)
+  Passage { heading, drafted: cells, saved: cells }
+}
+
+fn as_csv(columns: [Passage], cell: fn(Passage, Size) -> Text) -> Text {
+  var writer = csv.Writer.for_programs(',', line_ending: :lf)
+  writer.write_row(columns.map(column => column.heading))
+  for row in 0..columns[0].drafted.size {
+    writer.write_row(columns.map(column => cell(column, row)))
+  }
+
+  writer.take_text()
+}
+
+// Each stack has two containers, which trade places.
+test "whatever other columns are called, each container keeps its cells in them" (seed: u32)
+    with scenarios {
+  var rng = random.new(seed)
+  tiers = Passage.unchanged("tier", row => "{row % 2}")
+  var columns: List<Passage> = [
+    Passage.unchanged("stack", row => "S{row / 2}"),
+    Passage { ..tiers, saved: tiers.drafted.reversed() },
+    Passage.unchanged("container", row => "C{row}"),
+    Passage.unchanged("destination", row => ["A", "B"][row % 2]),
+    Passage.unchanged("weight_kg", _ => "1"),
+    Passage.unchanged("limit_kg", _ => "9"),
+    Passage.unchanged("pinned", _ => ""),
+  ]
+  for other in 0..rng.below(6) {
+    heading = samples.one_of(edit rng, ["Ref", "REF", " ref ", "", "a,b", "réf", "tiers"])
+    mark = samples.one_of(edit rng, ["-", "-", "-", " ", ",", "\n"])
+    columns.push(Passage.unchanged(heading, row => "{other}{mark}{row}"))
+  }
+
+  rng.shuffle(edit columns)
+  draft = as_csv(columns, (column, row) => column.drafted[row])
+  columns.push(Passage.unchanged("stack_result", _ => "improved"))
+  piece_size = each(150, pieces.usual_size)
+  scenarios.run(() => restack(piece_size), autostart: false, () => {
+    expect run_command("- -p A,B -o new.csv", input: draft).stderr == ""
+    expect read_file("new.csv") == as_csv(columns, (column, row) => column.saved[row])
+  })
 }

@@ -108,3 +108,11 @@ test "it comes after its row's other mistakes, and before a later row's or a sta
     .starts_with(`3: max_inversion_kg "x"`)
   expect refusal("{limit_headings}S,x,a,A,1,1,,x\n") == `2: tier "x" isn't a whole number`
 }
+
+test "no column that's read or written may come twice, however it's spelled" {
+  name: Text = each(Column.all.map(column => column.name) + ["stack_result"])
+  again: Text = each(name, name.upper_ascii(), " {name}\u{a0}", "\"{name}\"")
+  all = "{limit_headings.trim_end()},Ref,Ref,stack_result"
+  expect refusal(each("\n{again},{all}\n", "\n{all},{again}\n"))
+    == "2: the header has more than one {name} column"
+}
