@@ -47,7 +47,8 @@ input, and 3 if the output couldn't be written.
 
 ## The plan
 A CSV file, or `-` for standard input, with a header and a row for each container. Rows and columns
-may come in any order, and other columns are passed through.
+may come in any order. Other columns are passed through, even if they share a name, but a repeat of
+`stack_result` or of a column below is refused.
 
 | Column | Holds |
 |-|-|

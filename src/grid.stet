@@ -167,8 +167,14 @@ fn Grid.add_rows(edit self, header: Str, body: [u8]) {
   text = concat([header.bytes, body]).into_text()
     else fail csv.ParseError { line: 1, kind: :invalid_utf8 }
 
-  var reader = csv.named_reader(text, ',')
+  // A named reader would refuse a header whose passed-through columns share a name.
+  var reader = csv.reader(text, ',')
+  _ = reader.next()
   while reader.next() {
+    if reader.row.size != @width {
+      fail csv.ParseError { line: reader.line, kind: :wrong_cell_count }
+    }
+
     for cell in reader.row {
       @bytes.extend(cell)
       @bytes.push(',')

@@ -51,29 +51,29 @@ pub fn find_end(bytes: [u8]) -> Size? {
 
 // `text` is the plan as far as `find_end`.
 pub fn Header.parse(text: Str) -> Header {
-  var reader = csv.named_reader(text, ',') catch e { fail PlanError.of(e) }
-  headings = copy reader.names
-  reader.rename_columns(heading => unicode.trim(heading).lower_ascii()) catch e {
-    fail PlanError.of(e)
+  var reader = csv.reader(text, ',')
+  _ = reader.next() catch e { fail PlanError.of(e) }
+  (headings, line) = (reader.row, reader.line)
+  names = headings.map(heading => unicode.trim(heading).lower_ascii())
+  for at, name in names {
+    if is_passed_through(name) or not names[..at].has(name) { continue }
+    fail PlanError { line, message: "the header has more than one {name} column" }
   }
 
   var positions: [Size; Column.all.size] = [0; Column.all.size]
   for column in Column.all {
-    position = reader.names.find(column.name)
+    position = names.find(column.name)
     if position is none and column is not :max_inversion_kg {
-      fail PlanError { line: reader.line, message: "the header has no {column.name} column" }
+      fail PlanError { line, message: "the header has no {column.name} column" }
     }
 
     positions[Int(column)] = position else headings.size
   }
 
-  Header {
-    text,
-    headings,
-    positions,
-    result_at: reader.names.find(result_column) else headings.size,
-  }
+  Header { text, headings, positions, result_at: names.find(result_column) else headings.size }
 }
+
+fn is_passed_through(name: Str) -> Bool { Column.from_name(name) is none and name != result_column }
 
 // Returns the first row of a proposed plan.
 pub fn Header.proposed(self) -> Text {

@@ -74,15 +74,41 @@ pub fn run(
   }
 }
 
-fn read_plan(text: Str, ports: [Text]) -> Plan {
-  var reader = csv.named_reader(text, ',')
-  reader.rename_columns(heading => unicode.trim(heading).lower_ascii())
-  if columns.first_where(name => not reader.names.has(name)) is some(missing) {
-    fail Mistake { line: reader.line, message: "the header has no {missing} column" }
+// Returns the names of the columns.
+fn read_header(headings: [Text], line: Size) -> List<Text> {
+  known: List<Text> = columns + ["max_inversion_kg", "stack_result"]
+  var names = List<Text>()
+  for heading in headings {
+    name = unicode.trim(heading).lower_ascii()
+    if known.has(name) and names.has(name) {
+      fail Mistake { line, message: "the header has more than one {name} column" }
+    }
+
+    names.push(name)
   }
 
+  if columns.first_where(name => not names.has(name)) is some(missing) {
+    fail Mistake { line, message: "the header has no {missing} column" }
+  }
+
+  names
+}
+
+data Record { names: [Text], cells: [Text], line: Size }
+
+fn read_plan(text: Str, ports: [Text]) -> Plan {
+  var reader = csv.reader(text, ',')
+  _ = reader.next()
+  names = read_header(reader.row, reader.line)
+
   var plan = Plan { names: [], drafts: [], rows: [], ports }
-  while reader.next() { plan.add_row(reader) }
+  while reader.next() {
+    if reader.row.size != names.size {
+      fail csv.ParseError { line: reader.line, kind: :wrong_cell_count }
+    }
+
+    plan.add_row(Record { names, cells: reader.row, line: reader.line })
+  }
 
   for index, edit draft in plan.drafts {
     draft.sort_by(container => plan.rows[container.row].tier)
@@ -102,7 +128,9 @@ fn read_plan(text: Str, ports: [Text]) -> Plan {
   plan
 }
 
-fn cell(reader: csv.Reader, column: Str) -> Text { unicode.trim(reader.get(column) else "") }
+fn cell(record: Record, column: Str) -> Text {
+  if record.names.find(column) is some(at) { unicode.trim(record.cells[at]) } else { "" }
+}
 
 // The look is what's left without invisible characters, the spaces at the ends, the kinds of the
 // other spaces, case, and the way that accents are written.
@@ -121,18 +149,18 @@ fn Name.quoted(self) -> Text {
   "\"{parts.join("")}\""
 }
 
-fn bad_cell(reader: csv.Reader, column: Str, problem: Str) -> Mistake {
-  Mistake { line: reader.line, message: "{column} \"{cell(reader, column)}\" {problem}" }
+fn bad_cell(record: Record, column: Str, problem: Str) -> Mistake {
+  Mistake { line: record.line, message: "{column} \"{cell(record, column)}\" {problem}" }
 }
 
-fn kilograms(reader: csv.Reader, column: Str) -> Int {
-  if cell(reader, column).parse_digits(10) is some(n) and n <= 1_000_000_000 { return n }
-  fail bad_cell(reader, column, "isn't a whole number from 0 to 1,000,000,000")
+fn kilograms(record: Record, column: Str) -> Int {
+  if cell(record, column).parse_digits(10) is some(n) and n <= 1_000_000_000 { return n }
+  fail bad_cell(record, column, "isn't a whole number from 0 to 1,000,000,000")
 }
 
-fn Plan.add_row(edit self, reader: csv.Reader) {
-  line = reader.line
-  (stack, id) = (Name(cell(reader, "stack")), Name(cell(reader, "container")))
+fn Plan.add_row(edit self, record: Record) {
+  line = record.line
+  (stack, id) = (Name(cell(record, "stack")), Name(cell(record, "container")))
   if stack.text.is_empty() { fail Mistake { line, message: "stack is blank" } }
   if @rows.first_where(row => row.stack.look == stack.look and row.stack != stack) is some(first) {
     message = "stack {stack.quoted()} looks like {first.stack.quoted()} on line {first.line}"
@@ -144,20 +172,20 @@ fn Plan.add_row(edit self, reader: csv.Reader) {
     fail Mistake { line, message: "container {id.quoted()} is already on line {first.line}" }
   }
 
-  port = @ports.find(cell(reader, "destination"))
-    else fail bad_cell(reader, "destination", "isn't in --ports")
-  weight = kilograms(reader, "weight_kg")
-  limit = kilograms(reader, "limit_kg")
-  pin = cell(reader, "pinned").lower_ascii()
+  port = @ports.find(cell(record, "destination"))
+    else fail bad_cell(record, "destination", "isn't in --ports")
+  weight = kilograms(record, "weight_kg")
+  limit = kilograms(record, "limit_kg")
+  pin = cell(record, "pinned").lower_ascii()
   if not (pin == "" or pin == "no" or pin == "yes") {
-    fail bad_cell(reader, "pinned", "isn't yes, no or blank")
+    fail bad_cell(record, "pinned", "isn't yes, no or blank")
   }
 
-  tier_cell = cell(reader, "tier")
-  tier = tier_cell.parse_digits(10) else fail bad_cell(reader, "tier", "isn't a whole number")
+  tier_cell = cell(record, "tier")
+  tier = tier_cell.parse_digits(10) else fail bad_cell(record, "tier", "isn't a whole number")
   var max_inversion: Kilograms? = none
-  if cell(reader, "max_inversion_kg") != "" {
-    max_inversion = kilograms(reader, "max_inversion_kg")
+  if cell(record, "max_inversion_kg") != "" {
+    max_inversion = kilograms(record, "max_inversion_kg")
   }
 
   index = @names.find(stack.text) else @names.size

@@ -52,6 +52,8 @@ test "each mistake is refused with its line" {
     ("S,2,c2,A,1,1000000001,", "limit_kg \"1000000001\" {range}"),
     ("S,2,c2,A,1,1,maybe", `pinned "maybe" isn't yes, no or blank`),
     ("S,2,c2,A,1000000000,1,", "stack S weighs over 1,000,000,000 kg"),
+    ("S,2,\"c\n2\",A,1,1", "a row has a different number of cells than the header"),
+    ("S,2,c2,A,1,1,,", "a row has a different number of cells than the header"),
     ("S,2,\"c2,A,1,1,", "a quote isn't closed"),
   )
   expect refusal("{headings}S,1,c1,A,1,1,\n{row}\n") == "3: {message}"
