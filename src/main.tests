@@ -1161,3 +1161,29 @@ test "whatever other columns are called, each container keeps its cells in them"
     expect read_file("new.csv") == as_csv(columns, (column, row) => column.saved[row])
   })
 }
+
+test "ditto marks that would swallow a row are refused" with scenarios {
+  (draft, line): (Text, Int) = each(
+    (
+      "{header.trim_end()},note\n01-A,2,BOX1,SGSIN,8000,90000,,reefer\n"
+        + "01-A,4,BOX2,NLRTM,4000,30000,,\"\n01-A,6,BOX3,SGSIN,28000,90000,,\"\n",
+      3,
+    ),
+    (
+      "{header.trim_end()}\r\n01-A,2,BOX1,NLRTM,8000,40000,\r\n01-A,4,BOX2,NLRTM,9000,90000,\r\n"
+        + "\",6,BOX3,SGSIN,20000,90000,\r\n\",8,BOX4,SGSIN,28000,90000,\r\n",
+      4,
+    ),
+  )
+  expect_refusal(draft, "line {line}: a quoted cell looks like more than one row")
+}
+
+test "a note may have a line break, or a row's commas" with scenarios {
+  draft = "{header.trim_end()},note\n"
+    + "01-A,2,BOX1,SGSIN,8000,90000,,\"tea, rice, salt, oil\nsoap, wax, ink, glue\"\n"
+    + "01-A,4,BOX2,NLRTM,9000,90000,,\"a,b,c,d,e,f,g,h,i\"\n"
+  with_tool(() => {
+    expect run_command("- -p SGSIN,NLRTM", input: draft)
+      == CommandResult { stdout: report_of_swap("01-A") }
+  })
+}
