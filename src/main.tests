@@ -1187,3 +1187,34 @@ test "a note may have a line break, or a row's commas" with scenarios {
       == CommandResult { stdout: report_of_swap("01-A") }
   })
 }
+
+// Every line is a whole row, as a person would type it. Some neighbors have ditto or inch marks.
+test "whatever cells have ditto marks, a plan that's accepted has all its rows" (seed: u32)
+    with scenarios {
+  var rng = random.new(seed)
+  var rows = csv.rows(plan_in_pieces(), ',')
+  (notes_at, note_count) = (rng.below(8), rng.between(1, 4))
+  for edit row in rows {
+    for _ in 0..note_count { row.insert(notes_at, "note") }
+  }
+
+  first = rng.below(rows.size - 2)
+  for row in [first, first + rng.between(1, 2)] {
+    for at, edit cell in rows[row] {
+      is_note = notes_at <= at < notes_at + note_count
+      if not rng.chance(if is_note { 0.8 } else { 0.05 }) { continue }
+      cell = if rng.chance(0.9) { "\"" } else { samples.one_of(edit rng, ["40\"", "\"a, b\""]) }
+    }
+  }
+
+  draft = rows.map(row => "{row.join(",")}\n").join("")
+  piece_size = each(150, pieces.usual_size)
+  scenarios.run(() => restack(piece_size), autostart: false, () => {
+    result = run_command("- -p A,B -o new.csv", input: draft)
+    if result.exit_code == 2 {
+      expect result.stdout == "" and read_file("new.csv") is none
+    } else {
+      expect csv.rows(try read_file("new.csv"), ',').size == rows.size
+    }
+  })
+}

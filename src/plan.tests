@@ -118,3 +118,39 @@ test "no column that's read or written may come twice, however it's spelled" {
   expect refusal(each("\n{again},{all}\n", "\n{all},{again}\n"))
     == "2: the header has more than one {name} column"
 }
+
+const hidden_row = "a quoted cell looks like more than one row"
+
+test "a cell or a heading is refused for having both a line break and a row's commas" {
+  (line_break, commas) = (each("", "\n", "\r\n", "\r"), each(0, 7, 8, 9, 20))
+  note = "\"a{line_break}{"b,".repeat(commas)}c\""
+  (row, column) = (each(0, 1, 2), each(0, 2))
+  var rows: List<List<Text>> = [
+    ["first", headings.trim_end(), "last"],
+    ["\"1,2,3,4\n5,6,7,8\"", "S,1,a,A,1,1,", "\"1,2,3,4,5,6,7,8,9\""],
+    ["", "S,2,b,A,1,1,", ""],
+  ]
+  rows[row][column] = note
+  expect refusal(rows.map(cells => cells.join(",")).join("\n"))
+    == if line_break != "" and commas >= 8 { "{[1, 2, 4][row]}: {hidden_row}" } else { "accepted" }
+}
+
+test "ditto marks side by side are refused, though no one cell has a row's commas" {
+  (upper, lower) = each((`",","`, `",","`), (`x,",y`, `",","`), (`",","`, `40",","`))
+  expect refusal("{headings.trim_end()},a,b,c\nS,1,a,A,1,1,,{upper}\nS,2,b,A,1,1,,{lower}\n")
+    == "2: {hidden_row}"
+}
+
+test "notes that only start as a ditto mark's cell would are accepted" {
+  notes = each("\"\nx\",\"1,2,3,4,5,6,7,8,9,10\",", "\",,,,,\n\",\",,,,,\n\",\",\"")
+  expect refusal("{headings.trim_end()},a,b,c\nS,1,a,A,1,1,,{notes}\n") == "accepted"
+}
+
+test "a hidden row comes after an earlier row's mistake, and before its own row's others" {
+  (rows, message) = each(
+    ("S,1,a,C,1,1,\nS,2,\",A,1,1,\nS,3,\",A,1,1,", `2: destination "C" isn't in --ports`),
+    ("S,1,a,A,1,1,\ns,2,b,\",1,1,\nS,3,c,\",1,1,", "3: {hidden_row}"),
+    ("S,1,a,A,1,1,\nS,2,\",A,1,1,\nS,3,c,A,1,\",", "3: {hidden_row}"),
+  )
+  expect refusal(headings + rows) == message
+}
