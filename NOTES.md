@@ -24,6 +24,8 @@
     saved with no regard to inversion, and about as fast as if limits didn't exist.
 11. Without `--min-saving`, a plan is ordered, reported and saved as if there were no such option,
     and about as fast.
+12. No plan is accepted with a container's row hidden in a quoted cell.
+13. Every container in an accepted plan keeps its own passed-through cells when it's saved.
 
 ## Other rules
 - A lifted container goes back as it was. That's one extra lift, and nothing is loaded on the way.
@@ -55,6 +57,8 @@
   already uses.
 - One mistake refuses the whole plan, with its line. That includes a missing column, a repeated
   container, a repeated tier in a stack, and a destination that isn't on the route.
+- A quoted cell that looks like more than one row is named before its row's other mistakes, unless
+  the row isn't CSV at all. A CR alone in that cell counts as a line break.
 - A stack's second spelling is a mistake in the first row that has it, and is named before that
   row's other mistakes. An id that looks like an earlier one is a repeated container. A stack may
   look like a container.

@@ -174,6 +174,9 @@ put back if the winner saves less than `--min-saving`.
   2,200 kg to save one lift, with no conflict shown.
 - An inversion is only a stack's worst pair. A draft with one bad pair may be given more that are no
   worse, to save lifts.
+- Ditto marks (`"`) on two rows would read as one quoted cell, with a row hidden in it. So a plan is
+  refused if a cell or a heading has both a line break and at least a row's commas, which is one
+  fewer than the header's columns. A real note like that is refused too.
 - A last row needs no line ending, so a file that's cut short can pass unnoticed. Its missing rows
   put no load on their stack, and a cut that takes a final `yes` takes that container's pin.
 - Any other mistyped name than the look-alikes above, such as `O1` for `01`, is another stack. Its

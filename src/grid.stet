@@ -3,6 +3,8 @@
 import csv
 import masks
 import unicode
+import ./header { PlanError }
+import ./quotes { hidden_row, hides_row }
 
 // The bytes that follow the last cell, so that a cell can be read or copied in whole blocks.
 pub const slack = 128
@@ -27,7 +29,7 @@ pub type Grid {
   lines: List<Size> = [],  // Each row's line, unless the grid is plain.
 
   // The mistake that came after the last of these rows.
-  pub readonly error: csv.ParseError? = none,
+  pub readonly error: PlanError? = none,
 }
 
 // Splits `body`, which is whole rows. `header` is the text before it, and has `width` cells.
@@ -158,7 +160,13 @@ fn parse(header: Str, width: Size, body: [u8]) -> Grid {
     first_line: 0,
   }
 
-  grid.add_rows(header, body) catch e { grid.error = e }
+  grid.add_rows(header, body) catch e {
+    grid.error = match e {
+      csv.ParseError(error) => PlanError.of(error)
+      PlanError(error) => error
+    }
+  }
+
   grid.bytes.grow_by(slack, 0)
   grid
 }
@@ -171,17 +179,17 @@ fn Grid.add_rows(edit self, header: Str, body: [u8]) {
   var reader = csv.reader(text, ',')
   _ = reader.next()
   while reader.next() {
-    if reader.row.size != @width {
-      fail csv.ParseError { line: reader.line, kind: :wrong_cell_count }
-    }
+    (cells, line) = (reader.row[..], reader.line)
+    if hides_row(cells, @width) { fail PlanError { line, message: hidden_row } }
+    if cells.size != @width { fail csv.ParseError { line, kind: :wrong_cell_count } }
 
-    for cell in reader.row {
+    for cell in cells {
       @bytes.extend(cell)
       @bytes.push(',')
       @starts.push(@bytes.size)
     }
 
-    @lines.push(reader.line)
+    @lines.push(line)
     @row_count += 1
   }
 }

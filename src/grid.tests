@@ -1,11 +1,11 @@
 import sim
 
-const header = "a,b,c\n"
+const headings = "a,b,c\n"
 
-fn grid_of(body: Str) -> Grid { Grid.read(header, 3, body.bytes) }
+fn grid_of(body: Str) -> Grid { Grid.read(headings, 3, body.bytes) }
 
 // Lists each row's line and cells, and then any mistake.
-fn contents(grid: Grid) -> (List<(Size, List<Text>)>, csv.ParseError?) {
+fn contents(grid: Grid) -> (List<(Size, List<Text>)>, PlanError?) {
   rows = List.filled_by(grid.row_count, row => {
     cells: List<Text> = List.filled_by(3, column => grid.text(grid.span(row, column)))
     (grid.line(row), cells)
@@ -30,7 +30,7 @@ test "any rows are split as the csv library splits them" (size: u8) {
     if Sim.below(50) > 0 { body.add(sim.one_of(["\n", "\r\n"])) }
   }
 
-  expect contents(grid_of(body)) == contents(parse(header, 3, body))
+  expect contents(grid_of(body)) == contents(parse(headings, 3, body))
 }
 
 test "the spaces around a cell can be left out" {

@@ -1,6 +1,7 @@
 // A plan's first row, which says where its columns are.
 import csv
 import unicode
+import ./quotes { hidden_row, hides_row }
 
 pub type Column =
   | stack
@@ -54,6 +55,8 @@ pub fn Header.parse(text: Str) -> Header {
   var reader = csv.reader(text, ',')
   _ = reader.next() catch e { fail PlanError.of(e) }
   (headings, line) = (reader.row, reader.line)
+  if hides_row(headings, headings.size) { fail PlanError { line, message: hidden_row } }
+
   names = headings.map(heading => unicode.trim(heading).lower_ascii())
   for at, name in names {
     if is_passed_through(name) or not names[..at].has(name) { continue }

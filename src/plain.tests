@@ -74,8 +74,15 @@ pub fn run(
   }
 }
 
+fn refuse_hidden_row(cells: [Text], width: Size, line: Size) {
+  if cells.any(text => (text.has('\n') or text.has('\r')) and text.count(",") >= width - 1) {
+    fail Mistake { line, message: "a quoted cell looks like more than one row" }
+  }
+}
+
 // Returns the names of the columns.
 fn read_header(headings: [Text], line: Size) -> List<Text> {
+  refuse_hidden_row(headings, headings.size, line)
   known: List<Text> = columns + ["max_inversion_kg", "stack_result"]
   var names = List<Text>()
   for heading in headings {
@@ -103,6 +110,7 @@ fn read_plan(text: Str, ports: [Text]) -> Plan {
 
   var plan = Plan { names: [], drafts: [], rows: [], ports }
   while reader.next() {
+    refuse_hidden_row(reader.row, names.size, reader.line)
     if reader.row.size != names.size {
       fail csv.ParseError { line: reader.line, kind: :wrong_cell_count }
     }

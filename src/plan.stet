@@ -193,9 +193,10 @@ fn Plan.read_inversion_limits(edit self, max_inversion: Kilograms) {
   @drafts.inversion_limits = limits
 }
 
-// The grid stops at a row that isn't CSV, so that mistake comes after any in the grid's own rows.
+// The grid stops at a row that isn't CSV or may hide another, so that mistake comes after any in
+// the grid's own rows.
 fn Plan.refuse_broken_row(self) {
-  if @written.error is some(error) { fail PlanError.of(error) }
+  if @written.error is some(error) { fail error }
 }
 
 // Puts each stack in the order of its tiers, and checks it.

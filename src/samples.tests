@@ -29,7 +29,7 @@ pub const spaces: List<Text> = all_spaces.char_list().map(space => "{space}")
 
 const bad_cells: List<Text> = [
   "", " ", "x", "-1", "1.5", "1:", "/1", "1000000001", "1000000000", "99999999999999999999", "yess",
-  "SGSI", "a\"b", "\"", "a\rb", "1,2", "\n",
+  "SGSI", "a\"b", "\"", "a\rb", "1,2", "\n", "\"1,2,3,4\n5,6,7,8\"",
 ]
 
 data Style {
