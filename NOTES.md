@@ -4,6 +4,11 @@
 - Is `--min-saving` meant only for valid drafts? Its ticket leaves any stack that saves too little
   as drafted, and doesn't mention overloaded ones. That would break rules 3 and 5, so an overloaded
   draft is repaired whatever it saves.
+- How far should rule 12 go? Ditto marks side by side, as in `",","`, hide a row though no one cell
+  has a row's commas, so those are refused too. But a stray quote that has text after it, as in
+  `"cold`, can't be told from the start of a real note. Among three or more other stray quotes on
+  the same two rows, it can still hide one. Counting the commas in all of a row's cells would stop
+  that, but would refuse more real notes than the ticket allows.
 
 ## Rules that must always hold
 1. Every container stays in its stack. None is lost, and none appears twice.

@@ -176,7 +176,8 @@ put back if the winner saves less than `--min-saving`.
   worse, to save lifts.
 - Ditto marks (`"`) on two rows would read as one quoted cell, with a row hidden in it. So a plan is
   refused if a cell or a heading has both a line break and at least a row's commas, which is one
-  fewer than the header's columns. A real note like that is refused too.
+  fewer than the header's columns. A real note like that is refused too. So is a row that would be
+  two whole rows if the quotes that stand alone in it were ditto marks, as in `",","`.
 - A last row needs no line ending, so a file that's cut short can pass unnoticed. Its missing rows
   put no load on their stack, and a cut that takes a final `yes` takes that container's pin.
 - Any other mistyped name than the look-alikes above, such as `O1` for `01`, is another stack. Its

@@ -75,7 +75,21 @@ pub fn run(
 }
 
 fn refuse_hidden_row(cells: [Text], width: Size, line: Size) {
-  if cells.any(text => (text.has('\n') or text.has('\r')) and text.count(",") >= width - 1) {
+  texts = cells.map(text => text.replace("\r", "\n"))
+
+  // These are the commas on each line, if a quote that stands alone is a ditto mark.
+  var commas: List<Int> = [-1]
+  for text in texts {
+    commas[commas.size - 1] += 1
+    if not (text.starts_with(",") or text.starts_with("\n")) { continue }
+    for byte in text.bytes {
+      if byte == '\n' { commas.push(0) }
+      if byte == ',' { commas[commas.size - 1] += 1 }
+    }
+  }
+
+  if texts.any(text => text.has('\n') and text.count(",") >= width - 1)
+      or commas.count(count => count >= width - 1) >= 2 {
     fail Mistake { line, message: "a quoted cell looks like more than one row" }
   }
 }

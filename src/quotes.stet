@@ -3,16 +3,28 @@
 
 pub const hidden_row = "a quoted cell looks like more than one row"
 
+const line_breaks = ascii_set("\r\n")
+
 // Whether a row with these cells may hold another. The header has `width` cells.
 pub fn hides_row(cells: [Text], width: Size) -> Bool {
-  cells.any(cell => looks_like_rows(cell, width))
+  cells.any(cell => looks_like_rows(cell, width)) or is_rows_with_dittos(cells, width)
 }
 
 fn looks_like_rows(cell: [u8], width: Size) -> Bool {
+  if cell.size < width { return false }  // Most cells are too short to be worth searching.
   cell.find_in(line_breaks) is not none and has_commas_of_row(cell, width)
 }
 
-const line_breaks = ascii_set("\r\n")
+// Ditto marks side by side share a row's commas among several cells. So this puts back the lines as
+// they'd have been typed, with any other cell as a blank, and looks for two whole rows.
+fn is_rows_with_dittos(cells: [Text], width: Size) -> Bool {
+  if cells.count(cell => may_follow_ditto(cell)) < 2 { return false }
+  typed = cells.map(cell => if may_follow_ditto(cell) { cell } else { "" }).join(",")
+  typed.split_in(line_breaks).filter(line => has_commas_of_row(line, width)).size > 1
+}
+
+// Whether the quote that opened this cell stood alone, as a ditto mark does.
+fn may_follow_ditto(cell: Str) -> Bool { cell.get(0) is some(',' | '\r' | '\n') }
 
 fn has_commas_of_row(text: [u8], width: Size) -> Bool {
   text.count(byte => byte == ',') >= width - 1
