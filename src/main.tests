@@ -1218,3 +1218,51 @@ test "whatever cells have ditto marks, a plan that's accepted has all its rows" 
     }
   })
 }
+
+test "a mistyped max_inversion_kg heading is refused" with scenarios {
+  rows = "02-A,2,BOX1,SGSIN,30000,90000,,0\n02-A,4,BOX2,NLRTM,2200,90000,,0\n"
+  heading = each("max_inversion", "Max Inversion (kg)")
+  expect_refusal(
+    "{header.trim_end()}, {heading} \n{rows}",
+    "line 1: heading \"{heading}\" isn't max_inversion_kg",
+  )
+}
+
+test "beside the real column, another heading may mention inversion" with scenarios {
+  draft = """
+    stack,tier,container,destination,weight_kg,limit_kg,pinned,inversion_note,max_inversion_kg
+    02-A,2,BOX1,SGSIN,30000,90000,,deck,0
+    02-A,4,BOX2,NLRTM,2200,90000,,deck,0
+    02-B,2,BOX3,NLRTM,4000,10000,,,
+    02-B,4,BOX4,SGSIN,22000,90000,,,
+    """
+  expected = """
+    Changed stacks, and their extra lifts
+    Stack  Result    Draft  Proposed  Ordering            From the bottom up
+    02-B   repaired      0         1  unloading, bearing  BOX4 BOX3
+
+    Conflicts: unloading order would take fewer extra lifts, but breaks a load limit
+    Stack  Unloading  Proposed  Heavy low  Unloading order would put
+    02-B           0         1          1  22,000 kg on BOX3, limit 10,000 kg
+
+    Weight conflicts: unloading order would take fewer extra lifts, but puts heavy over light
+    Stack  Unloading  Proposed  Allowance  Unloading order would put
+    02-A           0         1          0  BOX1 (30,000 kg) over BOX2 (2,200 kg)
+
+    Stacks
+    kept      1  valid, and no order was found that saves 5 or more
+    improved  0  reordered for fewer extra lifts
+    repaired  1  reordered because the draft broke a load limit
+    flagged   0  no valid order was found
+
+    Extra lifts at each port
+    Port   Unloaded  Draft  Proposed  Saved
+    SGSIN         2      1         2     -1
+    NLRTM         2      0         0      0
+    Total         4      1         2     -1
+    """
+  with_tool(() => {
+    expect run_command("- -p SGSIN,NLRTM --min-saving 5", input: "{draft}\n")
+      == CommandResult { stdout: "{expected}\n" }
+  })
+}
