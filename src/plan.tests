@@ -154,3 +154,22 @@ test "a hidden row comes after an earlier row's mistake, and before its own row'
   )
   expect refusal(headings + rows) == message
 }
+
+test "a heading that mentions inversion is read as the limit or refused, and never ignored" {
+  word = each("inversion", "INVERSION", "InVersion")
+  heading =
+    "{each("", "max_", "Max ", "máx")}{word}{each("", "_kg", "_KG", "_kgs", " (kg)", ", kg")}"
+  space = each("", " ", "\u{a0}")
+  text = "\n\"{space}{heading}{space}\",inversion_note,{headings}7,,S,1,a,A,1,1,\n"
+  if heading.equals_no_case_ascii("max_inversion_kg") {
+    expect parse(text).drafts.inversion_limits == [7]
+  } else {
+    expect refusal(text) == "2: heading \"{heading}\" isn't max_inversion_kg"
+  }
+}
+
+test "other misspellings pass, and a header's other mistakes come first" {
+  expect refusal("max_invertion_kg,{headings}") == "accepted"
+  expect refusal("inversion,stack") == "1: the header has no tier column"
+  expect refusal("inversion,stack,stack") == "1: the header has more than one stack column"
+}
