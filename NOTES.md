@@ -64,6 +64,8 @@
   container, a repeated tier in a stack, and a destination that isn't on the route.
 - A quoted cell that looks like more than one row is named before its row's other mistakes, unless
   the row isn't CSV at all. A CR alone in that cell counts as a line break.
+- Of a header's other mistakes, the first repeated column is named, then a missing one, and then a
+  mistyped `max_inversion_kg`.
 - A stack's second spelling is a mistake in the first row that has it, and is named before that
   row's other mistakes. An id that looks like an earlier one is a repeated container. A stack may
   look like a container.

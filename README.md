@@ -85,6 +85,9 @@ replaces the option, whether it's higher or lower, and works without it. Blank c
 and the column is saved unchanged. Both take whole kilograms, from 0 to 1,000,000,000, and anything
 else exits with 2. A stack with no limit is ordered with no regard to inversion.
 
+If a plan has no `max_inversion_kg` column, any heading that contains `inversion`, in any case, is
+refused. Other misspellings, such as `max_invertion_kg`, are passed through and set no limit.
+
 A stack's **allowance** is its limit, or its draft's inversion if that's more. An order may equal
 its allowance.
 - Of the valid orders tried that are within the allowance, the fewest lifts wins. Valid means within

@@ -73,6 +73,13 @@ pub fn Header.parse(text: Str) -> Header {
     positions[Int(column)] = position else headings.size
   }
 
+  // A mistyped heading would pass through, and its limits would be ignored.
+  if not names.has(Column.max_inversion_kg.name)
+      and names.find_where(name => name.contains("inversion")) is some(at) {
+    heading = unicode.trim(headings[at])
+    fail PlanError { line, message: "heading \"{heading}\" isn't max_inversion_kg" }
+  }
+
   Header { text, headings, positions, result_at: names.find(result_column) else headings.size }
 }
 

@@ -112,6 +112,13 @@ fn read_header(headings: [Text], line: Size) -> List<Text> {
     fail Mistake { line, message: "the header has no {missing} column" }
   }
 
+  for at, name in names {
+    if name.contains("inversion") and not names.has("max_inversion_kg") {
+      message = "heading \"{unicode.trim(headings[at])}\" isn't max_inversion_kg"
+      fail Mistake { line, message }
+    }
+  }
+
   names
 }
 

@@ -50,6 +50,7 @@ fn any_style(edit rng: Rng) -> Style {
     "stack", "tier", "container", "destination", "weight_kg", "limit_kg", "pinned",
   ]
   if rng.chance(0.4) { headings.push("max_inversion_kg") }
+  if rng.chance(0.05) { headings.push("inversion_note") }
   while rng.chance(0.3) { headings.push("note") }
   if rng.chance(0.3) { headings.push("stack_result") }
   if rng.chance(0.4) { rng.shuffle(edit headings) }
