@@ -1266,3 +1266,15 @@ test "beside the real column, another heading may mention inversion" with scenar
       == CommandResult { stdout: "{expected}\n" }
   })
 }
+
+test "a repeated option doesn't replace the first" with scenarios {
+  (options, name) = each(
+    ("--ports SGSIN,NLRTM -p NLRTM,SGSIN", "--ports"),
+    ("-p SGSIN,NLRTM --max-inversion 0 --max-inversion 50000", "--max-inversion"),
+  )
+  draft = "{header}03-A,2,BOX1,SGSIN,30000,90000,\n03-A,4,BOX2,NLRTM,2200,90000,\n"
+  with_tool(() => {
+    expect run_command("- {options}", input: draft)
+      == refusal("{name} was given twice (see --help)")
+  })
+}
