@@ -40,7 +40,8 @@ Total        13      6         2      4
 `--ports` lists the calls in order. `--summary` leaves out the changed stacks and the conflicts.
 `--out` saves the plan with its new tiers, and with each stack's result in a `stack_result` column.
 `--max-inversion KG` limits [heavy over light](#heavy-over-light). `--min-saving N` skips
-[changes that save too little](#changes-that-save-too-little).
+[changes that save too little](#changes-that-save-too-little). An option that takes a value is
+refused if it's given twice.
 
 The exit code is 0 if every stack is valid, 1 if any is flagged (as in this example), 2 for bad
 input, and 3 if the output couldn't be written.

@@ -181,7 +181,7 @@ fn main() -> u8 { restack(pieces.usual_size) }
 
 // Tests pass a small `piece_size`, so that a short plan has many pieces.
 fn restack(piece_size: Size) -> u8 {
-  options = cli.read<Options>("restack") catch e { return cli.report(e) }
+  options = cli.read<Options>("restack", reject_repeats: true) catch e { return cli.report(e) }
   route = Route.parse(options.ports) catch e {
     return cli.report(cli.invalid("restack", e.message))
   }

@@ -1278,3 +1278,27 @@ test "a repeated option doesn't replace the first" with scenarios {
       == refusal("{name} was given twice (see --help)")
   })
 }
+
+test "no option may be given a value twice, by either name, even the same one" with scenarios {
+  (long, short, value) = each(
+    ("--ports", "-p", ports),
+    ("--out", "-o", "new.csv"),
+    ("--max-inversion", "--max-inversion", "5"),
+    ("--min-saving", "--min-saving", "5"),
+  )
+  forms = ["{long} {value}", "{long}={value}", "{short} {value}"]
+  var options = "{forms[each(0..3)]} draft.csv {forms[each(0..3)]}"
+  if long != "--ports" { options.add(" -p {ports}") }
+  if long != "--out" { options.add(" -o new.csv") }
+  with_tool(() => {
+    expect run_command(options) == refusal("{long} was given twice (see --help)")
+    expect read_file("new.csv") is none
+  })
+}
+
+test "--summary has no value, so it may be repeated" with scenarios {
+  with_tool(() => {
+    expect run_command("draft.csv -p {ports} --summary --summary")
+      == run_command("draft.csv -p {ports} --summary")
+  })
+}
