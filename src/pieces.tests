@@ -73,3 +73,24 @@ test "the answer is the same however the cores take their turns" {
     expect solved(long_plan()).proposed.flatten().utf8_lossy() == expected
   })
 }
+
+// The long plan, with a column of quoted notes at this position.
+fn with_notes(position: Size, notes: [Text]) -> Text {
+  var text = ""
+  for row, line in long_plan().lines() {
+    var cells: List<Text> = line.split(',').map(cell => "{cell}")
+    note: Text = if row == 0 { "note" } else { notes[(row - 1) % notes.size] }
+    cells.insert(position, if note == "" { "" } else { "\"{note.replace("\"", "\"\"")}\"" })
+    text.add("{cells.join(",")}\n")
+  }
+
+  text
+}
+
+test "notes with line breaks don't stop a plan from being done in pieces" {
+  notes: List<Text> = each(["x\ny"], ["", "", "", "reefer\nkeep at 4 C\ncall agent"])
+  text = with_notes(7, notes)
+  results = solved(text)
+  expect results.excerpts.size > 10
+  expect results.proposed.flatten().utf8_lossy() == plain.run(text, ["A", "B"], false).proposed
+}
