@@ -1,3 +1,4 @@
+import sim
 import ./plain
 
 const headings = "stack,tier,container,destination,weight_kg,limit_kg,pinned\n"
@@ -22,6 +23,12 @@ fn job() -> Job {
 
 fn solved(text: Str) -> Results { solve(:memory(copy text.bytes), job(), none) }
 
+fn expect_in_pieces(text: Str) {
+  results = solved(text)
+  expect results.excerpts.size > 10
+  expect results.proposed.flatten().utf8_lossy() == plain.run(text, ["A", "B"], false).proposed
+}
+
 test "a plan whose stacks are together is done in pieces, however it's written" {
   plan = long_plan()
   text: Text = each(
@@ -42,9 +49,7 @@ test "a plan whose stacks are together is done in pieces, however it's written" 
     plan + List.filled_by(50, tier => "tall,{tier},T{tier},A,1,99,\n").join("") + "Z,1,Z,A,1,1,\n",
   )
 
-  results = solved(text)
-  expect results.excerpts.size > 10
-  expect results.proposed.flatten().utf8_lossy() == plain.run(text, ["A", "B"], false).proposed
+  expect_in_pieces(text)
 }
 
 test "a container or a stack that comes again is noticed, from any piece" {
@@ -89,8 +94,16 @@ fn with_notes(position: Size, notes: [Text]) -> Text {
 
 test "notes with line breaks don't stop a plan from being done in pieces" {
   notes: List<Text> = each(["x\ny"], ["", "", "", "reefer\nkeep at 4 C\ncall agent"])
-  text = with_notes(7, notes)
-  results = solved(text)
-  expect results.excerpts.size > 10
-  expect results.proposed.flatten().utf8_lossy() == plain.run(text, ["A", "B"], false).proposed
+  expect_in_pieces(with_notes(7, notes))
+}
+
+// A note's lines may look like rows, or like the ends of other notes, and may be long.
+fn any_note() -> Text {
+  parts: List<Text> = ["\n", "\n", "\r\n", ",", "\"", "S1", "S2,0,C9", " ", "é", "n\n".repeat(300)]
+  note = List.filled_by(Sim.below(10), _ => sim.one_of(parts)).join("")
+  if note.count(",") < 7 { note } else { note.replace("\r", "").replace("\n", "") }
+}
+
+test "nor do any other notes that are accepted, in any column" (size: u8) {
+  expect_in_pieces(with_notes(Sim.below(8), List.filled_by(1 + size % 7, _ => any_note())))
 }
