@@ -14,6 +14,7 @@ import ./listing { Listing }
 import ./names { Keys }
 import ./plan { Buffers, Plan }
 import ./proposed
+import ./quotes { looks_like_rows }
 import ./report { Excerpt }
 import ./route { Route }
 import ./source { Source }
@@ -42,6 +43,8 @@ pub data Results { excerpts: List<Excerpt> = [], proposed: List<List<u8>> = [] }
 // What every piece needs.
 type Shared { source: read Source, job: read Job, header: Header, seed: u64 }
 
+data Piece { span: Span, kit: Kit }  // Its bytes are in the kit's buffers.
+
 data Solved { span: Span, excerpt: Excerpt, proposed: List<u8>, names: Fingerprints }
 
 data Gathered {
@@ -58,7 +61,9 @@ port type Shelf { kits: List<Kit> = [], rows: List<List<u8>> = [] }
 
 pub data Kit { buffers: Buffers = Buffers {}, listing: Listing = Listing.new() }
 
-pub fn Shelf.borrow(edit self) -> (Kit, List<u8>) { (@kits.pop() else Kit {}, @rows.pop() else []) }
+pub fn Shelf.borrow_kit(edit self) -> Kit { @kits.pop() else Kit {} }
+
+pub fn Shelf.borrow_rows(edit self) -> List<u8> { @rows.pop() else [] }
 
 pub fn Shelf.return_kit(edit self, take kit: Kit) { @kits.push(kit) }
 
@@ -95,54 +100,80 @@ fn Shared.solve_all(self, out: read OpenFile?) -> Gathered {
     (edit at) => @next_piece(edit at),
     :in_order,
     start,
-    (take span) => @solve(span),
+    (take piece) => @solve(piece),
     (edit so_far, take solved) => so_far.add(solved, out),
   )
 
   gathered
 }
 
-fn Shared.next_piece(self, edit at: Size) -> Span? {
+// Reads the next piece. It starts with a row, so its quotes show which line breaks are in a cell.
+fn Shared.next_piece(self, edit at: Size) -> Piece? {
   if at == @source.size() { return none }
-  start = at
-  at = @stack_start_after(min(start + @job.piece_size, @source.size()))
-  Span { start, size: at - start }
+  (start, place) = (at, min(at + @job.piece_size, @source.size()))
+  var kit = Spares.borrow_kit()
+  edit bytes = kit.buffers.bytes
+  @source.read(start, place, edit bytes)
+  bytes.append(@read_to_new_stack(place, has_open_quote(bytes)))
+  at += bytes.size
+  Piece { span: Span { start, size: at - start }, kit }
 }
 
-// Finds where a stack seems to start, soon after this place, or else the end of the plan. A line
-// break in a quoted cell can mislead this. But then a piece ends with its quote open, or two pieces
-// have the same stack, and both of those are refused.
-fn Shared.stack_start_after(self, place: Size) -> Size {
+simd fn has_open_quote(bytes: [u8]) -> Bool {
+  var is_open = u8(0)
+  for byte in bytes { is_open ^= u8(byte == '"') }
+  is_open == 1
+}
+
+// Returns the bytes from this place until a stack starts, soon after it, or else the plan ends.
+fn Shared.read_to_new_stack(self, place: Size, starts_quoted: Bool) -> List<u8> {
   var size = 1024, bytes = List<u8>()
   while size <= max_stack_size {
     @source.read(place, min(place + size, @source.size()), edit bytes)
-    if find_new_stack(bytes, @header) is some(offset) { return place + offset }
-    if place + size >= @source.size() { return @source.size() }
+    if find_new_stack(bytes, starts_quoted, @header) is some(offset) { return bytes[..offset] }
+    if place + size >= @source.size() { return bytes }
     size *= 4
   }
 
   fail NotInPieces {}
 }
 
-// Returns the start of a line whose stack differs from the one before it. The first and last lines
-// may be only parts of rows, so they aren't looked at.
-fn find_new_stack(bytes: [u8], header: Header) -> Size? {
-  var start = (try bytes.find('\n')) + 1, previous: List<u8>? = none
-  while bytes[start..].find('\n') is some(size) {
-    if stack_on(bytes[start..start + size + 1], header) is some(name) {
-      if previous is some(before) and name != before { return start }
-      previous = name
-    }
-
-    start += size + 1
+// Returns the start of a row whose stack differs from the one before it. The first and last rows
+// may be cut off, so they aren't looked at.
+fn find_new_stack(bytes: [u8], starts_quoted: Bool, header: Header) -> Size? {
+  starts = row_starts(bytes, starts_quoted, header.headings.size)
+  var previous: List<u8>? = none
+  for next in 1..starts.size {
+    start = starts[next - 1]
+    name = stack_on(bytes[start..starts[next]], header) else continue
+    if previous is some(before) and name != before { return start }
+    previous = name
   }
 
   none
 }
 
-// Returns none for a line that isn't a whole row.
-fn stack_on(line: [u8], header: Header) -> List<u8>? {
-  (text, column) = (try line.utf8(), header.position(:stack))
+// Returns the position after each LF that isn't in a quoted cell.
+fn row_starts(bytes: [u8], starts_quoted: Bool, width: Size) -> List<Size> {
+  var starts = List<Size>(), is_quoted = starts_quoted, at = 0
+  for part in bytes.split('"') {
+    if not is_quoted {
+      for offset, byte in part {
+        if byte == '\n' { starts.push(at + offset + 1) }
+      }
+    } else if looks_like_rows(part, width) {
+      fail NotInPieces {}  // Otherwise a stray quote would make the rest of the plan one piece.
+    }
+
+    (is_quoted, at) = (not is_quoted, at + part.size + 1)
+  }
+
+  starts
+}
+
+// Returns none for a blank line, or a row whose stack can't be read.
+fn stack_on(row: [u8], header: Header) -> List<u8>? {
+  (text, column) = (try row.utf8(), header.position(:stack))
   if not text.has('"') {
     name = unicode.trim(try text.split(',').get(column))
     return if name.is_empty() { none } else { copy name.bytes }
@@ -152,15 +183,20 @@ fn stack_on(line: [u8], header: Header) -> List<u8>? {
   copy unicode.trim(try (try rows.first()).get(column)).bytes
 }
 
-fn Shared.read(self, piece: Span, take spare: Buffers) -> Plan {
-  var buffers = spare
-  @source.read(piece.start, piece.end(), edit buffers.bytes)
+fn Shared.parse(self, take buffers: Buffers) -> Plan {
   Plan.parse_piece(@header, buffers, @job.route, @job.max_inversion)
 }
 
-fn Shared.solve(self, span: Span) -> Solved {
-  (kit, spare_rows) = Spares.borrow()
-  plan = @read(span, take kit.buffers)
+fn Shared.read(self, piece: Span) -> Plan {
+  var buffers = Buffers {}
+  @source.read(piece.start, piece.end(), edit buffers.bytes)
+  @parse(buffers)
+}
+
+fn Shared.solve(self, take piece: Piece) -> Solved {
+  Piece { span, kit } = take piece
+  spare_rows = Spares.borrow_rows()
+  plan = @parse(take kit.buffers)
   var listing = take kit.listing
   stowed = stowage.stow(plan.drafts, @job.route.names.size, @job.min_saving)
   solved = Solved {
@@ -225,7 +261,7 @@ fn Shared.refuse_repeats(self, spans: [Span], names: [Fingerprints]) {
 
 // Reads a piece again, and returns the keys of its ids and stacks that have this fingerprint.
 fn Shared.names_with(self, wanted: Fingerprint, piece: Span) -> List<(Column, List<u8>)> {
-  plan = @read(piece, Buffers {})
+  plan = @read(piece)
   ((ids, stacks), id_count) = (keys_of(plan), plan.grid().row_count)
   var found = List<(Column, List<u8>)>()
   for at, each_one in @fingerprints(plan) {

@@ -68,7 +68,7 @@ test "names that only share a fingerprint aren't taken for a repeat" {
   spans = [Span { start: 0, size: first.size }, Span { start: first.size, size: second.size }]
   expect shared.names_with(0, spans[0]).size == 2 and shared.names_with(0, spans[1]).size == 1
 
-  names = spans.map(span => Fingerprints.of(shared.fingerprints(shared.read(span, Buffers {}))))
+  names = spans.map(span => Fingerprints.of(shared.fingerprints(shared.read(span))))
   shared.refuse_repeats(spans, names)
 }
 
@@ -106,4 +106,9 @@ fn any_note() -> Text {
 
 test "nor do any other notes that are accepted, in any column" (size: u8) {
   expect_in_pieces(with_notes(Sim.below(8), List.filled_by(1 + size % 7, _ => any_note())))
+}
+
+test "the search for a stack gives up soon after a stray quote" {
+  rows = long_plan().trim_prefix(headings)
+  expect find_new_stack(rows[..100], true, Header.parse(headings)) fails NotInPieces {}
 }

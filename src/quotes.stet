@@ -10,7 +10,7 @@ pub fn hides_row(cells: [Text], width: Size) -> Bool {
   cells.any(cell => looks_like_rows(cell, width)) or is_rows_with_dittos(cells, width)
 }
 
-fn looks_like_rows(cell: [u8], width: Size) -> Bool {
+pub fn looks_like_rows(cell: [u8], width: Size) -> Bool {
   if cell.size < width { return false }  // Most cells are too short to be worth searching.
   cell.find_in(line_breaks) is not none and has_commas_of_row(cell, width)
 }
