@@ -36,6 +36,12 @@ def with_second_container_last(lines):
     return lines[:2] + lines[3:] + [lines[2]]
 
 
+def with_notes(lines):
+    yield b"note,note," + lines[0]
+    for at, line in enumerate(lines[1:]):
+        yield b'"row\n%d",%b,%b' % (at, b"" if at % 100 else b'"reefer\n4 C, dry\n"', line)
+
+
 draft = [f"{row}\n".encode() for row in fleet.rows(300_000)]
 write("together.csv", draft)
 in_pieces = run("together.csv", "new.csv")
@@ -74,6 +80,13 @@ assert sparing_whole.stdout == sparing_pieces.stdout != limited_pieces.stdout
 assert read("whole.csv") == with_second_container_last(read("limited-new.csv"))
 del limited
 
+# Notes with line breaks, in two columns with one name, change nothing and are saved as they were.
+write("notes.csv", with_notes(draft))
+noted = run("notes.csv", "whole.csv")
+assert (noted.returncode, noted.stderr, noted.stdout) == (1, in_pieces.stderr, in_pieces.stdout)
+assert b"".join(read("whole.csv")) == b"".join(with_notes(proposed))
+os.remove("notes.csv")
+
 # A file that's replaced keeps its mode, and a link stays a link.
 os.chmod("whole.csv", 0o640)
 assert run("-", "whole.csv", input=b"".join(draft)).stdout == in_pieces.stdout
@@ -106,6 +119,15 @@ for last, problem in [
     assert (refused.returncode, refused.stdout) == (2, b"")
     assert refused.stderr.decode() == f"restack: line {len(draft) + 1}: {problem} on line 2\n"
     assert read("new.csv") == proposed and sorted(os.listdir()) == names
+
+# Nor do ditto marks on the last two lines.
+write("ditto.csv", draft + [b'",98,one,' + rest, b'",99,two,' + rest])
+refused = run("ditto.csv", "new.csv")
+os.remove("ditto.csv")
+assert (refused.returncode, refused.stdout) == (2, b"")
+assert refused.stderr.decode() == (
+    f"restack: line {len(draft) + 1}: a quoted cell looks like more than one row\n")
+assert read("new.csv") == proposed and sorted(os.listdir()) == names
 
 # Nor does a write that fails partway, here at a limit on the size of a file.
 limit = 20 << 20
