@@ -1,9 +1,6 @@
 # Notes
 
 ## Open questions about the spec
-- Is `--min-saving` meant only for valid drafts? Its ticket leaves any stack that saves too little
-  as drafted, and doesn't mention overloaded ones. That would break rules 3 and 5, so an overloaded
-  draft is repaired whatever it saves.
 - How far should rule 12 go? Ditto marks side by side, as in `",","`, hide a row though no one cell
   has a row's commas, so those are refused too. But a stray quote that has text after it, as in
   `"cold`, can't be told from the start of a real note. Among three or more other stray quotes on
@@ -57,9 +54,8 @@
 - A weight, a limit and a whole stack's weight are each at most 1,000,000,000 kg, so that they fit
   in a 32-bit vector lane. A plan with more is refused.
 - A load may equal its limit. It's the weight of everything above, without the container's own.
-- Tier numbers may skip, as 02, 04 and 82 do, and everything with one stack name is one pile. So a
-  hold and the deck above it need different names. A container only moves to a tier that its stack
-  already uses.
+- Tier numbers may skip, as 02, 04 and 82 do, and everything with one stack name is one pile. A
+  container only moves to a tier that its stack already uses.
 - One mistake refuses the whole plan, with its line. That includes a missing column, a repeated
   container, a repeated tier in a stack, and a destination that isn't on the route.
 - A quoted cell that looks like more than one row is named before its row's other mistakes, unless

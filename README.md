@@ -173,6 +173,12 @@ put back if the winner saves less than `--min-saving`.
 - Only those orderings are tried. On bench/fleet.py's plan, they take about 1% more lifts than the
   best possible orders, and up to ten more in one stack. With `--max-inversion 5000`, they take
   about 2% more than the best that are within the allowances.
+- Orders are chosen with no regard to how many containers move.
+- A looser inversion limit can cost lifts, since it changes the order that the steady ordering
+  tries.
+- A hold and its deck need different stack names, or they may trade containers.
+- A passed-through column that describes a position, such as a slot, isn't updated.
+- A weight of 0 is taken as real, so one that stands for "not weighed yet" can hide an overload.
 - A stack's height has no limit, so a wrong `stack` column isn't caught by that.
 - The ship's stability isn't considered. With no inversion limit, 30,000 kg may go on top of
   2,200 kg to save one lift, with no conflict shown.
