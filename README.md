@@ -187,7 +187,8 @@ put back if the winner saves less than `--min-saving`.
 - Ditto marks (`"`) on two rows would read as one quoted cell, with a row hidden in it. So a plan is
   refused if a cell or a heading has both a line break and at least a row's commas, which is one
   fewer than the header's columns. A real note like that is refused too. So is a row that would be
-  two whole rows if the quotes that stand alone in it were ditto marks, as in `",","`.
+  two whole rows if the quotes that stand alone in it were ditto marks, as in `",","`. Four or more
+  stray quotes on two rows can still hide one, if any has text after it, as in `"cold`.
 - A last row needs no line ending, so a file that's cut short can pass unnoticed. Its missing rows
   put no load on their stack, and a cut that takes a final `yes` takes that container's pin.
 - Any other mistyped name than the look-alikes above, such as `O1` for `01`, is another stack. Its
@@ -206,7 +207,7 @@ a mistake, it's read again whole, on one core. The answers are the same either w
 | 300,000 stacks (96 MB), with `--out`, on four cores | Time | Memory |
 |-|-|-|
 | Each stack's rows together | 0.15 s | 65 MB |
-| The same, with quotes or accents on every row | 0.3 s | 75 MB |
+| The same, with quotes, accents or a two-line note on every row | 0.3 s | 75 MB |
 | Rows shuffled | 2.1 s | 500 MB |
 
 With inversion limits, the first two take up to about half as long again, mostly for the longer
@@ -286,6 +287,12 @@ saved plan or printed a report:
 - Reading `--min-saving`, and passing it on for every piece of the plan.
 - Refusing names that look alike, and no others. Generated pairs of names are put in any two rows of
   a plan, whole and in pieces, and a script has them at the two ends of 300,000 stacks.
+- Refusing a row that's hidden in a quoted cell, a mistyped `max_inversion_kg`, and a repeated
+  column or option. Generated plans have ditto marks in any cells, and one that's accepted has to be
+  saved with all its rows.
+- Reading each container's passed-through cells, whatever their columns are called.
+- A plan with line breaks in its notes is still done in pieces. Time and memory are measured by
+  hand.
 - `--out` doesn't overwrite the draft.
 - Laying out and printing the report, with its `Saved` column and `Total` row, what `--summary`
   keeps, the saved plan's header, and the exit code. On generated plans, whole and in pieces, all
