@@ -83,8 +83,8 @@ not, or else 0.
 `--max-inversion KG` sets a limit on it for every stack. The `max_inversion_kg` column sets one for
 a single stack, such as a deck that's stricter than its hold. The smallest value on a stack's rows
 replaces the option, whether it's higher or lower, and works without it. Blank cells say nothing,
-and the column is saved unchanged. Both take whole kilograms, from 0 to 1,000,000,000, and anything
-else exits with 2. A stack with no limit is ordered with no regard to inversion.
+and the column is saved unchanged. Both take whole kilograms, from 0 to 1,000,000,000, in digits
+alone, and anything else exits with 2. A stack with no limit is ordered with no regard to inversion.
 
 If a plan has no `max_inversion_kg` column, any heading that contains `inversion`, in any case, is
 refused. Other misspellings, such as `max_invertion_kg`, are passed through and set no limit.
@@ -193,8 +193,11 @@ put back if the winner saves less than `--min-saving`.
   put no load on their stack, and a cut that takes a final `yes` takes that container's pin.
 - Any other mistyped name than the look-alikes above, such as `O1` for `01`, is another stack. Its
   row's weight is then hidden from the real one.
+- Ids that differ by inner spaces, such as `MSKU1234567` and `MSKU 123456 7`, are different
+  containers. One space and two differ as well.
 - A plan that's saved to standard output, by `--out /dev/stdout`, is followed by the report. So it
   can't be piped into another run as it is.
+- `--out x > x` loses the report without a word, and leaves only the saved plan in `x`.
 
 ## Speed
 A long plan is cut into pieces of whole stacks. Every core reads, sorts and writes pieces, and the
