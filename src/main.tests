@@ -9,13 +9,12 @@ import server/scenarios {
 }
 import ./model { SmallSaving, SmallWeight }
 import ./plain
-import ./samples
+import ./samples { header }
 import ./spellings
 
 const example: [u8] = embed "../examples/draft.csv"
 const example_report: [u8] = embed "../examples/report.txt"
 const example_proposal: [u8] = embed "../examples/proposed.csv"
-const header = "stack,tier,container,destination,weight_kg,limit_kg,pinned\n"
 const ports = "SGSIN,AEJEA,NLRTM"
 
 fn example_text() -> Text { example.utf8_lossy() }
@@ -364,12 +363,7 @@ test "--max-inversion takes only whole kilograms, up to a billion" with scenario
   })
 }
 
-fn plan_in_pieces() -> Text {
-  header
-    + List
-      .filled_by(30, row => "S{row / 3},{row % 3},container-{row},{["A", "B"][row % 2]},1,9,\n")
-      .join("")
-}
+fn plan_in_pieces() -> Text { samples.stacks_of_three(15) }
 
 test "a plan in pieces gets the same report without --out" (seed: u32, is_summary: Bool)
     with scenarios {
@@ -436,7 +430,7 @@ test "a header that's longer than a piece, or has a column twice, is read as usu
 test "a byte that isn't UTF-8 is refused, in the header or in any piece" with scenarios {
   var input = copy plan_in_pieces().replace("\n", ",note\n").bytes
   row_ends = List.filled_by(input.size, at => at).filter(at => input[at] == '\n')
-  input[row_ends[each(0, 1, 15, 30)] - 1] = 0xff
+  input[row_ends[each(0, 1, 22, 45)] - 1] = 0xff
   with_small_pieces(() => {
     expect run_command("- -p A,B -o new.csv", input: input)
       == CommandResult { exit_code: 2, stderr: "restack: the plan isn't UTF-8 text\n" }
@@ -460,11 +454,10 @@ fn expect_files(names: [Text]) {
 
 test "a mistake in the last piece leaves no file behind" with scenarios {
   with_small_pieces(() => {
-    result =
-      run_command("- -p A,B -o new.csv", input: plan_in_pieces() + "T,1,container-0,A,1,9,\n")
+    result = run_command("- -p A,B -o new.csv", input: plan_in_pieces() + "T,1,C0,A,1,9,\n")
     expect result == CommandResult {
       exit_code: 2,
-      stderr: "restack: line 32: container \"container-0\" is already on line 2\n",
+      stderr: "restack: line 47: container \"C0\" is already on line 2\n",
     }
 
     expect_files([])

@@ -1,14 +1,9 @@
 import sim
 import ./plain
+import ./samples
 
-const headings = "stack,tier,container,destination,weight_kg,limit_kg,pinned\n"
-
-// Forty stacks of three, in about twenty pieces.
-fn long_plan() -> Text {
-  rows =
-    List.filled_by(120, row => "S{row / 3},{row % 3},C{row},{["A", "B"][row % 2]},{row},150,\n")
-  headings + rows.join("")
-}
+// This has about twenty pieces.
+fn long_plan() -> Text { samples.stacks_of_three(40) }
 
 fn job() -> Job {
   Job {
@@ -64,7 +59,7 @@ test "names that only share a fingerprint aren't taken for a repeat" {
   (first, second) = ("S,1,SEEDSEED1,A,1,1,\nS,2,SEEDSEED2,A,1,1,\n", "T,1,SEEDSEED3,A,1,1,\n")
   source: Source = :memory(concat([first, second]))
   small_job = job()
-  shared = Shared { source, job: small_job, header: Header.parse(headings), seed }
+  shared = Shared { source, job: small_job, header: Header.parse(samples.header), seed }
   spans = [Span { start: 0, size: first.size }, Span { start: first.size, size: second.size }]
   expect shared.names_with(0, spans[0]).size == 2 and shared.names_with(0, spans[1]).size == 1
 
@@ -109,6 +104,6 @@ test "nor do any other notes that are accepted, in any column" (size: u8) {
 }
 
 test "the search for a stack gives up soon after a stray quote" {
-  rows = long_plan().trim_prefix(headings)
-  expect find_new_stack(rows[..100], true, Header.parse(headings)) fails NotInPieces {}
+  rows = long_plan().trim_prefix(samples.header)
+  expect find_new_stack(rows[..100], true, Header.parse(samples.header)) fails NotInPieces {}
 }

@@ -1,4 +1,4 @@
-const headings = "stack,tier,container,destination,weight_kg,limit_kg,pinned\n"
+import ./samples { header }
 
 fn parse(text: Str) -> Plan { Plan.parse(text, Route.parse("A,B"), 500) }
 
@@ -12,7 +12,7 @@ fn refusal(text: Str) -> Text {
 }
 
 test "rows come in any order, and tiers are numbers that may skip" {
-  plan = parse(headings + "S2,10,top,A,1,2,\nS1,82,only,B,3,4,no\nS2,08,bottom,B,5,6,yes\n")
+  plan = parse(header + "S2,10,top,A,1,2,\nS1,82,only,B,3,4,no\nS2,08,bottom,B,5,6,yes\n")
   expect plan.stack_names() == ["S2", "S1"]
   expect plan.drafts.get(0) == [
     Container { row: 2, port: 1, weight: 5, limit: 6, is_pinned: true },
@@ -33,9 +33,9 @@ test "a spreadsheet's export is read, with its columns in any order" {
 }
 
 test "a plan may be empty, but it needs every column" {
-  expect parse(headings).drafts.count() == 0
+  expect parse(header).drafts.count() == 0
   expect refusal("") == "1: the header has no stack column"
-  expect refusal(headings.replace("pinned", "pin")) == "1: the header has no pinned column"
+  expect refusal(header.replace("pinned", "pin")) == "1: the header has no pinned column"
 }
 
 test "each mistake is refused with its line" {
@@ -56,11 +56,11 @@ test "each mistake is refused with its line" {
     ("S,2,c2,A,1,1,,", "a row has a different number of cells than the header"),
     ("S,2,\"c2,A,1,1,", "a quote isn't closed"),
   )
-  expect refusal("{headings}S,1,c1,A,1,1,\n{row}\n") == "3: {message}"
+  expect refusal("{header}S,1,c1,A,1,1,\n{row}\n") == "3: {message}"
 }
 
 test "a second spelling is a mistake in its row, and names the first row with the first" {
-  rows = "{headings}S,1,c1,A,1,1,\nS,1,c2,A,1,1,\n"  // A repeated tier is found after any row's.
+  rows = "{header}S,1,c1,A,1,1,\nS,1,c2,A,1,1,\n"  // A repeated tier is found after any row's.
   (more, message) = each(
     ("s,2,c3,A,1,1,\ns,3,c4,A,1,1,", `4: stack "s" looks like "S" on line 2`),
     ("s,2,c3,C,1,1,", `4: stack "s" looks like "S" on line 2`),
@@ -84,37 +84,37 @@ test "a name with nothing visible in it isn't blank, and looks like any other su
     ("\u{ad},2,c2,A,1,1,", `3: stack "<U+00AD>" looks like "<U+200B>" on line 2`),
     ("S,2,\u{e0041},A,1,1,", `3: container "<U+E0041>" is already on line 2`),
   )
-  expect refusal("{headings}\u{200b},1,\u{200b},A,1,1,\n{row}\n") == message
+  expect refusal("{header}\u{200b},1,\u{200b},A,1,1,\n{row}\n") == message
 }
 
-expect refusal("{headings}S,1,c1,A,1000000000,1000000000,\n") == "accepted"
+expect refusal("{header}S,1,c1,A,1000000000,1000000000,\n") == "accepted"
 
-const limit_headings: Text = "{headings.trim_end()}, Max_Inversion_KG\n"
+const limit_header: Text = "{header.trim_end()}, Max_Inversion_KG\n"
 
 test "a stack's inversion limit is the smallest on its rows, or else the one for the whole plan" {
   rows = "S,1,a,A,1,1,,900\nT,1,b,A,1,1,,\nU,1,c,A,1,1,,\u{a0}\nS,2,d,A,1,1,, 0 \n"
     + "T,2,e,A,1,1,,1000000000\nS,3,f,A,1,1,,7\n"
-  expect parse(limit_headings + rows).drafts.inversion_limits == [0, 1_000_000_000, 500]
-  expect parse("{headings}S,1,a,A,1,1,\n").drafts.inversion_limits == [500]
+  expect parse(limit_header + rows).drafts.inversion_limits == [0, 1_000_000_000, 500]
+  expect parse("{header}S,1,a,A,1,1,\n").drafts.inversion_limits == [500]
 }
 
 test "a bad inversion limit is refused as a bad weight is" {
   cell = each("5t", "-1", "+5", "1.5", "1000000001", "99999999999999999999")
-  expect refusal("{limit_headings}S,1,a,A,1,1,,0\nS,2,b,A,1,1,,{cell}\n")
+  expect refusal("{limit_header}S,1,a,A,1,1,,0\nS,2,b,A,1,1,,{cell}\n")
     == "3: max_inversion_kg \"{cell}\" isn't a whole number from 0 to 1,000,000,000"
 }
 
 test "it comes after its row's other mistakes, and before a later row's or a stack's" {
   later = each("S,2,c,A,1,1,,y", "S,1,c,A,1,1,,", "s,2,c,A,1,1,,", "S,2,c,C,1,1,,", "S,2,\"c")
-  expect refusal("{limit_headings}S,1,a,A,1,1,,\nT,1,b,A,1,1,,x\n{later}\n")
+  expect refusal("{limit_header}S,1,a,A,1,1,,\nT,1,b,A,1,1,,x\n{later}\n")
     .starts_with(`3: max_inversion_kg "x"`)
-  expect refusal("{limit_headings}S,x,a,A,1,1,,x\n") == `2: tier "x" isn't a whole number`
+  expect refusal("{limit_header}S,x,a,A,1,1,,x\n") == `2: tier "x" isn't a whole number`
 }
 
 test "no column that's read or written may come twice, however it's spelled" {
   name: Text = each(Column.all.map(column => column.name) + ["stack_result"])
   again: Text = each(name, name.upper_ascii(), " {name}\u{a0}", "\"{name}\"")
-  all = "{limit_headings.trim_end()},Ref,Ref,stack_result"
+  all = "{limit_header.trim_end()},Ref,Ref,stack_result"
   expect refusal(each("\n{again},{all}\n", "\n{all},{again}\n"))
     == "2: the header has more than one {name} column"
 }
@@ -126,7 +126,7 @@ test "a cell or a heading is refused for having both a line break and a row's co
   note = "\"a{line_break}{"b,".repeat(commas)}c\""
   (row, column) = (each(0, 1, 2), each(0, 2))
   var rows: List<List<Text>> = [
-    ["first", headings.trim_end(), "last"],
+    ["first", header.trim_end(), "last"],
     ["\"1,2,3,4\n5,6,7,8\"", "S,1,a,A,1,1,", "\"1,2,3,4,5,6,7,8,9\""],
     ["", "S,2,b,A,1,1,", ""],
   ]
@@ -137,13 +137,13 @@ test "a cell or a heading is refused for having both a line break and a row's co
 
 test "ditto marks side by side are refused, though no one cell has a row's commas" {
   (upper, lower) = each((`",","`, `",","`), (`x,",y`, `",","`), (`",","`, `40",","`))
-  expect refusal("{headings.trim_end()},a,b,c\nS,1,a,A,1,1,,{upper}\nS,2,b,A,1,1,,{lower}\n")
+  expect refusal("{header.trim_end()},a,b,c\nS,1,a,A,1,1,,{upper}\nS,2,b,A,1,1,,{lower}\n")
     == "2: {hidden_row}"
 }
 
 test "notes that only start as a ditto mark's cell would are accepted" {
   notes = each("\"\nx\",\"1,2,3,4,5,6,7,8,9,10\",", "\",,,,,\n\",\",,,,,\n\",\",\"")
-  expect refusal("{headings.trim_end()},a,b,c\nS,1,a,A,1,1,,{notes}\n") == "accepted"
+  expect refusal("{header.trim_end()},a,b,c\nS,1,a,A,1,1,,{notes}\n") == "accepted"
 }
 
 test "a hidden row comes after an earlier row's mistake, and before its own row's others" {
@@ -152,7 +152,7 @@ test "a hidden row comes after an earlier row's mistake, and before its own row'
     ("S,1,a,A,1,1,\ns,2,b,\",1,1,\nS,3,c,\",1,1,", "3: {hidden_row}"),
     ("S,1,a,A,1,1,\nS,2,\",A,1,1,\nS,3,c,A,1,\",", "3: {hidden_row}"),
   )
-  expect refusal(headings + rows) == message
+  expect refusal(header + rows) == message
 }
 
 test "a heading that mentions inversion is read as the limit or refused, and never ignored" {
@@ -160,7 +160,7 @@ test "a heading that mentions inversion is read as the limit or refused, and nev
   heading =
     "{each("", "max_", "Max ", "máx")}{word}{each("", "_kg", "_KG", "_kgs", " (kg)", ", kg")}"
   space = each("", " ", "\u{a0}")
-  text = "\n\"{space}{heading}{space}\",inversion_note,{headings}7,,S,1,a,A,1,1,\n"
+  text = "\n\"{space}{heading}{space}\",inversion_note,{header}7,,S,1,a,A,1,1,\n"
   if heading.equals_no_case_ascii("max_inversion_kg") {
     expect parse(text).drafts.inversion_limits == [7]
   } else {
@@ -169,7 +169,7 @@ test "a heading that mentions inversion is read as the limit or refused, and nev
 }
 
 test "other misspellings pass, and a header's other mistakes come first" {
-  expect refusal("max_invertion_kg,{headings}") == "accepted"
+  expect refusal("max_invertion_kg,{header}") == "accepted"
   expect refusal("inversion,stack") == "1: the header has no tier column"
   expect refusal("inversion,stack,stack") == "1: the header has more than one stack column"
 }

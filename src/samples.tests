@@ -1,5 +1,18 @@
-// Generates the text of plans. Each oddity is in only some of them, so that many are plain.
+// The text of plans, for tests. Each oddity is in only some generated plans, so that many are
+// plain.
 import random { Rng }
+
+pub const header = "stack,tier,container,destination,weight_kg,limit_kg,pinned\n"
+
+// A plan for the ports A and B, with each stack's rows together. Each container outweighs the one
+// before it, so the first 25 stacks are valid and any later ones are flagged.
+pub fn stacks_of_three(count: Size) -> Text {
+  rows = List.filled_by(3 * count, row => {
+    "S{row / 3},{row % 3},C{row},{["A", "B"][row % 2]},{row},150,\n"
+  })
+
+  header + rows.join("")
+}
 
 pub const ports: List<Text> = ["A", "SGSIN", "SGSINSG", "SGSINSGS", "Port of Rotterdam", "Málaga"]
 
