@@ -23,6 +23,20 @@ fn with_tool(scene: fn()) {
   scenarios.run(main, autostart: false, files: [("draft.csv", example_text())], scene)
 }
 
+// Pieces of this size hold a few rows each.
+const small_piece_size = 150
+
+fn with_pieces_of(size: Size, scene: fn()) {
+  scenarios.run(() => restack(size), autostart: false, scene)
+}
+
+fn with_small_pieces(scene: fn()) { with_pieces_of(small_piece_size, scene) }
+
+// Runs the test once with its plan in pieces, and once with it read whole.
+fn whole_and_in_pieces(scene: fn()) {
+  with_pieces_of(each(small_piece_size, pieces.usual_size), scene)
+}
+
 test "the example is reported, and its flagged stack makes the exit code 1" with scenarios {
   expected = CommandResult {
     exit_code: 1,
@@ -294,17 +308,13 @@ test "a generated plan gets the plain version's output" (seed: u32, is_summary: 
   with_tool(() => expect_plain_output(samples.any_plan(seed, 20), is_summary))
 }
 
-// Pieces of this size hold a few rows each.
-fn with_small_pieces(scene: fn()) { scenarios.run(() => restack(150), autostart: false, scene) }
-
 test "so does one that's cut into many pieces" (seed: u32, is_summary: Bool) with scenarios {
   with_small_pieces(() => expect_plain_output(samples.any_plan(seed, 20), is_summary))
 }
 
 test "and so does either with --max-inversion" (seed: u32, is_summary: Bool, limit: SmallWeight)
     with scenarios {
-  piece_size = each(150, pieces.usual_size)
-  scenarios.run(() => restack(piece_size), autostart: false, () => {
+  whole_and_in_pieces(() => {
     expect_plain_output(samples.any_plan(seed, 20), is_summary, limit)
   })
 }
@@ -315,9 +325,8 @@ test "and with --min-saving, with or without that" (
   limit: SmallWeight?,
   min_saving: SmallSaving,
 ) with scenarios {
-  piece_size = each(150, pieces.usual_size)
   max_inversion = limit.map(small => Kilograms(small))
-  scenarios.run(() => restack(piece_size), autostart: false, () => {
+  whole_and_in_pieces(() => {
     expect_plain_output(samples.any_plan(seed, 20), is_summary, max_inversion, min_saving)
   })
 }
@@ -387,7 +396,7 @@ test "two names are refused exactly if they look alike, wherever they are" (seed
     with scenarios {
   var rng = random.new(seed)
   pair = spellings.any_pair(edit rng)
-  (column, piece_size) = (each("stack", "container"), each(150, pieces.usual_size))
+  column = each("stack", "container")
   first = rng.below(29)
   second = if rng.chance(0.3) { first + 1 } else { rng.between(first + 1, 29) }
   var text = "{header.trim_end()},note\n"
@@ -397,7 +406,7 @@ test "two names are refused exactly if they look alike, wherever they are" (seed
     text.add("{stack},{row},{id},A,1,9,,{if rng.chance(0.03) { "é" } else { "" }}\n")
   }
 
-  scenarios.run(() => restack(piece_size), autostart: false, () => {
+  whole_and_in_pieces(() => {
     result = run_command("- -p A -o new.csv", input: text)
     if pair.look_alike and (column == "container" or pair.first != pair.second) {
       expect result.exit_code == 2 and result.stdout == "" and read_file("new.csv") is none
@@ -494,11 +503,10 @@ test "Ctrl-C during a save leaves no hidden file" with scenarios {
 }
 
 test "Ctrl-C at any point leaves --out as it was or whole, and no other file" with scenarios {
-  piece_size = each(150, pieces.usual_size)
   signal: unix.SignalKind = each(:int, :term, :hup)
   operation = each(1..=40)
   (earlier, proposal) = ("an earlier plan", plain.run(plan_in_pieces(), ["A", "B"], false).proposed)
-  scenarios.run(() => restack(piece_size), autostart: false, () => {
+  whole_and_in_pieces(() => {
     scenarios.write_file("new.csv", earlier)
     process = start_command("- -p A,B -o new.csv", piped_input: plan_in_pieces())
     (exit_code, file_at_signal) = sim.pause_at_file_operation(
@@ -575,10 +583,9 @@ fn versioned_draft(version: Str, row_count: Size) -> Text {
 }
 
 test "however and whenever a draft is rewritten, the answer is for one version" with scenarios {
-  piece_size = each(150, pieces.usual_size)
   (version, row_count) = each(("new", 5), ("new", 6), ("new", 7), ("old", 7))
   operation = each(1..=40)
-  scenarios.run(() => restack(piece_size), autostart: false, () => {
+  whole_and_in_pieces(() => {
     was_rewritten =
       is_rewritten_at(operation, versioned_draft("old", 6), versioned_draft(version, row_count))
     if operation == 40 { expect not was_rewritten }  // So no operation was left out.
@@ -1148,8 +1155,7 @@ test "whatever other columns are called, each container keeps its cells in them"
   rng.shuffle(edit columns)
   draft = as_csv(columns, (column, row) => column.drafted[row])
   columns.push(Passage.unchanged("stack_result", _ => "improved"))
-  piece_size = each(150, pieces.usual_size)
-  scenarios.run(() => restack(piece_size), autostart: false, () => {
+  whole_and_in_pieces(() => {
     expect run_command("- -p A,B -o new.csv", input: draft).stderr == ""
     expect read_file("new.csv") == as_csv(columns, (column, row) => column.saved[row])
   })
@@ -1201,8 +1207,7 @@ test "whatever cells have ditto marks, a plan that's accepted has all its rows" 
   }
 
   draft = rows.map(row => "{row.join(",")}\n").join("")
-  piece_size = each(150, pieces.usual_size)
-  scenarios.run(() => restack(piece_size), autostart: false, () => {
+  whole_and_in_pieces(() => {
     result = run_command("- -p A,B -o new.csv", input: draft)
     if result.exit_code == 2 {
       expect result.stdout == "" and read_file("new.csv") is none
