@@ -37,6 +37,26 @@ fn whole_and_in_pieces(scene: fn()) {
   with_pieces_of(each(small_piece_size, pieces.usual_size), scene)
 }
 
+// Each file's name and contents. The fake disk also keeps a removed file, under a key that starts
+// with NUL, in case the power fails.
+fn files() -> Map<Text, List<u8>> {
+  var found = Map<Text, List<u8>>()
+  scenarios.main_host().edit_disk(disk => { found = disk.files })
+  found.retain((name, _) => not name.starts_with("\u{0}"))
+  found
+}
+
+// Runs the tool, and returns its message if it exits with 2. It then has to have printed no report,
+// and left every file as it was.
+fn refusal(arguments: Str, input: [u8] = []) -> Text? {
+  before = files()
+  result = run_command(arguments, input)
+  if result.exit_code != 2 { return none }
+  expect result.stdout == "" and files() == before
+  expect result.stderr.starts_with("restack: ") and result.stderr.ends_with("\n")
+  result.stderr.trim_prefix("restack: ").trim_suffix("\n")
+}
+
 test "the example is reported, and its flagged stack makes the exit code 1" with scenarios {
   expected = CommandResult {
     exit_code: 1,
@@ -84,10 +104,6 @@ test "no kind of space around a cell, a heading or a port changes the report" wi
   })
 }
 
-fn refusal(message: Str) -> CommandResult {
-  CommandResult { exit_code: 2, stderr: "restack: {message}\n" }
-}
-
 test "two stacks or two containers whose names look alike are refused" with scenarios {
   lower_two = "01-A,2,BOX1,SGSIN,8000,90000,\n01-A,4,BOX2,NLRTM,4000,30000,\n"
   (rows, message): (Text, Text) = each(
@@ -119,8 +135,7 @@ test "two stacks or two containers whose names look alike are refused" with scen
   )
 
   with_tool(() => {
-    expect run_command("- -p SGSIN,NLRTM -o new.csv", input: header + rows) == refusal(message)
-    expect read_file("new.csv") is none
+    expect refusal("- -p SGSIN,NLRTM -o new.csv", header + rows) == message
   })
 }
 
@@ -159,19 +174,11 @@ test "an empty plan has no lifts, and every port is still listed" with scenarios
 
 test "bad input exits with 2 and prints no report" with scenarios {
   with_tool(() => {
-    refused = CommandResult { exit_code: 2 }
-    expect run_command("x -p A")
-      == CommandResult { ..refused, stderr: "restack: \"x\": no such file or folder\n" }
-    expect run_command("draft.csv -p NLRTM") == CommandResult {
-      ..refused,
-      stderr: "restack: line 3: destination \"AEJEA\" isn't in --ports\n",
-    }
-
-    expect run_command("- -p A", input: [0xff])
-      == CommandResult { ..refused, stderr: "restack: the plan isn't UTF-8 text\n" }
+    expect refusal("x -p A") == `"x": no such file or folder`
+    expect refusal("draft.csv -p NLRTM") == `line 3: destination "AEJEA" isn't in --ports`
+    expect refusal("- -p A", [0xff]) == "the plan isn't UTF-8 text"
     for arguments in ["draft.csv", "-p A", "draft.csv -p A,A"] {
-      result = run_command(arguments)
-      expect result.exit_code == 2 and result.stdout == ""
+      expect refusal(arguments) is not none
     }
   })
 }
@@ -200,11 +207,8 @@ test "--out keeps the headings, the other columns and the order of the rows" wit
 
 test "--out isn't written over the draft, or for a bad plan" with scenarios {
   with_tool(() => {
-    expect run_command("draft.csv -p {ports} -o ./draft.csv")
-      == CommandResult { exit_code: 2, stderr: "restack: --out would overwrite the draft\n" }
-    expect read_file("draft.csv") == example_text()
-    expect run_command("draft.csv -p A -o new.csv").exit_code == 2
-    expect read_file("new.csv") is none
+    expect refusal("draft.csv -p {ports} -o ./draft.csv") == "--out would overwrite the draft"
+    expect refusal("draft.csv -p A -o new.csv") is not none
   })
 }
 
@@ -232,7 +236,7 @@ test "the exit code blames whichever of the plan and --out can't be used" with s
     scenarios.write_file("private/a.csv", example)
     scenarios.write_file("new.csv", "an earlier plan")
     scenarios.main_host().edit_disk(disk => { disk.denied = ["private/a.csv"] })
-    expect run_command("{unusable} -p {ports} -o new.csv").exit_code == 2
+    expect refusal("{unusable} -p {ports} -o new.csv") is not none
     for plan in ["draft.csv", "-"] {
       result = run_command("{plan} -p {ports} -o {unusable}", input: example)
       expect result.exit_code == 3 and result.stdout == ""
@@ -279,6 +283,10 @@ fn flags(is_summary: Bool, max_inversion: Kilograms?, min_saving: MinSaving?) ->
   text
 }
 
+fn message_for(mistake: plain.Mistake) -> Text {
+  "{system.unquoted_line("line {mistake.line}: {mistake.message}")}"
+}
+
 // Runs the tool on a plan for `samples.ports`, and compares all that it writes with the plain
 // one's.
 fn expect_plain_output(
@@ -290,14 +298,13 @@ fn expect_plain_output(
   scenarios.write_file("plan.csv", text)
   scenarios.write_file("new.csv", "untouched")
   flag = flags(is_summary, max_inversion, min_saving)
-  result = run_command("plan.csv -p '{samples.ports.join(",")}' -o new.csv {flag}")
+  arguments = "plan.csv -p '{samples.ports.join(",")}' -o new.csv {flag}"
   expected = plain.run(text, samples.ports, is_summary, max_inversion, min_saving) catch mistake {
-    message = system.unquoted_line("line {mistake.line}: {mistake.message}")
-    expect result == CommandResult { exit_code: 2, stderr: "restack: {message}\n" }
-    expect read_file("new.csv") == "untouched"
+    expect refusal(arguments) == message_for(mistake)
     return
   }
 
+  result = run_command(arguments)
   expect result.stdout == expected.report
   expect read_file("new.csv") == expected.proposed
   expect result.exit_code == if expected.flagged > 0 { 1 } else { 0 }
@@ -334,9 +341,8 @@ test "and with --min-saving, with or without that" (
 test "--min-saving takes only a whole number, from one to a billion" with scenarios {
   bad = each("0", "1.5", "", " 5", "+5", "-1", "1,000", "1e3", "1000000001", "9".repeat(30))
   with_tool(() => {
-    expect run_command("draft.csv -p {ports} -o new.csv --min-saving '{bad}'")
-      == refusal("--min-saving \"{bad}\" isn't a whole number from 1 to 1,000,000,000")
-    expect read_file("new.csv") is none
+    expect refusal("draft.csv -p {ports} -o new.csv --min-saving '{bad}'")
+      == "--min-saving \"{bad}\" isn't a whole number from 1 to 1,000,000,000"
   })
 }
 
@@ -349,24 +355,10 @@ test "--min-saving 1 changes only the words of the kept line" with scenarios {
 }
 
 test "--max-inversion takes only whole kilograms, up to a billion" with scenarios {
+  bad = each("", " 5", "+5", "-0", "-1", "1.5", "5t", "5,000", "1e3", "1000000001", "9".repeat(30))
   with_tool(() => {
-    for bad in [
-      "",
-      " 5",
-      "+5",
-      "-0",
-      "-1",
-      "1.5",
-      "5t",
-      "5,000",
-      "1e3",
-      "1000000001",
-      "9".repeat(30),
-    ] {
-      expect run_command("draft.csv -p {ports} --max-inversion '{bad}'")
-        == refusal("--max-inversion \"{bad}\" isn't a whole number from 0 to 1,000,000,000")
-    }
-
+    expect refusal("draft.csv -p {ports} --max-inversion '{bad}'")
+      == "--max-inversion \"{bad}\" isn't a whole number from 0 to 1,000,000,000"
     expect run_command("draft.csv -p {ports} --max-inversion 1000000000").stdout
       == example_report.utf8_lossy()
   })
@@ -377,14 +369,14 @@ fn plan_in_pieces() -> Text { samples.stacks_of_three(15) }
 test "a plan in pieces gets the same report without --out" (seed: u32, is_summary: Bool)
     with scenarios {
   text = samples.any_plan(seed, 20)
-  flag = if is_summary { "--summary" } else { "" }
+  arguments = "- -p '{samples.ports.join(",")}' {flags(is_summary, none, none)}"
   with_small_pieces(() => {
-    result = run_command("- -p '{samples.ports.join(",")}' {flag}", input: text)
-    expected = plain.run(text, samples.ports, is_summary) catch _ {
-      expect result.exit_code == 2 and result.stdout == ""
+    expected = plain.run(text, samples.ports, is_summary) catch mistake {
+      expect refusal(arguments, text) == message_for(mistake)
       return
     }
 
+    result = run_command(arguments, text)
     expect result.stdout == expected.report
     expect result.exit_code == if expected.flagged > 0 { 1 } else { 0 }
   })
@@ -407,13 +399,13 @@ test "two names are refused exactly if they look alike, wherever they are" (seed
   }
 
   whole_and_in_pieces(() => {
-    result = run_command("- -p A -o new.csv", input: text)
+    arguments = "- -p A -o new.csv"
     if pair.look_alike and (column == "container" or pair.first != pair.second) {
-      expect result.exit_code == 2 and result.stdout == "" and read_file("new.csv") is none
-      expect result.stderr.starts_with("restack: line {second + 2}: {column} \"")
-      expect result.stderr.ends_with(" on line {first + 2}\n")
+      message = refusal(arguments, text) else panic("it wasn't refused")
+      expect message.starts_with("line {second + 2}: {column} \"")
+      expect message.ends_with(" on line {first + 2}")
     } else {
-      expect result.exit_code == 0
+      expect run_command(arguments, text).exit_code == 0
       expect read_file("new.csv") == plain.run(text, ["A"], false).proposed
     }
   })
@@ -441,9 +433,7 @@ test "a byte that isn't UTF-8 is refused, in the header or in any piece" with sc
   row_ends = List.filled_by(input.size, at => at).filter(at => input[at] == '\n')
   input[row_ends[each(0, 1, 22, 45)] - 1] = 0xff
   with_small_pieces(() => {
-    expect run_command("- -p A,B -o new.csv", input: input)
-      == CommandResult { exit_code: 2, stderr: "restack: the plan isn't UTF-8 text\n" }
-    expect_files([])
+    expect refusal("- -p A,B -o new.csv", input) == "the plan isn't UTF-8 text"
   })
 }
 
@@ -454,22 +444,10 @@ test "whatever fails, a plan in pieces is saved whole or not at all" with scenar
   })
 }
 
-// The fake disk keeps a removed file under a key that starts with NUL, in case the power fails.
-fn expect_files(names: [Text]) {
-  scenarios.main_host().edit_disk(disk => {
-    expect disk.files.keys().filter(name => not name.starts_with("\u{0}")) == names
-  })
-}
-
 test "a mistake in the last piece leaves no file behind" with scenarios {
   with_small_pieces(() => {
-    result = run_command("- -p A,B -o new.csv", input: plan_in_pieces() + "T,1,C0,A,1,9,\n")
-    expect result == CommandResult {
-      exit_code: 2,
-      stderr: "restack: line 47: container \"C0\" is already on line 2\n",
-    }
-
-    expect_files([])
+    expect refusal("- -p A,B -o new.csv", plan_in_pieces() + "T,1,C0,A,1,9,\n")
+      == `line 47: container "C0" is already on line 2`
   })
 }
 
@@ -484,7 +462,7 @@ test "a disk that fills up partway leaves an earlier file whole, and no other" w
     }
 
     expect read_file("new.csv") == "an earlier plan"
-    expect_files(["new.csv"])
+    expect files().keys() == ["new.csv"]
   })
 }
 
@@ -498,7 +476,7 @@ test "Ctrl-C during a save leaves no hidden file" with scenarios {
       _ => process.signal(:int),
     )
     expect process.exit_code() == 130
-    expect_files([])
+    expect files().is_empty()
   })
 }
 
@@ -524,7 +502,7 @@ test "Ctrl-C at any point leaves --out as it was or whole, and no other file" wi
     expect saved == proposal or (saved == earlier and file_at_signal == earlier)
     expect exit_code == if file_at_signal is none { 0 } else { signal.exit_code() }
     expect process.stderr() == ""
-    expect_files(["new.csv"])
+    expect files().keys() == ["new.csv"]
 
     // A save that's stopped doesn't start again with the whole plan, or go on to the report.
     if file_at_signal == earlier { expect process.stdout() == "" }
@@ -868,8 +846,8 @@ test "a bad max_inversion_kg cell refuses the plan" with scenarios {
   input = "{header.trim_end()},max_inversion_kg\n"
     + "07-01,2,N1,SGSIN,14000,90000,,5000\n07-01,4,N2,NLRTM,10000,90000,,5t\n"
   with_tool(() => {
-    expect run_command("- -p {ports}", input: input)
-      == refusal(`line 3: max_inversion_kg "5t" isn't a whole number from 0 to 1,000,000,000`)
+    expect refusal("- -p {ports}", input)
+      == `line 3: max_inversion_kg "5t" isn't a whole number from 0 to 1,000,000,000`
   })
 }
 
@@ -1081,13 +1059,6 @@ fn report_of_swap(stack: Str) -> Text {
     """
 }
 
-fn expect_refusal(draft: Str, message: Str) {
-  with_tool(() => {
-    expect run_command("- -p SGSIN,NLRTM -o new.csv", input: draft) == refusal(message)
-    expect read_file("new.csv") is none
-  })
-}
-
 test "other columns may share a name, and each is saved in its place" with scenarios {
   draft = """
     Ref,stack,tier,container,destination,weight_kg,limit_kg,pinned,REF,Ref
@@ -1108,10 +1079,10 @@ test "other columns may share a name, and each is saved in its place" with scena
 
 test "a repeat of one of the plan's own columns is named" with scenarios {
   rows = "04-A,2,BOX1,SGSIN,8000,90000,,4\n04-A,4,BOX2,NLRTM,9000,90000,,2\n"
-  expect_refusal(
-    "{header.trim_end()},Tier\n{rows}",
-    "line 1: the header has more than one tier column",
-  )
+  with_tool(() => {
+    expect refusal("- -p SGSIN,NLRTM -o new.csv", "{header.trim_end()},Tier\n{rows}")
+      == "line 1: the header has more than one tier column"
+  })
 }
 
 // A column of a draft, and what it should hold once it's saved.
@@ -1174,7 +1145,10 @@ test "ditto marks that would swallow a row are refused" with scenarios {
       4,
     ),
   )
-  expect_refusal(draft, "line {line}: a quoted cell looks like more than one row")
+  with_tool(() => {
+    expect refusal("- -p SGSIN,NLRTM -o new.csv", draft)
+      == "line {line}: a quoted cell looks like more than one row"
+  })
 }
 
 test "a note may have a line break, or a row's commas" with scenarios {
@@ -1208,10 +1182,7 @@ test "whatever cells have ditto marks, a plan that's accepted has all its rows" 
 
   draft = rows.map(row => "{row.join(",")}\n").join("")
   whole_and_in_pieces(() => {
-    result = run_command("- -p A,B -o new.csv", input: draft)
-    if result.exit_code == 2 {
-      expect result.stdout == "" and read_file("new.csv") is none
-    } else {
+    if refusal("- -p A,B -o new.csv", draft) is none {
       expect csv.rows(try read_file("new.csv"), ',').size == rows.size
     }
   })
@@ -1220,10 +1191,10 @@ test "whatever cells have ditto marks, a plan that's accepted has all its rows" 
 test "a mistyped max_inversion_kg heading is refused" with scenarios {
   rows = "02-A,2,BOX1,SGSIN,30000,90000,,0\n02-A,4,BOX2,NLRTM,2200,90000,,0\n"
   heading = each("max_inversion", "Max Inversion (kg)")
-  expect_refusal(
-    "{header.trim_end()}, {heading} \n{rows}",
-    "line 1: heading \"{heading}\" isn't max_inversion_kg",
-  )
+  with_tool(() => {
+    expect refusal("- -p SGSIN,NLRTM -o new.csv", "{header.trim_end()}, {heading} \n{rows}")
+      == "line 1: heading \"{heading}\" isn't max_inversion_kg"
+  })
 }
 
 test "beside the real column, another heading may mention inversion" with scenarios {
@@ -1272,8 +1243,7 @@ test "a repeated option doesn't replace the first" with scenarios {
   )
   draft = "{header}03-A,2,BOX1,SGSIN,30000,90000,\n03-A,4,BOX2,NLRTM,2200,90000,\n"
   with_tool(() => {
-    expect run_command("- {options}", input: draft)
-      == refusal("{name} was given twice (see --help)")
+    expect refusal("- {options}", draft) == "{name} was given twice (see --help)"
   })
 }
 
@@ -1289,8 +1259,7 @@ test "no option may be given a value twice, by either name, even the same one" w
   if long != "--ports" { options.add(" -p {ports}") }
   if long != "--out" { options.add(" -o new.csv") }
   with_tool(() => {
-    expect run_command(options) == refusal("{long} was given twice (see --help)")
-    expect read_file("new.csv") is none
+    expect refusal(options) == "{long} was given twice (see --help)"
   })
 }
 
