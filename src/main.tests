@@ -57,6 +57,16 @@ fn refusal(arguments: Str, input: [u8] = []) -> Text? {
   result.stderr.trim_prefix("restack: ").trim_suffix("\n")
 }
 
+// Runs the tool on `draft`, and checks all that it prints. Like any text in triple quotes, `draft`
+// and `expected` come without their last line endings.
+fn expect_report(arguments: Str, draft: Str, expected: Str, has_one_flag: Bool = false) {
+  expect run_command(arguments, "{draft}\n") == CommandResult {
+    exit_code: if has_one_flag { 1 } else { 0 },
+    stdout: "{expected}\n",
+    stderr: if has_one_flag { "restack: no valid order was found for 1 stack\n" } else { "" },
+  }
+}
+
 test "the example is reported, and its flagged stack makes the exit code 1" with scenarios {
   expected = CommandResult {
     exit_code: 1,
@@ -570,15 +580,6 @@ test "however and whenever a draft is rewritten, the answer is for one version" 
   })
 }
 
-// Each text is given without its last line ending.
-fn expect_report(draft: Str, options: Str, expected: Str, exit_code: Int = 0) {
-  with_tool(() => {
-    result = run_command("- -p {ports} {options}", input: "{draft}\n")
-    expect result.stdout == "{expected}\n"
-    expect result.exit_code == exit_code
-  })
-}
-
 test "an order may equal its allowance, and one that's over it is a weight conflict"
     with scenarios {
   draft = """
@@ -613,7 +614,7 @@ test "an order may equal its allowance, and one that's over it is a weight confl
     NLRTM         3      0         0      0
     Total         6      3         2      1
     """
-  expect_report(draft, "--max-inversion 5000", expected)
+  with_tool(() => expect_report("- -p {ports} --max-inversion 5000", draft, expected))
 }
 
 test "the steady ordering saves what lifts it can, around a pin too" with scenarios {
@@ -651,7 +652,7 @@ test "the steady ordering saves what lifts it can, around a pin too" with scenar
     NLRTM         2      0         0      0
     Total         7      6         4      2
     """
-  expect_report(draft, "--max-inversion 5000", expected)
+  with_tool(() => expect_report("- -p {ports} --max-inversion 5000", draft, expected))
 }
 
 test "a draft's own inversion is allowed, but is reported if it's over the limit" with scenarios {
@@ -688,7 +689,7 @@ test "a draft's own inversion is allowed, but is reported if it's over the limit
     NLRTM         5      0         0      0
     Total         7      3         0      3
     """
-  expect_report(draft, "--max-inversion 0", expected)
+  with_tool(() => expect_report("- -p {ports} --max-inversion 0", draft, expected))
 }
 
 const repairs = """
@@ -748,7 +749,9 @@ test "a repair puts load limits first, and then goes as little over the allowanc
     NLRTM         5      0         0      0
     Total        12      8         4      4
     """
-  expect_report(repairs, "--max-inversion 5000", expected, exit_code: 1)
+  with_tool(() => {
+    expect_report("- -p {ports} --max-inversion 5000", repairs, expected, has_one_flag: true)
+  })
 }
 
 test "a summary has no weight conflicts, and only the inversions that grew" with scenarios {
@@ -775,7 +778,14 @@ test "a summary has no weight conflicts, and only the inversions that grew" with
     NLRTM         5      0         0      0
     Total        12      8         4      4
     """
-  expect_report(repairs, "--max-inversion 5000 --summary", expected, exit_code: 1)
+  with_tool(() => {
+    expect_report(
+      "- -p {ports} --max-inversion 5000 --summary",
+      repairs,
+      expected,
+      has_one_flag: true,
+    )
+  })
 }
 
 const deck_and_holds = """
@@ -812,7 +822,7 @@ test "a stack's own limit replaces --max-inversion, whether it's higher or lower
     NLRTM         3      0         0      0
     Total         6      3         2      1
     """
-  expect_report(deck_and_holds, "--max-inversion 5000", expected)
+  with_tool(() => expect_report("- -p {ports} --max-inversion 5000", deck_and_holds, expected))
 }
 
 test "a stack's own limit works without --max-inversion" with scenarios {
@@ -839,7 +849,7 @@ test "a stack's own limit works without --max-inversion" with scenarios {
     NLRTM         3      0         0      0
     Total         6      3         1      2
     """
-  expect_report(deck_and_holds, "", expected)
+  with_tool(() => expect_report("- -p {ports}", deck_and_holds, expected))
 }
 
 test "a bad max_inversion_kg cell refuses the plan" with scenarios {
@@ -905,9 +915,8 @@ test "a stack that saves too little is reported and saved as drafted" with scena
     Total        10      1         0      1
     """
   with_tool(() => {
-    expect run_command("- -p {ports} --min-saving 2 -o new.csv", input: "{small_savings}\n")
-      == CommandResult { stdout: "{expected}\n" }
-    expect run_command("new.csv -p {ports}") == CommandResult { stdout: "{without_threshold}\n" }
+    expect_report("- -p {ports} --min-saving 2 -o new.csv", small_savings, expected)
+    expect_report("new.csv -p {ports}", "", without_threshold)
   })
 }
 
@@ -943,7 +952,7 @@ test "a stack that's left alone has a load conflict by its draft's lifts" with s
     NLRTM         2      0         0      0
     Total         6      6         3      3
     """
-  expect_report(draft, "--min-saving 3", expected)
+  with_tool(() => expect_report("- -p {ports} --min-saving 3", draft, expected))
 }
 
 test "it has a weight conflict only over its allowance, and is over its limit if its draft is"
@@ -988,7 +997,9 @@ test "it has a weight conflict only over its allowance, and is over its limit if
     NLRTM         4      0         0      0
     Total        10      8         5      3
     """
-  expect_report(draft, "--max-inversion 5000 --min-saving 2", expected)
+  with_tool(() => {
+    expect_report("- -p {ports} --max-inversion 5000 --min-saving 2", draft, expected)
+  })
 }
 
 test "a summary names the threshold too" with scenarios {
@@ -1006,7 +1017,9 @@ test "a summary names the threshold too" with scenarios {
     NLRTM         5      0         0      0
     Total        10      6         0      6
     """
-  expect_report(small_savings, "--min-saving 1 --summary", expected)
+  with_tool(() => {
+    expect_report("- -p {ports} --min-saving 1 --summary", small_savings, expected)
+  })
 }
 
 test "the largest threshold keeps every valid stack, and is printed with commas" with scenarios {
@@ -1024,7 +1037,7 @@ test "the largest threshold keeps every valid stack, and is printed with commas"
     NLRTM         5      0         0      0
     Total        10      6         6      0
     """
-  expect_report(small_savings, "--min-saving 1000000000", expected)
+  with_tool(() => expect_report("- -p {ports} --min-saving 1000000000", small_savings, expected))
 }
 
 test "no threshold stops a repair, or changes a flag" with scenarios {
@@ -1055,7 +1068,6 @@ fn report_of_swap(stack: Str) -> Text {
     SGSIN         1      1         0      1
     NLRTM         1      0         0      0
     Total         2      1         0      1
-
     """
 }
 
@@ -1071,8 +1083,7 @@ test "other columns may share a name, and each is saved in its place" with scena
     a2,04-A,2,BOX2,NLRTM,9000,90000,,b2,c2,improved
     """
   with_tool(() => {
-    expect run_command("- -p SGSIN,NLRTM -o new.csv", input: "{draft}\n")
-      == CommandResult { stdout: report_of_swap("04-A") }
+    expect_report("- -p SGSIN,NLRTM -o new.csv", draft, report_of_swap("04-A"))
     expect read_file("new.csv") == "{expected}\n"
   })
 }
@@ -1154,11 +1165,8 @@ test "ditto marks that would swallow a row are refused" with scenarios {
 test "a note may have a line break, or a row's commas" with scenarios {
   draft = "{header.trim_end()},note\n"
     + "01-A,2,BOX1,SGSIN,8000,90000,,\"tea, rice, salt, oil\nsoap, wax, ink, glue\"\n"
-    + "01-A,4,BOX2,NLRTM,9000,90000,,\"a,b,c,d,e,f,g,h,i\"\n"
-  with_tool(() => {
-    expect run_command("- -p SGSIN,NLRTM", input: draft)
-      == CommandResult { stdout: report_of_swap("01-A") }
-  })
+    + "01-A,4,BOX2,NLRTM,9000,90000,,\"a,b,c,d,e,f,g,h,i\""
+  with_tool(() => expect_report("- -p SGSIN,NLRTM", draft, report_of_swap("01-A")))
 }
 
 // Every line is a whole row, as a person would type it. Some neighbors have ditto or inch marks.
@@ -1230,10 +1238,7 @@ test "beside the real column, another heading may mention inversion" with scenar
     NLRTM         2      0         0      0
     Total         4      1         2     -1
     """
-  with_tool(() => {
-    expect run_command("- -p SGSIN,NLRTM --min-saving 5", input: "{draft}\n")
-      == CommandResult { stdout: "{expected}\n" }
-  })
+  with_tool(() => expect_report("- -p SGSIN,NLRTM --min-saving 5", draft, expected))
 }
 
 test "a repeated option doesn't replace the first" with scenarios {
