@@ -229,7 +229,7 @@ test "a plan that can't be saved exits with 3" with scenarios {
   })
 }
 
-test "so does an --out in a folder that can't be entered" with scenarios {
+test "an --out in a folder that can't be entered exits with 3" with scenarios {
   with_tool(() => {
     scenarios.write_file("private/new.csv", "an earlier plan")
     scenarios.main_host().edit_disk(disk => { disk.denied = ["private/new.csv"] })
@@ -325,18 +325,22 @@ test "a generated plan gets the plain version's output" (seed: u32, is_summary: 
   with_tool(() => expect_plain_output(samples.any_plan(seed, 20), is_summary))
 }
 
-test "so does one that's cut into many pieces" (seed: u32, is_summary: Bool) with scenarios {
+test "a generated plan in pieces gets the plain version's output" (seed: u32, is_summary: Bool)
+    with scenarios {
   with_small_pieces(() => expect_plain_output(samples.any_plan(seed, 20), is_summary))
 }
 
-test "and so does either with --max-inversion" (seed: u32, is_summary: Bool, limit: SmallWeight)
-    with scenarios {
+test "a generated plan gets the plain version's output with --max-inversion" (
+  seed: u32,
+  is_summary: Bool,
+  limit: SmallWeight,
+) with scenarios {
   whole_and_in_pieces(() => {
     expect_plain_output(samples.any_plan(seed, 20), is_summary, limit)
   })
 }
 
-test "and with --min-saving, with or without that" (
+test "a generated plan gets the plain version's output with --min-saving" (
   seed: u32,
   is_summary: Bool,
   limit: SmallWeight?,
@@ -955,7 +959,7 @@ test "a stack that's left alone has a load conflict by its draft's lifts" with s
   with_tool(() => expect_report("- -p {ports} --min-saving 3", draft, expected))
 }
 
-test "it has a weight conflict only over its allowance, and is over its limit if its draft is"
+test "a stack that's left alone keeps its draft's inversion, and conflicts only over its allowance"
     with scenarios {
   draft = """
     stack,tier,container,destination,weight_kg,limit_kg,pinned
@@ -1002,7 +1006,7 @@ test "it has a weight conflict only over its allowance, and is over its limit if
   })
 }
 
-test "a summary names the threshold too" with scenarios {
+test "a summary names the --min-saving threshold" with scenarios {
   expected = """
     Stacks
     kept      1  valid, and no order was found that saves 1 or more
@@ -1040,7 +1044,7 @@ test "the largest threshold keeps every valid stack, and is printed with commas"
   with_tool(() => expect_report("- -p {ports} --min-saving 1000000000", small_savings, expected))
 }
 
-test "no threshold stops a repair, or changes a flag" with scenarios {
+test "no --min-saving stops a repair, or changes a flag" with scenarios {
   with_tool(() => {
     usual = run_command("- -p {ports} -o usual.csv", input: repairs)
     result = run_command("- -p {ports} -o new.csv --min-saving 1000000000", input: repairs)
@@ -1205,7 +1209,7 @@ test "a mistyped max_inversion_kg heading is refused" with scenarios {
   })
 }
 
-test "beside the real column, another heading may mention inversion" with scenarios {
+test "beside max_inversion_kg, another heading may mention inversion" with scenarios {
   draft = """
     stack,tier,container,destination,weight_kg,limit_kg,pinned,inversion_note,max_inversion_kg
     02-A,2,BOX1,SGSIN,30000,90000,,deck,0

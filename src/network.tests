@@ -29,7 +29,7 @@ test "the steady ordering holds a light container back until what's left is near
   expect sorted_rows(stack, :unloading_steady, 8) == [2, 1, 0]
 }
 
-test "it counts a pinned container that's above, but not one that's below" {
+test "the steady ordering counts a pinned container that's above, but not one that's below" {
   light = (1, 10, 90)
   heavy = (0, 14, 90)
   pin = (0, 19, 90)
@@ -37,7 +37,7 @@ test "it counts a pinned container that's above, but not one that's below" {
   expect sorted_rows(stack_of([pin, heavy, light], [0]), :unloading_steady, 5) == [0, 2, 1]
 }
 
-test "it puts bearing the load first" {
+test "the steady ordering puts bearing the load first" {
   expect sorted_rows(stack_of([(1, 20, 0), (0, 4, 90)]), :unloading_steady, 5) == [1, 0]
 }
 

@@ -99,7 +99,7 @@ fn any_note() -> Text {
   if note.count(",") < 7 { note } else { note.replace("\r", "").replace("\n", "") }
 }
 
-test "nor do any other notes that are accepted, in any column" (size: u8) {
+test "no accepted note, in any column, stops a plan from being done in pieces" (size: u8) {
   expect_in_pieces(with_notes(Sim.below(8), List.filled_by(1 + size % 7, _ => any_note())))
 }
 

@@ -104,7 +104,7 @@ test "a bad inversion limit is refused as a bad weight is" {
     == "3: max_inversion_kg \"{cell}\" isn't a whole number from 0 to 1,000,000,000"
 }
 
-test "it comes after its row's other mistakes, and before a later row's or a stack's" {
+test "a bad inversion limit comes after its row's other mistakes, and before any later one" {
   later = each("S,2,c,A,1,1,,y", "S,1,c,A,1,1,,", "s,2,c,A,1,1,,", "S,2,c,C,1,1,,", "S,2,\"c")
   expect refusal("{limit_header}S,1,a,A,1,1,,\nT,1,b,A,1,1,,x\n{later}\n")
     .starts_with(`3: max_inversion_kg "x"`)
@@ -168,7 +168,7 @@ test "a heading that mentions inversion is read as the limit or refused, and nev
   }
 }
 
-test "other misspellings pass, and a header's other mistakes come first" {
+test "a heading that doesn't spell inversion passes, and one that does is the last mistake named" {
   expect refusal("max_invertion_kg,{header}") == "accepted"
   expect refusal("inversion,stack") == "1: the header has no tier column"
   expect refusal("inversion,stack,stack") == "1: the header has more than one stack column"

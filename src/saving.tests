@@ -55,14 +55,14 @@ test "a save that's given up partway leaves just the earlier file" {
   expect_only(earlier)
 }
 
-test "so does a disk that fills up at any byte" {
+test "a disk that fills up at any byte leaves just the earlier file" {
   Fs.free_bytes = each(0..parts.join("").size)
   expect not is_saved()
   expect_only(earlier)
 }
 
 // A failed sync loses its writes, and the next sync doesn't say so.
-test "so does one failed sync after the last write, though the next would work" {
+test "one failed sync after the last write leaves just the earlier file" {
   expect save<Bool>("plan.csv", file => {
     write_parts(file, parts.size) catch _ { panic("the disk works") }
     Fs.failing_syncs = 1
@@ -73,7 +73,7 @@ test "so does one failed sync after the last write, though the next would work" 
   expect_only(earlier)
 }
 
-test "so does any one change that fails, until the file has its name" {
+test "any one change that fails leaves just the earlier file, until the new one has its name" {
   Fs.failing_changes = [each(0..20)]
   was_saved = is_saved()
   is_replaced = Disk.publish.calls.any(call => call.result is :done)

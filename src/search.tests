@@ -61,7 +61,7 @@ test "each stack gets the model's scores and best order" (
   expect_model_findings(drafts, model.from_small_limits(limits))
 }
 
-test "so do full batches, and the part of a batch that's left after them" {
+test "full batches, and the part of one that's left after them, get the model's findings" {
   var rng = random.new(1)
   drafts = List.filled_by(300, index => model.random_stack(edit rng, 1 + index % 14))
   expect_model_findings(drafts, [])
