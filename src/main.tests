@@ -81,6 +81,72 @@ test "a summary is the end of the report, from the flagged stacks on" with scena
   })
 }
 
+test "heavy low can win around a pin, where unloading order would overload" with scenarios {
+  draft = """
+    stack,tier,container,destination,weight_kg,limit_kg,pinned
+    06-A,2,Q1,SGSIN,20000,90000,
+    06-A,4,Q2,AEJEA,5000,90000,
+    06-A,6,Q3,NLRTM,20000,90000,yes
+    06-A,8,Q4,NLRTM,5000,30000,
+    """
+  expected = """
+    Changed stacks, and their extra lifts
+    Stack  Result    Draft  Proposed  Ordering   From the bottom up
+    06-A   improved      5         3  heavy low  Q1 Q4 Q3 Q2
+
+    Conflicts: unloading order would take fewer extra lifts, but breaks a load limit
+    Stack  Unloading  Proposed  Heavy low  Unloading order would put
+    06-A           1         3          3  45,000 kg on Q4, limit 30,000 kg
+
+    Stacks
+    kept      0  valid, and no better order was found
+    improved  1  reordered for fewer extra lifts
+    repaired  0  reordered because the draft broke a load limit
+    flagged   0  no valid order was found
+
+    Extra lifts at each port
+    Port   Unloaded  Draft  Proposed  Saved
+    SGSIN         1      3         3      0
+    AEJEA         1      2         0      2
+    NLRTM         2      0         0      0
+    Total         4      5         3      2
+    """
+  with_tool(() => expect_report("- -p {ports}", draft, expected))
+}
+
+test "a load may equal its limit, and one more kilogram is a conflict" with scenarios {
+  draft = """
+    stack,tier,container,destination,weight_kg,limit_kg,pinned
+    07-A,2,R1,SGSIN,5000,90000,
+    07-A,4,R2,NLRTM,9000,5000,
+    07-B,2,R3,SGSIN,5000,90000,
+    07-B,4,R4,NLRTM,9000,4999,
+    """
+  expected = """
+    Changed stacks, and their extra lifts
+    Stack  Result    Draft  Proposed  Ordering   From the bottom up
+    07-A   improved      1         0  unloading  R2 R1
+
+    Conflicts: unloading order would take fewer extra lifts, but breaks a load limit
+    Stack  Unloading  Proposed  Heavy low  Unloading order would put
+    07-B           0         1  overloads  5,000 kg on R4, limit 4,999 kg
+
+    Stacks
+    kept      1  valid, and no better order was found
+    improved  1  reordered for fewer extra lifts
+    repaired  0  reordered because the draft broke a load limit
+    flagged   0  no valid order was found
+
+    Extra lifts at each port
+    Port   Unloaded  Draft  Proposed  Saved
+    SGSIN         2      2         1      1
+    AEJEA         0      0         0      0
+    NLRTM         2      0         0      0
+    Total         4      2         1      1
+    """
+  with_tool(() => expect_report("- -p {ports}", draft, expected))
+}
+
 test "a conflict says so if heavy low breaks a limit too" with scenarios {
   input = header + "S,1,strong,A,5,99,\nS,2,weak,B,9,4,\n"
   with_tool(() => {
@@ -90,12 +156,21 @@ test "a conflict says so if heavy low breaks a limit too" with scenarios {
 }
 
 test "an empty plan has no lifts, and every port is still listed" with scenarios {
-  with_tool(() => {
-    result = run_command("- -p A,B", input: header)
-    expect result.exit_code == 0 and result.stderr == ""
-    expect result.stdout.lines().last_items(3).map(line => line.words().list().join(" "))
-      == ["A 0 0 0 0", "B 0 0 0 0", "Total 0 0 0 0"]
-  })
+  expected = """
+    Stacks
+    kept      0  valid, and no better order was found
+    improved  0  reordered for fewer extra lifts
+    repaired  0  reordered because the draft broke a load limit
+    flagged   0  no valid order was found
+
+    Extra lifts at each port
+    Port   Unloaded  Draft  Proposed  Saved
+    SGSIN         0      0         0      0
+    AEJEA         0      0         0      0
+    NLRTM         0      0         0      0
+    Total         0      0         0      0
+    """
+  with_tool(() => expect_report("- -p {ports}", header.trim_end(), expected))
 }
 
 test "bad input exits with 2 and prints no report" with scenarios {
@@ -106,6 +181,19 @@ test "bad input exits with 2 and prints no report" with scenarios {
     for arguments in ["draft.csv", "-p A", "draft.csv -p A,A"] {
       expect refusal(arguments) is not none
     }
+  })
+}
+
+test "the first row's mistake is named, before a later row's or a stack's" with scenarios {
+  draft = """
+    stack,tier,container,destination,weight_kg,limit_kg,pinned
+    08-A,2,BOX1,SGSIN,8000,90000,
+    08-A,02,BOX2,NLRTM,9000,90000,
+    08-B,2,BOX3,USNYC,9000,90000,
+    08-b,4,BOX4,SGSIN,9000,90000,
+    """
+  with_tool(() => {
+    expect refusal("- -p {ports}", "{draft}\n") == `line 4: destination "USNYC" isn't in --ports`
   })
 }
 

@@ -32,6 +32,22 @@ test "a spreadsheet's export is read, with its columns in any order" {
   expect plan.drafts.get(0).map(container => container.is_pinned) == [true, false]
 }
 
+test "a byte-order mark after the header is part of its cell" {
+  mark = "\u{feff}".repeat(each(1, 2))
+  expect parse("{each("", mark[..3])}{header}{mark}S,1,a,A,1,1,\n").stack_names() == ["{mark}S"]
+}
+
+test "a row's line counts the header's line breaks and any blank lines" {
+  (heading, line) = each(("note", 4), ("\"a\rb\"", 4), ("\"a\nb\r\nc\"", 6))
+  (note, problem) = each(
+    ("plain", `destination "C" isn't in --ports`),
+    ("\"quoted\"", `destination "C" isn't in --ports`),
+    ("\"open", "a quote isn't closed"),
+    ("one,more", "a row has a different number of cells than the header"),
+  )
+  expect refusal("\n{heading},{header},S,1,a,A,1,1,\n{note},S,2,b,C,1,1,\n") == "{line}: {problem}"
+}
+
 test "a plan may be empty, but it needs every column" {
   expect parse(header).drafts.count() == 0
   expect refusal("") == "1: the header has no stack column"

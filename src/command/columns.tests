@@ -8,6 +8,31 @@ import ../main {
 }
 import ../samples { header }
 
+test "a spreadsheet's export is read, with its rows and columns in any order" with scenarios {
+  draft = "\u{feff}Pinned,Container, Stack ,TIER,Destination,Limit_kg,Weight_kg\r\n"
+    + "No,P3,05-A,82,AEJEA,90000,5000\r\n\r\n,P1, 05-A ,08,SGSIN,90000, 5000\r\n"
+    + "YES,P2,05-A,10,NLRTM,90000,5000"
+  expected = """
+    Changed stacks, and their extra lifts
+    Stack  Result    Draft  Proposed  Ordering   From the bottom up
+    05-A   improved      2         1  unloading  P3 P2 P1
+
+    Stacks
+    kept      0  valid, and no better order was found
+    improved  1  reordered for fewer extra lifts
+    repaired  0  reordered because the draft broke a load limit
+    flagged   0  no valid order was found
+
+    Extra lifts at each port
+    Port   Unloaded  Draft  Proposed  Saved
+    SGSIN         1      2         0      2
+    AEJEA         1      0         1     -1
+    NLRTM         1      0         0      0
+    Total         3      2         1      1
+    """
+  with_tool(() => expect_report("- -p {ports}", draft, expected))
+}
+
 test "no kind of space around a cell, a heading or a port changes the report" with scenarios {
   space = samples.spaces[each(0..samples.spaces.size)]
   spaced = example_text().replace(",", "{space},{space}").replace("\n0", "{space}\n{space}0")
@@ -128,6 +153,11 @@ test "ditto marks that would swallow a row are refused" with scenarios {
       "{header.trim_end()}\r\n01-A,2,BOX1,NLRTM,8000,40000,\r\n01-A,4,BOX2,NLRTM,9000,90000,\r\n"
         + "\",6,BOX3,SGSIN,20000,90000,\r\n\",8,BOX4,SGSIN,28000,90000,\r\n",
       4,
+    ),
+    (
+      "{header.trim_end()},owner,cargo,note\n08-A,2,BOX1,SGSIN,8000,90000,,line,tea,dry\n"
+        + "08-A,4,BOX2,NLRTM,4000,30000,,\",\",\"\n08-A,6,BOX3,SGSIN,28000,90000,,\",\",\"\n",
+      3,
     ),
   )
   with_tool(() => {

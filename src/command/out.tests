@@ -53,6 +53,7 @@ test "a plan that can't be saved exits with 3" with scenarios {
   with_tool(() => {
     result = run_command("draft.csv -p {ports} -o missing/new.csv")
     expect result.exit_code == 3 and result.stderr.contains("the proposed plan wasn't saved")
+    expect result.stdout == "" and files().keys() == ["draft.csv"]
   })
 }
 
