@@ -4,18 +4,15 @@
 import cli
 import io
 import system { OpenFile }
-import ./listing { Listing }
-import ./pieces { Job, Results }
-import ./plan { Plan }
-import ./proposed
+import ./job { Job, Results }
+import ./pieces
 import ./report { Excerpt }
 import ./route { Route }
 import ./saving { Replaced }
 import ./source { Source }
 import ./stack {
-  Kilograms, MinSaving, any_saving, max_saving, no_inversion_limit, not_kilograms, parse_kilograms,
+  Kilograms, MinSaving, max_saving, no_inversion_limit, not_kilograms, parse_kilograms,
 }
-import ./stowage
 
 // Reorders the containers within each stack of a draft plan, for fewer extra lifts. PLAN is a CSV
 // file, or - for standard input, with the columns stack, tier, container, destination, weight_kg,
@@ -54,12 +51,12 @@ Options is cli.Cli {
 }
 
 // It's read as a cell is, since cli would also accept a sign.
-fn Options.inversion_limit(self) -> Kilograms {
+fn Options.parse_max_inversion(self) -> Kilograms {
   text = @max_inversion else return no_inversion_limit
   parse_kilograms(text) else fail Failure.bad_input("--max-inversion \"{text}\" {not_kilograms}")
 }
 
-fn Options.threshold(self) -> MinSaving? {
+fn Options.parse_min_saving(self) -> MinSaving? {
   text = try @min_saving
   if text.parse_digits(10) is some(number) and 1 <= number <= max_saving { return number }
   fail Failure.bad_input(
@@ -83,24 +80,10 @@ fn refuse_to_overwrite_draft(options: Options) {
   if draft.is_same_file(earlier) { fail Failure.bad_input("--out would overwrite the draft") }
 }
 
-// Reads the plan all at once. This takes rows in any order, and finds a plan's first mistake.
 fn solve_whole(take source: Source, job: Job) -> Results {
   bytes = source.read_all() catch e { fail Failure.unreadable(e) }
   text = bytes.into_text() else fail Failure.bad_input("the plan isn't UTF-8 text")
-  plan = Plan.parse(text, job.route, job.max_inversion) catch e {
-    fail Failure.bad_input("line {e.line}: {e.message}")
-  }
-
-  stowed = stowage.stow(plan.drafts, job.route.names.size, job.min_saving)
-  var scratch = Listing.new()
-  Results {
-    excerpts: [Excerpt.of(plan, stowed, job.is_summary, edit scratch)],
-    proposed: if job.is_saved {
-      [plan.header.proposed().into_bytes(), proposed.rows(plan, stowed)]
-    } else {
-      []
-    },
-  }
+  job.solve_whole(text) catch e { fail Failure.bad_input("line {e.line}: {e.message}") }
 }
 
 // Returns none if the plan can't be done in pieces.
@@ -150,22 +133,21 @@ fn print(lines: [u8]) { io.with_stdout(add => add(lines)) }
 
 // Returns the number of stacks that were flagged.
 fn run(options: Options, route: Route, piece_size: Size) -> Size {
-  max_inversion = options.inversion_limit()
-  threshold = options.threshold()
-  refuse_to_overwrite_draft(options)
-  source = Source.open(options.plan.path()) catch e { fail Failure.unreadable(e) }
   job = Job {
     route,
-    max_inversion,
-    min_saving: threshold else any_saving,
+    max_inversion: options.parse_max_inversion(),
+    min_saving: options.parse_min_saving(),
     is_summary: options.summary,
     is_saved: options.out is not none,
     piece_size,
   }
 
+  refuse_to_overwrite_draft(options)
+  source = Source.open(options.plan.path()) catch e { fail Failure.unreadable(e) }
+
   // The report comes second, since a reader that closes its pipe ends the program.
   (excerpts, replaced) = solve_and_save(source, job, options.out?.path())
-  replaced.free_during(() => report.print(route, excerpts, threshold, print)) catch e {
+  replaced.free_during(() => report.print(route, excerpts, job.min_saving, print)) catch e {
     fail Failure.write_failed("the report is incomplete: {e}")
   }
 

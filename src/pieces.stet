@@ -10,16 +10,13 @@ import unicode
 import ./fingerprints { Fingerprint, Fingerprints, bucket_count, fingerprint }
 import ./grid { Span }
 import ./header { Column, Header }
+import ./job { Job, Results }
 import ./listing { Listing }
 import ./names { Keys }
 import ./plan { Buffers, Plan }
-import ./proposed
 import ./quotes { looks_like_rows }
 import ./report { Excerpt }
-import ./route { Route }
 import ./source { Source }
-import ./stack { Kilograms, MinSaving }
-import ./stowage
 
 // A piece of this size stays in a core's own cache, along with all that's made from it.
 pub const usual_size = 256 << 10
@@ -28,17 +25,6 @@ pub const usual_size = 256 << 10
 const max_stack_size = 1 << 30
 
 pub data NotInPieces {}
-
-pub data Job {
-  route: Route,
-  max_inversion: Kilograms,
-  min_saving: MinSaving,
-  is_summary: Bool,
-  is_saved: Bool,
-  piece_size: Size,
-}
-
-pub data Results { excerpts: List<Excerpt> = [], proposed: List<List<u8>> = [] }
 
 // What every piece needs.
 type Shared { source: read Source, job: read Job, header: Header, seed: u64 }
@@ -198,16 +184,10 @@ fn Shared.solve(self, take piece: Piece) -> Solved {
   spare_rows = Spares.borrow_rows()
   plan = @parse(take kit.buffers)
   var listing = take kit.listing
-  stowed = stowage.stow(plan.drafts, @job.route.names.size, @job.min_saving)
-  solved = Solved {
-    span,
-    names: Fingerprints.of(@fingerprints(plan)),
-    excerpt: Excerpt.of(plan, stowed, @job.is_summary, edit listing),
-    proposed: if @job.is_saved { proposed.rows(plan, stowed, spare_rows) } else { [] },
-  }
-
+  names = Fingerprints.of(@fingerprints(plan))
+  (excerpt, rows) = @job.solve(plan, edit listing, spare_rows)
   Spares.return_kit(Kit { buffers: plan.into_buffers(), listing })
-  solved
+  Solved { span, excerpt, proposed: rows, names }
 }
 
 fn Gathered.add(edit self, take solved: Solved, out: read OpenFile?) {

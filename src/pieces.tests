@@ -1,22 +1,24 @@
 import sim
 import ./plain
+import ./route { Route }
 import ./samples
+import ./stack
 
 // This has about twenty pieces.
 fn long_plan() -> Text { samples.stacks_of_three(40) }
 
-fn job() -> Job {
+fn small_job() -> Job {
   Job {
     route: Route.parse("A,B") catch _ { panic("it's a route") },
     max_inversion: stack.no_inversion_limit,
-    min_saving: stack.any_saving,
+    min_saving: none,
     is_summary: false,
     is_saved: true,
     piece_size: 100,
   }
 }
 
-fn solved(text: Str) -> Results { solve(:memory(copy text.bytes), job(), none) }
+fn solved(text: Str) -> Results { solve(:memory(copy text.bytes), small_job(), none) }
 
 fn expect_in_pieces(text: Str) {
   results = solved(text)
@@ -58,8 +60,8 @@ test "names that only share a fingerprint aren't taken for a repeat" {
   seed = "seedseed".bytes.load_le64(0)
   (first, second) = ("S,1,SEEDSEED1,A,1,1,\nS,2,SEEDSEED2,A,1,1,\n", "T,1,SEEDSEED3,A,1,1,\n")
   source: Source = :memory(concat([first, second]))
-  small_job = job()
-  shared = Shared { source, job: small_job, header: Header.parse(samples.header), seed }
+  asked = small_job()
+  shared = Shared { source, job: asked, header: Header.parse(samples.header), seed }
   spans = [Span { start: 0, size: first.size }, Span { start: first.size, size: second.size }]
   expect shared.names_with(0, spans[0]).size == 2 and shared.names_with(0, spans[1]).size == 1
 

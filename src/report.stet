@@ -191,11 +191,10 @@ inline fn describe_weight(container: Container, plan: Plan, edit rows: Listing) 
 }
 
 // The totals come last, so that they're what's left on the screen after a long report.
-// `threshold` is --min-saving, if that was given.
 pub fn print(
   route: Route,
   excerpts: [Excerpt],
-  threshold: MinSaving?,
+  min_saving: MinSaving?,
   write: concurrent fn([u8]) fails io.Error,
 ) {
   for section in Section.all {
@@ -208,7 +207,7 @@ pub fn print(
     if not listings.is_empty() { print_section(section, listings, write) }
   }
 
-  stacks = verdicts(excerpts, threshold)
+  stacks = verdicts(excerpts, min_saving)
   write("Stacks\n{stacks}\nExtra lifts at each port\n{ports(route, excerpts)}")
 }
 
@@ -243,17 +242,17 @@ fn print_section(
 
 type Table = List<List<Text>>
 
-fn verdicts(excerpts: [Excerpt], threshold: MinSaving?) -> Text {
+fn verdicts(excerpts: [Excerpt], min_saving: MinSaving?) -> Text {
   var rows: Table = []
   for verdict in Verdict.all {
-    rows.push([verdict.name, count(excerpts, verdict).with_commas(), meaning(verdict, threshold)])
+    rows.push([verdict.name, count(excerpts, verdict).with_commas(), meaning(verdict, min_saving)])
   }
 
   format_table(rows, [:left, :right])
 }
 
-fn meaning(verdict: Verdict, threshold: MinSaving?) -> Text {
-  if verdict is :kept and threshold is some(lifts) {
+fn meaning(verdict: Verdict, min_saving: MinSaving?) -> Text {
+  if verdict is :kept and min_saving is some(lifts) {
     return "valid, and no order was found that saves {lifts.with_commas()} or more"
   }
 
