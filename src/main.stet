@@ -80,22 +80,48 @@ fn refuse_to_overwrite_draft(options: Options) {
   if draft.is_same_file(earlier) { fail Failure.bad_input("--out would overwrite the draft") }
 }
 
+// What's left to do once the plan is solved and saved: to print the report, and to free any file
+// that the save replaced.
+data Answer { excerpts: List<Excerpt>, replaced: Replaced = Replaced.nothing() }
+
+// Pieces are quicker, but don't take every plan and can't say what's wrong with one. So if they
+// give no answer, this starts again with the whole plan.
+fn solve_and_save(take source: Source, job: Job, out: Path?) -> Answer {
+  try_in_pieces(source, job, out) else save_afterward(solve_whole(source, job), out)
+}
+
+fn try_in_pieces(source: Source, job: Job, out: Path?) -> Answer? {
+  if source.size() <= job.piece_size { return none }
+  if out is some(path) and saving.can_save(path) { return save_piece_by_piece(source, job, path) }
+
+  // What goes to a pipe, a device or a link can't be taken back, so it waits for the last piece.
+  save_afterward(try solve_in_pieces(source, job, none), out)
+}
+
+// Returns none if anything goes wrong, even with the save.
+fn save_piece_by_piece(source: Source, job: Job, out: Path) -> Answer? {
+  saving.until_stopped(out, () => {
+    (results, replaced) = saving.save(out, file => solve_in_pieces(source, job, file)) catch _ {
+      return none
+    }
+
+    Answer { excerpts: take results.excerpts, replaced }
+  })
+}
+
+fn solve_in_pieces(source: Source, job: Job, out: read OpenFile?) -> Results? {
+  pieces.solve(source, job, out) catch _ { none }
+}
+
 fn solve_whole(take source: Source, job: Job) -> Results {
   bytes = source.read_all() catch e { fail Failure.unreadable(e) }
   text = bytes.into_text() else fail Failure.bad_input("the plan isn't UTF-8 text")
   job.solve_whole(text) catch e { fail Failure.bad_input("line {e.line}: {e.message}") }
 }
 
-// Returns none if the plan can't be done in pieces.
-fn solve_in_pieces(source: Source, job: Job, out: read OpenFile?) -> Results? {
-  pieces.solve(source, job, out) catch _ { none }
-}
-
-// Saves each piece as soon as it's solved. Returns none if anything goes wrong.
-fn save_in_pieces(source: Source, job: Job, out: Path) -> (Results, Replaced)? {
-  saving.until_stopped(out, () => {
-    saving.save(out, file => solve_in_pieces(source, job, file)) catch _ { none }
-  })
+fn save_afterward(take results: Results, out: Path?) -> Answer {
+  if out is some(path) { save_parts(results.proposed, path) }
+  Answer { excerpts: take results.excerpts }
 }
 
 fn save_parts(parts: [List<u8>], out: Path) {
@@ -108,25 +134,6 @@ fn save_parts(parts: [List<u8>], out: Path) {
   })
 
   if failure is some(reason) { fail reason }
-}
-
-// Solves the plan, and saves it if there's an `out`. If anything goes wrong in pieces, it starts
-// again with the whole plan, which says what's wrong.
-fn solve_and_save(take source: Source, job: Job, out: Path?) -> (List<Excerpt>, Replaced) {
-  var found: Results? = none
-  if source.size() > job.piece_size {
-    if out is some(path) and saving.can_save(path) {
-      if save_in_pieces(source, job, path) is some((results, replaced)) {
-        return (take results.excerpts, replaced)
-      }
-    } else {
-      found = solve_in_pieces(source, job, none)
-    }
-  }
-
-  results = take found else solve_whole(source, job)
-  if out is some(path) { save_parts(results.proposed, path) }
-  (take results.excerpts, Replaced.nothing())
 }
 
 fn print(lines: [u8]) { io.with_stdout(add => add(lines)) }
@@ -146,7 +153,7 @@ fn run(options: Options, route: Route, piece_size: Size) -> Size {
   source = Source.open(options.plan.path()) catch e { fail Failure.unreadable(e) }
 
   // The report comes second, since a reader that closes its pipe ends the program.
-  (excerpts, replaced) = solve_and_save(source, job, options.out?.path())
+  Answer { excerpts, replaced } = solve_and_save(source, job, options.out?.path())
   replaced.free_during(() => report.print(route, excerpts, job.min_saving, print)) catch e {
     fail Failure.write_failed("the report is incomplete: {e}")
   }
