@@ -4,9 +4,8 @@
 // stack's rows are together. For any other plan it fails, and the caller has to read that one
 // whole.
 import cores
-import csv
 import system { OpenFile }
-import unicode
+import ./cuts
 import ./fingerprints { Fingerprint, Fingerprints, bucket_count, fingerprint }
 import ./grid { Span }
 import ./header { Column, Header }
@@ -14,15 +13,11 @@ import ./job { Job, Results }
 import ./listing { Listing }
 import ./names { Keys }
 import ./plan { Buffers, Plan }
-import ./quotes { looks_like_rows }
 import ./report { Excerpt }
 import ./source { Source }
 
 // A piece of this size stays in a core's own cache, along with all that's made from it.
 pub const usual_size = 256 << 10
-
-// A stack that doesn't end within this many bytes is left for the caller.
-const max_stack_size = 1 << 30
 
 pub data NotInPieces {}
 
@@ -61,7 +56,7 @@ pub fn solve(source: Source, job: Job, out: read OpenFile?) -> Results {
     shared = Shared {
       source,
       job,
-      header: read_header(source, job),
+      header: cuts.read_header(source, job.piece_size),
       seed: Random.bytes(8).load_le64(0),
     }
 
@@ -69,13 +64,6 @@ pub fn solve(source: Source, job: Job, out: read OpenFile?) -> Results {
     shared.refuse_repeats(gathered.spans, gathered.names)
     take gathered.results
   })
-}
-
-fn read_header(source: Source, job: Job) -> Header {
-  var start = List<u8>()
-  source.read(0, min(job.piece_size, source.size()), edit start)
-  end = header.find_end(start) else fail NotInPieces {}
-  Header.parse(start[..end].utf8() else fail NotInPieces {})
 }
 
 fn Shared.solve_all(self, out: read OpenFile?) -> Gathered {
@@ -93,80 +81,13 @@ fn Shared.solve_all(self, out: read OpenFile?) -> Gathered {
   gathered
 }
 
-// Reads the next piece. It starts with a row, so its quotes show which line breaks are in a cell.
 fn Shared.next_piece(self, edit at: Size) -> Piece? {
   if at == @source.size() { return none }
-  (start, place) = (at, min(at + @job.piece_size, @source.size()))
   var kit = Spares.borrow_kit()
-  edit bytes = kit.buffers.bytes
-  @source.read(start, place, edit bytes)
-  bytes.append(@read_to_new_stack(place, has_open_quote(bytes)))
-  at += bytes.size
-  Piece { span: Span { start, size: at - start }, kit }
-}
-
-simd fn has_open_quote(bytes: [u8]) -> Bool {
-  var is_open = u8(0)
-  for byte in bytes { is_open ^= u8(byte == '"') }
-  is_open == 1
-}
-
-// Returns the bytes from this place until a stack starts, soon after it, or else the plan ends.
-fn Shared.read_to_new_stack(self, place: Size, starts_quoted: Bool) -> List<u8> {
-  var size = 1024, bytes = List<u8>()
-  while size <= max_stack_size {
-    @source.read(place, min(place + size, @source.size()), edit bytes)
-    if find_new_stack(bytes, starts_quoted, @header) is some(offset) { return bytes[..offset] }
-    if place + size >= @source.size() { return bytes }
-    size *= 4
-  }
-
-  fail NotInPieces {}
-}
-
-// Returns the start of a row whose stack differs from the one before it. The first and last rows
-// may be cut off, so they aren't looked at.
-fn find_new_stack(bytes: [u8], starts_quoted: Bool, header: Header) -> Size? {
-  starts = row_starts(bytes, starts_quoted, header.headings.size)
-  var previous: List<u8>? = none
-  for next in 1..starts.size {
-    start = starts[next - 1]
-    name = stack_on(bytes[start..starts[next]], header) else continue
-    if previous is some(before) and name != before { return start }
-    previous = name
-  }
-
-  none
-}
-
-// Returns the position after each LF that isn't in a quoted cell.
-fn row_starts(bytes: [u8], starts_quoted: Bool, width: Size) -> List<Size> {
-  var starts = List<Size>(), is_quoted = starts_quoted, at = 0
-  for part in bytes.split('"') {
-    if not is_quoted {
-      for offset, byte in part {
-        if byte == '\n' { starts.push(at + offset + 1) }
-      }
-    } else if looks_like_rows(part, width) {
-      fail NotInPieces {}  // Otherwise a stray quote would make the rest of the plan one piece.
-    }
-
-    (is_quoted, at) = (not is_quoted, at + part.size + 1)
-  }
-
-  starts
-}
-
-// Returns none for a blank line, or a row whose stack can't be read.
-fn stack_on(row: [u8], header: Header) -> List<u8>? {
-  (text, column) = (try row.utf8(), header.position(:stack))
-  if not text.has('"') {
-    name = unicode.trim(try text.split(',').get(column))
-    return if name.is_empty() { none } else { copy name.bytes }
-  }
-
-  rows = csv.rows(text, ',') catch _ { return none }
-  copy unicode.trim(try (try rows.first()).get(column)).bytes
+  cuts.read_piece(@source, @header, at, @job.piece_size, edit kit.buffers.bytes)
+  span = Span { start: at, size: kit.buffers.bytes.size }
+  at = span.end()
+  Piece { span, kit }
 }
 
 fn Shared.parse(self, take buffers: Buffers) -> Plan {

@@ -104,8 +104,3 @@ fn any_note() -> Text {
 test "no accepted note, in any column, stops a plan from being done in pieces" (size: u8) {
   expect_in_pieces(with_notes(Sim.below(8), List.filled_by(1 + size % 7, _ => any_note())))
 }
-
-test "the search for a stack gives up soon after a stray quote" {
-  rows = long_plan().trim_prefix(samples.header)
-  expect find_new_stack(rows[..100], true, Header.parse(samples.header)) fails NotInPieces {}
-}
