@@ -6,20 +6,18 @@
 import cores
 import system { OpenFile }
 import ./cuts
-import ./fingerprints { Fingerprint, Fingerprints, bucket_count, fingerprint }
+import ./fingerprints { Fingerprints }
 import ./grid { Span }
-import ./header { Column, Header }
+import ./header { Header }
 import ./job { Job, Results }
 import ./listing { Listing }
-import ./names { Keys }
 import ./plan { Buffers, Plan }
+import ./repeats
 import ./report { Excerpt }
 import ./source { Source }
 
 // A piece of this size stays in a core's own cache, along with all that's made from it.
 pub const usual_size = 256 << 10
-
-pub data NotInPieces {}
 
 // What every piece needs.
 type Shared { source: read Source, job: read Job, header: Header, seed: u64 }
@@ -61,7 +59,7 @@ pub fn solve(source: Source, job: Job, out: read OpenFile?) -> Results {
     }
 
     gathered = with Spares = Shelf {} { shared.solve_all(out) }
-    shared.refuse_repeats(gathered.spans, gathered.names)
+    repeats.refuse(gathered.names, shared.seed, index => shared.read(gathered.spans[index]))
     take gathered.results
   })
 }
@@ -105,7 +103,7 @@ fn Shared.solve(self, take piece: Piece) -> Solved {
   spare_rows = Spares.borrow_rows()
   plan = @parse(take kit.buffers)
   var listing = take kit.listing
-  names = Fingerprints.of(@fingerprints(plan))
+  names = repeats.fingerprints_of(plan, @seed)
   (excerpt, rows) = @job.solve(plan, edit listing, spare_rows)
   Spares.return_kit(Kit { buffers: plan.into_buffers(), listing })
   Solved { span, excerpt, proposed: rows, names }
@@ -124,53 +122,4 @@ fn Gathered.add_proposed(edit self, take rows: List<u8>, out: read OpenFile?) {
   file.write_at(@written, rows)
   @written += rows.size
   Spares.return_rows(rows)
-}
-
-// Returns the keys of each row's id, and of each stack's name.
-fn keys_of(plan: Plan) -> (Keys, Keys) {
-  (grid, drafts) = (plan.grid(), plan.drafts)
-  (
-    Keys.of(grid, plan.header.position(:container), grid.row_count, row => row),
-    Keys.of(grid, plan.header.position(:stack), drafts.count(), index => drafts.get(index)[0].row),
-  )
-}
-
-// Returns the fingerprint of each row's id, and then of each stack's name. Those have another seed,
-// since a stack may have the same name as a container.
-simd fn Shared.fingerprints(self, plan: Plan) -> List<Fingerprint> {
-  ((ids, stacks), seed, id_count) = (keys_of(plan), @seed, plan.grid().row_count)
-  var all = List<Fingerprint>.filled(id_count + plan.drafts.count(), 0)
-  for row, edit id in all[..id_count] { id = fingerprint(ids.bytes, ids.span(row), seed) }
-  for index, edit name in all[id_count..] {
-    name = fingerprint(stacks.bytes, stacks.span(index), ~seed)
-  }
-
-  all
-}
-
-// Fails if two containers or two stacks look alike, as they do if a stack's rows aren't together.
-fn Shared.refuse_repeats(self, spans: [Span], names: [Fingerprints]) {
-  buckets: List<Size> = List.filled_by(bucket_count, bucket => bucket)
-  _ = cores.map(buckets.chunks(16).list(), some_buckets => {
-    fingerprints.each_match(names, some_buckets, (shared, first, second) => {
-      var found = @names_with(shared, spans[first])
-      if second != first { found.append(@names_with(shared, spans[second])) }
-      if Set.of(found).size < found.size { fail NotInPieces {} }
-    })
-  })
-}
-
-// Reads a piece again, and returns the keys of its ids and stacks that have this fingerprint.
-fn Shared.names_with(self, wanted: Fingerprint, piece: Span) -> List<(Column, List<u8>)> {
-  plan = @read(piece)
-  ((ids, stacks), id_count) = (keys_of(plan), plan.grid().row_count)
-  var found = List<(Column, List<u8>)>()
-  for at, each_one in @fingerprints(plan) {
-    if each_one != wanted { continue }
-    found.push(
-      if at < id_count { (:container, ids.get(at)) } else { (:stack, stacks.get(at - id_count)) }
-    )
-  }
-
-  found
 }

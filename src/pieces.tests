@@ -51,22 +51,8 @@ test "a plan whose stacks are together is done in pieces, however it's written" 
 
 test "a container or a stack that comes again is noticed, from any piece" {
   row = each(0..120)
-  expect solved("{long_plan()}Z,1,C{row},A,1,1,\n") fails NotInPieces {}
-  expect solved("{long_plan()}Z,1,Z,A,1,1,\nS{row / 3},7,Y,A,1,1,\n") fails NotInPieces {}
-}
-
-test "names that only share a fingerprint aren't taken for a repeat" {
-  // A name whose key starts with the seed's bytes is multiplied by zero.
-  seed = "seedseed".bytes.load_le64(0)
-  (first, second) = ("S,1,SEEDSEED1,A,1,1,\nS,2,SEEDSEED2,A,1,1,\n", "T,1,SEEDSEED3,A,1,1,\n")
-  source: Source = :memory(concat([first, second]))
-  asked = small_job()
-  shared = Shared { source, job: asked, header: Header.parse(samples.header), seed }
-  spans = [Span { start: 0, size: first.size }, Span { start: first.size, size: second.size }]
-  expect shared.names_with(0, spans[0]).size == 2 and shared.names_with(0, spans[1]).size == 1
-
-  names = spans.map(span => Fingerprints.of(shared.fingerprints(shared.read(span))))
-  shared.refuse_repeats(spans, names)
+  expect solved("{long_plan()}Z,1,C{row},A,1,1,\n") fails repeats.Repeat {}
+  expect solved("{long_plan()}Z,1,Z,A,1,1,\nS{row / 3},7,Y,A,1,1,\n") fails repeats.Repeat {}
 }
 
 test "the answer is the same however the cores take their turns" {
