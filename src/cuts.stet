@@ -2,7 +2,7 @@
 import csv
 import unicode
 import ./header { Header }
-import ./quotes { looks_like_rows }
+import ./dittos { looks_like_rows }
 import ./source { Source }
 
 // The search for a cut gives up on a stack that doesn't end within this many bytes.

@@ -4,7 +4,7 @@ import csv
 import masks
 import unicode
 import ./header { PlanError }
-import ./quotes { hidden_row, hides_row }
+import ./dittos { hidden_row, hides_row }
 
 // The bytes that follow the last cell, so that a cell can be read or copied in whole blocks.
 pub const slack = 128

@@ -1,7 +1,7 @@
 // A plan's first row, which says where its columns are.
 import csv
 import unicode
-import ./quotes { hidden_row, hides_row }
+import ./dittos { hidden_row, hides_row }
 
 pub type Column =
   | stack

@@ -15,13 +15,22 @@ pub fn looks_like_rows(cell: [u8], width: Size) -> Bool {
   cell.find_in(line_breaks) is not none and has_commas_of_row(cell, width)
 }
 
-// Ditto marks side by side share a row's commas among several cells. So this puts back the lines as
-// they'd have been typed, with any other cell as a blank, and looks for two whole rows.
+// Ditto marks side by side share a row's commas among several cells, so that no one cell has them
+// all. Here two rows of five cells are read as one, in which each mark opens or closes a cell:
+//
+//     a,1,",","
+//     b,2,",","
+//
+// Its cells are `a`, `1`, `,`, `\nb,2,` and `,`. Joining those that may follow a ditto mark, with a
+// blank for each other, gives `,,,,\nb,2,,,`. That's the lines as they were typed, less some text,
+// and both have a whole row's commas.
 fn is_rows_with_dittos(cells: [Text], width: Size) -> Bool {
   if cells.count(cell => may_follow_ditto(cell)) < 2 { return false }
   typed = cells.map(cell => if may_follow_ditto(cell) { cell } else { "" }).join(",")
   typed.split_in(line_breaks).filter(line => has_commas_of_row(line, width)).size > 1
 }
+
+expect is_rows_with_dittos(["a", "1", ",", "\nb,2,", ","], 5)
 
 // Whether the quote that opened this cell stood alone, as a ditto mark does.
 fn may_follow_ditto(cell: Str) -> Bool { cell.get(0) is some(',' | '\r' | '\n') }
