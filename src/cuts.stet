@@ -3,6 +3,7 @@ import csv
 import unicode
 import ./header { Header }
 import ./dittos { looks_like_rows }
+import ./quotes
 import ./source { Source }
 
 // The search for a cut gives up on a stack that doesn't end within this many bytes.
@@ -23,13 +24,7 @@ pub fn read_header(source: Source, size: Size) -> Header {
 pub fn read_piece(source: Source, header: Header, start: Size, size: Size, edit bytes: List<u8>) {
   place = min(start + size, source.size())
   source.read(start, place, edit bytes)
-  bytes.append(read_to_new_stack(source, header, place, has_open_quote(bytes)))
-}
-
-simd fn has_open_quote(bytes: [u8]) -> Bool {
-  var is_open = u8(0)
-  for byte in bytes { is_open ^= u8(byte == '"') }
-  is_open == 1
+  bytes.append(read_to_new_stack(source, header, place, quotes.ends_quoted(bytes)))
 }
 
 // Returns the bytes from this place until a stack starts, soon after it, or else the plan ends.
@@ -48,34 +43,23 @@ fn read_to_new_stack(source: Source, header: Header, place: Size, starts_quoted:
 // Returns the start of a row whose stack differs from the one before it. The first and last rows
 // may be cut off, so they aren't looked at.
 fn find_new_stack(bytes: [u8], starts_quoted: Bool, header: Header) -> Size? {
-  starts = row_starts(bytes, starts_quoted, header.headings.size)
-  var previous: List<u8>? = none
-  for next in 1..starts.size {
-    start = starts[next - 1]
-    name = stack_on(bytes[start..starts[next]], header) else continue
-    if previous is some(before) and name != before { return start }
-    previous = name
+  // Otherwise a stray quote would make the rest of the plan one piece.
+  width = header.headings.size
+  if quotes.any_quoted_text(bytes, starts_quoted, text => looks_like_rows(text, width)) {
+    fail NoCut {}
+  }
+
+  var start = try quotes.find_row_end(bytes, starts_quoted), previous: List<u8>? = none
+  while quotes.find_row_end(bytes[start..]) is some(row_size) {
+    if stack_on(bytes[start..start + row_size], header) is some(name) {
+      if previous is some(before) and name != before { return start }
+      previous = name
+    }
+
+    start += row_size
   }
 
   none
-}
-
-// Returns the position after each LF that isn't in a quoted cell.
-fn row_starts(bytes: [u8], starts_quoted: Bool, width: Size) -> List<Size> {
-  var starts = List<Size>(), is_quoted = starts_quoted, at = 0
-  for part in bytes.split('"') {
-    if not is_quoted {
-      for offset, byte in part {
-        if byte == '\n' { starts.push(at + offset + 1) }
-      }
-    } else if looks_like_rows(part, width) {
-      fail NoCut {}  // Otherwise a stray quote would make the rest of the plan one piece.
-    }
-
-    (is_quoted, at) = (not is_quoted, at + part.size + 1)
-  }
-
-  starts
 }
 
 // Returns none for a blank line, or a row whose stack can't be read.

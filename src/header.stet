@@ -2,6 +2,7 @@
 import csv
 import unicode
 import ./dittos { hidden_row, hides_row }
+import ./quotes
 
 pub type Column =
   | stack
@@ -41,13 +42,8 @@ pub fn Header.has(self, column: Column) -> Bool { @position(column) < @headings.
 // Returns where the header ends, or none if it goes on to the end of `bytes`.
 pub fn find_end(bytes: [u8]) -> Size? {
   mark_size = if bytes.starts_with(byte_order_mark) { byte_order_mark.size } else { 0 }
-  var is_quoted = false
-  for at in bytes.skip(mark_size, ascii_set("\r\n"))..bytes.size {
-    if bytes[at] == '"' { is_quoted = not is_quoted }
-    if bytes[at] == '\n' and not is_quoted { return at + 1 }
-  }
-
-  none
+  start = bytes.skip(mark_size, ascii_set("\r\n"))  // Blank lines may come before it.
+  start + try quotes.find_row_end(bytes[start..])
 }
 
 // `text` is the plan as far as `find_end`.
