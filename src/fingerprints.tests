@@ -35,7 +35,7 @@ test "a fingerprint depends on each byte of a name, and on nothing around it" (s
   name = "a name that takes three rounds to mix in"
   var lines: List<Text> = ["{name},x", "{name},y"]
   for at in 0..name.size { lines.push("{name[..at]}#{name[at + 1..]},x") }
-  grid = grid.Grid.read("a,b\n", 2, lines.join("\n").bytes)
+  grid = grid.Grid.read(2, 2, lines.join("\n").bytes)
   found = List.filled_by(grid.row_count, row => fingerprint(grid.bytes, grid.span(row, 0), seed))
   expect found[0] == found[1]
   expect Set.of(found).size == grid.row_count - 1

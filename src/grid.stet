@@ -3,7 +3,7 @@
 import csv
 import masks
 import unicode
-import ./header { PlanError }
+import ./header { PlanError, byte_order_mark }
 import ./dittos { hidden_row, hides_row }
 
 // The bytes that follow the last cell, so that a cell can be read or copied in whole blocks.
@@ -32,10 +32,10 @@ pub type Grid {
   pub readonly error: PlanError? = none,
 }
 
-// Splits `body`, which is whole rows. `header` is the text before it, and has `width` cells.
-// `spare` is a list whose memory can be reused.
+// Splits `body`, which is whole rows. It starts on the plan's `first_line`, and each row should
+// have `width` cells. `spare` is a list whose memory can be reused.
 pub fn Grid.read(
-  header: Str,
+  first_line: Size,
   width: Size,
   take body: List<u8>,
   take spare: List<Size> = [],
@@ -49,7 +49,7 @@ pub fn Grid.read(
   is_plain = not survey.has_odd_bytes
     and starts.size - 1 == survey.row_count * width
     and ends_each_row(bytes, starts, width)
-  if not is_plain { return parse(header, width, bytes) }
+  if not is_plain { return parse(first_line, width, bytes) }
 
   bytes.grow_by(slack, 0)
   Grid {
@@ -59,7 +59,7 @@ pub fn Grid.read(
     row_count: survey.row_count,
     is_plain,
     may_have_spaces: survey.has_spaces,
-    first_line: header.count("\n") + 1,
+    first_line,
   }
 }
 
@@ -149,7 +149,7 @@ inline fn is_odd(byte: u8) -> Bool {
   (not (is_printable | (byte == '\n'))) | (byte == '"') | (byte == '\\')
 }
 
-fn parse(header: Str, width: Size, body: [u8]) -> Grid {
+fn parse(first_line: Size, width: Size, body: [u8]) -> Grid {
   var grid = Grid {
     bytes: [],
     starts: [0],
@@ -157,27 +157,29 @@ fn parse(header: Str, width: Size, body: [u8]) -> Grid {
     row_count: 0,
     is_plain: false,
     may_have_spaces: true,
-    first_line: 0,
+    first_line,
   }
 
-  grid.add_rows(header, body) catch e {
-    grid.error = match e {
+  grid.add_rows(body) catch e {
+    error = match e {
       csv.ParseError(error) => PlanError.of(error)
       PlanError(error) => error
     }
+
+    grid.error = PlanError { ..error, line: grid.line_in_plan(error.line) }
   }
 
   grid.bytes.grow_by(slack, 0)
   grid
 }
 
-fn Grid.add_rows(edit self, header: Str, body: [u8]) {
-  text = concat([header.bytes, body]).into_text()
+// A mistake's line is counted from the start of `body`.
+fn Grid.add_rows(edit self, body: [u8]) {
+  // The reader drops a leading byte-order mark. Giving it one to drop keeps any in the first cell.
+  text = concat([byte_order_mark, body]).into_text()
     else fail csv.ParseError { line: 1, kind: :invalid_utf8 }
 
-  // A named reader would refuse a header whose passed-through columns share a name.
   var reader = csv.reader(text, ',')
-  _ = reader.next()
   while reader.next() {
     (cells, line) = (reader.row[..], reader.line)
     if hides_row(cells, @width) { fail PlanError { line, message: hidden_row } }
@@ -189,10 +191,12 @@ fn Grid.add_rows(edit self, header: Str, body: [u8]) {
       @starts.push(@bytes.size)
     }
 
-    @lines.push(line)
+    @lines.push(@line_in_plan(line))
     @row_count += 1
   }
 }
+
+fn Grid.line_in_plan(self, line_in_body: Size) -> Size { @first_line + line_in_body - 1 }
 
 pub fn Grid.line(self, row: Size) -> Size {
   if @is_plain { @first_line + row } else { @lines[row] }

@@ -1,8 +1,6 @@
 import sim
 
-const headings = "a,b,c\n"
-
-fn grid_of(body: Str) -> Grid { Grid.read(headings, 3, body.bytes) }
+fn grid_of(body: Str) -> Grid { Grid.read(2, 3, body.bytes) }
 
 // Lists each row's line and cells, and then any mistake.
 fn contents(grid: Grid) -> (List<(Size, List<Text>)>, PlanError?) {
@@ -30,7 +28,7 @@ test "any rows are split as the csv library splits them" (size: u8) {
     if Sim.below(50) > 0 { body.add(sim.one_of(["\n", "\r\n"])) }
   }
 
-  expect contents(grid_of(body)) == contents(parse(headings, 3, body))
+  expect contents(grid_of(body)) == contents(parse(2, 3, body))
 }
 
 test "the spaces around a cell can be left out" {

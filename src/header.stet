@@ -17,7 +17,7 @@ pub type Column =
 // The column that's added to a proposed plan, so that a flag travels with its stack.
 const result_column = "stack_result"
 
-const byte_order_mark = "\u{feff}"
+pub const byte_order_mark = "\u{feff}"
 
 pub data PlanError { line: Size, message: Text }
 
@@ -38,6 +38,8 @@ pub inline fn Header.position(self, column: Column) -> Size { @positions[Int(col
 
 // Only max_inversion_kg may be left out.
 pub fn Header.has(self, column: Column) -> Bool { @position(column) < @headings.size }
+
+pub fn Header.next_line(self) -> Size { @text.count("\n") + 1 }
 
 // Returns where the header ends, or none if it goes on to the end of `bytes`.
 pub fn find_end(bytes: [u8]) -> Size? {

@@ -22,7 +22,7 @@ test "several listings are laid out as one table would be" (size: u8) {
   var listing = Listing {}
   for _ in 0..size % 12 {
     name = "{"n".repeat(Sim.below(sim.one_of([20, 150])))}{sim.one_of(["1", "1", "1", "東", "\u{200e}", "\u{1b}", "e\u{301}"])}"
-    grid = Grid.read("a,b\n", 2, "{name},\n".bytes)
+    grid = Grid.read(2, 2, "{name},\n".bytes)
     (ordering, lifts, load) = (sim.one_of(Ordering.all), any_count(), any_count())
     listing.start_row(grid, grid.span(0, 0), [ordering_mark(ordering), count_mark(lifts)])
     listing.add_count(load)

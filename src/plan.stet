@@ -72,7 +72,7 @@ pub data Buffers {
 
 fn Plan.split(header: Header, take buffers: Buffers) -> Plan {
   Buffers { bytes, starts, drafts } = take buffers
-  written = Grid.read(header.text, header.headings.size, bytes, starts)
+  written = Grid.read(header.next_line(), header.headings.size, bytes, starts)
   trimmed = written.trimmed()
   Plan { header, written, trimmed, drafts }
 }
