@@ -53,32 +53,46 @@ pub fn Header.parse(text: Str) -> Header {
   var reader = csv.reader(text, ',')
   _ = reader.next() catch e { fail PlanError.of(e) }
   (headings, line) = (reader.row, reader.line)
-  if hides_row(headings, headings.size) { fail PlanError { line, message: hidden_row } }
-
   names = headings.map(heading => unicode.trim(heading).lower_ascii())
-  for at, name in names {
-    if is_passed_through(name) or not names[..at].has(name) { continue }
-    fail PlanError { line, message: "the header has more than one {name} column" }
-  }
+  if first_mistake(headings, names) is some(message) { fail PlanError { line, message } }
 
   var positions: [Size; Column.all.size] = [0; Column.all.size]
   for column in Column.all {
-    position = names.find(column.name)
-    if position is none and column is not :max_inversion_kg {
-      fail PlanError { line, message: "the header has no {column.name} column" }
-    }
-
-    positions[Int(column)] = position else headings.size
+    positions[Int(column)] = names.find(column.name) else names.size
   }
 
-  // A mistyped heading would pass through, and its limits would be ignored.
-  if not names.has(Column.max_inversion_kg.name)
-      and names.find_where(name => name.contains("inversion")) is some(at) {
-    heading = unicode.trim(headings[at])
-    fail PlanError { line, message: "heading \"{heading}\" isn't max_inversion_kg" }
+  Header { text, headings, positions, result_at: names.find(result_column) else names.size }
+}
+
+// `names` has each heading as it's compared: trimmed, and in lower case.
+fn first_mistake(headings: [Text], names: [Text]) -> Text? {
+  if hides_row(headings, headings.size) { return hidden_row }
+  repeated_column(names) else missing_column(names) else mistyped_column(headings, names)
+}
+
+fn repeated_column(names: [Text]) -> Text? {
+  for at, name in names {
+    if is_passed_through(name) or not names[..at].has(name) { continue }
+    return "the header has more than one {name} column"
   }
 
-  Header { text, headings, positions, result_at: names.find(result_column) else headings.size }
+  none
+}
+
+fn missing_column(names: [Text]) -> Text? {
+  for column in Column.all {
+    if column is :max_inversion_kg or names.has(column.name) { continue }
+    return "the header has no {column.name} column"
+  }
+
+  none
+}
+
+// A mistyped max_inversion_kg would pass through, and its limits would be ignored.
+fn mistyped_column(headings: [Text], names: [Text]) -> Text? {
+  if names.has(Column.max_inversion_kg.name) { return none }
+  at = try names.find_where(name => name.contains("inversion"))
+  "heading \"{unicode.trim(headings[at])}\" isn't max_inversion_kg"
 }
 
 fn is_passed_through(name: Str) -> Bool { Column.from_name(name) is none and name != result_column }
