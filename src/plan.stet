@@ -3,7 +3,7 @@ import ./grid { Grid, Span }
 import ./header { Column, Header, PlanError }
 import ./names { Keys, quoted }
 import ./route { Route }
-import ./runs { read_usual }
+import ./runs { Reading }
 import ./stack { Container, Kilograms, Port, Stacks, max_kilograms, not_kilograms, parse_kilograms }
 
 pub type Plan {
@@ -39,7 +39,7 @@ pub fn Plan.parse(text: Str, route: Route, max_inversion: Kilograms) -> Plan {
 
   numbering = plan.number_stacks()
   plan.refuse_look_alikes(numbering.first_rows, route)
-  _ = plan.read_runs(route)
+  if plan.read_usual_runs(route) is :gave_up { plan.drafts = plan.read_any_runs(route) }
   plan.join_runs(numbering)
   plan.read_inversion_limits(max_inversion)
   plan.refuse_broken_row()
@@ -57,7 +57,9 @@ pub fn Plan.parse_piece(
   max_inversion: Kilograms,
 ) -> Plan {
   var plan = Plan.split(header, buffers)
-  if not plan.read_runs(route) { plan.sort_stacks() }
+  reading = plan.read_usual_runs(route)
+  if reading is :gave_up { plan.drafts = plan.read_any_runs(route) }
+  if reading is not :checked { plan.sort_stacks() }
   plan.read_inversion_limits(max_inversion)
   plan.refuse_broken_row()
   plan
@@ -130,19 +132,16 @@ fn Plan.find_alike(self, column: Column, count: Size, row_of: fn(Size) -> Size) 
   none
 }
 
-// Fills `drafts` with a stack for each run of rows that have the same stack's name. Returns true if
-// it's known that each run's tiers are rising, and that none is too heavy.
-fn Plan.read_runs(edit self, route: Route) -> Bool {
+// Unless it gives up, this fills `drafts` with a stack for each run of rows that have the same
+// stack's name.
+fn Plan.read_usual_runs(edit self, route: Route) -> Reading {
   var stacks = replace(edit @drafts, Stacks { containers: [], bounds: [] })
-  are_ready = read_usual(@grid(), @header, route, edit stacks) else {
-    stacks = @read_any_runs(route)
-    false
-  }
-
-  @drafts = stacks
-  are_ready
+  reading = runs.read_usual(@grid(), @header, route, edit stacks)
+  if reading is not :gave_up { @drafts = stacks }
+  reading
 }
 
+// Returns the same runs, however the rows are written, or fails at the first row with a mistake.
 fn Plan.read_any_runs(self, route: Route) -> Stacks {
   var stacks = Stacks { containers: [], bounds: [] }, previous: [u8] = []
   for row in 0..@written.row_count {

@@ -36,10 +36,15 @@ data Progress {
   total_weight: Int = 0,
 }
 
-// Fills `runs` with a stack for each run of rows that have the same stack's name. Returns true if
-// it's known that each run's tiers are rising, and that none is too heavy. Returns none if a row
-// has a mistake, or a number of more than eight digits.
-pub fn read_usual(grid: Grid, header: Header, route: Route, edit runs: Stacks) -> Bool? {
+// How far `read_usual` got.
+pub type Reading =
+  | checked    // Each run's tiers are rising and none is too heavy, so it's ready as a stack.
+  | unchecked  // Every row was read, but a run may need sorting or have a mistake.
+  | gave_up    // A row has a mistake, or a number of more than eight digits.
+
+// Fills `runs` with a stack for each run of rows that have the same stack's name. It doesn't look
+// at max_inversion_kg.
+pub fn read_usual(grid: Grid, header: Header, route: Route, edit runs: Stacks) -> Reading {
   blank = Container { row: 0, port: 0, weight: 0, limit: 0, is_pinned: false }
   resize(edit runs.containers, grid.row_count, blank)
   resize(edit runs.bounds, grid.row_count + 1, 0)
@@ -49,14 +54,15 @@ pub fn read_usual(grid: Grid, header: Header, route: Route, edit runs: Stacks) -
     end = min(first + stage_size, grid.row_count)
     rows = Rows { grid, first, count: end - first }
     stage.gather(rows, header)
-    if not stage.convert(rows.count) { return none }
-    progress.total_weight += try stage.build(rows, header, route, edit runs.containers[first..end])
-    if not progress.find_runs(rows, header, stage.tiers, edit runs.bounds) { return none }
+    if not stage.convert(rows.count) { return :gave_up }
+    weight = stage.build(rows, header, route, edit runs.containers[first..end]) else return :gave_up
+    progress.total_weight += weight
+    if not progress.find_runs(rows, header, stage.tiers, edit runs.bounds) { return :gave_up }
   }
 
   runs.bounds[progress.run_count] = grid.row_count
   runs.bounds.truncate(progress.run_count + 1)
-  not progress.has_fallen and progress.total_weight <= max_kilograms
+  if progress.has_fallen or progress.total_weight > max_kilograms { :unchecked } else { :checked }
 }
 
 type StageCount = Int where 1 <= it <= stage_size
@@ -117,7 +123,8 @@ inline fn Cells.read_numbers(edit self, group: Size, edit faults: [u64; lanes]) 
   }
 }
 
-// Returns the containers' weight, or none if one isn't for a port on the route.
+// Builds the containers of rows that `convert` has accepted. Returns their weight, or none if one
+// isn't for a port on the route.
 fn Stage.build(
   self,
   rows: Rows,
@@ -135,6 +142,7 @@ fn Stage.build(
       0
     }
 
+    // `convert` accepts only yes, no or blank as a pin, so the cell's size is enough to say which.
     container = Container {
       row: first + at,
       port,
