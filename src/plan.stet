@@ -1,4 +1,9 @@
 // Reads a plan, which is a CSV file with a row for each container.
+//
+// A plan with several mistakes is refused for the first, in this order:
+// 1. The header's.
+// 2. That of the earliest row that has one. `read_row` has the order within a row.
+// 3. That of the earliest stack that has one: a repeated tier, or too much weight.
 import ./grid { Grid, Span }
 import ./header { Column, Header, PlanError }
 import ./names { Keys, quoted }
@@ -30,26 +35,24 @@ pub inline fn Plan.stack_name(self, index: Size) -> Span {
   @cell(@drafts.containers[@drafts.bounds[index]].row, :stack)
 }
 
-// Reads a whole plan, or fails with its first mistake. Those in a row come before any in a stack.
-// `max_inversion` is the limit for the stacks that don't have their own.
+// Reads a whole plan, or fails with its first mistake. `max_inversion` is the limit for the stacks
+// that don't have their own.
 pub fn Plan.parse(text: Str, route: Route, max_inversion: Kilograms) -> Plan {
   header_end = header.find_end(text) else text.size
   var plan =
     Plan.split(Header.parse(text[..header_end]), Buffers { bytes: text.bytes[header_end..] })
 
   numbering = plan.number_stacks()
-  plan.refuse_look_alikes(numbering.first_rows, route)
-  if plan.read_usual_runs(route) is :gave_up { plan.drafts = plan.read_any_runs(route) }
+  own_limits = plan.read_rows(route, plan.find_look_alike(numbering.first_rows))
   plan.join_runs(numbering)
-  plan.read_inversion_limits(max_inversion)
-  plan.refuse_broken_row()
   plan.sort_stacks()
+  plan.set_inversion_limits(own_limits, max_inversion)
   plan
 }
 
 // Reads the rows in `buffers.bytes`, which are some of a plan's. It takes each run of rows with one
-// stack's name to be a whole stack, and doesn't look for names that look alike. A mistake's line is
-// counted as if these rows came first.
+// stack's name to be a whole stack, and doesn't look for names that look alike. It fails if there's
+// any other mistake, but only `parse` can say which is the plan's first.
 pub fn Plan.parse_piece(
   header: Header,
   take buffers: Buffers,
@@ -60,7 +63,7 @@ pub fn Plan.parse_piece(
   reading = plan.read_usual_runs(route)
   if reading is :gave_up { plan.drafts = plan.read_any_runs(route) }
   if reading is not :checked { plan.sort_stacks() }
-  plan.read_inversion_limits(max_inversion)
+  plan.set_inversion_limits(plan.read_own_limits(), max_inversion)
   plan.refuse_broken_row()
   plan
 }
@@ -98,26 +101,16 @@ fn Plan.number_stacks(self) -> Numbering {
   Numbering { stack_of_row, first_rows }
 }
 
-// If two stacks or two containers look alike, fails with the plan's first mistake. `stack_rows` has
-// each stack's first row.
-fn Plan.refuse_look_alikes(self, stack_rows: [Size], route: Route) {
+// Two rows whose names in this column look alike. The mistake is in the later one, `again`.
+data Alike { column: Column, first: Size, again: Size }
+
+// Returns the earliest name that looks like one before it. Within a row, that's the stack's before
+// the container's. `stack_rows` has each stack's first row.
+fn Plan.find_look_alike(self, stack_rows: [Size]) -> Alike? {
   stacks = @find_alike(:stack, stack_rows.size, index => stack_rows[index])
   ids = @find_alike(:container, @grid().row_count, row => row)
-  alike = [stacks, ids].filter_map(found => found).min_by(found => found.again) else return
-
-  for row in 0..alike.again { _ = @read_row(row, route) }
-  @check_name(alike.again, :stack)
-  @check_name(alike.again, alike.column)
-  (first, again) = (@text(alike.first, alike.column), @text(alike.again, alike.column))
-  problem = if alike.column is :stack { "looks like {quoted(first)}" } else { "is already" }
-  fail PlanError {
-    line: @written.line(alike.again),
-    message: "{alike.column.name} {quoted(again)} {problem} on line {@written.line(alike.first)}",
-  }
+  [stacks, ids].filter_map(found => found).min_by(found => found.again)
 }
-
-// Two rows whose names in this column look alike.
-data Alike { column: Column, first: Size, again: Size }
 
 // Returns the first two, by the later one, of the rows that `row_of` gives for `0..count`.
 fn Plan.find_alike(self, column: Column, count: Size, row_of: fn(Size) -> Size) -> Alike? {
@@ -132,6 +125,20 @@ fn Plan.find_alike(self, column: Column, count: Size, row_of: fn(Size) -> Size) 
   none
 }
 
+// Fills `drafts` with the runs of rows, and returns each row's own inversion limit. It fails with
+// the first mistake in any row, which may be `alike`.
+fn Plan.read_rows(edit self, route: Route, alike: Alike?) -> List<Kilograms?> {
+  // Only the slow reading names a mistake. It stops at the first, of whatever kind.
+  if alike is not none or @read_usual_runs(route) is :gave_up {
+    @drafts = @read_any_runs(route, alike)
+  }
+
+  // If the quick reading was enough, the only cells that can still be wrong are these.
+  own_limits = @read_own_limits()
+  @refuse_broken_row()
+  own_limits
+}
+
 // Unless it gives up, this fills `drafts` with a stack for each run of rows that have the same
 // stack's name.
 fn Plan.read_usual_runs(edit self, route: Route) -> Reading {
@@ -142,10 +149,10 @@ fn Plan.read_usual_runs(edit self, route: Route) -> Reading {
 }
 
 // Returns the same runs, however the rows are written, or fails at the first row with a mistake.
-fn Plan.read_any_runs(self, route: Route) -> Stacks {
+fn Plan.read_any_runs(self, route: Route, alike: Alike? = none) -> Stacks {
   var stacks = Stacks { containers: [], bounds: [] }, previous: [u8] = []
   for row in 0..@written.row_count {
-    stacks.containers.push(@read_row(row, route))
+    stacks.containers.push(@read_row(row, route, alike))
     name = @grid().get(@cell(row, :stack))
     if name != previous { stacks.bounds.push(row) }
     previous = name
@@ -173,12 +180,16 @@ fn Plan.join_runs(edit self, numbering: Numbering) {
   @drafts = joined
 }
 
+// Returns each row's max_inversion_kg, or nothing if the plan has no such column.
+fn Plan.read_own_limits(self) -> List<Kilograms?> {
+  if not @header.has(:max_inversion_kg) { return [] }
+  List.filled_by(@written.row_count, row => @inversion_limit(row))
+}
+
 // A stack's limit is the smallest on its rows, or else `max_inversion`.
-fn Plan.read_inversion_limits(edit self, max_inversion: Kilograms) {
+fn Plan.set_inversion_limits(edit self, by_row: [Kilograms?], max_inversion: Kilograms) {
   var limits = List.filled(@drafts.count(), max_inversion)
   if @header.has(:max_inversion_kg) {
-    // The rows are read in their own order, so that it fails with the first mistake.
-    by_row = List.filled_by(@written.row_count, row => @inversion_limit(row))
     for index, edit limit in limits {
       var smallest: Kilograms? = none
       for container in @drafts.get(index) {
@@ -227,10 +238,10 @@ fn Plan.stack_error(self, row: Size, problem: Str) -> PlanError {
   PlanError { line: @written.line(row), message: "stack {@text(row, :stack)} {problem}" }
 }
 
-// Fails with the row's first mistake, if it has one.
-fn Plan.read_row(self, row: Size, route: Route) -> Container {
-  @check_name(row, :stack)
-  @check_name(row, :container)
+// Fails with the row's first mistake, in the order that the cells are read here.
+fn Plan.read_row(self, row: Size, route: Route, alike: Alike?) -> Container {
+  @check_name(row, :stack, alike)
+  @check_name(row, :container, alike)
   container = Container {
     row,
     port: route.find(@text(row, :destination))
@@ -261,9 +272,21 @@ fn Plan.is_pinned(self, row: Size) -> Bool {
   fail @error(row, :pinned, "isn't yes, no or blank")
 }
 
-fn Plan.check_name(self, row: Size, column: Column) {
-  if @cell(row, column).size > 0 { return }
-  fail PlanError { line: @written.line(row), message: "{column.name} is blank" }
+fn Plan.check_name(self, row: Size, column: Column, alike: Alike?) {
+  if @cell(row, column).size == 0 {
+    fail PlanError { line: @written.line(row), message: "{column.name} is blank" }
+  }
+
+  if alike is some(pair) and pair.again == row and pair.column == column { fail @alike_error(pair) }
+}
+
+fn Plan.alike_error(self, alike: Alike) -> PlanError {
+  (first, again) = (@text(alike.first, alike.column), @text(alike.again, alike.column))
+  problem = if alike.column is :stack { "looks like {quoted(first)}" } else { "is already" }
+  PlanError {
+    line: @written.line(alike.again),
+    message: "{alike.column.name} {quoted(again)} {problem} on line {@written.line(alike.first)}",
+  }
 }
 
 fn Plan.kilograms(self, row: Size, column: Column) -> Kilograms {
