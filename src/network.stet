@@ -352,22 +352,25 @@ pub spec fn Loaded.beats(self, other: Loaded, allowance: Int) -> Bool {
       or cost_of(@draft, @order, allowance) < cost_of(other.draft, other.order, allowance))
 }
 
+// Which ordering gave each lane's order is kept as that ordering's number, or this for the draft.
+pub const no_ordering = -1
+
 // Takes the other's order in each lane where that's valid, and this one is overloaded, is further
-// over the allowance, or ties on that and takes more lifts. It sets those lanes of `sources` to
-// `source`.
+// over the allowance, or ties on that and takes more lifts. It notes in those lanes of
+// `ordering_numbers` that `ordering` gave the order.
 pub simd fn Trial.keep_better(
   edit self,
   other: Trial,
   allowances: Row,
-  source: i32,
-  edit sources: Row,
+  ordering: Ordering,
+  edit ordering_numbers: Row,
 ) {
   require other.places.size == @places.size
   claim every lane: Lane {
     if other.stacks[lane].beats(old @stacks[lane], allowances[lane]) {
-      @stacks[lane] == other.stacks[lane] and sources[lane] == source
+      @stacks[lane] == other.stacks[lane] and ordering_numbers[lane] == Int(ordering)
     } else {
-      @stacks[lane] == old @stacks[lane] and sources[lane] == old sources[lane]
+      @stacks[lane] == old @stacks[lane] and ordering_numbers[lane] == old ordering_numbers[lane]
     }
   }
 
@@ -381,7 +384,7 @@ pub simd fn Trial.keep_better(
     is_better[lane] = if wins & (other.overload[lane] == 0) { 1 } else { 0 }
   }
 
-  @take_lanes(other, is_better, source, edit sources)
+  @take_lanes(other, is_better, i32(Int(ordering)), edit ordering_numbers)
 }
 
 // Whether the other order is permitted, and this one saves fewer lifts on it than `min_saving`.
@@ -393,20 +396,19 @@ pub spec fn Loaded.gives_way_to(self, other: Loaded, min_saving: Int) -> Bool {
 }
 
 // Goes back to the draft in each lane where that's valid, and this order saves fewer lifts than
-// `min_saving`. It sets those lanes of `sources` to `source`.
+// `min_saving`. It sets those lanes of `ordering_numbers` to `no_ordering`.
 pub simd fn Trial.undo_small_savings(
   edit self,
   draft: Trial,
   min_saving: MinSaving,
-  source: i32,
-  edit sources: Row,
+  edit ordering_numbers: Row,
 ) {
   require draft.places.size == @places.size
   claim every lane: Lane {
     if (old @stacks[lane]).gives_way_to(draft.stacks[lane], min_saving) {
-      @stacks[lane] == draft.stacks[lane] and sources[lane] == source
+      @stacks[lane] == draft.stacks[lane] and ordering_numbers[lane] == no_ordering
     } else {
-      @stacks[lane] == old @stacks[lane] and sources[lane] == old sources[lane]
+      @stacks[lane] == old @stacks[lane] and ordering_numbers[lane] == old ordering_numbers[lane]
     }
   }
 
@@ -416,25 +418,25 @@ pub simd fn Trial.undo_small_savings(
     is_small[lane] = if (draft.overload[lane] == 0) & (saving < min_saving) { 1 } else { 0 }
   }
 
-  @take_lanes(draft, is_small, source, edit sources)
+  @take_lanes(draft, is_small, no_ordering, edit ordering_numbers)
 }
 
 // Takes the other's order in the chosen lanes, where it has to be valid, and sets those lanes of
-// `sources` to `source`.
+// `ordering_numbers` to `ordering_number`.
 inline fn Trial.take_lanes(
   edit self,
   other: Trial,
   is_chosen: Row,
-  source: i32,
-  edit sources: Row,
+  ordering_number: i32,
+  edit ordering_numbers: Row,
 ) {
   proved require other.places.size == @places.size
   proved require every lane: Lane { is_chosen[lane] == 0 or other.overload[lane] == 0 }
   claim every lane: Lane {
     if is_chosen[lane] != 0 {
-      @stacks[lane] == other.stacks[lane] and sources[lane] == source
+      @stacks[lane] == other.stacks[lane] and ordering_numbers[lane] == ordering_number
     } else {
-      @stacks[lane] == old @stacks[lane] and sources[lane] == old sources[lane]
+      @stacks[lane] == old @stacks[lane] and ordering_numbers[lane] == old ordering_numbers[lane]
     }
   }
 
@@ -442,7 +444,11 @@ inline fn Trial.take_lanes(
   for lane in 0..lanes {
     @lifts[lane] = if is_chosen[lane] != 0 { other.lifts[lane] } else { @lifts[lane] }
     @overload[lane] = if is_chosen[lane] != 0 { 0 } else { @overload[lane] }
-    sources[lane] = if is_chosen[lane] != 0 { source } else { sources[lane] }
+    ordering_numbers[lane] = if is_chosen[lane] != 0 {
+      ordering_number
+    } else {
+      ordering_numbers[lane]
+    }
   }
 
   @inversions = Inversions {

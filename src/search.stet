@@ -1,5 +1,5 @@
 // Runs every stack through the network under each ordering, and finds its best permitted order.
-import ./network { Batch, Lane, Loaded, Row, Trial, lanes }
+import ./network { Batch, Lane, Loaded, Row, Trial, lanes, no_ordering }
 import ./ordering { Ordering }
 import ./orders { as_drafted, nothing_moves }
 import ./sorting {
@@ -7,7 +7,6 @@ import ./sorting {
 }
 import ./stack { Container, MinSaving, Stacks, allowance_for, any_saving, no_inversion_limit }
 
-const no_ordering = -1
 const no_limits: Row = [no_inversion_limit; lanes]
 
 // What the search found for a batch of stacks. `best` is the valid order that's least over its
@@ -131,11 +130,11 @@ fn Findings.find(edit self, edit batch: Batch, inversion_limits: Row, min_saving
     edit trial = @sorted[Int(ordering)]
     batch.sort(ordering, allowances)
     batch.record(edit trial)
-    @best.keep_better(trial, allowances, i32(Int(ordering)), edit @best_orderings)
+    @best.keep_better(trial, allowances, ordering, edit @best_orderings)
   }
 
   if min_saving > any_saving {
-    @best.undo_small_savings(@draft, min_saving, no_ordering, edit @best_orderings)
+    @best.undo_small_savings(@draft, min_saving, edit @best_orderings)
   }
 
   prove every lane: Lane {

@@ -48,10 +48,10 @@ proof fn weightless_scores_nothing(height: Size) {
 
 spec fn is_blend(place: Place, takes_first: Row, first: Place, second: Place) -> Bool {
   every lane: Lane {
-    source = if takes_first[lane] != 0 { first } else { second }
-    place.draft_tier[lane] == source.draft_tier[lane]
-      and place.port[lane] == source.port[lane]
-      and place.lifts[lane] == source.lifts[lane]
+    taken = if takes_first[lane] != 0 { first } else { second }
+    place.draft_tier[lane] == taken.draft_tier[lane]
+      and place.port[lane] == taken.port[lane]
+      and place.lifts[lane] == taken.lifts[lane]
   }
 }
 
