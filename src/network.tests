@@ -1,9 +1,10 @@
 import ./model { Sample, SmallWeight, stack_of }
+import ./trial { Trial }
 
 // Returns the containers of `draft`, which was loaded into this lane, in their present order.
 fn Batch.unload(self, lane: Lane, draft: [Container]) -> List<Container> {
   var trial = Trial.new(draft.size)
-  @record(edit trial)
+  trial.record(self)
   List.filled_by(draft.size, tier => draft[trial.draft_tier(lane, tier)])
 }
 
@@ -81,29 +82,4 @@ test "the largest weights and limits fit in a lane" {
   most = max_kilograms
   stack = stack_of([(0, 0, 0), (0, 1, most), (0, most - 1, most)])
   expect sorted_rows(stack, each(Ordering.all), each(0, max_kilograms)) == [2, 1, 0]
-}
-
-fn inversion_in(stack: [Container]) -> Inversion {
-  var batch = Batch.new(stack.size), trial = Trial.new(stack.size)
-  batch.load(3, stack)
-  batch.record(edit trial)
-  trial.inversion(3)
-}
-
-test "every short stack of three weights has the model's inversion and worst pair" {
-  height = each(0..=6)
-  for weights in 0..Int(3).pow(height) {
-    stack = stack_of(List.filled_by(height, tier => (0, weights / Int(3).pow(tier) % 3, 9)), [1])
-    found = inversion_in(stack)
-    expect found.kilograms == model.inversion(stack)
-    if model.worst_pair(stack) is some(pair) {
-      expect (stack[found.heavy_tier], stack[found.light_tier]) == pair
-    }
-  }
-}
-
-test "the largest inversion fits in a lane" {
-  expect inversion_in(stack_of([(0, 0, 0), (0, max_kilograms, 0)]))
-    == Inversion { kilograms: max_kilograms, heavy_tier: 1, light_tier: 0 }
-  expect inversion_in(stack_of([(0, max_kilograms, 0), (0, 0, 0)])).kilograms == 0
 }

@@ -6,11 +6,11 @@ import ./decision { Verdict }
 import ./listing {
   Headings, Layout, Listing, count_mark, ordering_mark, overloads_mark, verdict_mark,
 }
-import ./network { Inversion }
 import ./plan { Plan }
 import ./route { Route }
 import ./stack { Container, MinSaving, Overload, PortTotals }
 import ./stowage { Stowage }
+import ./trial { Inversion }
 
 // The tables that have a row for each stack of some kind, in the order that they're printed.
 type Section = changed | conflicts | weight_conflicts | over_limit | flagged

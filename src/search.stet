@@ -1,11 +1,12 @@
 // Runs every stack through the network under each ordering, and finds its best permitted order.
-import ./network { Batch, Lane, Loaded, Row, Trial, lanes, no_ordering }
+import ./network { Batch, Lane, Loaded, Row, lanes }
 import ./ordering { Ordering }
 import ./orders { as_drafted, nothing_moves }
 import ./sorting {
   any_saving_is_enough, order_under, proposed_ordering, sorted, steady_needs_a_limit, winner,
 }
 import ./stack { Container, MinSaving, Stacks, allowance_for, any_saving, no_inversion_limit }
+import ./trial { Trial, no_ordering }
 
 const no_limits: Row = [no_inversion_limit; lanes]
 
@@ -88,7 +89,7 @@ fn Findings.find(edit self, edit batch: Batch, inversion_limits: Row, min_saving
     }
   }
 
-  batch.record(edit @draft)
+  @draft.record(batch)
   var allowances = inversion_limits
   for lane in 0..lanes {
     allowances[lane] = max(inversion_limits[lane], @draft.inversion(lane).kilograms)
@@ -129,7 +130,7 @@ fn Findings.find(edit self, edit batch: Batch, inversion_limits: Row, min_saving
 
     edit trial = @sorted[Int(ordering)]
     batch.sort(ordering, allowances)
-    batch.record(edit trial)
+    trial.record(batch)
     @best.keep_better(trial, allowances, ordering, edit @best_orderings)
   }
 

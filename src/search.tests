@@ -1,7 +1,7 @@
 import random
 import ./model { Order, Sample, SmallWeight }
-import ./network { Score }
 import ./stack { Kilograms }
+import ./trial { Score }
 
 data Finding { scores: List<Score>, best: Order, best_score: Score }
 

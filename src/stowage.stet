@@ -1,6 +1,6 @@
 // Searches and decides for every stack of a plan, and adds up the extra lifts at each port.
 import ./decision { Proposal, Verdict, decide }
-import ./network { Inversion, Lane, Score, has_added, lanes, lifts_from, unloaded_from }
+import ./network { Lane, lanes }
 import ./ordering { Ordering }
 import ./orders {
   arranged, as_drafted, inversion_of, is_lowest_overload, is_permitted, is_rearrangement, lifts_of,
@@ -15,6 +15,7 @@ import ./stack {
   Container, Kilograms, MinSaving, Overload, PortTotals, Stacks, allowance_for, any_saving,
   inversion, is_valid, lifts_at, no_inversion_limit, total_lifts, unloaded_at,
 }
+import ./trial { Inversion, Score, has_added, lifts_from, unloaded_from }
 
 part proofs/stowage
 

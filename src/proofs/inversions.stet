@@ -1,4 +1,4 @@
-part of network
+part of trial
 
 // Whether this is the lightest weight below `end`, and `tier` is where the draft has the lowest
 // container with it. Nothing outweighs `max_kilograms`, so that needs no container.

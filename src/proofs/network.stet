@@ -13,7 +13,7 @@ spec fn holds_at(tier: Tier, lane: Lane, draft: [Container], at: Int, from: Int)
 }
 
 // Whether a lane has the draft's containers in this order.
-spec fn holds(tiers: [Tier], lane: Lane, draft: [Container], order: [Size]) -> Bool {
+pub spec fn holds(tiers: [Tier], lane: Lane, draft: [Container], order: [Size]) -> Bool {
   tiers.size == draft.size
     and keeps_pins(draft, order)
     and every at in 0..tiers.size { holds_at(tiers[at], lane, draft, at, order[at]) }
@@ -25,11 +25,11 @@ spec fn holds_stack(tiers: [Tier], total_weight: Row, lane: Lane, stack: Loaded)
     and total_weight[lane] == weight_from(stack.draft, stack.order, 0)
 }
 
-spec fn holds_all(tiers: [Tier], total_weight: Row, stacks: [Loaded]) -> Bool {
+pub spec fn holds_all(tiers: [Tier], total_weight: Row, stacks: [Loaded]) -> Bool {
   stacks.size == lanes and every lane: Lane { holds_stack(tiers, total_weight, lane, stacks[lane]) }
 }
 
-spec fn weightless(height: Size) -> Loaded {
+pub spec fn weightless(height: Size) -> Loaded {
   require height <= Size.max_items()
   claim result.draft.size == height and result.order == as_drafted(result.draft)
   claim every container in result.draft { container == no_container }

@@ -1,10 +1,4 @@
-part of network
-
-pub spec fn Loaded.containers(self) -> [Container] {
-  require keeps_pins(@draft, @order)
-
-  arranged(@draft, @order)
-}
+part of trial
 
 // Whether a lane of this place describes the container at tier `at` of the stack.
 spec fn has_place(place: Place, lane: Lane, stack: Loaded, at: Int) -> Bool {

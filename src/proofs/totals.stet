@@ -1,4 +1,4 @@
-part of network
+part of trial
 
 spec fn are_orders(stacks: [Loaded]) -> Bool {
   stacks.size == lanes and every stack in stacks { keeps_pins(stack.draft, stack.order) }
