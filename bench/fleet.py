@@ -1,5 +1,7 @@
 #!/usr/bin/env python3
-"""Prints the load that TICKET.md describes: a fleet's draft plans, in one CSV file.
+"""Prints a fleet's draft plans in one CSV file, for timing the program and for the scripts in test/.
+
+A stack has 4 to 10 containers for 2 to 4 ports. There are 300,000 stacks unless STACKS is given.
 
     python3 bench/fleet.py [STACKS] > tmp/fleet.csv
 """
