@@ -1,5 +1,5 @@
 #!/usr/bin/env python3
-"""Prints a fleet's draft plans in one CSV file, for timing the program and for the scripts in test/.
+"""Prints a fleet's draft plans in one CSV file, for timing and for the scripts in test/.
 
 A stack has 4 to 10 containers for 2 to 4 ports. There are 300,000 stacks unless STACKS is given.
 
