@@ -32,10 +32,8 @@ pub fn Job.solve(
   (excerpt, if @is_saved { proposed.rows(plan, stowed, spare_rows) } else { [] })
 }
 
-// Reads and solves a plan all at once. This takes rows in any order, and fails with the plan's
-// first mistake.
-pub fn Job.solve_whole(self, text: Str) -> Results {
-  plan = Plan.parse(text, @route, @max_inversion)
+// Solves a plan that was read all at once.
+pub fn Job.solve_whole(self, take plan: Plan) -> Results {
   var scratch = Listing.new()
   (excerpt, rows) = @solve(plan, edit scratch)
   Results {

@@ -6,6 +6,7 @@ import io
 import system { OpenFile }
 import ./job { Job, Results }
 import ./pieces
+import ./plan { Plan }
 import ./report { Excerpt }
 import ./route { Route }
 import ./saving { Replaced }
@@ -87,7 +88,9 @@ data Answer { excerpts: List<Excerpt>, replaced: Replaced = Replaced.nothing() }
 // Pieces are quicker, but don't take every plan and can't say what's wrong with one. So if they
 // give no answer, this starts again with the whole plan.
 fn solve_and_save(take source: Source, job: Job, out: Path?) -> Answer {
-  try_in_pieces(source, job, out) else save_afterward(solve_whole(source, job), out)
+  if try_in_pieces(source, job, out) is some(answer) { return answer }
+  results = job.solve_whole(read_whole(source, job))
+  save_afterward(results, out)
 }
 
 fn try_in_pieces(source: Source, job: Job, out: Path?) -> Answer? {
@@ -113,10 +116,14 @@ fn solve_in_pieces(source: Source, job: Job, out: read OpenFile?) -> Results? {
   pieces.solve(source, job, out) catch _ { none }
 }
 
-fn solve_whole(take source: Source, job: Job) -> Results {
+// This takes rows in any order, and finds a plan's first mistake. The text is as large as the
+// proposed plan, so it's freed here before that's made.
+fn read_whole(take source: Source, job: Job) -> Plan {
   bytes = source.read_all() catch e { fail Failure.unreadable(e) }
   text = bytes.into_text() else fail Failure.bad_input("the plan isn't UTF-8 text")
-  job.solve_whole(text) catch e { fail Failure.bad_input("line {e.line}: {e.message}") }
+  Plan.parse(text, job.route, job.max_inversion) catch e {
+    fail Failure.bad_input("line {e.line}: {e.message}")
+  }
 }
 
 fn save_afterward(take results: Results, out: Path?) -> Answer {
