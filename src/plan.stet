@@ -128,10 +128,14 @@ fn Plan.find_alike(self, column: Column, count: Size, row_of: fn(Size) -> Size) 
 // Fills `drafts` with the runs of rows, and returns each row's own inversion limit. It fails with
 // the first mistake in any row, which may be `alike`.
 fn Plan.read_rows(edit self, route: Route, alike: Alike?) -> List<Kilograms?> {
-  // Only the slow reading names a mistake. It stops at the first, of whatever kind.
-  if alike is not none or @read_usual_runs(route) is :gave_up {
-    @drafts = @read_any_runs(route, alike)
+  // A look-alike is certain to refuse the plan, but an earlier row may have a mistake of its own.
+  // So the rows are checked as far as it, and nothing is kept from them.
+  if alike is some(pair) {
+    for row in 0..=pair.again { _ = @read_row(row, route, pair) }
   }
+
+  // Only the slow reading names a mistake, and it stops at the first.
+  if @read_usual_runs(route) is :gave_up { @drafts = @read_any_runs(route) }
 
   // If the quick reading was enough, the only cells that can still be wrong are these.
   own_limits = @read_own_limits()
@@ -149,10 +153,10 @@ fn Plan.read_usual_runs(edit self, route: Route) -> Reading {
 }
 
 // Returns the same runs, however the rows are written, or fails at the first row with a mistake.
-fn Plan.read_any_runs(self, route: Route, alike: Alike? = none) -> Stacks {
+fn Plan.read_any_runs(self, route: Route) -> Stacks {
   var stacks = Stacks { containers: [], bounds: [] }, previous: [u8] = []
   for row in 0..@written.row_count {
-    stacks.containers.push(@read_row(row, route, alike))
+    stacks.containers.push(@read_row(row, route))
     name = @grid().get(@cell(row, :stack))
     if name != previous { stacks.bounds.push(row) }
     previous = name
@@ -239,7 +243,7 @@ fn Plan.stack_error(self, row: Size, problem: Str) -> PlanError {
 }
 
 // Fails with the row's first mistake, in the order that the cells are read here.
-fn Plan.read_row(self, row: Size, route: Route, alike: Alike?) -> Container {
+fn Plan.read_row(self, row: Size, route: Route, alike: Alike? = none) -> Container {
   @check_name(row, :stack, alike)
   @check_name(row, :container, alike)
   container = Container {
