@@ -175,11 +175,11 @@ fn parse(first_line: Size, width: Size, body: [u8]) -> Grid {
 
 // A mistake's line is counted from the start of `body`.
 fn Grid.add_rows(edit self, body: [u8]) {
-  // The reader drops a leading byte-order mark. Giving it one to drop keeps any in the first cell.
-  text = concat([byte_order_mark, body]).into_text()
-    else fail csv.ParseError { line: 1, kind: :invalid_utf8 }
+  text = body.utf8() else fail csv.ParseError { line: 1, kind: :invalid_utf8 }
 
-  var reader = csv.reader(text, ',')
+  // The reader drops a leading byte-order mark. Here that's part of a cell, so it's given another.
+  marked = if text.starts_with(byte_order_mark) { "{byte_order_mark}{text}" } else { "" }
+  var reader = csv.reader(if marked.is_empty() { text } else { marked[..] }, ',')
   while reader.next() {
     (cells, line) = (reader.row[..], reader.line)
     if hides_row(cells, @width) { fail PlanError { line, message: hidden_row } }
