@@ -1,8 +1,8 @@
 // Finds where to cut a long plan: after its header, and then only where a new stack starts.
 import csv
 import unicode
-import ./header { Header }
 import ./dittos { looks_like_rows }
+import ./header { Header }
 import ./quotes
 import ./source { Source }
 
@@ -43,7 +43,7 @@ fn read_to_new_stack(source: Source, header: Header, place: Size, starts_quoted:
 // Returns the start of a row whose stack differs from the one before it. The first and last rows
 // may be cut off, so they aren't looked at.
 fn find_new_stack(bytes: [u8], starts_quoted: Bool, header: Header) -> Size? {
-  // Otherwise a stray quote would make the rest of the plan one piece.
+  // A stray quote would make the rest of the plan one piece, so this gives up at a hidden row.
   width = header.headings.size
   if quotes.any_quoted_text(bytes, starts_quoted, text => looks_like_rows(text, width)) {
     fail NoCut {}

@@ -3,8 +3,8 @@
 import csv
 import masks
 import unicode
-import ./header { PlanError, byte_order_mark }
 import ./dittos { hidden_row, hides_row }
+import ./header { PlanError, byte_order_mark }
 
 // The bytes that follow the last cell, so that a cell can be read or copied in whole blocks.
 pub const slack = 128
