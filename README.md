@@ -283,16 +283,17 @@ These are **proved** of every stack as it was read, in any run that finishes:
 - Every container stays in its stack, once, and the pinned ones keep their tiers.
 - A stack is flagged exactly when no order that keeps its pins is valid. Any other ends up valid.
 - A stack goes over its allowance only if every valid order does, and then by as little as any.
-- Each stack gets the order and the result that this page's rules give it. So a valid stack is
-  changed only to save extra lifts, and at least `--min-saving` of them. An order that wasn't tried
-  may save more.
+- Each stack gets the order that [the rules above](#how-an-order-is-chosen) choose, and the result
+  that goes with it. So a valid stack is changed only to save extra lifts, and at least
+  `--min-saving` of them. An order that wasn't tried may save more.
 - The figures that are handed to the report are true: each stack's lifts, conflicts, overloads and
   inversions, and each port's totals. The lifts are those that a crane would make.
 - The rows that are made for `--out` have each container's new tier and its stack's result, and its
   other cells as they were read.
 
 Every run also checks each changed stack's containers, pins and loads again, and with `--out`, that
-each row is in exactly one stack. It would stop before it replaced a file or printed a report.
+each row is in exactly one stack. If a check failed, the run would stop before it replaced a file or
+printed a report.
 
 The rest is **only tested**:
 - Reading the plan, the route and the options is tested, as is refusing their mistakes. That
